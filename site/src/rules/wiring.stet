@@ -1,0 +1,88 @@
+// Which cable feeds what. Cables are kept under the id of the thing that they feed, so nothing can
+// have two. They never form a loop, so each circuit is a tree with one thing at its head.
+import json { Json }
+import ./catalog { Gauge }
+import ./equipment { Id }
+import ./geometry { Point }
+
+// A cable with no `gauge` is as thin as its load allows.
+pub data Cable is Json { from: Id, bends: List<Point> = [], gauge: Gauge? = none }
+
+// `upstream` has everything that the power passes through on its way here, from the head down.
+pub data Feed is Json { cable: Cable, upstream: List<Id> }
+
+pub type Wiring { pub readonly feeds: Map<Id, Feed> = Map() }
+  // Each list is longer than the one above it, which is what rules out a loop.
+  claim every _, feed in @feeds { feed.continues(upstream_in(@feeds, feed.cable.from)) }
+
+pub Wiring is Json
+
+fn upstream_in(feeds: Map<Id, Feed>, id: Id) -> [Id] {
+  if feeds.get(id) is some(feed) { feed.upstream } else { [] }
+}
+
+fn Feed.continues(self, above: [Id]) -> Bool {
+  @upstream.size == above.size + 1
+    and @upstream[..above.size] == above
+    and @upstream[above.size] == @cable.from
+}
+
+pub fn Wiring.new() -> Wiring { Wiring {} }
+
+pub fn Wiring.cable_to(self, id: Id) -> Cable? { @feeds.get(id)?.cable }
+
+pub fn Wiring.feeder_of(self, id: Id) -> Id? { @feeds.get(id)?.cable.from }
+
+pub fn Wiring.upstream_of(self, id: Id) -> [Id] { upstream_in(@feeds, id) }
+
+pub fn Wiring.head_of(self, id: Id) -> Id {
+  if @feeds.get(id) is some(feed) { feed.upstream[0] } else { id }
+}
+
+// What "downstream" means: going back along the cables from `lower`, one comes to `upper`.
+pub spec fn Wiring.leads(self, upper: Id, lower: Id) -> Bool {
+  decreases @upstream_of(lower).size
+  claim result == (upper == lower or @upstream_of(lower).has(upper))
+
+  upper == lower or (@feeder_of(lower) is some(feeder) and @leads(upper, feeder))
+}
+
+// Whether `lower` is `upper` itself, or is downstream of it.
+pub fn Wiring.supplies(self, upper: Id, lower: Id) -> Bool {
+  claim result == @leads(upper, lower)
+
+  upper == lower or @upstream_of(lower).has(upper)
+}
+
+// Runs a cable to something that has none, and so brings along all that it feeds.
+pub fn Wiring.connect(edit self, to: Id, cable: Cable) {
+  proved require @cable_to(to) is none and @head_of(cable.from) != to
+  claim @cable_to(to) == cable
+  claim every id: Id { id == to or @cable_to(id) == old @cable_to(id) }
+
+  above = @upstream_of(cable.from) + [cable.from]
+  for _, edit feed in @feeds {
+    if feed.upstream[0] == to { feed.upstream = above + feed.upstream }
+  }
+
+  @feeds[to] = Feed { cable, upstream: above }
+}
+
+// Takes away the cable to `to`, which then heads a circuit of its own.
+pub fn Wiring.disconnect(edit self, to: Id) {
+  claim @cable_to(to) is none
+  claim every id: Id { id == to or @cable_to(id) == old @cable_to(id) }
+
+  removed = @feeds.swap_remove(to) else return
+  depth = removed.upstream.size
+  for _, edit feed in @feeds {
+    if feed.upstream.get(depth) == to { feed.upstream = feed.upstream[depth..] }
+  }
+}
+
+// Changes a cable's bends and gauge, but never its ends.
+pub fn Wiring.relay(edit self, to: Id, bends: [Point], gauge: Gauge?) {
+  claim every id: Id { @feeder_of(id) == old @feeder_of(id) }
+
+  if edit @feeds.get(to) is some(feed) { feed.cable = Cable { ..feed.cable, bends, gauge } }
+}
