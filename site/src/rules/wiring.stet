@@ -43,6 +43,7 @@ pub fn Wiring.head_of(self, id: Id) -> Id {
 pub spec fn Wiring.leads(self, upper: Id, lower: Id) -> Bool {
   decreases @upstream_of(lower).size
   claim result == (upper == lower or @upstream_of(lower).has(upper))
+  claim if @cable_to(upper) is none { result == (@head_of(lower) == upper) }
 
   upper == lower or (@feeder_of(lower) is some(feeder) and @leads(upper, feeder))
 }
@@ -72,11 +73,23 @@ pub fn Wiring.connect(edit self, to: Id, cable: Cable) {
 pub fn Wiring.disconnect(edit self, to: Id) {
   claim @cable_to(to) is none
   claim every id: Id { id == to or @cable_to(id) == old @cable_to(id) }
+  claim every id: Id { @head_of(id) != to or old @supplies(to, id) }
 
   removed = @feeds.swap_remove(to) else return
   depth = removed.upstream.size
   for _, edit feed in @feeds {
-    if feed.upstream.get(depth) == to { feed.upstream = feed.upstream[depth..] }
+    if feed.upstream.get(depth) == to { feed.upstream.remove_range(0, depth) }
+  }
+}
+
+// Takes away every cable that has an end at `id`.
+pub fn Wiring.isolate(edit self, id: Id) {
+  claim every to: Id {
+    @cable_to(to) == if to == id or old @feeder_of(to) == id { none } else { old @cable_to(to) }
+  }
+
+  for to in @feeds.keys() {
+    if to == id or @feeder_of(to) == id { @disconnect(to) }
   }
 }
 

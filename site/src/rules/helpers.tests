@@ -1,0 +1,19 @@
+// Short ways to set up equipment for a test. Positions are in metres.
+import ./catalog { Model }
+import ./equipment { Appliance, Count, Equipment, Generator }
+import ./geometry { Point }
+
+pub fn at(x: Int, y: Int) -> Point { Point { x: x * 10, y: y * 10 } }
+
+pub fn generator(x: Int = 0, y: Int = 0, settings: Generator = Generator {}) -> Equipment {
+  Equipment { name: "Generator", at: at(x, y), kind: :generator(settings) }
+}
+
+pub fn board(x: Int = 0, y: Int = 0) -> Equipment {
+  Equipment { name: "Board", at: at(x, y), kind: :board }
+}
+
+pub fn appliance(model: Model, x: Int = 0, y: Int = 0, count: Count = 1) -> Equipment {
+  kind = Appliance { ..Appliance.of(model), count }
+  Equipment { name: model.label, at: at(x, y), kind: :appliance(kind) }
+}

@@ -1,0 +1,170 @@
+// The equipment and the cables between it. No generator is ever fed by a cable, so a generator can
+// only be the head of a circuit, and a circuit has one head.
+import json { Json }
+import ./catalog { Gauge }
+import ./equipment { Appliance, Equipment, Generator, Id }
+import ./geometry { Point }
+import ./wiring { Cable, Wiring }
+
+pub type Network {
+  pub readonly equipment: Map<Id, Equipment> = Map(),
+  pub readonly wiring: Wiring = Wiring(),
+}
+  claim every to, feed in @wiring.feeds {
+    @equipment.has(feed.cable.from) and @equipment.get(to) is some(fed) and not fed.is_generator()
+  }
+
+pub Network is Json
+
+// Why a cable can't be laid. `would_join` has the two generators.
+pub type Refusal = missing | would_join(Id, Id) | would_loop | already_fed(Id)
+
+pub fn Network.new() -> Network { Network {} }
+
+pub fn Network.is_generator(self, id: Id) -> Bool {
+  @equipment.get(id) is some(it) and it.is_generator()
+}
+
+// The one generator that feeds this, if any does. A generator is its own source.
+pub fn Network.source_of(self, id: Id) -> Id? {
+  claim every generator: Id {
+    (result == generator) == (@is_generator(generator) and @wiring.leads(generator, id))
+  }
+
+  head = @wiring.head_of(id)
+  if @is_generator(head) { head } else { none }
+}
+
+// The appliances that this generator feeds or, for none, those that are unpowered.
+pub fn Network.appliances_on(self, source: Id?) -> List<Id> {
+  claim every id: Id {
+    result.has(id)
+      == (@equipment.get(id) is some(it) and it.is_appliance() and @source_of(id) == source)
+  }
+
+  @equipment.keys().filter(id => @equipment[id].is_appliance() and @source_of(id) == source)
+}
+
+// Two generators can never be joined: no walk along the cables, in either direction, and through
+// anything at all, goes from one generator to another.
+pub proof fn generators_are_never_joined(network: Network, walk: [Id]) {
+  require walk.size > 0
+  require every i in 1..walk.size {
+    network.wiring.feeder_of(walk[i]) == walk[i - 1]
+      or network.wiring.feeder_of(walk[i - 1]) == walk[i]
+  }
+
+  claim network.wiring.head_of(walk[0]) == network.wiring.head_of(walk[walk.size - 1])
+  claim if network.is_generator(walk[0]) and network.is_generator(walk[walk.size - 1]) {
+    walk[0] == walk[walk.size - 1]
+  }
+
+  if walk.size > 1 { generators_are_never_joined(network, walk[..walk.size - 1]) }
+}
+
+pub fn Network.add(edit self, equipment: Equipment) -> ignorable Id {
+  claim not (old @equipment).has(result) and @equipment.get(result) == equipment
+
+  var id = 1
+  while @equipment.has(id) { id += 1 }
+  @equipment[id] = equipment
+  id
+}
+
+// Its cables go with it, and whatever they fed is left unpowered.
+pub fn Network.remove(edit self, id: Id) {
+  claim not @equipment.has(id)
+
+  @wiring.isolate(id)
+  prove every to, feed in @wiring.feeds {
+    @wiring.cable_to(to) == feed.cable and to != id and feed.cable.from != id
+  }
+
+  @equipment.retain((other, _) => other != id)
+}
+
+pub fn Network.place(edit self, id: Id, at: Point) {
+  if edit @equipment.get(id) is some(it) { it.at = at }
+}
+
+pub fn Network.rename(edit self, id: Id, name: Str) {
+  if edit @equipment.get(id) is some(it) { it.name = name }
+}
+
+pub fn Network.set_generator(edit self, id: Id, generator: Generator) {
+  if edit @equipment.get(id) is some(it) and it.is_generator() { it.kind = :generator(generator) }
+}
+
+pub fn Network.set_appliance(edit self, id: Id, appliance: Appliance) {
+  if edit @equipment.get(id) is some(it) and it.is_appliance() { it.kind = :appliance(appliance) }
+}
+
+// Lays a cable between two things, whichever was picked first. Returns the one that it feeds.
+pub fn Network.lay(edit self, first: Id, second: Id, bends: [Point]) -> ignorable Id {
+  claim if fails { identical(self, old self) }
+  claim if succeeds {
+    (result == second and @wiring.feeder_of(second) == first)
+      or (result == first and @wiring.feeder_of(first) == second)
+  }
+
+  // It never takes the place of another cable.
+  claim every id: Id {
+    old @wiring.cable_to(id) is none or @wiring.cable_to(id) == old @wiring.cable_to(id)
+  }
+
+  if not @equipment.has(first) or not @equipment.has(second) { fail Refusal.missing }
+  if @wiring.head_of(first) == @wiring.head_of(second) { fail Refusal.would_loop }
+  if @source_of(first) is some(one) and @source_of(second) is some(other) {
+    fail Refusal.would_join(one, other)
+  }
+
+  (to, cable) = if @flows_backward(first, second) {
+    (first, Cable { from: second, bends: bends.reversed() })
+  } else {
+    (second, Cable { from: first, bends })
+  }
+
+  if @wiring.cable_to(to) is not none { fail Refusal.already_fed(to) }
+  @wiring.connect(to, cable)
+  to
+}
+
+// Power runs away from a generator. Where there's none yet, it runs from a board to an appliance.
+fn Network.flows_backward(self, first: Id, second: Id) -> Bool {
+  if @source_of(first) is not none { return false }
+  @source_of(second) is not none
+    or (@equipment[first].is_appliance() and @equipment[second].kind is :board)
+}
+
+pub fn Network.can_feed(self, from: Id, to: Id) -> Bool {
+  @equipment.has(from)
+    and @equipment.has(to)
+    and not @is_generator(to)
+    and not @wiring.supplies(to, from)
+}
+
+// Gives something a new cable in place of any that it has. Does nothing unless `can_feed`.
+pub fn Network.refeed(edit self, to: Id, cable: Cable) {
+  claim if old @can_feed(cable.from, to) { @wiring.cable_to(to) == cable }
+
+  if not @can_feed(cable.from, to) { return }
+  @wiring.disconnect(to)
+  @wiring.connect(to, cable)
+}
+
+pub fn Network.unplug(edit self, to: Id) { @wiring.disconnect(to) }
+
+pub fn Network.bend(edit self, to: Id, bends: [Point]) {
+  @wiring.relay(to, bends, @wiring.cable_to(to)?.gauge)
+}
+
+pub fn Network.set_gauge(edit self, to: Id, gauge: Gauge?) {
+  cable = @wiring.cable_to(to) else return
+  @wiring.relay(to, cable.bends, gauge)
+}
+
+// The line that the cable to `to` follows on the ground, from its supply end.
+pub fn Network.line_to(self, to: Id) -> List<Point> {
+  cable = @wiring.cable_to(to) else return []
+  [@equipment[cable.from].at] + cable.bends + [@equipment[to].at]
+}

@@ -1,0 +1,89 @@
+import json
+import ./helpers { appliance, at, board, generator }
+
+// Generator 1 feeds board 2, which feeds freezer 3. Generator 4 feeds fan 5. Fan 6 has no cable.
+fn two_circuits() -> Network {
+  var network = Network()
+  for it in [generator(), board(), appliance(:freezer), generator()] { network.add(it) }
+  for _ in 0..2 { network.add(appliance(:mist_fan)) }
+  for (from, to) in [(1, 2), (2, 3), (4, 5)] { network.lay(from, to, []) }
+  network
+}
+
+test "each appliance is on one generator, or is unpowered" {
+  network = two_circuits()
+  expect [some(1), some(4), none].map(source => network.appliances_on(source)) == [[3], [5], [6]]
+}
+
+test "no cable joins two generators, directly or through what they feed" {
+  var network = two_circuits()
+  expect network.lay(each(1, 2, 3), each(4, 5), []) fails Refusal.would_join(1, 4)
+}
+
+test "no cable makes a loop" {
+  var network = two_circuits()
+  expect network.lay(each(1, 2, 3), each(1, 2, 3), []) fails Refusal.would_loop
+}
+
+test "a cable that's drawn toward the supply is turned round" {
+  var network = two_circuits()
+  expect network.lay(6, 2, [at(1, 1), at(2, 2)]) == 6
+  expect network.wiring.cable_to(6) == Cable { from: 2, bends: [at(2, 2), at(1, 1)] }
+}
+
+test "a dead cable isn't replaced unasked" {
+  var network = two_circuits()
+  network.unplug(2)
+  expect network.lay(4, 3, []) fails Refusal.already_fed(3)
+  network.refeed(3, Cable { from: 4 })
+  expect network.source_of(3) == 4
+}
+
+test "removing a board leaves what it fed unpowered, even once its id is used again" {
+  var network = two_circuits()
+  network.remove(2)
+  expect network.add(generator()) == 2
+  expect network.appliances_on(none) == [3, 6]
+}
+
+test "a file that feeds a generator, or that has a loop, can't be read" {
+  text = json.encode(two_circuits())
+  expect json.try_decode<Network>(text) == two_circuits()
+  expect json.try_decode<Network>(text.replace(`[5,{"cable"`, `[1,{"cable"`)) is none
+  expect json.try_decode<Network>(text.replace(`"from":1`, `"from":3`)) is none
+}
+
+type Small = Int where 1 <= it <= 6
+type Step = lay(Small, Small) | refeed(Small, Small) | unplug(Small) | renew(Small, Bool)
+
+// A plain search outward along the cables, which knows nothing of their direction.
+fn generators_touching(network: Network, start: Id) -> List<Id> {
+  var reached: List<Id> = [start]
+  for _ in 0..network.equipment.size {
+    for to, feed in network.wiring.feeds {
+      if reached.has(to) != reached.has(feed.cable.from) { reached.extend([to, feed.cable.from]) }
+    }
+  }
+
+  network.equipment.keys().filter(id => reached.has(id) and network.is_generator(id))
+}
+
+test "after any edits, a thing's source is the only generator that it touches" (steps: List<Step>) {
+  var network = two_circuits()
+  for step in steps {
+    match step {
+      :lay(first, second) => _ = network.lay(first, second, []) catch _ { continue }
+      :refeed(from, to) => network.refeed(to, Cable { from })
+      :unplug(to) => network.unplug(to)
+      :renew(id, is_generator) => {
+        network.remove(id)
+        network.add(if is_generator { generator() } else { board() })
+      }
+    }
+
+    for id in 1..=6 {
+      touching = generators_touching(network, id)
+      expect touching.size <= 1 and touching.first() == network.source_of(id)
+    }
+  }
+}
