@@ -1,0 +1,76 @@
+// The voltage that's left at the far end of each cable, with everything running. It's worked out in
+// whole millivolts, and each cable's loss is rounded up.
+import ./catalog { Gauge }
+import ./equipment { Id }
+import ./geometry
+import ./load { check_cable, supply_volts }
+import ./network { Network }
+
+pub const supply_millivolts = supply_volts * 1000
+
+// A loss of up to 5% is the usual target. Beyond 10%, motors stall and overheat.
+pub const good_millivolts = 218_500
+pub const least_millivolts = 207_000
+
+// Each cable is this much longer than its line on the ground, to reach its sockets.
+pub const slack_metres = 3
+
+pub type Grade = good | warning | bad
+
+pub fn grade(millivolts: Int) -> Grade {
+  if millivolts >= good_millivolts { return :good }
+  if millivolts >= least_millivolts { :warning } else { :bad }
+}
+
+// The cable to rent for a line of this length on the ground.
+pub fn metres_to_rent(length: F64) -> Size {
+  geometry.metres(length).ceil().to_int_clamped(0, 1 << 32) + slack_metres
+}
+
+pub fn cable_metres(network: Network, to: Id) -> Size {
+  metres_to_rent(geometry.length_of(network.line_to(to)))
+}
+
+// Ohm's law: the current, which is `va / 230`, times the cable's resistance.
+pub fn loss_millivolts(va: Int, gauge: Gauge, metres: Size) -> Int {
+  claim result * 230_000 >= va * gauge.microhms * metres > (result - 1) * 230_000
+
+  (va * gauge.microhms * metres).ceil_div(supply_millivolts)
+}
+
+// The loss in the cable to `to`, which is nothing if it has none.
+pub fn loss_in_cable(network: Network, to: Id) -> Int {
+  claim result >= 0
+
+  if network.wiring.cable_to(to) is none { return 0 }
+  check = check_cable(network, to)
+  loss_millivolts(check.load_va, check.gauge, cable_metres(network, to))
+}
+
+// The loss in all the cables between `id` and the head of its circuit.
+pub fn total_loss(network: Network, id: Id) -> Int {
+  claim result >= 0
+
+  network.wiring.upstream_of(id).sum(to => loss_in_cable(network, to)) + loss_in_cable(network, id)
+}
+
+pub fn millivolts_at(network: Network, id: Id) -> Int? {
+  claim (result is none) == (network.source_of(id) is none)
+  claim if result is some(millivolts) { 0 <= millivolts <= 230_000 }
+
+  if network.source_of(id) is none { return none }
+  max(0, supply_millivolts - total_loss(network, id))
+}
+
+pub proof fn each_cable_takes_its_loss(network: Network, from: Id, to: Id) {
+  require network.wiring.feeder_of(to) == from
+  claim total_loss(network, to) == total_loss(network, from) + loss_in_cable(network, to)
+  claim if millivolts_at(network, to) is some(far) {
+    millivolts_at(network, from) is some(near) and far <= near
+  }
+}
+
+pub proof fn longer_cable_never_loses_less(va: Size, gauge: Gauge, short: Size, long: Size) {
+  require short <= long
+  claim loss_millivolts(va, gauge, short) <= loss_millivolts(va, gauge, long)
+}

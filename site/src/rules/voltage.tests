@@ -1,0 +1,33 @@
+import ./helpers { appliance, at, board, generator }
+
+// Generator 1 is 47 m from board 2. That feeds a band (3) 7 m further on, and a warmer (4).
+fn stage() -> Network {
+  var network = Network()
+  for it in [generator(0, 0), board(47, 0), appliance(:live_band, 47, 7)] { network.add(it) }
+  network.add(appliance(:food_warmer, 64, 0))
+  for (from, to) in [(1, 2), (2, 3), (2, 4)] { network.lay(from, to, []) }
+  network
+}
+
+// The first cable loses 6500 / 230 A × 50 m × 7.8 mΩ, the band's 5000 / 230 A × 10 m × 12 mΩ, and
+// the warmer's 1500 / 230 A × 20 m × 32 mΩ.
+test "the losses add up along the way" {
+  network = stage()
+  expect [1, 2, 3, 4].map(id => loss_in_cable(network, id)) == [0, 11_022, 2609, 4174]
+  expect [1, 2, 3, 4].filter_map(id => millivolts_at(network, id))
+    == [230_000, 218_978, 216_369, 214_804]
+}
+
+test "a bend makes a cable longer, and part of a metre counts as a whole one" {
+  var network = stage()
+  network.bend(2, [at(0, 10)])
+  expect cable_metres(network, 2) == 62
+}
+
+test "nothing reaches what's behind a dead board" {
+  var network = stage()
+  network.unplug(2)
+  expect millivolts_at(network, 3) is none
+}
+
+expect [218_500, 218_499, 207_000, 206_999].map(grade) == [:good, :warning, :warning, :bad]
