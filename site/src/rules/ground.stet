@@ -1,0 +1,71 @@
+// The field, and where the people are on it.
+import json { Json }
+import ./geometry { Point, Rectangle, Spot, per_metre }
+
+pub type FieldSide = Int where 30 <= it <= 200, "A field is 30 to 200 metres each way."
+pub type CanopySide = Int where 2 <= it <= 30, "A canopy is 2 to 30 metres each way."
+
+// Guest paths are 3 metres wide.
+pub const path_width = 30.0
+
+// Things are put down to the nearest half metre.
+pub const grid_step = 5
+
+pub table Purpose | label: Str       | width: CanopySide | depth: CanopySide {
+  couple          | "Couple's table" | 12                | 7
+  guests          | "Guests"         | 16                | 9
+  band            | "Band stand"     | 14                | 9
+  caterers        | "Caterers"       | 14                | 10
+}
+
+pub Purpose is Json
+
+// `at` is its middle, and its sides are in metres.
+pub data Canopy is Json {
+  name: Text,
+  purpose: Purpose,
+  at: Point,
+  width: CanopySide,
+  depth: CanopySide,
+}
+
+pub data GuestPath is Json { corners: List<Point> } where corners.size >= 2
+
+// The first canopy is the couple's table, which every plan has.
+pub data Ground is Json {
+  width: FieldSide,
+  depth: FieldSide,
+  canopies: List<Canopy>,
+  paths: List<GuestPath> = [],
+} where not canopies.is_empty()
+
+pub fn Canopy.of(purpose: Purpose, at: Point) -> Canopy {
+  Canopy { name: purpose.label, purpose, at, width: purpose.width, depth: purpose.depth }
+}
+
+pub fn Canopy.bounds(self) -> Rectangle {
+  (across, down) = (F64(@width * per_metre) / 2.0, F64(@depth * per_metre) / 2.0)
+  Spot { x, y } = @at.spot()
+  Rectangle { left: x - across, top: y - down, right: x + across, bottom: y + down }
+}
+
+pub fn Ground.couple(self) -> Spot { @canopies[0].at.spot() }
+
+pub fn Ground.bounds(self) -> Rectangle {
+  Rectangle { left: 0.0, top: 0.0, right: F64(@width * per_metre), bottom: F64(@depth * per_metre) }
+}
+
+// The nearest point of the grid that's on the field.
+pub fn Ground.snap(self, spot: Spot) -> Point {
+  Point { x: snapped(spot.x, @width), y: snapped(spot.y, @depth) }
+}
+
+fn snapped(length: F64, side: FieldSide) -> Int {
+  (length / F64(grid_step)).round().to_int_clamped(0, side * per_metre / grid_step) * grid_step
+}
+
+test "a spot snaps to the half metre, and stays on the field" {
+  ground = Ground { width: 40, depth: 30, canopies: [Canopy.of(:couple, Point { x: 0, y: 0 })] }
+  expect ground.snap(Spot { x: 12.4, y: 12.6 }) == Point { x: 10, y: 15 }
+  expect ground.snap(Spot { x: -50.0, y: 9000.0 }) == Point { x: 0, y: 300 }
+}
