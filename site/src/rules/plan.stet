@@ -1,0 +1,151 @@
+// A whole plan, and the changes that can be made to one.
+import json { Json }
+import ./catalog { Model }
+import ./equipment { Appliance, Equipment, Generator, Id }
+import ./geometry { Point, Spot, per_metre }
+import ./ground { Canopy, FieldSide, Ground, GuestPath, Purpose }
+import ./network { Network }
+
+pub data Plan is Json { title: Text, ground: Ground, network: Network }
+
+// Something that can be selected. A cable goes by the id of what it feeds.
+pub type Part = equipment(Id) | cable(Id) | canopy(Size) | path(Size)
+
+// Something that can be dragged. Bends and corners are counted from their line's start.
+pub type Handle = equipment(Id) | canopy(Size) | path(Size) | bend(Id, Size) | corner(Size, Size)
+
+// Something that can be put on the field.
+pub type Stock = generator | board | appliance(Model) | canopy(Purpose)
+
+pub fn Stock.label(self) -> Str {
+  match self {
+    :generator => "Generator"
+    :board => "Board"
+    :appliance(model) => model.label
+    :canopy(purpose) => purpose.label
+  }
+}
+
+pub fn Plan.empty() -> Plan {
+  couple = Canopy.of(:couple, Point { x: 400, y: 100 })
+  Plan {
+    title: "Our wedding",
+    ground: Ground { width: 80, depth: 50, canopies: [couple] },
+    network: Network(),
+  }
+}
+
+pub fn Plan.has(self, part: Part) -> Bool {
+  match part {
+    :equipment(id) => @network.equipment.has(id)
+    :cable(to) => @network.wiring.cable_to(to) is not none
+    :canopy(index) => index < @ground.canopies.size
+    :path(index) => index < @ground.paths.size
+  }
+}
+
+pub fn Plan.add(edit self, stock: Stock, at: Point) -> ignorable Part {
+  name = @unused_name(stock.label())
+  kind: equipment.Kind = match stock {
+    :generator => :generator(Generator {})
+    :board => :board
+    :appliance(model) => :appliance(Appliance.of(model))
+    :canopy(purpose) => {
+      @ground.canopies.push(Canopy { ..Canopy.of(purpose, at), name })
+      return :canopy(@ground.canopies.size - 1)
+    }
+  }
+
+  :equipment(@network.add(Equipment { name, at, kind }))
+}
+
+fn Plan.unused_name(self, stem: Str) -> Text {
+  names = @network.equipment.map((_, it) => it.name) + @ground.canopies.map(it => it.name)
+  var name: Text = stem, number = 1
+  while names.has(name) {
+    number += 1
+    name = "{stem} {number}"
+  }
+
+  name
+}
+
+pub fn Part.is_removable(self) -> Bool { self != :canopy(0) }
+
+pub fn Plan.remove(edit self, part: Part) {
+  if not @has(part) or not part.is_removable() { return }
+  match part {
+    :equipment(id) => @network.remove(id)
+    :cable(to) => @network.unplug(to)
+    :canopy(index) => _ = @ground.canopies.remove(index)
+    :path(index) => _ = @ground.paths.remove(index)
+  }
+}
+
+// Moves something by an offset, as far as the field allows.
+pub fn Plan.shift(edit self, handle: Handle, by: Spot) {
+  match handle {
+    :equipment(id) => @network.place(id, @shifted(@network.equipment[id].at, by))
+    :canopy(index) => @shift_canopy(index, by)
+    :path(index) => {
+      corners = @ground.paths[index].corners
+      offset = @fitted(corners, by)
+      @ground.paths[index] = GuestPath { corners: corners.map(it => @shifted(it, offset)) }
+    }
+    :bend(to, index) => {
+      var bends = @network.wiring.cable_to(to)?.bends else return
+      bends[index] = @shifted(bends[index], by)
+      @network.bend(to, bends)
+    }
+    :corner(path, index) => {
+      @ground.paths[path].corners[index] = @shifted(@ground.paths[path].corners[index], by)
+    }
+  }
+}
+
+// A canopy takes along the appliances and boards that are under it.
+fn Plan.shift_canopy(edit self, index: Size, by: Spot) {
+  canopy = @ground.canopies[index]
+  under = @network.equipment.filter(
+    (_, it) => not it.is_generator() and canopy.bounds().contains(it.at.spot())
+  )
+  offset = @fitted(under.map((_, it) => it.at) + [canopy.at], by)
+  for id, it in under { @network.place(id, @shifted(it.at, offset)) }
+  @ground.canopies[index].at = @shifted(canopy.at, offset)
+}
+
+fn Plan.shifted(self, point: Point, by: Spot) -> Point {
+  @ground.snap(Spot { x: F64(point.x) + by.x, y: F64(point.y) + by.y })
+}
+
+// As much of an offset as keeps all of these points on the field, so that they move as one.
+fn Plan.fitted(self, points: [Point], by: Spot) -> Spot {
+  var offset = by
+  for point in points {
+    moved = @shifted(point, offset)
+    offset = Spot { x: F64(moved.x - point.x), y: F64(moved.y - point.y) }
+  }
+
+  offset
+}
+
+// Adds a bend to a cable or a corner to a path, where `handle` says.
+pub fn Plan.insert(edit self, handle: Handle, at: Point) {
+  if handle is :corner(path, index) { @ground.paths[path].corners.insert(index, at) }
+  if handle is :bend(to, index) and @network.wiring.cable_to(to) is some(cable) {
+    @network.bend(to, cable.bends[..index] + [at] + cable.bends[index..])
+  }
+}
+
+// Resizes the field, but no smaller than what's on it.
+pub fn Plan.resize(edit self, width: FieldSide, depth: FieldSide) {
+  points = @network.equipment.map((_, it) => it.at)
+    + @network.wiring.feeds.values().flat_map(it => it.cable.bends)
+    + @ground.canopies.map(it => it.at)
+    + @ground.paths.flat_map(it => it.corners)
+  (@ground.width, @ground.depth) = (width, depth)
+  for point in points {
+    @ground.width = max(@ground.width, point.x.ceil_div(per_metre))
+    @ground.depth = max(@ground.depth, point.y.ceil_div(per_metre))
+  }
+}
