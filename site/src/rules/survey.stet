@@ -1,0 +1,130 @@
+// Everything that the page shows about a plan, worked out once.
+import ./catalog { Crew, Housing }
+import ./crossings { Stretch, crossings }
+import ./equipment { Equipment, Id }
+import ./geometry { Point }
+import ./load { CableCheck, Sizing }
+import ./network { Network }
+import ./noise { Engine }
+import ./plan { Plan }
+import ./voltage { Grade }
+
+pub data Supply { key id: Id, name: Text, housing: Housing, sizing: Sizing }
+
+// A cable as it's laid. Its tag, such as C3, is how the map and the lists refer to it.
+pub data Run {
+  key to: Id,
+  from: Id,
+  tag: Text,
+  line: List<Point>,
+  metres: Int,
+  check: CableCheck,
+  loss_millivolts: Int,
+  source: Id?,
+  crossings: List<Stretch>,
+}
+
+// A piece of equipment, and the power that reaches it.
+pub data Station { key id: Id, equipment: Equipment, source: Id?, millivolts: Int? }
+
+pub data Survey {
+  supplies: List<Supply>,
+  runs: List<Run>,
+  stations: List<Station>,
+  engines: List<Engine>,
+  decibels: F64?,  // This is at the couple's table, and is none if there's no generator.
+}
+
+pub fn Survey.of(plan: Plan) -> Survey {
+  engines = noise.engines(plan.network)
+  Survey {
+    supplies: supplies(plan.network),
+    runs: runs(plan),
+    stations: stations(plan.network),
+    decibels: if engines.is_empty() {
+      none
+    } else {
+      noise.decibels_at(engines, plan.ground.couple())
+    },
+    engines,
+  }
+}
+
+fn supplies(network: Network) -> List<Supply> {
+  network.equipment.filter_map((id, it) => {
+    :generator(generator) = it.kind else return none
+    sizing = load.size_generator(network, id, generator.frame)
+    Supply { id, name: it.name, housing: generator.housing, sizing }
+  })
+}
+
+fn stations(network: Network) -> List<Station> {
+  claim result.map(it => it.id) == network.equipment.keys()
+  claim every it in result { it.source == network.source_of(it.id) }
+  claim every it in result { (it.millivolts is none) == (it.source is none) }
+
+  network.equipment.keys().map(id => Station {
+    id,
+    equipment: network.equipment[id],
+    source: network.source_of(id),
+    millivolts: voltage.millivolts_at(network, id),
+  })
+}
+
+// The cables are numbered circuit by circuit, from each generator outward.
+fn runs(plan: Plan) -> List<Run> {
+  claim result.size == plan.network.wiring.feeds.size
+  claim every run in result { run.check == load.check_cable(plan.network, run.to) }
+
+  wiring = plan.network.wiring
+  ends = wiring.feeds.keys().sorted_by(to => wiring.upstream_of(to) + [to])
+  List.filled_by(ends.size, index => run_to(plan, ends[index], "C{index + 1}"))
+}
+
+fn run_to(plan: Plan, to: Id, tag: Str) -> Run {
+  network = plan.network
+  line = network.line_to(to)
+  Run {
+    to,
+    from: network.wiring.feeds[to].cable.from,
+    tag,
+    metres: voltage.cable_metres(network, to),
+    check: load.check_cable(network, to),
+    loss_millivolts: voltage.loss_in_cable(network, to),
+    source: network.source_of(to),
+    crossings: crossings(line, plan.ground.paths),
+    line,
+  }
+}
+
+pub fn Survey.station(self, id: Id) -> Station? { @stations.first_where(it => it.id == id) }
+
+pub fn Survey.supply(self, id: Id) -> Supply? { @supplies.first_where(it => it.id == id) }
+
+pub fn Survey.run_to(self, to: Id) -> Run? { @runs.first_where(it => it.to == to) }
+
+pub fn Survey.name_of(self, id: Id) -> Text { @station(id)?.equipment.name else "" }
+
+pub fn Run.ramp_metres(self) -> Int { @crossings.sum(it => it.ramp_metres()) }
+
+pub fn Station.grade(self) -> Grade { @millivolts.map(voltage.grade) else :bad }
+
+// How a crew is served: which of its appliances gets the least, and how many get nothing.
+pub data Reading { weakest: Station?, unpowered: Int }
+
+pub fn Survey.reading(self, crew: Crew) -> Reading {
+  members =
+    @stations.filter(it => it.equipment.kind is :appliance(kind) and kind.model.crew == crew)
+  powered = members.filter(it => it.millivolts is not none)
+  Reading {
+    weakest: powered.min_by(it => it.millivolts else 0),
+    unpowered: members.size - powered.size,
+  }
+}
+
+pub fn Reading.millivolts(self) -> Int? { try @weakest?.millivolts }
+
+// It's none for a crew that has no appliances.
+pub fn Reading.grade(self) -> Grade? {
+  if @unpowered > 0 { :bad } else { @weakest?.grade() }
+}
