@@ -12,7 +12,7 @@ pub fn wedding() -> Plan {
   var network = Network()
   add_stage(edit network)
   add_kitchen(edit network)
-  put(edit network, "Photo booth", at(49, 46), many(:other))
+  put(edit network, "Photo booth", at(48, 45), many(:other))
   Plan { title: "Adaeze weds Tunde", ground: field(), network }
 }
 
@@ -20,7 +20,7 @@ fn field() -> Ground {
   canopies = [
     canopy("Couple's table", :couple, at(42, 9)),
     canopy("Band stand", :band, at(26, 18)),
-    canopy("Caterers", :caterers, at(66, 18)),
+    canopy("Caterers", :caterers, at(67, 18)),
     canopy("Bride's family", :guests, at(30, 37)),
     canopy("Groom's family", :guests, at(54, 37)),
   ]
@@ -31,29 +31,29 @@ fn field() -> Ground {
 }
 
 fn add_stage(edit network: Network) {
-  generator = put(edit network, "Stage generator", at(27, 6), soundproof())
-  board = put(edit network, "Stage board", at(15, 19), :board)
+  generator = put(edit network, "Stage generator", at(26, 5), soundproof())
+  board = put(edit network, "Stage board", at(14, 18), :board)
   network.refeed(board, Cable { from: generator })
-  band = put(edit network, "Live band", at(23, 17), many(:live_band))
+  band = put(edit network, "Live band", at(22, 18), many(:live_band))
   network.refeed(band, Cable { from: board })
-  lights = put(edit network, "Stage lights", at(30, 19), many(:stage_lights))
+  lights = put(edit network, "Stage lights", at(30, 18), many(:stage_lights))
   network.refeed(lights, Cable { from: band })
-  fans = put(edit network, "Bride's fans", at(26, 38), many(:mist_fan, 4))
-  network.refeed(fans, Cable { from: board, bends: [at(15, 38)], gauge: :mm_2_5 })
+  fans = put(edit network, "Bride's fans", at(25, 37), many(:mist_fan, 4))
+  network.refeed(fans, Cable { from: board, bends: [at(14, 37)], gauge: :mm_2_5 })
 }
 
 fn add_kitchen(edit network: Network) {
-  generator = put(edit network, "Kitchen generator", at(74, 45), soundproof())
-  board = put(edit network, "Kitchen board", at(74, 29), :board)
+  generator = put(edit network, "Kitchen generator", at(75, 44), soundproof())
+  board = put(edit network, "Kitchen board", at(75, 29), :board)
   network.refeed(board, Cable { from: generator })
-  van = put(edit network, "Cooling van", at(76, 9), many(:cooling_van))
+  van = put(edit network, "Cooling van", at(76, 7), many(:cooling_van))
   network.refeed(van, Cable { from: board, gauge: :mm_4 })
-  freezers = put(edit network, "Freezers", at(69, 19), many(:freezer, 3))
+  freezers = put(edit network, "Freezers", at(69, 18), many(:freezer, 3))
   network.refeed(freezers, Cable { from: board })
-  fans = put(edit network, "Groom's fans", at(57, 38), many(:mist_fan, 4))
+  fans = put(edit network, "Groom's fans", at(59, 37), many(:mist_fan, 4))
   network.refeed(fans, Cable { from: board, gauge: :mm_2_5 })
-  couple_fans = put(edit network, "Couple's fans", at(52, 11), many(:industrial_fan, 2))
-  network.refeed(couple_fans, Cable { from: fans, bends: [at(52, 38)] })
+  couple_fans = put(edit network, "Couple's fans", at(52, 8), many(:industrial_fan, 2))
+  network.refeed(couple_fans, Cable { from: fans, bends: [at(59, 25), at(52, 18)] })
 }
 
 fn at(x: Int, y: Int) -> Point {

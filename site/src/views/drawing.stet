@@ -1,0 +1,102 @@
+// Draws a plan. Nothing here can be pressed, so the editor and the printed sheet both use it.
+import icons { Icon }
+import ../rules/geometry { length_of, spot_along }
+import ../rules/plan { Plan }
+import ../rules/survey { Run, Station, Survey }
+import ../rules/units
+import ./scenery { Couple, Grass, Paths, ScaleBar, Tent, points }
+import ./symbols
+
+pub view Drawing(plan: Plan, survey: Survey) {
+  scale = scenery.marker_scale(plan.ground)
+
+  <g class="drawing" style.--scale={scale} aria-hidden="true">
+    <Grass ground={plan.ground}/>
+    <Paths paths={plan.ground.paths}/>
+    for i, canopy in plan.ground.canopies key i { <Tent canopy={canopy} scale={scale}/> }
+    <Couple
+      at={plan.ground.canopies[0].at}
+      label={survey.decibels.map(units.decibels) else ""}
+      scale={scale}
+    />
+    for run in survey.runs {
+      <Wire run={run} circuit={symbols.circuit(survey, run.source)}/>
+    }
+    for run in survey.runs { <WireMarks run={run} scale={scale}/> }
+    for station in survey.stations {
+      <Marker station={station} survey={survey} scale={scale}/>
+    }
+    <ScaleBar ground={plan.ground} scale={scale}/>
+  </g>
+}
+
+// A thicker cable is drawn thicker, and a ramp goes under it wherever it's on a guest path.
+view Wire(run: Run, circuit: Int) {
+  <g class="wire circuit-{circuit}" class.overloaded={run.check.is_overloaded} data-tag={run.tag}>
+    for i, crossing in run.crossings key i {
+      dashes = "0 {crossing.from} {crossing.to - crossing.from} {length_of(run.line)}"
+      <polyline class="ramp-edge" points={points(run.line)} stroke-dasharray={dashes}/>
+      <polyline class="ramp" points={points(run.line)} stroke-dasharray={dashes}/>
+    }
+    <polyline class="core" points={points(run.line)} style.--gauge={Int(run.check.gauge)}/>
+  </g>
+}
+
+view WireMarks(run: Run, scale: F64) {
+  middle = spot_along(run.line, tag_distance(run))
+
+  <g
+    class="tag"
+    class.overloaded={run.check.is_overloaded}
+    transform="translate({middle.x} {middle.y}) scale({scale})"
+  >
+    <rect x="-11" y="-6.5" width="22" height="13" rx="6.5"/>
+    <text y="3">{run.tag}</text>
+  </g>
+  for i, crossing in run.crossings key i {
+    at = spot_along(run.line, (crossing.from + crossing.to) / 2.0)
+    <g class="crossing" transform="translate({at.x.round()} {at.y.round()}) scale({scale})">
+      <path d="M0 -9L9 7H-9z"/>
+      <text y="5">"!"</text>
+    </g>
+  }
+}
+
+// A tag goes halfway along its cable, unless that's on a ramp.
+fn tag_distance(run: Run) -> F64 {
+  half = length_of(run.line) / 2.0
+  ramp = run.crossings.first_where(it => it.from - 15.0 < half < it.to + 15.0) else return half
+  if ramp.from > 50.0 { ramp.from - 20.0 } else { ramp.to + 20.0 }
+}
+
+view Marker(station: Station, survey: Survey, scale: F64) {
+  it = station.equipment
+
+  <g
+    class="marker circuit-{symbols.circuit(survey, station.source)}"
+    data-id={station.id}
+    data-grade={station.grade().name}
+    transform="translate({it.at.x} {it.at.y}) scale({scale})"
+  >
+    match it.kind {
+      :generator(_) => {
+        <rect class="body solid" x="-20" y="-14" width="40" height="28" rx="6"/>
+        <path class="vents" d="M5 -6h9M5 0h9M5 6h9"/>
+        <Icon name={icons.zap} class="on-solid" x="-16" y="-8" width="16" height="16"/>
+        <text class="name" y="26">{it.name}</text>
+        <text class="figure" y="38">{survey.supply(station.id)?.sizing.frame.label else ""}</text>
+      }
+      :board => {
+        <rect class="body solid" x="-9" y="-9" width="18" height="18" rx="4"/>
+        <path class="sockets" d="M-3.5 -3.5h0M3.5 -3.5h0M-3.5 3.5h0M3.5 3.5h0"/>
+        <text class="name" y="21">{it.name}</text>
+      }
+      :appliance(_) => {
+        <circle class="body" r="12.5"/>
+        <Icon name={symbols.kind_icon(it.kind)} x="-8" y="-8" width="16" height="16"/>
+        <text class="name" y="24">{it.label()}</text>
+        <text class="figure" y="36">{station.millivolts.map(units.volts) else "Unpowered"}</text>
+      }
+    }
+  </g>
+}
