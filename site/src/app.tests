@@ -11,3 +11,10 @@ test "the map draws each cable's line, and marks where it's on a guest path" {
   )
   expect tab.attribute(css(".crossing"), "transform") == "translate(590 280) scale(1)"
 }
+
+// The kitchen generator makes 71 dB at 7 m. With the other's help, 70 dB reaches 7.9 m above it.
+test "the ground is shaded round each generator, out to where the noise falls" {
+  tab = open_tab("/")
+  outline = tab.attribute(css("path.level-70"), "d") else ""
+  expect outline.contains("750 361")
+}

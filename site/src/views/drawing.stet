@@ -4,6 +4,7 @@ import ../rules/geometry { length_of, spot_along }
 import ../rules/plan { Plan }
 import ../rules/survey { Run, Station, Survey }
 import ../rules/units
+import ./noise_map { NoiseMap }
 import ./scenery { Couple, Grass, Paths, ScaleBar, Tent, points }
 import ./symbols
 
@@ -12,6 +13,7 @@ pub view Drawing(plan: Plan, survey: Survey) {
 
   <g class="drawing" style.--scale={scale} aria-hidden="true">
     <Grass ground={plan.ground}/>
+    <NoiseMap engines={survey.engines} bounds={plan.ground.bounds()}/>
     <Paths paths={plan.ground.paths}/>
     for i, canopy in plan.ground.canopies key i { <Tent canopy={canopy} scale={scale}/> }
     <Couple
