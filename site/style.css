@@ -9,6 +9,7 @@
   --good: light-dark(#17663a, #7fdba2);
   --warning: light-dark(#965400, #ffc266);
   --bad: light-dark(#c01c1c, #ff8f85);
+  --paper: light-dark(#faf5ee, #161315);
   --map-ink: light-dark(#25301c, #eef0e6);
   --map-paper: light-dark(#fffdf8, #1d1a1e);
 }

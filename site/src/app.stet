@@ -1,12 +1,35 @@
 // A planner for the generators at an outdoor wedding.
-import ./rules/example
-import ./rules/survey { Survey }
-import ./views/drawing { Drawing }
+import icons { Icon }
+import ./state/editor
+import ./views/field { Field }
+import ./views/meters { Meters }
 
 view Page() {
-  live plan = example.wedding()
-
-  <svg id="field" viewBox="0 0 800 500" role="img" aria-label="The wedding ground">
-    <Drawing plan={@plan} survey={Survey.of(@plan)}/>
-  </svg>
+  <div class="app">
+    <header>
+      <h1><Icon name={icons.zap}/>"Owambe Power"</h1>
+      <div class="actions">
+        <button
+          class="ghost icon"
+          aria-label="Undo"
+          disabled={not editor.can_undo}
+          on.click={editor.step_back()}
+        >
+          <Icon name={icons.undo_2}/>
+        </button>
+        <button
+          class="ghost icon"
+          aria-label="Redo"
+          disabled={not editor.can_redo}
+          on.click={editor.step_forward()}
+        >
+          <Icon name={icons.redo_2}/>
+        </button>
+      </div>
+    </header>
+    <main class="workspace">
+      <div class="readings"><Meters/></div>
+      <div class="map"><Field/></div>
+    </main>
+  </div>
 }

@@ -1,0 +1,48 @@
+// Steps and readings that the page tests share. Positions are in metres.
+import json
+import test_tabs { BrowserTab, css, open_blank_tab }
+import ./rules/equipment { Appliance, Equipment, Generator }
+import ./rules/helpers { at }
+import ./rules/plan { Plan }
+
+// The couple are at (40, 10). A 10 kVA open generator (1) is 28 m below them, and a live band (2)
+// is on a cable 17 m to its left.
+pub fn one_band() -> Plan {
+  var plan = Plan.empty()
+  plan.add(:generator, at(40, 38))
+  plan.add(:appliance(:live_band), at(23, 38))
+  plan.network.set_generator(1, Generator { frame: :kva_10 })
+  plan.network.lay(1, 2, []) catch _ { panic("the band can be fed") }
+  plan
+}
+
+pub fn open_plan(plan: Plan) -> BrowserTab {
+  tab = open_blank_tab()
+  tab.store(:local, "plan", json.encode(plan))
+  tab.visit("/")
+  tab
+}
+
+pub fn point(tab: BrowserTab, x: F64, y: F64) { tab.point_at(css("#field"), x * 10.0, y * 10.0) }
+
+pub fn click_at(tab: BrowserTab, x: F64, y: F64) {
+  point(tab, x, y)
+  tab.pointer_down()
+  tab.pointer_up()
+}
+
+// Drags, and doesn't yet let go.
+pub fn pull(tab: BrowserTab, from: (F64, F64), to: (F64, F64)) {
+  point(tab, from.0, from.1)
+  tab.pointer_down()
+  point(tab, to.0, to.1)
+}
+
+pub fn drag(tab: BrowserTab, from: (F64, F64), to: (F64, F64)) {
+  pull(tab, from, to)
+  tab.pointer_up()
+}
+
+pub fn meter(tab: BrowserTab, name: Str) -> Text { tab.texts(css("#meter-{name} strong")).join("") }
+
+pub fn text_of(tab: BrowserTab, selector: Str) -> Text { tab.texts(css(selector)).join(" | ") }

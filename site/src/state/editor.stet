@@ -1,0 +1,74 @@
+// The plan that's being edited, its history, and what's selected in it.
+import storage
+import extra/undo
+import ../rules/example
+import ../rules/plan { Part, Plan }
+import ../rules/survey { Survey }
+
+live store = storage.slot("plan", example.wedding(), on.outside_change: forget_history())
+
+var history = undo.History<Plan>.new(max_steps: 200)
+
+// How the plan would be if the drag that's under way ended now. It's never saved.
+var draft: Plan? = none
+
+// How the plan was before the latest change, so that the meters can show what that did.
+var earlier: Plan? = none
+
+var chosen: Part? = none
+
+pub live saved = @store.value
+pub live current = @draft else @saved
+pub live survey = Survey.of(@current)
+pub live survey_before = if @draft is none { @earlier.map(Survey.of) } else { Survey.of(@saved) }
+pub live selected = if @chosen is some(part) and @current.has(part) { @chosen } else { none }
+pub live can_undo = @history.can_undo()
+pub live can_redo = @history.can_redo()
+pub live is_dragging = @draft is not none
+
+pub fn select(part: Part?) { @chosen = part }
+
+// Saves a changed plan, as one step to undo.
+pub fn commit(next: Plan) {
+  @draft = none
+  if next == @saved { return }
+  @history.record(@saved)
+  show(next)
+}
+
+pub fn change(make_change: fn(edit Plan)) {
+  var next = copy @saved
+  make_change(edit next)
+  commit(next)
+}
+
+pub fn preview(next: Plan?) { @draft = next }
+
+pub fn step_back() {
+  var next = copy @saved
+  if @history.undo(edit next) { revisit(next) }
+}
+
+pub fn step_forward() {
+  var next = copy @saved
+  if @history.redo(edit next) { revisit(next) }
+}
+
+// Canopies and paths go by their positions, so a selection is dropped if those may have changed.
+fn revisit(next: Plan) {
+  (now, then) = (@saved.ground, next.ground)
+  if now.canopies.size != then.canopies.size or now.paths.size != then.paths.size { @chosen = none }
+  @draft = none
+  show(next)
+}
+
+fn show(next: Plan) {
+  @earlier = @saved
+  @store.set(next)
+}
+
+// Another tab has changed the plan, and Undo here would erase its work.
+fn forget_history() {
+  @history.clear()
+  (@draft, @earlier, @chosen) = (none, none, none)
+}

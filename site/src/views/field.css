@@ -1,0 +1,27 @@
+/* The map is as large as fits in its container, and keeps the field's shape. */
+.frame {
+  width: min(100cqw, 100cqh * var(--shape));
+  border-radius: 12px;
+  overflow: hidden;
+  box-shadow: 0 1px 2px #0002, 0 6px 22px #0002;
+}
+
+#field { display: block; width: 100%; touch-action: none }
+
+.target { --ring: light-dark(#9d1c4f, #ffb3d0); cursor: pointer; outline: none }
+.target.movable { cursor: move }
+.target :is(circle, rect) { fill: transparent; stroke: var(--ring); stroke-opacity: 0; stroke-width: calc(2px * var(--scale)) }
+.target:hover :is(circle, rect) { stroke-opacity: 0.4 }
+.target[aria-pressed="true"] :is(circle, rect) { stroke-opacity: 1 }
+
+.target polyline {
+  fill: none;
+  stroke: var(--ring);
+  stroke-opacity: 0;
+  stroke-width: calc(13px * var(--scale));
+  stroke-linecap: round;
+  stroke-linejoin: round;
+}
+.target polyline.wide { stroke-width: 30 }
+.target:hover polyline { stroke-opacity: 0.12 }
+.target[aria-pressed="true"] polyline { stroke-opacity: 0.25 }

@@ -1,0 +1,87 @@
+// The map that's edited. Invisible targets lie over the drawing, to be pressed and dragged.
+import extra/zoomable { Zoomable }
+import ../rules/plan { Handle, Part }
+import ../state/dragging
+import ../state/editor
+import ./drawing { Drawing }
+import ./scenery { points }
+
+pub view Field() {
+  bounds = editor.current.ground.bounds()
+
+  <div class="frame" style.--shape={bounds.right / bounds.bottom}>
+    <Zoomable label="The wedding ground" most={5.0}>
+      <svg
+        id="field"
+        viewBox="0 0 {bounds.right} {bounds.bottom}"
+        style.--scale={scenery.marker_scale(editor.current.ground)}
+        on.pointerdown={editor.select(none)}
+        on.pointermove={dragging.follow(event)}
+        on.pointerup={dragging.release(event)}
+        on.pointercancel={dragging.cancel()}
+      >
+        <Drawing plan={editor.current} survey={editor.survey}/>
+        <Targets/>
+      </svg>
+    </Zoomable>
+  </div>
+}
+
+view Targets() {
+  field = editor.current.ground
+  scale = scenery.marker_scale(field)
+
+  for i, path in field.paths key i {
+    <Target part={:path(i)} handle={:path(i)} label="Guest path {i + 1}">
+      <polyline class="wide" points={points(path.corners)}/>
+    </Target>
+  }
+  for i, canopy in field.canopies key i {
+    bounds = canopy.bounds()
+    <Target part={:canopy(i)} handle={:canopy(i)} label={canopy.name}>
+      <rect
+        x={bounds.left - 4.0}
+        y={bounds.top - 4.0}
+        width={bounds.right - bounds.left + 8.0}
+        height={bounds.bottom - bounds.top + 8.0}
+        rx="5"
+      />
+    </Target>
+  }
+  for run in editor.survey.runs {
+    <Target part={:cable(run.to)} label="Cable {run.tag}">
+      <polyline points={points(run.line)}/>
+    </Target>
+  }
+  for station in editor.survey.stations {
+    it = station.equipment
+    <Target part={:equipment(station.id)} handle={:equipment(station.id)} label={it.name}>
+      <circle cx={it.at.x} cy={it.at.y} r={scale * if it.is_generator() { 27.0 } else { 18.0 }}/>
+    </Target>
+  }
+}
+
+view Target(part: Part, handle: Handle? = none, label: Str, children: view()) {
+  fn press(event: PointerEvent) {
+    if event.button != 0 { return }
+
+    // The frame would take the press as the start of a pan.
+    event.stop_propagation()
+    editor.select(part)
+    if handle is some(held) { dragging.grab(held, event) }
+  }
+
+  <g
+    class="target"
+    class.movable={handle is not none}
+    role="button"
+    tabindex="0"
+    aria-label={label}
+    aria-pressed={editor.selected == part}
+    on.pointerdown={press(event)}
+    on.pointermove={}
+    on.focus={editor.select(part)}
+  >
+    children()
+  </g>
+}

@@ -1,0 +1,64 @@
+import test_tabs { css, open_tab }
+import ../helpers { drag, meter, one_band, open_plan, point, pull, text_of }
+
+with test_tabs
+
+// 78 dB at 7 m is 66.0 at 28 m, and 62.1 at 43.4 m. The band draws 21.7 A through 4 mm² cable, and
+// loses 5.22 V in 20 m of it, or 12.0 V in 46 m.
+test "dragging a generator away quiets the couple and lowers the band's voltage" {
+  tab = open_plan(one_band())
+  expect (meter(tab, "noise"), meter(tab, "band")) == ("66.0 dB", "224.7 V")
+  pull(tab, (40.0, 38.0), (65.0, 45.5))
+  expect (meter(tab, "noise"), meter(tab, "band")) == ("62.1 dB", "218.0 V")
+  tab.pointer_up()
+  expect text_of(tab, ".change") == "▼ 3.9 | ▼ 6.7"
+  expect text_of(tab, ".change.better") == "▼ 3.9"
+  expect text_of(tab, ".verdict")
+    == "Voices are raised | Low at Live band | None placed yet | None placed yet"
+}
+
+test "a whole drag is one step to undo, and is saved" {
+  tab = open_plan(one_band())
+  pull(tab, (40.0, 38.0), (50.0, 40.0))
+  point(tab, 65.0, 45.5)
+  tab.pointer_up()
+  tab.click("Undo")
+  expect meter(tab, "noise") == "66.0 dB" and tab.is_disabled("Undo")
+  tab.click("Redo")
+  tab.reload()
+  expect meter(tab, "noise") == "62.1 dB"
+}
+
+test "a click selects, and moves nothing" {
+  tab = open_plan(one_band())
+  drag(tab, (41.0, 38.0), (41.2, 38.0))
+  expect tab.attribute(css(".target[aria-label=Generator]"), "aria-pressed") == "true"
+  expect tab.is_disabled("Undo")
+}
+
+test "a touch that's interrupted puts the generator back" {
+  tab = open_plan(one_band())
+  tab.finger_down(css("#field"), 400.0, 380.0)
+  tab.finger_move(css("#field"), 650.0, 455.0)
+  expect meter(tab, "noise") == "62.1 dB"
+  tab.cancel_touch()
+  expect meter(tab, "noise") == "66.0 dB" and tab.is_disabled("Undo")
+}
+
+test "a drag doesn't overwrite what another tab saves meanwhile" {
+  tab = open_plan(one_band())
+  other = open_tab("/")
+  pull(tab, (23.0, 38.0), (10.0, 10.0))
+  drag(other, (40.0, 38.0), (40.0, 24.0))
+  point(tab, 12.0, 12.0)
+  tab.pointer_up()
+  expect meter(tab, "noise") == "72.0 dB" and meter(tab, "band") == meter(other, "band")
+}
+
+test "a drag follows the pointer while the map is zoomed in" {
+  tab = open_plan(one_band())
+  tab.click("Zoom in")
+  test_tabs.wait(1s)
+  drag(tab, (40.0, 36.5), (40.0, 22.5))
+  expect meter(tab, "noise") == "72.0 dB"
+}
