@@ -29,4 +29,6 @@ h1 :global(svg) { fill: #e2b04a }
 }
 
 .readings { grid-area: readings }
+.tools { grid-area: tools }
+.advice { grid-area: hint }
 .map { grid-area: map; container-type: size; display: grid; place-items: center }

@@ -1,8 +1,10 @@
 // A planner for the generators at an outdoor wedding.
 import icons { Icon }
+import widgets/toasts
 import ./state/editor
 import ./views/field { Field }
 import ./views/meters { Meters }
+import ./views/toolbox { Hint, Toolbox }
 
 view Page() {
   <div class="app">
@@ -29,7 +31,10 @@ view Page() {
     </header>
     <main class="workspace">
       <div class="readings"><Meters/></div>
+      <div class="tools"><Toolbox/></div>
+      <div class="advice"><Hint/></div>
       <div class="map"><Field/></div>
     </main>
+    <toasts.ToastList/>
   </div>
 }

@@ -55,6 +55,13 @@ pub fn Ground.bounds(self) -> Rectangle {
   Rectangle { left: 0.0, top: 0.0, right: F64(@width * per_metre), bottom: F64(@depth * per_metre) }
 }
 
+pub fn Ground.middle(self) -> Point {
+  Point { x: @width * per_metre / 2, y: @depth * per_metre / 2 }
+}
+
+// How much to enlarge markers and labels, so that they look the same on a field of any size.
+pub fn Ground.marker_scale(self) -> F64 { max(F64(@width) / 80.0, F64(@depth) / 50.0) }
+
 // The nearest point of the grid that's on the field.
 pub fn Ground.snap(self, spot: Spot) -> Point {
   Point { x: snapped(spot.x, @width), y: snapped(spot.y, @depth) }

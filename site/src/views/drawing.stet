@@ -9,7 +9,7 @@ import ./scenery { Couple, Grass, Paths, ScaleBar, Tent, points }
 import ./symbols
 
 pub view Drawing(plan: Plan, survey: Survey) {
-  scale = scenery.marker_scale(plan.ground)
+  scale = plan.ground.marker_scale()
 
   <g class="drawing" style.--scale={scale} aria-hidden="true">
     <Grass ground={plan.ground}/>

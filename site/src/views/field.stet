@@ -3,8 +3,10 @@ import extra/zoomable { Zoomable }
 import ../rules/plan { Handle, Part }
 import ../state/dragging
 import ../state/editor
+import ../state/tools
 import ./drawing { Drawing }
 import ./scenery { points }
+import ./sketch { Sketch }
 
 pub view Field() {
   bounds = editor.current.ground.bounds()
@@ -14,14 +16,14 @@ pub view Field() {
       <svg
         id="field"
         viewBox="0 0 {bounds.right} {bounds.bottom}"
-        style.--scale={scenery.marker_scale(editor.current.ground)}
+        style.--scale={editor.current.ground.marker_scale()}
         on.pointerdown={editor.select(none)}
         on.pointermove={dragging.follow(event)}
         on.pointerup={dragging.release(event)}
         on.pointercancel={dragging.cancel()}
       >
         <Drawing plan={editor.current} survey={editor.survey}/>
-        <Targets/>
+        if tools.tool is :hand { <Targets/> } else { <Sketch/> }
       </svg>
     </Zoomable>
   </div>
@@ -29,7 +31,7 @@ pub view Field() {
 
 view Targets() {
   field = editor.current.ground
-  scale = scenery.marker_scale(field)
+  scale = field.marker_scale()
 
   for i, path in field.paths key i {
     <Target part={:path(i)} handle={:path(i)} label="Guest path {i + 1}">

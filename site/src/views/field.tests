@@ -1,5 +1,5 @@
 import test_tabs { css, open_tab }
-import ../helpers { drag, meter, one_band, open_plan, point, pull, text_of }
+import ../steps { drag, meter, one_band, open_plan, point, pull, text_of }
 
 with test_tabs
 

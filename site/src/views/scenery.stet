@@ -6,11 +6,6 @@ import ../rules/ground { Canopy, Ground, GuestPath }
 // A line as an SVG `points` attribute.
 pub fn points(line: [Point]) -> Text { line.map(it => "{it.x},{it.y}").join(" ") }
 
-// How much to enlarge markers and labels, so that they look the same on a field of any size.
-pub fn marker_scale(ground: Ground) -> F64 {
-  max(F64(ground.width) / 80.0, F64(ground.depth) / 50.0)
-}
-
 // The grass is mown in stripes that are 5 metres wide.
 pub view Grass(ground: Ground) {
   (width, depth) = (ground.width * per_metre, ground.depth * per_metre)

@@ -1,0 +1,135 @@
+// The tool that's in hand, and what a press on the field does with it.
+import widgets/toasts
+import ../rules/equipment { Id }
+import ../rules/geometry { Point, Spot }
+import ../rules/ground { GuestPath }
+import ../rules/network { Refusal }
+import ../rules/plan { Stock }
+import ../rules/wiring { Cable }
+import ./dragging
+import ./editor
+
+// A cable has no start until its first end has been picked.
+pub type Tool = hand | placing(Stock) | cable(start: Id?, bends: List<Point>) | path(List<Point>)
+
+// Where the pointer is, and the equipment that it's on.
+pub data Aim { at: Point, equipment: Id? }
+
+pub var tool = Tool.hand
+pub var aim: Aim? = none
+
+// The pointer that's down on the field. A second finger is ignored.
+var pressed: Int? = none
+
+pub fn pick(next: Tool) {
+  dragging.cancel()
+  (@tool, @aim, @pressed) = (next, none, none)
+  if next is not :hand { editor.select(none) }
+}
+
+fn aim_of(event: PointerEvent) -> Aim {
+  (spot, pixel) = dragging.locate(event)
+  nearest = editor.survey.stations.min_by(it => gap(it.equipment.at, spot))
+  reach = max(20.0 * editor.current.ground.marker_scale(), 16.0 * pixel)
+  if nearest is some(station)
+      and @tool is :cable(_, _)
+      and F64(gap(station.equipment.at, spot)) <= reach {
+    return Aim { at: station.equipment.at, equipment: station.id }
+  }
+
+  Aim { at: editor.current.ground.snap(spot), equipment: none }
+}
+
+fn gap(point: Point, spot: Spot) -> Int { point.spot().distance_to(spot).to_int_clamped() }
+
+pub fn hover(event: PointerEvent) { @aim = aim_of(event) }
+
+pub fn leave() { (@aim, @pressed) = (none, none) }
+
+// A cable starts at the press, so that it can be dragged out as well as clicked out.
+pub fn press(event: PointerEvent) {
+  if event.button != 0 or @pressed is not none { return }
+  (@aim, @pressed) = (aim_of(event), event.id)
+  if @tool is :cable(none, _) { @tool = :cable(@aim?.equipment, []) }
+}
+
+pub fn release(event: PointerEvent) {
+  if @pressed != event.id { return }
+  @pressed = none
+  Aim { at, equipment } = aim_of(event)
+  match copy @tool {
+    :placing(stock) => place(stock, at)
+    :cable(some(start), bends) => match equipment {
+      some(end) => if end != start { lay(start, end, bends) }
+      none => if bends.last() != at { @tool = :cable(start, bends + [at]) }
+    }
+    :path(corners) => if corners.last() == at {
+      finish_path()
+    } else {
+      @tool = :path(corners + [at])
+    }
+    :hand | :cable(none, _) => {}
+  }
+}
+
+pub fn place(stock: Stock, at: Point) {
+  var next = copy editor.saved
+  part = next.add(stock, at)
+  editor.commit(next)
+  pick(:hand)
+  editor.select(part)
+}
+
+pub fn finish_path() {
+  :path(corners) = copy @tool else return
+  if corners.size < 2 { return }
+  editor.change(it => it.ground.paths.push(GuestPath { corners }))
+  pick(:hand)
+  editor.select(:path(editor.saved.ground.paths.size - 1))
+}
+
+fn lay(start: Id, end: Id, bends: [Point]) {
+  @tool = :cable(none, [])
+  var next = copy editor.saved
+  _ = next.network.lay(start, end, bends) catch refusal {
+    return refuse(refusal, start, end, bends)
+  }
+
+  editor.commit(next)
+}
+
+// Says why a cable can't be laid, and offers it in place of the one that's in its way.
+action refuse(refusal: Refusal, start: Id, end: Id, bends: List<Point>) {
+  overlap if running
+
+  seen = copy editor.saved
+  (to, cable) = if refusal == :already_fed(start) or not seen.network.can_feed(start, end) {
+    (start, Cable { from: end, bends: bends.reversed() })
+  } else {
+    (end, Cable { from: start, bends })
+  }
+
+  if not seen.network.can_feed(cable.from, to) or seen.network.wiring.feeder_of(to) == cable.from {
+    return toasts.show(explain(refusal), kind: :error)
+  }
+
+  offer = "Feed {editor.survey.name_of(to)} this way instead"
+  if not await toasts.show_with_button(explain(refusal), offer, kind: :error) { return }
+  if editor.saved != seen {
+    return toasts.show("The plan has changed since then. Lay the cable again.")
+  }
+
+  editor.change(it => it.network.refeed(to, cable))
+}
+
+fn explain(refusal: Refusal) -> Text {
+  match refusal {
+    :would_join(one, other) => {
+      names = "{editor.survey.name_of(one)} and {editor.survey.name_of(other)}"
+      "That would join {names}. Two generators can never be joined."
+    }
+    :would_loop => "Those two are already on the same circuit."
+    :already_fed(id) => "{editor.survey.name_of(id)} already has a cable that feeds it."
+    :missing => "One end of that cable is no longer on the field."
+  }
+}

@@ -1,0 +1,87 @@
+import test_tabs { BrowserTab, css }
+import ../steps { click_at, drag, meter, one_band, open_plan, point, text_of }
+import ../rules/helpers { at }
+import ../rules/plan { Plan }
+
+with test_tabs
+
+// A second generator (3) is at (10, 38), on the band's other side.
+fn two_generators() -> BrowserTab {
+  var plan = one_band()
+  plan.add(:generator, at(10, 38))
+  tab = open_plan(plan)
+  tab.click("Cable")
+  tab
+}
+
+// A freezer draws 500 / 230 A, and loses 2.30 V in 20 + 10 + 3 m of 1.5 mm² cable.
+test "someone places a freezer and a generator, and lays a bent cable between them" {
+  tab = open_plan(Plan.empty())
+  tab.click("Appliance")
+  tab.click("Add Chest freezer")
+  click_at(tab, 30.0, 30.0)
+  expect text_of(tab, "#meter-caterers .verdict") == "Unpowered"
+  tab.click(css("button", text: "Generator"))
+  click_at(tab, 10.0, 40.0)
+  tab.click("Cable")
+  click_at(tab, 10.0, 40.0)
+  click_at(tab, 30.0, 40.0)
+  point(tab, 30.5, 30.5)
+  expect text_of(tab, "#loose-length") == "33 m"
+  click_at(tab, 30.5, 30.5)
+  expect meter(tab, "caterers") == "227.7 V"
+  expect tab.attribute(css(".core"), "points") == "100,400 300,400 300,300"
+}
+
+test "a cable between two generators is refused" {
+  tab = two_generators()
+  drag(tab, (10.0, 38.0), (40.0, 38.0))
+  expect tab.has_text(css(".toast"), "That would join Generator 2 and Generator.")
+  expect tab.count(css(".wire")) == 1 and tab.is_disabled("Undo")
+}
+
+test "a second feed to the band is refused, but can take the place of the first" {
+  tab = two_generators()
+  (from, to) = each(((10.0, 38.0), (23.0, 38.0)), ((23.0, 38.0), (10.0, 38.0)))
+  drag(tab, from, to)
+  expect tab.attribute(css(".core"), "points") == "400,380 230,380"
+  tab.click("Feed Live band this way instead")
+  expect tab.attribute(css(".core"), "points") == "100,380 230,380"
+}
+
+test "an offer lapses once the plan has changed" {
+  tab = two_generators()
+  drag(tab, (10.0, 38.0), (23.0, 38.0))
+  tab.click("Move")
+  drag(tab, (40.0, 38.0), (40.0, 30.0))
+  tab.click("Feed Live band this way instead")
+  expect tab.attribute(css(".core"), "points") == "400,300 230,380"
+}
+
+test "a cable that's given up halfway leaves nothing behind" {
+  tab = two_generators()
+  click_at(tab, 10.0, 38.0)
+  click_at(tab, 10.0, 20.0)
+  expect tab.count(css(".loose")) == 1
+  tab.click("Cancel")
+  expect tab.count(css(".loose")) == 0 and tab.is_disabled("Undo")
+}
+
+test "a path that's drawn over a cable marks the crossing" {
+  tab = open_plan(one_band())
+  tab.click("Path")
+  click_at(tab, 30.0, 20.0)
+  click_at(tab, 30.0, 20.0)
+  expect tab.is_disabled("Finish path")
+  click_at(tab, 30.0, 45.0)
+  tab.click("Finish path")
+  expect tab.attribute(css(".crossing"), "transform") == "translate(300 380) scale(1)"
+}
+
+test "a canopy can be placed without the pointer" {
+  tab = open_plan(Plan.empty())
+  tab.click("Canopy")
+  tab.click("Add canopy: Guests")
+  tab.click("Put it in the middle")
+  expect tab.attribute(css(".tent[data-purpose=guests]"), "transform") == "translate(320 205)"
+}
