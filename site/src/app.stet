@@ -1,13 +1,20 @@
 // A planner for the generators at an outdoor wedding.
 import icons { Icon }
+import widgets/shortcuts
 import widgets/toasts
+import ./state/commands
 import ./state/editor
 import ./views/field { Field }
 import ./views/meters { Meters }
 import ./views/toolbox { Hint, Toolbox }
 
 view Page() {
-  <div class="app">
+  var listener = shortcuts.Listener()
+
+  <div
+    class="app"
+    on.keydown={if @listener.press(event, commands.all) is some(order) { commands.run(order) }}
+  >
     <header>
       <h1><Icon name={icons.zap}/>"Owambe Power"</h1>
       <div class="actions">
@@ -15,7 +22,7 @@ view Page() {
           class="ghost icon"
           aria-label="Undo"
           disabled={not editor.can_undo}
-          on.click={editor.step_back()}
+          on.click={commands.run(:undo)}
         >
           <Icon name={icons.undo_2}/>
         </button>
@@ -23,7 +30,7 @@ view Page() {
           class="ghost icon"
           aria-label="Redo"
           disabled={not editor.can_redo}
-          on.click={editor.step_forward()}
+          on.click={commands.run(:redo)}
         >
           <Icon name={icons.redo_2}/>
         </button>

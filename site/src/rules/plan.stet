@@ -137,6 +137,17 @@ pub fn Plan.insert(edit self, handle: Handle, at: Point) {
   }
 }
 
+// Takes out a bend, or a corner that its path can spare.
+pub fn Plan.take_out(edit self, handle: Handle) {
+  if handle is :corner(path, index) and @ground.paths[path].corners.size > 2 {
+    _ = @ground.paths[path].corners.remove(index)
+  }
+
+  if handle is :bend(to, index) and @network.wiring.cable_to(to) is some(cable) {
+    @network.bend(to, cable.bends[..index] + cable.bends[index + 1..])
+  }
+}
+
 // Resizes the field, but no smaller than what's on it.
 pub fn Plan.resize(edit self, width: FieldSide, depth: FieldSide) {
   points = @network.equipment.map((_, it) => it.at)

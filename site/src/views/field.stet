@@ -1,10 +1,12 @@
 // The map that's edited. Invisible targets lie over the drawing, to be pressed and dragged.
 import extra/zoomable { Zoomable }
+import ../rules/geometry { Spot }
 import ../rules/plan { Handle, Part }
 import ../state/dragging
 import ../state/editor
 import ../state/tools
 import ./drawing { Drawing }
+import ./grips { Grips }
 import ./scenery { points }
 import ./sketch { Sketch }
 
@@ -61,6 +63,7 @@ view Targets() {
       <circle cx={it.at.x} cy={it.at.y} r={scale * if it.is_generator() { 27.0 } else { 18.0 }}/>
     </Target>
   }
+  <Grips/>
 }
 
 view Target(part: Part, handle: Handle? = none, label: Str, children: view()) {
@@ -73,6 +76,22 @@ view Target(part: Part, handle: Handle? = none, label: Str, children: view()) {
     if handle is some(held) { dragging.grab(held, event) }
   }
 
+  fn nudge(event: KeyEvent) {
+    held = handle else return
+    step = if event.shift { 50.0 } else { 10.0 }
+    by = match event.key {
+      "ArrowLeft" => Spot { x: -step, y: 0.0 }
+      "ArrowRight" => Spot { x: step, y: 0.0 }
+      "ArrowUp" => Spot { x: 0.0, y: -step }
+      "ArrowDown" => Spot { x: 0.0, y: step }
+      else => return
+    }
+
+    event.prevent_default()
+    editor.select(part)
+    editor.change(it => it.shift(held, by))
+  }
+
   <g
     class="target"
     class.movable={handle is not none}
@@ -82,6 +101,7 @@ view Target(part: Part, handle: Handle? = none, label: Str, children: view()) {
     aria-pressed={editor.selected == part}
     on.pointerdown={press(event)}
     on.pointermove={}
+    on.keydown={nudge(event)}
     on.focus={editor.select(part)}
   >
     children()

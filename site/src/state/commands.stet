@@ -1,0 +1,47 @@
+// What the keys and the header's buttons do.
+import widgets/shortcuts { Command }
+import ./editor
+import ./tools
+
+pub type Order = undo | redo | hand | cable | path | finish | remove | escape
+
+pub const all: List<Command<Order>> = [
+  Command { id: :hand, label: "Move things", keys: "m" },
+  Command { id: :cable, label: "Lay a cable", keys: "c" },
+  Command { id: :path, label: "Draw a guest path", keys: "p" },
+  Command { id: :finish, label: "Finish the path", keys: "f" },
+  Command { id: :remove, label: "Remove what's selected", keys: "delete" },
+  Command { id: :escape, label: "Cancel, or let go of the selection", keys: "escape" },
+  Command { id: :undo, label: "Undo", keys: "mod+z" },
+  Command { id: :redo, label: "Redo", keys: "mod+shift+z" },
+]
+
+pub fn run(order: Order) {
+  match order {
+    :undo => {
+      tools.pick(:hand)
+      editor.step_back()
+    }
+    :redo => {
+      tools.pick(:hand)
+      editor.step_forward()
+    }
+    :hand => tools.pick(:hand)
+    :cable => tools.pick(:cable(none, []))
+    :path => tools.pick(:path([]))
+    :finish => tools.finish_path()
+    :remove => remove_selected()
+    :escape => {
+      if not editor.is_dragging { editor.select(none) }
+      tools.pick(:hand)
+    }
+  }
+}
+
+fn remove_selected() {
+  part = editor.selected else return
+  if not part.is_removable() { return }
+  tools.pick(:hand)
+  editor.select(none)
+  editor.change(it => it.remove(part))
+}

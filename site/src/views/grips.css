@@ -1,0 +1,2 @@
+.grip { fill: var(--primary-text); stroke: var(--map-paper); stroke-width: calc(2px * var(--scale)); cursor: move }
+.grip.hollow { fill: var(--map-paper); stroke: var(--primary-text) }
