@@ -31,15 +31,15 @@ fn field() -> Ground {
 }
 
 fn add_stage(edit network: Network) {
-  generator = put(edit network, "Stage generator", at(26, 5), soundproof())
-  board = put(edit network, "Stage board", at(14, 18), :board)
+  generator = put(edit network, "Stage generator", at(24, 4), soundproof())
+  board = put(edit network, "Stage board", at(16, 10), :board)
   network.refeed(board, Cable { from: generator })
   band = put(edit network, "Live band", at(22, 18), many(:live_band))
   network.refeed(band, Cable { from: board })
   lights = put(edit network, "Stage lights", at(30, 18), many(:stage_lights))
   network.refeed(lights, Cable { from: band })
-  fans = put(edit network, "Bride's fans", at(25, 37), many(:mist_fan, 4))
-  network.refeed(fans, Cable { from: board, bends: [at(14, 37)], gauge: :mm_2_5 })
+  fans = put(edit network, "Bride's fans", at(27, 37), many(:mist_fan, 6))
+  network.refeed(fans, Cable { from: board, bends: [at(16, 37)], gauge: :mm_2_5 })
 }
 
 fn add_kitchen(edit network: Network) {

@@ -25,6 +25,13 @@ pub fn Spot.toward(self, other: Spot, fraction: F64) -> Spot {
   Spot { x: @x + (other.x - @x) * fraction, y: @y + (other.y - @y) * fraction }
 }
 
+pub fn Spot.distance_to_leg(self, from: Spot, to: Spot) -> F64 {
+  if from == to { return @distance_to(from) }
+  (across, down) = (to.x - from.x, to.y - from.y)
+  along = ((@x - from.x) * across + (@y - from.y) * down) / (across * across + down * down)
+  @distance_to(from.toward(to, along.clamp(0.0, 1.0)))
+}
+
 // The rectangle's nearest spot, which is `spot` itself if that's inside.
 pub fn Rectangle.nearest_to(self, spot: Spot) -> Spot {
   Spot { x: spot.x.clamp(@left, @right), y: spot.y.clamp(@top, @bottom) }

@@ -49,6 +49,16 @@ pub fn Canopy.bounds(self) -> Rectangle {
   Rectangle { left: x - across, top: y - down, right: x + across, bottom: y + down }
 }
 
+// The distance to the line down the path's middle.
+pub fn GuestPath.distance_to(self, spot: Spot) -> F64 {
+  var least = F64.infinity()
+  for i in 1..@corners.size {
+    least = min(least, spot.distance_to_leg(@corners[i - 1].spot(), @corners[i].spot()))
+  }
+
+  least
+}
+
 pub fn Ground.couple(self) -> Spot { @canopies[0].at.spot() }
 
 pub fn Ground.bounds(self) -> Rectangle {

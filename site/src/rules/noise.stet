@@ -25,15 +25,15 @@ pub fn engines(network: Network) -> List<Engine> {
 }
 
 // Sound spreads out, so twice as far away there's a quarter of its energy, or 6 dB less.
-pub fn Engine.energy_at(self, distance: F64) -> F64 {
-  nearness = rated_distance / max(distance, least_distance)
+pub fn Engine.energy_at(self, spot: Spot) -> F64 {
+  nearness = rated_distance / max(@at.distance_to(spot), least_distance)
   @energy * nearness * nearness
 }
 
 pub fn decibels(energy: F64) -> F64 { 10.0 * energy.log10() }
 
 pub fn decibels_at(engines: [Engine], spot: Spot) -> F64 {
-  decibels(engines.sum(engine => engine.energy_at(engine.at.distance_to(spot))))
+  decibels(engines.sum(engine => engine.energy_at(spot)))
 }
 
 // A level is judged as it's shown, to a tenth of a decibel.

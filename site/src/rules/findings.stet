@@ -1,0 +1,137 @@
+// What's wrong with a plan, in words for the committee, and what would mend it.
+import ./equipment { Id }
+import ./ground { Canopy, Ground }
+import ./network { Network }
+import ./noise
+import ./plan { Part, Plan }
+import ./survey { Run, Station, Supply, Survey }
+import ./units
+import ./voltage { Grade }
+import ./load
+
+// A generator keeps 6 m from every canopy, for its exhaust, and 1 m from the edge of every path.
+pub const canopy_clearance = 60.0
+pub const path_clearance = ground.path_width / 2.0 + 10.0
+
+pub type Remedy = thicken(Id) | resize_cable(Id) | resize_generator(Id)
+
+pub data Finding { grade: Grade, text: Text, part: Part, remedy: Remedy? = none }
+
+// The faults come first, and then the warnings.
+pub fn findings(plan: Plan, survey: Survey) -> List<Finding> {
+  all = survey.supplies.flat_map(it => about_size(plan, it) + about_place(plan, it))
+    + survey.runs.filter_map(it => about_load(it, survey))
+    + survey.stations.filter_map(it => about_voltage(plan.network, it))
+    + about_noise(plan, survey)
+    + survey.runs.filter_map(it => about_crossings(it, survey))
+  all.sorted_by(it => -Int(it.grade))
+}
+
+fn about_size(plan: Plan, supply: Supply) -> List<Finding> {
+  Supply { id, name, sizing, .. } = supply
+  if plan.network.appliances_on(id).is_empty() {
+    return [Finding { grade: :warning, text: "{name} feeds nothing.", part: :equipment(id) }]
+  }
+
+  if not sizing.is_too_small() { return [] }
+  can_grow = not load.size_generator(plan.network, id, none).is_too_small()
+  need = "{name} is {sizing.frame.label}, but needs {units.kva(sizing.needed_va())}."
+  [
+    Finding {
+      grade: :bad,
+      text: if can_grow { need } else { "{need} Move some of its load to another generator." },
+      part: :equipment(id),
+      remedy: if can_grow { :resize_generator(id) } else { none },
+    },
+  ]
+}
+
+fn about_place(plan: Plan, supply: Supply) -> List<Finding> {
+  (spot, part) = (plan.network.equipment[supply.id].at.spot(), Part.equipment(supply.id))
+  var found = List<Finding>()
+  for canopy in plan.ground.canopies {
+    if canopy.bounds().distance_to(spot) >= canopy_clearance { continue }
+    text = "{supply.name} is within 6 m of {canopy.name}. Its fumes can kill."
+    found.push(Finding { grade: :bad, text, part })
+  }
+
+  if plan.ground.paths.any(it => it.distance_to(spot) < path_clearance) {
+    found.push(Finding { grade: :bad, text: "{supply.name} is in the way of a guest path.", part })
+  }
+
+  found
+}
+
+fn about_load(run: Run, survey: Survey) -> Finding? {
+  if not run.check.is_overloaded { return none }
+  carries = "carries {units.amps(run.check.load_va)}, but is rated for {run.check.gauge.amps} A"
+  Finding {
+    grade: :bad,
+    text: "{run.tag} to {survey.name_of(run.to)} {carries}.",
+    part: :cable(run.to),
+    remedy: if load.can_carry(:mm_35, run.check.load_va) { :resize_cable(run.to) } else { none },
+  }
+}
+
+fn about_voltage(network: Network, station: Station) -> Finding? {
+  if not station.equipment.is_appliance() or station.grade() == :good { return none }
+  (name, part) = (station.equipment.name, Part.equipment(station.id))
+  millivolts = station.millivolts
+    else return Finding { grade: :bad, text: "No power reaches {name}.", part }
+  Finding {
+    grade: station.grade(),
+    text: "Only {units.volts(millivolts)} reaches {name}.",
+    part,
+    remedy: if thickened(network, station.id) is none { none } else { :thicken(station.id) },
+  }
+}
+
+fn about_noise(plan: Plan, survey: Survey) -> List<Finding> {
+  level = survey.decibels else return []
+  if noise.grade(level) == :good { return [] }
+  var loudest = survey.engines[0]
+  for engine in survey.engines {
+    if engine.energy_at(plan.ground.couple()) > loudest.energy_at(plan.ground.couple()) {
+      loudest = engine
+    }
+  }
+
+  text = "The couple hear {units.decibels(level)}, and {survey.name_of(loudest.id)} is the loudest."
+  [Finding { grade: noise.grade(level), text, part: :equipment(loudest.id) }]
+}
+
+fn about_crossings(run: Run, survey: Survey) -> Finding? {
+  if run.crossings.is_empty() { return none }
+  cable = "{run.tag} to {survey.name_of(run.to)}"
+  text = "{cable} crosses a guest path, and needs {run.ramp_metres()} m of ramp."
+  Finding { grade: :warning, text, part: :cable(run.to) }
+}
+
+pub fn Remedy.apply(self, edit network: Network) {
+  match self {
+    :thicken(id) => if thickened(network, id) is some(better) { network = better }
+    :resize_cable(to) => network.set_gauge(to, none)
+    :resize_generator(id) => if network.equipment.get(id)?.kind is some(:generator(it)) {
+      network.set_generator(id, equipment.Generator { ..it, frame: none })
+    }
+  }
+}
+
+// Thickens the cables on the way to `id` a step at a time, always the one that loses most, until
+// the voltage there is good. It's none if the thickest cables wouldn't be enough.
+fn thickened(network: Network, id: Id) -> Network? {
+  claim if result is some(better) {
+    voltage.millivolts_at(better, id) is some(it) and it >= 218_500
+  }
+
+  route =
+    (network.wiring.upstream_of(id) + [id]).filter(to => network.wiring.cable_to(to) is not none)
+  var better = copy network
+  while (try voltage.millivolts_at(better, id)) < voltage.good_millivolts {
+    steps = route.filter_map(to => (to, try load.check_cable(better, to).gauge.thicker()))
+    (to, gauge) = try steps.max_by(((it, _)) => voltage.loss_in_cable(better, it))
+    better.set_gauge(to, gauge)
+  }
+
+  better
+}

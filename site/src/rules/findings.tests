@@ -1,0 +1,81 @@
+import ./equipment { Generator }
+import ./example
+import ./ground { GuestPath }
+import ./helpers { at }
+
+fn texts(plan: Plan) -> List<Text> { findings(plan, Survey.of(plan)).map(it => it.text) }
+
+fn mend(edit plan: Plan) {
+  remedy = findings(plan, Survey.of(plan))[0].remedy else panic("there's no remedy")
+  remedy.apply(edit plan.network)
+}
+
+// A quiet generator (1) feeds a cooling van (2), which is 17 m from it.
+fn sound() -> Plan {
+  var plan = Plan.empty()
+  plan.add(:generator, at(5, 45))
+  plan.add(:appliance(:cooling_van), at(22, 45))
+  plan.network.set_generator(1, Generator { housing: :soundproof })
+  plan.network.lay(1, 2, []) catch _ { panic("the van can be fed") }
+  plan
+}
+
+expect texts(sound()).is_empty() and texts(Plan.empty()).is_empty()
+
+test "the example leaves three things to see to" {
+  expect texts(example.wedding()) == [
+    "No power reaches Photo booth.",
+    "The couple hear 62.2 dB, and Stage generator is the loudest.",
+    "C9 to Couple's fans crosses a guest path, and needs 3 m of ramp.",
+  ]
+}
+
+test "a generator that's too small can be resized" {
+  var plan = sound()
+  plan.network.set_generator(1, Generator { frame: :kva_15, housing: :soundproof })
+  expect texts(plan) == ["Generator is 15 kVA, but needs 15.6 kVA."]
+  mend(edit plan)
+  expect texts(plan).is_empty()
+}
+
+test "a cable that's too thin can be resized" {
+  var plan = sound()
+  plan.network.set_gauge(2, :mm_1_5)
+  expect texts(plan) == ["C1 to Cooling van carries 13.1 A, but is rated for 13 A."]
+  mend(edit plan)
+  expect texts(plan).is_empty()
+}
+
+// 13.04 A loses 18.1 V in 73 m of 2.5 mm² cable, and 11.4 V in 4 mm².
+test "a low voltage is mended by no more copper than it takes" {
+  var plan = sound()
+  plan.network.place(2, at(75, 45))
+  expect texts(plan) == ["Only 211.9 V reaches Cooling van."]
+  mend(edit plan)
+  expect texts(plan).is_empty() and plan.network.wiring.cable_to(2)?.gauge == :mm_4
+}
+
+test "no remedy is offered where none would work" {
+  var plan = sound()
+  plan.network.set_appliance(2, equipment.Appliance { model: :other, watts: 20_000, count: 9 })
+  found = findings(plan, Survey.of(plan))
+  expect found.size == 3 and found.all(it => it.remedy is none)
+}
+
+test "a generator keeps 6 m from a canopy's edge, and off the paths" {
+  var plan = sound()
+  plan.add(:canopy(:guests), at(19, 45))
+  expect texts(plan).is_empty()
+  plan.network.place(1, at(6, 45))
+  plan.ground.paths.push(GuestPath { corners: [at(4, 30), at(4, 50)] })
+  expect texts(plan) == [
+    "Generator is within 6 m of Guests. Its fumes can kill.",
+    "Generator is in the way of a guest path.",
+  ]
+}
+
+test "a generator with no load is pointed out" {
+  var plan = sound()
+  plan.remove(:equipment(2))
+  expect texts(plan) == ["Generator feeds nothing."]
+}
