@@ -32,3 +32,18 @@ h1 :global(svg) { fill: #e2b04a }
 .tools { grid-area: tools }
 .advice { grid-area: hint }
 .map { grid-area: map; container-type: size; display: grid; place-items: center }
+.key { grid-area: key; display: flex; align-items: center; min-height: 32px; padding-inline-end: 116px }
+
+.panel {
+  grid-area: panel;
+  display: grid;
+  grid-template-columns: minmax(0, 1fr);
+  align-content: start;
+  gap: 18px;
+  margin-bottom: 4px;
+  padding: 14px 16px;
+  overflow-y: auto;
+  background: var(--card);
+  border: 1px solid var(--border);
+  border-radius: 10px;
+}

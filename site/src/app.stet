@@ -5,7 +5,9 @@ import widgets/toasts
 import ./state/commands
 import ./state/editor
 import ./views/field { Field }
+import ./views/map_key { MapKey }
 import ./views/meters { Meters }
+import ./views/overview { Overview }
 import ./views/toolbox { Hint, Toolbox }
 
 view Page() {
@@ -41,6 +43,8 @@ view Page() {
       <div class="tools"><Toolbox/></div>
       <div class="advice"><Hint/></div>
       <div class="map"><Field/></div>
+      <div class="key"><MapKey/></div>
+      <aside class="panel"><Overview/></aside>
     </main>
     <toasts.ToastList/>
   </div>

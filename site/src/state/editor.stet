@@ -2,6 +2,7 @@
 import storage
 import extra/undo
 import ../rules/example
+import ../rules/findings as checks
 import ../rules/plan { Part, Plan }
 import ../rules/survey { Survey }
 
@@ -21,6 +22,7 @@ pub live saved = @store.value
 pub live current = @draft else @saved
 pub live survey = Survey.of(@current)
 pub live survey_before = if @draft is none { @earlier.map(Survey.of) } else { Survey.of(@saved) }
+pub live findings = checks.findings(@current, @survey)
 pub live selected = if @chosen is some(part) and @current.has(part) { @chosen } else { none }
 pub live can_undo = @history.can_undo()
 pub live can_redo = @history.can_redo()

@@ -4,7 +4,7 @@ import ../rules/equipment { Id }
 import ../rules/geometry { Point, Spot }
 import ../rules/ground { GuestPath }
 import ../rules/network { Refusal }
-import ../rules/plan { Stock }
+import ../rules/plan { Part, Stock }
 import ../rules/wiring { Cable }
 import ./dragging
 import ./editor
@@ -25,6 +25,12 @@ pub fn pick(next: Tool) {
   dragging.cancel()
   (@tool, @aim, @pressed) = (next, none, none)
   if next is not :hand { editor.select(none) }
+}
+
+// Puts down any tool, and selects something.
+pub fn show(part: Part) {
+  pick(:hand)
+  editor.select(part)
 }
 
 fn aim_of(event: PointerEvent) -> Aim {
@@ -76,16 +82,14 @@ pub fn place(stock: Stock, at: Point) {
   var next = copy editor.saved
   part = next.add(stock, at)
   editor.commit(next)
-  pick(:hand)
-  editor.select(part)
+  show(part)
 }
 
 pub fn finish_path() {
   :path(corners) = copy @tool else return
   if corners.size < 2 { return }
   editor.change(it => it.ground.paths.push(GuestPath { corners }))
-  pick(:hand)
-  editor.select(:path(editor.saved.ground.paths.size - 1))
+  show(:path(editor.saved.ground.paths.size - 1))
 }
 
 fn lay(start: Id, end: Id, bends: [Point]) {

@@ -1,10 +1,12 @@
 /* The map is as large as fits in its container, and keeps the field's shape. */
 .frame {
   width: min(100cqw, 100cqh * var(--shape));
-  border-radius: 12px;
-  overflow: hidden;
-  box-shadow: 0 1px 2px #0002, 0 6px 22px #0002;
 }
+
+.frame :global(.zoomable-frame) { border-radius: 12px; box-shadow: 0 1px 2px #0002, 0 6px 22px #0002 }
+
+/* The corners are where generators go, so the zoom buttons sit under the map and not on it. */
+.frame :global(.zoomable-buttons) { inset: calc(100% + 6px) 0 auto auto }
 
 #field { display: block; width: 100%; touch-action: none }
 
