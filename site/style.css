@@ -24,3 +24,15 @@
 .circuit-3 { --circuit: light-dark(#8e2a9e, #e59bf0) }
 .circuit-4 { --circuit: light-dark(#7a4a12, #e0b57e) }
 .circuit-5 { --circuit: light-dark(#22262b, #e6e9ee) }
+
+/* Two fields side by side. */
+.pair { display: grid; grid-template-columns: repeat(2, minmax(0, 1fr)); gap: 10px }
+.pair :is(input, select) { width: 100%; min-width: 0 }
+
+/* A short sum, with its figures on the right. */
+.facts { display: grid; gap: 2px; margin: 0; font-size: 13px }
+.facts > div { display: flex; align-items: baseline; gap: 6px }
+.facts dt { flex: 1; margin: 0; font-size: inherit; font-weight: inherit; color: var(--muted-foreground) }
+.facts dd { margin: 0; white-space: nowrap; font-variant-numeric: tabular-nums; color: var(--tone, inherit) }
+.facts .total { padding-top: 3px; border-top: 1px solid var(--border); font-weight: 700 }
+.facts .total dt { color: inherit }

@@ -39,7 +39,7 @@ h1 :global(svg) { fill: #e2b04a }
   display: grid;
   grid-template-columns: minmax(0, 1fr);
   align-content: start;
-  gap: 18px;
+  gap: 14px;
   margin-bottom: 4px;
   padding: 14px 16px;
   overflow-y: auto;

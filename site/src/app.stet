@@ -5,6 +5,7 @@ import widgets/toasts
 import ./state/commands
 import ./state/editor
 import ./views/field { Field }
+import ./views/inspector { Inspector }
 import ./views/map_key { MapKey }
 import ./views/meters { Meters }
 import ./views/overview { Overview }
@@ -44,7 +45,13 @@ view Page() {
       <div class="advice"><Hint/></div>
       <div class="map"><Field/></div>
       <div class="key"><MapKey/></div>
-      <aside class="panel"><Overview/></aside>
+      <aside class="panel">
+        if editor.selected is some(part) {
+          <Inspector key={part} part={part}/>
+        } else {
+          <Overview/>
+        }
+      </aside>
     </main>
     <toasts.ToastList/>
   </div>

@@ -30,6 +30,9 @@ pub fn amps(va: Int) -> F64 { F64(va) / F64(supply_volts) }
 
 pub fn can_carry(gauge: Gauge, va: Int) -> Bool { va <= gauge.amps * supply_volts }
 
+// It's the thickest there is, if none will do.
+pub fn thinnest_for(va: Int) -> Gauge { Gauge.all.first_where(it => can_carry(it, va)) else :mm_35 }
+
 pub data CableCheck { load_va: Int, gauge: Gauge, is_overloaded: Bool }
 
 // Checks the cable to `to` against everything downstream of it.
@@ -47,8 +50,7 @@ pub fn check_cable(network: Network, to: Id) -> CableCheck {
   }
 
   va = load_va(network, to)
-  thinnest = Gauge.all.first_where(gauge => can_carry(gauge, va)) else Gauge.mm_35
-  gauge = network.wiring.cable_to(to)?.gauge else thinnest
+  gauge = network.wiring.cable_to(to)?.gauge else thinnest_for(va)
   CableCheck { load_va: va, gauge, is_overloaded: not can_carry(gauge, va) }
 }
 

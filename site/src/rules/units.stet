@@ -1,8 +1,10 @@
 // How quantities are written, so that they read alike everywhere.
 import ./load
 
-// Volts are rounded down and loads up, so a figure never looks better than it is.
+// Volts are rounded down and loads and losses up, so a figure never looks better than it is.
 pub fn volts(millivolts: Int) -> Text { "{tenths(millivolts / 100)} V" }
+
+pub fn volts_lost(millivolts: Int) -> Text { "{tenths(millivolts.ceil_div(100))} V" }
 
 pub fn kva(va: Int) -> Text { "{tenths(va.ceil_div(100))} kVA" }
 

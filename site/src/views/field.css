@@ -1,6 +1,7 @@
 /* The map is as large as fits in its container, and keeps the field's shape. */
 .frame {
   width: min(100cqw, 100cqh * var(--shape));
+  outline: none;
 }
 
 .frame :global(.zoomable-frame) { border-radius: 12px; box-shadow: 0 1px 2px #0002, 0 6px 22px #0002 }

@@ -13,13 +13,13 @@ import ./sketch { Sketch }
 pub view Field() {
   bounds = editor.current.ground.bounds()
 
-  <div class="frame" style.--shape={bounds.right / bounds.bottom}>
+  <div id="map" class="frame" tabindex="-1" style.--shape={bounds.right / bounds.bottom}>
     <Zoomable label="The wedding ground" most={5.0}>
       <svg
         id="field"
         viewBox="0 0 {bounds.right} {bounds.bottom}"
         style.--scale={editor.current.ground.marker_scale()}
-        on.pointerdown={editor.select(none)}
+        on.pointerdown={select_by_press(none, event.touch or event.pen)}
         on.pointermove={dragging.follow(event)}
         on.pointerup={dragging.release(event)}
         on.pointercancel={dragging.cancel()}
@@ -29,6 +29,19 @@ pub view Field() {
       </svg>
     </Zoomable>
   </div>
+}
+
+// A finger doesn't take the focus as it lands, and a new selection replaces the panel's fields. So
+// the focus is moved first, which saves whatever was being typed.
+action select_by_press(part: Part?, is_touch: Bool) {
+  restart if running
+
+  if is_touch {
+    Window.focus("map")
+    await next_draw()
+  }
+
+  editor.select(part)
 }
 
 view Targets() {
@@ -72,7 +85,7 @@ view Target(part: Part, handle: Handle? = none, label: Str, children: view()) {
 
     // The frame would take the press as the start of a pan.
     event.stop_propagation()
-    editor.select(part)
+    select_by_press(part, event.touch or event.pen)
     if handle is some(held) { dragging.grab(held, event) }
   }
 

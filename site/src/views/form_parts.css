@@ -1,0 +1,1 @@
+.name { width: 100%; font: 700 18px var(--font-heading) }

@@ -1,0 +1,92 @@
+// The side panel for whatever is selected.
+import icons { Icon }
+import ../rules/ground { Canopy, CanopySide }
+import ../rules/noise
+import ../rules/plan { Part }
+import ../rules/units
+import ../state/commands
+import ../state/editor
+import ./equipment_forms { ApplianceForm, FeedForm, GeneratorForm }
+import ./form_parts { Fact, NameField }
+import ./overview { FindingList }
+
+pub view Inspector(part: Part) {
+  <div class="bar">
+    <button class="ghost small" on.click={editor.select(none)}>
+      <Icon name={icons.arrow_left}/>"All checks"
+    </button>
+    if part.is_removable() {
+      <button class="ghost small" on.click={commands.run(:remove)}>
+        <Icon name={icons.trash_2}/>"Remove"
+      </button>
+    }
+  </div>
+  match part {
+    :equipment(id) => if editor.survey.station(id) is some(station) {
+      <NameField
+        name={station.equipment.name}
+        on.rename={editor.change(it => it.network.rename(id, value))}
+      />
+      match station.equipment.kind {
+        :generator(generator) => <GeneratorForm id={id} generator={generator}/>
+        :appliance(appliance) => {
+          <ApplianceForm station={station} appliance={appliance}/>
+          <FeedForm to={id}/>
+        }
+        :board => <FeedForm to={id}/>
+      }
+    }
+    :cable(to) => {
+      <h2>"Cable to {editor.survey.name_of(to)}"</h2>
+      <FeedForm to={to}/>
+      <p>"Drag a hollow grip to bend the cable. Double-click a bend to take it out."</p>
+    }
+    :canopy(index) => if editor.current.ground.canopies.get(index) is some(canopy) {
+      <CanopyForm index={index} canopy={canopy}/>
+    }
+    :path(index) => {
+      <h2>"Guest path {index + 1}"</h2>
+      <p>"It's 3 m wide, and any cable that lies on it is marked for a ramp."</p>
+      <p>"Drag a hollow grip to add a corner. Double-click a corner to take it out."</p>
+    }
+  }
+  <FindingList found={editor.findings.filter(it => is_about(it.part, part))}/>
+}
+
+// The panel for a piece of equipment has its cable too.
+fn is_about(subject: Part, shown: Part) -> Bool {
+  subject == shown or (shown is :equipment(id) and subject == :cable(id))
+}
+
+view CanopyForm(index: Size, canopy: Canopy) {
+  fn save(changed: Canopy) { editor.change(it => it.ground.canopies[index] = changed) }
+
+  engines = editor.survey.engines
+
+  <NameField name={canopy.name} on.rename={save(Canopy { ..canopy, name: value })}/>
+  <div class="pair">
+    <label>
+      "Width in m"
+      <input
+        inputmode="numeric"
+        value={canopy.width}
+        on.change={save(Canopy { ..canopy, width: value })}
+      />
+    </label>
+    <label>
+      "Depth in m"
+      <input
+        inputmode="numeric"
+        value={canopy.depth}
+        on.change={save(Canopy { ..canopy, depth: value })}
+      />
+    </label>
+  </div>
+  if not engines.is_empty() {
+    level = noise.decibels_at(engines, canopy.at.spot())
+    <dl class="facts">
+      <Fact label="Generator noise in the middle" figure={units.decibels(level)}/>
+    </dl>
+  }
+  <p>"The appliances and boards under a canopy move with it."</p>
+}

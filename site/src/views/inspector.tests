@@ -1,0 +1,91 @@
+import test_tabs { BrowserTab, css, open_tab }
+import ../steps { click_at, meter, one_band, open_plan, text_of }
+
+with test_tabs
+
+fn choose(tab: BrowserTab, name: Str) { tab.focus(css(".target[aria-label=\"{name}\"]")) }
+
+fn enter(tab: BrowserTab, field: Str, text: Str) {
+  tab.type(field, text)
+  tab.press("enter")
+}
+
+// The van draws 3000 VA, the freezers 1500, and the fans 1400 and 500.
+test "a generator's sum has the van's surge, and not the freezers'" {
+  tab = open_tab("/")
+  choose(tab, "Kitchen generator")
+  expect tab.texts(css(".panel .facts > div")) == [
+    "Everything running 6.4 kVA",
+    "Surge as Cooling van starts 12.0 kVA",
+    "Reserve of 20% 1.3 kVA",
+    "Needs 19.7 kVA",
+  ]
+  tab.type("Size", "15 kVA")
+  expect tab.is_visible("Kitchen generator is 15 kVA, but needs 19.7 kVA.")
+  tab.click("Resize the generator")
+  expect tab.value("Size") == ""
+}
+
+test "a cable lists all that's downstream of it" {
+  tab = open_tab("/")
+  choose(tab, "Cable C8")
+  expect text_of(tab, ".carried > div")
+    == "Groom's fans ×4 6.1 A | Couple's fans ×2 2.2 A | In all 8.3 A of 20 A | Lost along it 3.3 V"
+}
+
+test "more load overloads a cable whose size was chosen" {
+  tab = open_plan(one_band())
+  choose(tab, "Live band")
+  tab.type("Cable size", "4 mm², 25 A")
+  expect tab.count(css(".wire.overloaded")) == 0
+  enter(tab, "Watts each", "5400")
+  expect tab.is_visible("C1 to Live band carries 26.1 A, but is rated for 25 A.")
+  expect tab.count(css(".wire.overloaded")) == 1
+}
+
+test "soundproofing takes 10 dB off" {
+  tab = open_plan(one_band())
+  choose(tab, "Generator")
+  tab.type("Housing", "Soundproof")
+  expect meter(tab, "noise") == "56.0 dB"
+}
+
+test "a feed is chosen without the pointer, and never from downstream" {
+  tab = open_tab("/")
+  choose(tab, "Groom's fans")
+  expect tab.count(css("option", text: "Couple's fans")) == 0
+  expect tab.count(css("option", text: "Freezers")) == 1
+  tab.type("Fed from", "Nothing")
+  expect text_of(tab, "#meter-fans .verdict") == "2 unpowered"
+  tab.type("Fed from", "Stage board")
+  expect tab.count(css(".marker.circuit-1")) == 7
+}
+
+test "a number that's out of range, or a blank name, changes nothing" {
+  tab = open_plan(one_band())
+  choose(tab, "Live band")
+  enter(tab, "How many", each("0", "51", "two", ""))
+  enter(tab, "Name", "  ")
+  expect tab.value("Name") == "Live band" and tab.is_disabled("Undo")
+}
+
+test "an entry goes to the thing that it was typed for, when another is pressed" {
+  tab = open_plan(one_band())
+  choose(tab, "Live band")
+  tab.type("Name", "Juju band")
+  if each(true, false) {
+    click_at(tab, 40.0, 38.0)
+  } else {
+    tab.tap(css(".target[aria-label=Generator]"))
+  }
+
+  expect text_of(tab, ".marker .name") == "Generator | Juju band"
+}
+
+test "a canopy is resized about its middle" {
+  tab = open_plan(one_band())
+  choose(tab, "Couple's table")
+  enter(tab, "Width in m", "20")
+  expect tab.attribute(css(".tent"), "transform") == "translate(300 65)"
+  expect text_of(tab, ".panel dd") == "66.0 dB"
+}
