@@ -31,15 +31,15 @@ fn field() -> Ground {
 }
 
 fn add_stage(edit network: Network) {
-  generator = put(edit network, "Stage generator", at(24, 4), soundproof())
-  board = put(edit network, "Stage board", at(16, 10), :board)
+  generator = put(edit network, "Stage generator", at(23, 4), soundproof())
+  board = put(edit network, "Stage board", at(31, 4), :board)
   network.refeed(board, Cable { from: generator })
-  band = put(edit network, "Live band", at(22, 18), many(:live_band))
+  band = put(edit network, "Live band", at(31, 18), many(:live_band))
   network.refeed(band, Cable { from: board })
-  lights = put(edit network, "Stage lights", at(30, 18), many(:stage_lights))
+  lights = put(edit network, "Stage lights", at(22, 18), many(:stage_lights))
   network.refeed(lights, Cable { from: band })
   fans = put(edit network, "Bride's fans", at(27, 37), many(:mist_fan, 6))
-  network.refeed(fans, Cable { from: board, bends: [at(16, 37)], gauge: :mm_2_5 })
+  network.refeed(fans, Cable { from: generator, bends: [at(15, 9), at(15, 37)], gauge: :mm_2_5 })
 }
 
 fn add_kitchen(edit network: Network) {

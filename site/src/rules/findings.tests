@@ -25,7 +25,7 @@ expect texts(sound()).is_empty() and texts(Plan.empty()).is_empty()
 test "the example leaves three things to see to" {
   expect texts(example.wedding()) == [
     "No power reaches Photo booth.",
-    "The couple hear 62.2 dB, and Stage generator is the loudest.",
+    "The couple hear 61.9 dB, and Stage generator is the loudest.",
     "C9 to Couple's fans crosses a guest path, and needs 3 m of ramp.",
   ]
 }

@@ -1,0 +1,49 @@
+import ./example
+import ./helpers { at }
+
+fn siting(plan: Plan, id: Id) -> Siting {
+  Siting.of(plan, Survey.of(plan), id) else panic("it has a load")
+}
+
+type Across = Int where 0 <= it <= 800
+type Down = Int where 0 <= it <= 500
+
+test "a forecast is what a survey finds once the generator has moved" (
+  x: Across,
+  y: Down,
+  is_kitchen: Bool,
+) {
+  var plan = example.wedding()
+  id = if is_kitchen { 6 } else { 1 }
+  forecast = siting(plan, id).outcome(Point { x, y }.spot())
+  plan.network.place(id, Point { x, y })
+  survey = Survey.of(plan)
+  fed = survey.stations.filter(it => it.source == id and it.equipment.is_appliance())
+  expect fed.filter_map(it => it.millivolts).min() == forecast.millivolts
+  expect survey.decibels is some(level) and level.is_near(forecast.decibels, 1e-9)
+}
+
+test "the best spot leaves nothing to say about the generator, its noise or its voltage" {
+  var plan = example.wedding()
+  plan.network.place(1, siting(plan, 1).best_spot() else panic("there's room"))
+  expect findings.findings(plan, Survey.of(plan)).map(it => it.part) == [:equipment(12), :cable(11)]
+}
+
+test "no spot suits an open frame of that size" {
+  var plan = example.wedding()
+  plan.network.set_generator(1, equipment.Generator { housing: :open })
+  expect siting(plan, 1).best_spot() is none
+}
+
+test "a generator that feeds only a board has no trade to make" {
+  var plan = Plan.empty()
+  plan.add(:generator, at(1, 1))
+  plan.add(:board, at(5, 1))
+  plan.network.lay(1, 2, [])
+  expect Siting.of(plan, Survey.of(plan), 1) is none
+}
+
+test "the way outward is tried a metre at a time, as far as the fence" {
+  outcomes = siting(example.wedding(), 1).outward(at(22, 9).spot())
+  expect outcomes.size == 42 and outcomes[0].at == at(41, 9).spot()
+}
