@@ -10,6 +10,7 @@ import ./views/map_key { MapKey }
 import ./views/meters { Meters }
 import ./views/overview { Overview }
 import ./views/toolbox { Hint, Toolbox }
+import ./views/trade { ZoneKey }
 
 view Page() {
   var listener = shortcuts.Listener()
@@ -44,7 +45,7 @@ view Page() {
       <div class="tools"><Toolbox/></div>
       <div class="advice"><Hint/></div>
       <div class="map"><Field/></div>
-      <div class="key"><MapKey/></div>
+      <div class="key"><MapKey><ZoneKey/></MapKey></div>
       <aside class="panel">
         if editor.selected is some(part) {
           <Inspector key={part} part={part}/>

@@ -3,7 +3,7 @@
 import ./catalog { Gauge }
 import ./equipment { Id }
 import ./findings { canopy_clearance, path_clearance }
-import ./geometry { Point, Spot }
+import ./geometry { Point, Rectangle, Spot }
 import ./ground { Ground }
 import ./network { Network }
 import ./noise { Engine }
@@ -50,6 +50,8 @@ fn Branch.loss_from(self, spot: Spot) -> Int {
   metres = voltage.metres_to_rent(spot.distance_to(@anchor.spot()) + @rest)
   voltage.loss_millivolts(@va, @gauge, metres) + @further_loss
 }
+
+pub fn Siting.bounds(self) -> Rectangle { @ground.bounds() }
 
 pub fn Siting.outcome(self, at: Spot) -> Outcome {
   engine = Engine { id: 0, at, energy: @energy }

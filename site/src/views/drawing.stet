@@ -8,12 +8,14 @@ import ./noise_map { NoiseMap }
 import ./scenery { Couple, Grass, Paths, ScaleBar, Tent, points }
 import ./symbols
 
-pub view Drawing(plan: Plan, survey: Survey) {
+// Any children lie on the grass, under everything else.
+pub view Drawing(plan: Plan, survey: Survey, children: view()) {
   scale = plan.ground.marker_scale()
 
   <g class="drawing" style.--scale={scale} aria-hidden="true">
     <Grass ground={plan.ground}/>
     <NoiseMap engines={survey.engines} bounds={plan.ground.bounds()}/>
+    children()
     <Paths paths={plan.ground.paths}/>
     for i, canopy in plan.ground.canopies key i { <Tent canopy={canopy} scale={scale}/> }
     <Couple

@@ -9,6 +9,7 @@ import ./drawing { Drawing }
 import ./grips { Grips }
 import ./scenery { points }
 import ./sketch { Sketch }
+import ./trade { Zone }
 
 pub view Field() {
   bounds = editor.current.ground.bounds()
@@ -24,7 +25,7 @@ pub view Field() {
         on.pointerup={dragging.release(event)}
         on.pointercancel={dragging.cancel()}
       >
-        <Drawing plan={editor.current} survey={editor.survey}/>
+        <Drawing plan={editor.current} survey={editor.survey}><Zone/></Drawing>
         if tools.tool is :hand { <Targets/> } else { <Sketch/> }
       </svg>
     </Zoomable>

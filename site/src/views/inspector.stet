@@ -9,6 +9,7 @@ import ../state/editor
 import ./equipment_forms { ApplianceForm, FeedForm, GeneratorForm }
 import ./form_parts { Fact, NameField }
 import ./overview { FindingList }
+import ./trade { Trade }
 
 pub view Inspector(part: Part) {
   <div class="bar">
@@ -28,7 +29,10 @@ pub view Inspector(part: Part) {
         on.rename={editor.change(it => it.network.rename(id, value))}
       />
       match station.equipment.kind {
-        :generator(generator) => <GeneratorForm id={id} generator={generator}/>
+        :generator(generator) => {
+          <GeneratorForm id={id} generator={generator}/>
+          <Trade id={id}/>
+        }
         :appliance(appliance) => {
           <ApplianceForm station={station} appliance={appliance}/>
           <FeedForm to={id}/>

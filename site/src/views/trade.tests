@@ -1,0 +1,46 @@
+import test_tabs { BrowserTab, css }
+import ../rules/equipment { Generator }
+import ../rules/helpers { at }
+import ../steps { click_at, meter, one_band, open_plan, pull, text_of }
+
+with test_tabs
+
+// Soundproofed, it's quiet from 17.6 m out. The band's cable may be 41 m on the ground.
+fn soundproof() -> BrowserTab {
+  var plan = one_band()
+  plan.network.set_generator(1, Generator { frame: :kva_10, housing: :soundproof })
+  plan.network.place(1, at(40, 24))
+  tab = open_plan(plan)
+  click_at(tab, 40.0, 24.0)
+  tab
+}
+
+test "the chart follows a drag, and shades the metres that suit both" {
+  tab = soundproof()
+  expect text_of(tab, ".trade .figure, #distance") == "62.0 dB | 223.2 V | 14 m away"
+  expect tab.count(css(".suits")) == 23
+  pull(tab, (40.0, 24.0), (40.0, 38.0))
+  expect text_of(tab, ".trade .figure, #distance") == "56.0 dB | 224.7 V | 28 m away"
+}
+
+test "the hatching ends where the noise or the voltage would be wrong" {
+  hatched = soundproof().attribute(css("#zone"), "d") else ""
+  expect hatched.contains("400 276") and not hatched.contains("400 263")
+  expect hatched.contains("638 375") and not hatched.contains("650 375")
+}
+
+test "the suggested spot makes both meters good" {
+  tab = soundproof()
+  tab.click("Move it to a good spot")
+  expect tab.count(css(".meter[data-grade=good]")) == 2
+    and tab.is_disabled("Move it to a good spot")
+  tab.click("Undo")
+  expect meter(tab, "noise") == "62.0 dB"
+}
+
+test "the page says so when no spot suits" {
+  tab = soundproof()
+  expect tab.count(css("#no-spot")) == 0
+  tab.type("Housing", "Open frame")
+  expect tab.count(css("#no-spot")) == 1 and tab.count(css("#zone")) == 0
+}
