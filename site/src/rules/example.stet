@@ -19,9 +19,9 @@ pub fn wedding() -> Plan {
 fn field() -> Ground {
   canopies = [
     canopy("Couple's table", :couple, at(42, 9)),
-    canopy("Band stand", :band, at(26, 18)),
+    canopy("Band stand", :band, at(25, 18)),
     canopy("Caterers", :caterers, at(67, 18)),
-    canopy("Bride's family", :guests, at(30, 37)),
+    canopy("Bride's family", :guests, at(29, 37)),
     canopy("Groom's family", :guests, at(54, 37)),
   ]
 
@@ -34,12 +34,12 @@ fn add_stage(edit network: Network) {
   generator = put(edit network, "Stage generator", at(23, 4), soundproof())
   board = put(edit network, "Stage board", at(31, 4), :board)
   network.refeed(board, Cable { from: generator })
-  band = put(edit network, "Live band", at(31, 18), many(:live_band))
+  band = put(edit network, "Live band", at(29, 18), many(:live_band))
   network.refeed(band, Cable { from: board })
-  lights = put(edit network, "Stage lights", at(22, 18), many(:stage_lights))
+  lights = put(edit network, "Stage lights", at(21, 18), many(:stage_lights))
   network.refeed(lights, Cable { from: band })
-  fans = put(edit network, "Bride's fans", at(27, 37), many(:mist_fan, 6))
-  network.refeed(fans, Cable { from: generator, bends: [at(15, 9), at(15, 37)], gauge: :mm_2_5 })
+  fans = put(edit network, "Bride's fans", at(34, 37), many(:mist_fan, 6))
+  network.refeed(fans, Cable { from: board, bends: [at(34, 14)], gauge: :mm_2_5 })
 }
 
 fn add_kitchen(edit network: Network) {
@@ -52,8 +52,8 @@ fn add_kitchen(edit network: Network) {
   network.refeed(freezers, Cable { from: board })
   fans = put(edit network, "Groom's fans", at(59, 37), many(:mist_fan, 4))
   network.refeed(fans, Cable { from: board, gauge: :mm_2_5 })
-  couple_fans = put(edit network, "Couple's fans", at(52, 8), many(:industrial_fan, 2))
-  network.refeed(couple_fans, Cable { from: fans, bends: [at(59, 25), at(52, 18)] })
+  couple_fans = put(edit network, "Couple's fans", at(53, 8), many(:industrial_fan, 2))
+  network.refeed(couple_fans, Cable { from: fans, bends: [at(59, 25), at(53, 19)] })
 }
 
 fn at(x: Int, y: Int) -> Point {

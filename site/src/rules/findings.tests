@@ -22,10 +22,11 @@ fn sound() -> Plan {
 
 expect texts(sound()).is_empty() and texts(Plan.empty()).is_empty()
 
-test "the example leaves three things to see to" {
+test "the example leaves four things to see to" {
   expect texts(example.wedding()) == [
     "No power reaches Photo booth.",
     "The couple hear 61.9 dB, and Stage generator is the loudest.",
+    "C4 to Bride's fans crosses a guest path, and needs 3 m of ramp.",
     "C9 to Couple's fans crosses a guest path, and needs 3 m of ramp.",
   ]
 }

@@ -5,11 +5,12 @@ with test_tabs
 // The couple's fans hang off the groom's, by a cable that goes over the path at (59 m, 28 m).
 test "the map draws each cable's line, and marks where it's on a guest path" {
   tab = open_tab("/")
-  expect tab.attribute(css("[data-tag=C9] .core"), "points") == "590,370 590,250 520,180 520,80"
+  expect tab.attribute(css("[data-tag=C9] .core"), "points") == "590,370 590,250 530,190 530,80"
   expect (tab.attribute(css("[data-tag=C9] .ramp"), "stroke-dasharray") else "").starts_with(
     "0 75 30 "
   )
-  expect tab.attribute(css(".crossing"), "transform") == "translate(590 280) scale(1)"
+  expect tab.count(css(".crossing")) == 2
+  expect tab.count(css(".crossing[transform^='translate(590 280)']")) == 1
 }
 
 // The kitchen generator makes 71 dB at 7 m. With the other's help, 70 dB reaches 7.9 m above it.

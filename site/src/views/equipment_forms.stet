@@ -34,7 +34,7 @@ pub view GeneratorForm(id: Id, generator: Generator) {
 
 view SizingSum(sizing: Sizing) {
   whole = max(sizing.frame.va, sizing.needed_va())
-  motor = sizing.surge.motor.map(id => "Surge as {editor.survey.name_of(id)} starts")
+  motor = sizing.surge.motor.map(id => "Starting surge: {editor.survey.name_of(id)}")
 
   <div>
     <div class="capacity" aria-hidden="true">

@@ -13,7 +13,8 @@
 
 .target { --ring: light-dark(#9d1c4f, #ffb3d0); cursor: pointer; outline: none }
 .target.movable { cursor: move }
-.target :is(circle, rect) { fill: transparent; stroke: var(--ring); stroke-opacity: 0; stroke-width: calc(2px * var(--scale)) }
+.target :is(circle, rect) { fill: transparent; stroke: var(--ring); stroke-opacity: 0; stroke-width: 2.2px; vector-effect: non-scaling-stroke }
+.target circle.reach { stroke: none }
 .target:hover :is(circle, rect) { stroke-opacity: 0.4 }
 .target[aria-pressed="true"] :is(circle, rect) { stroke-opacity: 1 }
 

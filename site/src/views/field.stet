@@ -74,7 +74,14 @@ view Targets() {
   for station in editor.survey.stations {
     it = station.equipment
     <Target part={:equipment(station.id)} handle={:equipment(station.id)} label={it.name}>
-      <circle cx={it.at.x} cy={it.at.y} r={scale * if it.is_generator() { 27.0 } else { 18.0 }}/>
+      <g transform="translate({it.at.x} {it.at.y}) scale({scale})">
+        <circle class="reach" r="22"/>
+        if it.is_generator() {
+          <rect x="-24" y="-17" width="48" height="34" rx="9"/>
+        } else {
+          <circle r="15.5"/>
+        }
+      </g>
     </Target>
   }
   <Grips/>

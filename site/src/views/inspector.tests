@@ -16,7 +16,7 @@ test "a generator's sum has the van's surge, and not the freezers'" {
   choose(tab, "Kitchen generator")
   expect tab.texts(css(".panel .facts > div")) == [
     "Everything running 6.4 kVA",
-    "Surge as Cooling van starts 12.0 kVA",
+    "Starting surge: Cooling van 12.0 kVA",
     "Reserve of 20% 1.3 kVA",
     "Needs 19.7 kVA",
   ]
