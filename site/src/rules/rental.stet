@@ -1,0 +1,149 @@
+// The rental list, and the schedules that let an electrician check it.
+import fields { Fields }
+import ./findings { Finding }
+import ./survey { Run, Survey }
+import ./units
+import ./voltage
+
+pub data Item { quantity: Text, item: Text, purpose: Text }
+
+pub data GeneratorRow {
+  name: Text,
+  running: Text,
+  surge: Text,
+  reserve: Text,
+  needs: Text,
+  size: Text,
+  check: Text,
+}
+
+pub data CableRow {
+  tag: Text,
+  route: Text,
+  length: Text,
+  size: Text,
+  carries: Text,
+  rated: Text,
+  loses: Text,
+  check: Text,
+}
+
+pub data ApplianceRow {
+  name: Text,
+  watts: Text,
+  source: Text,
+  cable: Text,
+  gets: Text,
+  check: Text,
+}
+
+pub Item is Fields
+pub GeneratorRow is Fields
+pub CableRow is Fields
+pub ApplianceRow is Fields
+
+pub fn items(survey: Survey) -> List<Item> {
+  generators = survey.supplies.map(
+    it => ("{it.sizing.frame.label} generator, {it.housing.label.lower_ascii()}", it.name)
+  )
+  boards = survey.stations
+    .filter(it => it.equipment.kind is :board)
+    .map(it => (board_name(survey, it.id), it.equipment.name))
+  cables = survey.runs
+    .sorted_by(it => (-Int(it.check.gauge), -it.metres))
+    .map(it => ("{it.metres} m of {it.check.gauge.label} cable", it.tag))
+  tally(generators + boards + cables) + ramps(survey.runs)
+}
+
+// A board has a way for each cable that leaves it, and takes what its own cable can carry.
+fn board_name(survey: Survey, id: Int) -> Text {
+  ways = max(1, survey.runs.count(it => it.from == id))
+  rating = survey.run_to(id).map(it => ", {it.check.gauge.amps} A") else ""
+  "Distribution board, {ways.with_noun("way", "ways")}{rating}"
+}
+
+// Things that are alike share a line, which says what each one is for.
+fn tally(things: [(Text, Text)]) -> List<Item> {
+  var purposes = Map<Text, List<Text>>()
+  for (item, purpose) in things { purposes.get_or_insert(item, []).push(purpose) }
+  purposes.map((item, all) => Item { quantity: "{all.size}", item, purpose: all.join(", ") })
+}
+
+fn ramps(runs: [Run]) -> List<Item> {
+  crossing = runs.filter(it => not it.crossings.is_empty())
+  if crossing.is_empty() { return [] }
+  [
+    Item {
+      quantity: "{crossing.sum(it => it.ramp_metres())}",
+      item: "Cable ramp, 1 m long",
+      purpose: crossing.map(it => it.tag).join(", "),
+    },
+  ]
+}
+
+pub fn generator_rows(survey: Survey) -> List<GeneratorRow> {
+  survey.supplies.map(it => {
+    sizing = it.sizing
+    GeneratorRow {
+      name: it.name,
+      running: units.kva(sizing.running_va),
+      surge: sizing.surge.motor.map(id => "{units.kva(sizing.surge.va)} ({survey.name_of(id)})")
+        else "No motor",
+      reserve: units.kva(sizing.reserve_va),
+      needs: units.kva(sizing.needed_va()),
+      size: sizing.frame.label,
+      check: if sizing.is_too_small() { "Too small" } else { "OK" },
+    }
+  })
+}
+
+pub fn cable_rows(survey: Survey) -> List<CableRow> {
+  survey.runs.map(it => CableRow {
+    tag: it.tag,
+    route: "{survey.name_of(it.from)} → {survey.name_of(it.to)}",
+    length: "{it.metres} m",
+    size: it.check.gauge.label,
+    carries: units.amps(it.check.load_va),
+    rated: "{it.check.gauge.amps} A",
+    loses: if it.source is none { "–" } else { units.volts_lost(it.loss_millivolts) },
+    check: cable_verdict(it),
+  })
+}
+
+fn cable_verdict(run: Run) -> Text {
+  var notes = List<Text>()
+  if run.check.is_overloaded { notes.push("Overloaded") }
+  if run.source is none { notes.push("Not live") }
+  if not run.crossings.is_empty() { notes.push("{run.ramp_metres()} m of ramp") }
+  if notes.is_empty() { "OK" } else { notes.join(", ") }
+}
+
+pub fn appliance_rows(survey: Survey) -> List<ApplianceRow> {
+  survey.stations.filter_map(it => {
+    :appliance(appliance) = it.equipment.kind else return none
+    ApplianceRow {
+      name: it.equipment.label(),
+      watts: "{(appliance.watts * appliance.count).with_commas()} W",
+      source: it.source.map(id => survey.name_of(id)) else "None",
+      cable: survey.run_to(it.id)?.tag else "–",
+      gets: it.millivolts.map(units.volts) else "–",
+      check: if it.source is none { "Unpowered" } else { voltage_verdict(it.grade()) },
+    }
+  })
+}
+
+table voltage_verdict(grade: voltage.Grade) -> Str {
+  :good    => "OK"
+  :warning => "Low"
+  :bad     => "Too low"
+}
+
+// The list as a message, to send to the rental company or the committee's group chat.
+pub fn message(title: Str, survey: Survey, found: [Finding]) -> Text {
+  var lines: List<Text> = ["Rental list: {title}", ""]
+  for it in items(survey) { lines.push("{it.quantity} × {it.item} ({it.purpose})") }
+  if not found.is_empty() { lines.extend(["", "Still to see to:"]) }
+  for finding in found { lines.push("- {finding.text}") }
+  lines.extend(["", "These are estimates. An electrician must check them."])
+  lines.join("\n")
+}
