@@ -1,4 +1,7 @@
-.app { display: grid; grid-template: auto minmax(0, 1fr) / minmax(0, 1fr); height: 100dvh; background: var(--paper) }
+@media screen {
+  .app { display: grid; grid-template: auto minmax(0, 1fr) / minmax(0, 1fr); height: 100dvh; background: var(--paper) }
+  main { overflow-y: auto }
+}
 
 /* The stripes under the header are woven like a strip of aso oke. */
 header {
@@ -15,35 +18,9 @@ h1 { display: flex; align-items: center; gap: 7px; margin: 0; font-size: 21px; w
 h1 :global(svg) { fill: #e2b04a }
 .actions { display: flex; gap: 4px; margin-inline-start: auto }
 
-.workspace {
-  display: grid;
-  grid-template:
-    "readings readings panel" auto
-    "tools hint panel" auto
-    "tools map panel" minmax(0, 1fr)
-    "tools key panel" auto
-    / auto minmax(0, 1fr) 336px;
-  gap: 6px 12px;
-  height: 100%;
-  padding: 12px 12px 8px;
-}
+.screen { height: 100%; margin: 0; padding: 0 }
+.screens { border: 0; box-shadow: none }
 
-.readings { grid-area: readings }
-.tools { grid-area: tools }
-.advice { grid-area: hint }
-.map { grid-area: map; container-type: size; display: grid; place-items: center }
-.key { grid-area: key; display: flex; align-items: center; min-height: 32px; padding-inline-end: 116px }
-
-.panel {
-  grid-area: panel;
-  display: grid;
-  grid-template-columns: minmax(0, 1fr);
-  align-content: start;
-  gap: 14px;
-  margin-bottom: 4px;
-  padding: 14px 16px;
-  overflow-y: auto;
-  background: var(--card);
-  border: 1px solid var(--border);
-  border-radius: 10px;
+@media print {
+  header { display: none }
 }

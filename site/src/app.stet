@@ -1,16 +1,12 @@
 // A planner for the generators at an outdoor wedding.
 import icons { Icon }
 import widgets/shortcuts
+import widgets/tabs
 import widgets/toasts
-import ./state/commands
+import ./state/commands { Screen }
 import ./state/editor
-import ./views/field { Field }
-import ./views/inspector { Inspector }
-import ./views/map_key { MapKey }
-import ./views/meters { Meters }
-import ./views/overview { Overview }
-import ./views/toolbox { Hint, Toolbox }
-import ./views/trade { ZoneKey }
+import ./views/sheet { Sheet }
+import ./views/workspace { Workspace }
 
 view Page() {
   var listener = shortcuts.Listener()
@@ -21,6 +17,16 @@ view Page() {
   >
     <header>
       <h1><Icon name={icons.zap}/>"Owambe Power"</h1>
+      <tabs.Tabs
+        id="screens"
+        class="screens"
+        aria-label="Screens"
+        items={Screen.all}
+        selected={commands.screen}
+        on.select={commands.open(value)}
+      >
+        view label(screen) { {screen.label} }
+      </tabs.Tabs>
       <div class="actions">
         <button
           class="ghost icon"
@@ -40,19 +46,13 @@ view Page() {
         </button>
       </div>
     </header>
-    <main class="workspace">
-      <div class="readings"><Meters/></div>
-      <div class="tools"><Toolbox/></div>
-      <div class="advice"><Hint/></div>
-      <div class="map"><Field/></div>
-      <div class="key"><MapKey><ZoneKey/></MapKey></div>
-      <aside class="panel">
-        if editor.selected is some(part) {
-          <Inspector key={part} part={part}/>
-        } else {
-          <Overview/>
+    <main>
+      <tabs.Panel id="screens" class="screen">
+        match commands.screen {
+          :ground => <Workspace/>
+          :rental => <Sheet/>
         }
-      </aside>
+      </tabs.Panel>
     </main>
     <toasts.ToastList/>
   </div>

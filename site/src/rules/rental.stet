@@ -1,5 +1,6 @@
 // The rental list, and the schedules that let an electrician check it.
 import fields { Fields }
+import ./equipment { Id }
 import ./findings { Finding }
 import ./survey { Run, Survey }
 import ./units
@@ -8,6 +9,7 @@ import ./voltage
 pub data Item { quantity: Text, item: Text, purpose: Text }
 
 pub data GeneratorRow {
+  id: Id,
   name: Text,
   running: Text,
   surge: Text,
@@ -29,6 +31,7 @@ pub data CableRow {
 }
 
 pub data ApplianceRow {
+  id: Id,
   name: Text,
   watts: Text,
   source: Text,
@@ -56,7 +59,7 @@ pub fn items(survey: Survey) -> List<Item> {
 }
 
 // A board has a way for each cable that leaves it, and takes what its own cable can carry.
-fn board_name(survey: Survey, id: Int) -> Text {
+fn board_name(survey: Survey, id: Id) -> Text {
   ways = max(1, survey.runs.count(it => it.from == id))
   rating = survey.run_to(id).map(it => ", {it.check.gauge.amps} A") else ""
   "Distribution board, {ways.with_noun("way", "ways")}{rating}"
@@ -85,6 +88,7 @@ pub fn generator_rows(survey: Survey) -> List<GeneratorRow> {
   survey.supplies.map(it => {
     sizing = it.sizing
     GeneratorRow {
+      id: it.id,
       name: it.name,
       running: units.kva(sizing.running_va),
       surge: sizing.surge.motor.map(id => "{units.kva(sizing.surge.va)} ({survey.name_of(id)})")
@@ -122,6 +126,7 @@ pub fn appliance_rows(survey: Survey) -> List<ApplianceRow> {
   survey.stations.filter_map(it => {
     :appliance(appliance) = it.equipment.kind else return none
     ApplianceRow {
+      id: it.id,
       name: it.equipment.label(),
       watts: "{(appliance.watts * appliance.count).with_commas()} W",
       source: it.source.map(id => survey.name_of(id)) else "None",

@@ -16,7 +16,20 @@ pub const all: List<Command<Order>> = [
   Command { id: :redo, label: "Redo", keys: "mod+shift+z" },
 ]
 
+pub table Screen | label: Str {
+  ground         | "Ground plan"
+  rental         | "Rental list"
+}
+
+pub var screen = Screen.ground
+
+pub fn open(next: Screen) {
+  tools.pick(:hand)
+  @screen = next
+}
+
 pub fn run(order: Order) {
+  if @screen == :rental and order is not :undo | :redo { return }
   match order {
     :undo => {
       tools.pick(:hand)

@@ -1,0 +1,98 @@
+// The rental list as it's printed, with all that an electrician needs to check it.
+import icons { Icon }
+import widgets/toasts
+import ../rules/load
+import ../rules/rental
+import ../rules/units
+import ../rules/voltage
+import ../state/editor
+import ./drawing { Drawing }
+import ./map_key { MapKey }
+import ./schedules { Appliances, Cables, Generators, Items }
+
+action copy_list() {
+  skip if running
+
+  if await Clipboard.write(rental.message(editor.current.title, editor.survey, editor.findings)) {
+    toasts.show("Copied. Paste it into a message.", kind: :success)
+  } else {
+    toasts.show("This browser wouldn't copy it.", kind: :error)
+  }
+}
+
+pub view Sheet() {
+  field = editor.current.ground
+
+  <article class="sheet">
+    <header>
+      <hgroup>
+        <p class="kicker">"Rental list, for the electrician to check"</p>
+        <h2>{editor.current.title}</h2>
+      </hgroup>
+      <div class="buttons">
+        <button on.click={copy_list()}><Icon name={icons.copy_icon}/>"Copy as text"</button>
+        <button class="primary" on.click={Window.print()}>
+          <Icon name={icons.printer}/>"Print"
+        </button>
+      </div>
+    </header>
+    <Outstanding/>
+    <section><h3>"To rent"</h3><Items/></section>
+    <section class="whole">
+      <h3>"The ground, {field.width} × {field.depth} m"</h3>
+      <svg
+        viewBox="0 0 {field.bounds().right} {field.bounds().bottom}"
+        role="img"
+        aria-label="A map of the ground"
+      >
+        <Drawing plan={editor.current} survey={editor.survey}/>
+      </svg>
+      <MapKey>
+        if editor.survey.decibels is some(level) {
+          <span>"The couple hear {units.decibels(level)}"</span>
+        }
+      </MapKey>
+    </section>
+    <section><h3>"Generators"</h3><Generators/></section>
+    <section><h3>"Cables"</h3><Cables/></section>
+    <section><h3>"Appliances"</h3><Appliances/></section>
+    <SignOff/>
+  </article>
+}
+
+view Outstanding() {
+  if editor.findings.is_empty() { return }
+  <section class="outstanding">
+    <h3>"Still to see to"</h3>
+    <ul>
+      for i, finding in editor.findings key i {
+        <li data-grade={finding.grade.name}>{finding.text}</li>
+      }
+    </ul>
+  </section>
+}
+
+view SignOff() {
+  <section class="whole sign-off">
+    <div>
+      <h3>"What these figures assume"</h3>
+      <ul>
+        <li>"A single-phase supply at {load.supply_volts} V, with everything running at once."</li>
+        <li>"Motors start one at a time. The dip in voltage as one starts isn't worked out."</li>
+        <li>"Copper cable, fully unrolled, with {voltage.slack_metres} m of slack in each."</li>
+        <li>"Typical power factors, surges and noise levels, over open ground."</li>
+      </ul>
+    </div>
+    <div>
+      <h3>"To check on the day"</h3>
+      <ul class="ticks">
+        <li>"Each nameplate agrees with this list."</li>
+        <li>"Each generator is earthed, and none is joined to another or to the mains."</li>
+        <li>"Each cable has a breaker within its rating, and a 30 mA RCD."</li>
+        <li>"Exhausts and fuel are well away from people."</li>
+      </ul>
+    </div>
+    <p class="line">"Checked by"</p>
+    <p class="line">"Date"</p>
+  </section>
+}

@@ -1,0 +1,104 @@
+import test_tabs { BrowserTab, css, open_tab }
+import ../rules/equipment
+import ../rules/ground
+import ../rules/wiring
+import ../rules/helpers { at }
+import ../rules/plan { Plan }
+import ../steps { click_at, one_band, open_plan }
+
+with test_tabs
+
+fn rows(tab: BrowserTab, label: Str) -> List<Text> {
+  tab.texts(css("table[aria-label='{label}'] tbody tr:has(span)"))
+}
+
+// The band's plan, with a van and two freezers behind a board, a path, and a fan with no cable.
+fn open_sheet() -> BrowserTab {
+  var plan = one_band()
+  plan.add(:board, at(60, 38))
+  plan.add(:appliance(:cooling_van), at(60, 21))
+  plan.add(:appliance(:freezer), at(67, 38))
+  plan.add(:appliance(:mist_fan), at(5, 5))
+  for (from, to) in [(1, 3), (3, 4), (3, 5)] { plan.network.refeed(to, wiring.Cable { from }) }
+  plan.network.set_appliance(5, equipment.Appliance { model: :freezer, watts: 400, count: 2 })
+  plan.network.set_gauge(3, :mm_1_5)
+  plan.ground.paths.push(ground.GuestPath { corners: [at(30, 20), at(30, 50)] })
+  tab = open_plan(plan)
+  tab.click("Rental list")
+  tab
+}
+
+test "the list has everything to rent" {
+  expect rows(open_sheet(), "To rent") == [
+    "1 10 kVA generator, open frame Generator",
+    "1 Distribution board, 2 ways, 13 A Board",
+    "1 20 m of 4 mm² cable C1",
+    "1 20 m of 2.5 mm² cable C3",
+    "1 23 m of 1.5 mm² cable C2",
+    "1 10 m of 1.5 mm² cable C4",
+    "3 Cable ramp, 1 m long C1",
+  ]
+}
+
+// C2 carries 4000 / 230 A, and loses 12.80 V. C3 loses 4.96 V more, and C4 1.39 V.
+test "the schedules show the working, and flag each fault" {
+  tab = open_sheet()
+  expect rows(tab, "Generators")
+    == ["Generator 9.0 kVA 12.0 kVA (Cooling van) 1.8 kVA 22.8 kVA 10 kVA Too small"]
+  expect rows(tab, "Cables") == [
+    "C1 Generator → Live band 20 m 4 mm² 21.8 A 25 A 5.3 V 3 m of ramp",
+    "C2 Generator → Board 23 m 1.5 mm² 17.4 A 13 A 12.8 V Overloaded",
+    "C3 Board → Cooling van 20 m 2.5 mm² 13.1 A 20 A 5.0 V OK",
+    "C4 Board → Chest freezer 10 m 1.5 mm² 4.4 A 13 A 1.4 V OK",
+  ]
+  expect rows(tab, "Appliances") == [
+    "Live band 4,500 W Generator C1 224.7 V OK",
+    "Cooling van 2,400 W Generator C3 212.2 V Low",
+    "Chest freezer ×2 800 W Generator C4 215.8 V Low",
+    "Mist fan 280 W None – – Unpowered",
+  ]
+  expect tab.count(css(".outstanding li")) == 7
+}
+
+test "the copied list carries its warnings" {
+  tab = open_plan(one_band())
+  tab.click("Rental list")
+  tab.click("Copy as text")
+  expect tab.copied() == """
+    Rental list: Our wedding
+
+    1 × 10 kVA generator, open frame (Generator)
+    1 × 20 m of 4 mm² cable (C1)
+
+    Still to see to:
+    - The couple hear 66.0 dB, and Generator is the loudest.
+
+    These are estimates. An electrician must check them.
+    """
+}
+
+test "the printout has the list, and none of the controls" {
+  tab = open_tab("/")
+  tab.click("Rental list")
+  expect tab.is_visible("Print") and tab.is_visible("Undo")
+  tab.set_printing(true)
+  expect not tab.is_visible("Print") and not tab.is_visible("Undo")
+  expect rows(tab, "Cables").size == 9 and rows(tab, "Appliances").size == 8
+}
+
+test "Delete does nothing while the map is out of sight" {
+  tab = open_plan(one_band())
+  click_at(tab, 40.0, 38.0)
+  tab.click("Rental list")
+  tab.press("delete")
+  expect tab.is_disabled("Undo")
+}
+
+test "a long schedule is printed whole" {
+  var plan = Plan.empty()
+  for i in 0..70 { plan.add(:appliance(:mist_fan), at(i, 30)) }
+  tab = open_plan(plan)
+  tab.click("Rental list")
+  tab.set_printing(true)
+  expect rows(tab, "Appliances").size == 70
+}

@@ -1,0 +1,32 @@
+.workspace {
+  display: grid;
+  grid-template:
+    "readings readings panel" auto
+    "tools hint panel" auto
+    "tools map panel" minmax(0, 1fr)
+    "tools key panel" auto
+    / auto minmax(0, 1fr) 336px;
+  gap: 6px 12px;
+  height: 100%;
+  padding: 12px 12px 8px;
+}
+
+.readings { grid-area: readings }
+.tools { grid-area: tools }
+.advice { grid-area: hint }
+.map { grid-area: map; container-type: size; display: grid; place-items: center }
+.key { grid-area: key; display: flex; align-items: center; min-height: 32px; padding-inline-end: 116px }
+
+.panel {
+  grid-area: panel;
+  display: grid;
+  grid-template-columns: minmax(0, 1fr);
+  align-content: start;
+  gap: 14px;
+  margin-bottom: 4px;
+  padding: 14px 16px;
+  overflow-y: auto;
+  background: var(--card);
+  border: 1px solid var(--border);
+  border-radius: 10px;
+}
