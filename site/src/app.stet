@@ -5,6 +5,7 @@ import widgets/tabs
 import widgets/toasts
 import ./state/commands { Screen }
 import ./state/editor
+import ./views/plan_menu { PlanMenu }
 import ./views/sheet { Sheet }
 import ./views/workspace { Workspace }
 
@@ -44,6 +45,7 @@ view Page() {
         >
           <Icon name={icons.redo_2}/>
         </button>
+        <PlanMenu/>
       </div>
     </header>
     <main>

@@ -24,6 +24,7 @@ pub live survey = Survey.of(@current)
 pub live survey_before = if @draft is none { @earlier.map(Survey.of) } else { Survey.of(@saved) }
 pub live findings = checks.findings(@current, @survey)
 pub live selected = if @chosen is some(part) and @current.has(part) { @chosen } else { none }
+pub live is_unreadable = @store.is_unreadable
 pub live can_undo = @history.can_undo()
 pub live can_redo = @history.can_redo()
 pub live is_dragging = @draft is not none

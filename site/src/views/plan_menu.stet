@@ -1,0 +1,132 @@
+// The header's menu and its dialogs.
+import icons { Icon }
+import unicode
+import uploads
+import widgets/dialog { Dialog }
+import widgets/menus { Menu, MenuItem }
+import widgets/shortcuts
+import ../rules/example
+import ../rules/ground { FieldSide }
+import ../rules/plan { Plan }
+import ../state/commands
+import ../state/documents
+import ../state/editor
+import ../state/tools
+
+type Popup = settings | files | help
+
+pub view PlanMenu() {
+  var popup: Popup? = none
+
+  fn show(next: Popup) {
+    tools.pick(:hand)
+    @popup = next
+  }
+
+  <Menu class="ghost" aria-label="Plan">
+    view label() {
+      <span class="title">{editor.saved.title}</span><Icon name={icons.menu}/>
+    }
+    <MenuItem on.click={show(:settings)}>"Wedding name and field size"</MenuItem>
+    <MenuItem on.click={show(:files)}>"Save or open a file"</MenuItem>
+    <hr/>
+    <MenuItem on.click={documents.replace_plan(Plan.empty(), "This is an empty field.")}>
+      "Start with an empty field"
+    </MenuItem>
+    <MenuItem on.click={documents.replace_plan(example.wedding(), "This is the example.")}>
+      "Load the example"
+    </MenuItem>
+    <hr/>
+    <MenuItem on.click={show(:help)}>"How it works"</MenuItem>
+  </Menu>
+  match @popup {
+    some(:settings) => <Settings on.close={@popup = none}/>
+    some(:files) => <FileChoices on.close={@popup = none}/>
+    some(:help) => <Help on.close={@popup = none}/>
+    none => {}
+  }
+}
+
+view Settings(on.close) {
+  var title = editor.saved.title
+  var width: FieldSide = editor.saved.ground.width
+  var depth: FieldSide = editor.saved.ground.depth
+  var problem: Text? = none
+
+  fn save() {
+    var next = copy editor.saved
+    next.resize(@width, @depth)
+    if (next.ground.width, next.ground.depth) != (@width, @depth) {
+      @problem = "That would leave things outside the fence. Move them in first, or use {next.ground.width} × {next.ground.depth} m."
+      return
+    }
+
+    if not unicode.trim(@title).is_empty() { next.title = unicode.trim(@title) }
+    editor.commit(next)
+    on.close()
+  }
+
+  <Dialog aria-label="The wedding and its field" on.close={on.close()}>
+    <form on.submit={save()}>
+      <h2>"The wedding and its field"</h2>
+      <label>"Wedding name" <input required maxlength="60" value={edit @title}/></label>
+      <div class="pair">
+        <label>"Field width in m" <input inputmode="numeric" value={edit @width}/></label>
+        <label>"Field depth in m" <input inputmode="numeric" value={edit @depth}/></label>
+      </div>
+      if @problem is some(text) { <p class="alert danger" role="alert">{text}</p> }
+      <footer>
+        <button type="button" on.click={on.close()}>"Cancel"</button>
+        <button class="primary">"Save"</button>
+      </footer>
+    </form>
+  </Dialog>
+}
+
+view FileChoices(on.close) {
+  fn open(files: [File]) {
+    documents.open_file(files.first() else return)
+    on.close()
+  }
+
+  <Dialog aria-label="Save or open a file" on.close={on.close()}>
+    <div class="stack">
+      <h2>"Save or open a file"</h2>
+      <p>"Your plan is kept in this browser. To share it with the committee, send them a file."</p>
+      <div class="row">
+        <button
+          class="primary"
+          on.click={
+            documents.download()
+            on.close()
+          }
+        >
+          "Save a file"
+        </button>
+        <uploads.FileButton accept=".json" multiple={false} on.files={open(value)}>
+          "Open a file"
+        </uploads.FileButton>
+        <button class="ghost end" on.click={on.close()}>"Close"</button>
+      </div>
+    </div>
+  </Dialog>
+}
+
+view Help(on.close) {
+  <Dialog aria-label="How it works" on.close={on.close()}>
+    <div class="stack">
+      <h2>"How it works"</h2>
+      <p>
+        "Twice as far away, a generator is 6 dB quieter. But every metre of cable loses voltage. Aim for at most 60 dB at the couple's table, and at least 218.5 V everywhere, which is 5% under 230 V."
+      </p>
+      <p>
+        "Select a generator to see, hatched in green, where it manages both. The arrow keys move whatever you last clicked on the map."
+      </p>
+      <shortcuts.Sheet commands={commands.all}/>
+      <p class="muted">
+        "These are estimates from typical figures. An electrician must check them."
+      </p>
+      <button on.click={on.close()}>"Close"</button>
+    </div>
+  </Dialog>
+}

@@ -1,0 +1,75 @@
+import json
+import test_tabs { BrowserTab, css, open_blank_tab, open_tab, role }
+import ../steps { drag, meter, one_band, open_plan }
+
+with test_tabs
+
+fn choose(tab: BrowserTab, item: Str) {
+  tab.click("Plan")
+  tab.click(item)
+}
+
+fn open_file(tab: BrowserTab, contents: Str) {
+  tab.add_file("plan.json", "application/json", contents.bytes)
+  choose(tab, "Save or open a file")
+  tab.type(css("input[type=file]"), "plan.json")
+}
+
+test "a saved file opens as the same plan in another browser" {
+  tab = open_plan(one_band())
+  choose(tab, "Save or open a file")
+  tab.click("Save a file")
+  other = open_tab("/", browser: "phone")
+  open_file(other, tab.downloads()[0].text())
+  expect (meter(other, "noise"), meter(other, "band")) == ("66.0 dB", "224.7 V")
+}
+
+test "a file that joins two generators is refused" {
+  band = `{"appliance":{"model":"live_band","watts":4500,"count":1}}`
+  joined = json.encode(one_band()).replace(band, `{"generator":{}}`)
+  expect not joined.contains("live_band")
+  tab = open_tab("/")
+  open_file(tab, joined)
+  expect tab.has_text(css(".toast"), "isn't a sound plan") and tab.is_disabled("Undo")
+}
+
+test "starting over can be undone" {
+  tab = open_plan(one_band())
+  choose(tab, "Start with an empty field")
+  expect tab.count(css(".marker")) == 0
+  tab.click("Undo")
+  expect tab.count(css(".marker")) == 2
+}
+
+test "distances are still right on a larger field" {
+  tab = open_plan(one_band())
+  choose(tab, "Wedding name and field size")
+  tab.type("Wedding name", "Ngozi weds Femi")
+  tab.type("Field depth in m", "100")
+  tab.click("Save")
+  drag(tab, (40.0, 38.0), (40.0, 80.0))
+  expect meter(tab, "noise") == "58.0 dB" and tab.is_visible("Ngozi weds Femi")
+}
+
+test "a field that's too small for the plan is turned down, and Cancel keeps nothing" {
+  tab = open_plan(one_band())
+  choose(tab, "Wedding name and field size")
+  tab.type("Field depth in m", "30")
+  tab.click("Save")
+  expect tab.has_text(css("dialog .alert"), "80 × 38 m")
+  tab.click("Cancel")
+  expect tab.is_disabled("Undo")
+}
+
+test "the page says so when what was saved can't be read" {
+  tab = open_blank_tab()
+  tab.store(:local, "plan", "\{")
+  tab.visit("/")
+  expect tab.has_text(role(:alert), "couldn't be read") and meter(tab, "noise") == "61.9 dB"
+}
+
+test "the help lists the keys" {
+  tab = open_tab("/")
+  choose(tab, "How it works")
+  expect tab.has_text(role(:dialog), "Lay a cable")
+}
