@@ -21,6 +21,11 @@ h1 :global(svg) { fill: #e2b04a }
 .screen { height: 100%; margin: 0; padding: 0 }
 .screens { border: 0; box-shadow: none }
 
+@media (width < 640px) {
+  header { flex-wrap: wrap; gap: 0 8px; padding-inline: 10px }
+  .screens { order: 1; width: 100% }
+}
+
 @media print {
   header { display: none }
 }

@@ -15,8 +15,11 @@ text { text-anchor: middle }
 .tag.overloaded rect { fill: var(--bad) }
 .tag.overloaded text { fill: var(--map-paper) }
 
+.boosted, .crossing > * { scale: var(--boost, 1) }
+.name, .tag { visibility: var(--small-print, inherit) }
+.figure { translate: 0 calc((1 - var(--boost, 1)) * 16px) }
+
 .marker { color: var(--circuit) }
-.marker :global(svg) { width: 16px; height: 16px }
 .marker :global(.on-solid) { fill: currentColor; color: light-dark(#ffd95e, #1d1a1e) }
 .body { fill: var(--map-paper); stroke: var(--circuit); stroke-width: 2 }
 .body.solid { fill: var(--circuit); stroke: var(--map-paper); stroke-width: 1.5 }

@@ -82,25 +82,27 @@ view Marker(station: Station, survey: Survey, scale: F64) {
     data-grade={station.grade().name}
     transform="translate({it.at.x} {it.at.y}) scale({scale})"
   >
-    match it.kind {
-      :generator(_) => {
-        <rect class="body solid" x="-20" y="-14" width="40" height="28" rx="6"/>
-        <path class="vents" d="M5 -6h9M5 0h9M5 6h9"/>
-        <Icon name={icons.zap} class="on-solid" x="-16" y="-8" width="16" height="16"/>
-        <text class="name" y="26">{it.name}</text>
-        <text class="figure" y="38">{survey.supply(station.id)?.sizing.frame.label else ""}</text>
+    <g class="boosted">
+      match it.kind {
+        :generator(_) => {
+          <rect class="body solid" x="-20" y="-14" width="40" height="28" rx="6"/>
+          <path class="vents" d="M5 -6h9M5 0h9M5 6h9"/>
+          <Icon name={icons.zap} class="on-solid" x="-16" y="-8" width="16" height="16"/>
+          <text class="name" y="26">{it.name}</text>
+          <text class="figure" y="38">{survey.supply(station.id)?.sizing.frame.label else ""}</text>
+        }
+        :board => {
+          <rect class="body solid" x="-9" y="-9" width="18" height="18" rx="4"/>
+          <path class="sockets" d="M-3.5 -3.5h0M3.5 -3.5h0M-3.5 3.5h0M3.5 3.5h0"/>
+          <text class="name" y="21">{it.name}</text>
+        }
+        :appliance(_) => {
+          <circle class="body" r="12.5"/>
+          <Icon name={symbols.kind_icon(it.kind)} x="-8" y="-8" width="16" height="16"/>
+          <text class="name" y="24">{it.label()}</text>
+          <text class="figure" y="36">{station.millivolts.map(units.volts) else "Unpowered"}</text>
+        }
       }
-      :board => {
-        <rect class="body solid" x="-9" y="-9" width="18" height="18" rx="4"/>
-        <path class="sockets" d="M-3.5 -3.5h0M3.5 -3.5h0M-3.5 3.5h0M3.5 3.5h0"/>
-        <text class="name" y="21">{it.name}</text>
-      }
-      :appliance(_) => {
-        <circle class="body" r="12.5"/>
-        <Icon name={symbols.kind_icon(it.kind)} x="-8" y="-8" width="16" height="16"/>
-        <text class="name" y="24">{it.label()}</text>
-        <text class="figure" y="36">{station.millivolts.map(units.volts) else "Unpowered"}</text>
-      }
-    }
+    </g>
   </g>
 }

@@ -1,6 +1,6 @@
 /* The map is as large as fits in its container, and keeps the field's shape. */
 .frame {
-  width: min(100cqw, 100cqh * var(--shape));
+  width: min(100cqw, var(--map-height, 100cqh) * var(--shape));
   outline: none;
 }
 
@@ -9,11 +9,17 @@
 /* The corners are where generators go, so the zoom buttons sit under the map and not on it. */
 .frame :global(.zoomable-buttons) { inset: calc(100% + 6px) 0 auto auto }
 
+/* A small map has larger markers and no small print, until it's zoomed in. */
+@container (width < 560px) {
+  .frame:not(.close-up) { --boost: 1.7; --small-print: hidden }
+}
+
 #field { display: block; width: 100%; touch-action: none }
 
 .target { --ring: light-dark(#9d1c4f, #ffb3d0); cursor: pointer; outline: none }
 .target.movable { cursor: move }
 .target :is(circle, rect) { fill: transparent; stroke: var(--ring); stroke-opacity: 0; stroke-width: 2.2px; vector-effect: non-scaling-stroke }
+.target .ring { scale: var(--boost, 1) }
 .target circle.reach { stroke: none }
 .target:hover :is(circle, rect) { stroke-opacity: 0.4 }
 .target[aria-pressed="true"] :is(circle, rect) { stroke-opacity: 1 }

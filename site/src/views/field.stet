@@ -12,10 +12,18 @@ import ./sketch { Sketch }
 import ./trade { Zone }
 
 pub view Field() {
+  var zoom = zoomable.Zoom.new()
+
   bounds = editor.current.ground.bounds()
 
-  <div id="map" class="frame" tabindex="-1" style.--shape={bounds.right / bounds.bottom}>
-    <Zoomable label="The wedding ground" most={5.0}>
+  <div
+    id="map"
+    class="frame"
+    class.close-up={@zoom.scale >= 1.8}
+    tabindex="-1"
+    style.--shape={bounds.right / bounds.bottom}
+  >
+    <Zoomable label="The wedding ground" zoom={edit @zoom} most={5.0}>
       <svg
         id="field"
         viewBox="0 0 {bounds.right} {bounds.bottom}"
@@ -75,11 +83,11 @@ view Targets() {
     it = station.equipment
     <Target part={:equipment(station.id)} handle={:equipment(station.id)} label={it.name}>
       <g transform="translate({it.at.x} {it.at.y}) scale({scale})">
-        <circle class="reach" r="22"/>
+        <circle class="ring reach" r="22"/>
         if it.is_generator() {
-          <rect x="-24" y="-17" width="48" height="34" rx="9"/>
+          <rect class="ring" x="-24" y="-17" width="48" height="34" rx="9"/>
         } else {
-          <circle r="15.5"/>
+          <circle class="ring" r="15.5"/>
         }
       </g>
     </Target>

@@ -13,7 +13,9 @@ const unpowered_id = "unpowered"
 
 pub view Overview() {
   if editor.is_unreadable {
-    <p class="alert warning" role="alert">"The plan in this browser couldn't be read, so this is the example."</p>
+    <p class="alert warning" role="alert">
+      "The plan in this browser couldn't be read, so this is the example."
+    </p>
   }
   <section>
     <h2>"Checks"</h2>

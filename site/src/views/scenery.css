@@ -18,9 +18,11 @@ text { text-anchor: middle }
 .valance { fill: none; stroke: var(--trim); stroke-width: 4; stroke-dasharray: 0.1 4.9; stroke-linecap: round }
 .tent text { font: italic 700 12px var(--font-heading); fill: color-mix(in srgb, var(--trim) 70%, var(--foreground)) }
 
+.tent text, .couple text { font-size: calc(12px * (1 + var(--boost, 1)) / 2) }
+
 .couple { color: light-dark(#9d1c4f, #f58fb6) }
-.couple :global(svg) { width: 20px; height: 20px; fill: currentColor }
-.couple text { font-size: 12px; font-weight: 700; fill: currentColor }
+.couple :global(svg) { fill: currentColor }
+.couple text { font-weight: 700; fill: currentColor }
 
 .scale-bar path { fill: none; stroke: var(--map-ink); stroke-width: calc(1.2px * var(--scale)) }
 .scale-bar text { font-size: 10px; fill: var(--map-ink) }

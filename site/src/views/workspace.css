@@ -30,3 +30,15 @@
   border: 1px solid var(--border);
   border-radius: 10px;
 }
+
+/* On a phone or on paper, everything is in one column, and the map is as wide as that. */
+@media (width < 900px), print {
+  .workspace { grid-template: "readings" "tools" "hint" "map" "key" "panel" / minmax(0, 1fr); height: auto; padding: 8px }
+  .map { container-type: inline-size; --map-height: 100vh }
+  .key { min-height: 44px }
+  .panel { overflow: visible }
+}
+
+@media print {
+  .tools, .advice { display: none }
+}
