@@ -11,6 +11,7 @@ pub const all: List<Command<Order>> = [
   Command { id: :path, label: "Draw a guest path", keys: "p" },
   Command { id: :finish, label: "Finish the path", keys: "f" },
   Command { id: :remove, label: "Remove what's selected", keys: "delete" },
+  Command { id: :remove, label: "The same, on a Mac", keys: "backspace" },
   Command { id: :escape, label: "Cancel, or let go of the selection", keys: "escape" },
   Command { id: :undo, label: "Undo", keys: "mod+z" },
   Command { id: :redo, label: "Redo", keys: "mod+shift+z" },

@@ -57,3 +57,33 @@ test "a path is drawn with the keys' help, and keeps at least two corners" {
   tab.double_click(css(".grip[cy='300']"))
   expect tab.attribute(css(".footsteps"), "points") == "300,200 300,300"
 }
+
+test "a double click finishes a path, and keeps its last corner" {
+  tab = open_plan(one_band())
+  tab.press("p")
+  click_at(tab, 10.0, 20.0)
+  click_at(tab, 30.0, 20.0)
+  point(tab, 30.0, 30.0)
+  tab.double_click(css("#field"))
+  expect tab.attribute(css(".footsteps"), "points") == "100,200 300,200 300,300"
+  expect tab.is_disabled("Zoom out")
+}
+
+test "Enter goes from a thing on the map to its settings, and Backspace removes it" {
+  tab = open_plan(one_band())
+  tab.press_in(css(".target[aria-label=Generator]"), "enter")
+  tab.press("tab")
+  expect tab.is_focused("All checks") and tab.value("Name") == "Generator"
+  tab.press("backspace")
+  expect text_of(tab, ".marker .name") == "Live band"
+}
+
+test "a letter that's typed in a field or a list picks no tool" {
+  tab = open_plan(one_band())
+  tab.press_in(css("[role=tree]"), "c")
+  click_at(tab, 23.0, 38.0)
+  tab.press_in(each("Name", "Fed from"), "p")
+  expect tab.attribute("Move", "aria-pressed") == "true"
+  tab.press_in("Move", "p")
+  expect tab.attribute("Move", "aria-pressed") == "false"
+}

@@ -26,9 +26,10 @@ pub fn locate(event: PointerEvent) -> (Spot, F64) {
   (Spot { x: (event.client_x - frame.x) * pixel, y: (event.client_y - frame.y) * pixel }, pixel)
 }
 
-// With `is_new`, the handle is a bend or a corner that the drag adds.
+// With `is_new`, the handle is a bend or a corner that the drag adds. A new press always takes
+// over, so a drag whose end was never heard of can't hold up the next.
 pub fn grab(handle: Handle, event: PointerEvent, is_new: Bool = false) {
-  if @drag is some(held) and held.pointer != event.id { return }
+  cancel()
   (from, _) = locate(event)
   var moving = editor.saved
   if is_new { moving.insert(handle, moving.ground.snap(from)) }

@@ -131,6 +131,10 @@ view Target(part: Part, handle: Handle? = none, label: Str, children: view()) {
     on.pointerdown={press(event)}
     on.pointermove={}
     on.keydown={nudge(event)}
+    on.keydown.enter={
+      editor.select(part)
+      Window.focus("panel")
+    }
     on.focus={editor.select(part)}
   >
     children()

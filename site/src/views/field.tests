@@ -62,3 +62,14 @@ test "a drag follows the pointer while the map is zoomed in" {
   drag(tab, (40.0, 36.5), (40.0, 22.5))
   expect meter(tab, "noise") == "72.0 dB"
 }
+
+test "a second finger takes over, and the first one's drag is dropped" {
+  tab = open_plan(one_band())
+  tab.finger_down(css("#field"), 400.0, 380.0)
+  tab.finger_move(css("#field"), 650.0, 455.0)
+  tab.finger_down(css("#field"), 230.0, 380.0, finger: 2)
+  tab.finger_move(css("#field"), 130.0, 380.0, finger: 2)
+  tab.finger_up()
+  tab.finger_up(finger: 2)
+  expect tab.attribute(css(".core"), "points") == "400,380 130,380"
+}

@@ -26,6 +26,7 @@
   margin-bottom: 4px;
   padding: 14px 16px;
   overflow-y: auto;
+  outline: none;
   background: var(--card);
   border: 1px solid var(--border);
   border-radius: 10px;

@@ -15,7 +15,7 @@ pub view Workspace() {
     <div class="advice"><Hint/></div>
     <div class="map"><Field/></div>
     <div class="key"><MapKey><ZoneKey/></MapKey></div>
-    <aside class="panel">
+    <aside id="panel" class="panel" tabindex="-1" aria-label="Checks and settings">
       if editor.selected is some(part) { <Inspector key={part} part={part}/> } else { <Overview/> }
     </aside>
   </div>
