@@ -13,7 +13,7 @@
 
 header { display: flex; flex-wrap: wrap; align-items: end; justify-content: space-between; gap: 12px }
 .kicker { margin: 0; font-size: 12px; font-weight: 700; letter-spacing: 0.08em; text-transform: uppercase; color: var(--primary-text) }
-h2 { margin: 2px 0 0; font-size: 30px; overflow-wrap: anywhere }
+h2 { margin: 2px 0 0; font: italic 700 32px var(--font-heading); overflow-wrap: anywhere }
 h3 { margin: 0 0 8px; font-size: 17px; break-after: avoid }
 .buttons { display: flex; gap: 8px }
 

@@ -86,6 +86,12 @@ test "the printout has the list, and none of the controls" {
   expect rows(tab, "Cables").size == 9 and rows(tab, "Appliances").size == 8
 }
 
+test "no cell is cut off on the screen" {
+  tab = open_tab("/")
+  tab.click("Rental list")
+  expect not tab.overflows_horizontally(css(".schedule, .schedule td, .schedule th"))
+}
+
 test "Delete does nothing while the map is out of sight" {
   tab = open_plan(one_band())
   click_at(tab, 40.0, 38.0)
