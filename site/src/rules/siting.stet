@@ -53,6 +53,10 @@ fn Branch.loss_from(self, spot: Spot) -> Int {
 
 pub fn Siting.bounds(self) -> Rectangle { @ground.bounds() }
 
+pub fn Siting.are_others_too_loud(self) -> Bool {
+  noise.decibels(@others_energy) >= noise.quiet_decibels
+}
+
 pub fn Siting.outcome(self, at: Spot) -> Outcome {
   engine = Engine { id: 0, at, energy: @energy }
   loss = @branches.map(it => it.loss_from(at)).max() else panic("a siting has a branch")

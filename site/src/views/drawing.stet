@@ -1,6 +1,8 @@
 // Draws a plan. Nothing here can be pressed, so the editor and the printed sheet both use it.
 import icons { Icon }
+import ../rules/equipment { Equipment, Kind }
 import ../rules/geometry { length_of, spot_along }
+import ../rules/ground { Ground }
 import ../rules/plan { Plan }
 import ../rules/survey { Run, Station, Survey }
 import ../rules/units
@@ -28,7 +30,7 @@ pub view Drawing(plan: Plan, survey: Survey, children: view()) {
     }
     for run in survey.runs { <WireMarks run={run} scale={scale}/> }
     for station in survey.stations {
-      <Marker station={station} survey={survey} scale={scale}/>
+      <Marker station={station} survey={survey} ground={plan.ground}/>
     }
     <ScaleBar ground={plan.ground} scale={scale}/>
   </g>
@@ -73,36 +75,51 @@ fn tag_distance(run: Run) -> F64 {
   if ramp.from > 50.0 { ramp.from - 20.0 } else { ramp.to + 20.0 }
 }
 
-view Marker(station: Station, survey: Survey, scale: F64) {
+view Marker(station: Station, survey: Survey, ground: Ground) {
   it = station.equipment
+  figure = match it.kind {
+    :generator(_) => "{survey.supply(station.id)?.sizing.frame.label else ""}"
+    :board => ""
+    :appliance(_) => station.millivolts.map(units.volts) else "Unpowered"
+  }
 
   <g
     class="marker circuit-{symbols.circuit(survey, station.source)}"
-    data-id={station.id}
     data-grade={station.grade().name}
-    transform="translate({it.at.x} {it.at.y}) scale({scale})"
+    transform="translate({it.at.x} {it.at.y}) scale({ground.marker_scale()})"
   >
     <g class="boosted">
-      match it.kind {
-        :generator(_) => {
-          <rect class="body solid" x="-20" y="-14" width="40" height="28" rx="6"/>
-          <path class="vents" d="M5 -6h9M5 0h9M5 6h9"/>
-          <Icon name={icons.zap} class="on-solid" x="-16" y="-8" width="16" height="16"/>
-          <text class="name" y="26">{it.name}</text>
-          <text class="figure" y="38">{survey.supply(station.id)?.sizing.frame.label else ""}</text>
-        }
-        :board => {
-          <rect class="body solid" x="-9" y="-9" width="18" height="18" rx="4"/>
-          <path class="sockets" d="M-3.5 -3.5h0M3.5 -3.5h0M-3.5 3.5h0M3.5 3.5h0"/>
-          <text class="name" y="21">{it.name}</text>
-        }
-        :appliance(_) => {
-          <circle class="body" r="12.5"/>
-          <Icon name={symbols.kind_icon(it.kind)} x="-8" y="-8" width="16" height="16"/>
-          <text class="name" y="24">{it.label()}</text>
-          <text class="figure" y="36">{station.millivolts.map(units.volts) else "Unpowered"}</text>
-        }
-      }
+      <Symbol kind={it.kind}/>
+      (x, y) = caption_offset(it, ground)
+      <text class="name" x={x} y={y}>{it.label()}</text>
+      <text class="figure" x={x} y={y + 12.0}>{figure}</text>
     </g>
   </g>
+}
+
+// A caption goes under its marker, but is moved where the fence would cut it off.
+fn caption_offset(equipment: Equipment, ground: Ground) -> (F64, F64) {
+  (field, scale, at) = (ground.bounds(), ground.marker_scale(), equipment.at.spot())
+  half_width = max(28.0, F64(equipment.label().char_count()) * 2.7)
+  x = max(0.0, half_width - at.x / scale) - max(0.0, half_width - (field.right - at.x) / scale)
+  below = if equipment.is_generator() { 27.0 } else { 25.0 }
+  (x, if (field.bottom - at.y) / scale < 42.0 { -32.0 } else { below })
+}
+
+view Symbol(kind: Kind) {
+  match kind {
+    :generator(_) => {
+      <rect class="body solid" x="-20" y="-14" width="40" height="28" rx="6"/>
+      <path class="vents" d="M5 -6h9M5 0h9M5 6h9"/>
+      <Icon name={icons.zap} class="on-solid" x="-16" y="-8" width="16" height="16"/>
+    }
+    :board => {
+      <rect class="body solid" x="-9" y="-9" width="18" height="18" rx="4"/>
+      <path class="sockets" d="M-3.5 -3.5h0M3.5 -3.5h0M-3.5 3.5h0M3.5 3.5h0"/>
+    }
+    :appliance(_) => {
+      <circle class="body" r="12.5"/>
+      <Icon name={symbols.kind_icon(kind)} x="-8" y="-8" width="16" height="16"/>
+    }
+  }
 }

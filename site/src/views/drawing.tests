@@ -1,4 +1,6 @@
 import test_tabs { css, open_tab }
+import ../rules/helpers { at }
+import ../steps { one_band, open_plan, text_of }
 
 with test_tabs
 
@@ -18,4 +20,19 @@ test "the ground is shaded round each generator, out to where the noise falls" {
   tab = open_tab("/")
   outline = tab.attribute(css("path.level-70"), "d") else ""
   expect outline.contains("750 361")
+}
+
+test "the markers give each generator's size and each appliance's voltage" {
+  tab = open_plan(one_band())
+  expect text_of(tab, ".marker text") == "Generator | 10 kVA | Live band | 224.7 V"
+  expect text_of(tab, ".couple text") == "66.0 dB"
+}
+
+test "a caption in the field's corner isn't cut off" {
+  var plan = one_band()
+  plan.network.place(1, at(0, 50))
+  tab = open_plan(plan)
+  (field, caption) =
+    (tab.bounding_box(css("#field")), tab.bounding_box(css(".marker .name", text: "Generator")))
+  expect caption.x >= field.x and caption.y + caption.height <= field.y + field.height
 }

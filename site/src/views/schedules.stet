@@ -19,7 +19,13 @@ view Schedule<T: Fields + Owned + Copy>(
   // One page holds every row. An unpaged table has fixed columns, which cut off the names.
   live table = data_table.table(rows, id_of, columns, data_table.Query { page_size: rows.size + 1 })
 
-  <data_table.Table table={@table} label={label} empty="There are none yet." cards={columns.size > 3} class="schedule">
+  <data_table.Table
+    table={@table}
+    label={label}
+    empty="There are none yet."
+    cards={columns.size > 3}
+    class="schedule"
+  >
     view cell(row, field) {
       text = @table.cell_text(row, field)
       <span class.flagged={field == "check" and text != "OK"}>{text}</span>

@@ -1,7 +1,7 @@
 // The trade for the selected generator: where it could stand, and what each metre gains and costs.
 import icons { Icon }
 import ../rules/contours { Samples }
-import ../rules/equipment { Id }
+import ../rules/equipment { Equipment, Id }
 import ../rules/geometry { Spot }
 import ../rules/noise
 import ../rules/siting { Outcome, Siting }
@@ -63,11 +63,20 @@ pub view Trade(id: Id) {
         "Move it to a good spot"
       </button>
     } else {
-      <p id="no-spot">
-        "No safe spot was found that's both quiet and near enough. Try soundproofing or thicker cable, or move another generator first."
-      </p>
+      <p id="no-spot">{advice(forecast, station.equipment)}</p>
     }
   </section>
+}
+
+// What to try when no spot suits.
+fn advice(forecast: Siting, generator: Equipment) -> Text {
+  if forecast.are_others_too_loud() {
+    return "Wherever this one goes, the rest are too loud. Move another generator first."
+  }
+
+  is_open = generator.kind is :generator(it) and it.housing == :open
+  remedy = if is_open { "a soundproof housing" } else { "less load" }
+  "No safe spot was found that's both quiet and near enough. Try {remedy}, or thicker cable."
 }
 
 const chart_width = 300.0

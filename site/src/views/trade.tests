@@ -1,4 +1,4 @@
-import test_tabs { BrowserTab, css }
+import test_tabs { BrowserTab, css, open_tab }
 import ../rules/equipment { Generator }
 import ../rules/helpers { at }
 import ../steps { click_at, meter, one_band, open_plan, pull, text_of }
@@ -42,5 +42,11 @@ test "the page says so when no spot suits" {
   tab = soundproof()
   expect tab.count(css("#no-spot")) == 0
   tab.type("Housing", "Open frame")
-  expect tab.count(css("#no-spot")) == 1 and tab.count(css("#zone")) == 0
+  expect tab.has_text(css("#no-spot"), "Try a soundproof housing") and tab.count(css("#zone")) == 0
+}
+
+test "the page says so when another generator is the trouble" {
+  tab = open_tab("/")
+  click_at(tab, 75.0, 44.0)
+  expect tab.has_text(css("#no-spot"), "Move another generator first.")
 }
