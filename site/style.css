@@ -36,3 +36,9 @@
 .facts dd { margin: 0; white-space: nowrap; font-variant-numeric: tabular-nums; color: var(--tone, inherit) }
 .facts .total { padding-top: 3px; border-top: 1px solid var(--border); font-weight: 700 }
 .facts .total dt { color: inherit }
+
+/* A toast's button can be long, so it goes under the text. */
+.toast { display: grid; grid-template-columns: minmax(0, 1fr) auto; justify-items: start; align-items: start; gap: 6px 8px }
+.toast > button { max-width: 100%; height: auto; white-space: normal }
+.toast > button:not(:last-child) { grid-area: 2 / 1; margin-bottom: 4px }
+.toast > button:last-child { grid-area: 1 / 2 }

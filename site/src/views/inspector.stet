@@ -57,9 +57,13 @@ pub view Inspector(part: Part) {
   <FindingList found={editor.findings.filter(it => is_about(it.part, part))}/>
 }
 
-// The panel for a piece of equipment has its cable too.
+// The panel for a piece of equipment also has the findings about its cable, and all that it feeds.
 fn is_about(subject: Part, shown: Part) -> Bool {
-  subject == shown or (shown is :equipment(id) and subject == :cable(id))
+  match (shown, subject) {
+    (:equipment(upper), :equipment(lower) | :cable(lower)) =>
+      editor.current.network.wiring.supplies(upper, lower)
+    else => subject == shown
+  }
 }
 
 view CanopyForm(index: Size, canopy: Canopy) {

@@ -26,6 +26,13 @@ test "a generator's sum has the van's surge, and not the freezers'" {
   expect tab.value("Size") == ""
 }
 
+test "a generator's panel has the findings on its own circuit alone" {
+  tab = open_tab("/")
+  choose(tab, "Kitchen generator")
+  expect text_of(tab, ".finding")
+    == "C9 to Couple's fans crosses a guest path, and needs 3 m of ramp."
+}
+
 test "a cable lists all that's downstream of it" {
   tab = open_tab("/")
   choose(tab, "Cable C8")

@@ -38,3 +38,9 @@ strong { font-size: 23px; line-height: 1.15; letter-spacing: -0.02em; color: var
   .meters { grid-template-columns: repeat(2, minmax(0, 1fr)); gap: 6px }
   strong { font-size: 19px }
 }
+
+/* On a short screen, the map needs the room more than the gauges do. */
+@media (height < 720px) {
+  .meter { gap: 0; padding-block: 5px }
+  .gauge { display: none }
+}

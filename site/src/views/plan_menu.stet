@@ -115,7 +115,7 @@ view FileChoices(on.close) {
 view Help(on.close) {
   <Dialog aria-label="How it works" on.close={on.close()}>
     <div class="stack">
-      <h2>"How it works"</h2>
+      <h2 tabindex="-1" autofocus>"How it works"</h2>
       <p>
         "Twice as far away, a generator is 6 dB quieter. But every metre of cable loses voltage. Aim for at most 60 dB at the couple's table, and at least 218.5 V everywhere, which is 5% under 230 V."
       </p>

@@ -25,6 +25,7 @@ view Schedule<T: Fields + Owned + Copy>(
     empty="There are none yet."
     cards={columns.size > 3}
     class="schedule"
+    class.short={columns.size <= 3}
   >
     view cell(row, field) {
       text = @table.cell_text(row, field)

@@ -88,6 +88,7 @@ test "the printout has the list, and none of the controls" {
 
 test "no cell is cut off on the screen" {
   tab = open_tab("/")
+  tab.resize(each(1280, 360), 800)
   tab.click("Rental list")
   expect not tab.overflows_horizontally(css(".schedule, .schedule td, .schedule th"))
 }
