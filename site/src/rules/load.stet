@@ -26,8 +26,6 @@ pub fn load_va(network: Network, id: Id) -> Int {
   })
 }
 
-pub fn amps(va: Int) -> F64 { F64(va) / F64(supply_volts) }
-
 pub fn can_carry(gauge: Gauge, va: Int) -> Bool { va <= gauge.amps * supply_volts }
 
 // It's the thickest there is, if none will do.

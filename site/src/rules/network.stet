@@ -107,6 +107,11 @@ pub fn Network.lay(edit self, first: Id, second: Id, bends: [Point]) -> ignorabl
       or (result == first and @wiring.feeder_of(first) == second)
   }
 
+  // Anything but a generator that has no cable yet can be fed from whatever has power.
+  claim if old @source_of(first) is not none and (old @equipment).has(second) {
+    succeeds == (old @source_of(second) is none and old @wiring.cable_to(second) is none)
+  }
+
   // It never takes the place of another cable.
   claim every id: Id {
     old @wiring.cable_to(id) is none or @wiring.cable_to(id) == old @wiring.cable_to(id)

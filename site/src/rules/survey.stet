@@ -51,6 +51,15 @@ pub fn Survey.of(plan: Plan) -> Survey {
 }
 
 fn supplies(network: Network) -> List<Supply> {
+  claim every it in result {
+    network.equipment.get(it.id)?.kind is some(:generator(generator))
+      and it.sizing == load.size_generator(network, it.id, generator.frame)
+  }
+
+  claim every id, it in network.equipment {
+    not it.is_generator() or result.any(supply => supply.id == id)
+  }
+
   network.equipment.filter_map((id, it) => {
     :generator(generator) = it.kind else return none
     sizing = load.size_generator(network, id, generator.frame)
@@ -73,7 +82,7 @@ fn stations(network: Network) -> List<Station> {
 
 // The cables are numbered circuit by circuit, from each generator outward.
 fn runs(plan: Plan) -> List<Run> {
-  claim result.size == plan.network.wiring.feeds.size
+  claim is_permutation(result.map(it => it.to), plan.network.wiring.feeds.keys())
   claim every run in result { run.check == load.check_cable(plan.network, run.to) }
 
   wiring = plan.network.wiring

@@ -40,6 +40,11 @@ pub fn loss_millivolts(va: Int, gauge: Gauge, metres: Size) -> Int {
 
 // The loss in the cable to `to`, which is nothing if it has none.
 pub fn loss_in_cable(network: Network, to: Id) -> Int {
+  spec checked = check_cable(network, to)
+  claim if network.wiring.cable_to(to) is not none {
+    result == loss_millivolts(checked.load_va, checked.gauge, cable_metres(network, to))
+  }
+
   claim result >= 0
 
   if network.wiring.cable_to(to) is none { return 0 }
@@ -56,7 +61,7 @@ pub fn total_loss(network: Network, id: Id) -> Int {
 
 pub fn millivolts_at(network: Network, id: Id) -> Int? {
   claim (result is none) == (network.source_of(id) is none)
-  claim if result is some(millivolts) { 0 <= millivolts <= 230_000 }
+  claim if result is some(millivolts) { millivolts == max(0, 230_000 - total_loss(network, id)) }
 
   if network.source_of(id) is none { return none }
   max(0, supply_millivolts - total_loss(network, id))
