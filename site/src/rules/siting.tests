@@ -48,3 +48,13 @@ test "the way outward is tried a metre at a time, as far as the fence" {
   outcomes = siting(example.wedding(), 1).outward(at(22, 9).spot())
   expect outcomes.size == 42 and outcomes[0].at == at(41, 9).spot()
 }
+
+test "the best spot stays on the appliance's side of a path, though the far side is quieter" {
+  var plan = Plan.empty()
+  plan.add(:generator, at(5, 5))
+  plan.add(:appliance(:mist_fan), at(40, 30))
+  plan.network.lay(1, 2, [])
+  expect siting(plan, 1).best_spot() is some(free) and free.y > 340
+  plan.ground.paths.push(ground.GuestPath { corners: [at(0, 34), at(80, 34)] })
+  expect siting(plan, 1).best_spot() is some(kept) and kept.y < 340
+}

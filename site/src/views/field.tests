@@ -73,3 +73,18 @@ test "a second finger takes over, and the first one's drag is dropped" {
   tab.finger_up(finger: 2)
   expect tab.attribute(css(".core"), "points") == "400,380 130,380"
 }
+
+test "Undo can't erase another tab's work" {
+  tab = open_plan(one_band())
+  drag(tab, (40.0, 38.0), (65.0, 45.5))
+  expect tab.is_enabled("Undo")
+  drag(open_tab("/"), (23.0, 38.0), (10.0, 10.0))
+  expect tab.is_disabled("Undo")
+}
+
+// 66.0 dB is 70% of the way from 45 to 75, and 224.8 V is 85% of the way from 195.5 to 230.
+test "each gauge's needle is at its reading" {
+  tab = open_plan(one_band())
+  expect tab.attribute(css("#meter-noise i"), "style") == "left: 70%;"
+  expect tab.attribute(css("#meter-band i"), "style") == "left: 85%;"
+}

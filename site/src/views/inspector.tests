@@ -96,3 +96,10 @@ test "a canopy is resized about its middle" {
   expect tab.attribute(css(".tent"), "transform") == "translate(300 65)"
   expect text_of(tab, ".panel dd") == "66.0 dB"
 }
+
+test "three freezers draw for three, and surge for one" {
+  tab = open_tab("/")
+  choose(tab, "Freezers")
+  expect tab.texts(css(".panel .facts > div"))[..3]
+    == ["Draws 1.5 kVA", "Surge as one starts 2.5 kVA", "Gets 222.7 V"]
+}

@@ -35,3 +35,9 @@ test "an empty field says so" {
   expect text_of(open_plan(Plan.empty()), ".panel p")
     == "Nothing to check yet. | There's no equipment on the field."
 }
+
+test "the circuits give each appliance's voltage, under what feeds it" {
+  tab = open_plan(one_band())
+  expect text_of(tab, "[role=treeitem]") == "Generator 10 kVA | Live band 224.7 V"
+  expect text_of(tab, "[role=treeitem][aria-level='2']") == "Live band 224.7 V"
+}

@@ -109,3 +109,10 @@ test "a long schedule is printed whole" {
   tab.set_printing(true)
   expect rows(tab, "Appliances").size == 70
 }
+
+test "each appliance is listed once, with its own generator" {
+  tab = open_tab("/")
+  tab.click("Rental list")
+  sources = tab.texts(css("table[aria-label=Appliances] td:nth-child(3)")).map(it => it.cut(' ').0)
+  expect sources == ["Stage", "Stage", "Stage", "Kitchen", "Kitchen", "Kitchen", "Kitchen", "None"]
+}

@@ -50,3 +50,16 @@ test "the page says so when another generator is the trouble" {
   click_at(tab, 75.0, 44.0)
   expect tab.has_text(css("#no-spot"), "Move another generator first.")
 }
+
+// The plots are 64 high, from y = 16. One spans 85.9 down to 51.9 dB, and the other 225.8 to 217.5
+// V.
+test "each plot's dot is on its line, and above its limit" {
+  tab = soundproof()
+  for (plot, dot, limit) in [("noise", "61", "64.7"), ("volts", "35.8", "72.3")] {
+    expect tab.attribute(css(".trade .{plot} circle"), "cy") == dot
+    expect tab.attribute(css(".trade .{plot} .limit"), "y1") == limit
+    expect (tab.attribute(css(".trade .{plot} polyline"), "points") else "").contains(
+      " 102.4,{dot} "
+    )
+  }
+}
