@@ -36,7 +36,7 @@ as one would if a sum overflowed.
 - **Generator sizing includes the largest motor's starting surge.** A generator that passes is
   rated for its whole running load plus the surge of any one of its motors. One that's left on Auto
   is the smallest that will do, if any will. (load, survey)
-- **Voltage only falls along a cable,** by Ohm's law for that cable's load, size and length, and a
+- **Voltage never rises along a cable.** It falls by Ohm's law for that cable's load, size and length, and a
   longer cable never loses less. Measuring the length is only tested. (voltage)
 
 ## What's only tested
