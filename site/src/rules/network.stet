@@ -62,8 +62,23 @@ pub proof fn generators_are_never_joined(network: Network, walk: [Id]) {
   if walk.size > 1 { generators_are_never_joined(network, walk[..walk.size - 1]) }
 }
 
+// Nothing has changed, except perhaps the equipment `id`.
+pub spec fn Network.differs_only_at(self, before: Network, id: Id) -> Bool {
+  every other: Id {
+    other == id or @equipment.get(other) == before.equipment.get(other)
+  } and identical(@wiring, before.wiring)
+}
+
+// Nothing has changed, except perhaps the cable to `to`.
+pub spec fn Network.differs_only_in_cable(self, before: Network, to: Id) -> Bool {
+  every other: Id {
+    other == to or @wiring.cable_to(other) == before.wiring.cable_to(other)
+  } and identical(@equipment, before.equipment)
+}
+
 pub fn Network.add(edit self, equipment: Equipment) -> ignorable Id {
   claim not (old @equipment).has(result) and @equipment.get(result) == equipment
+  claim @differs_only_at(old self, result)
 
   var id = 1
   while @equipment.has(id) { id += 1 }
@@ -74,6 +89,14 @@ pub fn Network.add(edit self, equipment: Equipment) -> ignorable Id {
 // Its cables go with it, and whatever they fed is left unpowered.
 pub fn Network.remove(edit self, id: Id) {
   claim not @equipment.has(id)
+  claim every other: Id {
+    other == id or @equipment.get(other) == (old @equipment).get(other)
+  }
+
+  claim every to: Id {
+    @wiring.cable_to(to)
+      == if to == id or old @wiring.feeder_of(to) == id { none } else { old @wiring.cable_to(to) }
+  }
 
   @wiring.isolate(id)
   prove every to, feed in @wiring.feeds {
@@ -84,32 +107,71 @@ pub fn Network.remove(edit self, id: Id) {
 }
 
 pub fn Network.place(edit self, id: Id, at: Point) {
+  claim @differs_only_at(old self, id)
+  claim if (old @equipment).get(id) is some(it) { @equipment.get(id) == Equipment { ..it, at } }
+
   if edit @equipment.get(id) is some(it) { it.at = at }
 }
 
 pub fn Network.rename(edit self, id: Id, name: Str) {
+  claim @differs_only_at(old self, id)
+  claim if (old @equipment).get(id) is some(it) { @equipment.get(id) == Equipment { ..it, name } }
+
   if edit @equipment.get(id) is some(it) { it.name = name }
 }
 
 pub fn Network.set_generator(edit self, id: Id, generator: Generator) {
+  claim @differs_only_at(old self, id)
+  claim @equipment.get(id)
+    == if (old @equipment).get(id) is some(it) and it.kind is :generator(_) {
+      Equipment { ..it, kind: :generator(generator) }
+    } else {
+      (old @equipment).get(id)
+    }
+
   if edit @equipment.get(id) is some(it) and it.is_generator() { it.kind = :generator(generator) }
 }
 
 pub fn Network.set_appliance(edit self, id: Id, appliance: Appliance) {
+  claim @differs_only_at(old self, id)
+  claim @equipment.get(id)
+    == if (old @equipment).get(id) is some(it) and it.kind is :appliance(_) {
+      Equipment { ..it, kind: :appliance(appliance) }
+    } else {
+      (old @equipment).get(id)
+    }
+
   if edit @equipment.get(id) is some(it) and it.is_appliance() { it.kind = :appliance(appliance) }
 }
 
 // Lays a cable between two things, whichever was picked first. Returns the one that it feeds.
 pub fn Network.lay(edit self, first: Id, second: Id, bends: [Point]) -> ignorable Id {
   claim if fails { identical(self, old self) }
+  claim if succeeds { @differs_only_in_cable(old self, result) }
   claim if succeeds {
-    (result == second and @wiring.feeder_of(second) == first)
-      or (result == first and @wiring.feeder_of(first) == second)
+    (result == second and @wiring.cable_to(second) == Cable { from: first, bends })
+      or (result == first
+        and @wiring.cable_to(first) == Cable { from: second, bends: bends.reversed() })
   }
 
-  // Anything but a generator that has no cable yet can be fed from whatever has power.
+  // Anything but a generator that has no cable yet can be fed from whatever has power, and it
+  // doesn't matter which end is picked first.
   claim if old @source_of(first) is not none and (old @equipment).has(second) {
     succeeds == (old @source_of(second) is none and old @wiring.cable_to(second) is none)
+  }
+
+  claim if old @source_of(second) is not none and (old @equipment).has(first) {
+    succeeds == (old @source_of(first) is none and old @wiring.cable_to(first) is none)
+  }
+
+  // The cables can be laid before there's a generator.
+  claim if first != second
+      and [first, second].all(
+        id => (old @equipment).has(id)
+          and not old @is_generator(id)
+          and old @wiring.cable_to(id) is none
+      ) {
+    succeeds
   }
 
   // It never takes the place of another cable.
@@ -142,6 +204,11 @@ fn Network.flows_backward(self, first: Id, second: Id) -> Bool {
 }
 
 pub fn Network.can_feed(self, from: Id, to: Id) -> Bool {
+  claim result
+    == (@equipment.has(from)
+      and @equipment.get(to)?.kind is some(:board | :appliance(_))
+      and not @wiring.leads(to, from))
+
   @equipment.has(from)
     and @equipment.has(to)
     and not @is_generator(to)
@@ -150,20 +217,36 @@ pub fn Network.can_feed(self, from: Id, to: Id) -> Bool {
 
 // Gives something a new cable in place of any that it has. Does nothing unless `can_feed`.
 pub fn Network.refeed(edit self, to: Id, cable: Cable) {
-  claim if old @can_feed(cable.from, to) { @wiring.cable_to(to) == cable }
+  claim if old @can_feed(cable.from, to) {
+    @wiring.cable_to(to) == cable
+  } else {
+    identical(self, old self)
+  }
+
+  claim @differs_only_in_cable(old self, to)
 
   if not @can_feed(cable.from, to) { return }
   @wiring.disconnect(to)
   @wiring.connect(to, cable)
 }
 
-pub fn Network.unplug(edit self, to: Id) { @wiring.disconnect(to) }
+pub fn Network.unplug(edit self, to: Id) {
+  claim @wiring.cable_to(to) is none and @differs_only_in_cable(old self, to)
+
+  @wiring.disconnect(to)
+}
 
 pub fn Network.bend(edit self, to: Id, bends: [Point]) {
+  claim @differs_only_in_cable(old self, to)
+  claim @wiring.cable_to(to) == (old @wiring.cable_to(to)).map(it => Cable { ..it, bends })
+
   @wiring.relay(to, bends, @wiring.cable_to(to)?.gauge)
 }
 
 pub fn Network.set_gauge(edit self, to: Id, gauge: Gauge?) {
+  claim @differs_only_in_cable(old self, to)
+  claim @wiring.cable_to(to) == (old @wiring.cable_to(to)).map(it => Cable { ..it, gauge })
+
   cable = @wiring.cable_to(to) else return
   @wiring.relay(to, cable.bends, gauge)
 }

@@ -31,6 +31,20 @@ test "a cable that's drawn toward the supply is turned round" {
   expect network.wiring.cable_to(6) == Cable { from: 2, bends: [at(2, 2), at(1, 1)] }
 }
 
+test "an appliance is fed from another that has power, whichever is picked first" {
+  var network = two_circuits()
+  (first, second) = each((6, 3), (3, 6))
+  expect network.lay(first, second, []) == 6
+  expect network.wiring.feeder_of(6) == 3 and network.source_of(6) == 1
+}
+
+test "with no power at either end, a board feeds an appliance, whichever is picked first" {
+  var network = two_circuits()
+  network.unplug(2)
+  (first, second) = each((6, 2), (2, 6))
+  expect network.lay(first, second, []) == 6
+}
+
 test "a dead cable isn't replaced unasked" {
   var network = two_circuits()
   network.unplug(2)

@@ -1,4 +1,4 @@
-import test_tabs { BrowserTab, css }
+import test_tabs { BrowserTab, css, open_tab }
 import ../steps { click_at, drag, meter, one_band, open_plan, point, text_of }
 import ../rules/helpers { at }
 import ../rules/plan { Plan }
@@ -31,6 +31,14 @@ test "someone places a freezer and a generator, and lays a bent cable between th
   click_at(tab, 30.5, 30.5)
   expect meter(tab, "caterers") == "227.7 V"
   expect tab.attribute(css(".core"), "points") == "100,400 300,400 300,300"
+}
+
+test "a cable can start at the photo booth, and end at the fans that will feed it" {
+  tab = open_tab("/")
+  tab.click("Cable")
+  drag(tab, (48.0, 45.0), (59.0, 37.0))
+  expect tab.count(css(".toast")) == 0
+  expect tab.attribute(css("[data-tag=C10] .core"), "points") == "590,370 480,450"
 }
 
 test "a cable between two generators is refused" {
