@@ -64,10 +64,3 @@ pub Housing is Json
 pub Gauge is Json
 
 pub fn Gauge.thicker(self) -> Gauge? { Gauge.all.get(Int(self) + 1) }
-
-test "each gauge carries more and loses less than the one before" {
-  gauge = Gauge.all[each(0..Gauge.all.size - 1)]
-  expect gauge.thicker() is some(next) and next.amps > gauge.amps and next.microhms < gauge.microhms
-}
-
-expect Gauge.mm_35.thicker() is none

@@ -31,15 +31,31 @@ pub fn Equipment.is_generator(self) -> Bool { @kind is :generator(_) }
 pub fn Equipment.is_appliance(self) -> Bool { @kind is :appliance(_) }
 
 pub fn Equipment.running_va(self) -> Size {
+  claim if @kind is :appliance(it) { result == it.each_va() * it.count }
   claim if @kind is :appliance(it) { result >= it.watts * it.count } else { result == 0 }
 
   :appliance(appliance) = @kind else return 0
   appliance.each_va() * appliance.count
 }
 
+// This goes by what the thing is, and not by the catalog's figures, so that it can check them.
+spec fn has_motor(model: Model) -> Bool {
+  match model {
+    :mist_fan | :industrial_fan | :standing_ac | :freezer | :cooling_van => true
+    :live_band | :dj | :stage_lights | :food_warmer | :canopy_lights | :led_screen | :other => false
+  }
+}
+
 // What one motor draws as it starts, over and above its running load.
 pub fn Equipment.surge_va(self) -> Size {
-  claim if @kind is :appliance(it) { result >= it.watts * (it.model.start_factor - 1) }
+  claim if @kind is :appliance(it) { result == it.each_va() * (it.model.start_factor - 1) }
+
+  // No motor is taken to start on less than three times its watts, and nothing else has a surge.
+  claim if @kind is :appliance(it) and has_motor(it.model) {
+    result >= 2 * it.watts
+  } else {
+    result == 0
+  }
 
   :appliance(appliance) = @kind else return 0
   appliance.each_va() * (appliance.model.start_factor - 1)

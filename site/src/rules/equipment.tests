@@ -14,3 +14,25 @@ test "a food warmer has no motor, and a board draws nothing" {
 }
 
 expect standing(:appliance(Appliance { model: :dj, watts: 1000 })).running_va() == 1112
+
+// One appliance's running load and surge, worked out by hand. A new model needs a row here.
+table worked_out(model: Model) -> (Int, Int) {
+  :live_band      => (5000, 0)
+  :dj             => (2000, 0)
+  :stage_lights   => (1000, 0)
+  :mist_fan       => (350, 700)
+  :industrial_fan => (250, 500)
+  :standing_ac    => (3000, 9000)
+  :freezer        => (500, 2500)
+  :cooling_van    => (3000, 12_000)
+  :food_warmer    => (1500, 0)
+  :canopy_lights  => (200, 0)
+  :led_screen     => (2000, 0)
+  :other          => (500, 0)
+}
+
+test "each model in the catalog has its own load and surge" {
+  model = Model.all[each(0..Model.all.size)]
+  one = standing(:appliance(Appliance.of(model)))
+  expect (one.running_va(), one.surge_va()) == worked_out(model)
+}

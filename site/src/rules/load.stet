@@ -88,6 +88,10 @@ pub fn size_generator(network: Network, id: Id, chosen: Frame?) -> Sizing {
   claim result.reserve_va * 5 >= result.running_va > (result.reserve_va - 1) * 5
   claim chosen is none or result.frame == chosen
 
+  // It needs its running load and a fifth more, and the surge on top of that.
+  claim result.is_too_small()
+    == (result.frame.va * 5 < load_va(network, id) * 6 + largest_surge(network, id).va * 5)
+
   // A generator that's left to the planner is the smallest that will do, if any will.
   claim every frame: Frame {
     if chosen is none and result.needed_va() <= frame.va {

@@ -45,6 +45,11 @@ test "a generator that covers the running load but not the surge is too small" {
   expect size_generator(kitchen(), 1, :kva_15).is_too_small()
 }
 
+test "an air conditioner's generator is sized to start it, and not just to run it" {
+  sizing = size_generator(kitchen(), 6, none)
+  expect (sizing.running_va, sizing.surge.va, sizing.frame) == (3000, 9000, :kva_15)
+}
+
 test "a load beyond the largest generator and cable is never passed" {
   var network = kitchen()
   network.lay(2, network.add(appliance(:live_band, count: 6)), [])
