@@ -36,6 +36,46 @@ pub data Survey {
 }
 
 pub fn Survey.of(plan: Plan) -> Survey {
+  spec network = plan.network
+
+  // It has each generator once, sized for all that it feeds.
+  claim every id: Id {
+    result.supplies.count(it => it.id == id) == Int(network.is_generator(id))
+  }
+
+  claim every it in result.supplies {
+    network.equipment.get(it.id) is some(equipment)
+      and equipment.kind is :generator(generator)
+      and it.name == equipment.name
+      and it.housing == generator.housing
+      and it.sizing == load.size_generator(network, it.id, generator.frame)
+  }
+
+  // It has each cable once, checked against all that's downstream.
+  claim is_permutation(result.runs.map(it => it.to), network.wiring.feeds.keys())
+  claim every it in result.runs {
+    it.from == network.wiring.feeder_of(it.to)
+      and it.source == network.source_of(it.to)
+      and it.check == load.check_cable(network, it.to)
+      and it.line == network.line_to(it.to)
+      and it.metres == voltage.cable_metres(network, it.to)
+      and it.loss_millivolts == voltage.loss_in_cable(network, it.to)
+      and identical(it.crossings, crossings(it.line, plan.ground.paths))
+  }
+
+  // No two cables have the same tag.
+  claim every i, it in result.runs { it.tag == "C{i + 1}" }
+
+  // It has each piece of equipment once, with its generator and its voltage.
+  claim result.stations.map(it => it.id) == network.equipment.keys()
+  claim every it in result.stations {
+    it.equipment == network.equipment.get(it.id)
+      and it.source == network.source_of(it.id)
+      and it.millivolts == voltage.millivolts_at(network, it.id)
+  }
+
+  claim (result.decibels is none) == result.supplies.is_empty()
+
   engines = noise.engines(plan.network)
   Survey {
     supplies: supplies(plan.network),
@@ -51,15 +91,6 @@ pub fn Survey.of(plan: Plan) -> Survey {
 }
 
 fn supplies(network: Network) -> List<Supply> {
-  claim every it in result {
-    network.equipment.get(it.id)?.kind is some(:generator(generator))
-      and it.sizing == load.size_generator(network, it.id, generator.frame)
-  }
-
-  claim every id, it in network.equipment {
-    not it.is_generator() or result.any(supply => supply.id == id)
-  }
-
   network.equipment.filter_map((id, it) => {
     :generator(generator) = it.kind else return none
     sizing = load.size_generator(network, id, generator.frame)
@@ -68,10 +99,6 @@ fn supplies(network: Network) -> List<Supply> {
 }
 
 fn stations(network: Network) -> List<Station> {
-  claim result.map(it => it.id) == network.equipment.keys()
-  claim every it in result { it.source == network.source_of(it.id) }
-  claim every it in result { (it.millivolts is none) == (it.source is none) }
-
   network.equipment.keys().map(id => Station {
     id,
     equipment: network.equipment[id],
@@ -83,7 +110,6 @@ fn stations(network: Network) -> List<Station> {
 // The cables are numbered circuit by circuit, from each generator outward.
 fn runs(plan: Plan) -> List<Run> {
   claim is_permutation(result.map(it => it.to), plan.network.wiring.feeds.keys())
-  claim every run in result { run.check == load.check_cable(plan.network, run.to) }
 
   wiring = plan.network.wiring
   ends = wiring.feeds.keys().sorted_by(to => wiring.upstream_of(to) + [to])
@@ -114,14 +140,44 @@ pub fn Survey.run_to(self, to: Id) -> Run? { @runs.first_where(it => it.to == to
 
 pub fn Survey.name_of(self, id: Id) -> Text { @station(id)?.equipment.name else "" }
 
-pub fn Run.ramp_metres(self) -> Int { @crossings.sum(it => it.ramp_metres()) }
+pub fn Run.ramp_metres(self) -> Int {
+  // There's enough for any one crossing, with some left for each of the others.
+  claim every it in @crossings { result >= it.ramp_metres() + @crossings.size - 1 }
 
-pub fn Station.grade(self) -> Grade { @millivolts.map(voltage.grade) else :bad }
+  @crossings.sum(it => it.ramp_metres())
+}
+
+pub fn Station.grade(self) -> Grade {
+  claim (result == :good) == (@millivolts is some(it) and it >= 218_500)
+  claim (result != :bad) == (@millivolts is some(it) and it >= 207_000)
+
+  @millivolts.map(voltage.grade) else :bad
+}
+
+pub spec fn Station.is_in(self, crew: Crew) -> Bool {
+  @equipment.kind is :appliance(it) and it.model.crew == crew
+}
 
 // How a crew is served: which of its appliances gets the least, and how many get nothing.
 pub data Reading { weakest: Station?, unpowered: Int }
 
 pub fn Survey.reading(self, crew: Crew) -> Reading {
+  claim result.unpowered == @stations.count(it => it.is_in(crew) and it.millivolts is none)
+  claim if result.weakest is some(it) {
+    @stations.has(it) and it.is_in(crew) and it.millivolts is not none
+  }
+
+  // A meter never shows more than any of its crew gets, and is only green if they all have enough.
+  claim every it in @stations {
+    if it.is_in(crew) and it.millivolts is some(gets) {
+      result.millivolts() is some(shown) and shown <= gets
+    }
+  }
+
+  claim every it in @stations {
+    if it.is_in(crew) and result.grade() == :good { it.grade() == :good }
+  }
+
   members =
     @stations.filter(it => it.equipment.kind is :appliance(kind) and kind.model.crew == crew)
   powered = members.filter(it => it.millivolts is not none)

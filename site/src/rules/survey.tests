@@ -1,4 +1,6 @@
 import ./example
+import ./ground { GuestPath }
+import ./helpers { at }
 
 test "the example's cables are numbered outward from each generator" {
   survey = Survey.of(example.wedding())
@@ -22,4 +24,15 @@ test "one unpowered appliance spoils its crew's reading" {
 test "an empty field has no readings" {
   survey = Survey.of(Plan.empty())
   expect survey.decibels is none and survey.reading(:band).grade() is none
+}
+
+test "a cable needs a ramp for each time that it's on a path" {
+  var plan = Plan.empty()
+  plan.add(:generator, at(10, 10))
+  plan.add(:board, at(10, 40))
+  plan.network.lay(1, 2, [at(30, 10), at(30, 20)])
+  plan.ground.paths.push(GuestPath { corners: [at(20, 0), at(20, 50)] })
+
+  // It goes straight over, which takes 3 m, and comes back at a slant, which takes 5 m.
+  expect Survey.of(plan).runs.map(it => it.ramp_metres()) == [8]
 }

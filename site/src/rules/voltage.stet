@@ -79,3 +79,8 @@ pub proof fn longer_cable_never_loses_less(va: Size, gauge: Gauge, short: Size, 
   require short <= long
   claim loss_millivolts(va, gauge, short) <= loss_millivolts(va, gauge, long)
 }
+
+pub proof fn a_generator_gives_230_volts(network: Network, id: Id) {
+  require network.is_generator(id)
+  claim millivolts_at(network, id) == 230_000
+}
