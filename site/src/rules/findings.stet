@@ -9,6 +9,8 @@ import ./units
 import ./voltage { Grade }
 import ./load
 
+part proofs/findings
+
 // A generator keeps 6 m from every canopy, for its exhaust, and 1 m from the edge of every path.
 pub const canopy_clearance = 60.0
 pub const path_clearance = ground.path_width / 2.0 + 10.0
@@ -17,14 +19,82 @@ pub type Remedy = thicken(Id) | resize_cable(Id) | resize_generator(Id)
 
 pub data Finding { grade: Grade, text: Text, part: Part, remedy: Remedy? = none }
 
+// Whether there's a finding of this grade about this part, which has these words in it.
+pub spec fn mentions(found: [Finding], part: Part, grade: Grade, words: Str) -> Bool {
+  found.any(it => it.part == part and it.grade == grade and it.text.contains(words))
+}
+
+pub spec fn is_near_a_canopy(plan: Plan, id: Id) -> Bool {
+  plan.network.equipment.get(id) is some(it)
+    and plan.ground.canopies.any(canopy => canopy.bounds().distance_to(it.at.spot()) < 60.0)
+}
+
 // The faults come first, and then the warnings.
 pub fn findings(plan: Plan, survey: Survey) -> List<Finding> {
-  all = survey.supplies.flat_map(it => about_size(plan, it) + about_place(plan, it))
-    + survey.runs.filter_map(it => about_load(it, survey))
-    + survey.stations.filter_map(it => about_voltage(plan.network, it))
-    + about_noise(plan, survey)
-    + survey.runs.filter_map(it => about_crossings(it, survey))
-  all.sorted_by(it => -Int(it.grade))
+  claim every i in 1..result.size { Int(result[i - 1].grade) >= Int(result[i].grade) }
+  claim every it in survey.stations {
+    if it.equipment.is_appliance() and it.millivolts is none {
+      mentions(result, :equipment(it.id), :bad, "No power reaches")
+    }
+  }
+
+  claim every it in survey.stations {
+    if it.equipment.is_appliance() and it.millivolts is not none and it.grade() != :good {
+      mentions(result, :equipment(it.id), it.grade(), "Only")
+    }
+  }
+
+  claim every it in survey.runs {
+    if it.check.is_overloaded { mentions(result, :cable(it.to), :bad, "is rated for") }
+  }
+
+  claim every it in survey.runs {
+    if not it.crossings.is_empty() {
+      mentions(result, :cable(it.to), :warning, "crosses a guest path")
+    }
+  }
+
+  claim every it in survey.supplies {
+    if it.sizing.is_too_small() and not plan.network.appliances_on(it.id).is_empty() {
+      mentions(result, :equipment(it.id), :bad, "but needs")
+    }
+  }
+
+  claim every it in survey.supplies {
+    if is_near_a_canopy(plan, it.id) { mentions(result, :equipment(it.id), :bad, "fumes") }
+  }
+
+  worst_first([
+    about_generators(plan, survey.supplies),
+    survey.runs.filter_map(it => about_load(it, survey)),
+    survey.stations.filter_map(it => about_voltage(plan.network, it)),
+    about_noise(plan, survey),
+    survey.runs.filter_map(it => about_crossings(it, survey)),
+  ])
+}
+
+fn worst_first(groups: [List<Finding>]) -> List<Finding> {
+  claim every group in groups {
+    every it in group { result.has(it) }
+  }
+
+  claim every i in 1..result.size { Int(result[i - 1].grade) >= Int(result[i].grade) }
+
+  groups.flat_map(group => group).sorted_by(it => -Int(it.grade))
+}
+
+fn about_generators(plan: Plan, supplies: [Supply]) -> List<Finding> {
+  claim every it in supplies {
+    if it.sizing.is_too_small() and not plan.network.appliances_on(it.id).is_empty() {
+      mentions(result, :equipment(it.id), :bad, "but needs")
+    }
+  }
+
+  claim every it in supplies {
+    if is_near_a_canopy(plan, it.id) { mentions(result, :equipment(it.id), :bad, "fumes") }
+  }
+
+  supplies.flat_map(it => about_size(plan, it) + about_place(plan, it))
 }
 
 fn about_size(plan: Plan, supply: Supply) -> List<Finding> {
@@ -47,6 +117,10 @@ fn about_size(plan: Plan, supply: Supply) -> List<Finding> {
 }
 
 fn about_place(plan: Plan, supply: Supply) -> List<Finding> {
+  claim if is_near_a_canopy(plan, supply.id) {
+    mentions(result, :equipment(supply.id), :bad, "fumes")
+  }
+
   (spot, part) = (plan.network.equipment[supply.id].at.spot(), Part.equipment(supply.id))
   var found = List<Finding>()
   for canopy in plan.ground.canopies {
@@ -63,6 +137,11 @@ fn about_place(plan: Plan, supply: Supply) -> List<Finding> {
 }
 
 fn about_load(run: Run, survey: Survey) -> Finding? {
+  claim (result is not none) == run.check.is_overloaded
+  claim if result is some(it) {
+    it.part == :cable(run.to) and it.grade == :bad and it.text.contains("is rated for")
+  }
+
   if not run.check.is_overloaded { return none }
   carries = "carries {units.amps(run.check.load_va)}, but is rated for {run.check.gauge.amps} A"
   Finding {
@@ -74,6 +153,13 @@ fn about_load(run: Run, survey: Survey) -> Finding? {
 }
 
 fn about_voltage(network: Network, station: Station) -> Finding? {
+  claim (result is not none) == (station.equipment.is_appliance() and station.grade() != :good)
+  claim if result is some(it) {
+    it.part == :equipment(station.id)
+      and it.grade == station.grade()
+      and it.text.contains(if station.millivolts is none { "No power reaches" } else { "Only" })
+  }
+
   if not station.equipment.is_appliance() or station.grade() == :good { return none }
   (name, part) = (station.equipment.name, Part.equipment(station.id))
   millivolts = station.millivolts
@@ -101,6 +187,11 @@ fn about_noise(plan: Plan, survey: Survey) -> List<Finding> {
 }
 
 fn about_crossings(run: Run, survey: Survey) -> Finding? {
+  claim (result is none) == run.crossings.is_empty()
+  claim if result is some(it) {
+    it.part == :cable(run.to) and it.grade == :warning and it.text.contains("crosses a guest path")
+  }
+
   if run.crossings.is_empty() { return none }
   cable = "{run.tag} to {survey.name_of(run.to)}"
   text = "{cable} crosses a guest path, and needs {run.ramp_metres()} m of ramp."

@@ -2,6 +2,7 @@ import ./equipment { Generator }
 import ./example
 import ./ground { GuestPath }
 import ./helpers { at }
+import ./wiring { Cable }
 
 fn texts(plan: Plan) -> List<Text> { findings(plan, Survey.of(plan)).map(it => it.text) }
 
@@ -45,6 +46,34 @@ test "a cable that's too thin can be resized" {
   expect texts(plan) == ["C1 to Cooling van carries 13.1 A, but is rated for 13 A."]
   mend(edit plan)
   expect texts(plan).is_empty()
+}
+
+test "a cable that would be overloaded is a fault before it's live" {
+  var plan = sound()
+  plan.add(:board, at(15, 45))
+  plan.network.refeed(2, Cable { from: 3, gauge: :mm_1_5 })
+  expect texts(plan) == [
+    "C1 to Cooling van carries 13.1 A, but is rated for 13 A.",
+    "No power reaches Cooling van.",
+    "Generator feeds nothing.",
+  ]
+}
+
+// 13.04 A loses 30.5 V in 73 m of 1.5 mm² cable.
+test "one fault doesn't hide another on the same generator or cable" {
+  var plan = sound()
+  plan.network.set_generator(1, Generator { frame: :kva_15, housing: :soundproof })
+  plan.network.set_gauge(2, :mm_1_5)
+  plan.network.place(2, at(75, 45))
+  plan.add(:canopy(:guests), at(10, 38))
+  plan.ground.paths.push(GuestPath { corners: [at(50, 30), at(50, 50)] })
+  expect findings(plan, Survey.of(plan)).map(it => "{it.grade.name}: {it.text}") == [
+    "bad: Generator is 15 kVA, but needs 15.6 kVA.",
+    "bad: Generator is within 6 m of Guests. Its fumes can kill.",
+    "bad: C1 to Cooling van carries 13.1 A, but is rated for 13 A.",
+    "bad: Only 199.5 V reaches Cooling van.",
+    "warning: C1 to Cooling van crosses a guest path, and needs 3 m of ramp.",
+  ]
 }
 
 // 13.04 A loses 18.1 V in 73 m of 2.5 mm² cable, and 11.4 V in 4 mm².

@@ -1,0 +1,81 @@
+// These follow each fault from the plan, through its survey, to the list of checks.
+part of findings
+
+pub proof fn starved_appliances_are_listed(plan: Plan, id: Id) {
+  claim if plan.network.equipment.get(id)?.kind is some(:appliance(_))
+      and Survey.of(plan) returns survey
+      and findings(plan, survey) returns found {
+    match voltage.millivolts_at(plan.network, id) {
+      none => mentions(found, :equipment(id), :bad, "No power reaches")
+      some(gets) => gets >= 218_500
+        or mentions(found, :equipment(id), if gets < 207_000 { :bad } else { :warning }, "Only")
+    }
+  }
+
+  prove if plan.network.equipment.has(id) and Survey.of(plan) returns survey {
+    survey.stations.any(it => it.id == id)
+  }
+}
+
+pub proof fn overloaded_cables_are_listed(plan: Plan, to: Id) {
+  claim if plan.network.wiring.cable_to(to) is not none
+      and Survey.of(plan) returns survey
+      and findings(plan, survey) returns found {
+    not load.check_cable(plan.network, to).is_overloaded
+      or mentions(found, :cable(to), :bad, "is rated for")
+  }
+
+  prove if plan.network.wiring.cable_to(to) is not none and Survey.of(plan) returns survey {
+    survey.runs.any(it => it.to == to)
+  }
+}
+
+pub proof fn unsafe_generators_are_listed(plan: Plan, id: Id) {
+  claim if plan.network.equipment.get(id)?.kind is some(:generator(generator))
+      and Survey.of(plan) returns survey
+      and findings(plan, survey) returns found {
+    not load.size_generator(plan.network, id, generator.frame).is_too_small()
+      or mentions(found, :equipment(id), :bad, "but needs")
+  }
+
+  claim if plan.network.is_generator(id)
+      and Survey.of(plan) returns survey
+      and findings(plan, survey) returns found {
+    not is_near_a_canopy(plan, id) or mentions(found, :equipment(id), :bad, "fumes")
+  }
+
+  prove if plan.network.is_generator(id) and Survey.of(plan) returns survey {
+    survey.supplies.any(it => it.id == id)
+  }
+}
+
+// The page says "All clear" when there are no findings. Then nothing is left without power, no
+// cable can overheat, no motor can stall its generator, and no exhaust is by a canopy.
+pub proof fn all_clear_can_be_trusted(plan: Plan, id: Id) {
+  spec network = plan.network
+  claim if Survey.of(plan) returns survey
+      and findings(plan, survey) returns found
+      and found.is_empty() {
+    network.wiring.cable_to(id) is none
+      or load.load_va(network, id) <= load.check_cable(network, id).gauge.amps * 230
+  }
+
+  claim if Survey.of(plan) returns survey
+      and findings(plan, survey) returns found
+      and found.is_empty() {
+    match network.equipment.get(id)?.kind {
+      some(:appliance(_)) => voltage.millivolts_at(network, id) is some(gets) and gets >= 218_500
+      some(:generator(generator)) => not is_near_a_canopy(plan, id)
+        and every other, it in network.equipment {
+          not network.wiring.leads(id, other)
+            or load.load_va(network, id) + it.surge_va()
+              <= load.size_generator(network, id, generator.frame).frame.va
+        }
+      some(:board) | none => true
+    }
+  }
+
+  starved_appliances_are_listed(plan, id)
+  overloaded_cables_are_listed(plan, id)
+  unsafe_generators_are_listed(plan, id)
+}
