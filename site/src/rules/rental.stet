@@ -2,9 +2,13 @@
 import fields { Fields }
 import ./equipment { Id }
 import ./findings { Finding }
+import ./load
+import ./plan { Plan }
 import ./survey { Run, Survey }
 import ./units
 import ./voltage
+
+part proofs/rental
 
 pub data Item { quantity: Text, item: Text, purpose: Text }
 
@@ -46,6 +50,15 @@ pub CableRow is Fields
 pub ApplianceRow is Fields
 
 pub fn items(survey: Survey) -> List<Item> {
+  // What's ordered is the size that was checked.
+  claim every it in survey.supplies {
+    result.any(line => line.item.starts_with("{it.sizing.frame.label} generator"))
+  }
+
+  claim every it in survey.runs {
+    result.any(line => line.item == "{it.metres} m of {it.check.gauge.label} cable")
+  }
+
   generators = survey.supplies.map(
     it => ("{it.sizing.frame.label} generator, {it.housing.label.lower_ascii()}", it.name)
   )
@@ -67,8 +80,19 @@ fn board_name(survey: Survey, id: Id) -> Text {
 
 // Things that are alike share a line, which says what each one is for.
 fn tally(things: [(Text, Text)]) -> List<Item> {
+  claim every (item, _) in things {
+    result.any(it => it.item == item and it.quantity == "{things.count(other => other.0 == item)}")
+  }
+
   var purposes = Map<Text, List<Text>>()
-  for (item, purpose) in things { purposes.get_or_insert(item, []).push(purpose) }
+  for at, (item, purpose) in things {
+    invariant every name: Text {
+      (purposes.get(name)?.size else 0) == things[..at].count(other => other.0 == name)
+    }
+
+    purposes.get_or_insert(item, []).push(purpose)
+  }
+
   purposes.map((item, all) => Item { quantity: "{all.size}", item, purpose: all.join(", ") })
 }
 
@@ -85,6 +109,13 @@ fn ramps(runs: [Run]) -> List<Item> {
 }
 
 pub fn generator_rows(survey: Survey) -> List<GeneratorRow> {
+  claim result.size == survey.supplies.size
+  claim every i, it in survey.supplies {
+    result[i].id == it.id
+      and result[i].size == it.sizing.frame.label
+      and result[i].check == if it.sizing.is_too_small() { "Too small" } else { "OK" }
+  }
+
   survey.supplies.map(it => {
     sizing = it.sizing
     GeneratorRow {
@@ -102,6 +133,13 @@ pub fn generator_rows(survey: Survey) -> List<GeneratorRow> {
 }
 
 pub fn cable_rows(survey: Survey) -> List<CableRow> {
+  claim result.size == survey.runs.size
+  claim every i, it in survey.runs {
+    result[i].tag == it.tag
+      and result[i].size == it.check.gauge.label
+      and result[i].check.starts_with("Overloaded") == it.check.is_overloaded
+  }
+
   survey.runs.map(it => CableRow {
     tag: it.tag,
     route: "{survey.name_of(it.from)} → {survey.name_of(it.to)}",
@@ -115,6 +153,10 @@ pub fn cable_rows(survey: Survey) -> List<CableRow> {
 }
 
 fn cable_verdict(run: Run) -> Text {
+  claim result.starts_with("Overloaded") == run.check.is_overloaded
+  claim (result == "OK")
+    == (not run.check.is_overloaded and run.source is not none and run.crossings.is_empty())
+
   var notes = List<Text>()
   if run.check.is_overloaded { notes.push("Overloaded") }
   if run.source is none { notes.push("Not live") }
@@ -122,7 +164,24 @@ fn cable_verdict(run: Run) -> Text {
   if notes.is_empty() { "OK" } else { notes.join(", ") }
 }
 
+// What the sheet has to say of an appliance that gets this voltage, or none.
+pub spec fn verdict_on(millivolts: Int?) -> Str {
+  gets = millivolts else return "Unpowered"
+  if gets < 207_000 { "Too low" } else if gets < 218_500 { "Low" } else { "OK" }
+}
+
 pub fn appliance_rows(survey: Survey) -> List<ApplianceRow> {
+  claim every id: Id {
+    result.count(it => it.id == id)
+      == survey.stations.count(it => it.id == id and it.equipment.is_appliance())
+  }
+
+  claim every it in survey.stations {
+    if it.equipment.is_appliance() and (it.source is none) == (it.millivolts is none) {
+      result.any(row => row.id == it.id and row.check == verdict_on(it.millivolts))
+    }
+  }
+
   survey.stations.filter_map(it => {
     :appliance(appliance) = it.equipment.kind else return none
     ApplianceRow {
@@ -145,10 +204,20 @@ table voltage_verdict(grade: voltage.Grade) -> Str {
 
 // The list as a message, to send to the rental company or the committee's group chat.
 pub fn message(title: Str, survey: Survey, found: [Finding]) -> Text {
+  claim every it in found { result.contains(it.text) }
+
   var lines: List<Text> = ["Rental list: {title}", ""]
   for it in items(survey) { lines.push("{it.quantity} × {it.item} ({it.purpose})") }
   if not found.is_empty() { lines.extend(["", "Still to see to:"]) }
   for finding in found { lines.push("- {finding.text}") }
   lines.extend(["", "These are estimates. An electrician must check them."])
+  prove every it in found { lines.any(line => line.contains(it.text)) } by {
+    prove lines.has("- {it.text}")
+  }
+
+  prove every it in found { lines.join("\n").contains(it.text) } by {
+    joining_keeps(lines, it.text)
+  }
+
   lines.join("\n")
 }

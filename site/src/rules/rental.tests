@@ -1,5 +1,7 @@
+import ./catalog { Gauge }
+import ./ground { GuestPath }
 import ./helpers { at }
-import ./plan { Plan }
+import ./wiring { Cable }
 
 test "cables that are alike share a line, and a dead one is still rented" {
   var plan = Plan.empty()
@@ -20,3 +22,47 @@ test "cables that are alike share a line, and a dead one is still rented" {
 }
 
 expect items(Survey.of(Plan.empty())).is_empty()
+
+// A generator (1) feeds a cooling van (2) through 73 m of 1.5 mm² cable, which loses 30.5 V. The
+// cable goes straight over two paths.
+fn stretched() -> Plan {
+  var plan = Plan.empty()
+  plan.add(:generator, at(5, 45))
+  plan.add(:appliance(:cooling_van), at(75, 45))
+  plan.network.lay(1, 2, []) catch _ { panic("the van can be fed") }
+  plan.network.set_gauge(2, :mm_1_5)
+  for x in [20, 50] {
+    plan.ground.paths.push(GuestPath { corners: [at(x, 30), at(x, 50)] })
+  }
+
+  plan
+}
+
+test "a cable's row has each thing that's wrong with it" {
+  var plan = stretched()
+  expect cable_rows(Survey.of(plan))[0].check == "Overloaded, 6 m of ramp"
+  plan.add(:board, at(5, 45))
+  plan.network.refeed(2, Cable { from: 3, gauge: :mm_1_5 })
+  row = cable_rows(Survey.of(plan))[0]
+  expect (row.check, row.loses) == ("Overloaded, Not live, 6 m of ramp", "–")
+}
+
+// 2.5 mm² cable loses 18.1 V here, and 4 mm² loses 11.4 V.
+test "an appliance's row tells too low from low" {
+  var plan = stretched()
+  (gauge, gets, check) = each(
+    (Gauge.mm_1_5, "199.5 V", "Too low"),
+    (Gauge.mm_2_5, "211.9 V", "Low"),
+    (Gauge.mm_4, "218.5 V", "OK"),
+  )
+  plan.network.set_gauge(2, gauge)
+  expect appliance_rows(Survey.of(plan)).map(it => (it.gets, it.check)) == [(gets, check)]
+}
+
+test "ramps are rented for each crossing of each cable" {
+  var plan = stretched()
+  plan.add(:board, at(40, 45))
+  plan.network.lay(2, 3, [])
+  expect items(Survey.of(plan)).last()
+    == Item { quantity: "9", item: "Cable ramp, 1 m long", purpose: "C1, C2" }
+}
