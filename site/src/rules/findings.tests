@@ -2,6 +2,7 @@ import ./equipment { Generator }
 import ./example
 import ./ground { GuestPath }
 import ./helpers { at }
+import ./plain { Layout, Piece }
 import ./wiring { Cable }
 
 fn texts(plan: Plan) -> List<Text> { findings(plan, Survey.of(plan)).map(it => it.text) }
@@ -108,4 +109,78 @@ test "a generator with no load is pointed out" {
   var plan = sound()
   plan.remove(:equipment(2))
   expect texts(plan) == ["Generator feeds nothing."]
+}
+
+// What the plain version finds wrong with one piece and its cable, in the list's own words.
+fn plain_findings(pieces: [Piece], index: Int) -> List<(Part, Grade, Text)> {
+  var found = List<(Part, Grade, Text)>()
+  (part, load) = (Part.equipment(index + 1), plain.load(pieces, index))
+  if plain.feeder(pieces, index) is not none and load > plain.gauge(pieces, index).amps * 230 {
+    found.push((:cable(index + 1), :bad, "to P{index} carries"))
+  }
+
+  match pieces[index].role {
+    :generator(_, _) => {
+      if load == 0 { found.push((part, :warning, "P{index} feeds nothing")) }
+      if plain.frame(pieces, index).va < plain.needed(pieces, index) {
+        found.push((part, :bad, "but needs"))
+      }
+
+      if plain.is_by_the_canopy(pieces[index]) { found.push((part, :bad, "fumes")) }
+    }
+    :appliance(_, _) => match plain.millivolts(pieces, index) {
+      none => found.push((part, :bad, "No power reaches P{index}"))
+      some(0..=206_999) => found.push((part, :bad, "V reaches P{index}"))
+      some(207_000..=218_499) => found.push((part, :warning, "V reaches P{index}"))
+      else => {}
+    }
+    :board => {}
+  }
+
+  found
+}
+
+test "the checks have what the plain version finds, and no false alarm" (layout: Layout) {
+  pieces = layout.pieces()
+  plan = plain.plan_of(pieces)
+  found = findings(plan, Survey.of(plan))
+  noisy = found.filter(it => it.text.starts_with("The couple hear"))
+  level = plain.decibels(pieces)
+  expect noisy.map(it => it.grade.name).join("")
+    == if level < 60.05 { "" } else if level < 65.05 { "warning" } else { "bad" }
+
+  expected = List.filled_by(pieces.size, index => plain_findings(pieces, index)).flat_map(it => it)
+  expect found.size == expected.size + noisy.size
+  for (part, grade, words) in expected {
+    expect found.any(it => it.part == part and it.grade == grade and it.text.contains(words))
+  }
+}
+
+test "a remedy mends its finding, and leaves no cable thinner and no voltage lower" (
+  layout: Layout,
+) {
+  plan = plain.plan_of(layout.pieces())
+  before = Survey.of(plan)
+  for finding in findings(plan, before) {
+    remedy = finding.remedy else continue
+    var mended = copy plan
+    remedy.apply(edit mended.network)
+    after = Survey.of(mended)
+    match remedy {
+      :thicken(id) => expect after.station(id)?.grade() == :good
+      :resize_cable(to) => expect after.run_to(to)?.check.is_overloaded == false
+      :resize_generator(id) => expect after.supply(id)?.sizing.is_too_small() == false
+    }
+
+    expect after.supplies.map(it => it.housing) == before.supplies.map(it => it.housing)
+    for i, run in before.runs {
+      expect after.runs[i].line == run.line
+        and after.runs[i].check.gauge.amps >= run.check.gauge.amps
+    }
+
+    for i, station in before.stations {
+      expect after.stations[i].source == station.source
+      expect (after.stations[i].millivolts else 0) >= (station.millivolts else 0)
+    }
+  }
 }

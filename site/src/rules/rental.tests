@@ -1,6 +1,7 @@
 import ./catalog { Gauge }
 import ./ground { GuestPath }
 import ./helpers { at }
+import ./plain { Layout }
 import ./wiring { Cable }
 
 test "cables that are alike share a line, and a dead one is still rented" {
@@ -65,4 +66,45 @@ test "ramps are rented for each crossing of each cable" {
   plan.network.lay(2, 3, [])
   expect items(Survey.of(plan)).last()
     == Item { quantity: "9", item: "Cable ramp, 1 m long", purpose: "C1, C2" }
+}
+
+// The one thing to rent for a piece, and the one for its cable.
+fn plain_order(pieces: [plain.Piece], index: Int) -> List<Text> {
+  var order = List<Text>()
+  gauge = plain.gauge(pieces, index)
+  has_cable = plain.feeder(pieces, index) is not none
+  if has_cable {
+    order.push("{plain.metres(pieces, index)} m of {gauge.label} cable")
+  }
+
+  match pieces[index].role {
+    :generator(_, housing) => {
+      kind = if housing == :open { "open frame" } else { "soundproof" }
+      order.push("{plain.frame(pieces, index).label} generator, {kind}")
+    }
+    :board => {
+      ways =
+        List.filled_by(pieces.size, other => plain.feeder(pieces, other)).count(it => it == index)
+      size = if ways <= 1 { "1 way" } else { "{ways} ways" }
+      order.push("Distribution board, {size}{if has_cable { ", {gauge.amps} A" } else { "" }}")
+    }
+    :appliance(_, _) => {}
+  }
+
+  order
+}
+
+test "the list orders just what the plain version would" (layout: Layout) {
+  pieces = layout.pieces()
+  ordered = items(Survey.of(plain.plan_of(pieces)))
+    .flat_map(it => List.filled(it.quantity.to_int() else panic("it's a number"), it.item))
+  expected = List.filled_by(pieces.size, index => plain_order(pieces, index)).flat_map(it => it)
+  expect ordered.sorted() == expected.sorted()
+}
+
+test "each appliance's row names the plain version's generator" (layout: Layout) {
+  pieces = layout.pieces()
+  for row in appliance_rows(Survey.of(plain.plan_of(pieces))) {
+    expect row.source == (plain.source(pieces, row.id - 1).map(it => "P{it}") else "None")
+  }
 }

@@ -1,5 +1,6 @@
 import ./example
 import ./helpers { at }
+import ./plain { Layout }
 
 fn siting(plan: Plan, id: Id) -> Siting {
   Siting.of(plan, Survey.of(plan), id) else panic("it has a load")
@@ -57,4 +58,19 @@ test "the best spot stays on the appliance's side of a path, though the far side
   expect siting(plan, 1).best_spot() is some(free) and free.y > 340
   plan.ground.paths.push(ground.GuestPath { corners: [at(0, 34), at(80, 34)] })
   expect siting(plan, 1).best_spot() is some(kept) and kept.y < 340
+}
+
+test "a suggested spot is quiet, safe and near enough in any layout" (layout: Layout) {
+  var plan = plain.plan_of(layout.pieces())
+  plan.ground.paths.push(ground.GuestPath { corners: [at(0, 47), at(80, 47)] })
+  forecast = Siting.of(plan, Survey.of(plan), 1) else return
+  spot = forecast.best_spot() else return
+  plan.network.place(1, spot)
+  survey = Survey.of(plan)
+  expect survey.decibels is some(level) and level <= 60.0
+  expect survey.stations.all(
+    it => it.source != 1 or not it.equipment.is_appliance() or it.grade() == :good
+  )
+  expect not findings.findings(plan, survey)
+    .any(it => it.text.starts_with("P0 is within") or it.text.starts_with("P0 is in the way"))
 }

@@ -1,6 +1,7 @@
 import ./example
 import ./ground { GuestPath }
 import ./helpers { at }
+import ./plain { Layout }
 
 test "the example's cables are numbered outward from each generator" {
   survey = Survey.of(example.wedding())
@@ -35,4 +36,20 @@ test "a cable needs a ramp for each time that it's on a path" {
 
   // It goes straight over, which takes 3 m, and comes back at a slant, which takes 5 m.
   expect Survey.of(plan).runs.map(it => it.ramp_metres()) == [8]
+}
+
+test "a survey has the plain version's lengths, voltages and noise" (layout: Layout) {
+  pieces = layout.pieces()
+  survey = Survey.of(plain.plan_of(pieces))
+  expect survey.decibels is some(level) and level.is_near(plain.decibels(pieces), 1e-9)
+  for index in 0..pieces.size {
+    id = index + 1
+    expect survey.name_of(id) == "P{index}"
+    expect survey.station(id)?.millivolts == plain.millivolts(pieces, index)
+    expect survey.run_to(id)?.metres
+      == plain.feeder(pieces, index).map(_ => plain.metres(pieces, index))
+    if pieces[index].role is :generator(_, _) {
+      expect survey.supply(id)?.sizing.needed_va() == plain.needed(pieces, index)
+    }
+  }
 }
