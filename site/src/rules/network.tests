@@ -67,6 +67,19 @@ test "a file that feeds a generator, or that has a loop, can't be read" {
   expect json.try_decode<Network>(text.replace(`"from":1`, `"from":3`)) is none
 }
 
+test "a file can't hide a cable's load, or feed one thing twice" {
+  text = json.encode(two_circuits())
+  (sound, forged) = each(
+    (`"upstream":[1,2]`, `"upstream":[2]`),
+    (`"upstream":[1,2]`, `"upstream":[4,2]`),
+    (`"upstream":[4]`, `"upstream":[]`),
+    (`[5,{"cable"`, `[3,{"cable"`),
+    (`[5,{"cable"`, `[7,{"cable"`),
+  )
+  expect text.contains(sound)
+  expect json.try_decode<Network>(text.replace(sound, forged)) is none
+}
+
 type Small = Int where 1 <= it <= 6
 type Step = lay(Small, Small) | refeed(Small, Small) | unplug(Small) | renew(Small, Bool)
 

@@ -1,4 +1,5 @@
 import test_tabs { css, open_tab }
+import ../rules/helpers { at }
 import ../steps { drag, meter, one_band, open_plan, point, pull, text_of }
 
 with test_tabs
@@ -87,4 +88,15 @@ test "each gauge's needle is at its reading" {
   tab = open_plan(one_band())
   expect tab.attribute(css("#meter-noise i"), "style") == "left: 70%;"
   expect tab.attribute(css("#meter-band i"), "style") == "left: 85%;"
+}
+
+// 21.7 A loses 24.8 V in 60 m of 2.5 mm² cable. At 14 m, the generator makes 72.0 dB.
+test "the meters turn red when the couple must shout, or the voltage is too low" {
+  var plan = one_band()
+  plan.network.place(1, at(26, 10))
+  plan.network.place(2, at(80, 28))
+  plan.network.set_gauge(2, :mm_2_5)
+  tab = open_plan(plan)
+  expect text_of(tab, ".meter[data-grade=bad] :is(strong, .verdict)")
+    == "72.0 dB | They have to shout | 205.2 V | Too low at Live band"
 }

@@ -1,4 +1,6 @@
 import test_tabs { css, open_tab }
+import ../rules/equipment { Generator }
+import ../rules/ground { GuestPath }
 import ../rules/helpers { at }
 import ../rules/plan { Plan }
 import ../steps { meter, one_band, open_plan, text_of }
@@ -40,4 +42,57 @@ test "the circuits give each appliance's voltage, under what feeds it" {
   tab = open_plan(one_band())
   expect text_of(tab, "[role=treeitem]") == "Generator 10 kVA | Live band 224.7 V"
   expect text_of(tab, "[role=treeitem][aria-level='2']") == "Live band 224.7 V"
+}
+
+test "the page says All clear until any one thing is wrong" {
+  var plan = one_band()
+  plan.network.set_generator(1, Generator { frame: :kva_10, housing: :soundproof })
+  tab = open_plan(plan)
+  expect text_of(tab, ".all-clear") == "All clear. Let the music play."
+    and tab.count(css(".finding")) == 0
+
+  (name, field, choice, finding) = each(
+    ("Generator", "Size", "5 kVA", "Generator is 5 kVA, but needs 6.0 kVA."),
+    (
+      "Live band",
+      "Cable size",
+      "2.5 mm², 20 A",
+      "C1 to Live band carries 21.8 A, but is rated for 20 A.",
+    ),
+    ("Live band", "Fed from", "Nothing", "No power reaches Live band."),
+    (
+      "Generator",
+      "Housing",
+      "Open frame",
+      "The couple hear 66.0 dB, and Generator is the loudest.",
+    ),
+  )
+  tab.focus(css(".target[aria-label='{name}']"))
+  tab.type(field, choice)
+  tab.click("All checks")
+  expect text_of(tab, ".findings [data-grade=bad] .finding") == finding
+  expect tab.count(css(".all-clear")) == 0
+}
+
+test "a warning alone is enough to keep back All clear" {
+  var plan = one_band()
+  plan.network.set_generator(1, Generator { frame: :kva_10, housing: :soundproof })
+  for x in [28, 34] {
+    plan.ground.paths.push(GuestPath { corners: [at(x, 30), at(x, 50)] })
+  }
+
+  tab = open_plan(plan)
+  expect text_of(tab, ".findings [data-grade=warning] .finding")
+    == "C1 to Live band crosses a guest path, and needs 6 m of ramp."
+  expect tab.count(css(".all-clear")) == 0
+  expect tab.count(css(".crossing")) == 2 and tab.count(css(".wire .ramp")) == 2
+}
+
+test "the checks list every finding, however many there are" {
+  var plan = Plan.empty()
+  for i in 0..40 { plan.add(:appliance(:mist_fan), at(i, 30)) }
+  tab = open_plan(plan)
+  expect tab.count(css(".finding")) == 40
+  tab.click("Rental list")
+  expect tab.count(css(".outstanding li")) == 40
 }

@@ -33,6 +33,14 @@ test "a file that joins two generators is refused" {
   expect tab.has_text(css(".toast"), "isn't a sound plan") and tab.is_disabled("Undo")
 }
 
+test "a saved plan that joins two generators isn't shown" {
+  band = `{"appliance":{"model":"live_band","watts":4500,"count":1}}`
+  tab = open_blank_tab()
+  tab.store(:local, "plan", json.encode(one_band()).replace(band, `{"generator":{}}`))
+  tab.visit("/")
+  expect tab.has_text(role(:alert), "couldn't be read") and meter(tab, "noise") == "61.9 dB"
+}
+
 test "starting over can be undone" {
   tab = open_plan(one_band())
   choose(tab, "Start with an empty field")

@@ -60,6 +60,24 @@ test "the schedules show the working, and flag each fault" {
   expect tab.count(css(".outstanding li")) == 7
 }
 
+test "the printout spells out each fault, and flags it in its schedule" {
+  tab = open_sheet()
+  tab.set_printing(true)
+  expect tab.texts(css(".outstanding li[data-grade=bad]")) == [
+    "Generator is 10 kVA, but needs 22.8 kVA.",
+    "C2 to Board carries 17.4 A, but is rated for 13 A.",
+    "No power reaches Mist fan.",
+    "The couple hear 66.0 dB, and Generator is the loudest.",
+  ]
+  expect tab.texts(css(".outstanding li[data-grade=warning]")) == [
+    "Only 212.2 V reaches Cooling van.",
+    "Only 215.8 V reaches Chest freezer.",
+    "C1 to Live band crosses a guest path, and needs 3 m of ramp.",
+  ]
+  expect tab.texts(css(".flagged"))
+    == ["Too small", "3 m of ramp", "Overloaded", "Low", "Low", "Unpowered"]
+}
+
 test "the copied list carries its warnings" {
   tab = open_plan(one_band())
   tab.click("Rental list")
