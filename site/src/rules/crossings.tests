@@ -25,6 +25,24 @@ test "a cable beside a path, or round its end, is clear" {
   expect ramps([at(0, 10), at(10, 42), at(30, 42), at(30, 10)]).is_empty()
 }
 
+test "a cable is marked on each path, in the order that it meets them" {
+  paths = [70, 10, 50, 30].map(x => GuestPath { corners: [at(x, 0), at(x, 40)] })
+  expect crossings([at(0, 10), at(80, 10)], paths).map(it => it.from) == [85.0, 285.0, 485.0, 685.0]
+}
+
+test "two paths side by side share one ramp" {
+  beside = GuestPath { corners: [at(22, 0), at(22, 40)] }
+  expect crossings([at(0, 10), at(30, 10)], [beside, aisle()])
+    == [Stretch { from: 185.0, to: 235.0 }]
+}
+
+test "a ramp is never more than a centimetre short, nor a metre too long" (centimetres: u16) {
+  ramp = Stretch { from: 70.0, to: 70.0 + F64(centimetres) / 10.0 }.ramp_metres()
+  expect Int(centimetres) - 1 <= ramp * 100 <= Int(centimetres) + 100
+}
+
+expect Stretch { from: 0.0, to: 30.5 }.ramp_metres() == 4
+
 type Near = Int where 0 <= it <= 24
 
 // Each step along the path's middle is tried, which is slow and plain.

@@ -1,5 +1,6 @@
 import ./equipment { Generator }
 import ./example
+import ./geometry { Point }
 import ./ground { GuestPath }
 import ./helpers { at }
 import ./plain { Layout, Piece }
@@ -86,6 +87,31 @@ test "a low voltage is mended by no more copper than it takes" {
   expect texts(plan).is_empty() and plan.network.wiring.cable_to(2)?.gauge == :mm_4
 }
 
+// The first 6 m lose 1.5 V, and the next 70 m lose 17.3 V.
+test "it's the cable that loses most that's thickened" {
+  var plan = sound()
+  plan.network.place(2, at(75, 45))
+  plan.add(:board, at(8, 45))
+  for (from, to) in [(1, 3), (3, 2)] { plan.network.refeed(to, Cable { from }) }
+  mend(edit plan)
+  expect [3, 2].map(to => plan.network.wiring.cable_to(to)?.gauge) == [none, some(:mm_6)]
+}
+
+test "the thickest cable is offered for a load that no generator could take" {
+  var plan = sound()
+  plan.network.set_appliance(2, equipment.Appliance {
+    model: :food_warmer,
+    watts: 14_375,
+    count: 2,
+  })
+
+  plan.network.set_gauge(2, :mm_25)
+  expect findings(plan, Survey.of(plan)).map(it => (it.text, it.remedy)) == [
+    ("Generator is 30 kVA, but needs 34.5 kVA. Move some of its load to another generator.", none),
+    ("C1 to Cooling van carries 125.0 A, but is rated for 100 A.", some(:resize_cable(2))),
+  ]
+}
+
 test "no remedy is offered where none would work" {
   var plan = sound()
   plan.network.set_appliance(2, equipment.Appliance { model: :other, watts: 20_000, count: 9 })
@@ -103,6 +129,27 @@ test "a generator keeps 6 m from a canopy's edge, and off the paths" {
     "Generator is within 6 m of Guests. Its fumes can kill.",
     "Generator is in the way of a guest path.",
   ]
+}
+
+test "a generator keeps 1 m from the edge of each leg of each path" {
+  var plan = sound()
+  plan.ground.paths.push(GuestPath { corners: [at(70, 5), at(70, 40)] })
+  plan.ground.paths.push(GuestPath { corners: [at(60, 30), at(2, 30), at(2, 50)] })
+  plan.network.place(1, Point { x: 45, y: 450 })
+  expect texts(plan).is_empty()
+  plan.network.place(1, Point { x: 44, y: 450 })
+  expect texts(plan) == ["Generator is in the way of a guest path."]
+}
+
+// The first makes 64.0 dB from 49.5 m. From 40 m, the second makes 64.9 dB, and then 62.9 dB.
+test "the loudest generator is the one that's loudest at the couple's table" {
+  var plan = sound()
+  plan.network.set_generator(1, Generator { frame: :kva_20 })
+  plan.add(:generator, at(40, 50))
+  plan.network.set_generator(3, Generator { frame: :kva_15 })
+  expect texts(plan)[0] == "The couple hear 67.5 dB, and Generator 2 is the loudest."
+  plan.network.set_generator(3, Generator { frame: :kva_10 })
+  expect texts(plan)[0] == "The couple hear 66.5 dB, and Generator is the loudest."
 }
 
 test "a generator with no load is pointed out" {

@@ -253,6 +253,13 @@ pub fn Network.set_gauge(edit self, to: Id, gauge: Gauge?) {
 
 // The line that the cable to `to` follows on the ground, from its supply end.
 pub fn Network.line_to(self, to: Id) -> List<Point> {
+  claim if @wiring.cable_to(to) is some(cable) {
+    result.first() == @equipment.get(cable.from)?.at
+      and result.last() == @equipment.get(to)?.at
+      and result.size >= 2
+      and result[1..result.size - 1] == cable.bends
+  }
+
   cable = @wiring.cable_to(to) else return []
   [@equipment[cable.from].at] + cable.bends + [@equipment[to].at]
 }

@@ -60,6 +60,30 @@ test "the best spot stays on the appliance's side of a path, though the far side
   expect siting(plan, 1).best_spot() is some(kept) and kept.y < 340
 }
 
+test "a forecast has the plain version's weakest voltage, in any layout" (
+  layout: Layout,
+  to: (plain.Across, plain.Down),
+) {
+  plan = plain.plan_of(layout.pieces())
+  forecast = Siting.of(plan, Survey.of(plan), 1) else return
+  moved = Layout { ..layout, at: to }.pieces()
+  fed = List
+    .filled_by(moved.size, index => index)
+    .filter(index => moved[index].role is :appliance(_, _) and plain.source(moved, index) == 0)
+  expect fed.filter_map(index => plain.millivolts(moved, index)).min()
+    == forecast.outcome(at(to.0, to.1).spot()).millivolts
+}
+
+test "a spot that suits both still isn't hatched within 6 m of a canopy" {
+  var plan = Plan.empty()
+  plan.add(:generator, at(5, 45))
+  plan.add(:appliance(:mist_fan), at(22, 45))
+  plan.network.lay(1, 2, [])
+  plan.add(:canopy(:guests), at(22, 45))
+  expect siting(plan, 1).margin(at(8, 45).spot()) == 0.0
+  expect siting(plan, 1).margin(at(9, 45).spot()) == -1.0
+}
+
 test "a suggested spot is quiet, safe and near enough in any layout" (layout: Layout) {
   var plan = plain.plan_of(layout.pieces())
   plan.ground.paths.push(ground.GuestPath { corners: [at(0, 47), at(80, 47)] })

@@ -24,6 +24,12 @@ test "a bend makes a cable longer, and part of a metre counts as a whole one" {
   expect cable_metres(network, 2) == 62
 }
 
+test "every leg of a winding cable is counted" {
+  var network = stage()
+  network.bend(2, [at(0, 10), at(20, 10), at(20, 30), at(47, 30)])
+  expect cable_metres(network, 2) == 10 + 20 + 20 + 27 + 30 + 3
+}
+
 test "nothing reaches what's behind a dead board" {
   var network = stage()
   network.unplug(2)
