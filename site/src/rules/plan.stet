@@ -73,6 +73,13 @@ fn Plan.unused_name(self, stem: Str) -> Text {
 pub fn Part.is_removable(self) -> Bool { self != :canopy(0) }
 
 pub fn Plan.remove(edit self, part: Part) {
+  claim match part {
+    :equipment(id) => not @network.equipment.has(id) and identical(@ground, old @ground)
+    :cable(to) =>
+      @network.wiring.cable_to(to) is none and @network.differs_only_in_cable(old @network, to)
+    :canopy(_) | :path(_) => identical(@network, old @network)
+  }
+
   if not @has(part) or not part.is_removable() { return }
   match part {
     :equipment(id) => @network.remove(id)
@@ -82,8 +89,19 @@ pub fn Plan.remove(edit self, part: Part) {
   }
 }
 
+// The same things are fed from the same places, by cables of the same chosen sizes.
+pub spec fn Plan.is_wired_like(self, other: Plan) -> Bool {
+  every id: Id {
+    @network.equipment.get(id)?.kind == other.network.equipment.get(id)?.kind
+      and @network.wiring.feeder_of(id) == other.network.wiring.feeder_of(id)
+      and @network.wiring.cable_to(id)?.gauge == other.network.wiring.cable_to(id)?.gauge
+  }
+}
+
 // Moves something by an offset, as far as the field allows.
 pub fn Plan.shift(edit self, handle: Handle, by: Spot) {
+  claim @is_wired_like(old self)
+
   match handle {
     :equipment(id) => @network.place(id, @shifted(@network.equipment[id].at, by))
     :canopy(index) => @shift_canopy(index, by)
@@ -131,6 +149,8 @@ fn Plan.fitted(self, points: [Point], by: Spot) -> Spot {
 
 // Adds a bend to a cable or a corner to a path, where `handle` says.
 pub fn Plan.insert(edit self, handle: Handle, at: Point) {
+  claim @is_wired_like(old self)
+
   if handle is :corner(path, index) { @ground.paths[path].corners.insert(index, at) }
   if handle is :bend(to, index) and @network.wiring.cable_to(to) is some(cable) {
     @network.bend(to, cable.bends[..index] + [at] + cable.bends[index..])
@@ -139,6 +159,8 @@ pub fn Plan.insert(edit self, handle: Handle, at: Point) {
 
 // Takes out a bend, or a corner that its path can spare.
 pub fn Plan.take_out(edit self, handle: Handle) {
+  claim @is_wired_like(old self)
+
   if handle is :corner(path, index) and @ground.paths[path].corners.size > 2 {
     _ = @ground.paths[path].corners.remove(index)
   }

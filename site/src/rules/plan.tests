@@ -42,6 +42,37 @@ test "a bend is added between the others, and moves alone" {
   expect plan.network.wiring.cable_to(2)?.bends == [at(2, 2), at(6, 5), at(9, 9)]
 }
 
+test "taking out a bend leaves those on either side" {
+  var plan = Plan.empty()
+  for stock in [Stock.generator, :board] { plan.add(stock, at(1, 1)) }
+  plan.network.lay(1, 2, [at(2, 2), at(5, 5), at(9, 9)])
+  plan.take_out(:bend(2, 1))
+  expect plan.network.wiring.cable_to(2)?.bends == [at(2, 2), at(9, 9)]
+}
+
+test "removing a cable or a path takes just that one" {
+  var plan = Plan.empty()
+  for stock in [Stock.generator, :board, :board] { plan.add(stock, at(1, 1)) }
+  for to in [2, 3] { plan.network.lay(to - 1, to, []) }
+  for x in [10, 20, 30] {
+    plan.ground.paths.push(GuestPath { corners: [at(x, 0), at(x, 9)] })
+  }
+
+  plan.remove(:cable(2))
+  plan.remove(:path(1))
+  expect plan.network.equipment.size == 3 and plan.network.wiring.feeds.keys() == [3]
+  expect plan.ground.paths.map(it => it.corners[0]) == [at(10, 0), at(30, 0)]
+}
+
+test "the field never shrinks past a bend or a path's corner" {
+  var plan = Plan.empty()
+  for stock in [Stock.generator, :board] { plan.add(stock, at(1, 1)) }
+  plan.network.lay(1, 2, [at(70, 2)])
+  plan.ground.paths.push(GuestPath { corners: [at(10, 10), at(10, 45)] })
+  plan.resize(30, 30)
+  expect (plan.ground.width, plan.ground.depth) == (70, 45)
+}
+
 test "the field never shrinks past what's on it" {
   var plan = Plan.empty()
   plan.add(:generator, Point { x: 655, y: 100 })
