@@ -1,4 +1,4 @@
-import ./catalog { Gauge }
+import ./catalog { Gauge, Model }
 import ./ground { GuestPath }
 import ./helpers { at }
 import ./plain { Layout }
@@ -107,4 +107,33 @@ test "each appliance's row names the plain version's generator" (layout: Layout)
   for row in appliance_rows(Survey.of(plain.plan_of(pieces))) {
     expect row.source == (plain.source(pieces, row.id - 1).map(it => "P{it}") else "None")
   }
+}
+
+// Two food warmers draw 3000 VA, and canopy lights 200 VA.
+test "a generator with no motor passes, and the message counts what's alike" {
+  var plan = Plan.empty()
+  plan.add(:generator, at(10, 40))
+  for (model, x, y) in [
+    (Model.food_warmer, 17, 40),
+    (:food_warmer, 3, 40),
+    (:canopy_lights, 10, 47),
+  ] {
+    plan.network.lay(1, plan.network.add(helpers.appliance(model, x, y)), [])
+  }
+
+  survey = Survey.of(plan)
+  expect generator_rows(survey) == [
+    GeneratorRow {
+      id: 1,
+      name: "Generator",
+      running: "3.2 kVA",
+      surge: "No motor",
+      reserve: "0.7 kVA",
+      needs: "3.9 kVA",
+      size: "5 kVA",
+      check: "OK",
+    },
+  ]
+  expect message("Ours", survey, []).lines()[2..5]
+    == ["1 × 5 kVA generator, open frame (Generator)", "3 × 10 m of 1.5 mm² cable (C1, C2, C3)", ""]
 }

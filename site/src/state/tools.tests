@@ -57,6 +57,19 @@ test "a second feed to the band is refused, but can take the place of the first"
   expect tab.attribute(css(".core"), "points") == "100,380 230,380"
 }
 
+test "a cable keeps its bends in order, from whichever end it's drawn" {
+  var plan = one_band()
+  plan.add(:generator, at(10, 38))
+  is_fed = each(false, true)
+  if not is_fed { plan.network.unplug(2) }
+  tab = open_plan(plan)
+  tab.click("Cable")
+  clicks = [(10.0, 38.0), (10.0, 28.0), (23.0, 28.0), (23.0, 38.0)].list()
+  for (x, y) in each(clicks, clicks.reversed()) { click_at(tab, x, y) }
+  if is_fed { tab.click("Feed Live band this way instead") }
+  expect tab.attribute(css(".core"), "points") == "100,380 100,280 230,280 230,380"
+}
+
 test "an offer lapses once the plan has changed" {
   tab = two_generators()
   drag(tab, (10.0, 38.0), (23.0, 38.0))

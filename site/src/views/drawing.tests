@@ -1,4 +1,5 @@
 import test_tabs { css, open_tab }
+import ../rules/ground { GuestPath }
 import ../rules/helpers { at }
 import ../steps { one_band, open_plan, text_of }
 
@@ -35,4 +36,17 @@ test "a caption in the field's corner isn't cut off" {
   (field, caption) =
     (tab.bounding_box(css("#field")), tab.bounding_box(css(".marker .name", text: "Generator")))
   expect caption.x >= field.x and caption.y + caption.height <= field.y + field.height
+}
+
+test "a circuit with no generator is drawn and listed as unpowered, crossings and all" {
+  var plan = one_band()
+  plan.remove(:equipment(1))
+  plan.add(:board, at(40, 38))
+  plan.network.lay(1, 2, [])
+  plan.ground.paths.push(GuestPath { corners: [at(30, 20), at(30, 50)] })
+  tab = open_plan(plan)
+  expect tab.texts(css(".marker[data-grade=bad] .figure")).has("Unpowered")
+  expect tab.count(css(".crossing")) == 1 and text_of(tab, ".tag text") == "C1"
+  expect ["1", "2", "3"].map(level => text_of(tab, "[role=treeitem][aria-level='{level}']"))
+    == ["Unpowered", "Board", "Live band"]
 }

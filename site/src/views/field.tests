@@ -100,3 +100,10 @@ test "the meters turn red when the couple must shout, or the voltage is too low"
   expect text_of(tab, ".meter[data-grade=bad] :is(strong, .verdict)")
     == "72.0 dB | They have to shout | 205.2 V | Too low at Live band"
 }
+
+test "the checks follow a drag before it's let go" {
+  tab = open_plan(one_band())
+  pull(tab, (40.0, 38.0), (65.0, 45.5))
+  expect text_of(tab, ".finding")
+    == "Only 218.0 V reaches Live band. | The couple hear 62.1 dB, and Generator is the loudest."
+}

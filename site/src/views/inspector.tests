@@ -1,4 +1,5 @@
 import test_tabs { BrowserTab, css, open_tab }
+import ../rules/helpers { at }
 import ../steps { click_at, meter, one_band, open_plan, text_of }
 
 with test_tabs
@@ -33,6 +34,14 @@ test "a generator's panel has the findings on its own circuit alone" {
     == "C9 to Couple's fans crosses a guest path, and needs 3 m of ramp."
 }
 
+test "a generator's panel has the low voltage of what it feeds" {
+  var plan = one_band()
+  plan.network.place(1, at(80, 38))
+  tab = open_plan(plan)
+  choose(tab, "Generator")
+  expect tab.texts(css(".finding")).has("Only 214.3 V reaches Live band.")
+}
+
 test "a cable lists all that's downstream of it" {
   tab = open_tab("/")
   choose(tab, "Cable C8")
@@ -48,6 +57,17 @@ test "more load overloads a cable whose size was chosen" {
   enter(tab, "Watts each", "5400")
   expect tab.is_visible("C1 to Live band carries 26.1 A, but is rated for 25 A.")
   expect tab.count(css(".wire.overloaded")) == 1
+}
+
+test "Auto is offered at the size that would do, and an overload is shown in red" {
+  tab = open_plan(one_band())
+  choose(tab, "Generator")
+  expect text_of(tab, "option[value='']") == "Auto: 7.5 kVA"
+  choose(tab, "Live band")
+  expect text_of(tab, ".carried [data-grade=good]") == "In all 21.8 A of 25 A"
+  tab.type("Cable size", "2.5 mm², 20 A")
+  expect text_of(tab, "option[value='']") == "Nothing | Auto: 4 mm²"
+  expect text_of(tab, ".carried [data-grade=bad]") == "In all 21.8 A of 20 A"
 }
 
 test "soundproofing takes 10 dB off" {

@@ -24,6 +24,14 @@ test "a saved file opens as the same plan in another browser" {
   expect (meter(other, "noise"), meter(other, "band")) == ("66.0 dB", "224.7 V")
 }
 
+test "a file's field grows to hold what's beyond its fence" {
+  var plan = one_band()
+  plan.ground.depth = 30
+  tab = open_tab("/")
+  open_file(tab, json.encode(plan))
+  expect tab.attribute(css("#field"), "viewBox") == "0 0 800 380"
+}
+
 test "a file that joins two generators is refused" {
   band = `{"appliance":{"model":"live_band","watts":4500,"count":1}}`
   joined = json.encode(one_band()).replace(band, `{"generator":{}}`)

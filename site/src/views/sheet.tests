@@ -4,7 +4,7 @@ import ../rules/ground
 import ../rules/wiring
 import ../rules/helpers { at }
 import ../rules/plan { Plan }
-import ../steps { click_at, one_band, open_plan }
+import ../steps { click_at, drag, one_band, open_plan }
 
 with test_tabs
 
@@ -102,6 +102,14 @@ test "the printout has the list, and none of the controls" {
   tab.set_printing(true)
   expect not tab.is_visible("Print") and not tab.is_visible("Undo")
   expect rows(tab, "Cables").size == 9 and rows(tab, "Appliances").size == 8
+}
+
+test "the sheet and its map show the plan as it is after an edit" {
+  tab = open_plan(one_band())
+  drag(tab, (40.0, 38.0), (65.0, 45.5))
+  tab.click("Rental list")
+  expect rows(tab, "Appliances") == ["Live band 4,500 W Generator C1 218.0 V Low"]
+  expect tab.texts(css(".sheet .marker .figure")) == ["10 kVA", "218.0 V"]
 }
 
 test "no cell is cut off on the screen" {
