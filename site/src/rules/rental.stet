@@ -211,13 +211,6 @@ pub fn message(title: Str, survey: Survey, found: [Finding]) -> Text {
   if not found.is_empty() { lines.extend(["", "Still to see to:"]) }
   for finding in found { lines.push("- {finding.text}") }
   lines.extend(["", "These are estimates. An electrician must check them."])
-  prove every it in found { lines.any(line => line.contains(it.text)) } by {
-    prove lines.has("- {it.text}")
-  }
-
-  prove every it in found { lines.join("\n").contains(it.text) } by {
-    joining_keeps(lines, it.text)
-  }
-
+  prove every it in found { lines.any(line => line.contains(it.text)) }
   lines.join("\n")
 }

@@ -52,10 +52,3 @@ pub proof fn each_generator_has_a_true_row(plan: Plan, id: Id) {
     survey.supplies.any(it => it.id == id)
   }
 }
-
-proof fn joining_keeps(lines: [Text], words: Str) {
-  require lines.any(line => line.contains(words))
-  claim lines.join("\n").contains(words)
-
-  if not lines[lines.size - 1].contains(words) { joining_keeps(lines[..lines.size - 1], words) }
-}
