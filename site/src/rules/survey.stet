@@ -164,7 +164,10 @@ pub data Reading { weakest: Station?, unpowered: Int }
 pub fn Survey.reading(self, crew: Crew) -> Reading {
   claim result.unpowered == @stations.count(it => it.is_in(crew) and it.millivolts is none)
   claim if result.weakest is some(it) {
-    @stations.has(it) and it.is_in(crew) and it.millivolts is not none
+    @stations.has(it)
+      and it.is_in(crew)
+      and it.millivolts is not none
+      and result.millivolts() == it.millivolts
   }
 
   // A meter never shows more than any of its crew gets, and is only green if they all have enough.
