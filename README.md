@@ -21,31 +21,58 @@ whose pages are experimental, and it has only been tried in Chromium.
 ## The rules, and what's proved
 
 These are proved for every plan, in site/src/rules. A proof says nothing about a call that panics,
-as one would if a sum overflowed.
+as one would if a sum overflowed. The proofs take the catalog's figures as given, and they stop at
+the values that the page is handed: the survey, the checks, the meters' readings and the sheet's rows.
 
 - **Every appliance is fed by exactly one generator, or is unpowered.** It's given a generator just
-  when its cables lead back to that one, and the survey that the page draws from has every piece of
-  equipment once. (network, survey)
+  when its cables lead back to that one. (network)
 - **Two generators can never be joined.** No walk along the cables, in either direction, goes from
-  one to another, after any edit. A saved plan or a file is checked against this as it's read. A
-  refused cable changes nothing, and one from something that has power to an unfed board or
-  appliance is always accepted. (wiring, network)
+  one to another, after any edit. A saved plan or a file is checked against this at run time, as
+  it's read. (wiring, network)
+- **A fair cable is accepted,** whichever end is picked first: one from something that has power to
+  a board or an appliance that no cable feeds yet, or one between two of those. A refused cable
+  changes nothing. (network)
+- **An edit leaves the rest alone.** Adding, changing or removing a piece of equipment or a cable
+  changes no other, except that equipment takes its cables with it. Dragging never changes what
+  feeds what, or a size that was chosen. (network, plan)
 - **Each cable is checked against everything downstream of it.** Its load is the sum of all that it
   leads to, and it's overloaded just when that's above its rating. One that's left on Auto is the
-  thinnest that will do, if any will. (load, survey)
-- **Generator sizing includes the largest motor's starting surge.** A generator that passes is
-  rated for its whole running load plus the surge of any one of its motors. One that's left on Auto
-  is the smallest that will do, if any will. (load, survey)
-- **Voltage never rises along a cable.** It falls by Ohm's law for that cable's load, size and length, and a
-  longer cable never loses less. Measuring the length is only tested. (voltage)
+  thinnest that will do, if any will. (load)
+- **Generator sizing includes the largest motor's starting surge.** A generator passes just when
+  it's rated for its whole running load, a fifth more, and the largest surge among its motors. Each
+  fan, AC, freezer and van is taken to start on at least three times its watts. A generator that's
+  left on Auto is the smallest that will do, if any will. (equipment, load)
+- **Voltage never rises along a cable.** It's 230 V at a generator, and falls by Ohm's law for each
+  cable's load, size and length. A longer cable never loses less. Measuring the length is only
+  tested. (voltage)
+- **The survey that the page draws from has those answers,** for each generator, cable and piece of
+  equipment once. A crew's reading is the lowest voltage that reaches any of its appliances, and is
+  only good if they all have power, at 218.5 V or more. (survey)
+- **Every electrical fault reaches the Checks:** each appliance that's unpowered or gets under
+  218.5 V, each overloaded cable, live or not, and each generator that's too small. So "All clear"
+  means that there's none. Each crossing that was found is listed too, and so is each generator that
+  was measured within 6 m of a canopy. Finding and measuring those is only tested. (findings)
+- **The sheet agrees.** Each appliance has one row, which says Unpowered, Too low, Low or OK as its
+  voltage calls for. Each cable's row says Overloaded, and each generator's Too small, just when
+  it is. The list to rent has a line for each generator's size, and for each cable's size and
+  length, and the copied text has every check that it's given. (rental)
 
 ## What's only tested
 
-The noise, the crossings, the hatched ground, the suggested spot and remedies, the list of checks,
-the rental list, and all that the page draws or does. An appliance's load and surge are proved to be
-no less than its watts imply, but their exact values are only tested. Page tests compare what's shown
-with answers that were worked out by hand. The wiring, the crossings and the forecasts are also
-compared with plainer versions on generated inputs.
+- **All that the page draws or does,** including that it hands the rules the current plan, and that
+  it shows and prints all of the checks and rows. Page tests compare what's shown with answers that
+  were worked out by hand.
+- **The catalog's figures.** Tests compare the sizes with their labels and the resistances with
+  copper's, and keep the loads and ratings from changing unnoticed. They can't say that a real
+  machine is like that.
+- **The noise, cable lengths, crossings and ramps,** the distances from canopies and paths, the
+  hatched ground, the suggested spot and the remedies.
+- **That the Checks raise no false alarm,** and the figures and names in their sentences.
+- **The rest of the sheet:** its quantities, boards and ramps, and the other columns of its rows.
+
+site/src/rules/plain.tests is a second, plain planner, which shares only the catalog with the real
+one. On generated plans, it's compared with the lengths, voltages, noise, checks, forecasts and
+rental list. It has no guest paths. The wiring and the crossings have plain versions of their own.
 
 ## What it assumes
 
@@ -70,7 +97,8 @@ haven't been checked against any maker's or standard's tables. An electrician mu
 ## The code
 
 site/src/rules has the rules and no page, site/src/state has the plan that's being edited and the
-gestures, and site/src/views draws them.
+gestures, and site/src/views draws them. The lemmas that follow a fault from the plan to the checks
+and the sheet are in site/src/rules/proofs.
 
 It uses Stet's look, icons, zoomable, data_table, tree_view, undo, dialog, menus, tabs, toasts,
 shortcuts and the file button from uploads. It leaves panes, since the side panel has one useful

@@ -49,8 +49,8 @@ pub proof fn unsafe_generators_are_listed(plan: Plan, id: Id) {
   }
 }
 
-// The page says "All clear" when there are no findings. Then nothing is left without power, no
-// cable can overheat, no motor can stall its generator, and no exhaust is by a canopy.
+// The page says "All clear" when there are no findings. Then no appliance is short of power, no
+// cable is over its rating, each generator can start its motors, and none is by a canopy.
 pub proof fn all_clear_can_be_trusted(plan: Plan, id: Id) {
   spec network = plan.network
   claim if Survey.of(plan) returns survey
