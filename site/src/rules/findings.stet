@@ -123,7 +123,12 @@ fn about_place(plan: Plan, supply: Supply) -> List<Finding> {
 
   (spot, part) = (plan.network.equipment[supply.id].at.spot(), Part.equipment(supply.id))
   var found = List<Finding>()
-  for canopy in plan.ground.canopies {
+  for done, canopy in plan.ground.canopies {
+    // The proof passes without this, but takes far longer.
+    invariant if plan.ground.canopies[..done].any(it => it.bounds().distance_to(spot) < 60.0) {
+      mentions(found, part, :bad, "fumes")
+    }
+
     if canopy.bounds().distance_to(spot) >= canopy_clearance { continue }
     text = "{supply.name} is within 6 m of {canopy.name}. Its fumes can kill."
     found.push(Finding { grade: :bad, text, part })
