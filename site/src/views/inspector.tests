@@ -123,3 +123,17 @@ test "three freezers draw for three, and surge for one" {
   expect tab.texts(css(".panel .facts > div"))[..3]
     == ["Draws 1.5 kVA", "Surge as one starts 2.5 kVA", "Gets 222.7 V"]
 }
+
+// At 1500 W it runs on 1875 VA, and starts on six times that. With no surge, 3 kVA would pass.
+test "a pump, which the catalog doesn't list, is sized with its surge" {
+  var plan = one_band()
+  plan.remove(:equipment(2))
+  tab = open_plan(plan)
+  tab.click("Appliance")
+  tab.click("Add Other motor or pump")
+  click_at(tab, 23.0, 38.0)
+  enter(tab, "Watts each", "1500")
+  tab.type("Fed from", "Generator")
+  choose(tab, "Generator")
+  expect tab.texts(css(".finding")).has("Generator is 10 kVA, but needs 11.7 kVA.")
+}
