@@ -46,6 +46,16 @@ spec fn has_motor(model: Model) -> Bool {
   }
 }
 
+// The catalog can't list everything. So whatever is like one of its models can be entered as an
+// "Other", which is taken to start at least as hard.
+claim every listed: Model {
+  any other: Model {
+    other.label.starts_with("Other")
+      and has_motor(other) == has_motor(listed)
+      and other.start_factor >= listed.start_factor
+  }
+}
+
 // What one motor draws as it starts, over and above its running load.
 pub fn Equipment.surge_va(self) -> Size {
   claim if @kind is :appliance(it) { result == it.each_va() * (it.model.start_factor - 1) }
