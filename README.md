@@ -40,8 +40,9 @@ the values that the page is handed: the survey, the checks, the meters' readings
   thinnest that will do, if any will. (load)
 - **Generator sizing includes the largest motor's starting surge.** A generator passes just when
   it's rated for its whole running load, a fifth more, and the largest surge among its motors. Each
-  fan, AC, freezer and van is taken to start on at least three times its watts. A generator that's
-  left on Auto is the smallest that will do, if any will. (equipment, load)
+  fan, AC, freezer and van is taken to start on at least three times its watts, and "Other motor or
+  pump" to start as hard as any of them. "Other appliance" has no surge. A generator that's left on
+  Auto is the smallest that will do, if any will. (equipment, load)
 - **Voltage never rises along a cable.** It's 230 V at a generator, and falls by Ohm's law for each
   cable's load, size and length. A longer cable never loses less. Measuring the length is only
   tested. (voltage)

@@ -13,19 +13,20 @@ pub table Crew | label: Str {
 
 // `power_factor` is a percentage. `start_factor` is how many times its running current an
 // appliance draws as it starts, which is 1 unless it has a motor.
-pub table Model  | label: Str        | crew: Crew | watts: Watts | power_factor: Int | start_factor: Int {
-  live_band      | "Live band"       | :band      | 4500         | 90                | 1
-  dj             | "DJ and speakers" | :band      | 1800         | 90                | 1
-  stage_lights   | "Stage lights"    | :band      | 900          | 90                | 1
-  mist_fan       | "Mist fan"        | :fans      | 280          | 80                | 3
-  industrial_fan | "Industrial fan"  | :fans      | 200          | 80                | 3
-  standing_ac    | "Standing AC"     | :fans      | 2400         | 80                | 4
-  freezer        | "Chest freezer"   | :caterers  | 400          | 80                | 6
-  cooling_van    | "Cooling van"     | :caterers  | 2400         | 80                | 5
-  food_warmer    | "Food warmer"     | :caterers  | 1500         | 100               | 1
-  canopy_lights  | "Canopy lights"   | :extras    | 180          | 90                | 1
-  led_screen     | "LED screen"      | :extras    | 1800         | 90                | 1
-  other          | "Other appliance" | :extras    | 450          | 90                | 1
+pub table Model  | label: Str            | crew: Crew | watts: Watts | power_factor: Int | start_factor: Int {
+  live_band      | "Live band"           | :band      | 4500         | 90                | 1
+  dj             | "DJ and speakers"     | :band      | 1800         | 90                | 1
+  stage_lights   | "Stage lights"        | :band      | 900          | 90                | 1
+  mist_fan       | "Mist fan"            | :fans      | 280          | 80                | 3
+  industrial_fan | "Industrial fan"      | :fans      | 200          | 80                | 3
+  standing_ac    | "Standing AC"         | :fans      | 2400         | 80                | 4
+  freezer        | "Chest freezer"       | :caterers  | 400          | 80                | 6
+  cooling_van    | "Cooling van"         | :caterers  | 2400         | 80                | 5
+  food_warmer    | "Food warmer"         | :caterers  | 1500         | 100               | 1
+  canopy_lights  | "Canopy lights"       | :extras    | 180          | 90                | 1
+  led_screen     | "LED screen"          | :extras    | 1800         | 90                | 1
+  other_motor    | "Other motor or pump" | :extras    | 750          | 80                | 6
+  other          | "Other appliance"     | :extras    | 450          | 90                | 1
 }
 
 // Single-phase generators, from the smallest up. `decibels` is for an open frame, at 7 metres.

@@ -36,6 +36,6 @@ test "each model counts toward its own crew's meter" {
     "live_band dj stage_lights",
     "mist_fan industrial_fan standing_ac",
     "freezer cooling_van food_warmer",
-    "canopy_lights led_screen other",
+    "canopy_lights led_screen other_motor other",
   ]
 }

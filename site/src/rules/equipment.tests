@@ -28,6 +28,7 @@ table worked_out(model: Model) -> (Int, Int) {
   :food_warmer    => (1500, 0)
   :canopy_lights  => (200, 0)
   :led_screen     => (2000, 0)
+  :other_motor    => (938, 4690)
   :other          => (500, 0)
 }
 

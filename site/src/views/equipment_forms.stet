@@ -87,9 +87,10 @@ pub view ApplianceForm(station: Station, appliance: Appliance) {
   </div>
   <dl class="facts">
     <Fact label="Draws" figure={units.kva(it.running_va())}/>
-    if it.surge_va() > 0 {
-      <Fact label="Surge as one starts" figure={units.kva(it.surge_va())}/>
-    }
+    <Fact
+      label="Surge as one starts"
+      figure={if it.surge_va() > 0 { units.kva(it.surge_va()) } else { "No motor" }}
+    />
     <Fact
       class="total"
       data-grade={station.grade().name}

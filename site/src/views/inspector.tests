@@ -137,3 +137,10 @@ test "a pump, which the catalog doesn't list, is sized with its surge" {
   choose(tab, "Generator")
   expect tab.texts(css(".finding")).has("Generator is 10 kVA, but needs 11.7 kVA.")
 }
+
+test "an appliance that's given no surge says so" {
+  tab = open_tab("/")
+  choose(tab, "Photo booth")
+  expect tab.texts(css(".panel .facts > div"))
+    == ["Draws 0.5 kVA", "Surge as one starts No motor", "Gets No power"]
+}

@@ -17,6 +17,7 @@ pub table model_icon(model: Model) -> Drawing {
   :food_warmer                 => icons.cooking_pot
   :canopy_lights               => icons.lightbulb
   :led_screen                  => icons.tv
+  :other_motor                 => icons.cog
   :other                       => icons.plug
 }
 
