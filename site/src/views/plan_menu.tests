@@ -1,5 +1,5 @@
 import json
-import test_tabs { BrowserTab, css, open_blank_tab, open_tab, role }
+import test_tabs { BrowserTab, css, in_row, open_blank_tab, open_tab, role }
 import ../steps { drag, meter, one_band, open_plan }
 
 with test_tabs
@@ -88,4 +88,13 @@ test "the help lists the keys" {
   tab = open_tab("/")
   choose(tab, "How it works")
   expect tab.has_text(role(:dialog), "Lay a cable")
+}
+
+test "a plan that the example replaced can be brought back after a reload" {
+  tab = open_plan(one_band())
+  choose(tab, "Load the example")
+  tab.reload()
+  choose(tab, "Earlier plans")
+  tab.click(in_row("Our wedding", "Bring back"))
+  expect (meter(tab, "noise"), meter(tab, "band")) == ("66.0 dB", "224.7 V")
 }
