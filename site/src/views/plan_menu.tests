@@ -1,5 +1,6 @@
 import json
 import test_tabs { BrowserTab, css, in_row, open_blank_tab, open_tab, role }
+import ../rules/plan { Plan }
 import ../steps { drag, meter, one_band, open_plan }
 
 with test_tabs
@@ -97,4 +98,35 @@ test "a plan that the example replaced can be brought back after a reload" {
   choose(tab, "Earlier plans")
   tab.click(in_row("Our wedding", "Bring back"))
   expect (meter(tab, "noise"), meter(tab, "band")) == ("66.0 dB", "224.7 V")
+}
+
+type Replacement = empty | example | file
+
+fn titled(title: Str) -> Text { json.encode(Plan { ..one_band(), title }) }
+
+fn replace_by(tab: BrowserTab, replacement: Replacement) {
+  match replacement {
+    :empty => choose(tab, "Start with an empty field")
+    :example => choose(tab, "Load the example")
+    :file => open_file(tab, titled("Theirs"))
+  }
+}
+
+fn saved_file(tab: BrowserTab) -> Text {
+  choose(tab, "Save or open a file")
+  tab.click("Save a file")
+  tab.downloads().last()?.text() else panic("a file was saved")
+}
+
+test "however a plan is replaced, and in whichever tab, all of it can be had back" {
+  set_time_limit(120s)
+  first = open_plan(Plan { ..one_band(), title: "Ours" })
+  second = open_tab("/")
+  replace_by(first, each(Replacement.empty, :example, :file))
+  replace_by(second, each(Replacement.empty, :example, :file))
+  for tab in [first, second] { tab.close() }
+  later = open_tab("/")
+  choose(later, "Earlier plans")
+  later.click(in_row("Ours", "Bring back"))
+  expect saved_file(later) == titled("Ours")
 }
