@@ -10,7 +10,8 @@ page shows both as you drag.
 3. Drag a generator. The ground is hatched where it would be quiet, near and safe enough.
 4. See to the **Checks**. Then print the **Rental list** for the electrician, or copy it as text.
 
-The plan is kept in the browser, and can be saved as a file. There's no server. It's written in Stet,
+The plan is kept in the browser, and can be saved as a file. When you start over or open a file, the
+plan that you had goes under **Earlier plans** in the menu. There's no server. It's written in Stet,
 whose pages are experimental, and it has only been tried in Chromium.
 
     stet run --watch    # serves it at http://127.0.0.1:8080

@@ -1,5 +1,6 @@
 // The header's menu and its dialogs.
 import icons { Icon }
+import locale
 import unicode
 import uploads
 import widgets/dialog { Dialog }
@@ -13,7 +14,7 @@ import ../state/documents
 import ../state/editor
 import ../state/tools
 
-type Popup = settings | files | help
+type Popup = settings | files | earlier | help
 
 pub view PlanMenu() {
   var popup: Popup? = none
@@ -36,12 +37,14 @@ pub view PlanMenu() {
     <MenuItem on.click={documents.replace_plan(example.wedding(), "This is the example.")}>
       "Load the example"
     </MenuItem>
+    <MenuItem on.click={show(:earlier)}>"Earlier plans"</MenuItem>
     <hr/>
     <MenuItem on.click={show(:help)}>"How it works"</MenuItem>
   </Menu>
   match @popup {
     some(:settings) => <Settings on.close={@popup = none}/>
     some(:files) => <FileChoices on.close={@popup = none}/>
+    some(:earlier) => <EarlierPlans on.close={@popup = none}/>
     some(:help) => <Help on.close={@popup = none}/>
     none => {}
   }
@@ -108,6 +111,33 @@ view FileChoices(on.close) {
         </uploads.FileButton>
         <button class="ghost end" on.click={on.close()}>"Close"</button>
       </div>
+    </div>
+  </Dialog>
+}
+
+view EarlierPlans(on.close) {
+  fn bring_back(plan: Plan) {
+    documents.replace_plan(plan, "Brought back “{plan.title}”.")
+    on.close()
+  }
+
+  <Dialog aria-label="Earlier plans" on.close={on.close()}>
+    <div class="stack">
+      <h2>"Earlier plans"</h2>
+      <p>"When you start over or open a file, the plan that you had is kept here."</p>
+      if documents.earlier_plans.is_empty() { <p class="muted">"There are none yet."</p> }
+      <ul class="list">
+        for i, it in documents.earlier_plans key i {
+          <li>
+            <div>
+              <strong>{it.plan.title}</strong>
+              <small>"Put aside {locale.date_time(it.replaced_at)}"</small>
+            </div>
+            <button class="small" on.click={bring_back(it.plan)}>"Bring back"</button>
+          </li>
+        }
+      </ul>
+      <button on.click={on.close()}>"Close"</button>
     </div>
   </Dialog>
 }

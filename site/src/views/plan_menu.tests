@@ -122,11 +122,25 @@ test "however a plan is replaced, and in whichever tab, all of it can be had bac
   set_time_limit(120s)
   first = open_plan(Plan { ..one_band(), title: "Ours" })
   second = open_tab("/")
-  replace_by(first, each(Replacement.empty, :example, :file))
-  replace_by(second, each(Replacement.empty, :example, :file))
+  turn = each(0..Replacement.all.size)
+  replace_by(first, Replacement.all[turn])
+  replace_by(second, Replacement.all[(turn + 1) % Replacement.all.size])
   for tab in [first, second] { tab.close() }
   later = open_tab("/")
   choose(later, "Earlier plans")
   later.click(in_row("Ours", "Bring back"))
   expect saved_file(later) == titled("Ours")
+}
+
+test "each earlier plan is listed once, the latest first, and the example isn't" {
+  tab = open_tab("/")
+  for title in ["First", "Second", "First"] {
+    open_file(tab, titled(title))
+    test_tabs.wait(1m)
+  }
+
+  replace_by(tab, :empty)
+  replace_by(tab, :example)
+  choose(tab, "Earlier plans")
+  expect tab.texts(css("dialog li strong")) == ["Second", "First"]
 }
