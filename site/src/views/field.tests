@@ -107,3 +107,10 @@ test "the checks follow a drag before it's let go" {
   expect text_of(tab, ".finding")
     == "Only 218.0 V reaches Live band. | The couple hear 62.1 dB, and Generator is the loudest."
 }
+
+// A test can't kill the browser. Of a page's areas of storage, only :unsent outlasts that.
+test "an edit is saved where a crash can't take it" {
+  tab = open_tab("/")
+  drag(tab, (23.0, 4.0), (7.0, 9.0))
+  expect (tab.stored(:unsent, "plan") else "").contains(`"at":{"x":70,"y":90}`)
+}
