@@ -6,7 +6,12 @@ import ../rules/findings as checks
 import ../rules/plan { Part, Plan }
 import ../rules/survey { Survey }
 
-live store = storage.slot("plan", example.wedding(), on.outside_change: forget_history())
+// Older versions of the page saved the plan here. It stands in until the first change.
+live old_store = storage.slot("plan", example.wedding())
+
+// This is the area that outlasts a crash.
+live store =
+  storage.slot("plan", @old_store.value, area: :unsent, on.outside_change: forget_history())
 
 var history = undo.History<Plan>.new(max_steps: 200)
 
@@ -24,7 +29,7 @@ pub live survey = Survey.of(@current)
 pub live survey_before = if @draft is none { @earlier.map(Survey.of) } else { Survey.of(@saved) }
 pub live findings = checks.findings(@current, @survey)
 pub live selected = if @chosen is some(part) and @current.has(part) { @chosen } else { none }
-pub live is_unreadable = @store.is_unreadable
+pub live is_unreadable = @store.is_unreadable or (@store.found is none and @old_store.is_unreadable)
 pub live can_undo = @history.can_undo()
 pub live can_redo = @history.can_redo()
 pub live is_dragging = @draft is not none

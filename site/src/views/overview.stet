@@ -14,7 +14,7 @@ const unpowered_id = "unpowered"
 pub view Overview() {
   if editor.is_unreadable {
     <p class="alert warning" role="alert">
-      "The plan in this browser couldn't be read, so this is the example."
+      "The plan in this browser couldn't be read, so this is an older one or the example."
     </p>
   }
   <section>

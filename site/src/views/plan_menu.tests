@@ -1,5 +1,5 @@
 import json
-import test_tabs { BrowserTab, css, in_row, open_blank_tab, open_tab, role }
+import test_tabs { BrowserTab, TabStorageArea, css, in_row, open_blank_tab, open_tab, role }
 import ../rules/plan { Plan }
 import ../steps { drag, meter, one_band, open_plan }
 
@@ -44,9 +44,13 @@ test "a file that joins two generators is refused" {
 
 test "a saved plan that joins two generators isn't shown" {
   band = `{"appliance":{"model":"live_band","watts":4500,"count":1}}`
-  tab = open_blank_tab()
-  tab.store(:local, "plan", json.encode(one_band()).replace(band, `{"generator":{}}`))
-  tab.visit("/")
+  tab = open_tab("/")
+  tab.store(
+    each(TabStorageArea.unsent, :local),
+    "plan",
+    json.encode(one_band()).replace(band, `{"generator":{}}`),
+  )
+  tab.reload()
   expect tab.has_text(role(:alert), "couldn't be read") and meter(tab, "noise") == "61.9 dB"
 }
 
@@ -79,10 +83,20 @@ test "a field that's too small for the plan is turned down, and Cancel keeps not
 }
 
 test "the page says so when what was saved can't be read" {
-  tab = open_blank_tab()
-  tab.store(:local, "plan", "\{")
-  tab.visit("/")
+  tab = open_tab("/")
+  tab.store(each(TabStorageArea.unsent, :local), "plan", "\{")
+  tab.reload()
   expect tab.has_text(role(:alert), "couldn't be read") and meter(tab, "noise") == "61.9 dB"
+}
+
+test "a plan that an older version saved is opened, and its edits are kept" {
+  tab = open_blank_tab()
+  tab.store(:local, "plan", json.encode(one_band()))
+  tab.visit("/")
+  expect meter(tab, "noise") == "66.0 dB"
+  drag(tab, (40.0, 38.0), (65.0, 45.5))
+  tab.reload()
+  expect meter(tab, "noise") == "62.1 dB"
 }
 
 test "the help lists the keys" {
