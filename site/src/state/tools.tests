@@ -106,3 +106,23 @@ test "a canopy can be placed without the pointer" {
   tab.click("Put it in the middle")
   expect tab.attribute(css(".tent[data-purpose=guests]"), "transform") == "translate(320 205)"
 }
+
+test "a path that has been drawn over a cable gets its ramp on the rental list" {
+  tab = open_plan(one_band())
+  tab.click("Path")
+  click_at(tab, 30.0, 20.0)
+  click_at(tab, 30.0, 45.0)
+  tab.click("Rental list")
+  expect tab.is_visible("C1 to Live band crosses a guest path, and needs 3 m of ramp.")
+}
+
+test "Undo takes back a path's last corner, and not the edit before the path" {
+  tab = open_plan(one_band())
+  drag(tab, (40.0, 38.0), (65.0, 45.5))
+  tab.click("Path")
+  for y in [20.0, 30.0, 40.0] { click_at(tab, 10.0, y) }
+  tab.press("ctrl+z")
+  expect meter(tab, "noise") == "62.1 dB"
+  tab.click("Finish path")
+  expect tab.attribute(css(".footsteps"), "points") == "100,200 100,300"
+}
