@@ -126,3 +126,55 @@ test "Undo takes back a path's last corner, and not the edit before the path" {
   tab.click("Finish path")
   expect tab.attribute(css(".footsteps"), "points") == "100,200 100,300"
 }
+
+fn draw_path(tab: BrowserTab, x: F64) {
+  tab.click("Path")
+  for y in [20.0, 30.0] { click_at(tab, x, y) }
+}
+
+test "a path that's being drawn is kept whatever is pressed next, unless it's canceled" {
+  set_time_limit(120s)
+  tab = open_plan(one_band())
+  ways_out: List<List<Text>> = [
+    ["Move"],
+    ["Cable"],
+    ["Path"],
+    [css(".tool", text: "Generator")],
+    ["Board"],
+    ["Appliance", "Add Mist fan"],
+    ["Canopy", "Add canopy: Guests"],
+    [css(".finding")],
+    ["Rental list", "Ground plan"],
+    ["Plan", "How it works", "Close"],
+    ["Plan", "Start with an empty field", "Undo"],
+  ]
+
+  for done, presses in ways_out {
+    draw_path(tab, F64(done + 1) * 2.0)
+    for target in presses { tab.click(target) }
+    expect tab.count(css(".footsteps")) == done + 1
+  }
+
+  draw_path(tab, 70.0)
+  tab.click("Cancel")
+  draw_path(tab, 70.0)
+  tab.press("escape")
+  expect tab.count(css(".footsteps")) == ways_out.size and tab.count(css(".corner")) == 0
+}
+
+test "while anything is being drawn, Undo takes back one click at a time, and Redo waits" {
+  tab = open_plan(one_band())
+  drag(tab, (40.0, 38.0), (65.0, 45.5))
+  drag(tab, (65.0, 45.5), (70.0, 45.5))
+  tab.click("Undo")
+  (button, line) = each(("Path", ".preview .path"), ("Cable", ".loose"))
+  tab.click(button)
+  for (x, y) in [(23.0, 38.0), (10.0, 30.0), (10.0, 20.0)] { click_at(tab, x, y) }
+  tab.press("ctrl+shift+z")
+  tab.click("Undo")
+  expect tab.attribute(css(line), "points") == "230,380 100,300"
+  for _ in 0..2 { tab.click("Undo") }
+  expect meter(tab, "noise") == "62.1 dB"
+  tab.click("Undo")
+  expect meter(tab, "noise") == "66.0 dB" and tab.count(css(".footsteps")) == 0
+}
