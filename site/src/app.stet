@@ -4,7 +4,6 @@ import widgets/shortcuts
 import widgets/tabs
 import widgets/toasts
 import ./state/commands { Screen }
-import ./state/editor
 import ./views/plan_menu { PlanMenu }
 import ./views/sheet { Sheet }
 import ./views/workspace { Workspace }
@@ -32,7 +31,7 @@ view Page() {
         <button
           class="ghost icon"
           aria-label="Undo"
-          disabled={not editor.can_undo}
+          disabled={not commands.can_undo}
           on.click={commands.run(:undo)}
         >
           <Icon name={icons.undo_2}/>
@@ -40,7 +39,7 @@ view Page() {
         <button
           class="ghost icon"
           aria-label="Redo"
-          disabled={not editor.can_redo}
+          disabled={not commands.can_redo}
           on.click={commands.run(:redo)}
         >
           <Icon name={icons.redo_2}/>

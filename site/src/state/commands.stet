@@ -24,6 +24,9 @@ pub table Screen | label: Str {
 
 pub var screen = Screen.ground
 
+pub live can_undo = editor.can_undo or tools.is_drawing
+pub live can_redo = editor.can_redo and not tools.is_drawing
+
 pub fn open(next: Screen) {
   tools.pick(:hand)
   @screen = next
@@ -32,11 +35,13 @@ pub fn open(next: Screen) {
 pub fn run(order: Order) {
   if @screen == :rental and order is not :undo | :redo { return }
   match order {
-    :undo => {
+    :undo => if tools.is_drawing {
+      tools.take_back()
+    } else {
       tools.pick(:hand)
       editor.step_back()
     }
-    :redo => {
+    :redo => if not tools.is_drawing {
       tools.pick(:hand)
       editor.step_forward()
     }
@@ -47,7 +52,7 @@ pub fn run(order: Order) {
     :remove => remove_selected()
     :escape => {
       if not editor.is_dragging { editor.select(none) }
-      tools.pick(:hand)
+      tools.cancel()
     }
   }
 }

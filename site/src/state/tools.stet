@@ -21,10 +21,38 @@ pub var aim: Aim? = none
 // The pointer that's down on the field. A second finger is ignored.
 var pressed: Int? = none
 
+// Whether a path or a cable has been begun, and isn't yet in the plan.
+pub live is_drawing = match @tool {
+  :path(corners) => not corners.is_empty()
+  :cable(start, _) => start is not none
+  :hand | :placing(_) => false
+}
+
+// A path that's being drawn is kept as it stands.
 pub fn pick(next: Tool) {
-  dragging.cancel()
-  (@tool, @aim, @pressed) = (next, none, none)
+  if copy @tool is :path(corners) and corners.size >= 2 {
+    editor.change(it => it.ground.paths.push(GuestPath { corners }))
+  }
+
+  cancel()
+  @tool = next
   if next is not :hand { editor.select(none) }
+}
+
+// Puts down any tool, and drops whatever was being drawn or dragged.
+pub fn cancel() {
+  dragging.cancel()
+  (@tool, @aim, @pressed) = (:hand, none, none)
+}
+
+// Takes back the latest click of what's being drawn.
+pub fn take_back() {
+  match copy @tool {
+    :path(corners) if not corners.is_empty() => @tool = :path(corners[..corners.size - 1])
+    :cable(start, bends) if not bends.is_empty() => @tool = :cable(start, bends[..bends.size - 1])
+    :cable(_, _) => @tool = :cable(none, [])
+    else => {}
+  }
 }
 
 // Puts down any tool, and selects something.
@@ -88,8 +116,8 @@ pub fn place(stock: Stock, at: Point) {
 pub fn finish_path() {
   :path(corners) = copy @tool else return
   if corners.size < 2 { return }
-  editor.change(it => it.ground.paths.push(GuestPath { corners }))
-  show(:path(editor.saved.ground.paths.size - 1))
+  pick(:hand)
+  editor.select(:path(editor.saved.ground.paths.size - 1))
 }
 
 fn lay(start: Id, end: Id, bends: [Point]) {

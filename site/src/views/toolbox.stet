@@ -116,7 +116,7 @@ pub view Hint() {
       </button>
     }
     if tools.tool is not :hand {
-      <button class="small ghost" on.click={tools.pick(:hand)}>
+      <button class="small ghost" on.click={tools.cancel()}>
         if tools.tool is :cable(none, _) { "Done" } else { "Cancel" }
       </button>
     }
