@@ -144,3 +144,12 @@ test "an appliance that's given no surge says so" {
   expect tab.texts(css(".panel .facts > div"))
     == ["Draws 0.5 kVA", "Surge as one starts No motor", "Gets No power"]
 }
+
+test "stepping through the feeds by the arrows, and back, leaves the cable as it was" {
+  tab = open_tab("/")
+  choose(tab, "Bride's fans")
+  tab.press_in("Fed from", "down")
+  tab.press("up")
+  expect tab.attribute(css("[data-tag=C4] .core"), "points") == "310,40 340,140 340,370"
+  expect tab.value("Cable size") == "mm_2_5"
+}
