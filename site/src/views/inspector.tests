@@ -1,5 +1,8 @@
+import json
 import test_tabs { BrowserTab, css, open_tab }
+import ../rules/example
 import ../rules/helpers { at }
+import ../rules/plan { Plan }
 import ../steps { click_at, meter, one_band, open_plan, text_of }
 
 with test_tabs
@@ -152,4 +155,26 @@ test "stepping through the feeds by the arrows, and back, leaves the cable as it
   tab.press("up")
   expect tab.attribute(css("[data-tag=C4] .core"), "points") == "310,40 340,140 340,370"
   expect tab.value("Cable size") == "mm_2_5"
+}
+
+test "going to each end of any list in a panel, and back, leaves the plan as it was" {
+  set_time_limit(120s)
+  tab = open_tab("/")
+  for (name, list) in [
+    ("Stage generator", "Size"),
+    ("Stage generator", "Housing"),
+    ("Bride's fans", "Cable size"),
+    ("Bride's fans", "Fed from"),
+    ("Couple's fans", "Fed from"),
+  ] {
+    choose(tab, name)
+    chosen = tab.value(list)
+    tab.press_in(list, "end")
+    tab.press("home")
+    for _ in 0..12 {
+      if tab.value(list) != chosen { tab.press("down") }
+    }
+
+    expect json.try_decode<Plan>(tab.stored(:unsent, "plan") else "") == example.wedding()
+  }
 }
