@@ -102,9 +102,13 @@ pub view ApplianceForm(station: Station, appliance: Appliance) {
 
 // Only what can safely feed this is offered, and choosing it replaces the cable that's there.
 pub view FeedForm(to: Id) {
+  // The arrow keys choose each feed that they pass, so going back to one brings back its cable.
+  var replaced = Map<Id, Cable>()
+
   fn feed_from(choice: Str) {
+    if editor.saved.network.wiring.cable_to(to) is some(cable) { @replaced[cable.from] = cable }
     editor.change(it => match choice.to_int() {
-      some(from) => it.network.refeed(to, Cable { from })
+      some(from) => it.network.refeed(to, @replaced.get(from) else Cable { from })
       none => it.network.unplug(to)
     })
   }
