@@ -158,3 +158,14 @@ test "each earlier plan is listed once, the latest first, and the example isn't"
   choose(tab, "Earlier plans")
   expect tab.texts(css("dialog li strong")) == ["Second", "First"]
 }
+
+test "saving the field's size keeps a name that another tab has given meanwhile" {
+  tab = open_plan(one_band())
+  other = open_tab("/")
+  for it in [tab, other] { choose(it, "Wedding name and field size") }
+  other.type("Wedding name", "Ngozi weds Femi")
+  other.click("Save")
+  tab.type("Field width in m", "90")
+  tab.click("Save")
+  expect other.is_visible("Ngozi weds Femi")
+}
