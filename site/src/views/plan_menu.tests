@@ -169,3 +169,20 @@ test "saving the field's size keeps a name that another tab has given meanwhile"
   tab.click("Save")
   expect other.is_visible("Ngozi weds Femi")
 }
+
+test "when two tabs each change one setting at once, both changes are kept" {
+  set_time_limit(120s)
+  settings = [("Wedding name", "Ours"), ("Field width in m", "90"), ("Field depth in m", "60")]
+  turn = each(0..3)
+  changes = [(open_plan(one_band()), settings[turn]), (open_tab("/"), settings[(turn + 1) % 3])]
+
+  for (tab, _) in changes { choose(tab, "Wedding name and field size") }
+  for (tab, (field, text)) in changes {
+    tab.type(field, text)
+    tab.click("Save")
+  }
+
+  later = open_tab("/")
+  choose(later, "Wedding name and field size")
+  for (_, (field, text)) in changes { expect later.value(field) == text }
+}
