@@ -51,20 +51,25 @@ pub view PlanMenu() {
 }
 
 view Settings(on.close) {
+  var opened = editor.saved
   var title = editor.saved.title
   var width: FieldSide = editor.saved.ground.width
   var depth: FieldSide = editor.saved.ground.depth
   var problem: Text? = none
 
+  // Only what was changed here is saved, since another tab may have changed the rest.
   fn save() {
     var next = copy editor.saved
-    next.resize(@width, @depth)
-    if (next.ground.width, next.ground.depth) != (@width, @depth) {
+    across = if @width == @opened.ground.width { next.ground.width } else { @width }
+    down = if @depth == @opened.ground.depth { next.ground.depth } else { @depth }
+    next.resize(across, down)
+    if (next.ground.width, next.ground.depth) != (across, down) {
       @problem = "That would leave things outside the fence. Move them in first, or use {next.ground.width} × {next.ground.depth} m."
       return
     }
 
-    if not unicode.trim(@title).is_empty() { next.title = unicode.trim(@title) }
+    name = unicode.trim(@title)
+    if not name.is_empty() and name != @opened.title { next.title = name }
     editor.commit(next)
     on.close()
   }
