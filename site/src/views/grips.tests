@@ -22,3 +22,28 @@ test "by keys alone, a path is laid over a cable, and the cable is bent round it
   expect tab.attribute(css(".core"), "points") == "400,380 315,470 230,380"
   expect tab.count(css(".crossing")) == 0
 }
+
+test "all that a pointer can take hold of on the map is a named stop for Tab" {
+  tab = open_tab("/")
+  tab.focus(css(".target[aria-label='{each("Guest path 2", "Cable C9", "Caterers")}']"))
+  expect tab.count(css("#field :is(.target, .grip):not([tabindex='0'][aria-label])")) == 0
+}
+
+test "whatever a tool puts on the field can be put there by keys" {
+  tab = open_plan(one_band())
+  picks: List<List<Text>> = [
+    ["Path"],
+    [css(".tool", text: "Generator")],
+    ["Board"],
+    ["Appliance", "Add Mist fan"],
+    ["Canopy", "Add canopy: Guests"],
+  ]
+
+  // The other two are Move, which the arrows do, and Cable, which "Fed from" does.
+  expect tab.count(css(".tool")) == picks.size + 2
+  for presses in picks {
+    before = tab.count(css(".target"))
+    for target in presses + ["Put it in the middle"] { tab.press_in(target, "enter") }
+    expect tab.count(css(".target")) == before + 1
+  }
+}
