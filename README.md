@@ -94,7 +94,8 @@ haven't been checked against any maker's or standard's tables. An electrician mu
 - A guest path is 3 m wide, and any cable on it needs a ramp. A generator keeps 6 m from each canopy
   and 1 m from each path.
 - Volts are shown rounded down and loads rounded up, so the parts of a sum may not quite add up.
-- A path and a cable's bends need a pointer or a finger. The rest can be done by keys.
+- It can all be done by keys, which move things by whole metres. A pointer can place them to the half
+  metre.
 
 ## The code
 

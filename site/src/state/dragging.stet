@@ -61,3 +61,19 @@ pub fn cancel() {
   @drag = none
   editor.preview(none)
 }
+
+// An arrow key moves something by a metre, or by five with Shift. It's false for any other key.
+pub fn nudge(handle: Handle, event: KeyEvent) -> ignorable Bool {
+  step = if event.shift { 50.0 } else { 10.0 }
+  by = match event.key {
+    "ArrowLeft" => Spot { x: -step, y: 0.0 }
+    "ArrowRight" => Spot { x: step, y: 0.0 }
+    "ArrowUp" => Spot { x: 0.0, y: -step }
+    "ArrowDown" => Spot { x: 0.0, y: step }
+    else => return false
+  }
+
+  event.prevent_default()
+  editor.change(it => it.shift(handle, by))
+  true
+}

@@ -113,6 +113,12 @@ pub fn place(stock: Stock, at: Point) {
   show(part)
 }
 
+// Lays a straight path, 10 m long, for someone with no pointer to reshape.
+pub fn place_path(at: Point) {
+  @tool = :path([Point { ..at, x: at.x - 50 }, Point { ..at, x: at.x + 50 }])
+  finish_path()
+}
+
 pub fn finish_path() {
   :path(corners) = copy @tool else return
   if corners.size < 2 { return }

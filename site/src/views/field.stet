@@ -1,6 +1,5 @@
 // The map that's edited. Invisible targets lie over the drawing, to be pressed and dragged.
 import extra/zoomable { Zoomable }
-import ../rules/geometry { Spot }
 import ../rules/plan { Handle, Part }
 import ../state/dragging
 import ../state/editor
@@ -106,19 +105,7 @@ view Target(part: Part, handle: Handle? = none, label: Str, children: view()) {
   }
 
   fn nudge(event: KeyEvent) {
-    held = handle else return
-    step = if event.shift { 50.0 } else { 10.0 }
-    by = match event.key {
-      "ArrowLeft" => Spot { x: -step, y: 0.0 }
-      "ArrowRight" => Spot { x: step, y: 0.0 }
-      "ArrowUp" => Spot { x: 0.0, y: -step }
-      "ArrowDown" => Spot { x: 0.0, y: step }
-      else => return
-    }
-
-    event.prevent_default()
-    editor.select(part)
-    editor.change(it => it.shift(held, by))
+    if handle is some(held) and dragging.nudge(held, event) { editor.select(part) }
   }
 
   <g

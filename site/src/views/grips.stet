@@ -9,23 +9,67 @@ pub view Grips() {
   if editor.selected is some(:cable(to)) {
     line = editor.current.network.line_to(to)
     for i in 1..line.size {
-      <Grip at={halfway(line, i)} handle={:bend(to, i - 1)} is_new={true}/>
+      <LegGrip line={line} index={i} handle={:bend(to, i - 1)}/>
     }
-    for i in 1..line.size - 1 { <Grip at={line[i].spot()} handle={:bend(to, i - 1)}/> }
+    for i in 1..line.size - 1 {
+      <PointGrip line={line} index={i} handle={:bend(to, i - 1)} label="Bend {i}"/>
+    }
   }
   if editor.selected is some(:path(index))
       and editor.current.ground.paths.get(index) is some(path) {
     line = path.corners
     for i in 1..line.size {
-      <Grip at={halfway(line, i)} handle={:corner(index, i)} is_new={true}/>
+      <LegGrip line={line} index={i} handle={:corner(index, i)}/>
     }
-    for i in 0..line.size { <Grip at={line[i].spot()} handle={:corner(index, i)}/> }
+    for i in 0..line.size {
+      <PointGrip line={line} index={i} handle={:corner(index, i)} label="Corner {i + 1}"/>
+    }
   }
 }
 
-fn halfway(line: [Point], leg: Int) -> Spot { line[leg - 1].spot().toward(line[leg].spot(), 0.5) }
+// Tab selects each thing that it passes on the map, so this goes straight to the grips.
+pub view ReshapeButton() {
+  <button on.click={Window.focus("leg-1")}>"Reshape by keys"</button>
+  <small class="muted">
+    "Tab goes from grip to grip. Enter adds or takes out a point, and the arrows move one."
+  </small>
+}
 
-view Grip(at: Spot, handle: Handle, is_new: Bool = false) {
+// It's on the leg that ends at `line[index]`.
+view LegGrip(line: [Point], index: Int, handle: Handle) {
+  halfway = line[index - 1].spot().toward(line[index].spot(), 0.5)
+
+  <Grip
+    id="leg-{index}"
+    aria-label="Add a point to leg {index}"
+    at={halfway}
+    handle={handle}
+    is_new={true}
+    on.keydown.enter={
+      editor.change(it => it.insert(handle, it.ground.snap(halfway)))
+      Window.focus("point-{index}")
+    }
+  />
+}
+
+view PointGrip(line: [Point], index: Int, handle: Handle, label: Str) {
+  fn take_out() { editor.change(it => it.take_out(handle)) }
+
+  <Grip
+    id="point-{index}"
+    aria-label={label}
+    at={line[index].spot()}
+    handle={handle}
+    on.dblclick={take_out()}
+    on.keydown={dragging.nudge(handle, event)}
+    on.keydown.enter={
+      take_out()
+      Window.focus("leg-{max(1, index - 1)}")
+    }
+  />
+}
+
+view Grip(at: Spot, handle: Handle, is_new: Bool = false, ...circle) {
   fn press(event: PointerEvent) {
     if event.button != 0 { return }
     event.stop_propagation()
@@ -35,11 +79,13 @@ view Grip(at: Spot, handle: Handle, is_new: Bool = false) {
   <circle
     class="grip"
     class.hollow={is_new}
+    role="button"
+    tabindex="0"
     cx={at.x}
     cy={at.y}
     r={6.5 * editor.current.ground.marker_scale()}
     on.pointerdown={press(event)}
     on.pointermove={}
-    on.dblclick={if not is_new { editor.change(it => it.take_out(handle)) }}
+    ...
   />
 }

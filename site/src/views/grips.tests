@@ -1,5 +1,5 @@
 import test_tabs { BrowserTab, css, open_tab }
-import ../steps { one_band, open_plan, text_of }
+import ../steps { one_band, open_plan }
 
 with test_tabs
 
@@ -46,4 +46,12 @@ test "whatever a tool puts on the field can be put there by keys" {
     for target in presses + ["Put it in the middle"] { tab.press_in(target, "enter") }
     expect tab.count(css(".target")) == before + 1
   }
+}
+
+test "Enter takes out the one bend that it's on, and the keys stay on the cable" {
+  tab = open_tab("/")
+  reshape(tab, "Cable C9")
+  tab.press_in("Bend 2", "enter")
+  expect tab.attribute(css("[data-tag=C9] .core"), "points") == "590,370 590,250 530,80"
+  expect tab.is_focused("Add a point to leg 1")
 }

@@ -8,6 +8,7 @@ import ../state/commands
 import ../state/editor
 import ./equipment_forms { ApplianceForm, FeedForm, GeneratorForm }
 import ./form_parts { Fact, NameField }
+import ./grips { ReshapeButton }
 import ./overview { FindingList }
 import ./trade { Trade }
 
@@ -44,6 +45,7 @@ pub view Inspector(part: Part) {
       <h2>"Cable to {editor.survey.name_of(to)}"</h2>
       <FeedForm to={to}/>
       <p>"Drag a hollow grip to bend the cable. Double-click a bend to take it out."</p>
+      <ReshapeButton/>
     }
     :canopy(index) => if editor.current.ground.canopies.get(index) is some(canopy) {
       <CanopyForm index={index} canopy={canopy}/>
@@ -52,6 +54,7 @@ pub view Inspector(part: Part) {
       <h2>"Guest path {index + 1}"</h2>
       <p>"It's 3 m wide, and any cable that lies on it is marked for a ramp."</p>
       <p>"Drag a hollow grip to add a corner. Double-click a corner to take it out."</p>
+      <ReshapeButton/>
     }
   }
   <FindingList found={editor.findings.filter(it => is_about(it.part, part))}/>

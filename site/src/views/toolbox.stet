@@ -110,7 +110,11 @@ pub view Hint() {
         "Put it in the middle"
       </button>
     }
-    if tools.tool is :path(corners) {
+    if tools.tool is :path([]) {
+      <button class="small" on.click={tools.place_path(editor.saved.ground.middle())}>
+        "Put it in the middle"
+      </button>
+    } else if tools.tool is :path(corners) {
       <button class="small" disabled={corners.size < 2} on.click={tools.finish_path()}>
         "Finish path"
       </button>
