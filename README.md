@@ -35,7 +35,8 @@ the values that the page is handed: the survey, the checks, the meters' readings
   changes nothing. (network)
 - **An edit leaves the rest alone.** Adding, changing or removing a piece of equipment or a cable
   changes no other, except that equipment takes its cables with it. Dragging never changes what
-  feeds what, or a size that was chosen. (network, plan)
+  feeds what, or a size that was chosen. A remedy in the Checks never moves or rewires a cable, and
+  changes no equipment but the generator that it resizes. (network, plan, findings)
 - **Each cable is checked against everything downstream of it.** Its load is the sum of all that it
   leads to, and it's overloaded just when that's above its rating. One that's left on Auto is the
   thinnest that will do, if any will. (load)
@@ -68,7 +69,7 @@ the values that the page is handed: the survey, the checks, the meters' readings
   copper's, and keep the loads and ratings from changing unnoticed. They can't say that a real
   machine is like that.
 - **The noise, cable lengths, crossings and ramps,** the distances from canopies and paths, the
-  hatched ground, the suggested spot and the remedies.
+  hatched ground, the suggested spot and the sizes that the remedies choose.
 - **That the Checks raise no false alarm,** and the figures and names in their sentences.
 - **The rest of the sheet:** its quantities, boards and ramps, and the other columns of its rows.
 

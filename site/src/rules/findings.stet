@@ -203,7 +203,23 @@ fn about_crossings(run: Run, survey: Survey) -> Finding? {
   Finding { grade: :warning, text, part: :cable(run.to) }
 }
 
+// Each cable has the same ends and the same bends in both, whatever its size.
+spec fn are_laid_alike(one: Network, other: Network) -> Bool {
+  every to: Id {
+    one.wiring.feeder_of(to) == other.wiring.feeder_of(to)
+      and one.wiring.cable_to(to)?.bends == other.wiring.cable_to(to)?.bends
+  }
+}
+
 pub fn Remedy.apply(self, edit network: Network) {
+  // A remedy can't make a fault go away by unplugging, moving or lightening anything.
+  claim are_laid_alike(network, old network)
+  claim if self is :resize_generator(id) {
+    network.differs_only_at(old network, id)
+  } else {
+    identical(network.equipment, old network.equipment)
+  }
+
   match self {
     :thicken(id) => if thickened(network, id) is some(better) { network = better }
     :resize_cable(to) => network.set_gauge(to, none)
@@ -218,6 +234,10 @@ pub fn Remedy.apply(self, edit network: Network) {
 fn thickened(network: Network, id: Id) -> Network? {
   claim if result is some(better) {
     voltage.millivolts_at(better, id) is some(it) and it >= 218_500
+  }
+
+  claim if result is some(better) {
+    are_laid_alike(better, network) and identical(better.equipment, network.equipment)
   }
 
   route =

@@ -45,6 +45,15 @@ pub fn Plan.has(self, part: Part) -> Bool {
 }
 
 pub fn Plan.add(edit self, stock: Stock, at: Point) -> ignorable Part {
+  claim if result is :equipment(id) {
+    not (old @network.equipment).has(id)
+      and @network.equipment.get(id)?.at == at
+      and @network.differs_only_at(old @network, id)
+      and identical(@ground, old @ground)
+  } else {
+    stock is :canopy(_) and identical(@network, old @network)
+  }
+
   name = @unused_name(stock.label())
   kind: equipment.Kind = match stock {
     :generator => :generator(Generator {})
@@ -80,6 +89,15 @@ pub fn Plan.remove(edit self, part: Part) {
     :canopy(_) | :path(_) => identical(@network, old @network)
   }
 
+  // Equipment takes its own cables with it, and nothing else.
+  claim every other: Id {
+    if part is :equipment(id) and other != id {
+      @network.equipment.get(other) == (old @network.equipment).get(other)
+        and (old @network.wiring.feeder_of(other) == id
+          or @network.wiring.cable_to(other) == old @network.wiring.cable_to(other))
+    }
+  }
+
   if not @has(part) or not part.is_removable() { return }
   match part {
     :equipment(id) => @network.remove(id)
@@ -101,6 +119,12 @@ pub spec fn Plan.is_wired_like(self, other: Plan) -> Bool {
 // Moves something by an offset, as far as the field allows.
 pub fn Plan.shift(edit self, handle: Handle, by: Spot) {
   claim @is_wired_like(old self)
+  claim match handle {
+    :equipment(id) => @network.differs_only_at(old @network, id)
+    :bend(to, _) => @network.differs_only_in_cable(old @network, to)
+    :path(_) | :corner(_, _) => identical(@network, old @network)
+    :canopy(_) => identical(@network.wiring, old @network.wiring)
+  }
 
   match handle {
     :equipment(id) => @network.place(id, @shifted(@network.equipment[id].at, by))
