@@ -1,3 +1,4 @@
+import json
 import ./catalog { Gauge, Model }
 import ./ground { GuestPath }
 import ./helpers { at }
@@ -136,4 +137,19 @@ test "a generator with no motor passes, and the message counts what's alike" {
   ]
   expect message("Ours", survey, []).lines()[2..5]
     == ["1 × 5 kVA generator, open frame (Generator)", "3 × 10 m of 1.5 mm² cable (C1, C2, C3)", ""]
+}
+
+// A file as the page saves it, with every part of the format. It has to go on opening.
+const saved_file = `{"title":"Ours","ground":{"width":80,"depth":50,"canopies":[{"name":"Couple","purpose":"couple","at":{"x":400,"y":100},"width":12,"depth":7}],"paths":[{"corners":[{"x":300,"y":200},{"x":300,"y":500}]}]},"network":{"equipment":[[1,{"name":"Generator","at":{"x":400,"y":450},"kind":{"generator":{"frame":"kva_10","housing":"soundproof"}}}],[2,{"name":"Board","at":{"x":200,"y":450},"kind":"board"}],[3,{"name":"Freezers","at":{"x":100,"y":400},"kind":{"appliance":{"model":"freezer","watts":400,"count":2}}}]],"wiring":{"feeds":[[2,{"cable":{"from":1,"bends":[],"gauge":"mm_4"},"upstream":[1]}],[3,{"cable":{"from":2,"bends":[{"x":100,"y":450}]},"upstream":[1,2]}]]}}}`
+
+test "a file that was saved earlier gives the same list" {
+  plan = json.decode<Plan>(saved_file)
+  survey = Survey.of(plan)
+  expect message(plan.title, survey, findings.findings(plan, survey)).lines()[2..7] == [
+    "1 × 10 kVA generator, soundproof (Generator)",
+    "1 × Distribution board, 1 way, 25 A (Board)",
+    "1 × 23 m of 4 mm² cable (C1)",
+    "1 × 18 m of 1.5 mm² cable (C2)",
+    "3 × Cable ramp, 1 m long (C1)",
+  ]
 }
