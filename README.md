@@ -19,6 +19,24 @@ whose pages are experimental, and it has only been tried in Chromium.
     stet test           # runs the tests, which need Chromium
     stet release        # writes the site to site/dist
 
+## Questions for the owner
+
+The brief doesn't settle these. With the first three, a plan can be "All clear" and still do harm.
+
+1. **Should the dip as a motor starts be checked?** Voltages are at the running load. The example's
+   cooling van shows a healthy 222.0 V, but its surge would pull that down to about 198 V in the
+   cables alone. Checking it would call for thicker cable to each large motor.
+2. **Do the motors in a row start together?** Three freezers on one cable count as one freezer's
+   surge, 2.5 kVA. If they're switched on together, it's 7.5 kVA, and the generator may be too small.
+3. **Should fumes be checked near a band or a cook with no canopy?** Only canopies and paths keep a
+   generator away, so "Move it to a good spot" can put one 3 m from a band in the open. It could keep
+   6 m from appliances too, or from those that people stand at.
+4. **Should a cable that isn't live turn round to meet a generator?** Between two boards, or two
+   appliances, it runs from the one that's picked first. A chain that's laid from the far end is then
+   refused its generator, and has to be laid again.
+5. **Should the list have stock lengths and splitters?** It orders cables to the metre, and a longer
+   one loses more. An appliance or a generator can feed several cables with no board on the list.
+
 ## The rules, and what's proved
 
 These are proved for every plan, in site/src/rules. A proof says nothing about a call that panics,
@@ -65,6 +83,8 @@ the values that the page is handed: the survey, the checks, the meters' readings
 - **All that the page draws or does,** including that it hands the rules the current plan, and that
   it shows and prints all of the checks and rows. Page tests compare what's shown with answers that
   were worked out by hand.
+- **That work is kept:** after a reload, with two tabs open, and when a plan is replaced. No test
+  can kill the browser, so one only checks that the plan is saved where that can't take it.
 - **The catalog's figures.** Tests compare the sizes with their labels and the resistances with
   copper's, and keep the loads and ratings from changing unnoticed. They can't say that a real
   machine is like that.
@@ -95,6 +115,9 @@ haven't been checked against any maker's or standard's tables. An electrician mu
 - A guest path is 3 m wide, and any cable on it needs a ramp. A generator keeps 6 m from each canopy
   and 1 m from each path.
 - Volts are shown rounded down and loads rounded up, so the parts of a sum may not quite add up.
+- A path that's being drawn is kept when its tool is put down, and only Cancel or Escape drops it.
+  While a path or a cable is being drawn, Undo takes back the latest click.
+- Earlier plans are kept until the browser's data for the site is cleared.
 - It can all be done by keys, which move things by whole metres. A pointer can place them to the half
   metre.
 
