@@ -2,7 +2,7 @@
 import json
 import test_tabs { BrowserTab, css, open_blank_tab }
 import ./rules/equipment { Appliance, Equipment, Generator }
-import ./rules/helpers { at }
+import ./rules/helpers { at, quiet_generator }
 import ./rules/plan { Plan }
 
 // The couple are at (40, 10). A 10 kVA open generator (1) is 28 m below them, and a live band (2)
@@ -13,6 +13,14 @@ pub fn one_band() -> Plan {
   plan.add(:appliance(:live_band), at(23, 38))
   plan.network.set_generator(1, Generator { frame: :kva_10 })
   plan.network.lay(1, 2, []) catch _ { panic("the band can be fed") }
+  plan
+}
+
+// A soundproof generator (1) at (x, y) feeds one thing (2).
+pub fn generator_feeding(x: Int, y: Int, fed: Equipment) -> Plan {
+  var plan = Plan.empty()
+  for it in [quiet_generator(x, y), fed] { plan.network.add(it) }
+  plan.network.lay(1, 2, []) catch _ { panic("it can be fed") }
   plan
 }
 

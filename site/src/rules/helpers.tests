@@ -9,6 +9,11 @@ pub fn generator(x: Int = 0, y: Int = 0, settings: Generator = Generator {}) -> 
   Equipment { name: "Generator", at: at(x, y), kind: :generator(settings) }
 }
 
+// A soundproof generator, whose size is on Auto.
+pub fn quiet_generator(x: Int, y: Int) -> Equipment {
+  Equipment { ..generator(x, y, Generator { housing: :soundproof }), name: "Gen" }
+}
+
 pub fn board(x: Int = 0, y: Int = 0) -> Equipment {
   Equipment { name: "Board", at: at(x, y), kind: :board }
 }

@@ -1,9 +1,9 @@
 import test_tabs { css, open_tab }
 import ../rules/equipment { Generator }
 import ../rules/ground { GuestPath }
-import ../rules/helpers { at }
+import ../rules/helpers { appliance, at }
 import ../rules/plan { Plan }
-import ../steps { meter, one_band, open_plan, text_of }
+import ../steps { generator_feeding, meter, one_band, open_plan, text_of }
 
 with test_tabs
 
@@ -95,4 +95,21 @@ test "the checks list every finding, however many there are" {
   expect tab.count(css(".finding")) == 40
   tab.click("Rental list")
   expect tab.count(css(".outstanding li")) == 40
+}
+
+// As it starts, the van draws 65.2 A. That loses 55.8 V in 45 m of 2.5 mm², and 22.9 V in 6 mm².
+test "a van that runs well but may not start is a fault, which thicker cable mends" {
+  tab = open_plan(generator_feeding(70, 45, appliance(:cooling_van, 28, 45)))
+  expect text_of(tab, ".findings [data-grade=bad] .finding")
+    == "Cooling van would start on only 174.2 V."
+  expect tab.count(css(".finding")) == 1
+  expect text_of(tab, "#meter-caterers[data-grade=bad] :is(strong, .verdict)")
+    == "218.8 V | Hard to start at Cooling van"
+  expect text_of(tab, ".marker .figure") == "20 kVA | 218.8 V"
+  tab.click("Use thicker cable")
+  expect text_of(tab, ".all-clear") == "All clear. Let the music play."
+  expect text_of(tab, "#meter-caterers .verdict") == "Healthy at Cooling van"
+  tab.focus(css(".target[aria-label='Cooling van']"))
+  expect tab.value("Cable size") == "mm_6"
+  expect tab.texts(css(".panel .facts > div"))[2..4] == ["Gets 225.4 V", "Starts on 207.1 V"]
 }
