@@ -184,6 +184,10 @@ fn plain_findings(pieces: [Piece], index: Int) -> List<(Part, Grade, Text)> {
     :board => {}
   }
 
+  if plain.starting_millivolts(pieces, index) is some(gets) and gets < 195_500 {
+    found.push((part, :bad, "P{index} would start on only {gets / 1000}.{gets / 100 % 10} V."))
+  }
+
   found
 }
 

@@ -116,6 +116,20 @@ pub fn millivolts(pieces: [Piece], index: Int) -> Int? {
   max(0, above - loss(pieces, index))
 }
 
+// One of its motors starts, while everything else runs.
+pub fn starting_millivolts(pieces: [Piece], index: Int) -> Int? {
+  :appliance(model, _) = pieces[index].role else return none
+  if model.start_factor == 1 or source(pieces, index) is none { return none }
+  var left = 230_000, to = index
+  while feeder(pieces, to) is some(from) {
+    va = load(pieces, to) - one_va(model) + one_va(model) * model.start_factor
+    left -= (va * gauge(pieces, to).microhms * metres(pieces, to)).ceil_div(230 * 1000)
+    to = from
+  }
+
+  max(0, left)
+}
+
 // The couple are at (40, 10).
 pub fn decibels(pieces: [Piece]) -> F64 {
   var energy = 0.0

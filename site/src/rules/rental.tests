@@ -153,3 +153,20 @@ test "a file that was saved earlier gives the same list" {
     "3 × Cable ramp, 1 m long (C1)",
   ]
 }
+
+test "each appliance's row has the verdict that the plain version's voltages call for" (
+  layout: Layout,
+) {
+  pieces = layout.pieces()
+  for row in appliance_rows(Survey.of(plain.plan_of(pieces))) {
+    index = row.id - 1
+    expect row.check
+      == match (plain.millivolts(pieces, index), plain.starting_millivolts(pieces, index)) {
+        (none, _) => "Unpowered"
+        (some(0..=206_999), _) => "Too low"
+        (_, some(0..=195_499)) => "Hard to start"
+        (some(207_000..=218_499), _) => "Low"
+        else => "OK"
+      }
+  }
+}
