@@ -39,7 +39,7 @@ pub fn Equipment.running_va(self) -> Size {
 }
 
 // This goes by what the thing is, and not by the catalog's figures, so that it can check them.
-spec fn has_motor(model: Model) -> Bool {
+pub spec fn has_motor(model: Model) -> Bool {
   match model {
     :mist_fan | :industrial_fan | :standing_ac | :freezer | :cooling_van | :other_motor => true
     :live_band | :dj | :stage_lights | :food_warmer | :canopy_lights | :led_screen | :other => false

@@ -1,5 +1,5 @@
 // What's wrong with a plan, in words for the committee, and what would mend it.
-import ./equipment { Id }
+import ./equipment { Equipment, Id }
 import ./ground { Canopy, Ground }
 import ./network { Network }
 import ./noise
@@ -15,7 +15,7 @@ part proofs/findings
 pub const canopy_clearance = 60.0
 pub const path_clearance = ground.path_width / 2.0 + 10.0
 
-pub type Remedy = thicken(Id) | resize_cable(Id) | resize_generator(Id)
+pub type Remedy = thicken(Id) | thicken_to_start(Id) | resize_cable(Id) | resize_generator(Id)
 
 pub data Finding { grade: Grade, text: Text, part: Part, remedy: Remedy? = none }
 
@@ -44,6 +44,12 @@ pub fn findings(plan: Plan, survey: Survey) -> List<Finding> {
     }
   }
 
+  claim every it in survey.stations {
+    if it.is_hard_to_start() {
+      mentions(result, :equipment(it.id), :bad, "would start on only")
+    }
+  }
+
   claim every it in survey.runs {
     if it.check.is_overloaded { mentions(result, :cable(it.to), :bad, "is rated for") }
   }
@@ -68,6 +74,7 @@ pub fn findings(plan: Plan, survey: Survey) -> List<Finding> {
     about_generators(plan, survey.supplies),
     survey.runs.filter_map(it => about_load(it, survey)),
     survey.stations.filter_map(it => about_voltage(plan.network, it)),
+    survey.stations.filter_map(it => about_starting(plan.network, it)),
     about_noise(plan, survey),
     survey.runs.filter_map(it => about_crossings(it, survey)),
   ])
@@ -173,7 +180,30 @@ fn about_voltage(network: Network, station: Station) -> Finding? {
     grade: station.grade(),
     text: "Only {units.volts(millivolts)} reaches {name}.",
     part,
-    remedy: if thickened(network, station.id) is none { none } else { :thicken(station.id) },
+    remedy: if can_be_thickened(network, station.id, running) {
+      :thicken(station.id)
+    } else {
+      none
+    },
+  }
+}
+
+fn about_starting(network: Network, station: Station) -> Finding? {
+  claim (result is not none) == station.is_hard_to_start()
+  claim if result is some(it) {
+    it.part == :equipment(station.id)
+      and it.grade == :bad
+      and it.text.contains("would start on only")
+  }
+
+  if not station.is_hard_to_start() { return none }
+  millivolts = try station.starting_millivolts
+  can_mend = can_be_thickened(network, station.id, starting(station.equipment))
+  Finding {
+    grade: :bad,
+    text: "{station.equipment.name} would start on only {units.volts(millivolts)}.",
+    part: :equipment(station.id),
+    remedy: if can_mend { :thicken_to_start(station.id) } else { none },
   }
 }
 
@@ -220,8 +250,19 @@ pub fn Remedy.apply(self, edit network: Network) {
     identical(network.equipment, old network.equipment)
   }
 
+  // If thicker cable is put in at all, it's enough.
+  claim identical(network, old network) or match self {
+    :thicken(id) => voltage.millivolts_at(network, id) is some(it) and it >= 218_500
+    :thicken_to_start(id) => voltage.starting_millivolts_at(network, id) is not some(0..=195_499)
+    :resize_cable(_) | :resize_generator(_) => true
+  }
+
   match self {
-    :thicken(id) => if thickened(network, id) is some(better) { network = better }
+    :thicken(id) => if thickened(network, id, running) is some(better) { network = better }
+    :thicken_to_start(id) => if network.equipment.get(id) is some(motor)
+        and thickened(network, id, starting(motor)) is some(better) {
+      network = better
+    }
     :resize_cable(to) => network.set_gauge(to, none)
     :resize_generator(id) => if network.equipment.get(id)?.kind is some(:generator(it)) {
       network.set_generator(id, equipment.Generator { ..it, frame: none })
@@ -229,25 +270,50 @@ pub fn Remedy.apply(self, edit network: Network) {
   }
 }
 
+// The least voltage that an appliance should get, with this surge on the cables that lead to it.
+data Need { millivolts: Int, surge_va: Size }
+
+const running = Need { millivolts: voltage.good_millivolts, surge_va: 0 }
+
+fn starting(motor: Equipment) -> Need {
+  Need { millivolts: voltage.least_starting_millivolts, surge_va: motor.surge_va() }
+}
+
+// The cables on the way to `id`, each by what it feeds.
+fn route_to(network: Network, id: Id) -> List<Id> {
+  (network.wiring.upstream_of(id) + [id]).filter(to => network.wiring.cable_to(to) is not none)
+}
+
+// Whether the thickest cables would do. It's asked at each frame of a drag, so it tries no others.
+fn can_be_thickened(network: Network, id: Id, need: Need) -> Bool {
+  loss = route_to(network, id).sum(to => {
+    va = load.load_va(network, to) + need.surge_va
+    voltage.loss_millivolts(va, :mm_35, voltage.cable_metres(network, to))
+  })
+
+  voltage.supply_millivolts - loss >= need.millivolts
+}
+
 // Thickens the cables on the way to `id` a step at a time, always the one that loses most, until
-// the voltage there is good. It's none if the thickest cables wouldn't be enough.
-fn thickened(network: Network, id: Id) -> Network? {
+// the need is met. It's none if the thickest cables wouldn't be enough.
+fn thickened(network: Network, id: Id, need: Need) -> Network? {
   claim if result is some(better) {
-    voltage.millivolts_at(better, id) is some(it) and it >= 218_500
+    better.source_of(id) is not none
+      and 230_000 - voltage.total_loss(better, id, need.surge_va) >= need.millivolts
   }
 
   claim if result is some(better) {
     are_laid_alike(better, network) and identical(better.equipment, network.equipment)
   }
 
-  route =
-    (network.wiring.upstream_of(id) + [id]).filter(to => network.wiring.cable_to(to) is not none)
+  route = route_to(network, id)
   var better = copy network
-  while (try voltage.millivolts_at(better, id)) < voltage.good_millivolts {
+  while voltage.supply_millivolts - voltage.total_loss(better, id, need.surge_va)
+      < need.millivolts {
     steps = route.filter_map(to => (to, try load.check_cable(better, to).gauge.thicker()))
-    (to, gauge) = try steps.max_by(((it, _)) => voltage.loss_in_cable(better, it))
+    (to, gauge) = try steps.max_by(((it, _)) => voltage.loss_in_cable(better, it, need.surge_va))
     better.set_gauge(to, gauge)
   }
 
-  better
+  if better.source_of(id) is none { none } else { better }
 }

@@ -5,11 +5,12 @@ import ./ground { GuestPath }
 import ./helpers { at }
 import ./plain { Layout, Piece }
 import ./wiring { Cable }
+import ./catalog
 
 fn texts(plan: Plan) -> List<Text> { findings(plan, Survey.of(plan)).map(it => it.text) }
 
-fn mend(edit plan: Plan) {
-  remedy = findings(plan, Survey.of(plan))[0].remedy else panic("there's no remedy")
+fn mend(edit plan: Plan, index: Size = 0) {
+  remedy = findings(plan, Survey.of(plan))[index].remedy else panic("there's no remedy")
   remedy.apply(edit plan.network)
 }
 
@@ -45,7 +46,10 @@ test "a generator that's too small can be resized" {
 test "a cable that's too thin can be resized" {
   var plan = sound()
   plan.network.set_gauge(2, :mm_1_5)
-  expect texts(plan) == ["C1 to Cooling van carries 13.1 A, but is rated for 13 A."]
+  expect texts(plan) == [
+    "C1 to Cooling van carries 13.1 A, but is rated for 13 A.",
+    "Cooling van would start on only 188.2 V.",
+  ]
   mend(edit plan)
   expect texts(plan).is_empty()
 }
@@ -74,17 +78,23 @@ test "one fault doesn't hide another on the same generator or cable" {
     "bad: Generator is within 6 m of Guests. Its fumes can kill.",
     "bad: C1 to Cooling van carries 13.1 A, but is rated for 13 A.",
     "bad: Only 199.5 V reaches Cooling van.",
+    "bad: Cooling van would start on only 77.6 V.",
     "warning: C1 to Cooling van crosses a guest path, and needs 3 m of ramp.",
   ]
 }
 
-// 13.04 A loses 18.1 V in 73 m of 2.5 mm² cable, and 11.4 V in 4 mm².
+// 13.04 A loses 18.1 V in 73 m of 2.5 mm² cable, and 11.4 V in 4 mm². Starting takes five times
+// that current, which loses 37.1 V even in 6 mm².
 test "a low voltage is mended by no more copper than it takes" {
   var plan = sound()
   plan.network.place(2, at(75, 45))
-  expect texts(plan) == ["Only 211.9 V reaches Cooling van."]
+  expect texts(plan)
+    == ["Cooling van would start on only 139.5 V.", "Only 211.9 V reaches Cooling van."]
+  mend(edit plan, 1)
+  expect texts(plan) == ["Cooling van would start on only 172.8 V."]
+  expect plan.network.wiring.cable_to(2)?.gauge == :mm_4
   mend(edit plan)
-  expect texts(plan).is_empty() and plan.network.wiring.cable_to(2)?.gauge == :mm_4
+  expect texts(plan).is_empty() and plan.network.wiring.cable_to(2)?.gauge == :mm_10
 }
 
 // The first 6 m lose 1.5 V, and the next 70 m lose 17.3 V.
@@ -93,8 +103,33 @@ test "it's the cable that loses most that's thickened" {
   plan.network.place(2, at(75, 45))
   plan.add(:board, at(8, 45))
   for (from, to) in [(1, 3), (3, 2)] { plan.network.refeed(to, Cable { from }) }
-  mend(edit plan)
-  expect [3, 2].map(to => plan.network.wiring.cable_to(to)?.gauge) == [none, some(:mm_6)]
+  (finding, gauge) = each((0, catalog.Gauge.mm_10), (1, catalog.Gauge.mm_6))
+  mend(edit plan, finding)
+  expect [3, 2].map(to => plan.network.wiring.cable_to(to)?.gauge) == [none, some(gauge)]
+}
+
+// 65.2 A loses 35.2 V in 45 m of 4 mm² cable, and 34.4 V in 44 m.
+test "a metre makes the difference between a motor that starts and one that may not" {
+  var plan = sound()
+  plan.network.place(1, at(70, 45))
+  plan.network.place(2, at(28, 45))
+  plan.network.set_gauge(2, :mm_4)
+  expect texts(plan) == ["Cooling van would start on only 194.7 V."]
+  plan.network.place(2, at(29, 45))
+  expect Survey.of(plan).station(2)?.starting_millivolts == 195_565
+  expect texts(plan).is_empty()
+}
+
+// The thickest cable loses 34.4 V in 406 m as the van starts, and 34.51 V in 407 m.
+test "thicker cable is offered for a hard start just as far as the thickest would do" {
+  var plan = sound()
+  plan.network.bend(2, [80, 0, 80, 0, 80].map(x => at(x, 45)))
+  plan.network.place(2, at(71, 45))
+  expect voltage.cable_metres(plan.network, 2) == 407
+  expect findings(plan, Survey.of(plan)).map(it => it.remedy) == [some(:thicken(2)), none]
+  plan.network.place(2, at(72, 45))
+  mend(edit plan, 1)
+  expect texts(plan).is_empty() and plan.network.wiring.cable_to(2)?.gauge == :mm_35
 }
 
 test "the thickest cable is offered for a load that no generator could take" {
@@ -219,6 +254,8 @@ test "a remedy mends its finding, and leaves no cable thinner and no voltage low
     after = Survey.of(mended)
     match remedy {
       :thicken(id) => expect after.station(id)?.grade() == :good
+      :thicken_to_start(id) =>
+        expect after.station(id)?.starting_millivolts is some(it) and it >= 195_500
       :resize_cable(to) => expect after.run_to(to)?.check.is_overloaded == false
       :resize_generator(id) => expect after.supply(id)?.sizing.is_too_small() == false
     }
@@ -232,6 +269,21 @@ test "a remedy mends its finding, and leaves no cable thinner and no voltage low
     for i, station in before.stations {
       expect after.stations[i].source == station.source
       expect (after.stations[i].millivolts else 0) >= (station.millivolts else 0)
+    }
+  }
+}
+
+test "thicker cable is offered just when the plain version's thickest would do" (layout: Layout) {
+  plan = plain.plan_of(layout.pieces())
+  thickest = layout.pieces().map(it => Piece { ..it, gauge: :mm_35 })
+  for finding in findings(plan, Survey.of(plan)) {
+    :equipment(id) = finding.part else continue
+    if finding.text.contains("would start") {
+      would_do = plain.starting_millivolts(thickest, id - 1) is some(it) and it >= 195_500
+      expect (finding.remedy == :thicken_to_start(id)) == would_do
+    } else if finding.text.starts_with("Only") {
+      would_do = plain.millivolts(thickest, id - 1) is some(it) and it >= 218_500
+      expect (finding.remedy == :thicken(id)) == would_do
     }
   }
 }

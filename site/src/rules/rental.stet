@@ -41,6 +41,7 @@ pub data ApplianceRow {
   source: Text,
   cable: Text,
   gets: Text,
+  starts_on: Text,
   check: Text,
 }
 
@@ -164,10 +165,12 @@ fn cable_verdict(run: Run) -> Text {
   if notes.is_empty() { "OK" } else { notes.join(", ") }
 }
 
-// What the sheet has to say of an appliance that gets this voltage, or none.
-pub spec fn verdict_on(millivolts: Int?) -> Str {
-  gets = millivolts else return "Unpowered"
-  if gets < 207_000 { "Too low" } else if gets < 218_500 { "Low" } else { "OK" }
+// What the sheet has to say of an appliance that runs and starts on these voltages.
+pub spec fn verdict_on(running: Int?, starting: Int?) -> Str {
+  gets = running else return "Unpowered"
+  if gets < 207_000 { return "Too low" }
+  if starting is some(it) and it < 195_500 { return "Hard to start" }
+  if gets < 218_500 { "Low" } else { "OK" }
 }
 
 pub fn appliance_rows(survey: Survey) -> List<ApplianceRow> {
@@ -178,7 +181,9 @@ pub fn appliance_rows(survey: Survey) -> List<ApplianceRow> {
 
   claim every it in survey.stations {
     if it.equipment.is_appliance() and (it.source is none) == (it.millivolts is none) {
-      result.any(row => row.id == it.id and row.check == verdict_on(it.millivolts))
+      result.any(
+        row => row.id == it.id and row.check == verdict_on(it.millivolts, it.starting_millivolts)
+      )
     }
   }
 
@@ -191,15 +196,21 @@ pub fn appliance_rows(survey: Survey) -> List<ApplianceRow> {
       source: it.source.map(id => survey.name_of(id)) else "None",
       cable: survey.run_to(it.id)?.tag else "–",
       gets: it.millivolts.map(units.volts) else "–",
-      check: if it.source is none { "Unpowered" } else { voltage_verdict(it.grade()) },
+      starts_on: it.starting_millivolts.map(units.volts) else "–",
+      check: if it.source is none {
+        "Unpowered"
+      } else {
+        voltage_verdict(it.grade(), it.is_hard_to_start())
+      },
     }
   })
 }
 
-table voltage_verdict(grade: voltage.Grade) -> Str {
-  :good    => "OK"
-  :warning => "Low"
-  :bad     => "Too low"
+table voltage_verdict(running: voltage.Grade, is_hard_to_start: Bool) -> Str {
+  :bad     | _     => "Too low"
+  _        | true  => "Hard to start"
+  :warning | false => "Low"
+  :good    | false => "OK"
 }
 
 // The list as a message, to send to the rental company or the committee's group chat.

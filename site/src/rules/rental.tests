@@ -49,9 +49,10 @@ test "a cable's row has each thing that's wrong with it" {
   expect (row.check, row.loses) == ("Overloaded, Not live, 6 m of ramp", "–")
 }
 
-// 2.5 mm² cable loses 18.1 V here, and 4 mm² loses 11.4 V.
+// 2.5 mm² cable loses 18.1 V here, and 4 mm² loses 11.4 V. Two warmers draw what the van does.
 test "an appliance's row tells too low from low" {
   var plan = stretched()
+  plan.network.set_appliance(2, equipment.Appliance { model: :food_warmer, watts: 1500, count: 2 })
   (gauge, gets, check) = each(
     (Gauge.mm_1_5, "199.5 V", "Too low"),
     (Gauge.mm_2_5, "211.9 V", "Low"),
@@ -59,6 +60,18 @@ test "an appliance's row tells too low from low" {
   )
   plan.network.set_gauge(2, gauge)
   expect appliance_rows(Survey.of(plan)).map(it => (it.gets, it.check)) == [(gets, check)]
+}
+
+test "a motor's row says that it's hard to start, unless it's too low even to run" {
+  var plan = stretched()
+  (gauge, starts_on, check) = each(
+    (Gauge.mm_1_5, "77.6 V", "Too low"),
+    (Gauge.mm_2_5, "139.5 V", "Hard to start"),
+    (Gauge.mm_4, "172.8 V", "Hard to start"),
+    (Gauge.mm_10, "208.1 V", "OK"),
+  )
+  plan.network.set_gauge(2, gauge)
+  expect appliance_rows(Survey.of(plan)).map(it => (it.starts_on, it.check)) == [(starts_on, check)]
 }
 
 test "ramps are rented for each crossing of each cable" {

@@ -24,8 +24,14 @@ pub data Run {
   crossings: List<Stretch>,
 }
 
-// A piece of equipment, and the power that reaches it.
-pub data Station { key id: Id, equipment: Equipment, source: Id?, millivolts: Int? }
+// A piece of equipment, and the power that reaches it. Only a powered motor has a starting voltage.
+pub data Station {
+  key id: Id,
+  equipment: Equipment,
+  source: Id?,
+  millivolts: Int?,
+  starting_millivolts: Int?,
+}
 
 pub data Survey {
   supplies: List<Supply>,
@@ -66,12 +72,13 @@ pub fn Survey.of(plan: Plan) -> Survey {
   // No two cables have the same tag.
   claim every i, it in result.runs { it.tag == "C{i + 1}" }
 
-  // It has each piece of equipment once, with its generator and its voltage.
+  // It has each piece of equipment once, with its generator and its voltages.
   claim result.stations.map(it => it.id) == network.equipment.keys()
   claim every it in result.stations {
     it.equipment == network.equipment.get(it.id)
       and it.source == network.source_of(it.id)
       and it.millivolts == voltage.millivolts_at(network, it.id)
+      and it.starting_millivolts == voltage.starting_millivolts_at(network, it.id)
   }
 
   claim (result.decibels is none) == result.supplies.is_empty()
@@ -104,6 +111,7 @@ fn stations(network: Network) -> List<Station> {
     equipment: network.equipment[id],
     source: network.source_of(id),
     millivolts: voltage.millivolts_at(network, id),
+    starting_millivolts: voltage.starting_millivolts_at(network, id),
   })
 }
 
@@ -147,6 +155,7 @@ pub fn Run.ramp_metres(self) -> Int {
   @crossings.sum(it => it.ramp_metres())
 }
 
+// This goes by the running voltage alone.
 pub fn Station.grade(self) -> Grade {
   claim (result == :good) == (@millivolts is some(it) and it >= 218_500)
   claim (result != :bad) == (@millivolts is some(it) and it >= 207_000)
@@ -154,12 +163,19 @@ pub fn Station.grade(self) -> Grade {
   @millivolts.map(voltage.grade) else :bad
 }
 
+pub fn Station.is_hard_to_start(self) -> Bool {
+  claim result == (@starting_millivolts is some(it) and it < 195_500)
+
+  @starting_millivolts is some(it) and it < voltage.least_starting_millivolts
+}
+
 pub spec fn Station.is_in(self, crew: Crew) -> Bool {
   @equipment.kind is :appliance(it) and it.model.crew == crew
 }
 
-// How a crew is served: which of its appliances gets the least, and how many get nothing.
-pub data Reading { weakest: Station?, unpowered: Int }
+// How a crew is served: which of its appliances gets the least, how many get nothing, and which is
+// the worst of any that are hard to start.
+pub data Reading { weakest: Station?, unpowered: Int, hard_to_start: Station? }
 
 pub fn Survey.reading(self, crew: Crew) -> Reading {
   claim result.unpowered == @stations.count(it => it.is_in(crew) and it.millivolts is none)
@@ -170,6 +186,10 @@ pub fn Survey.reading(self, crew: Crew) -> Reading {
       and result.millivolts() == it.millivolts
   }
 
+  claim if result.hard_to_start is some(it) {
+    @stations.has(it) and it.is_in(crew) and it.is_hard_to_start()
+  }
+
   // A meter never shows more than any of its crew gets, and is only green if they all have enough.
   claim every it in @stations {
     if it.is_in(crew) and it.millivolts is some(gets) {
@@ -178,7 +198,9 @@ pub fn Survey.reading(self, crew: Crew) -> Reading {
   }
 
   claim every it in @stations {
-    if it.is_in(crew) and result.grade() == :good { it.grade() == :good }
+    if it.is_in(crew) and result.grade() == :good {
+      it.grade() == :good and not it.is_hard_to_start()
+    }
   }
 
   members =
@@ -187,6 +209,9 @@ pub fn Survey.reading(self, crew: Crew) -> Reading {
   Reading {
     weakest: powered.min_by(it => it.millivolts else 0),
     unpowered: members.size - powered.size,
+    hard_to_start: members
+      .filter(it => it.is_hard_to_start())
+      .min_by(it => it.starting_millivolts else 0),
   }
 }
 
@@ -194,5 +219,5 @@ pub fn Reading.millivolts(self) -> Int? { try @weakest?.millivolts }
 
 // It's none for a crew that has no appliances.
 pub fn Reading.grade(self) -> Grade? {
-  if @unpowered > 0 { :bad } else { @weakest?.grade() }
+  if @unpowered > 0 or @hard_to_start is not none { :bad } else { @weakest?.grade() }
 }

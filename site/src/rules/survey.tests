@@ -2,6 +2,7 @@ import ./example
 import ./ground { GuestPath }
 import ./helpers { at }
 import ./plain { Layout }
+import ./units
 
 test "the example's cables are numbered outward from each generator" {
   survey = Survey.of(example.wedding())
@@ -20,6 +21,14 @@ test "one unpowered appliance spoils its crew's reading" {
   plan.network.unplug(4)
   reading = Survey.of(plan).reading(:band)
   expect reading.unpowered == 1 and reading.millivolts() is not none and reading.grade() == :bad
+}
+
+test "the example's motors all start" {
+  starts = Survey.of(example.wedding()).stations
+    .filter_map(it => "{it.equipment.name} {units.volts(try it.starting_millivolts)}")
+  for it in ["Cooling van 198.4 V", "Freezers 215.6 V", "Couple's fans 216.7 V"] {
+    expect starts.has(it)
+  }
 }
 
 test "an empty field has no readings" {
@@ -46,6 +55,7 @@ test "a survey has the plain version's lengths, voltages and noise" (layout: Lay
     id = index + 1
     expect survey.name_of(id) == "P{index}"
     expect survey.station(id)?.millivolts == plain.millivolts(pieces, index)
+    expect survey.station(id)?.starting_millivolts == plain.starting_millivolts(pieces, index)
     expect survey.run_to(id)?.metres
       == plain.feeder(pieces, index).map(_ => plain.metres(pieces, index))
     if pieces[index].role is :generator(_, _) {

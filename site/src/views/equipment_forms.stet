@@ -97,6 +97,13 @@ pub view ApplianceForm(station: Station, appliance: Appliance) {
       label="Gets"
       figure={station.millivolts.map(units.volts) else "No power"}
     />
+    if station.starting_millivolts is some(millivolts) {
+      <Fact
+        data-grade={if station.is_hard_to_start() { "bad" } else { "good" }}
+        label="Starts on"
+        figure={units.volts(millivolts)}
+      />
+    }
   </dl>
 }
 

@@ -61,6 +61,8 @@ view VoltMeter(crew: Crew) {
       <p class="verdict">
         if reading.unpowered > 0 {
           "{reading.unpowered} unpowered"
+        } else if reading.hard_to_start is some(motor) and weakest.grade() != :bad {
+          "Hard to start at {motor.equipment.name}"
         } else {
           "{voltage_verdict(weakest.grade())} at {weakest.equipment.name}"
         }

@@ -42,6 +42,7 @@ pub view Overview() {
 
 table remedy_label(remedy: Remedy) -> Str {
   :thicken(_)          => "Use thicker cable"
+  :thicken_to_start(_) => "Use thicker cable"
   :resize_cable(_)     => "Resize the cable"
   :resize_generator(_) => "Resize the generator"
 }

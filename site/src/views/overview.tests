@@ -113,3 +113,15 @@ test "a van that runs well but may not start is a fault, which thicker cable men
   expect tab.value("Cable size") == "mm_6"
   expect tab.texts(css(".panel .facts > div"))[2..4] == ["Gets 225.4 V", "Starts on 207.1 V"]
 }
+
+// The warmer gets 212.6 V through 83 m of cable, or 204.3 V through 123 m.
+test "a crew's meter names a motor that's hard to start, unless another gets too little to run" {
+  var plan = generator_feeding(70, 45, appliance(:cooling_van, 28, 45))
+  (bend, reading) = each(
+    (at(30, 45), "212.6 V | Hard to start at Cooling van"),
+    (at(10, 45), "204.3 V | Too low at Food warmer"),
+  )
+  plan.network.lay(1, plan.network.add(appliance(:food_warmer, 70, 45)), [bend])
+  expect text_of(open_plan(plan), "#meter-caterers[data-grade=bad] :is(strong, .verdict)")
+    == reading
+}

@@ -152,7 +152,7 @@ view Help(on.close) {
     <div class="stack">
       <h2 tabindex="-1" autofocus>"How it works"</h2>
       <p>
-        "Twice as far away, a generator is 6 dB quieter. But every metre of cable loses voltage. Aim for at most 60 dB at the couple's table, and at least 218.5 V everywhere, which is 5% under 230 V."
+        "Twice as far away, a generator is 6 dB quieter. But every metre of cable loses voltage. Aim for at most 60 dB at the couple's table, and at least 218.5 V everywhere, which is 5% under 230 V. A motor also needs 195.5 V as it starts."
       </p>
       <p>
         "Select a generator to see, hatched in green, where it manages both. The arrow keys move whatever you last clicked on the map, and Enter goes to its settings."

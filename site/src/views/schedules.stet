@@ -82,7 +82,8 @@ pub view Cables() {
 pub view Appliances() {
   columns = [
     words("name", "Appliance"), figure("watts", "Power"), words("source", "Fed by"),
-    words("cable", "Cable"), figure("gets", "Gets"), words("check", "Check"),
+    words("cable", "Cable"), figure("gets", "Gets"), figure("starts_on", "Starts on"),
+    words("check", "Check"),
   ]
 
   <Schedule

@@ -78,7 +78,9 @@ view SignOff() {
       <h3>"What these figures assume"</h3>
       <ul>
         <li>"A single-phase supply at {load.supply_volts} V, with everything running at once."</li>
-        <li>"Motors start one at a time. The dip in voltage as one starts isn't worked out."</li>
+        <li>
+          "Motors start one at a time, with everything else running. A starting voltage counts the loss in the cables, but the generator's own dip isn't counted."
+        </li>
         <li>"Copper cable, fully unrolled, with {voltage.slack_metres} m of slack in each."</li>
         <li>"Typical power factors, surges and noise levels, over open ground."</li>
       </ul>
@@ -89,6 +91,7 @@ view SignOff() {
         <li>"Each nameplate agrees with this list."</li>
         <li>"Each generator is earthed, and none is joined to another or to the mains."</li>
         <li>"Each cable has a breaker within its rating, and a 30 mA RCD."</li>
+        <li>"Motors are switched on one at a time, even those in a row."</li>
         <li>"Exhausts and fuel are well away from people."</li>
       </ul>
     </div>

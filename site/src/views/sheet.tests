@@ -2,9 +2,9 @@ import test_tabs { BrowserTab, css, open_tab }
 import ../rules/equipment
 import ../rules/ground
 import ../rules/wiring
-import ../rules/helpers { at }
+import ../rules/helpers { appliance, at, board }
 import ../rules/plan { Plan }
-import ../steps { click_at, drag, one_band, open_plan }
+import ../steps { click_at, drag, generator_feeding, one_band, open_plan }
 
 with test_tabs
 
@@ -40,7 +40,8 @@ test "the list has everything to rent" {
   ]
 }
 
-// C2 carries 4000 / 230 A, and loses 12.80 V. C3 loses 4.96 V more, and C4 1.39 V.
+// C2 carries 4000 / 230 A, and loses 12.80 V. C3 loses 4.96 V more, and C4 1.39 V. As the van
+// starts, C2 loses 51.20 V and C3 24.78 V. As a freezer does, C2 loses 20.80 V and C4 4.87 V.
 test "the schedules show the working, and flag each fault" {
   tab = open_sheet()
   expect rows(tab, "Generators")
@@ -52,12 +53,12 @@ test "the schedules show the working, and flag each fault" {
     "C4 Board → Chest freezer 10 m 1.5 mm² 4.4 A 13 A 1.4 V OK",
   ]
   expect rows(tab, "Appliances") == [
-    "Live band 4,500 W Generator C1 224.7 V OK",
-    "Cooling van 2,400 W Generator C3 212.2 V Low",
-    "Chest freezer ×2 800 W Generator C4 215.8 V Low",
-    "Mist fan 280 W None – – Unpowered",
+    "Live band 4,500 W Generator C1 224.7 V – OK",
+    "Cooling van 2,400 W Generator C3 212.2 V 154.0 V Hard to start",
+    "Chest freezer ×2 800 W Generator C4 215.8 V 204.3 V Low",
+    "Mist fan 280 W None – – – Unpowered",
   ]
-  expect tab.count(css(".outstanding li")) == 7
+  expect tab.count(css(".outstanding li")) == 8
 }
 
 test "the printout spells out each fault, and flags it in its schedule" {
@@ -67,6 +68,7 @@ test "the printout spells out each fault, and flags it in its schedule" {
     "Generator is 10 kVA, but needs 22.8 kVA.",
     "C2 to Board carries 17.4 A, but is rated for 13 A.",
     "No power reaches Mist fan.",
+    "Cooling van would start on only 154.0 V.",
     "The couple hear 66.0 dB, and Generator is the loudest.",
   ]
   expect tab.texts(css(".outstanding li[data-grade=warning]")) == [
@@ -75,7 +77,7 @@ test "the printout spells out each fault, and flags it in its schedule" {
     "C1 to Live band crosses a guest path, and needs 3 m of ramp.",
   ]
   expect tab.texts(css(".flagged"))
-    == ["Too small", "3 m of ramp", "Overloaded", "Low", "Low", "Unpowered"]
+    == ["Too small", "3 m of ramp", "Overloaded", "Hard to start", "Low", "Unpowered"]
 }
 
 test "the copied list carries its warnings" {
@@ -108,7 +110,7 @@ test "the sheet and its map show the plan as it is after an edit" {
   tab = open_plan(one_band())
   drag(tab, (40.0, 38.0), (65.0, 45.5))
   tab.click("Rental list")
-  expect rows(tab, "Appliances") == ["Live band 4,500 W Generator C1 218.0 V Low"]
+  expect rows(tab, "Appliances") == ["Live band 4,500 W Generator C1 218.0 V – Low"]
   expect tab.texts(css(".sheet .marker .figure")) == ["10 kVA", "218.0 V"]
 }
 
@@ -141,4 +143,29 @@ test "each appliance is listed once, with its own generator" {
   tab.click("Rental list")
   sources = tab.texts(css("table[aria-label=Appliances] td:nth-child(3)")).map(it => it.cut(' ').0)
   expect sources == ["Stage", "Stage", "Stage", "Kitchen", "Kitchen", "Kitchen", "Kitchen", "None"]
+}
+
+test "in a row of freezers, one starts while the rest and the warmer run" {
+  var plan = generator_feeding(70, 45, board(40, 45))
+  for it in [appliance(:freezer, 10, 45, 3), appliance(:food_warmer, 40, 35)] {
+    plan.network.lay(2, plan.network.add(it), [])
+  }
+
+  tab = open_plan(plan)
+  tab.click("Rental list")
+  expect tab.texts(css("table[aria-label=Appliances] th"))[4..] == ["Gets", "Starts on", "Check"]
+  expect rows(tab, "Appliances") == [
+    "Chest freezer ×3 1,200 W Gen C2 214.9 V 196.6 V Low",
+    "Food warmer 1,500 W Gen C3 219.1 V – OK",
+  ]
+  expect tab.texts(css(".outstanding li")) == ["Only 214.9 V reaches Chest freezer."]
+  expect rows(tab, "Generators")
+    == ["Gen 3.0 kVA 2.5 kVA (Chest freezer) 0.6 kVA 6.1 kVA 7.5 kVA OK"]
+}
+
+test "the sheet says what a starting voltage leaves out, and how to switch the motors on" {
+  tab = open_sheet()
+  expect tab.has_text(css(".sign-off"), "the generator's own dip isn't counted")
+  expect tab.texts(css(".ticks li"))
+    .has("Motors are switched on one at a time, even those in a row.")
 }

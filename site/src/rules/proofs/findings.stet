@@ -12,6 +12,12 @@ pub proof fn starved_appliances_are_listed(plan: Plan, id: Id) {
     }
   }
 
+  claim if voltage.starting_millivolts_at(plan.network, id) is some(gets)
+      and Survey.of(plan) returns survey
+      and findings(plan, survey) returns found {
+    gets >= 195_500 or mentions(found, :equipment(id), :bad, "would start on only")
+  }
+
   prove if plan.network.equipment.has(id) and Survey.of(plan) returns survey {
     survey.stations.any(it => it.id == id)
   }
@@ -73,6 +79,15 @@ pub proof fn all_clear_can_be_trusted(plan: Plan, id: Id) {
         }
       some(:board) | none => true
     }
+  }
+
+  // Every motor gets at least 195.5 V as it starts.
+  claim if network.equipment.get(id)?.kind is some(:appliance(it))
+      and equipment.has_motor(it.model)
+      and Survey.of(plan) returns survey
+      and findings(plan, survey) returns found
+      and found.is_empty() {
+    voltage.starting_millivolts_at(network, id) is some(gets) and gets >= 195_500
   }
 
   starved_appliances_are_listed(plan, id)
