@@ -1,5 +1,6 @@
 import test_tabs { css, open_tab }
 import ../rules/equipment { Generator }
+import ../rules/geometry { Point }
 import ../rules/ground { GuestPath }
 import ../rules/helpers { appliance, at }
 import ../rules/plan { Plan }
@@ -124,4 +125,22 @@ test "a crew's meter names a motor that's hard to start, unless another gets too
   plan.network.lay(1, plan.network.add(appliance(:food_warmer, 70, 45)), [bend])
   expect text_of(open_plan(plan), "#meter-caterers[data-grade=bad] :is(strong, .verdict)")
     == reading
+}
+
+test "a generator within 6 m of a band in the open is a fault" {
+  (x, findings) = each(
+    (370, "Gen is within 6 m of Live band. Its fumes can kill."),
+    (345, "Gen is within 6 m of Live band. Its fumes can kill."),
+    (340, ""),
+  )
+  var plan = generator_feeding(40, 45, appliance(:live_band))
+  plan.network.place(2, Point { x, y: 450 })
+  tab = open_plan(plan)
+  expect text_of(tab, ".finding") == findings
+  expect tab.count(css(".all-clear")) + tab.count(css(".findings [data-grade=bad]")) == 1
+}
+
+test "nobody stands at a cooling van" {
+  tab = open_plan(generator_feeding(40, 45, appliance(:cooling_van, 37, 45)))
+  expect text_of(tab, ".all-clear") == "All clear. Let the music play."
 }
