@@ -166,6 +166,23 @@ test "a generator keeps 6 m from a canopy's edge, and off the paths" {
   ]
 }
 
+test "a generator keeps 6 m from whatever someone stands at, powered or not, covered or not" {
+  var plan = sound()
+  model = catalog.Model.all[each(0..catalog.Model.all.size)]
+  plan.add(:appliance(model), at(9, 41))
+  plan.add(:board, at(6, 45))
+  if each(false, true) { plan.network.lay(1, 3, []) }
+  is_covered = each(false, true)
+  if is_covered { plan.add(:canopy(:guests), at(17, 41)) }
+  near = if is_covered { "Guests" } else { model.label }
+  expect texts(plan).filter(it => it.contains("fumes")).join(" ")
+    == if model is :cooling_van | :other_motor and not is_covered {
+      ""
+    } else {
+      "Generator is within 6 m of {near}. Its fumes can kill."
+    }
+}
+
 test "a generator keeps 1 m from the edge of each leg of each path" {
   var plan = sound()
   plan.ground.paths.push(GuestPath { corners: [at(70, 5), at(70, 40)] })
@@ -209,6 +226,12 @@ fn plain_findings(pieces: [Piece], index: Int) -> List<(Part, Grade, Text)> {
       }
 
       if plain.is_by_the_canopy(pieces[index]) { found.push((part, :bad, "fumes")) }
+      for other, piece in pieces {
+        if plain.has_someone_in_the_open(piece)
+            and plain.distance(piece.at, pieces[index].at) < 6.0 {
+          found.push((part, :bad, "P{index} is within 6 m of P{other}. Its fumes can kill."))
+        }
+      }
     }
     :appliance(_, _) => match plain.millivolts(pieces, index) {
       none => found.push((part, :bad, "No power reaches P{index}"))

@@ -149,3 +149,9 @@ pub fn is_by_the_canopy(piece: Piece) -> Bool {
   down = max(0.0, F64(piece.at.1 - 10).abs() - 3.5)
   across * across + down * down < 36.0
 }
+
+// Whether someone stands at this piece, with no canopy over them.
+pub fn has_someone_in_the_open(piece: Piece) -> Bool {
+  is_covered = 34 <= piece.at.0 <= 46 and 7 <= piece.at.1 <= 13
+  piece.role is :appliance(model, _) and model is not :cooling_van | :other_motor and not is_covered
+}
