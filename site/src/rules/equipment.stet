@@ -30,6 +30,11 @@ pub fn Equipment.is_generator(self) -> Bool { @kind is :generator(_) }
 
 pub fn Equipment.is_appliance(self) -> Bool { @kind is :appliance(_) }
 
+// Whether someone stands at it.
+pub fn Equipment.is_attended(self) -> Bool {
+  @kind is :appliance(it) and it.model is not :cooling_van | :other_motor
+}
+
 pub fn Equipment.running_va(self) -> Size {
   claim if @kind is :appliance(it) { result == it.each_va() * it.count }
   claim if @kind is :appliance(it) { result >= it.watts * it.count } else { result == 0 }

@@ -1,5 +1,6 @@
 // What's wrong with a plan, in words for the committee, and what would mend it.
 import ./equipment { Equipment, Id }
+import ./geometry { Point }
 import ./ground { Canopy, Ground }
 import ./network { Network }
 import ./noise
@@ -11,8 +12,9 @@ import ./load
 
 part proofs/findings
 
-// A generator keeps 6 m from every canopy, for its exhaust, and 1 m from the edge of every path.
-pub const canopy_clearance = 60.0
+// A generator keeps 6 m from every canopy and from anyone in the open, for its exhaust. It keeps 1
+// m from the edge of every path.
+pub const fume_clearance = 60.0
 pub const path_clearance = ground.path_width / 2.0 + 10.0
 
 pub type Remedy = thicken(Id) | thicken_to_start(Id) | resize_cable(Id) | resize_generator(Id)
@@ -24,9 +26,24 @@ pub spec fn mentions(found: [Finding], part: Part, grade: Grade, words: Str) -> 
   found.any(it => it.part == part and it.grade == grade and it.text.contains(words))
 }
 
-pub spec fn is_near_a_canopy(plan: Plan, id: Id) -> Bool {
+spec fn is_near_a_canopy(plan: Plan, at: Point) -> Bool {
+  plan.ground.canopies.any(canopy => canopy.bounds().distance_to(at.spot()) < 60.0)
+}
+
+// Nobody stands at a board, a cooling van or an "Other motor or pump".
+spec fn is_near_someone_in_the_open(plan: Plan, at: Point) -> Bool {
+  any _, it in plan.network.equipment {
+    it.kind is :appliance(appliance)
+      and appliance.model != :cooling_van
+      and appliance.model != :other_motor
+      and not plan.ground.canopies.any(canopy => canopy.bounds().contains(it.at.spot()))
+      and it.at.distance_to(at) < 60.0
+  }
+}
+
+pub spec fn is_near_people(plan: Plan, id: Id) -> Bool {
   plan.network.equipment.get(id) is some(it)
-    and plan.ground.canopies.any(canopy => canopy.bounds().distance_to(it.at.spot()) < 60.0)
+    and (is_near_a_canopy(plan, it.at) or is_near_someone_in_the_open(plan, it.at))
 }
 
 // The faults come first, and then the warnings.
@@ -67,7 +84,7 @@ pub fn findings(plan: Plan, survey: Survey) -> List<Finding> {
   }
 
   claim every it in survey.supplies {
-    if is_near_a_canopy(plan, it.id) { mentions(result, :equipment(it.id), :bad, "fumes") }
+    if is_near_people(plan, it.id) { mentions(result, :equipment(it.id), :bad, "fumes") }
   }
 
   worst_first([
@@ -98,7 +115,7 @@ fn about_generators(plan: Plan, supplies: [Supply]) -> List<Finding> {
   }
 
   claim every it in supplies {
-    if is_near_a_canopy(plan, it.id) { mentions(result, :equipment(it.id), :bad, "fumes") }
+    if is_near_people(plan, it.id) { mentions(result, :equipment(it.id), :bad, "fumes") }
   }
 
   supplies.flat_map(it => about_size(plan, it) + about_place(plan, it))
@@ -124,28 +141,32 @@ fn about_size(plan: Plan, supply: Supply) -> List<Finding> {
 }
 
 fn about_place(plan: Plan, supply: Supply) -> List<Finding> {
-  claim if is_near_a_canopy(plan, supply.id) {
+  claim if is_near_people(plan, supply.id) {
     mentions(result, :equipment(supply.id), :bad, "fumes")
   }
 
-  (spot, part) = (plan.network.equipment[supply.id].at.spot(), Part.equipment(supply.id))
-  var found = List<Finding>()
-  for done, canopy in plan.ground.canopies {
-    // The proof passes without this, but takes far longer.
-    invariant if plan.ground.canopies[..done].any(it => it.bounds().distance_to(spot) < 60.0) {
-      mentions(found, part, :bad, "fumes")
-    }
+  (at, part) = (plan.network.equipment[supply.id].at, Part.equipment(supply.id))
+  var found = within_fumes(plan, at).map(name => Finding {
+    grade: :bad,
+    text: "{supply.name} is within 6 m of {name}. Its fumes can kill.",
+    part,
+  })
 
-    if canopy.bounds().distance_to(spot) >= canopy_clearance { continue }
-    text = "{supply.name} is within 6 m of {canopy.name}. Its fumes can kill."
-    found.push(Finding { grade: :bad, text, part })
-  }
-
-  if plan.ground.paths.any(it => it.distance_to(spot) < path_clearance) {
+  if plan.ground.paths.any(it => it.distance_to(at.spot()) < path_clearance) {
     found.push(Finding { grade: :bad, text: "{supply.name} is in the way of a guest path.", part })
   }
 
   found
+}
+
+// The names of the canopies and appliances whose people would breathe the exhaust from here.
+fn within_fumes(plan: Plan, at: Point) -> List<Text> {
+  claim result.is_empty()
+    == not (is_near_a_canopy(plan, at) or is_near_someone_in_the_open(plan, at))
+
+  canopies = plan.ground.canopies.filter(it => it.bounds().distance_to(at.spot()) < fume_clearance)
+  appliances = plan.attended_in_the_open().filter(it => it.at.distance_to(at) < fume_clearance)
+  canopies.map(it => it.name) + appliances.map(it => it.name)
 }
 
 fn about_load(run: Run, survey: Survey) -> Finding? {

@@ -49,6 +49,8 @@ pub fn Canopy.bounds(self) -> Rectangle {
   Rectangle { left: x - across, top: y - down, right: x + across, bottom: y + down }
 }
 
+pub fn Canopy.covers(self, point: Point) -> Bool { @bounds().contains(point.spot()) }
+
 // The distance to the line down the path's middle.
 pub fn GuestPath.distance_to(self, spot: Spot) -> F64 {
   var least = F64.infinity()

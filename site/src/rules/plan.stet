@@ -44,6 +44,12 @@ pub fn Plan.has(self, part: Part) -> Bool {
   }
 }
 
+// The appliances that someone stands at with no canopy over them, powered or not.
+pub fn Plan.attended_in_the_open(self) -> List<Equipment> {
+  @network.equipment.values()
+    .filter(it => it.is_attended() and not @ground.canopies.any(canopy => canopy.covers(it.at)))
+}
+
 pub fn Plan.add(edit self, stock: Stock, at: Point) -> ignorable Part {
   claim if result is :equipment(id) {
     not (old @network.equipment).has(id)
@@ -148,9 +154,7 @@ pub fn Plan.shift(edit self, handle: Handle, by: Spot) {
 // A canopy takes along the appliances and boards that are under it.
 fn Plan.shift_canopy(edit self, index: Size, by: Spot) {
   canopy = @ground.canopies[index]
-  under = @network.equipment.filter(
-    (_, it) => not it.is_generator() and canopy.bounds().contains(it.at.spot())
-  )
+  under = @network.equipment.filter((_, it) => not it.is_generator() and canopy.covers(it.at))
   offset = @fitted(under.map((_, it) => it.at) + [canopy.at], by)
   for id, it in under { @network.place(id, @shifted(it.at, offset)) }
   @ground.canopies[index].at = @shifted(canopy.at, offset)

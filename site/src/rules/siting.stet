@@ -2,7 +2,7 @@
 // its own cables would change, so thousands of spots can be tried without surveying each.
 import ./catalog { Gauge }
 import ./equipment { Id }
-import ./findings { canopy_clearance, path_clearance }
+import ./findings { fume_clearance, path_clearance }
 import ./geometry { Point, Rectangle, Spot }
 import ./ground { Ground }
 import ./network { Network }
@@ -19,7 +19,14 @@ const fence_clearance = 25.0
 // `further_loss` is the most that any appliance loses after this cable's end.
 data Branch { anchor: Point, rest: F64, va: Int, gauge: Gauge, further_loss: Int }
 
-pub type Siting { ground: Ground, energy: F64, others_energy: F64, branches: List<Branch> }
+// `people` are those who stand in the open.
+pub type Siting {
+  ground: Ground,
+  people: List<Spot>,
+  energy: F64,
+  others_energy: F64,
+  branches: List<Branch>,
+}
 
 // What a spot would give: the noise at the couple's table, and the weakest appliance's voltage.
 pub data Outcome { at: Spot, decibels: F64, millivolts: Int }
@@ -31,7 +38,8 @@ pub fn Siting.of(plan: Plan, survey: Survey, id: Id) -> Siting? {
   if branches.is_empty() { return none }
   others_energy =
     survey.engines.filter(it => it.id != id).sum(it => it.energy_at(plan.ground.couple()))
-  Siting { ground: plan.ground, energy: own.energy, others_energy, branches }
+  people = plan.attended_in_the_open().map(it => it.at.spot())
+  Siting { ground: plan.ground, people, energy: own.energy, others_energy, branches }
 }
 
 fn Branch.of(network: Network, run: Run) -> Branch? {
@@ -72,11 +80,15 @@ pub fn Outcome.margin(self) -> F64 {
   min(noise.quiet_decibels - @decibels, F64(@millivolts - voltage.good_millivolts) / 1000.0)
 }
 
-// This is at least 0 where a spot suits both, and is clear of the canopies and the paths.
+// This is at least 0 where a spot suits both, and is clear of the canopies, people and paths.
 pub fn Siting.margin(self, at: Spot) -> F64 {
   var least = @outcome(at).margin()
   for canopy in @ground.canopies {
-    least = min(least, geometry.metres(canopy.bounds().distance_to(at) - canopy_clearance))
+    least = min(least, geometry.metres(canopy.bounds().distance_to(at) - fume_clearance))
+  }
+
+  for person in @people {
+    least = min(least, geometry.metres(person.distance_to(at) - fume_clearance))
   }
 
   for path in @ground.paths {

@@ -47,7 +47,7 @@ pub proof fn unsafe_generators_are_listed(plan: Plan, id: Id) {
   claim if plan.network.is_generator(id)
       and Survey.of(plan) returns survey
       and findings(plan, survey) returns found {
-    not is_near_a_canopy(plan, id) or mentions(found, :equipment(id), :bad, "fumes")
+    not is_near_people(plan, id) or mentions(found, :equipment(id), :bad, "fumes")
   }
 
   prove if plan.network.is_generator(id) and Survey.of(plan) returns survey {
@@ -56,7 +56,7 @@ pub proof fn unsafe_generators_are_listed(plan: Plan, id: Id) {
 }
 
 // The page says "All clear" when there are no findings. Then no appliance is short of power, no
-// cable is over its rating, each generator can start its motors, and none is by a canopy.
+// cable is over its rating, each generator can start its motors, and none is near people.
 pub proof fn all_clear_can_be_trusted(plan: Plan, id: Id) {
   spec network = plan.network
   claim if Survey.of(plan) returns survey
@@ -71,7 +71,7 @@ pub proof fn all_clear_can_be_trusted(plan: Plan, id: Id) {
       and found.is_empty() {
     match network.equipment.get(id)?.kind {
       some(:appliance(_)) => voltage.millivolts_at(network, id) is some(gets) and gets >= 218_500
-      some(:generator(generator)) => not is_near_a_canopy(plan, id)
+      some(:generator(generator)) => not is_near_people(plan, id)
         and every other, it in network.equipment {
           not network.wiring.leads(id, other)
             or load.load_va(network, id) + it.surge_va()
