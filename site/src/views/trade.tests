@@ -1,7 +1,9 @@
 import test_tabs { BrowserTab, css, open_tab }
 import ../rules/equipment { Generator }
-import ../rules/helpers { at }
-import ../steps { click_at, meter, one_band, open_plan, pull, text_of }
+import ../rules/ground { Canopy }
+import ../rules/helpers { appliance, at }
+import ../rules/plan { Plan }
+import ../steps { click_at, generator_feeding, meter, one_band, open_plan, pull, text_of }
 
 with test_tabs
 
@@ -62,4 +64,47 @@ test "each plot's dot is on its line, and above its limit" {
       " 102.4,{dot} "
     )
   }
+}
+
+fn select_generator(plan: Plan) -> BrowserTab {
+  tab = open_plan(plan)
+  tab.focus(css(".target[aria-label=Gen]"))
+  tab
+}
+
+fn is_shaded_where_it_stands(tab: BrowserTab) -> Bool {
+  now = tab.bounding_box(css(".trade .now"))
+  tab.bounding_boxes(css(".suits")).any(it => it.x <= now.x + now.width / 2.0 <= it.x + it.width)
+}
+
+// It's quiet from 14 m out, and clear of the band up to 29 m.
+test "the chart isn't shaded beside a band in the open, and the suggested spot is all clear" {
+  tab = select_generator(generator_feeding(40, 45, appliance(:live_band, 37, 45)))
+  expect tab.count(css(".suits")) == 16 and not is_shaded_where_it_stands(tab)
+  expect tab.has_text(css("#shading"), "Shaded where")
+  tab.click("Move it to a good spot")
+  expect is_shaded_where_it_stands(tab)
+  tab.click("All checks")
+  expect text_of(tab, ".all-clear") == "All clear. Let the music play."
+}
+
+// The van starts on 196.5 V through 27 m of cable, and on 195.3 V through 28 m.
+test "the hatching ends where a motor would be hard to start" {
+  tab = select_generator(generator_feeding(70, 45, appliance(:cooling_van, 28, 45)))
+  corners = (tab.attribute(css("#zone"), "d") else "").replace("M", "L").replace("z", "").split('L')
+  rightmost = corners.list().filter_map(it => it.cut(' ').0.to_int()).max()
+  expect rightmost is some(520..=530)
+}
+
+// Wherever the generator is quiet enough, it's under a canopy.
+test "nothing is shaded above the words that no spot was found" {
+  var plan = generator_feeding(40, 45, appliance(:live_band, 40, 10))
+  for x in [10, 40, 70] {
+    plan.ground.canopies.push(Canopy { ..Canopy.of(:guests, at(x, 35)), width: 30, depth: 30 })
+    plan.ground.canopies.push(Canopy { ..Canopy.of(:guests, at(x, 10)), width: 30, depth: 20 })
+  }
+
+  tab = select_generator(plan)
+  expect tab.has_text(css("#no-spot"), "No safe spot was found")
+  expect tab.count(css(".suits, #zone")) == 0
 }
