@@ -93,8 +93,55 @@ test "a suggested spot is quiet, safe and near enough in any layout" (layout: La
   survey = Survey.of(plan)
   expect survey.decibels is some(level) and level <= 60.0
   expect survey.stations.all(
-    it => it.source != 1 or not it.equipment.is_appliance() or it.grade() == :good
+    it => it.source != 1
+      or not it.equipment.is_appliance()
+      or (it.grade() == :good and not it.is_hard_to_start())
   )
   expect not findings.findings(plan, survey)
     .any(it => it.text.starts_with("P0 is within") or it.text.starts_with("P0 is in the way"))
+}
+
+// Whether the plain version has nothing against where the first piece, a generator, stands.
+fn is_plainly_good(pieces: [plain.Piece]) -> Bool {
+  for index, piece in pieces {
+    if plain.has_someone_in_the_open(piece) and plain.distance(piece.at, pieces[0].at) < 6.0 {
+      return false
+    }
+
+    if piece.role is not :appliance(_, _) or plain.source(pieces, index) != 0 { continue }
+    if plain.millivolts(pieces, index) is some(0..=218_499) { return false }
+    if plain.starting_millivolts(pieces, index) is some(0..=195_499) { return false }
+  }
+
+  plain.decibels(pieces) <= 60.0 and not plain.is_by_the_canopy(pieces[0])
+}
+
+test "a spot suits just when the plain version has nothing against it" (layout: Layout) {
+  plan = plain.plan_of(layout.pieces())
+  forecast = Siting.of(plan, Survey.of(plan), 1) else return
+  for x in 0..=80 by 8 {
+    for y in 0..=50 by 5 {
+      moved = Layout { ..layout, at: (x, y) }.pieces()
+
+      // The two work out the noise in different ways, so they may round a tie differently.
+      if plain.decibels(moved).is_near(60.0, 1e-9) { continue }
+      expect (forecast.margin(at(x, y).spot()) >= 0.0) == is_plainly_good(moved)
+    }
+  }
+}
+
+// Two canopies span the field, and leave one line that's 6 m from both.
+test "a spot is suggested however narrow the strip that suits, even at the fence" {
+  var plan = Plan.empty()
+  plan.ground.width = 30
+  plan.ground.canopies[0].at = at(15, 0)
+  plan.network.add(helpers.quiet_generator(1, 1))
+  plan.network.lay(1, plan.network.add(helpers.appliance(:mist_fan, 15, 0)), [])
+  y = each(0..=20) * 5 + 400
+  for middle in [y - 210, y + 210] {
+    canopy = ground.Canopy.of(:guests, Point { x: 150, y: middle })
+    plan.ground.canopies.push(ground.Canopy { ..canopy, width: 30, depth: 30 })
+  }
+
+  expect siting(plan, 1).best_spot()?.y == y
 }
