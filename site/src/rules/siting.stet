@@ -12,12 +12,15 @@ import ./survey { Run, Survey }
 import ./voltage
 import ./crossings
 
-// A suggested spot leaves this much room to the fence.
+// A suggested spot leaves this much room to the fence, if it can.
 const fence_clearance = 25.0
 
 // A cable that leaves the generator. Its first leg goes to `anchor`, and the `rest` of it is fixed.
-// `further_loss` is the most that any appliance loses after this cable's end.
-data Branch { anchor: Point, rest: F64, va: Int, gauge: Gauge, further_loss: Int }
+// It has a draw for everything running, and one for each size of surge among its motors.
+data Branch { anchor: Point, rest: F64, gauge: Gauge, running: Draw, starts: List<Draw> }
+
+// A load on a branch, and the most that an appliance then loses after that cable's end.
+data Draw { va: Int, further_loss: Int }
 
 // `people` are those who stand in the open.
 pub type Siting {
@@ -28,8 +31,9 @@ pub type Siting {
   branches: List<Branch>,
 }
 
-// What a spot would give: the noise at the couple's table, and the weakest appliance's voltage.
-pub data Outcome { at: Spot, decibels: F64, millivolts: Int }
+// What a spot would give: the noise at the couple's table, the weakest appliance's voltage, and
+// the least that a motor starts on, which is the full supply if there's no motor.
+pub data Outcome { at: Spot, decibels: F64, millivolts: Int, starting_millivolts: Int }
 
 // It's none unless `id` is a generator that feeds an appliance.
 pub fn Siting.of(plan: Plan, survey: Survey, id: Id) -> Siting? {
@@ -44,19 +48,33 @@ pub fn Siting.of(plan: Plan, survey: Survey, id: Id) -> Siting? {
 
 fn Branch.of(network: Network, run: Run) -> Branch? {
   fed = network.appliances_on(run.from).filter(it => network.wiring.supplies(run.to, it))
-  worst = try fed.map(it => voltage.total_loss(network, it)).max()
+  surges = Set.of(fed.map(it => network.equipment[it].surge_va()).filter(va => va > 0))
+  var starts = List<Draw>()
+  for va in surges {
+    starts.push(
+      try Draw.of(network, run, fed.filter(it => network.equipment[it].surge_va() == va), va)
+    )
+  }
+
   Branch {
     anchor: run.line[1],
     rest: geometry.length_of(run.line[1..]),
-    va: run.check.load_va,
     gauge: run.check.gauge,
-    further_loss: worst - run.loss_millivolts,
+    running: try Draw.of(network, run, fed, 0),
+    starts,
   }
 }
 
-fn Branch.loss_from(self, spot: Spot) -> Int {
-  metres = voltage.metres_to_rent(spot.distance_to(@anchor.spot()) + @rest)
-  voltage.loss_millivolts(@va, @gauge, metres) + @further_loss
+fn Draw.of(network: Network, run: Run, appliances: [Id], surge_va: Size) -> Draw? {
+  worst = try appliances.map(it => voltage.total_loss(network, it, surge_va)).max()
+  Draw {
+    va: run.check.load_va + surge_va,
+    further_loss: worst - voltage.loss_in_cable(network, run.to, surge_va),
+  }
+}
+
+fn Draw.millivolts(self, gauge: Gauge, metres: Size) -> Int {
+  max(0, voltage.supply_millivolts - voltage.loss_millivolts(@va, gauge, metres) - @further_loss)
 }
 
 pub fn Siting.bounds(self) -> Rectangle { @ground.bounds() }
@@ -67,22 +85,36 @@ pub fn Siting.are_others_too_loud(self) -> Bool {
 
 pub fn Siting.outcome(self, at: Spot) -> Outcome {
   engine = Engine { id: 0, at, energy: @energy }
-  loss = @branches.map(it => it.loss_from(at)).max() else panic("a siting has a branch")
+  var running = voltage.supply_millivolts, starting = voltage.supply_millivolts
+  for branch in @branches {
+    metres = voltage.metres_to_rent(at.distance_to(branch.anchor.spot()) + branch.rest)
+    running = min(running, branch.running.millivolts(branch.gauge, metres))
+    for draw in branch.starts {
+      starting = min(starting, draw.millivolts(branch.gauge, metres))
+    }
+  }
+
   Outcome {
     at,
     decibels: noise.decibels(engine.energy_at(@ground.couple()) + @others_energy),
-    millivolts: max(0, voltage.supply_millivolts - loss),
+    millivolts: running,
+    starting_millivolts: starting,
   }
 }
 
-// The decibels or the volts that there are to spare, whichever is less.
-pub fn Outcome.margin(self) -> F64 {
-  min(noise.quiet_decibels - @decibels, F64(@millivolts - voltage.good_millivolts) / 1000.0)
+// The decibels or the volts that there are to spare, whichever is least.
+fn Outcome.spare(self) -> F64 {
+  millivolts = min(
+    @millivolts - voltage.good_millivolts,
+    @starting_millivolts - voltage.least_starting_millivolts,
+  )
+  min(noise.quiet_decibels - @decibels, F64(millivolts) / 1000.0)
 }
 
-// This is at least 0 where a spot suits both, and is clear of the canopies, people and paths.
+// The one rule for the chart, the hatching and the suggested spot. It's at least 0 where the couple
+// have quiet, everything runs and starts, and the canopies, people and paths are far enough away.
 pub fn Siting.margin(self, at: Spot) -> F64 {
-  var least = @outcome(at).margin()
+  var least = @outcome(at).spare()
   for canopy in @ground.canopies {
     least = min(least, geometry.metres(canopy.bounds().distance_to(at) - fume_clearance))
   }
@@ -98,20 +130,35 @@ pub fn Siting.margin(self, at: Spot) -> F64 {
   least
 }
 
-// Of the spots on a grid that suit, this has the fewest crossings, and then the most to spare.
+pub fn Siting.suits(self, at: Spot) -> Bool { @margin(at) >= 0.0 }
+
+// A coarse grid usually has a spot. If it hasn't, every place where a generator can be put is
+// tried.
 pub fn Siting.best_spot(self) -> Point? {
+  claim if result is some(point) { @suits(point.spot()) }
+
+  if @are_others_too_loud() { return none }
+  steps_per_metre = geometry.per_metre / ground.grid_step
+  @best_on_grid(50, 30, fence_clearance)
+    else @best_on_grid(@ground.width * steps_per_metre, @ground.depth * steps_per_metre, 0.0)
+}
+
+// Of the spots on a grid that suit, this has the fewest crossings, and then the most to spare.
+fn Siting.best_on_grid(self, columns: Int, rows: Int, inset: F64) -> Point? {
+  claim if result is some(point) { @suits(point.spot()) }
+
   field = @ground.bounds()
   var best: (Point, Int, F64)? = none
-  for column in 0..=50 {
-    for row in 0..=30 {
+  for column in 0..=columns {
+    for row in 0..=rows {
       point = @ground.snap(Spot {
-        x: fence_clearance + (field.right - 2.0 * fence_clearance) * F64(column) / 50.0,
-        y: fence_clearance + (field.bottom - 2.0 * fence_clearance) * F64(row) / 30.0,
+        x: inset + (field.right - 2.0 * inset) * F64(column) / F64(columns),
+        y: inset + (field.bottom - 2.0 * inset) * F64(row) / F64(rows),
       })
 
-      if @margin(point.spot()) < 0.0 { continue }
+      if not @suits(point.spot()) { continue }
       ramps = @branches.sum(it => crossings.crossings([point, it.anchor], @ground.paths).size)
-      spare = @outcome(point.spot()).margin()
+      spare = @outcome(point.spot()).spare()
       if best is some((_, fewest, most))
           and (ramps > fewest or (ramps == fewest and spare <= most)) {
         continue
@@ -124,14 +171,20 @@ pub fn Siting.best_spot(self) -> Point? {
   best.map(it => it.0)
 }
 
-// The outcomes on the straight line from the couple, through `through`, to the fence.
+// The outcomes on the straight line from the couple, through `through`, to the fence. They're a
+// metre apart, and `through` itself stands for the metre that it's in.
 pub fn Siting.outward(self, through: Spot) -> List<Outcome> {
   couple = @ground.couple()
   distance = couple.distance_to(through)
   if distance == 0.0 { return [] }
   var outcomes = List<Outcome>()
   for step in 1..=300 {
-    at = couple.toward(through, F64(step * geometry.per_metre) / distance)
+    at = if F64(step) == geometry.metres(distance).round() {
+      through
+    } else {
+      couple.toward(through, F64(step * geometry.per_metre) / distance)
+    }
+
     if not @ground.bounds().contains(at) { break }
     outcomes.push(@outcome(at))
   }

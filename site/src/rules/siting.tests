@@ -50,6 +50,11 @@ test "the way outward is tried a metre at a time, as far as the fence" {
   expect outcomes.size == 42 and outcomes[0].at == at(41, 9).spot()
 }
 
+test "the metre that the generator stands in is judged where it stands" {
+  here = Point { x: 225, y: 40 }.spot()
+  expect siting(example.wedding(), 1).outward(here)[19].at == here
+}
+
 test "the best spot stays on the appliance's side of a path, though the far side is quieter" {
   var plan = Plan.empty()
   plan.add(:generator, at(5, 5))
@@ -72,6 +77,8 @@ test "a forecast has the plain version's weakest voltage, in any layout" (
     .filter(index => moved[index].role is :appliance(_, _) and plain.source(moved, index) == 0)
   expect fed.filter_map(index => plain.millivolts(moved, index)).min()
     == forecast.outcome(at(to.0, to.1).spot()).millivolts
+  expect (fed.filter_map(index => plain.starting_millivolts(moved, index)).min() else 230_000)
+    == forecast.outcome(at(to.0, to.1).spot()).starting_millivolts
 }
 
 test "a spot that suits both still isn't hatched within 6 m of a canopy" {
@@ -130,7 +137,7 @@ test "a spot suits just when the plain version has nothing against it" (layout: 
   }
 }
 
-// Two canopies span the field, and leave one line that's 6 m from both.
+// Three canopies span the field, and leave one line that's 6 m from them.
 test "a spot is suggested however narrow the strip that suits, even at the fence" {
   var plan = Plan.empty()
   plan.ground.width = 30
@@ -138,7 +145,7 @@ test "a spot is suggested however narrow the strip that suits, even at the fence
   plan.network.add(helpers.quiet_generator(1, 1))
   plan.network.lay(1, plan.network.add(helpers.appliance(:mist_fan, 15, 0)), [])
   y = each(0..=20) * 5 + 400
-  for middle in [y - 210, y + 210] {
+  for middle in [0, y - 210, y + 210] {
     canopy = ground.Canopy.of(:guests, Point { x: 150, y: middle })
     plan.ground.canopies.push(ground.Canopy { ..canopy, width: 30, depth: 30 })
   }

@@ -24,6 +24,11 @@ live zone = if @siting is some(it) and @best_spot is not none {
   ""
 }
 
+// Like the hatching, this leaves out a sliver that has no place where a generator can be put.
+fn is_shaded(at: Spot) -> Bool {
+  @best_spot is not none and @siting is some(it) and it.suits(at)
+}
+
 // Hatches the ground where the generator would be quiet enough, near enough and safe.
 pub view Zone() {
   if @zone.is_empty() { return }
@@ -57,6 +62,10 @@ pub view Trade(id: Id) {
       now={forecast.outcome(here.spot())}
       couple={editor.current.ground.couple()}
     />
+    <p id="shading">
+      <i></i>
+      "Shaded where it would be quiet enough, all that it feeds would run and start well, and it would be clear of canopies, paths and people."
+    </p>
     if @best_spot is some(best) {
       <button disabled={best == here} on.click={editor.change(it => it.network.place(id, best))}>
         <Icon name={icons.sparkles}/>
@@ -94,7 +103,7 @@ view Chart(outcomes: [Outcome], now: Outcome, couple: Spot) {
     aria-label="Noise and voltage as the generator moves straight away from the couple"
   >
     for i, outcome in outcomes key i {
-      if outcome.margin() >= 0.0 {
+      if is_shaded(outcome.at) {
         <rect class="suits" x={(F64(i) + 0.5) * step} y="16" width={step} height="152"/>
       }
     }

@@ -44,7 +44,17 @@ test "the page says so when no spot suits" {
   tab = soundproof()
   expect tab.count(css("#no-spot")) == 0
   tab.type("Housing", "Open frame")
+  tab.type("Size", "15 kVA")
   expect tab.has_text(css("#no-spot"), "Try a soundproof housing") and tab.count(css("#zone")) == 0
+}
+
+// As an open frame it's quiet from 55.6 m out, and the corner is 56.6 m from the couple.
+test "a spot by the fence is suggested if no other suits" {
+  tab = soundproof()
+  tab.type("Housing", "Open frame")
+  tab.click("Move it to a good spot")
+  expect tab.attribute(css(".core"), "points") == "0,500 230,380" and tab.count(css("#zone")) == 1
+  expect tab.count(css(".finding")) == 0
 }
 
 test "the page says so when another generator is the trouble" {
