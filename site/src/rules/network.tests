@@ -1,5 +1,6 @@
 import json
 import ./helpers { appliance, at, board, generator }
+import ./plain { Layout }
 
 // Generator 1 feeds board 2, which feeds freezer 3. Generator 4 feeds fan 5. Fan 6 has no cable.
 fn two_circuits() -> Network {
@@ -111,6 +112,48 @@ test "after any edits, a thing's source is the only generator that it touches" (
     for id in 1..=6 {
       touching = generators_touching(network, id)
       expect touching.size <= 1 and touching.first() == network.source_of(id)
+    }
+  }
+}
+
+// Each cable's line and chosen size, written from its end with the lower id.
+fn on_the_ground(network: Network) -> List<(Id, Id, List<Point>, Gauge?)> {
+  network.wiring.feeds
+    .map((to, feed) => {
+      Cable { from, gauge, .. } = feed.cable
+      line = network.line_to(to)
+      if from < to { (from, to, line, gauge) } else { (to, from, line.reversed(), gauge) }
+    })
+    .sorted_by(it => (it.0, it.1))
+}
+
+test "power can be brought to any part of a dead circuit, and every cable stays as it lay" (
+  layout: Layout,
+  is_power_first: Bool,
+) {
+  // With its first generator swapped for a board, much of the layout is dead.
+  var pieces = layout.pieces()
+  pieces[0].role = :board
+  var before = plain.plan_of(pieces).network
+  before.add(generator())
+  ids = before.equipment.keys()
+  for live_end in ids.filter(id => before.source_of(id) is not none) {
+    for dead_end in ids.filter(id => before.source_of(id) is none) {
+      var after = copy before
+      (first, second) = if is_power_first { (live_end, dead_end) } else { (dead_end, live_end) }
+      expect after.lay(first, second, []) == dead_end
+      for id in ids {
+        expect generators_touching(after, id)
+          == (after.source_of(id).map(it => [it].list()) else [])
+        if before.wiring.head_of(id) == before.wiring.head_of(dead_end) {
+          expect after.source_of(id) == before.source_of(live_end)
+        } else {
+          expect after.wiring.feeds.get(id) == before.wiring.feeds.get(id)
+        }
+      }
+
+      after.unplug(dead_end)
+      expect on_the_ground(after) == on_the_ground(before)
     }
   }
 }
