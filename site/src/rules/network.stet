@@ -145,23 +145,23 @@ pub fn Network.set_appliance(edit self, id: Id, appliance: Appliance) {
 }
 
 // Lays a cable between two things, whichever was picked first. Returns the one that it feeds.
+// If it brings power to the middle or the far end of a circuit, the cables there turn round.
 pub fn Network.lay(edit self, first: Id, second: Id, bends: [Point]) -> ignorable Id {
   claim if fails { identical(self, old self) }
-  claim if succeeds { @differs_only_in_cable(old self, result) }
+  claim identical(@equipment, old @equipment)
   claim if succeeds {
     (result == second and @wiring.cable_to(second) == Cable { from: first, bends })
       or (result == first
         and @wiring.cable_to(first) == Cable { from: second, bends: bends.reversed() })
   }
 
-  // Anything but a generator that has no cable yet can be fed from whatever has power, and it
-  // doesn't matter which end is picked first.
-  claim if old @source_of(first) is not none and (old @equipment).has(second) {
-    succeeds == (old @source_of(second) is none and old @wiring.cable_to(second) is none)
+  // Whatever has no power can be fed from whatever has, whichever end is picked first.
+  claim if old @source_of(first) is some(generator) and (old @equipment).has(second) {
+    succeeds == (old @source_of(second) is none) and (fails or @source_of(second) == generator)
   }
 
-  claim if old @source_of(second) is not none and (old @equipment).has(first) {
-    succeeds == (old @source_of(first) is none and old @wiring.cable_to(first) is none)
+  claim if old @source_of(second) is some(generator) and (old @equipment).has(first) {
+    succeeds == (old @source_of(first) is none) and (fails or @source_of(first) == generator)
   }
 
   // The cables can be laid before there's a generator.
@@ -174,9 +174,32 @@ pub fn Network.lay(edit self, first: Id, second: Id, bends: [Point]) -> ignorabl
     succeeds
   }
 
-  // It never takes the place of another cable.
+  // No cable is lost or moved. Each is as it was, or runs the other way on its route, at its size.
+  claim every to: Id {
+    if old @wiring.cable_to(to) is some(cable) {
+      @wiring.cable_to(to) == cable or @wiring.cable_to(cable.from) == cable.turned(to)
+    }
+  }
+
+  // It makes only the one cable, and turns only those that led to what it feeds.
+  claim every to: Id {
+    if succeeds and to != result and @wiring.cable_to(to) != old @wiring.cable_to(to) {
+      old @wiring.leads(to, result)
+        and @wiring.feeder_of(to) is some(from)
+        and old @wiring.feeder_of(from) == to
+    }
+  }
+
+  // Whatever had power keeps its cable and its generator.
   claim every id: Id {
-    old @wiring.cable_to(id) is none or @wiring.cable_to(id) == old @wiring.cable_to(id)
+    if old @source_of(id) is some(generator) {
+      @source_of(id) == generator and @wiring.cable_to(id) == old @wiring.cable_to(id)
+    }
+  }
+
+  // With no power at either end, it neither turns another cable nor takes its place.
+  claim if succeeds and old @source_of(first) is none and old @source_of(second) is none {
+    old @wiring.cable_to(result) is none and @differs_only_in_cable(old self, result)
   }
 
   if not @equipment.has(first) or not @equipment.has(second) { fail Refusal.missing }
@@ -191,7 +214,11 @@ pub fn Network.lay(edit self, first: Id, second: Id, bends: [Point]) -> ignorabl
     (second, Cable { from: first, bends })
   }
 
-  if @wiring.cable_to(to) is not none { fail Refusal.already_fed(to) }
+  if @source_of(cable.from) is none and @wiring.cable_to(to) is not none {
+    fail Refusal.already_fed(to)
+  }
+
+  @wiring.make_head(to)
   @wiring.connect(to, cable)
   to
 }

@@ -49,9 +49,16 @@ test "with no power at either end, a board feeds an appliance, whichever is pick
 test "a dead cable isn't replaced unasked" {
   var network = two_circuits()
   network.unplug(2)
-  expect network.lay(4, 3, []) fails Refusal.already_fed(3)
+  expect network.lay(6, 3, []) fails Refusal.already_fed(3)
   network.refeed(3, Cable { from: 4 })
   expect network.source_of(3) == 4
+}
+
+test "a dead cable turns round when power comes to its far end" {
+  var network = two_circuits()
+  network.unplug(2)
+  expect network.lay(4, 3, []) == 3
+  expect [3, 2].map(id => network.wiring.feeder_of(id)) == [some(4), some(3)]
 }
 
 test "removing a board leaves what it fed unpowered, even once its id is used again" {

@@ -8,6 +8,13 @@ import ./geometry { Point }
 // A cable with no `gauge` is as thin as its load allows.
 pub data Cable is Json { from: Id, bends: List<Point> = [], gauge: Gauge? = none }
 
+// This cable to `to`, as it is when the power runs the other way.
+pub fn Cable.turned(self, to: Id) -> Cable {
+  claim result.from == to and result.gauge == @gauge and result.bends == @bends.reversed()
+
+  Cable { from: to, bends: @bends.reversed(), gauge: @gauge }
+}
+
 // `upstream` has everything that the power passes through on its way here, from the head down.
 pub data Feed is Json { cable: Cable, upstream: List<Id> }
 
@@ -44,6 +51,8 @@ pub spec fn Wiring.leads(self, upper: Id, lower: Id) -> Bool {
   decreases @upstream_of(lower).size
   claim result == (upper == lower or @upstream_of(lower).has(upper))
   claim if @cable_to(upper) is none { result == (@head_of(lower) == upper) }
+  claim if result { @head_of(upper) == @head_of(lower) }
+  claim if result and upper != lower { @upstream_of(lower).get(@upstream_of(upper).size) == upper }
 
   upper == lower or (@feeder_of(lower) is some(feeder) and @leads(upper, feeder))
 }
@@ -60,6 +69,9 @@ pub fn Wiring.connect(edit self, to: Id, cable: Cable) {
   proved require @cable_to(to) is none and @head_of(cable.from) != to
   claim @cable_to(to) == cable
   claim every id: Id { id == to or @cable_to(id) == old @cable_to(id) }
+  claim every id: Id {
+    @head_of(id) == if old @head_of(id) == to { old @head_of(cable.from) } else { old @head_of(id) }
+  }
 
   above = @upstream_of(cable.from) + [cable.from]
   for _, edit feed in @feeds {
@@ -73,13 +85,49 @@ pub fn Wiring.connect(edit self, to: Id, cable: Cable) {
 pub fn Wiring.disconnect(edit self, to: Id) {
   claim @cable_to(to) is none
   claim every id: Id { id == to or @cable_to(id) == old @cable_to(id) }
-  claim every id: Id { @head_of(id) != to or old @supplies(to, id) }
+  claim every id: Id { (@head_of(id) == to) == old @supplies(to, id) }
+  claim every id: Id {
+    old @supplies(to, id) or @upstream_of(id) == old @upstream_of(id)
+  }
+
+  prove every id: Id {
+    if @supplies(to, id) and id != to { @upstream_of(id).get(@upstream_of(to).size) == to }
+  }
 
   removed = @feeds.swap_remove(to) else return
   depth = removed.upstream.size
   for _, edit feed in @feeds {
     if feed.upstream.get(depth) == to { feed.upstream.remove_range(0, depth) }
   }
+}
+
+// Makes `id` the head of its circuit, by turning round each cable on the way to it.
+pub fn Wiring.make_head(edit self, id: Id) {
+  claim @cable_to(id) is none
+  claim every other: Id {
+    @head_of(other)
+      == if old @head_of(other) == old @head_of(id) { id } else { old @head_of(other) }
+  }
+
+  claim every to: Id {
+    if old @supplies(to, id) {
+      if old @cable_to(to) is some(cable) { @cable_to(cable.from) == cable.turned(to) }
+    } else {
+      @cable_to(to) == old @cable_to(to)
+    }
+  }
+
+  // It makes no new cable.
+  claim every to: Id {
+    if old @supplies(to, id) and to != id {
+      @feeder_of(to) is some(from) and old @feeder_of(from) == to
+    }
+  }
+
+  cable = @cable_to(id) else return
+  @disconnect(id)
+  @make_head(cable.from)
+  @connect(cable.from, cable.turned(id))
 }
 
 // Takes away every cable that has an end at `id`.
