@@ -1,6 +1,6 @@
 import json
-import test_tabs { BrowserTab, css }
-import ../rules/geometry { Point }
+import test_tabs { BrowserTab, css, open_tab }
+import ../rules/geometry { Point, Spot }
 import ../rules/helpers { at }
 import ../rules/plan { Plan }
 import ../steps { open_plan }
@@ -34,4 +34,56 @@ test "a canopy that's moved by the arrows leaves a board that it passes over" {
   tab.focus(css(guests))
   for _ in 0..25 { tab.press("right") }
   expect places(tab) == [at(45, 30), at(45, 30), at(31, 30)]
+}
+
+// The fan stops the canopy at the bottom fence, so one of those presses does nothing.
+test "a run of presses in any direction does what one drag does" {
+  set_time_limit(120s)
+  var plan = canopy_and_board()
+  for place in [at(9, 30), at(20, 23), at(20, 37), at(20, 48)] { plan.add(:board, place) }
+  tab = open_plan(plan)
+  tab.focus(css(guests))
+  for (key, times, x, y) in [
+    ("left", 3, -15.0, 0.0),
+    ("right", 6, 15.0, 0.0),
+    ("left", 3, 0.0, 0.0),
+    ("up", 3, 0.0, -15.0),
+    ("down", 8, 0.0, 20.0),
+    ("up", 1, 0.0, 15.0),
+  ] {
+    for _ in 0..times { tab.press("shift+{key}") }
+    var dragged = copy plan
+    dragged.shift(:canopy(1), Spot { x: x * 10.0, y: y * 10.0 })
+    expect saved_plan(tab) == dragged
+  }
+}
+
+type Between = refocus | select_board | let_go | resize | undo_and_redo | other_tab
+
+test "selecting something else, or any other edit, ends a run of presses" {
+  set_time_limit(120s)
+  tab = open_plan(canopy_and_board())
+  between = Between.all[each(0..Between.all.size)]
+  tab.press_in(css(guests), "shift+right")
+  match between {
+    :refocus => tab.press("enter")
+    :select_board => tab.focus(css(".target[aria-label=Board]"))
+    :let_go => tab.press("escape")
+    :resize => {
+      tab.type("Depth in m", "10")
+      tab.press("enter")
+    }
+    :undo_and_redo => for key in ["ctrl+z", "ctrl+shift+z"] { tab.press(key) }
+    :other_tab => open_tab("/").press_in(css(`.target[aria-label="Couple's table"]`), "left")
+  }
+
+  tab.press_in(css(guests), "shift+right")
+  expect places(tab) == [at(30, 30), at(30, 30), at(if between == :refocus { 31 } else { 36 }, 30)]
+}
+
+test "a run can begin with the press that selects the canopy" {
+  tab = open_plan(canopy_and_board())
+  tab.press_in(css(guests), "escape")
+  for _ in 0..2 { tab.press("shift+right") }
+  expect places(tab) == [at(30, 30), at(30, 30), at(31, 30)]
 }
