@@ -134,7 +134,7 @@ pub fn Plan.shift(edit self, handle: Handle, by: Spot) {
 
   match handle {
     :equipment(id) => @network.place(id, @shifted(@network.equipment[id].at, by))
-    :canopy(index) => @shift_canopy(index, by)
+    :canopy(index) => @shift_canopy(index, @riders_of(index), by)
     :path(index) => {
       corners = @ground.paths[index].corners
       offset = @fitted(corners, by)
@@ -151,13 +151,24 @@ pub fn Plan.shift(edit self, handle: Handle, by: Spot) {
   }
 }
 
-// A canopy takes along the appliances and boards that are under it.
-fn Plan.shift_canopy(edit self, index: Size, by: Spot) {
-  canopy = @ground.canopies[index]
-  under = @network.equipment.filter((_, it) => not it.is_generator() and canopy.covers(it.at))
-  offset = @fitted(under.map((_, it) => it.at) + [canopy.at], by)
-  for id, it in under { @network.place(id, @shifted(it.at, offset)) }
-  @ground.canopies[index].at = @shifted(canopy.at, offset)
+// A canopy takes along the appliances and boards that are under it as it starts to move.
+pub fn Plan.riders_of(self, index: Size) -> List<Id> {
+  @network.equipment.keys().filter(id => {
+    it = @network.equipment[id]
+    not it.is_generator() and @ground.canopies[index].covers(it.at)
+  })
+}
+
+pub fn Plan.shift_canopy(edit self, index: Size, riders: [Id], by: Spot) {
+  claim @is_wired_like(old self) and identical(@network.wiring, old @network.wiring)
+  claim every id: Id {
+    riders.has(id) or @network.equipment.get(id) == (old @network.equipment).get(id)
+  }
+
+  middle = @ground.canopies[index].at
+  offset = @fitted(riders.map(id => @network.equipment[id].at) + [middle], by)
+  for id in riders { @network.place(id, @shifted(@network.equipment[id].at, offset)) }
+  @ground.canopies[index].at = @shifted(middle, offset)
 }
 
 fn Plan.shifted(self, point: Point, by: Spot) -> Point {

@@ -74,6 +74,6 @@ pub fn nudge(handle: Handle, event: KeyEvent) -> ignorable Bool {
   }
 
   event.prevent_default()
-  editor.change(it => it.shift(handle, by))
+  editor.nudge(handle, by)
   true
 }

@@ -1,9 +1,11 @@
 // The plan that's being edited, its history, and what's selected in it.
 import storage
 import extra/undo
+import ../rules/equipment { Id }
 import ../rules/example
 import ../rules/findings as checks
-import ../rules/plan { Part, Plan }
+import ../rules/geometry { Spot }
+import ../rules/plan { Handle, Part, Plan }
 import ../rules/survey { Survey }
 
 // Older versions of the page saved the plan here. It stands in until the first change.
@@ -23,6 +25,11 @@ var earlier: Plan? = none
 
 var chosen: Part? = none
 
+// The canopy that a run of arrow presses is moving, and what was under it at the first of them.
+data Carry { canopy: Size, riders: List<Id> }
+
+var carry: Carry? = none
+
 pub live saved = @store.value
 pub live current = @draft else @saved
 pub live survey = Survey.of(@current)
@@ -34,7 +41,10 @@ pub live can_undo = @history.can_undo()
 pub live can_redo = @history.can_redo()
 pub live is_dragging = @draft is not none
 
-pub fn select(part: Part?) { @chosen = part }
+pub fn select(part: Part?) {
+  @chosen = part
+  if @carry is some(it) and part != :canopy(it.canopy) { @carry = none }
+}
 
 // Saves a changed plan, as one step to undo.
 pub fn commit(next: Plan) {
@@ -48,6 +58,14 @@ pub fn change(make_change: fn(edit Plan)) {
   var next = copy @saved
   make_change(edit next)
   commit(next)
+}
+
+// Moves something by one press of an arrow.
+pub fn nudge(handle: Handle, by: Spot) {
+  :canopy(canopy) = handle else return change(it => it.shift(handle, by))
+  riders = if copy @carry is some(it) and it.canopy == canopy { it.riders } else { @saved.riders_of(canopy) }
+  change(it => it.shift_canopy(canopy, riders, by))
+  @carry = Carry { canopy, riders }
 }
 
 pub fn preview(next: Plan?) { @draft = next }
@@ -71,12 +89,12 @@ fn revisit(next: Plan) {
 }
 
 fn show(next: Plan) {
-  @earlier = @saved
+  (@earlier, @carry) = (@saved, none)
   @store.set(next)
 }
 
 // Another tab has changed the plan, and Undo here would erase its work.
 fn forget_history() {
   @history.clear()
-  (@draft, @earlier, @chosen) = (none, none, none)
+  (@draft, @earlier, @chosen, @carry) = (none, none, none, none)
 }
