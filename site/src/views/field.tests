@@ -1,5 +1,6 @@
-import test_tabs { css, open_tab }
-import ../rules/helpers { at }
+import test_tabs { BoundingBox, BrowserTab, css, open_tab }
+import ../rules/helpers { appliance, at, board }
+import ../rules/plan { Plan }
 import ../steps { drag, meter, one_band, open_plan, point, pull, text_of }
 
 with test_tabs
@@ -113,4 +114,39 @@ test "an edit is saved where a crash can't take it" {
   tab = open_tab("/")
   drag(tab, (23.0, 4.0), (7.0, 9.0))
   expect (tab.stored(:unsent, "plan") else "").contains(`"at":{"x":70,"y":90}`)
+}
+
+fn zoom_in(tab: BrowserTab) {
+  tab.click("Zoom in")
+  test_tabs.wait(1s)
+}
+
+// Letters are fitted to whole pixels, so they may be out by one.
+fn are_as_large(now: [BoundingBox], before: [BoundingBox]) -> Bool {
+  now.size == before.size
+    and List
+      .filled_by(now.size, i => (now[i], before[i]))
+      .all(
+        ((one, other)) => one.width.is_near(other.width, 1.0)
+          and one.height.is_near(other.height, 1.0)
+      )
+}
+
+test "zooming in parts a crowded band stand" {
+  var plan = Plan.empty()
+  plan.resize(120, 80)
+  for it in [
+    board(30, 12), appliance(:live_band, 36, 16), appliance(:dj, 41, 12),
+    appliance(:stage_lights, 31, 17),
+  ] {
+    plan.network.add(it)
+  }
+
+  tab = open_plan(plan)
+  whole = tab.bounding_boxes(css(".marker"))
+  expect whole[1].overlaps(whole[3])
+  for _ in 0..2 { zoom_in(tab) }
+  close = tab.bounding_boxes(css(".marker"))
+  expect are_as_large(close, whole)
+  for i in 1..4 { expect not close[..i].any(it => it.overlaps(close[i])) }
 }
