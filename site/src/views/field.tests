@@ -1,7 +1,7 @@
 import test_tabs { BoundingBox, BrowserTab, css, open_tab }
 import ../rules/helpers { appliance, at, board }
 import ../rules/plan { Plan }
-import ../steps { drag, meter, one_band, open_plan, point, pull, text_of }
+import ../steps { click_at, drag, meter, one_band, open_plan, point, pull, text_of }
 
 with test_tabs
 
@@ -149,4 +149,38 @@ test "zooming in parts a crowded band stand" {
   close = tab.bounding_boxes(css(".marker"))
   expect are_as_large(close, whole)
   for i in 1..4 { expect not close[..i].any(it => it.overlaps(close[i])) }
+}
+
+test "every mark and caption on the map keeps its size at any zoom, on a phone too" {
+  set_time_limit(120s)
+  tab = open_tab("/")
+  tab.resize(each(1280, 360), 800)
+  if each(true, false) {
+    tab.focus(css(".target[aria-label='Cable C9']"))
+  } else {
+    tab.click("Cable")
+  }
+
+  marks = css(
+    "#field :is(.body, .figure, .crossing, .couple, .tent text, .scale-bar text, .ring, .grip, .socket)"
+  )
+  whole = tab.bounding_boxes(marks)
+  expect whole.size > 40
+  for _ in 0..3 {
+    zoom_in(tab)
+    expect are_as_large(tab.bounding_boxes(marks), whole)
+  }
+}
+
+// The band's marker reaches 2.2 m in the whole view, and 0.55 m at four times that.
+test "once zoomed in, a click beside a marker makes a bend and doesn't end the cable" {
+  var plan = one_band()
+  plan.network.unplug(2)
+  plan.network.place(1, at(36, 25))
+  plan.network.place(2, at(44, 25))
+  tab = open_plan(plan)
+  for _ in 0..2 { zoom_in(tab) }
+  tab.click("Cable")
+  for (x, y) in [(36.0, 25.0), (44.0, 23.5), (44.0, 25.0)] { click_at(tab, x, y) }
+  expect tab.attribute(css(".core"), "points") == "360,250 440,235 440,250"
 }
