@@ -61,10 +61,11 @@ pub fn show(part: Part) {
   editor.select(part)
 }
 
-fn aim_of(event: PointerEvent) -> Aim {
+// `scale` is how much the markers are enlarged.
+fn aim_of(event: PointerEvent, scale: F64) -> Aim {
   (spot, pixel) = dragging.locate(event)
   nearest = editor.survey.stations.min_by(it => gap(it.equipment.at, spot))
-  reach = max(20.0 * editor.current.ground.marker_scale(), 16.0 * pixel)
+  reach = max(20.0 * scale, 16.0 * pixel)
   if nearest is some(station)
       and @tool is :cable(_, _)
       and F64(gap(station.equipment.at, spot)) <= reach {
@@ -76,21 +77,21 @@ fn aim_of(event: PointerEvent) -> Aim {
 
 fn gap(point: Point, spot: Spot) -> Int { point.spot().distance_to(spot).to_int_clamped() }
 
-pub fn hover(event: PointerEvent) { @aim = aim_of(event) }
+pub fn hover(event: PointerEvent, scale: F64) { @aim = aim_of(event, scale) }
 
 pub fn leave() { (@aim, @pressed) = (none, none) }
 
 // A cable starts at the press, so that it can be dragged out as well as clicked out.
-pub fn press(event: PointerEvent) {
+pub fn press(event: PointerEvent, scale: F64) {
   if event.button != 0 or @pressed is not none { return }
-  (@aim, @pressed) = (aim_of(event), event.id)
+  (@aim, @pressed) = (aim_of(event, scale), event.id)
   if @tool is :cable(none, _) { @tool = :cable(@aim?.equipment, []) }
 }
 
-pub fn release(event: PointerEvent) {
+pub fn release(event: PointerEvent, scale: F64) {
   if @pressed != event.id { return }
   @pressed = none
-  Aim { at, equipment } = aim_of(event)
+  Aim { at, equipment } = aim_of(event, scale)
   match copy @tool {
     :placing(stock) => place(stock, at)
     :cable(some(start), bends) => match equipment {

@@ -15,9 +15,9 @@ text { text-anchor: middle }
 .tag.overloaded rect { fill: var(--bad) }
 .tag.overloaded text { fill: var(--map-paper) }
 
-.boosted, .crossing > * { scale: var(--boost, 1) }
+.boosted, .crossing > *, .tag > * { scale: var(--boost, 1) }
 .name, .tag { visibility: var(--small-print, inherit) }
-.figure { translate: 0 calc((1 - var(--boost, 1)) * 16px) }
+.figure { translate: 0 var(--figure-shift, 0) }
 
 .marker { color: var(--circuit) }
 .marker :global(.on-solid) { fill: currentColor; color: light-dark(#ffd95e, #1d1a1e) }

@@ -10,10 +10,8 @@ import ./noise_map { NoiseMap }
 import ./scenery { Couple, Grass, Paths, ScaleBar, Tent, points }
 import ./symbols
 
-// Any children lie on the grass, under everything else.
-pub view Drawing(plan: Plan, survey: Survey, children: view()) {
-  scale = plan.ground.marker_scale()
-
+// Any children lie on the grass, under everything else. `scale` enlarges the marks and captions.
+pub view Drawing(plan: Plan, survey: Survey, scale: F64, children: view()) {
   <g class="drawing" style.--scale={scale} aria-hidden="true">
     <Grass ground={plan.ground}/>
     <NoiseMap engines={survey.engines} bounds={plan.ground.bounds()}/>
@@ -30,7 +28,7 @@ pub view Drawing(plan: Plan, survey: Survey, children: view()) {
     }
     for run in survey.runs { <WireMarks run={run} scale={scale}/> }
     for station in survey.stations {
-      <Marker station={station} survey={survey} ground={plan.ground}/>
+      <Marker station={station} survey={survey} ground={plan.ground} scale={scale}/>
     }
     <ScaleBar ground={plan.ground} scale={scale}/>
   </g>
@@ -75,7 +73,7 @@ fn tag_distance(run: Run) -> F64 {
   if ramp.from > 50.0 { ramp.from - 20.0 } else { ramp.to + 20.0 }
 }
 
-view Marker(station: Station, survey: Survey, ground: Ground) {
+view Marker(station: Station, survey: Survey, ground: Ground, scale: F64) {
   it = station.equipment
   figure = match it.kind {
     :generator(_) => "{survey.supply(station.id)?.sizing.frame.label else ""}"
@@ -86,11 +84,11 @@ view Marker(station: Station, survey: Survey, ground: Ground) {
   <g
     class="marker circuit-{symbols.circuit(survey, station.source)}"
     data-grade={station.grade().name}
-    transform="translate({it.at.x} {it.at.y}) scale({ground.marker_scale()})"
+    transform="translate({it.at.x} {it.at.y}) scale({scale})"
   >
     <g class="boosted">
       <Symbol kind={it.kind}/>
-      (x, y) = caption_offset(it, ground)
+      (x, y) = caption_offset(it, ground, scale)
       <text class="name" x={x} y={y}>{it.label()}</text>
       <text class="figure" x={x} y={y + 12.0}>{figure}</text>
     </g>
@@ -98,8 +96,8 @@ view Marker(station: Station, survey: Survey, ground: Ground) {
 }
 
 // A caption goes under its marker, but is moved where the fence would cut it off.
-fn caption_offset(equipment: Equipment, ground: Ground) -> (F64, F64) {
-  (field, scale, at) = (ground.bounds(), ground.marker_scale(), equipment.at.spot())
+fn caption_offset(equipment: Equipment, ground: Ground, scale: F64) -> (F64, F64) {
+  (field, at) = (ground.bounds(), equipment.at.spot())
   half_width = max(28.0, F64(equipment.label().char_count()) * 2.7)
   x = max(0.0, half_width - at.x / scale) - max(0.0, half_width - (field.right - at.x) / scale)
   below = if equipment.is_generator() { 27.0 } else { 25.0 }

@@ -9,16 +9,17 @@
 /* The corners are where generators go, so the zoom buttons sit under the map and not on it. */
 .frame :global(.zoomable-buttons) { inset: calc(100% + 6px) 0 auto auto }
 
-/* A small map has larger markers and no small print, until it's zoomed in. */
+/* A small map has larger markers. It has no small print until it's zoomed in, and a figure takes its name's place. */
 @container (width < 560px) {
-  .frame:not(.close-up) { --boost: 1.7; --small-print: hidden }
+  .frame { --boost: 1.7 }
+  .frame:not(.close-up) { --small-print: hidden; --figure-shift: -11.2px }
 }
 
 #field { display: block; width: 100%; touch-action: none }
 
 .target { --ring: light-dark(#9d1c4f, #ffb3d0); cursor: pointer; outline: none }
 .target.movable { cursor: move }
-.target :is(circle, rect) { fill: transparent; stroke: var(--ring); stroke-opacity: 0; stroke-width: 2.2px; vector-effect: non-scaling-stroke }
+.target :is(circle, rect) { fill: transparent; stroke: var(--ring); stroke-opacity: 0; stroke-width: calc(2.2px / var(--zoom)); vector-effect: non-scaling-stroke }
 .target .ring { scale: var(--boost, 1) }
 .target circle.reach { stroke: none }
 .target:hover :is(circle, rect) { stroke-opacity: 0.4 }

@@ -13,6 +13,9 @@ import ./trade { Zone }
 pub view Field() {
   var zoom = zoomable.Zoom.new()
 
+  // Marks shrink as the map grows, so they keep their size on the screen.
+  live scale = editor.current.ground.marker_scale() / @zoom.scale
+
   bounds = editor.current.ground.bounds()
 
   <div
@@ -26,14 +29,17 @@ pub view Field() {
       <svg
         id="field"
         viewBox="0 0 {bounds.right} {bounds.bottom}"
-        style.--scale={editor.current.ground.marker_scale()}
+        style.--scale={@scale}
+        style.--zoom={@zoom.scale}
         on.pointerdown={select_by_press(none, event.touch or event.pen)}
         on.pointermove={dragging.follow(event)}
         on.pointerup={dragging.release(event)}
         on.pointercancel={dragging.cancel()}
       >
-        <Drawing plan={editor.current} survey={editor.survey}><Zone/></Drawing>
-        if tools.tool is :hand { <Targets/> } else { <Sketch/> }
+        <Drawing plan={editor.current} survey={editor.survey} scale={@scale}>
+          <Zone scale={@scale}/>
+        </Drawing>
+        if tools.tool is :hand { <Targets scale={@scale}/> } else { <Sketch scale={@scale}/> }
       </svg>
     </Zoomable>
   </div>
@@ -52,9 +58,8 @@ action select_by_press(part: Part?, is_touch: Bool) {
   editor.select(part)
 }
 
-view Targets() {
+view Targets(scale: F64) {
   field = editor.current.ground
-  scale = field.marker_scale()
 
   for i, path in field.paths key i {
     <Target part={:path(i)} handle={:path(i)} label="Guest path {i + 1}">
@@ -91,7 +96,7 @@ view Targets() {
       </g>
     </Target>
   }
-  <Grips/>
+  <Grips scale={scale}/>
 }
 
 view Target(part: Part, handle: Handle? = none, label: Str, children: view()) {

@@ -61,7 +61,7 @@ test "a drag follows the pointer while the map is zoomed in" {
   tab = open_plan(one_band())
   tab.click("Zoom in")
   test_tabs.wait(1s)
-  drag(tab, (40.0, 36.5), (40.0, 22.5))
+  drag(tab, (40.0, 37.3), (40.0, 23.3))
   expect meter(tab, "noise") == "72.0 dB"
 }
 

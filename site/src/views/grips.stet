@@ -5,24 +5,24 @@ import ../rules/plan { Handle }
 import ../state/dragging
 import ../state/editor
 
-pub view Grips() {
+pub view Grips(scale: F64) {
   if editor.selected is some(:cable(to)) {
     line = editor.current.network.line_to(to)
     for i in 1..line.size {
-      <LegGrip line={line} index={i} handle={:bend(to, i - 1)}/>
+      <LegGrip line={line} scale={scale} index={i} handle={:bend(to, i - 1)}/>
     }
     for i in 1..line.size - 1 {
-      <PointGrip line={line} index={i} handle={:bend(to, i - 1)} label="Bend {i}"/>
+      <PointGrip line={line} scale={scale} index={i} handle={:bend(to, i - 1)} label="Bend {i}"/>
     }
   }
   if editor.selected is some(:path(index))
       and editor.current.ground.paths.get(index) is some(path) {
     line = path.corners
     for i in 1..line.size {
-      <LegGrip line={line} index={i} handle={:corner(index, i)}/>
+      <LegGrip line={line} scale={scale} index={i} handle={:corner(index, i)}/>
     }
     for i in 0..line.size {
-      <PointGrip line={line} index={i} handle={:corner(index, i)} label="Corner {i + 1}"/>
+      <PointGrip line={line} scale={scale} index={i} handle={:corner(index, i)} label="Corner {i + 1}"/>
     }
   }
 }
@@ -36,13 +36,14 @@ pub view ReshapeButton() {
 }
 
 // It's on the leg that ends at `line[index]`.
-view LegGrip(line: [Point], index: Int, handle: Handle) {
+view LegGrip(line: [Point], scale: F64, index: Int, handle: Handle) {
   halfway = line[index - 1].spot().toward(line[index].spot(), 0.5)
 
   <Grip
     id="leg-{index}"
     aria-label="Add a point to leg {index}"
     at={halfway}
+    scale={scale}
     handle={handle}
     is_new={true}
     on.keydown.enter={
@@ -52,13 +53,14 @@ view LegGrip(line: [Point], index: Int, handle: Handle) {
   />
 }
 
-view PointGrip(line: [Point], index: Int, handle: Handle, label: Str) {
+view PointGrip(line: [Point], scale: F64, index: Int, handle: Handle, label: Str) {
   fn take_out() { editor.change(it => it.take_out(handle)) }
 
   <Grip
     id="point-{index}"
     aria-label={label}
     at={line[index].spot()}
+    scale={scale}
     handle={handle}
     on.dblclick={take_out()}
     on.keydown={dragging.nudge(handle, event)}
@@ -69,7 +71,7 @@ view PointGrip(line: [Point], index: Int, handle: Handle, label: Str) {
   />
 }
 
-view Grip(at: Spot, handle: Handle, is_new: Bool = false, ...circle) {
+view Grip(at: Spot, scale: F64, handle: Handle, is_new: Bool = false, ...circle) {
   fn press(event: PointerEvent) {
     if event.button != 0 { return }
     event.stop_propagation()
@@ -83,7 +85,7 @@ view Grip(at: Spot, handle: Handle, is_new: Bool = false, ...circle) {
     tabindex="0"
     cx={at.x}
     cy={at.y}
-    r={6.5 * editor.current.ground.marker_scale()}
+    r={6.5 * scale}
     on.pointerdown={press(event)}
     on.pointermove={}
     ...

@@ -45,7 +45,7 @@ pub view Sheet() {
         role="img"
         aria-label="A map of the ground"
       >
-        <Drawing plan={editor.current} survey={editor.survey}/>
+        <Drawing plan={editor.current} survey={editor.survey} scale={field.marker_scale()}/>
       </svg>
       <MapKey>
         if editor.survey.decibels is some(level) {

@@ -10,14 +10,14 @@ import ../state/tools
 import ./scenery { Tent, points }
 import ./symbols
 
-pub view Sketch() {
+pub view Sketch(scale: F64) {
   field = editor.current.ground
   ahead = tools.aim.map(aim => [aim.at].list()) else []
 
   <g class="preview">
     match tools.tool {
-      :placing(stock) => if tools.aim is some(aim) { <Ghost stock={stock} at={aim.at}/> }
-      :cable(start, bends) => <LooseCable start={start} rest={bends + ahead}/>
+      :placing(stock) => if tools.aim is some(aim) { <Ghost stock={stock} at={aim.at} scale={scale}/> }
+      :cable(start, bends) => <LooseCable start={start} rest={bends + ahead} scale={scale}/>
       :path(corners) => {
         <polyline class="path" points={points(corners + ahead)} stroke-width={ground.path_width}/>
         for i, corner in corners key i {
@@ -33,18 +33,16 @@ pub view Sketch() {
     height={field.bounds().bottom}
     on.pointerdown={
       event.stop_propagation()
-      tools.press(event)
+      tools.press(event, scale)
     }
-    on.pointermove={tools.hover(event)}
-    on.pointerup={tools.release(event)}
+    on.pointermove={tools.hover(event, scale)}
+    on.pointerup={tools.release(event, scale)}
     on.pointercancel={tools.leave()}
     on.pointerleave={tools.leave()}
   />
 }
 
-view Ghost(stock: Stock, at: Point) {
-  scale = editor.current.ground.marker_scale()
-
+view Ghost(stock: Stock, at: Point, scale: F64) {
   match stock {
     :generator => <GhostMarker icon={icons.zap} at={at} scale={scale}/>
     :board => <GhostMarker icon={icons.split} at={at} scale={scale}/>
@@ -60,9 +58,7 @@ view GhostMarker(icon: icons.Drawing, at: Point, scale: F64) {
   </g>
 }
 
-view LooseCable(start: Id?, rest: [Point]) {
-  scale = editor.current.ground.marker_scale()
-
+view LooseCable(start: Id?, rest: [Point], scale: F64) {
   for station in editor.survey.stations {
     at = station.equipment.at
     is_picked = station.id == start or station.id == tools.aim?.equipment

@@ -30,14 +30,14 @@ fn is_shaded(at: Spot) -> Bool {
 }
 
 // Hatches the ground where the generator would be quiet enough, near enough and safe.
-pub view Zone() {
+pub view Zone(scale: F64) {
   if @zone.is_empty() { return }
   <pattern
     id="hatch"
     width="8"
     height="8"
     patternUnits="userSpaceOnUse"
-    patternTransform="rotate(45) scale({editor.current.ground.marker_scale()})"
+    patternTransform="rotate(45) scale({scale})"
   >
     <rect class="hatch-gap" width="8" height="8"/>
     <rect class="hatch" width="2.5" height="8"/>
