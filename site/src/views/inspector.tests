@@ -178,3 +178,11 @@ test "going to each end of any list in a panel, and back, leaves the plan as it 
     expect json.try_decode<Plan>(tab.stored(:unsent, "plan") else "") == example.wedding()
   }
 }
+
+test "watts that are refused change nothing, and the message gives the range" {
+  tab = open_plan(one_band())
+  choose(tab, "Live band")
+  enter(tab, "Watts each", "30000")
+  expect tab.is_visible("Watts each takes a whole number from 1 to 20,000.")
+  expect tab.value("Watts each") == "4500" and tab.is_disabled("Undo")
+}
