@@ -37,3 +37,38 @@ test "nothing that someone does at random breaks the page" {
   set_time_limit(120s)
   open_tab("/").run_random_steps(80)
 }
+
+test "every number field gives its range for whatever it refuses, and takes its limit" {
+  set_time_limit(120s)
+  tab = open_plan(one_band())
+  (place, field, least, most) = each(
+    ("Live band", "Watts each", 1, 20_000),
+    ("Live band", "How many", 1, 50),
+    ("Couple's table", "Width in m", 2, 30),
+    ("Couple's table", "Depth in m", 2, 30),
+    ("Settings", "Field width in m", 30, 200),
+    ("Settings", "Field depth in m", 30, 200),
+  )
+  if place == "Settings" {
+    for target in ["Plan", "Wedding name and field size"] { tab.click(target) }
+  } else {
+    tab.focus(css(".target[aria-label=\"{place}\"]"))
+  }
+
+  // A new field here needs a row above.
+  expect tab.count(css("input[inputmode=numeric]")) == 2
+  for typed in ["{least - 1}", "{most + 1}", "{least}.5", "two", ""] {
+    tab.type(field, typed)
+    tab.press("enter")
+    expect tab.has_text(
+      css(if place == "Settings" { "dialog .alert" } else { ".toast" }),
+      "{field} takes a whole number from {least} to {most.with_commas()}.",
+    )
+    expect tab.stored(:unsent, "plan") is none
+    if place != "Settings" { tab.click(css(".toast button")) }
+  }
+
+  tab.type(field, most.with_commas())
+  tab.press("enter")
+  expect tab.is_enabled("Undo") and tab.count(css(".toast, dialog")) == 0
+}
