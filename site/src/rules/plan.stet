@@ -167,7 +167,10 @@ pub fn Plan.shift_canopy(edit self, index: Size, riders: [Id], by: Spot) {
 
   middle = @ground.canopies[index].at
   offset = @fitted(riders.map(id => @network.equipment[id].at) + [middle], by)
-  for id in riders { @network.place(id, @shifted(@network.equipment[id].at, offset)) }
+  for id in riders {
+    @network.place(id, @shifted(@network.equipment[id].at, offset))
+  }
+
   @ground.canopies[index].at = @shifted(middle, offset)
 }
 

@@ -63,7 +63,12 @@ pub fn change(make_change: fn(edit Plan)) {
 // Moves something by one press of an arrow.
 pub fn nudge(handle: Handle, by: Spot) {
   :canopy(canopy) = handle else return change(it => it.shift(handle, by))
-  riders = if copy @carry is some(it) and it.canopy == canopy { it.riders } else { @saved.riders_of(canopy) }
+  riders = if copy @carry is some(it) and it.canopy == canopy {
+    it.riders
+  } else {
+    @saved.riders_of(canopy)
+  }
+
   change(it => it.shift_canopy(canopy, riders, by))
   @carry = Carry { canopy, riders }
 }

@@ -22,7 +22,13 @@ pub view Grips(scale: F64) {
       <LegGrip line={line} scale={scale} index={i} handle={:corner(index, i)}/>
     }
     for i in 0..line.size {
-      <PointGrip line={line} scale={scale} index={i} handle={:corner(index, i)} label="Corner {i + 1}"/>
+      <PointGrip
+        line={line}
+        scale={scale}
+        index={i}
+        handle={:corner(index, i)}
+        label="Corner {i + 1}"
+      />
     }
   }
 }

@@ -16,7 +16,9 @@ pub view Sketch(scale: F64) {
 
   <g class="preview">
     match tools.tool {
-      :placing(stock) => if tools.aim is some(aim) { <Ghost stock={stock} at={aim.at} scale={scale}/> }
+      :placing(stock) => if tools.aim is some(aim) {
+        <Ghost stock={stock} at={aim.at} scale={scale}/>
+      }
       :cable(start, bends) => <LooseCable start={start} rest={bends + ahead} scale={scale}/>
       :path(corners) => {
         <polyline class="path" points={points(corners + ahead)} stroke-width={ground.path_width}/>
