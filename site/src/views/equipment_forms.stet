@@ -6,7 +6,7 @@ import ../rules/survey { Run, Station }
 import ../rules/units
 import ../rules/wiring { Cable }
 import ../state/editor
-import ./form_parts { Fact }
+import ./form_parts { Fact, NumberField }
 
 pub view GeneratorForm(id: Id, generator: Generator) {
   fn save(changed: Generator) { editor.change(it => it.network.set_generator(id, changed)) }
@@ -68,22 +68,18 @@ pub view ApplianceForm(station: Station, appliance: Appliance) {
   it = station.equipment
 
   <div class="pair">
-    <label>
-      "Watts each"
-      <input
-        inputmode="numeric"
-        value={appliance.watts}
-        on.change={save(Appliance { ..appliance, watts: value })}
-      />
-    </label>
-    <label>
-      "How many"
-      <input
-        inputmode="numeric"
-        value={appliance.count}
-        on.change={save(Appliance { ..appliance, count: value })}
-      />
-    </label>
+    <NumberField
+      label="Watts each"
+      number={appliance.watts}
+      limits={:watts}
+      on.enter={save(Appliance { ..appliance, watts: value })}
+    />
+    <NumberField
+      label="How many"
+      number={appliance.count}
+      limits={:count}
+      on.enter={save(Appliance { ..appliance, count: value })}
+    />
   </div>
   <dl class="facts">
     <Fact label="Draws" figure={units.kva(it.running_va())}/>

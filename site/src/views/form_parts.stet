@@ -1,5 +1,7 @@
 // Small pieces that the panel's forms share.
 import unicode
+import widgets/toasts
+import ../rules/entries { Limits }
 
 // A blank name is turned down, and the field goes back to the one that it had.
 pub view NameField(name: Text, label: Str = "Name", on.rename: Text) {
@@ -10,6 +12,15 @@ pub view NameField(name: Text, label: Str = "Name", on.rename: Text) {
     value={name}
     on.change={if not unicode.trim(value).is_empty() { on.rename(unicode.trim(value)) }}
   />
+}
+
+// An entry that's refused is told its range, and the field goes back to the number that it had.
+pub view NumberField(label: Str, number: Int, limits: Limits, on.enter: Int) {
+  fn read(typed: Str) {
+    on.enter(limits.read(typed) else return toasts.show(limits.refusal(label), kind: :error))
+  }
+
+  <label>{label} <input inputmode="numeric" value="{number}" on.change={read(value)}/></label>
 }
 
 // One row of a `<dl class="facts">`.

@@ -1,13 +1,13 @@
 // The side panel for whatever is selected.
 import icons { Icon }
-import ../rules/ground { Canopy, CanopySide }
+import ../rules/ground { Canopy }
 import ../rules/noise
 import ../rules/plan { Part }
 import ../rules/units
 import ../state/commands
 import ../state/editor
 import ./equipment_forms { ApplianceForm, FeedForm, GeneratorForm }
-import ./form_parts { Fact, NameField }
+import ./form_parts { Fact, NameField, NumberField }
 import ./grips { ReshapeButton }
 import ./overview { FindingList }
 import ./trade { Trade }
@@ -76,22 +76,18 @@ view CanopyForm(index: Size, canopy: Canopy) {
 
   <NameField name={canopy.name} on.rename={save(Canopy { ..canopy, name: value })}/>
   <div class="pair">
-    <label>
-      "Width in m"
-      <input
-        inputmode="numeric"
-        value={canopy.width}
-        on.change={save(Canopy { ..canopy, width: value })}
-      />
-    </label>
-    <label>
-      "Depth in m"
-      <input
-        inputmode="numeric"
-        value={canopy.depth}
-        on.change={save(Canopy { ..canopy, depth: value })}
-      />
-    </label>
+    <NumberField
+      label="Width in m"
+      number={canopy.width}
+      limits={:canopy_side}
+      on.enter={save(Canopy { ..canopy, width: value })}
+    />
+    <NumberField
+      label="Depth in m"
+      number={canopy.depth}
+      limits={:canopy_side}
+      on.enter={save(Canopy { ..canopy, depth: value })}
+    />
   </div>
   if not engines.is_empty() {
     level = noise.decibels_at(engines, canopy.at.spot())

@@ -6,8 +6,8 @@ import uploads
 import widgets/dialog { Dialog }
 import widgets/menus { Menu, MenuItem }
 import widgets/shortcuts
+import ../rules/entries { Limits }
 import ../rules/example
-import ../rules/ground { FieldSide }
 import ../rules/plan { Plan }
 import ../state/commands
 import ../state/documents
@@ -53,15 +53,23 @@ pub view PlanMenu() {
 view Settings(on.close) {
   var opened = editor.saved
   var title = editor.saved.title
-  var width: FieldSide = editor.saved.ground.width
-  var depth: FieldSide = editor.saved.ground.depth
+  var width = "{editor.saved.ground.width}"
+  var depth = "{editor.saved.ground.depth}"
   var problem: Text? = none
+
+  fn read_side(label: Str, typed: Str) -> Int? {
+    side = Limits.field_side.read(typed)
+    if side is none { @problem = Limits.field_side.refusal(label) }
+    side
+  }
 
   // Only what was changed here is saved, since another tab may have changed the rest.
   fn save() {
+    new_width = read_side("Field width in m", copy @width) else return
+    new_depth = read_side("Field depth in m", copy @depth) else return
     var next = copy editor.saved
-    across = if @width == @opened.ground.width { next.ground.width } else { @width }
-    down = if @depth == @opened.ground.depth { next.ground.depth } else { @depth }
+    across = if new_width == @opened.ground.width { next.ground.width } else { new_width }
+    down = if new_depth == @opened.ground.depth { next.ground.depth } else { new_depth }
     next.resize(across, down)
     if (next.ground.width, next.ground.depth) != (across, down) {
       @problem = "That would leave things outside the fence. Move them in first, or use {next.ground.width} × {next.ground.depth} m."

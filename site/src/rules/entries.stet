@@ -1,0 +1,54 @@
+// The numbers that people type. A field that's tied to a number's type only says "This isn't
+// valid", so they're read from text here.
+import unicode
+import ./catalog { Watts }
+import ./equipment { Count }
+import ./ground { CanopySide, FieldSide }
+
+pub table Limits | least: Int | most: Int {
+  watts          | 1          | 20_000
+  count          | 1          | 50
+  canopy_side    | 2          | 30
+  field_side     | 30         | 200
+}
+
+pub fn Limits.allow(self, number: Int) -> Bool { @least <= number <= @most }
+
+// The range that someone is told is just what the plan can hold.
+claim every number: Int {
+  Limits.watts.allow(number) == (Watts.of(number) is not none)
+    and Limits.count.allow(number) == (Count.of(number) is not none)
+    and Limits.canopy_side.allow(number) == (CanopySide.of(number) is not none)
+    and Limits.field_side.allow(number) == (FieldSide.of(number) is not none)
+}
+
+pub fn Limits.read(self, typed: Str) -> Int? {
+  claim if result is some(number) { @allow(number) }
+
+  number = try whole_number(typed)
+  if @allow(number) { number } else { none }
+}
+
+pub fn Limits.refusal(self, label: Str) -> Text {
+  "{label} takes a whole number from {@least.with_commas()} to {@most.with_commas()}."
+}
+
+// It may be in any script's digits, and have a comma between its thousands.
+fn whole_number(typed: Str) -> Int? {
+  var text = ""
+  for char in unicode.trim(typed).chars {
+    text.add(unicode.digit_value(char).map(it => "{it}") else "{char}")
+  }
+
+  number = try text.replace(",", "").to_int()
+  if text.has(',') and text != number.with_commas() { none } else { number }
+}
+
+test whole_number {
+  " 1500 "               => 1500
+  "1,500"                => 1500
+  "١٥"                   => 15
+  "1,5"                  => none
+  "1.5"                  => none
+  "99999999999999999999" => none
+}
