@@ -77,6 +77,18 @@ fn Draw.millivolts(self, gauge: Gauge, metres: Size) -> Int {
   max(0, voltage.supply_millivolts - voltage.loss_millivolts(@va, gauge, metres) - @further_loss)
 }
 
+// The least that's left, running and starting, with the generator at `spot`.
+fn Branch.millivolts_from(self, spot: Spot) -> (Int, Int) {
+  metres = voltage.metres_to_rent(spot.distance_to(@anchor.spot()) + @rest)
+  var starting = voltage.supply_millivolts
+  for draw in @starts { starting = min(starting, draw.millivolts(@gauge, metres)) }
+  (@running.millivolts(@gauge, metres), starting)
+}
+
+fn spare_millivolts(running: Int, starting: Int) -> Int {
+  min(running - voltage.good_millivolts, starting - voltage.least_starting_millivolts)
+}
+
 pub fn Siting.bounds(self) -> Rectangle { @ground.bounds() }
 
 pub fn Siting.are_others_too_loud(self) -> Bool {
@@ -87,11 +99,8 @@ pub fn Siting.outcome(self, at: Spot) -> Outcome {
   engine = Engine { id: 0, at, energy: @energy }
   var running = voltage.supply_millivolts, starting = voltage.supply_millivolts
   for branch in @branches {
-    metres = voltage.metres_to_rent(at.distance_to(branch.anchor.spot()) + branch.rest)
-    running = min(running, branch.running.millivolts(branch.gauge, metres))
-    for draw in branch.starts {
-      starting = min(starting, draw.millivolts(branch.gauge, metres))
-    }
+    (runs_on, starts_on) = branch.millivolts_from(at)
+    (running, starting) = (min(running, runs_on), min(starting, starts_on))
   }
 
   Outcome {
@@ -104,10 +113,7 @@ pub fn Siting.outcome(self, at: Spot) -> Outcome {
 
 // The decibels or the volts that there are to spare, whichever is least.
 fn Outcome.spare(self) -> F64 {
-  millivolts = min(
-    @millivolts - voltage.good_millivolts,
-    @starting_millivolts - voltage.least_starting_millivolts,
-  )
+  millivolts = spare_millivolts(@millivolts, @starting_millivolts)
   min(noise.quiet_decibels - @decibels, F64(millivolts) / 1000.0)
 }
 
@@ -130,7 +136,15 @@ pub fn Siting.margin(self, at: Spot) -> F64 {
   least
 }
 
-pub fn Siting.suits(self, at: Spot) -> Bool { @margin(at) >= 0.0 }
+pub fn Siting.suits(self, at: Spot) -> Bool {
+  // On a large field most spots are too far for some cable, which is quick to find.
+  for branch in @branches {
+    (running, starting) = branch.millivolts_from(at)
+    if spare_millivolts(running, starting) < 0 { return false }
+  }
+
+  @margin(at) >= 0.0
+}
 
 // A coarse grid usually has a spot. If it hasn't, every place where a generator can be put is
 // tried.

@@ -133,6 +133,7 @@ test "a spot suits just when the plain version has nothing against it" (layout: 
       // The two work out the noise in different ways, so they may round a tie differently.
       if plain.decibels(moved).is_near(60.0, 1e-9) { continue }
       expect (forecast.margin(at(x, y).spot()) >= 0.0) == is_plainly_good(moved)
+      expect forecast.suits(at(x, y).spot()) == is_plainly_good(moved)
     }
   }
 }
