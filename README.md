@@ -19,24 +19,6 @@ whose pages are experimental, and it has only been tried in Chromium.
     stet test           # runs the tests, which need Chromium
     stet release        # writes the site to site/dist
 
-## Questions for the owner
-
-The brief doesn't settle these. With the first three, a plan can be "All clear" and still do harm.
-
-1. **Should the dip as a motor starts be checked?** Voltages are at the running load. The example's
-   cooling van shows a healthy 222.0 V, but its surge would pull that down to about 198 V in the
-   cables alone. Checking it would call for thicker cable to each large motor.
-2. **Do the motors in a row start together?** Three freezers on one cable count as one freezer's
-   surge, 2.5 kVA. If they're switched on together, it's 7.5 kVA, and the generator may be too small.
-3. **Should fumes be checked near a band or a cook with no canopy?** Only canopies and paths keep a
-   generator away, so "Move it to a good spot" can put one 3 m from a band in the open. It could keep
-   6 m from appliances too, or from those that people stand at.
-4. **Should a cable that isn't live turn round to meet a generator?** Between two boards, or two
-   appliances, it runs from the one that's picked first. A chain that's laid from the far end is then
-   refused its generator, and has to be laid again.
-5. **Should the list have stock lengths and splitters?** It orders cables to the metre, and a longer
-   one loses more. An appliance or a generator can feed several cables with no board on the list.
-
 ## The rules, and what's proved
 
 These are proved for every plan, in site/src/rules. A proof says nothing about a call that panics,
@@ -49,12 +31,17 @@ the values that the page is handed: the survey, the checks, the meters' readings
   one to another, after any edit. A saved plan or a file is checked against this at run time, as
   it's read. (wiring, network)
 - **A fair cable is accepted,** whichever end is picked first: one from something that has power to
-  a board or an appliance that no cable feeds yet, or one between two of those. A refused cable
-  changes nothing. (network)
+  any board or appliance that has none, or one between two of those that no cable feeds yet. A
+  refused cable changes nothing. (network)
+- **Turning cables round loses and moves none.** When power comes to the middle or the far end of a
+  circuit, each cable is as it was, or runs the other way on the same route at the same chosen size.
+  Whatever had power keeps its cable and its generator. (wiring, network)
 - **An edit leaves the rest alone.** Adding, changing or removing a piece of equipment or a cable
-  changes no other, except that equipment takes its cables with it. Dragging never changes what
-  feeds what, or a size that was chosen. A remedy in the Checks never moves or rewires a cable, and
-  changes no equipment but the generator that it resizes. (network, plan, findings)
+  changes no other, except that equipment takes its cables with it, and a new cable may turn others
+  round. Dragging never changes what feeds what, or a size that was chosen. A remedy in the Checks
+  never moves or rewires a cable, and changes no equipment but the generator that it resizes. If
+  "Use thicker cable" changes anything, the voltage that it's for is then enough. (network, plan,
+  findings)
 - **Each cable is checked against everything downstream of it.** Its load is the sum of all that it
   leads to, and it's overloaded just when that's above its rating. One that's left on Auto is the
   thinnest that will do, if any will. (load)
@@ -65,18 +52,23 @@ the values that the page is handed: the survey, the checks, the meters' readings
   Auto is the smallest that will do, if any will. (equipment, load)
 - **Voltage never rises along a cable.** It's 230 V at a generator, and falls by Ohm's law for each
   cable's load, size and length. A longer cable never loses less. Measuring the length is only
-  tested. (voltage)
+  tested. A powered motor's starting voltage is the same sum, with its own surge added to the load of
+  each cable on the way. (voltage)
 - **The survey that the page draws from has those answers,** for each generator, cable and piece of
   equipment once. A crew's reading is the lowest voltage that reaches any of its appliances, and is
-  only good if they all have power, at 218.5 V or more. (survey)
+  only good if they all have power, at 218.5 V or more, and none starts on under 195.5 V. (survey)
 - **Every electrical fault reaches the Checks:** each appliance that's unpowered or gets under
-  218.5 V, each overloaded cable, live or not, and each generator that's too small. So "All clear"
-  means that there's none. Each crossing that was found is listed too, and so is each generator that
-  was measured within 6 m of a canopy. Finding and measuring those is only tested. (findings)
-- **The sheet agrees.** Each appliance has one row, which says Unpowered, Too low, Low or OK as its
-  voltage calls for. Each cable's row says Overloaded, and each generator's Too small, just when
-  it is. The list to rent has a line for each generator's size, and for each cable's size and
-  length, and the copied text has every check that it's given. (rental)
+  218.5 V, each motor that would start on under 195.5 V, each overloaded cable, live or not, and each
+  generator that's too small. So "All clear" means that there's none, and that every motor gets at
+  least 195.5 V as it starts. Each crossing that was found is listed too, and so is each generator
+  that was measured within 6 m of a canopy, or of someone at an appliance in the open. Finding and
+  measuring those is only tested. (findings)
+- **The sheet agrees.** Each appliance has one row, which says Unpowered, Too low, Hard to start, Low
+  or OK, whichever its voltages call for first. Each cable's row says Overloaded, and each
+  generator's Too small, just when it is. The list to rent has a line for each generator's size, and
+  for each cable's size and length, and the copied text has every check that it's given. (rental)
+- **The range that a refused number is told** is just what the plan can hold. That each field uses
+  its own range is only tested. (entries)
 
 ## What's only tested
 
@@ -88,38 +80,53 @@ the values that the page is handed: the survey, the checks, the meters' readings
 - **The catalog's figures.** Tests compare the sizes with their labels and the resistances with
   copper's, and keep the loads and ratings from changing unnoticed. They can't say that a real
   machine is like that.
-- **The noise, cable lengths, crossings and ramps,** the distances from canopies and paths, the
-  hatched ground, the suggested spot and the sizes that the remedies choose.
+- **The noise, cable lengths, crossings and ramps,** the distances from canopies, people and paths,
+  when a remedy is offered, and the sizes that it chooses.
+- **The rule for a good spot:** quiet enough, with nothing of that generator's running or starting
+  low, and clear of canopies, people and paths. A suggested spot is proved to pass that rule, since
+  it's checked on every call. The rule itself, the chart's shading and the hatched ground are tested.
 - **That the Checks raise no false alarm,** and the figures and names in their sentences.
 - **The rest of the sheet:** its quantities, boards and ramps, and the other columns of its rows.
 
 site/src/rules/plain.tests is a second, plain planner, which shares only the catalog with the real
-one. On generated plans, it's compared with the lengths, voltages, noise, checks, forecasts and
-rental list. It has no guest paths. The wiring and the crossings have plain versions of their own.
+one. On generated plans, it's compared with the lengths, running and starting voltages, noise,
+checks, forecasts, good spots and rental list. It has no guest paths. The wiring and the crossings
+have plain versions of their own.
 
 ## What it assumes
 
-The brief leaves these open. The figures in site/src/rules/catalog.stet are typical ones, which
-haven't been checked against any maker's or standard's tables. An electrician must check the result.
+The brief leaves these open. The figures in site/src/rules/catalog.stet are typical ones, which the
+owner has accepted, but which haven't been checked against any maker's or standard's tables. An
+electrician must check the result.
 
 - The supply is single-phase at 230 V, from generators of up to 30 kVA. Everything runs at once.
 - A generator needs its running load, a fifth more in reserve, and one surge. The largest motor is
-  the one with the largest surge. Motors start one at a time, even those in a row of fans. Cables
-  and voltages are checked at the running load, so the dip as a motor starts isn't worked out.
+  the one with the largest surge. Motors start one at a time, even those in a row of fans. Auto
+  cable sizes and overloads go by the running load.
+- A motor needs 195.5 V as it starts, with everything else running. The generator's own dip isn't
+  counted. The meters and the map show running voltages, and a meter names a motor that's hard to
+  start. A motor that also runs low has two checks, and each one's remedy mends just that voltage.
 - A voltage is low under 218.5 V, and too low under 207 V. Auto sizes a cable for its current alone,
   so that distance shows in the voltage. "Use thicker cable" then fixes the sizes.
-- A cable is its length on the ground, rounded up to the metre, plus 3 m. Boards and appliances can
-  both feed others.
+- A cable is its length on the ground, rounded up to the metre, plus 3 m, and is ordered by the
+  metre. Boards and appliances can both feed others, and no splitters are listed.
 - Noise is from the generators alone, over open ground, at the middle of the couple's table. The aim
   is 60 dB, and over 65 dB is a fault. A generator with no load counts in full.
-- A guest path is 3 m wide, and any cable on it needs a ramp. A generator keeps 6 m from each canopy
-  and 1 m from each path.
+- A guest path is 3 m wide, and any cable on it needs a ramp. A generator keeps 1 m from each path.
+  It keeps 6 m from each canopy, and from each appliance with no canopy over it, powered or not.
+  Nobody stands at a board, a cooling van or an "Other motor or pump", so those don't count.
+- A suggested spot is 2.5 m or more from the fence if the first search finds one. Otherwise every
+  half metre is tried, right up to the fence. The hatching is drawn from a coarser grid, so its edge
+  is approximate, and it can miss a narrow strip.
 - Volts are shown rounded down and loads rounded up, so the parts of a sum may not quite add up.
 - A path that's being drawn is kept when its tool is put down, and only Cancel or Escape drops it.
   While a path or a cable is being drawn, Undo takes back the latest click.
 - Earlier plans are kept until the browser's data for the site is cleared.
 - It can all be done by keys, which move things by whole metres. A pointer can place them to the half
-  metre.
+  metre. A run of arrow presses carries what was under a canopy at the first. Each press is a step
+  to undo, and the run ends at any other edit, at Undo, or when the canopy is no longer selected.
+- Markers, captions, grips and cables keep their size on the screen as the map is zoomed. A phone
+  shows names and tags only once it's zoomed in.
 
 ## The code
 
