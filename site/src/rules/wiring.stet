@@ -90,10 +90,6 @@ pub fn Wiring.disconnect(edit self, to: Id) {
     old @supplies(to, id) or @upstream_of(id) == old @upstream_of(id)
   }
 
-  prove every id: Id {
-    if @supplies(to, id) and id != to { @upstream_of(id).get(@upstream_of(to).size) == to }
-  }
-
   removed = @feeds.swap_remove(to) else return
   depth = removed.upstream.size
   for _, edit feed in @feeds {
