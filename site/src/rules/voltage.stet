@@ -100,7 +100,8 @@ pub proof fn longer_cable_never_loses_less(va: Size, gauge: Gauge, short: Size, 
   claim loss_millivolts(va, gauge, short) <= loss_millivolts(va, gauge, long)
 }
 
-pub proof fn a_generator_gives_230_volts(network: Network, id: Id) {
+pub proof fn a_generator_gives_230_volts(network: Network, id: Id, surge_va: Size) {
   require network.is_generator(id)
+  claim total_loss(network, id, surge_va) == 0
   claim millivolts_at(network, id) == 230_000
 }
