@@ -19,6 +19,25 @@ whose pages are experimental, and it has only been tried in Chromium.
     stet test           # runs the tests, which need Chromium
     stet release        # writes the site to site/dist
 
+## The quote
+
+A plan has the firm's **Quote**: stock lengths, prices, hours of running and a budget. Each entry is
+saved as it's made, and is a step to undo. One that's refused changes nothing. The empty field and
+older plans have 8 hours, and the rest blank. The example has sample prices, and each is marked as a
+sample until it's replaced.
+
+- **Stock lengths** are up to eight whole lengths from 5 to 200 m, for all sizes. A cable is made
+  from the fewest pieces that reach, then the least total, then the longest pieces first. Every
+  voltage goes by that total. With no stock lengths, cable is rented by the metre.
+- **Splitters.** A generator that feeds several cables rents one, with a way for each. An appliance
+  that feeds any rents one, with a way for each and one for itself. They lose no voltage.
+- **Fuel** is for 1 to 24 whole hours. Each hour, a generator burns 0.06 litres per kVA of its size,
+  and 0.25 litres per 1,000 W that it feeds. Each generator's total is rounded up to the litre.
+- **Prices** and the budget are whole naira from 0 to 100,000,000, or blank. Zero is a price. Things
+  are charged whether they're live or not, and cable by the metres rented. The total reads "At
+  least …" if a line has no price, and "–" if none has one.
+- **With a budget,** the Checks warn if the total is over it, and if any line has no price.
+
 ## The rules, and what's proved
 
 These are proved for every plan, in site/src/rules. A proof says nothing about a call that panics,
@@ -108,8 +127,8 @@ electrician must check the result.
   start. A motor that also runs low has two checks, and each one's remedy mends just that voltage.
 - A voltage is low under 218.5 V, and too low under 207 V. Auto sizes a cable for its current alone,
   so that distance shows in the voltage. "Use thicker cable" then fixes the sizes.
-- A cable is its length on the ground, rounded up to the metre, plus 3 m, and is ordered by the
-  metre. Boards and appliances can both feed others, and no splitters are listed.
+- A cable needs its length on the ground, rounded up to the metre, plus 3 m. That's the figure shown
+  while it's being laid. Boards and appliances can both feed others.
 - Noise is from the generators alone, over open ground, at the middle of the couple's table. The aim
   is 60 dB, and over 65 dB is a fault. A generator with no load counts in full.
 - A guest path is 3 m wide, and any cable on it needs a ramp. A generator keeps 1 m from each path.
