@@ -5,6 +5,7 @@ import ./equipment { Appliance, Equipment, Generator, Kind }
 import ./geometry { Point }
 import ./helpers { at }
 import ./plan { Plan }
+import ./stock { Length }
 import ./wiring { Cable }
 
 pub type Across = Int where 0 <= it <= 80
@@ -98,6 +99,24 @@ pub fn gauge(pieces: [Piece], to: Int) -> Gauge {
 
 pub fn distance(one: (Int, Int), other: (Int, Int)) -> F64 {
   F64((one.0 - other.0).pow(2) + (one.1 - other.1).pow(2)).sqrt()
+}
+
+// Adds a piece at a time in every way, and keeps the best way to each total, until some reach.
+pub fn cut(lengths: [Length], needed: Size) -> List<Size> {
+  if lengths.is_empty() { return [needed] }
+  var ways: List<List<Size>> = [[]]
+  loop {
+    var best = Map<Int, List<Size>>()
+    for way in ways {
+      for length in lengths {
+        longer = (way + [Size(length)]).sorted().reversed()
+        if longer > (best.get(longer.sum()) else []) { best[longer.sum()] = longer }
+      }
+    }
+
+    ways = best.values()
+    if ways.filter(it => it.sum() >= needed).min_by(it => it.sum()) is some(way) { return way }
+  }
 }
 
 pub fn metres(pieces: [Piece], to: Int) -> Int {
