@@ -90,8 +90,8 @@ pub fn findings(plan: Plan, survey: Survey) -> List<Finding> {
   worst_first([
     about_generators(plan, survey.supplies),
     survey.runs.filter_map(it => about_load(it, survey)),
-    survey.stations.filter_map(it => about_voltage(plan.network, it)),
-    survey.stations.filter_map(it => about_starting(plan.network, it)),
+    survey.stations.filter_map(it => about_voltage(plan, it)),
+    survey.stations.filter_map(it => about_starting(plan, it)),
     about_noise(plan, survey),
     survey.runs.filter_map(it => about_crossings(it, survey)),
   ])
@@ -185,7 +185,7 @@ fn about_load(run: Run, survey: Survey) -> Finding? {
   }
 }
 
-fn about_voltage(network: Network, station: Station) -> Finding? {
+fn about_voltage(plan: Plan, station: Station) -> Finding? {
   claim (result is not none) == (station.equipment.is_appliance() and station.grade() != :good)
   claim if result is some(it) {
     it.part == :equipment(station.id)
@@ -201,15 +201,11 @@ fn about_voltage(network: Network, station: Station) -> Finding? {
     grade: station.grade(),
     text: "Only {units.volts(millivolts)} reaches {name}.",
     part,
-    remedy: if can_be_thickened(network, station.id, running) {
-      :thicken(station.id)
-    } else {
-      none
-    },
+    remedy: if can_be_thickened(plan, station.id, running) { :thicken(station.id) } else { none },
   }
 }
 
-fn about_starting(network: Network, station: Station) -> Finding? {
+fn about_starting(plan: Plan, station: Station) -> Finding? {
   claim (result is not none) == station.is_hard_to_start()
   claim if result is some(it) {
     it.part == :equipment(station.id)
@@ -219,7 +215,7 @@ fn about_starting(network: Network, station: Station) -> Finding? {
 
   if not station.is_hard_to_start() { return none }
   millivolts = try station.starting_millivolts
-  can_mend = can_be_thickened(network, station.id, starting(station.equipment))
+  can_mend = can_be_thickened(plan, station.id, starting(station.equipment))
   Finding {
     grade: :bad,
     text: "{station.equipment.name} would start on only {units.volts(millivolts)}.",
@@ -262,31 +258,32 @@ spec fn are_laid_alike(one: Network, other: Network) -> Bool {
   }
 }
 
-pub fn Remedy.apply(self, edit network: Network) {
+pub fn Remedy.apply(self, edit plan: Plan) {
   // A remedy can't make a fault go away by unplugging, moving or lightening anything.
-  claim are_laid_alike(network, old network)
+  claim identical(plan, Plan { ..old plan, network: plan.network })
+  claim are_laid_alike(plan.network, old plan.network)
   claim if self is :resize_generator(id) {
-    network.differs_only_at(old network, id)
+    plan.network.differs_only_at(old plan.network, id)
   } else {
-    identical(network.equipment, old network.equipment)
+    identical(plan.network.equipment, old plan.network.equipment)
   }
 
   // If thicker cable is put in at all, it's enough.
-  claim identical(network, old network) or match self {
-    :thicken(id) => voltage.millivolts_at(network, id) is some(it) and it >= 218_500
-    :thicken_to_start(id) => voltage.starting_millivolts_at(network, id) is not some(0..=195_499)
+  claim identical(plan, old plan) or match self {
+    :thicken(id) => voltage.millivolts_at(plan, id) is some(it) and it >= 218_500
+    :thicken_to_start(id) => voltage.starting_millivolts_at(plan, id) is not some(0..=195_499)
     :resize_cable(_) | :resize_generator(_) => true
   }
 
   match self {
-    :thicken(id) => if thickened(network, id, running) is some(better) { network = better }
-    :thicken_to_start(id) => if network.equipment.get(id) is some(motor)
-        and thickened(network, id, starting(motor)) is some(better) {
-      network = better
+    :thicken(id) => if thickened(plan, id, running) is some(better) { plan = better }
+    :thicken_to_start(id) => if plan.network.equipment.get(id) is some(motor)
+        and thickened(plan, id, starting(motor)) is some(better) {
+      plan = better
     }
-    :resize_cable(to) => network.set_gauge(to, none)
-    :resize_generator(id) => if network.equipment.get(id)?.kind is some(:generator(it)) {
-      network.set_generator(id, equipment.Generator { ..it, frame: none })
+    :resize_cable(to) => plan.network.set_gauge(to, none)
+    :resize_generator(id) => if plan.network.equipment.get(id)?.kind is some(:generator(it)) {
+      plan.network.set_generator(id, equipment.Generator { ..it, frame: none })
     }
   }
 }
@@ -306,10 +303,10 @@ fn route_to(network: Network, id: Id) -> List<Id> {
 }
 
 // Whether the thickest cables would do. It's asked at each frame of a drag, so it tries no others.
-fn can_be_thickened(network: Network, id: Id, need: Need) -> Bool {
-  loss = route_to(network, id).sum(to => {
-    va = load.load_va(network, to) + need.surge_va
-    voltage.loss_millivolts(va, :mm_35, voltage.cable_metres(network, to))
+fn can_be_thickened(plan: Plan, id: Id, need: Need) -> Bool {
+  loss = route_to(plan.network, id).sum(to => {
+    va = load.load_va(plan.network, to) + need.surge_va
+    voltage.loss_millivolts(va, :mm_35, voltage.cable_metres(plan, to))
   })
 
   voltage.supply_millivolts - loss >= need.millivolts
@@ -317,24 +314,26 @@ fn can_be_thickened(network: Network, id: Id, need: Need) -> Bool {
 
 // Thickens the cables on the way to `id` a step at a time, always the one that loses most, until
 // the need is met. It's none if the thickest cables wouldn't be enough.
-fn thickened(network: Network, id: Id, need: Need) -> Network? {
+fn thickened(plan: Plan, id: Id, need: Need) -> Plan? {
   claim if result is some(better) {
-    better.source_of(id) is not none
+    better.network.source_of(id) is not none
       and 230_000 - voltage.total_loss(better, id, need.surge_va) >= need.millivolts
   }
 
   claim if result is some(better) {
-    are_laid_alike(better, network) and identical(better.equipment, network.equipment)
+    identical(better, Plan { ..plan, network: better.network })
+      and are_laid_alike(better.network, plan.network)
+      and identical(better.network.equipment, plan.network.equipment)
   }
 
-  route = route_to(network, id)
-  var better = copy network
+  route = route_to(plan.network, id)
+  var better = copy plan
   while voltage.supply_millivolts - voltage.total_loss(better, id, need.surge_va)
       < need.millivolts {
-    steps = route.filter_map(to => (to, try load.check_cable(better, to).gauge.thicker()))
+    steps = route.filter_map(to => (to, try load.check_cable(better.network, to).gauge.thicker()))
     (to, gauge) = try steps.max_by(((it, _)) => voltage.loss_in_cable(better, it, need.surge_va))
-    better.set_gauge(to, gauge)
+    better.network.set_gauge(to, gauge)
   }
 
-  if better.source_of(id) is none { none } else { better }
+  if better.network.source_of(id) is none { none } else { better }
 }

@@ -6,12 +6,13 @@ import ./helpers { at }
 import ./plain { Layout, Piece }
 import ./wiring { Cable }
 import ./catalog
+import ./stock
 
 fn texts(plan: Plan) -> List<Text> { findings(plan, Survey.of(plan)).map(it => it.text) }
 
 fn mend(edit plan: Plan, index: Size = 0) {
   remedy = findings(plan, Survey.of(plan))[index].remedy else panic("there's no remedy")
-  remedy.apply(edit plan.network)
+  remedy.apply(edit plan)
 }
 
 // A quiet generator (1) feeds a cooling van (2), which is 17 m from it.
@@ -125,7 +126,7 @@ test "thicker cable is offered for a hard start just as far as the thickest woul
   var plan = sound()
   plan.network.bend(2, [80, 0, 80, 0, 80].map(x => at(x, 45)))
   plan.network.place(2, at(71, 45))
-  expect voltage.cable_metres(plan.network, 2) == 407
+  expect voltage.cable_metres(plan, 2) == 407
   expect findings(plan, Survey.of(plan)).map(it => it.remedy) == [some(:thicken(2)), none]
   plan.network.place(2, at(72, 45))
   mend(edit plan, 1)
@@ -211,7 +212,11 @@ test "a generator with no load is pointed out" {
 }
 
 // What the plain version finds wrong with one piece and its cable, in the list's own words.
-fn plain_findings(pieces: [Piece], index: Int) -> List<(Part, Grade, Text)> {
+fn plain_findings(
+  pieces: [Piece],
+  lengths: [stock.Length],
+  index: Int,
+) -> List<(Part, Grade, Text)> {
   var found = List<(Part, Grade, Text)>()
   (part, load) = (Part.equipment(index + 1), plain.load(pieces, index))
   if plain.feeder(pieces, index) is not none and load > plain.gauge(pieces, index).amps * 230 {
@@ -233,7 +238,7 @@ fn plain_findings(pieces: [Piece], index: Int) -> List<(Part, Grade, Text)> {
         }
       }
     }
-    :appliance(_, _) => match plain.millivolts(pieces, index) {
+    :appliance(_, _) => match plain.millivolts(pieces, lengths, index) {
       none => found.push((part, :bad, "No power reaches P{index}"))
       some(0..=206_999) => found.push((part, :bad, "V reaches P{index}"))
       some(207_000..=218_499) => found.push((part, :warning, "V reaches P{index}"))
@@ -242,7 +247,7 @@ fn plain_findings(pieces: [Piece], index: Int) -> List<(Part, Grade, Text)> {
     :board => {}
   }
 
-  if plain.starting_millivolts(pieces, index) is some(gets) and gets < 195_500 {
+  if plain.starting_millivolts(pieces, lengths, index) is some(gets) and gets < 195_500 {
     found.push((part, :bad, "P{index} would start on only {gets / 1000}.{gets / 100 % 10} V."))
   }
 
@@ -250,15 +255,17 @@ fn plain_findings(pieces: [Piece], index: Int) -> List<(Part, Grade, Text)> {
 }
 
 test "the checks have what the plain version finds, and no false alarm" (layout: Layout) {
+  lengths = layout.each_stock()
   pieces = layout.pieces()
-  plan = plain.plan_of(pieces)
+  plan = plain.plan_of(pieces, lengths)
   found = findings(plan, Survey.of(plan))
   noisy = found.filter(it => it.text.starts_with("The couple hear"))
   level = plain.decibels(pieces)
   expect noisy.map(it => it.grade.name).join("")
     == if level < 60.05 { "" } else if level < 65.05 { "warning" } else { "bad" }
 
-  expected = List.filled_by(pieces.size, index => plain_findings(pieces, index)).flat_map(it => it)
+  expected =
+    List.filled_by(pieces.size, index => plain_findings(pieces, lengths, index)).flat_map(it => it)
   expect found.size == expected.size + noisy.size
   for (part, grade, words) in expected {
     expect found.any(it => it.part == part and it.grade == grade and it.text.contains(words))
@@ -268,12 +275,13 @@ test "the checks have what the plain version finds, and no false alarm" (layout:
 test "a remedy mends its finding, and leaves no cable thinner and no voltage lower" (
   layout: Layout,
 ) {
-  plan = plain.plan_of(layout.pieces())
+  lengths = layout.each_stock()
+  plan = plain.plan_of(layout.pieces(), lengths)
   before = Survey.of(plan)
   for finding in findings(plan, before) {
     remedy = finding.remedy else continue
     var mended = copy plan
-    remedy.apply(edit mended.network)
+    remedy.apply(edit mended)
     after = Survey.of(mended)
     match remedy {
       :thicken(id) => expect after.station(id)?.grade() == :good
@@ -297,15 +305,16 @@ test "a remedy mends its finding, and leaves no cable thinner and no voltage low
 }
 
 test "thicker cable is offered just when the plain version's thickest would do" (layout: Layout) {
-  plan = plain.plan_of(layout.pieces())
+  lengths = layout.each_stock()
+  plan = plain.plan_of(layout.pieces(), lengths)
   thickest = layout.pieces().map(it => Piece { ..it, gauge: :mm_35 })
   for finding in findings(plan, Survey.of(plan)) {
     :equipment(id) = finding.part else continue
     if finding.text.contains("would start") {
-      would_do = plain.starting_millivolts(thickest, id - 1) is some(it) and it >= 195_500
+      would_do = plain.starting_millivolts(thickest, lengths, id - 1) is some(it) and it >= 195_500
       expect (finding.remedy == :thicken_to_start(id)) == would_do
     } else if finding.text.starts_with("Only") {
-      would_do = plain.millivolts(thickest, id - 1) is some(it) and it >= 218_500
+      would_do = plain.millivolts(thickest, lengths, id - 1) is some(it) and it >= 218_500
       expect (finding.remedy == :thicken(id)) == would_do
     }
   }

@@ -141,7 +141,7 @@ test "power can be brought to any part of a dead circuit, and every cable stays 
   // With its first generator swapped for a board, much of the layout is dead.
   var pieces = layout.pieces()
   pieces[0].role = :board
-  var before = plain.plan_of(pieces).network
+  var before = plain.plan_of(pieces, []).network
   before.add(generator())
   ids = before.equipment.keys()
   for live_end in ids.filter(id => before.source_of(id) is not none) {

@@ -5,7 +5,7 @@ import ./equipment { Appliance, Equipment, Generator, Kind }
 import ./geometry { Point }
 import ./helpers { at }
 import ./plan { Plan }
-import ./stock { Length }
+import ./stock { Length, Lengths }
 import ./wiring { Cable }
 
 pub type Across = Int where 0 <= it <= 80
@@ -17,17 +17,27 @@ pub type Role = generator(Frame?, Housing) | board | appliance(Model, Few)
 pub data Piece { role: Role, at: (Across, Down), back: Few, bend: (Across, Down)?, gauge: Gauge? }
 
 // It starts with a generator, so that most of the rest has power.
-pub data Layout { first: (Frame?, Housing), at: (Across, Down), rest: List<Piece> }
-  where rest.size <= 8
+pub data Layout {
+  first: (Frame?, Housing),
+  at: (Across, Down),
+  rest: List<Piece>,
+  lengths: Lengths,
+} where rest.size <= 8
 
 pub fn Layout.pieces(self) -> List<Piece> {
   [Piece { role: :generator(@first.0, @first.1), at: @at, back: 1, bend: none, gauge: none }]
     + @rest
 }
 
+// A test that calls this is run by the metre, and again with the layout's stock lengths.
+pub fn Layout.each_stock(self) -> Lengths {
+  if each(false, true) { @lengths } else { [] }
+}
+
 // Each piece's id is one more than its index.
-pub fn plan_of(pieces: [Piece]) -> Plan {
+pub fn plan_of(pieces: [Piece], lengths: Lengths) -> Plan {
   var plan = Plan.empty()
+  plan.quote.lengths = lengths
   for index, piece in pieces {
     kind: Kind = match piece.role {
       :generator(frame, housing) => :generator(Generator { frame, housing })
@@ -119,30 +129,34 @@ pub fn cut(lengths: [Length], needed: Size) -> List<Size> {
   }
 }
 
-pub fn metres(pieces: [Piece], to: Int) -> Int {
+pub fn needs(pieces: [Piece], to: Int) -> Int {
   (start, end) = (pieces[feeder(pieces, to) else panic("it has a cable")].at, pieces[to].at)
   bend = pieces[to].bend else start
   (distance(start, bend) + distance(bend, end)).ceil().to_int_clamped() + 3
 }
 
-pub fn loss(pieces: [Piece], to: Int) -> Int {
-  (load(pieces, to) * gauge(pieces, to).microhms * metres(pieces, to)).ceil_div(230 * 1000)
+pub fn metres(pieces: [Piece], lengths: [Length], to: Int) -> Int {
+  cut(lengths, needs(pieces, to)).sum()
 }
 
-pub fn millivolts(pieces: [Piece], index: Int) -> Int? {
+pub fn loss(pieces: [Piece], lengths: [Length], to: Int) -> Int {
+  (load(pieces, to) * gauge(pieces, to).microhms * metres(pieces, lengths, to)).ceil_div(230 * 1000)
+}
+
+pub fn millivolts(pieces: [Piece], lengths: [Length], index: Int) -> Int? {
   if pieces[index].role is :generator(_, _) { return 230_000 }
-  above = try millivolts(pieces, try feeder(pieces, index))
-  max(0, above - loss(pieces, index))
+  above = try millivolts(pieces, lengths, try feeder(pieces, index))
+  max(0, above - loss(pieces, lengths, index))
 }
 
 // One of its motors starts, while everything else runs.
-pub fn starting_millivolts(pieces: [Piece], index: Int) -> Int? {
+pub fn starting_millivolts(pieces: [Piece], lengths: [Length], index: Int) -> Int? {
   :appliance(model, _) = pieces[index].role else return none
   if model.start_factor == 1 or source(pieces, index) is none { return none }
   var left = 230_000, to = index
   while feeder(pieces, to) is some(from) {
     va = load(pieces, to) - one_va(model) + one_va(model) * model.start_factor
-    left -= (va * gauge(pieces, to).microhms * metres(pieces, to)).ceil_div(230 * 1000)
+    left -= (va * gauge(pieces, to).microhms * metres(pieces, lengths, to)).ceil_div(230 * 1000)
     to = from
   }
 

@@ -5,8 +5,9 @@ import ./equipment { Appliance, Equipment, Generator, Id }
 import ./geometry { Point, Spot, per_metre }
 import ./ground { Canopy, FieldSide, Ground, GuestPath, Purpose }
 import ./network { Network }
+import ./quote { Quote }
 
-pub data Plan is Json { title: Text, ground: Ground, network: Network }
+pub data Plan is Json { title: Text, ground: Ground, network: Network, quote: Quote = Quote {} }
 
 // Something that can be selected. A cable goes by the id of what it feeds.
 pub type Part = equipment(Id) | cable(Id) | canopy(Size) | path(Size)

@@ -57,7 +57,9 @@ pub fn items(survey: Survey) -> List<Item> {
   }
 
   claim every it in survey.runs {
-    result.any(line => line.item == "{it.metres} m of {it.check.gauge.label} cable")
+    every piece in it.pieces {
+      result.any(line => line.item == "{piece} m of {it.check.gauge.label} cable")
+    }
   }
 
   generators = survey.supplies.map(
@@ -67,8 +69,9 @@ pub fn items(survey: Survey) -> List<Item> {
     .filter(it => it.equipment.kind is :board)
     .map(it => (board_name(survey, it.id), it.equipment.name))
   cables = survey.runs
-    .sorted_by(it => (-Int(it.check.gauge), -it.metres))
-    .map(it => ("{it.metres} m of {it.check.gauge.label} cable", it.tag))
+    .flat_map(it => it.pieces.map(metres => (it.check.gauge, metres, it.tag)))
+    .sorted_by(((gauge, metres, _)) => (-Int(gauge), -metres))
+    .map(((gauge, metres, tag)) => ("{metres} m of {gauge.label} cable", tag))
   tally(generators + boards + cables) + ramps(survey.runs)
 }
 
@@ -144,7 +147,7 @@ pub fn cable_rows(survey: Survey) -> List<CableRow> {
   survey.runs.map(it => CableRow {
     tag: it.tag,
     route: "{survey.name_of(it.from)} → {survey.name_of(it.to)}",
-    length: "{it.metres} m",
+    length: it.length(),
     size: it.check.gauge.label,
     carries: units.amps(it.check.load_va),
     rated: "{it.check.gauge.amps} A",

@@ -3,6 +3,7 @@ import ./catalog { Gauge, Model }
 import ./ground { GuestPath }
 import ./helpers { at }
 import ./plain { Layout }
+import ./stock { Length }
 import ./wiring { Cable }
 
 test "cables that are alike share a line, and a dead one is still rented" {
@@ -83,12 +84,14 @@ test "ramps are rented for each crossing of each cable" {
 }
 
 // The one thing to rent for a piece, and the one for its cable.
-fn plain_order(pieces: [plain.Piece], index: Int) -> List<Text> {
+fn plain_order(pieces: [plain.Piece], lengths: [Length], index: Int) -> List<Text> {
   var order = List<Text>()
   gauge = plain.gauge(pieces, index)
   has_cable = plain.feeder(pieces, index) is not none
   if has_cable {
-    order.push("{plain.metres(pieces, index)} m of {gauge.label} cable")
+    for metres in plain.cut(lengths, plain.needs(pieces, index)) {
+      order.push("{metres} m of {gauge.label} cable")
+    }
   }
 
   match pieces[index].role {
@@ -109,16 +112,19 @@ fn plain_order(pieces: [plain.Piece], index: Int) -> List<Text> {
 }
 
 test "the list orders just what the plain version would" (layout: Layout) {
+  lengths = layout.each_stock()
   pieces = layout.pieces()
-  ordered = items(Survey.of(plain.plan_of(pieces)))
+  ordered = items(Survey.of(plain.plan_of(pieces, lengths)))
     .flat_map(it => List.filled(it.quantity.to_int() else panic("it's a number"), it.item))
-  expected = List.filled_by(pieces.size, index => plain_order(pieces, index)).flat_map(it => it)
+  expected =
+    List.filled_by(pieces.size, index => plain_order(pieces, lengths, index)).flat_map(it => it)
   expect ordered.sorted() == expected.sorted()
 }
 
 test "each appliance's row names the plain version's generator" (layout: Layout) {
+  lengths = layout.each_stock()
   pieces = layout.pieces()
-  for row in appliance_rows(Survey.of(plain.plan_of(pieces))) {
+  for row in appliance_rows(Survey.of(plain.plan_of(pieces, lengths))) {
     expect row.source == (plain.source(pieces, row.id - 1).map(it => "P{it}") else "None")
   }
 }
@@ -170,11 +176,15 @@ test "a file that was saved earlier gives the same list" {
 test "each appliance's row has the verdict that the plain version's voltages call for" (
   layout: Layout,
 ) {
+  lengths = layout.each_stock()
   pieces = layout.pieces()
-  for row in appliance_rows(Survey.of(plain.plan_of(pieces))) {
+  for row in appliance_rows(Survey.of(plain.plan_of(pieces, lengths))) {
     index = row.id - 1
     expect row.check
-      == match (plain.millivolts(pieces, index), plain.starting_millivolts(pieces, index)) {
+      == match (
+        plain.millivolts(pieces, lengths, index),
+        plain.starting_millivolts(pieces, lengths, index),
+      ) {
         (none, _) => "Unpowered"
         (some(0..=206_999), _) => "Too low"
         (_, some(0..=195_499)) => "Hard to start"

@@ -5,9 +5,9 @@ import ./equipment { Id }
 import ./findings { fume_clearance, path_clearance }
 import ./geometry { Point, Rectangle, Spot }
 import ./ground { Ground }
-import ./network { Network }
 import ./noise { Engine }
 import ./plan { Plan }
+import ./stock { Store }
 import ./survey { Run, Survey }
 import ./voltage
 import ./crossings
@@ -29,6 +29,7 @@ pub type Siting {
   energy: F64,
   others_energy: F64,
   branches: List<Branch>,
+  store: Store,
 }
 
 // What a spot would give: the noise at the couple's table, the weakest appliance's voltage, and
@@ -38,21 +39,28 @@ pub data Outcome { at: Spot, decibels: F64, millivolts: Int, starting_millivolts
 // It's none unless `id` is a generator that feeds an appliance.
 pub fn Siting.of(plan: Plan, survey: Survey, id: Id) -> Siting? {
   own = try survey.engines.first_where(it => it.id == id)
-  branches = survey.runs.filter(it => it.from == id).filter_map(it => Branch.of(plan.network, it))
+  branches = survey.runs.filter(it => it.from == id).filter_map(it => Branch.of(plan, it))
   if branches.is_empty() { return none }
   others_energy =
     survey.engines.filter(it => it.id != id).sum(it => it.energy_at(plan.ground.couple()))
   people = plan.attended_in_the_open().map(it => it.at.spot())
-  Siting { ground: plan.ground, people, energy: own.energy, others_energy, branches }
+  Siting {
+    ground: plan.ground,
+    people,
+    energy: own.energy,
+    others_energy,
+    branches,
+    store: plan.quote.store(),
+  }
 }
 
-fn Branch.of(network: Network, run: Run) -> Branch? {
-  fed = network.appliances_on(run.from).filter(it => network.wiring.supplies(run.to, it))
-  surges = Set.of(fed.map(it => network.equipment[it].surge_va()).filter(va => va > 0))
+fn Branch.of(plan: Plan, run: Run) -> Branch? {
+  fed = plan.network.appliances_on(run.from).filter(it => plan.network.wiring.supplies(run.to, it))
+  surges = Set.of(fed.map(it => plan.network.equipment[it].surge_va()).filter(va => va > 0))
   var starts = List<Draw>()
   for va in surges {
     starts.push(
-      try Draw.of(network, run, fed.filter(it => network.equipment[it].surge_va() == va), va)
+      try Draw.of(plan, run, fed.filter(it => plan.network.equipment[it].surge_va() == va), va)
     )
   }
 
@@ -60,16 +68,16 @@ fn Branch.of(network: Network, run: Run) -> Branch? {
     anchor: run.line[1],
     rest: geometry.length_of(run.line[1..]),
     gauge: run.check.gauge,
-    running: try Draw.of(network, run, fed, 0),
+    running: try Draw.of(plan, run, fed, 0),
     starts,
   }
 }
 
-fn Draw.of(network: Network, run: Run, appliances: [Id], surge_va: Size) -> Draw? {
-  worst = try appliances.map(it => voltage.total_loss(network, it, surge_va)).max()
+fn Draw.of(plan: Plan, run: Run, appliances: [Id], surge_va: Size) -> Draw? {
+  worst = try appliances.map(it => voltage.total_loss(plan, it, surge_va)).max()
   Draw {
     va: run.check.load_va + surge_va,
-    further_loss: worst - voltage.loss_in_cable(network, run.to, surge_va),
+    further_loss: worst - voltage.loss_in_cable(plan, run.to, surge_va),
   }
 }
 
@@ -78,8 +86,8 @@ fn Draw.millivolts(self, gauge: Gauge, metres: Size) -> Int {
 }
 
 // The least that's left, running and starting, with the generator at `spot`.
-fn Branch.millivolts_from(self, spot: Spot) -> (Int, Int) {
-  metres = voltage.metres_to_rent(spot.distance_to(@anchor.spot()) + @rest)
+fn Branch.millivolts_from(self, spot: Spot, store: Store) -> (Int, Int) {
+  metres = store.metres_for(voltage.metres_to_reach(spot.distance_to(@anchor.spot()) + @rest))
   var starting = voltage.supply_millivolts
   for draw in @starts { starting = min(starting, draw.millivolts(@gauge, metres)) }
   (@running.millivolts(@gauge, metres), starting)
@@ -99,7 +107,7 @@ pub fn Siting.outcome(self, at: Spot) -> Outcome {
   engine = Engine { id: 0, at, energy: @energy }
   var running = voltage.supply_millivolts, starting = voltage.supply_millivolts
   for branch in @branches {
-    (runs_on, starts_on) = branch.millivolts_from(at)
+    (runs_on, starts_on) = branch.millivolts_from(at, @store)
     (running, starting) = (min(running, runs_on), min(starting, starts_on))
   }
 
@@ -139,7 +147,7 @@ pub fn Siting.margin(self, at: Spot) -> F64 {
 pub fn Siting.suits(self, at: Spot) -> Bool {
   // On a large field most spots are too far for some cable, which is quick to find.
   for branch in @branches {
-    (running, starting) = branch.millivolts_from(at)
+    (running, starting) = branch.millivolts_from(at, @store)
     if spare_millivolts(running, starting) < 0 { return false }
   }
 

@@ -69,15 +69,17 @@ test "a forecast has the plain version's weakest voltage, in any layout" (
   layout: Layout,
   to: (plain.Across, plain.Down),
 ) {
-  plan = plain.plan_of(layout.pieces())
+  lengths = layout.each_stock()
+  plan = plain.plan_of(layout.pieces(), lengths)
   forecast = Siting.of(plan, Survey.of(plan), 1) else return
   moved = Layout { ..layout, at: to }.pieces()
   fed = List
     .filled_by(moved.size, index => index)
     .filter(index => moved[index].role is :appliance(_, _) and plain.source(moved, index) == 0)
-  expect fed.filter_map(index => plain.millivolts(moved, index)).min()
+  expect fed.filter_map(index => plain.millivolts(moved, lengths, index)).min()
     == forecast.outcome(at(to.0, to.1).spot()).millivolts
-  expect (fed.filter_map(index => plain.starting_millivolts(moved, index)).min() else 230_000)
+  expect (fed.filter_map(index => plain.starting_millivolts(moved, lengths, index)).min()
+      else 230_000)
     == forecast.outcome(at(to.0, to.1).spot()).starting_millivolts
 }
 
@@ -92,7 +94,8 @@ test "a spot that suits both still isn't hatched within 6 m of a canopy" {
 }
 
 test "a suggested spot is quiet, safe and near enough in any layout" (layout: Layout) {
-  var plan = plain.plan_of(layout.pieces())
+  lengths = layout.each_stock()
+  var plan = plain.plan_of(layout.pieces(), lengths)
   plan.ground.paths.push(ground.GuestPath { corners: [at(0, 47), at(80, 47)] })
   forecast = Siting.of(plan, Survey.of(plan), 1) else return
   spot = forecast.best_spot() else return
@@ -109,22 +112,23 @@ test "a suggested spot is quiet, safe and near enough in any layout" (layout: La
 }
 
 // Whether the plain version has nothing against where the first piece, a generator, stands.
-fn is_plainly_good(pieces: [plain.Piece]) -> Bool {
+fn is_plainly_good(pieces: [plain.Piece], lengths: [stock.Length]) -> Bool {
   for index, piece in pieces {
     if plain.has_someone_in_the_open(piece) and plain.distance(piece.at, pieces[0].at) < 6.0 {
       return false
     }
 
     if piece.role is not :appliance(_, _) or plain.source(pieces, index) != 0 { continue }
-    if plain.millivolts(pieces, index) is some(0..=218_499) { return false }
-    if plain.starting_millivolts(pieces, index) is some(0..=195_499) { return false }
+    if plain.millivolts(pieces, lengths, index) is some(0..=218_499) { return false }
+    if plain.starting_millivolts(pieces, lengths, index) is some(0..=195_499) { return false }
   }
 
   plain.decibels(pieces) <= 60.0 and not plain.is_by_the_canopy(pieces[0])
 }
 
 test "a spot suits just when the plain version has nothing against it" (layout: Layout) {
-  plan = plain.plan_of(layout.pieces())
+  lengths = layout.each_stock()
+  plan = plain.plan_of(layout.pieces(), lengths)
   forecast = Siting.of(plan, Survey.of(plan), 1) else return
   for x in 0..=80 by 8 {
     for y in 0..=50 by 5 {
@@ -132,8 +136,8 @@ test "a spot suits just when the plain version has nothing against it" (layout: 
 
       // The two work out the noise in different ways, so they may round a tie differently.
       if plain.decibels(moved).is_near(60.0, 1e-9) { continue }
-      expect (forecast.margin(at(x, y).spot()) >= 0.0) == is_plainly_good(moved)
-      expect forecast.suits(at(x, y).spot()) == is_plainly_good(moved)
+      expect (forecast.margin(at(x, y).spot()) >= 0.0) == is_plainly_good(moved, lengths)
+      expect forecast.suits(at(x, y).spot()) == is_plainly_good(moved, lengths)
     }
   }
 }

@@ -6,8 +6,7 @@ pub const most_lengths = 8
 pub type Length = Int where 5 <= it <= 200
 pub type Lengths = List<Length> where it.size <= most_lengths
 
-// `lengths` has the longest first. `swaps[n]` is the fewest swaps that save just n metres, if any
-// do.
+// `lengths` has the longest first. `swaps[n]` is the fewest swaps that save just n metres, if any.
 pub type Store { pub readonly lengths: List<Length>, swaps: List<Size?> }
   claim every length in @lengths { length <= @lengths[0] }
   claim every saving in 1..@swaps.size { @swaps[saving] != 0 }

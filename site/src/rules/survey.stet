@@ -11,12 +11,15 @@ import ./voltage { Grade }
 
 pub data Supply { key id: Id, name: Text, housing: Housing, sizing: Sizing }
 
-// A cable as it's laid. Its tag, such as C3, is how the map and the lists refer to it.
+// A cable as it's laid. Its tag, such as C3, is how the map and the lists refer to it. It's
+// rented as `pieces`, which come to `metres`.
 pub data Run {
   key to: Id,
   from: Id,
   tag: Text,
   line: List<Point>,
+  needed_metres: Size,
+  pieces: List<Size>,
   metres: Int,
   check: CableCheck,
   loss_millivolts: Int,
@@ -64,8 +67,10 @@ pub fn Survey.of(plan: Plan) -> Survey {
       and it.source == network.source_of(it.to)
       and it.check == load.check_cable(network, it.to)
       and it.line == network.line_to(it.to)
-      and it.metres == voltage.cable_metres(network, it.to)
-      and it.loss_millivolts == voltage.loss_in_cable(network, it.to)
+      and it.needed_metres == voltage.needed_metres(plan, it.to)
+      and it.pieces == plan.quote.store().pieces_for(it.needed_metres)
+      and it.metres == voltage.cable_metres(plan, it.to)
+      and it.loss_millivolts == voltage.loss_in_cable(plan, it.to)
       and identical(it.crossings, crossings(it.line, plan.ground.paths))
   }
 
@@ -77,8 +82,8 @@ pub fn Survey.of(plan: Plan) -> Survey {
   claim every it in result.stations {
     it.equipment == network.equipment.get(it.id)
       and it.source == network.source_of(it.id)
-      and it.millivolts == voltage.millivolts_at(network, it.id)
-      and it.starting_millivolts == voltage.starting_millivolts_at(network, it.id)
+      and it.millivolts == voltage.millivolts_at(plan, it.id)
+      and it.starting_millivolts == voltage.starting_millivolts_at(plan, it.id)
   }
 
   claim (result.decibels is none) == result.supplies.is_empty()
@@ -87,7 +92,7 @@ pub fn Survey.of(plan: Plan) -> Survey {
   Survey {
     supplies: supplies(plan.network),
     runs: runs(plan),
-    stations: stations(plan.network),
+    stations: stations(plan),
     decibels: if engines.is_empty() {
       none
     } else {
@@ -105,13 +110,14 @@ fn supplies(network: Network) -> List<Supply> {
   })
 }
 
-fn stations(network: Network) -> List<Station> {
+fn stations(plan: Plan) -> List<Station> {
+  network = plan.network
   network.equipment.keys().map(id => Station {
     id,
     equipment: network.equipment[id],
     source: network.source_of(id),
-    millivolts: voltage.millivolts_at(network, id),
-    starting_millivolts: voltage.starting_millivolts_at(network, id),
+    millivolts: voltage.millivolts_at(plan, id),
+    starting_millivolts: voltage.starting_millivolts_at(plan, id),
   })
 }
 
@@ -127,13 +133,16 @@ fn runs(plan: Plan) -> List<Run> {
 fn run_to(plan: Plan, to: Id, tag: Str) -> Run {
   network = plan.network
   line = network.line_to(to)
+  needed_metres = voltage.needed_metres(plan, to)
   Run {
     to,
     from: network.wiring.feeds[to].cable.from,
     tag,
-    metres: voltage.cable_metres(network, to),
+    needed_metres,
+    pieces: plan.quote.store().pieces_for(needed_metres),
+    metres: voltage.cable_metres(plan, to),
     check: load.check_cable(network, to),
-    loss_millivolts: voltage.loss_in_cable(network, to),
+    loss_millivolts: voltage.loss_in_cable(plan, to),
     source: network.source_of(to),
     crossings: crossings(line, plan.ground.paths),
     line,
@@ -147,6 +156,12 @@ pub fn Survey.supply(self, id: Id) -> Supply? { @supplies.first_where(it => it.i
 pub fn Survey.run_to(self, to: Id) -> Run? { @runs.first_where(it => it.to == to) }
 
 pub fn Survey.name_of(self, id: Id) -> Text { @station(id)?.equipment.name else "" }
+
+// Such as "50 m", or "60 m (50 + 10)".
+pub fn Run.length(self) -> Text {
+  if @pieces.size == 1 { return "{@metres} m" }
+  "{@metres} m ({@pieces.map(it => "{it}").join(" + ")})"
+}
 
 pub fn Run.ramp_metres(self) -> Int {
   // There's enough for any one crossing, with some left for each of the others.

@@ -48,16 +48,18 @@ test "a cable needs a ramp for each time that it's on a path" {
 }
 
 test "a survey has the plain version's lengths, voltages and noise" (layout: Layout) {
+  lengths = layout.each_stock()
   pieces = layout.pieces()
-  survey = Survey.of(plain.plan_of(pieces))
+  survey = Survey.of(plain.plan_of(pieces, lengths))
   expect survey.decibels is some(level) and level.is_near(plain.decibels(pieces), 1e-9)
   for index in 0..pieces.size {
     id = index + 1
     expect survey.name_of(id) == "P{index}"
-    expect survey.station(id)?.millivolts == plain.millivolts(pieces, index)
-    expect survey.station(id)?.starting_millivolts == plain.starting_millivolts(pieces, index)
+    expect survey.station(id)?.millivolts == plain.millivolts(pieces, lengths, index)
+    expect survey.station(id)?.starting_millivolts
+      == plain.starting_millivolts(pieces, lengths, index)
     expect survey.run_to(id)?.metres
-      == plain.feeder(pieces, index).map(_ => plain.metres(pieces, index))
+      == plain.feeder(pieces, index).map(_ => plain.metres(pieces, lengths, index))
     if pieces[index].role is :generator(_, _) {
       expect survey.supply(id)?.sizing.needed_va() == plain.needed(pieces, index)
     }

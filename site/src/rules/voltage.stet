@@ -4,7 +4,7 @@ import ./catalog { Gauge }
 import ./equipment { Id }
 import ./geometry
 import ./load { check_cable, supply_volts }
-import ./network { Network }
+import ./plan { Plan }
 
 pub const supply_millivolts = supply_volts * 1000
 
@@ -25,13 +25,18 @@ pub fn grade(millivolts: Int) -> Grade {
   if millivolts >= least_millivolts { :warning } else { :bad }
 }
 
-// The cable to rent for a line of this length on the ground.
-pub fn metres_to_rent(length: F64) -> Size {
+// The cable that's needed for a line of this length on the ground.
+pub fn metres_to_reach(length: F64) -> Size {
   geometry.metres(length).ceil().to_int_clamped(0, 1 << 32) + slack_metres
 }
 
-pub fn cable_metres(network: Network, to: Id) -> Size {
-  metres_to_rent(geometry.length_of(network.line_to(to)))
+pub fn needed_metres(plan: Plan, to: Id) -> Size {
+  metres_to_reach(geometry.length_of(plan.network.line_to(to)))
+}
+
+// The whole length that's rented, all of which loses voltage.
+pub fn cable_metres(plan: Plan, to: Id) -> Size {
+  plan.quote.store().metres_for(needed_metres(plan, to))
 }
 
 // Ohm's law: the current, which is `va / 230`, times the cable's resistance.
@@ -43,55 +48,55 @@ pub fn loss_millivolts(va: Int, gauge: Gauge, metres: Size) -> Int {
 
 // The loss in the cable to `to`, which is nothing if it has none. A surge adds to the cable's load,
 // but doesn't change its size.
-pub fn loss_in_cable(network: Network, to: Id, surge_va: Size = 0) -> Int {
-  spec checked = check_cable(network, to)
-  claim if network.wiring.cable_to(to) is not none {
-    result == loss_millivolts(checked.load_va + surge_va, checked.gauge, cable_metres(network, to))
+pub fn loss_in_cable(plan: Plan, to: Id, surge_va: Size = 0) -> Int {
+  spec checked = check_cable(plan.network, to)
+  claim if plan.network.wiring.cable_to(to) is not none {
+    result == loss_millivolts(checked.load_va + surge_va, checked.gauge, cable_metres(plan, to))
   }
 
   claim result >= 0
 
-  if network.wiring.cable_to(to) is none { return 0 }
-  check = check_cable(network, to)
-  loss_millivolts(check.load_va + surge_va, check.gauge, cable_metres(network, to))
+  if plan.network.wiring.cable_to(to) is none { return 0 }
+  check = check_cable(plan.network, to)
+  loss_millivolts(check.load_va + surge_va, check.gauge, cable_metres(plan, to))
 }
 
 // The loss in all the cables between `id` and the head of its circuit.
-pub fn total_loss(network: Network, id: Id, surge_va: Size = 0) -> Int {
+pub fn total_loss(plan: Plan, id: Id, surge_va: Size = 0) -> Int {
   claim result >= 0
 
-  network.wiring.upstream_of(id).sum(to => loss_in_cable(network, to, surge_va))
-    + loss_in_cable(network, id, surge_va)
+  plan.network.wiring.upstream_of(id).sum(to => loss_in_cable(plan, to, surge_va))
+    + loss_in_cable(plan, id, surge_va)
 }
 
-pub fn millivolts_at(network: Network, id: Id) -> Int? {
-  claim (result is none) == (network.source_of(id) is none)
-  claim if result is some(millivolts) { millivolts == max(0, 230_000 - total_loss(network, id)) }
+pub fn millivolts_at(plan: Plan, id: Id) -> Int? {
+  claim (result is none) == (plan.network.source_of(id) is none)
+  claim if result is some(millivolts) { millivolts == max(0, 230_000 - total_loss(plan, id)) }
 
-  if network.source_of(id) is none { return none }
-  max(0, supply_millivolts - total_loss(network, id))
+  if plan.network.source_of(id) is none { return none }
+  max(0, supply_millivolts - total_loss(plan, id))
 }
 
 // What a motor gets as it starts, while all else runs. It's none for anything but a powered motor.
-pub fn starting_millivolts_at(network: Network, id: Id) -> Int? {
-  spec surge = network.equipment.get(id)?.surge_va() else 0
-  claim (result is none) == (surge == 0 or network.source_of(id) is none)
+pub fn starting_millivolts_at(plan: Plan, id: Id) -> Int? {
+  spec surge = plan.network.equipment.get(id)?.surge_va() else 0
+  claim (result is none) == (surge == 0 or plan.network.source_of(id) is none)
   claim if result is some(millivolts) {
-    millivolts == max(0, 230_000 - total_loss(network, id, surge))
+    millivolts == max(0, 230_000 - total_loss(plan, id, surge))
   }
 
-  surge_va = try network.equipment.get(id)?.surge_va()
-  if surge_va == 0 or network.source_of(id) is none { return none }
-  max(0, supply_millivolts - total_loss(network, id, surge_va))
+  surge_va = try plan.network.equipment.get(id)?.surge_va()
+  if surge_va == 0 or plan.network.source_of(id) is none { return none }
+  max(0, supply_millivolts - total_loss(plan, id, surge_va))
 }
 
-pub proof fn each_cable_takes_its_loss(network: Network, from: Id, to: Id, surge_va: Size) {
-  require network.wiring.feeder_of(to) == from
-  claim total_loss(network, to, surge_va)
-    == total_loss(network, from, surge_va) + loss_in_cable(network, to, surge_va)
-  claim total_loss(network, to) == total_loss(network, from) + loss_in_cable(network, to)
-  claim if millivolts_at(network, to) is some(far) {
-    millivolts_at(network, from) is some(near) and far <= near
+pub proof fn each_cable_takes_its_loss(plan: Plan, from: Id, to: Id, surge_va: Size) {
+  require plan.network.wiring.feeder_of(to) == from
+  claim total_loss(plan, to, surge_va)
+    == total_loss(plan, from, surge_va) + loss_in_cable(plan, to, surge_va)
+  claim total_loss(plan, to) == total_loss(plan, from) + loss_in_cable(plan, to)
+  claim if millivolts_at(plan, to) is some(far) {
+    millivolts_at(plan, from) is some(near) and far <= near
   }
 }
 
@@ -100,8 +105,8 @@ pub proof fn longer_cable_never_loses_less(va: Size, gauge: Gauge, short: Size, 
   claim loss_millivolts(va, gauge, short) <= loss_millivolts(va, gauge, long)
 }
 
-pub proof fn a_generator_gives_230_volts(network: Network, id: Id, surge_va: Size) {
-  require network.is_generator(id)
-  claim total_loss(network, id, surge_va) == 0
-  claim millivolts_at(network, id) == 230_000
+pub proof fn a_generator_gives_230_volts(plan: Plan, id: Id, surge_va: Size) {
+  require plan.network.is_generator(id)
+  claim total_loss(plan, id, surge_va) == 0
+  claim millivolts_at(plan, id) == 230_000
 }

@@ -61,10 +61,7 @@ pub view FindingList(found: [Finding]) {
           <button class="plain finding" on.click={tools.show(finding.part)}>{finding.text}</button>
         }
         if finding.remedy is some(remedy) {
-          <button
-            class="small remedy"
-            on.click={editor.change(it => remedy.apply(edit it.network))}
-          >
+          <button class="small remedy" on.click={editor.change(it => remedy.apply(edit it))}>
             {remedy_label(remedy)}
           </button>
         }

@@ -73,7 +73,7 @@ view LooseCable(start: Id?, rest: [Point], scale: F64) {
       id="loose-length"
       transform="translate({end.x} {F64(end.y) - 24.0 * scale}) scale({scale})"
     >
-      "{voltage.metres_to_rent(geometry.length_of(line))} m"
+      "{voltage.metres_to_reach(geometry.length_of(line))} m"
     </text>
   }
 }

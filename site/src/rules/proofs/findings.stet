@@ -5,14 +5,14 @@ pub proof fn starved_appliances_are_listed(plan: Plan, id: Id) {
   claim if plan.network.equipment.get(id)?.kind is some(:appliance(_))
       and Survey.of(plan) returns survey
       and findings(plan, survey) returns found {
-    match voltage.millivolts_at(plan.network, id) {
+    match voltage.millivolts_at(plan, id) {
       none => mentions(found, :equipment(id), :bad, "No power reaches")
       some(gets) => gets >= 218_500
         or mentions(found, :equipment(id), if gets < 207_000 { :bad } else { :warning }, "Only")
     }
   }
 
-  claim if voltage.starting_millivolts_at(plan.network, id) is some(gets)
+  claim if voltage.starting_millivolts_at(plan, id) is some(gets)
       and Survey.of(plan) returns survey
       and findings(plan, survey) returns found {
     gets >= 195_500 or mentions(found, :equipment(id), :bad, "would start on only")
@@ -70,7 +70,7 @@ pub proof fn all_clear_can_be_trusted(plan: Plan, id: Id) {
       and findings(plan, survey) returns found
       and found.is_empty() {
     match network.equipment.get(id)?.kind {
-      some(:appliance(_)) => voltage.millivolts_at(network, id) is some(gets) and gets >= 218_500
+      some(:appliance(_)) => voltage.millivolts_at(plan, id) is some(gets) and gets >= 218_500
       some(:generator(generator)) => not is_near_people(plan, id)
         and every other, it in network.equipment {
           not network.wiring.leads(id, other)
@@ -87,7 +87,7 @@ pub proof fn all_clear_can_be_trusted(plan: Plan, id: Id) {
       and Survey.of(plan) returns survey
       and findings(plan, survey) returns found
       and found.is_empty() {
-    voltage.starting_millivolts_at(network, id) is some(gets) and gets >= 195_500
+    voltage.starting_millivolts_at(plan, id) is some(gets) and gets >= 195_500
   }
 
   starved_appliances_are_listed(plan, id)

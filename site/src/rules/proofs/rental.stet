@@ -8,10 +8,8 @@ pub proof fn each_appliance_has_one_true_row(plan: Plan, id: Id) {
     rows.count(it => it.id == id) == 1
       and rows.any(
         it => it.id == id
-          and it.check == verdict_on(
-            voltage.millivolts_at(plan.network, id),
-            voltage.starting_millivolts_at(plan.network, id),
-          )
+          and it.check
+            == verdict_on(voltage.millivolts_at(plan, id), voltage.starting_millivolts_at(plan, id))
       )
   }
 
