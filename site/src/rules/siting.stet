@@ -16,8 +16,16 @@ import ./crossings
 const fence_clearance = 25.0
 
 // A cable that leaves the generator. Its first leg goes to `anchor`, and the `rest` of it is fixed.
-// It has a draw for everything running, and one for each size of surge among its motors.
-data Branch { anchor: Point, rest: F64, gauge: Gauge, running: Draw, starts: List<Draw> }
+// It has a draw for everything running, and one for each size of surge among its motors. All of
+// those get enough so long as it covers at most `most_metres` of ground.
+data Branch {
+  anchor: Point,
+  rest: F64,
+  gauge: Gauge,
+  running: Draw,
+  starts: List<Draw>,
+  most_metres: Int = -1,
+}
 
 // A load on a branch, and the most that an appliance then loses after that cable's end.
 data Draw { va: Int, further_loss: Int }
@@ -64,13 +72,28 @@ fn Branch.of(plan: Plan, run: Run) -> Branch? {
     )
   }
 
-  Branch {
+  var branch = Branch {
     anchor: run.line[1],
     rest: geometry.length_of(run.line[1..]),
     gauge: run.check.gauge,
     running: try Draw.of(plan, run, fed, 0),
     starts,
   }
+
+  // A cable that needs more is never rented shorter, so the limit can be found by halving.
+  store = plan.quote.store()
+  var too_far = voltage.metres_to_reach(branch.rest) + plan.ground.width + plan.ground.depth
+  while branch.most_metres + 1 < too_far {
+    metres = (branch.most_metres + too_far) / 2
+    (running, starting) = branch.millivolts_over(F64(metres * geometry.per_metre), store)
+    if spare_millivolts(running, starting) >= 0 {
+      branch.most_metres = metres
+    } else {
+      too_far = metres
+    }
+  }
+
+  branch
 }
 
 fn Draw.of(plan: Plan, run: Run, appliances: [Id], surge_va: Size) -> Draw? {
@@ -85,9 +108,15 @@ fn Draw.millivolts(self, gauge: Gauge, metres: Size) -> Int {
   max(0, voltage.supply_millivolts - voltage.loss_millivolts(@va, gauge, metres) - @further_loss)
 }
 
-// The least that's left, running and starting, with the generator at `spot`.
-fn Branch.millivolts_from(self, spot: Spot, store: Store) -> (Int, Int) {
-  metres = store.metres_for(voltage.metres_to_reach(spot.distance_to(@anchor.spot()) + @rest))
+fn Branch.length_from(self, spot: Spot) -> F64 { spot.distance_to(@anchor.spot()) + @rest }
+
+fn Branch.spare_metres(self, spot: Spot) -> F64 {
+  F64(@most_metres) - geometry.metres(@length_from(spot))
+}
+
+// The least that's left, running and starting, if it covers this length of ground.
+fn Branch.millivolts_over(self, length: F64, store: Store) -> (Int, Int) {
+  metres = store.metres_for(voltage.metres_to_reach(length))
   var starting = voltage.supply_millivolts
   for draw in @starts { starting = min(starting, draw.millivolts(@gauge, metres)) }
   (@running.millivolts(@gauge, metres), starting)
@@ -103,20 +132,19 @@ pub fn Siting.are_others_too_loud(self) -> Bool {
   noise.decibels(@others_energy) >= noise.quiet_decibels
 }
 
-pub fn Siting.outcome(self, at: Spot) -> Outcome {
+fn Siting.decibels_from(self, at: Spot) -> F64 {
   engine = Engine { id: 0, at, energy: @energy }
+  noise.decibels(engine.energy_at(@ground.couple()) + @others_energy)
+}
+
+pub fn Siting.outcome(self, at: Spot) -> Outcome {
   var running = voltage.supply_millivolts, starting = voltage.supply_millivolts
   for branch in @branches {
-    (runs_on, starts_on) = branch.millivolts_from(at, @store)
+    (runs_on, starts_on) = branch.millivolts_over(branch.length_from(at), @store)
     (running, starting) = (min(running, runs_on), min(starting, starts_on))
   }
 
-  Outcome {
-    at,
-    decibels: noise.decibels(engine.energy_at(@ground.couple()) + @others_energy),
-    millivolts: running,
-    starting_millivolts: starting,
-  }
+  Outcome { at, decibels: @decibels_from(at), millivolts: running, starting_millivolts: starting }
 }
 
 // The decibels or the volts that there are to spare, whichever is least.
@@ -128,7 +156,11 @@ fn Outcome.spare(self) -> F64 {
 // The one rule for the chart, the hatching and the suggested spot. It's at least 0 where the couple
 // have quiet, everything runs and starts, and the canopies, people and paths are far enough away.
 pub fn Siting.margin(self, at: Spot) -> F64 {
-  var least = @outcome(at).spare()
+  var least = noise.quiet_decibels - @decibels_from(at)
+
+  // Voltage falls in steps with stock lengths, so it's the metres that show how near the edge is.
+  for branch in @branches { least = min(least, branch.spare_metres(at)) }
+
   for canopy in @ground.canopies {
     least = min(least, geometry.metres(canopy.bounds().distance_to(at) - fume_clearance))
   }
@@ -146,12 +178,7 @@ pub fn Siting.margin(self, at: Spot) -> F64 {
 
 pub fn Siting.suits(self, at: Spot) -> Bool {
   // On a large field most spots are too far for some cable, which is quick to find.
-  for branch in @branches {
-    (running, starting) = branch.millivolts_from(at, @store)
-    if spare_millivolts(running, starting) < 0 { return false }
-  }
-
-  @margin(at) >= 0.0
+  @branches.all(it => it.spare_metres(at) >= 0.0) and @margin(at) >= 0.0
 }
 
 // A coarse grid usually has a spot. If it hasn't, every place where a generator can be put is

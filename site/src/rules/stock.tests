@@ -37,3 +37,10 @@ test "the pieces are the plain version's, for every choice among some short leng
     for needed in 1..=60 { expect pieces(lengths, needed) == plain.cut(lengths, needed) }
   }
 }
+
+test "a cable that needs more is never rented shorter" (lengths: Lengths) {
+  store = Store.of(lengths)
+  for needed in 1..1000 {
+    expect store.metres_for(needed) <= store.metres_for(needed + 1)
+  }
+}

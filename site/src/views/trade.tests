@@ -98,12 +98,25 @@ test "the chart isn't shaded beside a band in the open, and the suggested spot i
   expect text_of(tab, ".all-clear") == "All clear. Let the music play."
 }
 
+fn hatching_ends_at(tab: BrowserTab) -> Int? {
+  corners = (tab.attribute(css("#zone"), "d") else "").replace("M", "L").replace("z", "").split('L')
+  corners.list().filter_map(it => it.cut(' ').0.to_int()).max()
+}
+
 // The van starts on 196.5 V through 27 m of cable, and on 195.3 V through 28 m.
 test "the hatching ends where a motor would be hard to start" {
   tab = select_generator(generator_feeding(70, 45, appliance(:cooling_van, 28, 45)))
-  corners = (tab.attribute(css("#zone"), "d") else "").replace("M", "L").replace("z", "").split('L')
-  rightmost = corners.list().filter_map(it => it.cut(' ').0.to_int()).max()
-  expect rightmost is some(520..=530)
+  expect hatching_ends_at(tab) is some(520..=530)
+}
+
+// A piece of 25 m covers 22 m of ground. One of 50 m leaves the band 216.9 V.
+test "the hatching ends where a longer stock length would be needed, on a field of any size" {
+  var plan = generator_feeding(70, 45, appliance(:live_band, 47, 45))
+  plan.quote.lengths = [10, 25, 50]
+  if each(false, true) { plan.resize(200, 200) }
+  tab = select_generator(plan)
+  expect hatching_ends_at(tab) == 690
+  expect text_of(tab, ".trade .volts .figure") == "216.9 V"
 }
 
 // Wherever the generator is quiet enough, it's under a canopy.
