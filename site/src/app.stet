@@ -5,6 +5,7 @@ import widgets/tabs
 import widgets/toasts
 import ./state/commands { Screen }
 import ./views/plan_menu { PlanMenu }
+import ./views/quote_form { QuoteForm }
 import ./views/sheet { Sheet }
 import ./views/workspace { Workspace }
 
@@ -51,6 +52,7 @@ view Page() {
       <tabs.Panel id="screens" class="screen">
         match commands.screen {
           :ground => <Workspace/>
+          :quote => <QuoteForm/>
           :rental => <Sheet/>
         }
       </tabs.Panel>

@@ -54,3 +54,20 @@ pub fn drag(tab: BrowserTab, from: (F64, F64), to: (F64, F64)) {
 pub fn meter(tab: BrowserTab, name: Str) -> Text { tab.texts(css("#meter-{name} strong")).join("") }
 
 pub fn text_of(tab: BrowserTab, selector: Str) -> Text { tab.texts(css(selector)).join(" | ") }
+
+pub fn rows(tab: BrowserTab, label: Str) -> List<Text> {
+  tab.texts(css("table[aria-label='{label}'] tbody tr:has(span)"))
+}
+
+// What the panel says, once nothing is selected.
+pub fn checks(tab: BrowserTab) -> Text {
+  if tab.is_visible("All checks") { tab.click("All checks") }
+  text_of(tab, ".finding, .all-clear")
+}
+
+// Fills in one field of the quote, and goes back to the ground plan.
+pub fn enter_in_quote(tab: BrowserTab, field: Str, typed: Str) {
+  tab.click("Quote")
+  tab.type(field, typed)
+  tab.click("Ground plan")
+}

@@ -4,12 +4,14 @@ import unicode
 import ./catalog { Watts }
 import ./equipment { Count }
 import ./ground { CanopySide, FieldSide }
+import ./stock { Length, Lengths }
 
 pub table Limits | least: Int | most: Int {
   watts          | 1          | 20_000
   count          | 1          | 50
   canopy_side    | 2          | 30
   field_side     | 30         | 200
+  stock_length   | 5          | 200
 }
 
 pub fn Limits.allow(self, number: Int) -> Bool { @least <= number <= @most }
@@ -20,6 +22,7 @@ claim every number: Int {
     and Limits.count.allow(number) == (Count.of(number) is not none)
     and Limits.canopy_side.allow(number) == (CanopySide.of(number) is not none)
     and Limits.field_side.allow(number) == (FieldSide.of(number) is not none)
+    and Limits.stock_length.allow(number) == (Length.of(number) is not none)
 }
 
 pub fn Limits.read(self, typed: Str) -> Int? {
@@ -32,6 +35,20 @@ pub fn Limits.read(self, typed: Str) -> Int? {
 pub fn Limits.refusal(self, label: Str) -> Text {
   "{label} takes a whole number from {@least.with_commas()} to {@most.with_commas()}."
 }
+
+// Commas or spaces come between them. They're kept from the shortest up, and each just once.
+pub fn read_lengths(typed: Str) -> Lengths? {
+  var lengths = List<Length>()
+  spaced = unicode.trim(typed).replace(",", " ")
+  for word in spaced.words() {
+    length: Length = try Limits.stock_length.read(word)
+    if not lengths.has(length) { lengths.push(length) }
+  }
+
+  Lengths.of(lengths.sorted())
+}
+
+pub const lengths_refusal = "Stock lengths takes up to {stock.most_lengths} whole numbers from {Limits.stock_length.least} to {Limits.stock_length.most}, such as 10, 25, 50."
 
 // It may be in any script's digits, and have a comma between its thousands.
 fn whole_number(typed: Str) -> Int? {
@@ -51,4 +68,16 @@ test whole_number {
   "1,5"                  => none
   "1.5"                  => none
   "99999999999999999999" => none
+}
+
+test read_lengths {
+  "50, 10 25,10"          => [10, 25, 50]
+  "5,200"                 => [5, 200]
+  " "                     => []
+  "5 6 7 8 9 10 11 12 5"  => [5, 6, 7, 8, 9, 10, 11, 12]
+  "5 6 7 8 9 10 11 12 13" => none
+  "10, 4"                 => none
+  "201"                   => none
+  "12.5"                  => none
+  "10, long"              => none
 }

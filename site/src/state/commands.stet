@@ -19,6 +19,7 @@ pub const all: List<Command<Order>> = [
 
 pub table Screen | label: Str {
   ground         | "Ground plan"
+  quote          | "Quote"
   rental         | "Rental list"
 }
 
@@ -33,7 +34,7 @@ pub fn open(next: Screen) {
 }
 
 pub fn run(order: Order) {
-  if @screen == :rental and order is not :undo | :redo { return }
+  if @screen != :ground and order is not :undo | :redo { return }
   match order {
     :undo => if tools.is_drawing {
       tools.take_back()

@@ -10,3 +10,6 @@ h3 { margin: 0 0 4px; font: 600 13px var(--font-sans) }
 .capacity b { position: absolute; inset-block: -3px; width: 2px; translate: -1px; background: var(--foreground) }
 
 .keyed::before { content: ""; flex: none; width: 9px; height: 9px; border-radius: 2px; background: var(--share) }
+
+/* A cable may have many pieces. */
+.lengths :global(dd) { white-space: normal; text-align: end }

@@ -154,6 +154,10 @@ view CableSum(run: Run) {
     it => it.equipment.is_appliance() and wiring.supplies(run.to, it.id)
   )
 
+  <dl class="facts lengths">
+    <Fact label="Needs, with slack" figure="{run.needed_metres} m"/>
+    <Fact label="Rented" figure={run.length()}/>
+  </dl>
   <div>
     <h3>"{run.tag} is {run.metres} m long, and carries"</h3>
     <dl class="facts carried">

@@ -29,7 +29,9 @@ view Schedule<T: Fields + Owned + Copy>(
   >
     view cell(row, field) {
       text = @table.cell_text(row, field)
-      <span class.flagged={field == "check" and text != "OK"}>{text}</span>
+      <span class.pieces={field == "length"} class.flagged={field == "check" and text != "OK"}>
+        {text}
+      </span>
     }
   </data_table.Table>
 }

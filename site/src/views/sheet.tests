@@ -4,13 +4,9 @@ import ../rules/ground
 import ../rules/wiring
 import ../rules/helpers { appliance, at, board }
 import ../rules/plan { Plan }
-import ../steps { click_at, drag, generator_feeding, one_band, open_plan }
+import ../steps { click_at, drag, generator_feeding, one_band, open_plan, rows }
 
 with test_tabs
-
-fn rows(tab: BrowserTab, label: Str) -> List<Text> {
-  tab.texts(css("table[aria-label='{label}'] tbody tr:has(span)"))
-}
 
 // The band's plan, with a van and two freezers behind a board, a path, and a fan with no cable.
 fn open_sheet() -> BrowserTab {

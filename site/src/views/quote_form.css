@@ -1,0 +1,17 @@
+.quote {
+  display: grid;
+  grid-template-columns: minmax(0, 1fr);
+  gap: 20px;
+  max-width: 920px;
+  margin: 20px auto;
+  padding: clamp(14px, 4vw, 44px);
+  background: var(--card);
+  border: 1px solid var(--border);
+  border-radius: 10px;
+}
+
+h2 { margin: 0; font: italic 700 26px var(--font-heading) }
+.muted { margin: 4px 0 0; font-size: 12.5px }
+.quote :global(input) { width: 100%; min-width: 0 }
+
+.terms { display: grid; grid-template-columns: repeat(auto-fill, minmax(220px, 1fr)); align-items: start; gap: 12px 20px }

@@ -1,0 +1,113 @@
+import test_tabs { css }
+import ../rules/helpers { appliance, at }
+import ../steps {
+  checks, click_at, drag, enter_in_quote, generator_feeding, meter, one_band, open_plan, rows,
+  text_of,
+}
+
+with test_tabs
+
+const all_clear = "All clear. Let the music play."
+
+type Way = thicken | move | good_spot | undo
+
+test "a stock length starves the band, and each way out leaves the plan all clear" {
+  set_time_limit(120s)
+  tab = open_plan(generator_feeding(70, 45, appliance(:live_band, 47, 45)))
+  expect meter(tab, "band") == "223.2 V" and checks(tab) == all_clear
+  enter_in_quote(tab, "Stock lengths in m", "10, 25, 50")
+  expect checks(tab) == "Only 216.9 V reaches Live band."
+  match Way.all[each(0..Way.all.size)] {
+    :thicken => {
+      tab.click("Use thicker cable")
+      expect meter(tab, "band") == "221.5 V"
+      tab.click("Rental list")
+      expect rows(tab, "Cables") == ["C1 Gen → Live band 50 m 6 mm² 21.8 A 32 A 8.5 V OK"]
+      tab.click("Ground plan")
+    }
+    :move => {
+      drag(tab, (70.0, 45.0), (69.0, 45.0))
+      expect meter(tab, "band") == "223.4 V"
+    }
+    :good_spot => {
+      click_at(tab, 70.0, 45.0)
+      tab.click("Move it to a good spot")
+    }
+    :undo => {
+      tab.click("Undo")
+      expect meter(tab, "band") == "223.2 V"
+    }
+  }
+
+  expect checks(tab) == all_clear
+}
+
+test "a stock length makes the van hard to start, after a reload too" {
+  var plan = generator_feeding(70, 45, appliance(:cooling_van, 40, 45))
+  plan.network.set_gauge(2, :mm_4)
+  tab = open_plan(plan)
+  tab.click("Rental list")
+  expect rows(tab, "Appliances") == ["Cooling van 2,400 W Gen C1 224.8 V 204.1 V OK"]
+  enter_in_quote(tab, "Stock lengths in m", "10, 25, 50")
+  tab.reload()
+  expect meter(tab, "caterers") == "222.1 V"
+  expect checks(tab) == "Cooling van would start on only 190.8 V."
+}
+
+test "a cable's panel and its row give its pieces" {
+  set_time_limit(120s)
+  (x, needs, rented) = each(
+    (33, "31 m", "50 m"),
+    (53, "51 m", "55 m (30 + 25)"),
+    (58, "56 m", "60 m (50 + 10)"),
+    (103, "101 m", "105 m (50 + 30 + 25)"),
+  )
+  var plan = generator_feeding(5, 45, appliance(:mist_fan, x, 45))
+  plan.resize(120, 80)
+  plan.quote.lengths = [10, 25, 30, 50]
+  tab = open_plan(plan)
+  tab.focus(css(".target[aria-label='Cable C1']"))
+  expect text_of(tab, ".lengths dd") == "{needs} | {rented}"
+  tab.click("Rental list")
+  expect text_of(tab, "table[aria-label=Cables] td:nth-child(3)") == rented
+}
+
+test "a cable of many pieces fits its panel and the sheet" {
+  set_time_limit(120s)
+  var plan = generator_feeding(0, 45, appliance(:mist_fan, 80, 45))
+  plan.network.bend(2, [at(0, 0)])
+  plan.quote.lengths = [5]
+  tab = open_plan(plan)
+  tab.resize(each(1280, 360), 800)
+  tab.focus(css(".target[aria-label='Cable C1']"))
+  expect not tab.overflows_horizontally(css("#panel"))
+  tab.click("Rental list")
+  expect not tab.overflows_horizontally(css("main, .schedule, .schedule td"))
+}
+
+test "refused lengths change nothing, and are told what's allowed" {
+  set_time_limit(120s)
+  var plan = one_band()
+  plan.quote.lengths = [10, 25]
+  tab = open_plan(plan)
+  tab.click("Quote")
+  for typed in ["10, 4", "10, 201", "12.5", "5, 10, 15, 20, 25, 30, 35, 40, 45"] {
+    tab.type("Stock lengths in m", typed)
+    tab.press("enter")
+    expect tab.has_text(css(".toast"), "up to 8 whole numbers from 5 to 200")
+    expect tab.value("Stock lengths in m") == "10, 25" and tab.is_disabled("Undo")
+    tab.click(css(".toast button"))
+  }
+
+  tab.type("Stock lengths in m", "25 10 25")
+  tab.press("enter")
+  expect tab.value("Stock lengths in m") == "10, 25" and tab.is_disabled("Undo")
+}
+
+test "Delete does nothing to the map while the quote is open" {
+  tab = open_plan(one_band())
+  click_at(tab, 40.0, 38.0)
+  tab.click("Quote")
+  tab.press("delete")
+  expect tab.is_disabled("Undo")
+}
