@@ -1,5 +1,6 @@
 // The rental list, and the schedules that let an electrician check it.
 import fields { Fields }
+import ./bill { Bill, Line }
 import ./equipment { Id }
 import ./findings { Finding }
 import ./load
@@ -50,66 +51,25 @@ pub GeneratorRow is Fields
 pub CableRow is Fields
 pub ApplianceRow is Fields
 
-pub fn items(survey: Survey) -> List<Item> {
-  // What's ordered is the size that was checked.
-  claim every it in survey.supplies {
-    result.any(line => line.item.starts_with("{it.sizing.frame.label} generator"))
+pub fn items(bill: Bill) -> List<Item> {
+  claim result.size == bill.lines.size
+  claim every i, it in bill.lines {
+    result[i].item == it.good.label() and result[i].quantity == "{it.quantity}"
   }
 
-  claim every it in survey.runs {
-    every piece in it.pieces {
-      result.any(line => line.item == "{piece} m of {it.check.gauge.label} cable")
-    }
-  }
-
-  generators = survey.supplies.map(
-    it => ("{it.sizing.frame.label} generator, {it.housing.label.lower_ascii()}", it.name)
-  )
-  boards = survey.stations
-    .filter(it => it.equipment.kind is :board)
-    .map(it => (board_name(survey, it.id), it.equipment.name))
-  cables = survey.runs
-    .flat_map(it => it.pieces.map(metres => (it.check.gauge, metres, it.tag)))
-    .sorted_by(((gauge, metres, _)) => (-Int(gauge), -metres))
-    .map(((gauge, metres, tag)) => ("{metres} m of {gauge.label} cable", tag))
-  tally(generators + boards + cables) + ramps(survey.runs)
+  bill.lines.map(it => Item {
+    quantity: "{it.quantity}",
+    item: it.good.label(),
+    purpose: purpose(it),
+  })
 }
 
-// A board has a way for each cable that leaves it, and takes what its own cable can carry.
-fn board_name(survey: Survey, id: Id) -> Text {
-  ways = max(1, survey.runs.count(it => it.from == id))
-  rating = survey.run_to(id).map(it => ", {it.check.gauge.amps} A") else ""
-  "Distribution board, {ways.with_noun("way", "ways")}{rating}"
-}
-
-// Things that are alike share a line, which says what each one is for.
-fn tally(things: [(Text, Text)]) -> List<Item> {
-  claim every (item, _) in things {
-    result.any(it => it.item == item and it.quantity == "{things.count(other => other.0 == item)}")
-  }
-
-  var purposes = Map<Text, List<Text>>()
-  for at, (item, purpose) in things {
-    invariant every name: Text {
-      (purposes.get(name)?.size else 0) == things[..at].count(other => other.0 == name)
-    }
-
-    purposes.get_or_insert(item, []).push(purpose)
-  }
-
-  purposes.map((item, all) => Item { quantity: "{all.size}", item, purpose: all.join(", ") })
-}
-
-fn ramps(runs: [Run]) -> List<Item> {
-  crossing = runs.filter(it => not it.crossings.is_empty())
-  if crossing.is_empty() { return [] }
-  [
-    Item {
-      quantity: "{crossing.sum(it => it.ramp_metres())}",
-      item: "Cable ramp, 1 m long",
-      purpose: crossing.map(it => it.tag).join(", "),
-    },
-  ]
+// A cable with several pieces alike is named once, as in "C1 ×2".
+fn purpose(line: Line) -> Text {
+  if line.good is not :cable(_, _) { return line.purposes.join(", ") }
+  var counts = Map<Text, Int>()
+  for tag in line.purposes { counts.get_or_insert(tag, 0) += 1 }
+  counts.map((tag, count) => if count == 1 { tag } else { "{tag} ×{count}" }).join(", ")
 }
 
 pub fn generator_rows(survey: Survey) -> List<GeneratorRow> {
@@ -221,7 +181,7 @@ pub fn message(title: Str, survey: Survey, found: [Finding]) -> Text {
   claim every it in found { result.contains(it.text) }
 
   var lines: List<Text> = ["Rental list: {title}", ""]
-  for it in items(survey) { lines.push("{it.quantity} × {it.item} ({it.purpose})") }
+  for it in items(Bill.of(survey)) { lines.push("{it.quantity} × {it.item} ({it.purpose})") }
   if not found.is_empty() { lines.extend(["", "Still to see to:"]) }
   for finding in found { lines.push("- {finding.text}") }
   lines.extend(["", "These are estimates. An electrician must check them."])

@@ -6,6 +6,8 @@ import ./plain { Layout }
 import ./stock { Length }
 import ./wiring { Cable }
 
+fn list_for(plan: Plan) -> List<Item> { items(Bill.of(Survey.of(plan))) }
+
 test "cables that are alike share a line, and a dead one is still rented" {
   var plan = Plan.empty()
   plan.add(:board, at(10, 30))
@@ -15,7 +17,7 @@ test "cables that are alike share a line, and a dead one is still rented" {
   }
 
   survey = Survey.of(plan)
-  expect items(survey) == [
+  expect list_for(plan) == [
     Item { quantity: "1", item: "Distribution board, 3 ways", purpose: "Board" },
     Item { quantity: "1", item: "15 m of 1.5 mm² cable", purpose: "C3" },
     Item { quantity: "2", item: "10 m of 1.5 mm² cable", purpose: "C1, C2" },
@@ -24,7 +26,7 @@ test "cables that are alike share a line, and a dead one is still rented" {
   expect appliance_rows(survey).map(it => it.check) == ["Unpowered", "Unpowered", "Unpowered"]
 }
 
-expect items(Survey.of(Plan.empty())).is_empty()
+expect list_for(Plan.empty()).is_empty()
 
 // A generator (1) feeds a cooling van (2) through 73 m of 1.5 mm² cable, which loses 30.5 V. The
 // cable goes straight over two paths.
@@ -79,11 +81,11 @@ test "ramps are rented for each crossing of each cable" {
   var plan = stretched()
   plan.add(:board, at(40, 45))
   plan.network.lay(2, 3, [])
-  expect items(Survey.of(plan)).last()
+  expect list_for(plan).last()
     == Item { quantity: "9", item: "Cable ramp, 1 m long", purpose: "C1, C2" }
 }
 
-// The one thing to rent for a piece, and the one for its cable.
+// What's rented for a piece of equipment and its cable.
 fn plain_order(pieces: [plain.Piece], lengths: [Length], index: Int) -> List<Text> {
   var order = List<Text>()
   gauge = plain.gauge(pieces, index)
@@ -94,18 +96,18 @@ fn plain_order(pieces: [plain.Piece], lengths: [Length], index: Int) -> List<Tex
     }
   }
 
+  ways = List.filled_by(pieces.size, other => plain.feeder(pieces, other)).count(it => it == index)
   match pieces[index].role {
     :generator(_, housing) => {
       kind = if housing == :open { "open frame" } else { "soundproof" }
       order.push("{plain.frame(pieces, index).label} generator, {kind}")
+      if ways > 1 { order.push("Splitter, {ways} ways") }
     }
     :board => {
-      ways =
-        List.filled_by(pieces.size, other => plain.feeder(pieces, other)).count(it => it == index)
       size = if ways <= 1 { "1 way" } else { "{ways} ways" }
       order.push("Distribution board, {size}{if has_cable { ", {gauge.amps} A" } else { "" }}")
     }
-    :appliance(_, _) => {}
+    :appliance(_, _) => if ways > 0 { order.push("Splitter, {ways + 1} ways") }
   }
 
   order
@@ -114,7 +116,7 @@ fn plain_order(pieces: [plain.Piece], lengths: [Length], index: Int) -> List<Tex
 test "the list orders just what the plain version would" (layout: Layout) {
   lengths = layout.each_stock()
   pieces = layout.pieces()
-  ordered = items(Survey.of(plain.plan_of(pieces, lengths)))
+  ordered = list_for(plain.plan_of(pieces, lengths))
     .flat_map(it => List.filled(it.quantity.to_int() else panic("it's a number"), it.item))
   expected =
     List.filled_by(pieces.size, index => plain_order(pieces, lengths, index)).flat_map(it => it)
@@ -154,8 +156,12 @@ test "a generator with no motor passes, and the message counts what's alike" {
       check: "OK",
     },
   ]
-  expect message("Ours", survey, []).lines()[2..5]
-    == ["1 × 5 kVA generator, open frame (Generator)", "3 × 10 m of 1.5 mm² cable (C1, C2, C3)", ""]
+  expect message("Ours", survey, []).lines()[2..6] == [
+    "1 × 5 kVA generator, open frame (Generator)",
+    "1 × Splitter, 3 ways (Generator)",
+    "3 × 10 m of 1.5 mm² cable (C1, C2, C3)",
+    "",
+  ]
 }
 
 // A file as the page saves it, with every part of the format. It has to go on opening.
@@ -192,4 +198,16 @@ test "each appliance's row has the verdict that the plain version's voltages cal
         else => "OK"
       }
   }
+}
+
+test "each piece is counted, and a dead appliance still rents its splitter" {
+  var plan = Plan.empty()
+  plan.quote.lengths = [10, 25]
+  for x in [0, 55, 75] { plan.add(:appliance(:mist_fan), at(x, 45)) }
+  for to in [2, 3] { plan.network.lay(to - 1, to, []) }
+  expect list_for(plan).map(it => "{it.quantity} | {it.item} | {it.purpose}") == [
+    "2 | Splitter, 2 ways | Mist fan, Mist fan 2",
+    "3 | 25 m of 1.5 mm² cable | C1 ×2, C2",
+    "1 | 10 m of 1.5 mm² cable | C1",
+  ]
 }

@@ -41,7 +41,7 @@ pub view Items() {
 
   <Schedule
     label="To rent"
-    rows={rental.items(editor.survey)}
+    rows={rental.items(editor.bill)}
     id_of={it => it.item}
     columns={columns}
   />

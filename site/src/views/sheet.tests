@@ -28,6 +28,7 @@ test "the list has everything to rent" {
   expect rows(open_sheet(), "To rent") == [
     "1 10 kVA generator, open frame Generator",
     "1 Distribution board, 2 ways, 13 A Board",
+    "1 Splitter, 2 ways Generator",
     "1 20 m of 4 mm² cable C1",
     "1 20 m of 2.5 mm² cable C3",
     "1 23 m of 1.5 mm² cable C2",
