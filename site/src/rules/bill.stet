@@ -9,6 +9,7 @@ pub type Good =
   | splitter(ways: Int)
   | cable(gauge: Gauge, metres: Size)
   | ramp
+  | fuel
 
 pub fn Good.label(self) -> Text {
   claim if self is :generator(frame, _) { result.starts_with("{frame.label} generator") }
@@ -23,6 +24,7 @@ pub fn Good.label(self) -> Text {
     :splitter(ways) => "Splitter, {ways} ways"
     :cable(gauge, metres) => "{metres} m of {gauge.label} cable"
     :ramp => "Cable ramp, 1 m long"
+    :fuel => "Fuel, 1 litre"
   }
 }
 
@@ -64,7 +66,12 @@ fn tally(wanted: [Want]) -> List<Line> {
 }
 
 fn wants(survey: Survey) -> List<Want> {
-  generators(survey) + boards(survey) + splitters(survey) + cables(survey.runs) + ramps(survey.runs)
+  generators(survey)
+    + boards(survey)
+    + splitters(survey)
+    + cables(survey.runs)
+    + ramps(survey.runs)
+    + fuel(survey)
 }
 
 fn generators(survey: Survey) -> List<Want> {
@@ -106,4 +113,8 @@ fn ramps(runs: [Run]) -> List<Want> {
   runs
     .filter(it => not it.crossings.is_empty())
     .map(it => Want { good: :ramp, quantity: it.ramp_metres(), purpose: it.tag })
+}
+
+fn fuel(survey: Survey) -> List<Want> {
+  survey.supplies.map(it => Want { good: :fuel, quantity: it.litres, purpose: it.name })
 }

@@ -4,6 +4,7 @@ import unicode
 import ./catalog { Watts }
 import ./equipment { Count }
 import ./ground { CanopySide, FieldSide }
+import ./quote { Hours }
 import ./stock { Length, Lengths }
 
 pub table Limits | least: Int | most: Int {
@@ -12,6 +13,7 @@ pub table Limits | least: Int | most: Int {
   canopy_side    | 2          | 30
   field_side     | 30         | 200
   stock_length   | 5          | 200
+  hours          | 1          | 24
 }
 
 pub fn Limits.allow(self, number: Int) -> Bool { @least <= number <= @most }
@@ -23,6 +25,7 @@ claim every number: Int {
     and Limits.canopy_side.allow(number) == (CanopySide.of(number) is not none)
     and Limits.field_side.allow(number) == (FieldSide.of(number) is not none)
     and Limits.stock_length.allow(number) == (Length.of(number) is not none)
+    and Limits.hours.allow(number) == (Hours.of(number) is not none)
 }
 
 pub fn Limits.read(self, typed: Str) -> Int? {

@@ -102,6 +102,19 @@ pub fn frame(pieces: [Piece], generator: Int) -> Frame {
   Frame.all.filter(it => it.va >= needed(pieces, generator)).min_by(it => it.va) else :kva_30
 }
 
+// It counts up in litres, against hundredths of a millilitre.
+pub fn litres(pieces: [Piece], generator: Int, hours: Int) -> Int {
+  var hourly = frame(pieces, generator).va * 6, enough = 0
+  for index, piece in pieces {
+    if piece.role is :appliance(model, count) and source(pieces, index) == generator {
+      hourly += model.watts * count * 25
+    }
+  }
+
+  while enough * 100_000 < hourly * hours { enough += 1 }
+  enough
+}
+
 pub fn gauge(pieces: [Piece], to: Int) -> Gauge {
   enough = Gauge.all.filter(it => it.amps * 230 >= load(pieces, to))
   pieces[to].gauge else enough.min_by(it => it.amps) else :mm_35

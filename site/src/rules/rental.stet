@@ -5,6 +5,7 @@ import ./equipment { Id }
 import ./findings { Finding }
 import ./load
 import ./plan { Plan }
+import ./quote { Quote }
 import ./survey { Run, Survey }
 import ./units
 import ./voltage
@@ -21,6 +22,7 @@ pub data GeneratorRow {
   reserve: Text,
   needs: Text,
   size: Text,
+  fuel: Text,
   check: Text,
 }
 
@@ -72,6 +74,8 @@ fn purpose(line: Line) -> Text {
   counts.map((tag, count) => if count == 1 { tag } else { "{tag} ×{count}" }).join(", ")
 }
 
+pub fn running_time(quote: Quote) -> Text { "This is for {units.hours(quote.hours)} of running." }
+
 pub fn generator_rows(survey: Survey) -> List<GeneratorRow> {
   claim result.size == survey.supplies.size
   claim every i, it in survey.supplies {
@@ -91,6 +95,7 @@ pub fn generator_rows(survey: Survey) -> List<GeneratorRow> {
       reserve: units.kva(sizing.reserve_va),
       needs: units.kva(sizing.needed_va()),
       size: sizing.frame.label,
+      fuel: units.litres(it.litres),
       check: if sizing.is_too_small() { "Too small" } else { "OK" },
     }
   })
@@ -177,11 +182,12 @@ table voltage_verdict(running: voltage.Grade, is_hard_to_start: Bool) -> Str {
 }
 
 // The list as a message, to send to the rental company or the committee's group chat.
-pub fn message(title: Str, survey: Survey, found: [Finding]) -> Text {
+pub fn message(plan: Plan, survey: Survey, found: [Finding]) -> Text {
   claim every it in found { result.contains(it.text) }
 
-  var lines: List<Text> = ["Rental list: {title}", ""]
+  var lines: List<Text> = ["Rental list: {plan.title}", ""]
   for it in items(Bill.of(survey)) { lines.push("{it.quantity} × {it.item} ({it.purpose})") }
+  lines.push(running_time(plan.quote))
   if not found.is_empty() { lines.extend(["", "Still to see to:"]) }
   for finding in found { lines.push("- {finding.text}") }
   lines.extend(["", "These are estimates. An electrician must check them."])

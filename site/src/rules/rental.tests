@@ -81,7 +81,7 @@ test "ramps are rented for each crossing of each cable" {
   var plan = stretched()
   plan.add(:board, at(40, 45))
   plan.network.lay(2, 3, [])
-  expect list_for(plan).last()
+  expect list_for(plan).reversed()[1]
     == Item { quantity: "9", item: "Cable ramp, 1 m long", purpose: "C1, C2" }
 }
 
@@ -102,6 +102,7 @@ fn plain_order(pieces: [plain.Piece], lengths: [Length], index: Int) -> List<Tex
       kind = if housing == :open { "open frame" } else { "soundproof" }
       order.push("{plain.frame(pieces, index).label} generator, {kind}")
       if ways > 1 { order.push("Splitter, {ways} ways") }
+      order.extend(List.filled(plain.litres(pieces, index, 8), "Fuel, 1 litre"))
     }
     :board => {
       size = if ways <= 1 { "1 way" } else { "{ways} ways" }
@@ -153,14 +154,16 @@ test "a generator with no motor passes, and the message counts what's alike" {
       reserve: "0.7 kVA",
       needs: "3.9 kVA",
       size: "5 kVA",
+      fuel: "9 litres",
       check: "OK",
     },
   ]
-  expect message("Ours", survey, []).lines()[2..6] == [
+  expect message(plan, survey, []).lines()[2..7] == [
     "1 × 5 kVA generator, open frame (Generator)",
     "1 × Splitter, 3 ways (Generator)",
     "3 × 10 m of 1.5 mm² cable (C1, C2, C3)",
-    "",
+    "9 × Fuel, 1 litre (Generator)",
+    "This is for 8 hours of running.",
   ]
 }
 
@@ -170,7 +173,7 @@ const saved_file = `{"title":"Ours","ground":{"width":80,"depth":50,"canopies":[
 test "a file that was saved earlier gives the same list" {
   plan = json.decode<Plan>(saved_file)
   survey = Survey.of(plan)
-  expect message(plan.title, survey, findings.findings(plan, survey)).lines()[2..7] == [
+  expect message(plan, survey, findings.findings(plan, survey)).lines()[2..7] == [
     "1 × 10 kVA generator, soundproof (Generator)",
     "1 × Distribution board, 1 way, 25 A (Board)",
     "1 × 23 m of 4 mm² cable (C1)",

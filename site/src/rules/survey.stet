@@ -2,6 +2,7 @@
 import ./catalog { Crew, Housing }
 import ./crossings { Stretch, crossings }
 import ./equipment { Equipment, Id }
+import ./fuel
 import ./geometry { Point }
 import ./load { CableCheck, Sizing }
 import ./network { Network }
@@ -9,7 +10,7 @@ import ./noise { Engine }
 import ./plan { Plan }
 import ./voltage { Grade }
 
-pub data Supply { key id: Id, name: Text, housing: Housing, sizing: Sizing }
+pub data Supply { key id: Id, name: Text, housing: Housing, sizing: Sizing, litres: Int }
 
 // A cable as it's laid. Its tag, such as C3, is how the map and the lists refer to it. It's
 // rented as `pieces`, which come to `metres`.
@@ -58,6 +59,8 @@ pub fn Survey.of(plan: Plan) -> Survey {
       and it.name == equipment.name
       and it.housing == generator.housing
       and it.sizing == load.size_generator(network, it.id, generator.frame)
+      and it.litres
+        == fuel.litres(it.sizing.frame, fuel.watts_fed(network, it.id), plan.quote.hours)
   }
 
   // It has each cable once, checked against all that's downstream.
@@ -90,7 +93,7 @@ pub fn Survey.of(plan: Plan) -> Survey {
 
   engines = noise.engines(plan.network)
   Survey {
-    supplies: supplies(plan.network),
+    supplies: supplies(plan),
     runs: runs(plan),
     stations: stations(plan),
     decibels: if engines.is_empty() {
@@ -102,11 +105,13 @@ pub fn Survey.of(plan: Plan) -> Survey {
   }
 }
 
-fn supplies(network: Network) -> List<Supply> {
+fn supplies(plan: Plan) -> List<Supply> {
+  network = plan.network
   network.equipment.filter_map((id, it) => {
     :generator(generator) = it.kind else return none
     sizing = load.size_generator(network, id, generator.frame)
-    Supply { id, name: it.name, housing: generator.housing, sizing }
+    litres = fuel.litres(sizing.frame, fuel.watts_fed(network, id), plan.quote.hours)
+    Supply { id, name: it.name, housing: generator.housing, sizing, litres }
   })
 }
 

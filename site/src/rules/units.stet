@@ -12,6 +12,10 @@ pub fn amps(va: Int) -> Text { "{tenths((va * 10).ceil_div(load.supply_volts))} 
 
 pub fn decibels(level: F64) -> Text { "{level.round_to(1).to_fixed(1)} dB" }
 
+pub fn litres(count: Int) -> Text { count.with_noun("litre", "litres") }
+
+pub fn hours(count: Int) -> Text { count.with_noun("hour", "hours") }
+
 fn tenths(count: Int) -> Text { "{count / 10}.{count % 10}" }
 
 expect volts(218_499) == "218.4 V" and volts(0) == "0.0 V"

@@ -30,6 +30,12 @@ pub view GeneratorForm(id: Id, generator: Generator) {
     </label>
   </div>
   <SizingSum sizing={supply.sizing}/>
+  <dl class="facts" id="fuel">
+    <Fact
+      label="Fuel for {units.hours(editor.current.quote.hours)}"
+      figure={units.litres(supply.litres)}
+    />
+  </dl>
 }
 
 view SizingSum(sizing: Sizing) {

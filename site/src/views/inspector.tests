@@ -23,6 +23,7 @@ test "a generator's sum has the van's surge, and not the freezers'" {
     "Starting surge: Cooling van 12.0 kVA",
     "Reserve of 20% 1.3 kVA",
     "Needs 19.7 kVA",
+    "Fuel for 8 hours 20 litres",
   ]
   tab.type("Size", "15 kVA")
   expect tab.is_visible("Kitchen generator is 15 kVA, but needs 19.7 kVA.")

@@ -2,12 +2,19 @@
 import widgets/toasts
 import ../rules/entries
 import ../state/editor
+import ./form_parts { NumberField }
 
 pub view QuoteForm() {
   <article class="quote">
     <h2>"The firm's quote"</h2>
     <div class="terms">
       <LengthsField/>
+      <NumberField
+        label="Hours of running"
+        number={editor.saved.quote.hours}
+        limits={:hours}
+        on.enter={editor.change(it => it.quote.hours = value)}
+      />
     </div>
   </article>
 }

@@ -111,3 +111,16 @@ test "Delete does nothing to the map while the quote is open" {
   tab.press("delete")
   expect tab.is_disabled("Undo")
 }
+
+test "a generator's panel, its row and the list give its fuel for the hours" {
+  set_time_limit(120s)
+  tab = open_plan(generator_feeding(70, 45, appliance(:cooling_van, 40, 45)))
+  click_at(tab, 70.0, 45.0)
+  expect text_of(tab, "#fuel :is(dt, dd)") == "Fuel for 8 hours | 15 litres"
+  enter_in_quote(tab, "Hours of running", "10")
+  expect text_of(tab, "#fuel :is(dt, dd)") == "Fuel for 10 hours | 18 litres"
+  tab.click("Rental list")
+  expect rows(tab, "Generators")[0].ends_with(" 20 kVA 18 litres OK")
+  expect rows(tab, "To rent").last() == "18 Fuel, 1 litre Gen"
+  expect text_of(tab, ".note") == "This is for 10 hours of running."
+}

@@ -55,6 +55,7 @@ pub view Generators() {
     figure("reserve", "Reserve"),
     figure("needs", "Needs"),
     figure("size", "Size"),
+    figure("fuel", "Fuel"),
     words("check", "Check"),
   ]
 

@@ -18,6 +18,7 @@ h3 { margin: 0 0 8px; font-size: 17px; break-after: avoid }
 .buttons { display: flex; gap: 8px }
 
 section > svg { display: block; width: 100%; max-height: 620px; margin-bottom: 8px; border-radius: 8px }
+.note { margin: 4px 0 0; font-size: 13px; text-align: end; color: var(--muted-foreground) }
 .whole { break-inside: avoid }
 ul { display: grid; gap: 3px; margin: 0; padding-inline-start: 18px; font-size: 13px }
 

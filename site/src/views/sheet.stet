@@ -13,7 +13,7 @@ import ./schedules { Appliances, Cables, Generators, Items }
 action copy_list() {
   skip if running
 
-  if await Clipboard.write(rental.message(editor.current.title, editor.survey, editor.findings)) {
+  if await Clipboard.write(rental.message(editor.current, editor.survey, editor.findings)) {
     toasts.show("Copied. Paste it into a message.", kind: :success)
   } else {
     toasts.show("This browser wouldn't copy it.", kind: :error)
@@ -37,7 +37,9 @@ pub view Sheet() {
       </div>
     </header>
     <Outstanding/>
-    <section><h3>"To rent"</h3><Items/></section>
+    <section>
+      <h3>"To rent"</h3><Items/><p class="note">{rental.running_time(editor.current.quote)}</p>
+    </section>
     <section class="whole">
       <h3>"The ground, {field.width} × {field.depth} m"</h3>
       <svg

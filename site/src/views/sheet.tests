@@ -34,6 +34,7 @@ test "the list has everything to rent" {
     "1 23 m of 1.5 mm² cable C2",
     "1 10 m of 1.5 mm² cable C4",
     "3 Cable ramp, 1 m long C1",
+    "21 Fuel, 1 litre Generator",
   ]
 }
 
@@ -42,7 +43,7 @@ test "the list has everything to rent" {
 test "the schedules show the working, and flag each fault" {
   tab = open_sheet()
   expect rows(tab, "Generators")
-    == ["Generator 9.0 kVA 12.0 kVA (Cooling van) 1.8 kVA 22.8 kVA 10 kVA Too small"]
+    == ["Generator 9.0 kVA 12.0 kVA (Cooling van) 1.8 kVA 22.8 kVA 10 kVA 21 litres Too small"]
   expect rows(tab, "Cables") == [
     "C1 Generator → Live band 20 m 4 mm² 21.8 A 25 A 5.3 V 3 m of ramp",
     "C2 Generator → Board 23 m 1.5 mm² 17.4 A 13 A 12.8 V Overloaded",
@@ -86,6 +87,8 @@ test "the copied list carries its warnings" {
 
     1 × 10 kVA generator, open frame (Generator)
     1 × 20 m of 4 mm² cable (C1)
+    14 × Fuel, 1 litre (Generator)
+    This is for 8 hours of running.
 
     Still to see to:
     - The couple hear 66.0 dB, and Generator is the loudest.
@@ -157,7 +160,7 @@ test "in a row of freezers, one starts while the rest and the warmer run" {
   ]
   expect tab.texts(css(".outstanding li")) == ["Only 214.9 V reaches Chest freezer."]
   expect rows(tab, "Generators")
-    == ["Gen 3.0 kVA 2.5 kVA (Chest freezer) 0.6 kVA 6.1 kVA 7.5 kVA OK"]
+    == ["Gen 3.0 kVA 2.5 kVA (Chest freezer) 0.6 kVA 6.1 kVA 7.5 kVA 9 litres OK"]
 }
 
 test "the sheet says what a starting voltage leaves out, and how to switch the motors on" {
