@@ -2,7 +2,8 @@
 import json
 import test_tabs { BrowserTab, css, open_blank_tab }
 import ./rules/equipment { Appliance, Equipment, Generator }
-import ./rules/helpers { at, quiet_generator }
+import ./rules/ground { GuestPath }
+import ./rules/helpers { appliance, at, board, quiet_generator }
 import ./rules/plan { Plan }
 
 // The couple are at (40, 10). A 10 kVA open generator (1) is 28 m below them, and a live band (2)
@@ -21,6 +22,29 @@ pub fn generator_feeding(x: Int, y: Int, fed: Equipment) -> Plan {
   var plan = Plan.empty()
   for it in [quiet_generator(x, y), fed] { plan.network.add(it) }
   plan.network.lay(1, 2, []) catch _ { panic("it can be fed") }
+  plan
+}
+
+// Gen (1) feeds a board (2) and a warmer (3). The board feeds a band (4), which feeds lights (5).
+// The quote has just the prices that this needs, and they come to ₦115,300.
+pub fn priced_stage() -> Plan {
+  var plan = generator_feeding(70, 45, board(50, 45))
+  for (from, it) in [
+    (1, appliance(:food_warmer, 70, 30)), (2, appliance(:live_band, 35, 45)),
+    (4, appliance(:stage_lights, 30, 45)),
+  ] {
+    plan.network.lay(from, plan.network.add(it), []) catch _ { panic("it can be fed") }
+  }
+
+  plan.ground.paths.push(GuestPath { corners: [at(60, 35), at(60, 50)] })
+  plan.quote.lengths = [10, 25, 50]
+  plan.quote.set_price(:generator(:kva_10, :soundproof), 60_000)
+  plan.quote.set_price(:board, 5000)
+  plan.quote.set_price(:splitter, 1500)
+  plan.quote.set_price(:cable(:mm_6), 300)
+  plan.quote.set_price(:cable(:mm_1_5), 100)
+  plan.quote.set_price(:ramp, 2000)
+  plan.quote.set_price(:fuel, 1200)
   plan
 }
 

@@ -1,5 +1,6 @@
-// All that a plan rents.
+// All that a plan rents, and what it costs.
 import ./catalog { Frame, Gauge, Housing }
+import ./quote { Quote, Rate }
 import ./survey { Run, Station, Survey }
 
 // A board takes what the cable that feeds it can carry.
@@ -28,15 +29,32 @@ pub fn Good.label(self) -> Text {
   }
 }
 
+pub table Good.rate(self) -> Rate {
+  :generator(frame, housing) => :generator(frame, housing)
+  :board(_, _)               => :board
+  :splitter(_)               => :splitter
+  :cable(gauge, _)           => :cable(gauge)
+  :ramp                      => :ramp
+  :fuel                      => :fuel
+}
+
+// What one of them costs.
+fn Good.cost(self, quote: Quote) -> Int? {
+  price = try quote.price(@rate())
+  if self is :cable(_, metres) { price * metres } else { price }
+}
+
 // Something that one cable or piece of equipment calls for. `purpose` is its tag or its name.
 data Want { good: Good, quantity: Int = 1, purpose: Text }
 
 // Things that are alike share a line, which says what each one is for.
-pub data Line { good: Good, quantity: Int, purposes: List<Text> }
+pub data Line { good: Good, quantity: Int, cost_each: Int?, purposes: List<Text> }
+
+pub fn Line.amount(self) -> Int? { @quantity * (try @cost_each) }
 
 pub data Bill { lines: List<Line> }
 
-pub fn Bill.of(survey: Survey) -> Bill {
+pub fn Bill.of(survey: Survey, quote: Quote) -> Bill {
   // What's ordered is the size that was checked.
   claim every it in survey.supplies {
     result.lines.any(line => line.good == :generator(it.sizing.frame, it.housing))
@@ -48,17 +66,31 @@ pub fn Bill.of(survey: Survey) -> Bill {
     }
   }
 
-  Bill { lines: tally(wants(survey)) }
+  Bill { lines: tally(wants(survey), quote) }
 }
 
-fn tally(wanted: [Want]) -> List<Line> {
+// This leaves out any line that has no price.
+pub fn Bill.total(self) -> Int { @lines.sum(it => it.amount() else 0) }
+
+pub fn Bill.is_all_priced(self) -> Bool { @lines.all(it => it.cost_each is not none) }
+
+pub fn Bill.has_samples(self, quote: Quote) -> Bool {
+  @lines.any(it => quote.is_sample(it.good.rate()))
+}
+
+fn tally(wanted: [Want], quote: Quote) -> List<Line> {
   var lines = List<Line>()
   for want in wanted {
     if lines.find_where(it => it.good == want.good) is some(index) {
       lines[index].quantity += want.quantity
       lines[index].purposes.push(want.purpose)
     } else {
-      lines.push(Line { good: want.good, quantity: want.quantity, purposes: [want.purpose] })
+      lines.push(Line {
+        good: want.good,
+        quantity: want.quantity,
+        cost_each: want.good.cost(quote),
+        purposes: [want.purpose],
+      })
     }
   }
 

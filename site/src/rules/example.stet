@@ -1,11 +1,12 @@
 // The plan that a first visit shows. It's nearly right: the stage generator is too near the couple,
 // and the photo booth has been forgotten.
-import ./catalog { Model }
+import ./catalog { Frame, Gauge, Model }
 import ./equipment { Appliance, Count, Equipment, Generator, Id, Kind }
 import ./geometry { Point }
 import ./ground { Canopy, Ground, GuestPath, Purpose }
 import ./network { Network }
 import ./plan { Plan }
+import ./quote { Naira, Price, Quote, Rate }
 import ./wiring { Cable }
 
 pub fn wedding() -> Plan {
@@ -13,7 +14,21 @@ pub fn wedding() -> Plan {
   add_stage(edit network)
   add_kitchen(edit network)
   put(edit network, "Photo booth", at(48, 45), many(:other))
-  Plan { title: "Adaeze weds Tunde", ground: field(), network }
+  Plan { title: "Adaeze weds Tunde", ground: field(), network, quote: sample_quote() }
+}
+
+// These are made up, in round figures.
+fn sample_quote() -> Quote {
+  var prices: List<(Rate, Naira)> = [
+    (:board, 5000), (:splitter, 1500), (:ramp, 2000), (:fuel, 1200),
+  ]
+  for frame in Frame.all {
+    prices.push((:generator(frame, :open), frame.va * 4))
+    prices.push((:generator(frame, :soundproof), frame.va * 6))
+  }
+
+  for gauge in Gauge.all { prices.push((:cable(gauge), gauge.amps / 5 * 50)) }
+  Quote { prices: Map.of(prices, ((rate, naira)) => (rate, Price { naira, is_sample: true })) }
 }
 
 fn field() -> Ground {

@@ -2,9 +2,11 @@
 // real one, and none of its sums. Positions are in metres, and a piece goes by its index.
 import ./catalog { Frame, Gauge, Housing, Model }
 import ./equipment { Appliance, Equipment, Generator, Kind }
+import ./example
 import ./geometry { Point }
 import ./helpers { at }
 import ./plan { Plan }
+import ./quote { Hours, Naira, Quote, Rate }
 import ./stock { Length, Lengths }
 import ./wiring { Cable }
 
@@ -200,4 +202,36 @@ pub fn is_by_the_canopy(piece: Piece) -> Bool {
 pub fn has_someone_in_the_open(piece: Piece) -> Bool {
   is_covered = 34 <= piece.at.0 <= 46 and 7 <= piece.at.1 <= 13
   piece.role is :appliance(model, _) and model is not :cooling_van | :other_motor and not is_covered
+}
+
+// A quote, as some changes to a full set of prices.
+pub data Offer { hours: Hours, changes: List<(Rate, Naira?)> }
+
+pub fn Offer.quote(self, lengths: Lengths) -> Quote {
+  var quote = Quote { ..example.wedding().quote, lengths, hours: @hours }
+  for (rate, naira) in @changes { quote.set_price(rate, naira) }
+  quote
+}
+
+// What each thing on the field costs, if it has a price. Nothing is gathered into lines.
+pub fn costs(pieces: [Piece], quote: Quote) -> List<Int?> {
+  var charges = List<(Rate, Int)>()
+  for index, piece in pieces {
+    if feeder(pieces, index) is not none {
+      charges.push((:cable(gauge(pieces, index)), metres(pieces, quote.lengths, index)))
+    }
+
+    fed = List.filled_by(pieces.size, other => feeder(pieces, other)).count(it => it == index)
+    match piece.role {
+      :generator(_, housing) => {
+        charges.push((:generator(frame(pieces, index), housing), 1))
+        charges.push((:fuel, litres(pieces, index, quote.hours)))
+        if fed > 1 { charges.push((:splitter, 1)) }
+      }
+      :board => charges.push((:board, 1))
+      :appliance(_, _) => if fed > 0 { charges.push((:splitter, 1)) }
+    }
+  }
+
+  charges.map(((rate, count)) => quote.prices.get(rate).map(it => it.naira * count))
 }

@@ -1,10 +1,36 @@
 // What the rental firm offers, and what the committee wants of it.
 import json { Json }
+import ./catalog { Frame, Gauge, Housing }
 import ./stock { Lengths, Store }
 
 pub type Hours = Int where 1 <= it <= 24
+pub type Naira = Int where 0 <= it <= 100_000_000
+
+// What a price is for. Cable and ramp go by the metre, and fuel by the litre.
+pub type Rate = generator(Frame, Housing) | cable(Gauge) | board | splitter | ramp | fuel
+pub Rate is Json
+
+// A sample comes with the example, and is no firm's price.
+pub data Price is Json { naira: Naira, is_sample: Bool = false }
 
 // With no `lengths`, cable is rented by the metre.
-pub data Quote is Json { lengths: Lengths = [], hours: Hours = 8 }
+pub data Quote is Json { lengths: Lengths = [], hours: Hours = 8, prices: Map<Rate, Price> = Map() }
 
 pub fn Quote.store(self) -> Store { Store.of(@lengths) }
+
+pub fn Quote.price(self, rate: Rate) -> Naira? { @prices.get(rate)?.naira }
+
+pub fn Quote.is_sample(self, rate: Rate) -> Bool { @prices.get(rate) is some(it) and it.is_sample }
+
+pub fn Quote.set_price(edit self, rate: Rate, naira: Naira?) {
+  claim @price(rate) == naira and not @is_sample(rate)
+  claim every other: Rate {
+    other == rate or @prices.get(other) == (old @prices).get(other)
+  }
+
+  if naira is some(it) {
+    @prices[rate] = Price { naira: it }
+  } else {
+    _ = @prices.swap_remove(rate)
+  }
+}

@@ -12,7 +12,7 @@ import ./voltage
 
 part proofs/rental
 
-pub data Item { quantity: Text, item: Text, purpose: Text }
+pub data Item { quantity: Text, item: Text, purpose: Text, amount: Text }
 
 pub data GeneratorRow {
   id: Id,
@@ -56,13 +56,17 @@ pub ApplianceRow is Fields
 pub fn items(bill: Bill) -> List<Item> {
   claim result.size == bill.lines.size
   claim every i, it in bill.lines {
-    result[i].item == it.good.label() and result[i].quantity == "{it.quantity}"
+    result[i].item == it.good.label()
+      and result[i].quantity == "{it.quantity}"
+      and result[i].amount
+        == if it.amount() is some(amount) { units.naira(amount) } else { "No price" }
   }
 
   bill.lines.map(it => Item {
     quantity: "{it.quantity}",
     item: it.good.label(),
     purpose: purpose(it),
+    amount: it.amount().map(units.naira) else "No price",
   })
 }
 
@@ -74,7 +78,20 @@ fn purpose(line: Line) -> Text {
   counts.map((tag, count) => if count == 1 { tag } else { "{tag} ×{count}" }).join(", ")
 }
 
-pub fn running_time(quote: Quote) -> Text { "This is for {units.hours(quote.hours)} of running." }
+pub fn total(bill: Bill) -> Text {
+  if bill.lines.all(it => it.cost_each is none) { return "–" }
+  "{if bill.is_all_priced() { "" } else { "At least " }}{units.naira(bill.total())}"
+}
+
+// What a reader of the total has to know.
+pub fn terms(bill: Bill, quote: Quote) -> Text {
+  hours = "This is for {units.hours(quote.hours)} of running"
+  if bill.has_samples(quote) {
+    "{hours}, and uses sample prices, which are no firm's."
+  } else {
+    "{hours}."
+  }
+}
 
 pub fn generator_rows(survey: Survey) -> List<GeneratorRow> {
   claim result.size == survey.supplies.size
@@ -186,8 +203,12 @@ pub fn message(plan: Plan, survey: Survey, found: [Finding]) -> Text {
   claim every it in found { result.contains(it.text) }
 
   var lines: List<Text> = ["Rental list: {plan.title}", ""]
-  for it in items(Bill.of(survey)) { lines.push("{it.quantity} × {it.item} ({it.purpose})") }
-  lines.push(running_time(plan.quote))
+  bill = Bill.of(survey, plan.quote)
+  for it in items(bill) {
+    lines.push("{it.quantity} × {it.item} ({it.purpose}): {it.amount}")
+  }
+
+  lines.extend(["Total: {total(bill)}", terms(bill, plan.quote)])
   if not found.is_empty() { lines.extend(["", "Still to see to:"]) }
   for finding in found { lines.push("- {finding.text}") }
   lines.extend(["", "These are estimates. An electrician must check them."])

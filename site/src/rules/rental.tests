@@ -6,7 +6,9 @@ import ./plain { Layout }
 import ./stock { Length }
 import ./wiring { Cable }
 
-fn list_for(plan: Plan) -> List<Item> { items(Bill.of(Survey.of(plan))) }
+fn list_for(plan: Plan) -> List<Item> { items(Bill.of(Survey.of(plan), plan.quote)) }
+
+fn total_for(plan: Plan) -> Text { total(Bill.of(Survey.of(plan), plan.quote)) }
 
 test "cables that are alike share a line, and a dead one is still rented" {
   var plan = Plan.empty()
@@ -18,9 +20,14 @@ test "cables that are alike share a line, and a dead one is still rented" {
 
   survey = Survey.of(plan)
   expect list_for(plan) == [
-    Item { quantity: "1", item: "Distribution board, 3 ways", purpose: "Board" },
-    Item { quantity: "1", item: "15 m of 1.5 mm² cable", purpose: "C3" },
-    Item { quantity: "2", item: "10 m of 1.5 mm² cable", purpose: "C1, C2" },
+    Item {
+      quantity: "1",
+      item: "Distribution board, 3 ways",
+      purpose: "Board",
+      amount: "No price",
+    },
+    Item { quantity: "1", item: "15 m of 1.5 mm² cable", purpose: "C3", amount: "No price" },
+    Item { quantity: "2", item: "10 m of 1.5 mm² cable", purpose: "C1, C2", amount: "No price" },
   ]
   expect cable_rows(survey).all(it => it.check == "Not live")
   expect appliance_rows(survey).map(it => it.check) == ["Unpowered", "Unpowered", "Unpowered"]
@@ -82,7 +89,7 @@ test "ramps are rented for each crossing of each cable" {
   plan.add(:board, at(40, 45))
   plan.network.lay(2, 3, [])
   expect list_for(plan).reversed()[1]
-    == Item { quantity: "9", item: "Cable ramp, 1 m long", purpose: "C1, C2" }
+    == Item { quantity: "9", item: "Cable ramp, 1 m long", purpose: "C1, C2", amount: "No price" }
 }
 
 // What's rented for a piece of equipment and its cable.
@@ -159,11 +166,11 @@ test "a generator with no motor passes, and the message counts what's alike" {
     },
   ]
   expect message(plan, survey, []).lines()[2..7] == [
-    "1 × 5 kVA generator, open frame (Generator)",
-    "1 × Splitter, 3 ways (Generator)",
-    "3 × 10 m of 1.5 mm² cable (C1, C2, C3)",
-    "9 × Fuel, 1 litre (Generator)",
-    "This is for 8 hours of running.",
+    "1 × 5 kVA generator, open frame (Generator): No price",
+    "1 × Splitter, 3 ways (Generator): No price",
+    "3 × 10 m of 1.5 mm² cable (C1, C2, C3): No price",
+    "9 × Fuel, 1 litre (Generator): No price",
+    "Total: –",
   ]
 }
 
@@ -174,11 +181,11 @@ test "a file that was saved earlier gives the same list" {
   plan = json.decode<Plan>(saved_file)
   survey = Survey.of(plan)
   expect message(plan, survey, findings.findings(plan, survey)).lines()[2..7] == [
-    "1 × 10 kVA generator, soundproof (Generator)",
-    "1 × Distribution board, 1 way, 25 A (Board)",
-    "1 × 23 m of 4 mm² cable (C1)",
-    "1 × 18 m of 1.5 mm² cable (C2)",
-    "3 × Cable ramp, 1 m long (C1)",
+    "1 × 10 kVA generator, soundproof (Generator): No price",
+    "1 × Distribution board, 1 way, 25 A (Board): No price",
+    "1 × 23 m of 4 mm² cable (C1): No price",
+    "1 × 18 m of 1.5 mm² cable (C2): No price",
+    "3 × Cable ramp, 1 m long (C1): No price",
   ]
 }
 
@@ -213,4 +220,27 @@ test "each piece is counted, and a dead appliance still rents its splitter" {
     "3 | 25 m of 1.5 mm² cable | C1 ×2, C2",
     "1 | 10 m of 1.5 mm² cable | C1",
   ]
+}
+
+test "the total says whether prices are missing, and zero is a price" {
+  var plan = Plan.empty()
+  plan.quote.set_price(:board, 5000)
+  expect total_for(plan) == "–"
+  plan.add(:generator, at(5, 45))
+  expect total_for(plan) == "–"
+  plan.quote.set_price(:generator(:kva_3, :open), 0)
+  expect total_for(plan) == "At least ₦0"
+  expect list_for(plan).map(it => it.amount) == ["₦0", "No price"]
+  plan.quote.set_price(:fuel, 100_000_000)
+  expect total_for(plan) == "₦200,000,000"
+}
+
+test "the total is the plain version's" (layout: Layout, offer: plain.Offer) {
+  var plan = plain.plan_of(layout.pieces(), [])
+  plan.quote = offer.quote(layout.each_stock())
+  costs = plain.costs(layout.pieces(), plan.quote)
+  known = costs.filter_map(it => it)
+  sum = "₦{known.sum().with_commas()}"
+  expect total_for(plan)
+    == if known.is_empty() { "–" } else if known.size < costs.size { "At least {sum}" } else { sum }
 }

@@ -16,6 +16,8 @@ pub fn litres(count: Int) -> Text { count.with_noun("litre", "litres") }
 
 pub fn hours(count: Int) -> Text { count.with_noun("hour", "hours") }
 
+pub fn naira(amount: Int) -> Text { "₦{amount.with_commas()}" }
+
 fn tenths(count: Int) -> Text { "{count / 10}.{count % 10}" }
 
 expect volts(218_499) == "218.4 V" and volts(0) == "0.0 V"

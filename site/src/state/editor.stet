@@ -35,7 +35,7 @@ pub live saved = @store.value
 pub live current = @draft else @saved
 pub live survey = Survey.of(@current)
 pub live survey_before = if @draft is none { @earlier.map(Survey.of) } else { Survey.of(@saved) }
-pub live bill = billing.Bill.of(@survey)
+pub live bill = billing.Bill.of(@survey, @current.quote)
 pub live findings = checks.findings(@current, @survey)
 pub live selected = if @chosen is some(part) and @current.has(part) { @chosen } else { none }
 pub live is_unreadable = @store.is_unreadable or (@store.found is none and @old_store.is_unreadable)

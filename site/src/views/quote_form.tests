@@ -121,6 +121,6 @@ test "a generator's panel, its row and the list give its fuel for the hours" {
   expect text_of(tab, "#fuel :is(dt, dd)") == "Fuel for 10 hours | 18 litres"
   tab.click("Rental list")
   expect rows(tab, "Generators")[0].ends_with(" 20 kVA 18 litres OK")
-  expect rows(tab, "To rent").last() == "18 Fuel, 1 litre Gen"
+  expect rows(tab, "To rent").last() == "18 Fuel, 1 litre Gen No price"
   expect text_of(tab, ".note") == "This is for 10 hours of running."
 }

@@ -23,9 +23,9 @@ view Schedule<T: Fields + Owned + Copy>(
     table={@table}
     label={label}
     empty="There are none yet."
-    cards={columns.size > 3}
+    cards={columns.size > 4}
     class="schedule"
-    class.short={columns.size <= 3}
+    class.short={columns.size <= 4}
   >
     view cell(row, field) {
       text = @table.cell_text(row, field)
@@ -37,7 +37,10 @@ view Schedule<T: Fields + Owned + Copy>(
 }
 
 pub view Items() {
-  columns = [figure("quantity", "Qty"), words("item", "Item"), words("purpose", "For")]
+  columns = [
+    figure("quantity", "Qty"), words("item", "Item"), words("purpose", "For"),
+    figure("amount", "Amount"),
+  ]
 
   <Schedule
     label="To rent"

@@ -18,7 +18,8 @@ h3 { margin: 0 0 8px; font-size: 17px; break-after: avoid }
 .buttons { display: flex; gap: 8px }
 
 section > svg { display: block; width: 100%; max-height: 620px; margin-bottom: 8px; border-radius: 8px }
-.note { margin: 4px 0 0; font-size: 13px; text-align: end; color: var(--muted-foreground) }
+#total { display: flex; justify-content: space-between; gap: 12px; margin: 0; padding: 6px 8px 0; border-top: 2px solid; font-size: 16px; font-weight: 700; break-before: avoid }
+.note { margin: 2px 8px 0; font-size: 13px; text-align: end; color: var(--muted-foreground) }
 .whole { break-inside: avoid }
 ul { display: grid; gap: 3px; margin: 0; padding-inline-start: 18px; font-size: 13px }
 

@@ -38,7 +38,10 @@ pub view Sheet() {
     </header>
     <Outstanding/>
     <section>
-      <h3>"To rent"</h3><Items/><p class="note">{rental.running_time(editor.current.quote)}</p>
+      <h3>"To rent"</h3>
+      <Items/>
+      <p id="total">"Total " <strong>{rental.total(editor.bill)}</strong></p>
+      <p class="note">{rental.terms(editor.bill, editor.current.quote)}</p>
     </section>
     <section class="whole">
       <h3>"The ground, {field.width} × {field.depth} m"</h3>

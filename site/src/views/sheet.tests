@@ -4,7 +4,9 @@ import ../rules/ground
 import ../rules/wiring
 import ../rules/helpers { appliance, at, board }
 import ../rules/plan { Plan }
-import ../steps { click_at, drag, generator_feeding, one_band, open_plan, rows }
+import ../steps {
+  click_at, drag, generator_feeding, one_band, open_plan, priced_stage, rows, text_of,
+}
 
 with test_tabs
 
@@ -26,15 +28,15 @@ fn open_sheet() -> BrowserTab {
 
 test "the list has everything to rent" {
   expect rows(open_sheet(), "To rent") == [
-    "1 10 kVA generator, open frame Generator",
-    "1 Distribution board, 2 ways, 13 A Board",
-    "1 Splitter, 2 ways Generator",
-    "1 20 m of 4 mm² cable C1",
-    "1 20 m of 2.5 mm² cable C3",
-    "1 23 m of 1.5 mm² cable C2",
-    "1 10 m of 1.5 mm² cable C4",
-    "3 Cable ramp, 1 m long C1",
-    "21 Fuel, 1 litre Generator",
+    "1 10 kVA generator, open frame Generator No price",
+    "1 Distribution board, 2 ways, 13 A Board No price",
+    "1 Splitter, 2 ways Generator No price",
+    "1 20 m of 4 mm² cable C1 No price",
+    "1 20 m of 2.5 mm² cable C3 No price",
+    "1 23 m of 1.5 mm² cable C2 No price",
+    "1 10 m of 1.5 mm² cable C4 No price",
+    "3 Cable ramp, 1 m long C1 No price",
+    "21 Fuel, 1 litre Generator No price",
   ]
 }
 
@@ -85,9 +87,10 @@ test "the copied list carries its warnings" {
   expect tab.copied() == """
     Rental list: Our wedding
 
-    1 × 10 kVA generator, open frame (Generator)
-    1 × 20 m of 4 mm² cable (C1)
-    14 × Fuel, 1 litre (Generator)
+    1 × 10 kVA generator, open frame (Generator): No price
+    1 × 20 m of 4 mm² cable (C1): No price
+    14 × Fuel, 1 litre (Generator): No price
+    Total: –
     This is for 8 hours of running.
 
     Still to see to:
@@ -168,4 +171,44 @@ test "the sheet says what a starting voltage leaves out, and how to switch the m
   expect tab.has_text(css(".sign-off"), "the generator's own dip isn't counted")
   expect tab.texts(css(".ticks li"))
     .has("Motors are switched on one at a time, even those in a row.")
+}
+
+test "the printout and the copied text have each amount, and the total" {
+  tab = open_plan(priced_stage())
+  tab.click("Rental list")
+  tab.click("Copy as text")
+  expect (tab.copied() else "").lines()[2..12] == [
+    "1 × 10 kVA generator, soundproof (Gen): ₦60,000",
+    "1 × Distribution board, 1 way, 32 A (Board): ₦5,000",
+    "2 × Splitter, 2 ways (Gen, Live band): ₦3,000",
+    "2 × 25 m of 6 mm² cable (C1, C2): ₦15,000",
+    "1 × 25 m of 1.5 mm² cable (C4): ₦2,500",
+    "1 × 10 m of 1.5 mm² cable (C3): ₦1,000",
+    "3 × Cable ramp, 1 m long (C1): ₦6,000",
+    "19 × Fuel, 1 litre (Gen): ₦22,800",
+    "Total: ₦115,300",
+    "This is for 8 hours of running.",
+  ]
+  tab.set_printing(true)
+  expect rows(tab, "To rent") == [
+    "1 10 kVA generator, soundproof Gen ₦60,000",
+    "1 Distribution board, 1 way, 32 A Board ₦5,000",
+    "2 Splitter, 2 ways Gen, Live band ₦3,000",
+    "2 25 m of 6 mm² cable C1, C2 ₦15,000",
+    "1 25 m of 1.5 mm² cable C4 ₦2,500",
+    "1 10 m of 1.5 mm² cable C3 ₦1,000",
+    "3 Cable ramp, 1 m long C1 ₦6,000",
+    "19 Fuel, 1 litre Gen ₦22,800",
+  ]
+  expect text_of(tab, "#total strong") == "₦115,300"
+  expect rows(tab, "Appliances").has("Stage lights 900 W Gen C3 218.4 V – Low")
+}
+
+test "the example's total is said to use sample prices, in print and in the copied text" {
+  tab = open_tab("/")
+  tab.click("Rental list")
+  tab.click("Copy as text")
+  expect (tab.copied() else "").contains("sample prices")
+  tab.set_printing(true)
+  expect tab.has_text(css(".note"), "sample prices")
 }
