@@ -4,7 +4,7 @@ import unicode
 import ./catalog { Watts }
 import ./equipment { Count }
 import ./ground { CanopySide, FieldSide }
-import ./quote { Hours }
+import ./quote { Hours, Naira }
 import ./stock { Length, Lengths }
 
 pub table Limits | least: Int | most: Int {
@@ -14,6 +14,7 @@ pub table Limits | least: Int | most: Int {
   field_side     | 30         | 200
   stock_length   | 5          | 200
   hours          | 1          | 24
+  naira          | 0          | 100_000_000
 }
 
 pub fn Limits.allow(self, number: Int) -> Bool { @least <= number <= @most }
@@ -26,6 +27,7 @@ claim every number: Int {
     and Limits.field_side.allow(number) == (FieldSide.of(number) is not none)
     and Limits.stock_length.allow(number) == (Length.of(number) is not none)
     and Limits.hours.allow(number) == (Hours.of(number) is not none)
+    and Limits.naira.allow(number) == (Naira.of(number) is not none)
 }
 
 pub fn Limits.read(self, typed: Str) -> Int? {

@@ -10,6 +10,25 @@ pub type Naira = Int where 0 <= it <= 100_000_000
 pub type Rate = generator(Frame, Housing) | cable(Gauge) | board | splitter | ramp | fuel
 pub Rate is Json
 
+pub fn Rate.every_one() -> List<Rate> {
+  claim every rate: Rate { result.has(rate) }
+
+  Frame.all.flat_map(frame => Housing.all.map(housing => Rate.generator(frame, housing)))
+    + Gauge.all.map(gauge => Rate.cable(gauge))
+    + [Rate.board, :splitter, :ramp, :fuel]
+}
+
+pub fn Rate.label(self) -> Text {
+  match self {
+    :generator(frame, housing) => "{frame.label} generator, {housing.label.lower_ascii()}"
+    :cable(gauge) => "A metre of {gauge.label} cable"
+    :board => "Any board"
+    :splitter => "Any splitter"
+    :ramp => "A metre of ramp"
+    :fuel => "A litre of fuel"
+  }
+}
+
 // A sample comes with the example, and is no firm's price.
 pub data Price is Json { naira: Naira, is_sample: Bool = false }
 
@@ -34,3 +53,5 @@ pub fn Quote.set_price(edit self, rate: Rate, naira: Naira?) {
     _ = @prices.swap_remove(rate)
   }
 }
+
+pub fn Quote.clear_samples(edit self) { @prices.retain((_, it) => not it.is_sample) }

@@ -1,10 +1,14 @@
 // The screen where the firm's quote is entered. Each field is saved as it's left.
+import unicode
 import widgets/toasts
-import ../rules/entries
+import ../rules/entries { Limits }
+import ../rules/quote { Naira, Rate }
 import ../state/editor
 import ./form_parts { NumberField }
 
 pub view QuoteForm() {
+  needed = Rate.every_one().filter(rate => editor.bill.lines.any(it => it.good.rate() == rate))
+
   <article class="quote">
     <h2>"The firm's quote"</h2>
     <div class="terms">
@@ -16,7 +20,65 @@ pub view QuoteForm() {
         on.enter={editor.change(it => it.quote.hours = value)}
       />
     </div>
+    if editor.saved.quote.prices.any((_, it) => it.is_sample) {
+      <div class="samples">
+        <p>"Prices marked “Sample” are made up. Replace them with your firm's."</p>
+        <button class="small" on.click={editor.change(it => it.quote.clear_samples())}>
+          "Clear the sample prices"
+        </button>
+      </div>
+    }
+    <section id="needed">
+      <h3>"Prices that this plan needs, in naira"</h3>
+      if needed.is_empty() { <p class="muted">"There's nothing to rent yet."</p> }
+      <Prices rates={needed}/>
+    </section>
+    <details>
+      <summary>"Other prices, in case the plan changes"</summary>
+      <Prices rates={Rate.every_one().filter(rate => not needed.has(rate))}/>
+    </details>
   </article>
+}
+
+view Prices(rates: [Rate]) {
+  quoted = editor.saved.quote
+
+  <div class="prices">
+    for rate in rates key rate.label() {
+      <div class="price">
+        <NairaField
+          label={rate.label()}
+          naira={quoted.price(rate)}
+          placeholder="No price"
+          aria-description={if quoted.is_sample(rate) { "Sample" } else { none }}
+          on.enter={editor.change(it => it.quote.set_price(rate, value))}
+        />
+        if quoted.is_sample(rate) { <span class="badge warning">"Sample"</span> }
+      </div>
+    }
+  </div>
+}
+
+// Unlike a NumberField, it may be left blank.
+view NairaField(label: Str, naira: Naira?, on.enter: Naira?, ...input) {
+  fn read(typed: Str) {
+    entered: Naira? = Limits.naira.read(typed)
+    if entered is none and not unicode.trim(typed).is_empty() {
+      return toasts.show("{Limits.naira.refusal(label)} It can also be blank.", kind: :error)
+    }
+
+    on.enter(entered)
+  }
+
+  <label>
+    {label}
+    <input
+      inputmode="numeric"
+      value={naira.map(it => it.with_commas()) else ""}
+      on.change={read(value)}
+      ...
+    />
+  </label>
 }
 
 view LengthsField() {

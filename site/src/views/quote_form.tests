@@ -1,8 +1,9 @@
-import test_tabs { css }
+import test_tabs { css, open_tab }
 import ../rules/helpers { appliance, at }
+import ../rules/plan { Plan }
 import ../steps {
-  checks, click_at, drag, enter_in_quote, generator_feeding, meter, one_band, open_plan, rows,
-  text_of,
+  checks, click_at, drag, enter_in_quote, generator_feeding, meter, one_band, open_plan,
+  priced_stage, rows, text_of,
 }
 
 with test_tabs
@@ -123,4 +124,90 @@ test "a generator's panel, its row and the list give its fuel for the hours" {
   expect rows(tab, "Generators")[0].ends_with(" 20 kVA 18 litres OK")
   expect rows(tab, "To rent").last() == "18 Fuel, 1 litre Gen No price"
   expect text_of(tab, ".note") == "This is for 10 hours of running."
+}
+
+test "the prices that the plan needs come first, and typing them gives its total" {
+  set_time_limit(120s)
+  var plan = priced_stage()
+  plan.quote.prices = Map()
+  prices = [
+    ("10 kVA generator, soundproof", "60,000"),
+    ("A metre of 1.5 mm² cable", "100"),
+    ("A metre of 6 mm² cable", "300"),
+    ("Any board", "5000"),
+    ("Any splitter", "1,500"),
+    ("A metre of ramp", "2000"),
+    ("A litre of fuel", "1200"),
+  ]
+  tab = open_plan(plan)
+  tab.click("Quote")
+  expect text_of(tab, "#needed label") == prices.map(it => it.0).join(" | ")
+  for (field, typed) in prices { tab.type(field, typed) }
+  tab.click("Rental list")
+  expect text_of(tab, "#total strong") == "₦115,300"
+  tab.click("Undo")
+  expect text_of(tab, "#total strong") == "At least ₦92,500"
+}
+
+test "the empty field has 8 hours and the rest blank, with a field for every price" {
+  tab = open_plan(Plan.empty())
+  tab.click("Quote")
+  tab.click(css("summary"))
+  expect tab.value("Hours of running") == "8" and tab.value("Stock lengths in m") == ""
+  expect tab.count(css(".price")) == 28
+  for rate in Rate.every_one() { expect tab.value(rate.label()) == "" }
+}
+
+test "a refused number changes nothing and is told its range, and each limit is taken" {
+  set_time_limit(120s)
+  (field, least, most) = each(("Hours of running", 1, 24), ("Any board", 0, 100_000_000))
+  tab = open_plan(priced_stage())
+  tab.click("Quote")
+  before = tab.value(field)
+  for typed in ["{least - 1}", "{most + 1}", "7.5", "two"] {
+    tab.type(field, typed)
+    tab.press("enter")
+    expect tab.has_text(
+      css(".toast"),
+      "{field} takes a whole number from {least} to {most.with_commas()}.",
+    )
+    expect tab.value(field) == before and tab.is_disabled("Undo")
+    tab.click(css(".toast button"))
+  }
+
+  // Only the hours can't be blank.
+  for typed in ["{least}", most.with_commas(), ""] {
+    enter_in_quote(tab, field, typed)
+    tab.click("Quote")
+    expect tab.value(field)
+      == if typed == "" and field == "Hours of running" { "24" } else { typed }
+  }
+}
+
+test "the example has only sample prices, and each is marked until it's replaced" {
+  tab = open_tab("/")
+  tab.click("Quote")
+  expect tab.value("Hours of running") == "8" and tab.value("Stock lengths in m") == ""
+  expect tab.count(css("#needed .price")) == 11 and tab.count(css("#needed .badge")) == 11
+  tab.type("A litre of fuel", "1000")
+  tab.press("enter")
+  expect tab.count(css("#needed .badge")) == 10
+  tab.click("Clear the sample prices")
+  expect tab.count(css(".badge, .samples")) == 0
+  tab.click("Rental list")
+  expect text_of(tab, "#total strong, .note")
+    == "At least ₦42,000 | This is for 8 hours of running."
+}
+
+test "when two tabs each type in the quote at once, both entries are kept" {
+  set_time_limit(120s)
+  (tab, other) = (open_plan(priced_stage()), open_tab("/"))
+  for it in [tab, other] { it.click("Quote") }
+  tab.type("Any board", "6000")
+  other.type("Hours of running", "12")
+  for it in [other, tab] { it.press("enter") }
+  for it in [tab, other] {
+    it.click("Rental list")
+    expect text_of(it, "#total strong") == "₦127,100"
+  }
 }
