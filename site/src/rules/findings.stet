@@ -1,10 +1,12 @@
 // What's wrong with a plan, in words for the committee, and what would mend it.
+import ./bill { Bill }
 import ./equipment { Equipment, Id }
 import ./geometry { Point }
 import ./ground { Canopy, Ground }
 import ./network { Network }
 import ./noise
 import ./plan { Part, Plan }
+import ./quote { Quote }
 import ./survey { Run, Station, Supply, Survey }
 import ./units
 import ./voltage { Grade }
@@ -19,10 +21,11 @@ pub const path_clearance = ground.path_width / 2.0 + 10.0
 
 pub type Remedy = thicken(Id) | thicken_to_start(Id) | resize_cable(Id) | resize_generator(Id)
 
-pub data Finding { grade: Grade, text: Text, part: Part, remedy: Remedy? = none }
+// One with no `part` is about the quote.
+pub data Finding { grade: Grade, text: Text, part: Part?, remedy: Remedy? = none }
 
 // Whether there's a finding of this grade about this part, which has these words in it.
-pub spec fn mentions(found: [Finding], part: Part, grade: Grade, words: Str) -> Bool {
+pub spec fn mentions(found: [Finding], part: Part?, grade: Grade, words: Str) -> Bool {
   found.any(it => it.part == part and it.grade == grade and it.text.contains(words))
 }
 
@@ -87,6 +90,11 @@ pub fn findings(plan: Plan, survey: Survey) -> List<Finding> {
     if is_near_people(plan, it.id) { mentions(result, :equipment(it.id), :bad, "fumes") }
   }
 
+  claim if plan.quote.budget is some(budget) and Bill.of(survey, plan.quote) returns bill {
+    (bill.total() <= budget or mentions(result, none, :warning, "over budget"))
+      and (bill.is_all_priced() or mentions(result, none, :warning, "prices are missing"))
+  }
+
   worst_first([
     about_generators(plan, survey.supplies),
     survey.runs.filter_map(it => about_load(it, survey)),
@@ -94,6 +102,7 @@ pub fn findings(plan: Plan, survey: Survey) -> List<Finding> {
     survey.stations.filter_map(it => about_starting(plan, it)),
     about_noise(plan, survey),
     survey.runs.filter_map(it => about_crossings(it, survey)),
+    about_cost(survey, plan.quote),
   ])
 }
 
@@ -248,6 +257,28 @@ fn about_crossings(run: Run, survey: Survey) -> Finding? {
   cable = "{run.tag} to {survey.name_of(run.to)}"
   text = "{cable} crosses a guest path, and needs {run.ramp_metres()} m of ramp."
   Finding { grade: :warning, text, part: :cable(run.to) }
+}
+
+fn about_cost(survey: Survey, quote: Quote) -> List<Finding> {
+  claim if quote.budget is none { result.is_empty() }
+  claim if quote.budget is some(budget) and Bill.of(survey, quote) returns bill {
+    result.size == Int(bill.total() > budget) + Int(not bill.is_all_priced())
+      and (bill.total() <= budget or mentions(result, none, :warning, "over budget"))
+      and (bill.is_all_priced() or mentions(result, none, :warning, "prices are missing"))
+  }
+
+  budget = quote.budget else return []
+  bill = Bill.of(survey, quote)
+  var texts = List<Text>()
+  if bill.total() > budget {
+    texts.push("The plan is {units.naira(bill.total() - budget)} over budget.")
+  }
+
+  if not bill.is_all_priced() {
+    texts.push("Some prices are missing, so the plan may cost more.")
+  }
+
+  texts.map(text => Finding { grade: :warning, text, part: none })
 }
 
 // Each cable has the same ends and the same bends in both, whatever its size.

@@ -319,3 +319,23 @@ test "thicker cable is offered just when the plain version's thickest would do" 
     }
   }
 }
+
+fn about_money(plan: Plan) -> Text {
+  findings(plan, Survey.of(plan)).filter(it => it.part is none).map(it => it.text).join(" ")
+}
+
+test "a budget's warnings are the plain version's, to the naira" (
+  layout: Layout,
+  offer: plain.Offer,
+) {
+  var plan = plain.plan_of(layout.pieces(), [])
+  plan.quote = offer.quote(layout.each_stock())
+  expect about_money(plan) == ""
+  costs = plain.costs(layout.pieces(), plan.quote)
+  missing = if costs.has(none) { "Some prices are missing, so the plan may cost more." } else { "" }
+  total = costs.sum(it => it else 0)
+  plan.quote.budget = quote.Naira.of(total) else return
+  expect about_money(plan) == missing
+  plan.quote.budget = quote.Naira.of(total - 1) else return
+  expect about_money(plan) == "The plan is ₦1 over budget. {missing}".trim()
+}

@@ -33,7 +33,12 @@ pub fn Rate.label(self) -> Text {
 pub data Price is Json { naira: Naira, is_sample: Bool = false }
 
 // With no `lengths`, cable is rented by the metre.
-pub data Quote is Json { lengths: Lengths = [], hours: Hours = 8, prices: Map<Rate, Price> = Map() }
+pub data Quote is Json {
+  lengths: Lengths = [],
+  hours: Hours = 8,
+  prices: Map<Rate, Price> = Map(),
+  budget: Naira? = none,
+}
 
 pub fn Quote.store(self) -> Store { Store.of(@lengths) }
 

@@ -28,7 +28,7 @@ test "the best spot leaves nothing to say about the generator, its noise or its 
   var plan = example.wedding()
   plan.network.place(1, siting(plan, 1).best_spot() else panic("there's room"))
   expect findings.findings(plan, Survey.of(plan)).map(it => it.part)
-    == [:equipment(12), :cable(5), :cable(11)]
+    == [some(:equipment(12)), some(:cable(5)), some(:cable(11))]
 }
 
 test "no spot suits an open frame of that size" {

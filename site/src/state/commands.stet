@@ -33,6 +33,12 @@ pub fn open(next: Screen) {
   @screen = next
 }
 
+// Whatever was clicked goes with the ground plan, so the focus has to be moved.
+pub fn open_quote() {
+  open(:quote)
+  Window.focus("quote")
+}
+
 pub fn run(order: Order) {
   if @screen != :ground and order is not :undo | :redo { return }
   match order {

@@ -57,7 +57,9 @@ pub view Inspector(part: Part) {
       <ReshapeButton/>
     }
   }
-  <FindingList found={editor.findings.filter(it => is_about(it.part, part))}/>
+  <FindingList
+    found={editor.findings.filter(it => it.part is some(subject) and is_about(subject, part))}
+  />
 }
 
 // The panel for a piece of equipment also has the findings about its cable, and all that it feeds.

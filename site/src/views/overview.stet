@@ -5,6 +5,7 @@ import extra/viewers/trees
 import ../rules/findings { Finding, Remedy }
 import ../rules/survey { Station }
 import ../rules/units
+import ../state/commands
 import ../state/editor
 import ../state/tools
 import ./symbols
@@ -47,6 +48,10 @@ table remedy_label(remedy: Remedy) -> Str {
   :resize_generator(_) => "Resize the generator"
 }
 
+fn go_to(finding: Finding) {
+  if finding.part is some(part) { tools.show(part) } else { commands.open_quote() }
+}
+
 pub view FindingList(found: [Finding]) {
   if found.is_empty() { return }
   <ul class="findings" tabindex="-1">
@@ -55,10 +60,10 @@ pub view FindingList(found: [Finding]) {
         <Icon
           name={if finding.grade == :bad { icons.octagon_alert } else { icons.triangle_alert }}
         />
-        if editor.selected == finding.part {
+        if finding.part is not none and editor.selected == finding.part {
           <span class="finding">{finding.text}</span>
         } else {
-          <button class="plain finding" on.click={tools.show(finding.part)}>{finding.text}</button>
+          <button class="plain finding" on.click={go_to(finding)}>{finding.text}</button>
         }
         if finding.remedy is some(remedy) {
           <button class="small remedy" on.click={editor.change(it => remedy.apply(edit it))}>

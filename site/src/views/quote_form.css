@@ -10,7 +10,7 @@
   border-radius: 10px;
 }
 
-h2 { margin: 0; font: italic 700 26px var(--font-heading) }
+h2 { margin: 0; font: italic 700 26px var(--font-heading); outline: none }
 h3 { margin: 0; font-size: 17px }
 p { margin: 0 }
 .muted { margin: 4px 0 0; font-size: 12.5px }

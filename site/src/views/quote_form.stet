@@ -10,7 +10,7 @@ pub view QuoteForm() {
   needed = Rate.every_one().filter(rate => editor.bill.lines.any(it => it.good.rate() == rate))
 
   <article class="quote">
-    <h2>"The firm's quote"</h2>
+    <h2 id="quote" tabindex="-1">"The firm's quote"</h2>
     <div class="terms">
       <LengthsField/>
       <NumberField
@@ -18,6 +18,12 @@ pub view QuoteForm() {
         number={editor.saved.quote.hours}
         limits={:hours}
         on.enter={editor.change(it => it.quote.hours = value)}
+      />
+      <NairaField
+        label="Budget in naira"
+        naira={editor.saved.quote.budget}
+        placeholder="No budget"
+        on.enter={editor.change(it => it.quote.budget = value)}
       />
     </div>
     if editor.saved.quote.prices.any((_, it) => it.is_sample) {

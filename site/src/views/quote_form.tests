@@ -154,13 +154,18 @@ test "the empty field has 8 hours and the rest blank, with a field for every pri
   tab.click("Quote")
   tab.click(css("summary"))
   expect tab.value("Hours of running") == "8" and tab.value("Stock lengths in m") == ""
+  expect tab.value("Budget in naira") == ""
   expect tab.count(css(".price")) == 28
   for rate in Rate.every_one() { expect tab.value(rate.label()) == "" }
 }
 
 test "a refused number changes nothing and is told its range, and each limit is taken" {
   set_time_limit(120s)
-  (field, least, most) = each(("Hours of running", 1, 24), ("Any board", 0, 100_000_000))
+  (field, least, most) = each(
+    ("Hours of running", 1, 24),
+    ("Any board", 0, 100_000_000),
+    ("Budget in naira", 0, 100_000_000),
+  )
   tab = open_plan(priced_stage())
   tab.click("Quote")
   before = tab.value(field)
@@ -188,6 +193,7 @@ test "the example has only sample prices, and each is marked until it's replaced
   tab = open_tab("/")
   tab.click("Quote")
   expect tab.value("Hours of running") == "8" and tab.value("Stock lengths in m") == ""
+  expect tab.value("Budget in naira") == ""
   expect tab.count(css("#needed .price")) == 11 and tab.count(css("#needed .badge")) == 11
   tab.type("A litre of fuel", "1000")
   tab.press("enter")
@@ -210,4 +216,45 @@ test "when two tabs each type in the quote at once, both entries are kept" {
     it.click("Rental list")
     expect text_of(it, "#total strong") == "₦127,100"
   }
+}
+
+const low_lights = "Only 218.4 V reaches Stage lights."
+const ramp = "C1 to Board crosses a guest path, and needs 3 m of ramp."
+
+test "the plan is over budget only if its total is more" {
+  set_time_limit(120s)
+  tab = open_plan(priced_stage())
+  enter_in_quote(tab, "Budget in naira", "115,000")
+  expect checks(tab) == "{low_lights} | {ramp} | The plan is ₦300 over budget."
+  enter_in_quote(tab, "Budget in naira", "115,300")
+  expect checks(tab) == "{low_lights} | {ramp}"
+}
+
+test "missing prices are only warned of while there's a budget" {
+  set_time_limit(120s)
+  tab = open_plan(priced_stage())
+  enter_in_quote(tab, "Budget in naira", "115,300")
+  click_at(tab, 70.0, 30.0)
+  tab.type("How many", "2")
+  tab.click("Rental list")
+  expect rows(tab, "To rent").filter(it => it.ends_with("No price"))
+    == ["1 15 kVA generator, soundproof Gen No price", "1 25 m of 2.5 mm² cable C4 No price"]
+  expect rows(tab, "To rent").last() == "24 Fuel, 1 litre Gen ₦28,800"
+  expect text_of(tab, "#total strong") == "At least ₦58,800"
+  tab.click("Ground plan")
+  expect checks(tab)
+    == "{low_lights} | {ramp} | Some prices are missing, so the plan may cost more."
+  enter_in_quote(tab, "Budget in naira", "")
+  expect checks(tab) == "{low_lights} | {ramp}"
+}
+
+test "both warnings can be given at once, and each opens the quote" {
+  var plan = priced_stage()
+  plan.quote.set_price(:board, none)
+  plan.quote.budget = 0
+  tab = open_plan(plan)
+  tab.click(
+    each("The plan is ₦110,300 over budget.", "Some prices are missing, so the plan may cost more.")
+  )
+  expect tab.value("Budget in naira") == "0" and tab.is_focused(css("#quote"))
 }
