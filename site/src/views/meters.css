@@ -1,4 +1,4 @@
-.meters { display: grid; grid-template-columns: repeat(4, minmax(0, 1fr)); gap: 10px }
+.meters { display: grid; grid-template-columns: repeat(4, minmax(0, 1fr)) minmax(max-content, 1fr); gap: 10px }
 
 .meter {
   --tone-here: var(--tone, var(--muted-foreground));
@@ -22,6 +22,7 @@ strong { font-size: 23px; line-height: 1.15; letter-spacing: -0.02em; color: var
 .gauge { position: relative; height: 5px; margin-block: 2px; border-radius: 3px; background: var(--border) }
 .gauge.noise { background: linear-gradient(90deg, #79c08f 50%, #f2c15c 50% 66.7%, #e8827a 66.7%) }
 .gauge.volts { background: linear-gradient(90deg, #e8827a 33.3%, #f2c15c 33.3% 66.7%, #79c08f 66.7%) }
+.gauge.cost { background: linear-gradient(90deg, #79c08f 66.7%, #f2c15c 66.7%) }
 .gauge i {
   position: absolute;
   top: -3px;
@@ -34,9 +35,19 @@ strong { font-size: 23px; line-height: 1.15; letter-spacing: -0.02em; color: var
   transition: left 80ms;
 }
 
+/* Where five won't fit in a row, the cost is a strip under the rest. Its height never changes, or a drag would move the map. */
+@media (width < 1240px) {
+  .meters { grid-template-columns: repeat(4, minmax(0, 1fr)) }
+  #meter-cost { grid-column: 1 / -1; grid-template-columns: auto 1fr auto; align-items: center; gap: 0 12px; padding-block: 5px }
+  #meter-cost .gauge { display: none }
+}
+
 @media (width < 640px) {
   .meters { grid-template-columns: repeat(2, minmax(0, 1fr)); gap: 6px }
   strong { font-size: 19px }
+  #meter-cost { grid-template-columns: auto 1fr }
+  #meter-cost p { justify-self: end }
+  #meter-cost .verdict { grid-column: 1 / -1 }
 }
 
 /* On a short screen, the map needs the room more than the gauges do. */

@@ -1,7 +1,9 @@
-// The two sides of the trade: the noise at the couple's table, and each crew's voltage.
+// The two sides of the trade: the noise at the couple's table, and each crew's voltage. Then the
+// cost.
 import icons { Icon }
 import ../rules/catalog { Crew }
 import ../rules/noise
+import ../rules/rental
 import ../rules/units
 import ../rules/voltage { Grade }
 import ../state/editor
@@ -11,6 +13,7 @@ pub view Meters() {
   <section class="meters" aria-label="Readings">
     <NoiseMeter/>
     for crew in [Crew.band, :fans, :caterers] key crew.name { <VoltMeter crew={crew}/> }
+    <CostMeter/>
   </section>
 }
 
@@ -73,6 +76,30 @@ view VoltMeter(crew: Crew) {
   </div>
 }
 
+view CostMeter() {
+  (bill, quote) = (editor.bill, editor.current.quote)
+  grade = quote.budget.map(it => if bill.is_all_priced() and bill.total() <= it {
+    Grade.good
+  } else {
+    Grade.warning
+  })
+
+  limit = quote.budget.map(it => "Budget {units.naira(it)}") else "No budget"
+
+  <div id="meter-cost" class="meter" data-grade={grade?.name}>
+    <h2><Icon name={icons.banknote}/>"Cost"</h2>
+    <p class="value"><strong>{rental.total(bill)}</strong></p>
+    if quote.budget is some(budget) {
+      <Gauge kind="cost" fraction={F64(bill.total()) / (1.5 * F64(budget) + 1.0)}/>
+    } else {
+      <div class="gauge"></div>
+    }
+    <p class="verdict">
+      if bill.has_samples(quote) { "{limit}, sample prices" } else { {limit} }
+    </p>
+  </div>
+}
+
 view Blank(reason: Str) {
   <p class="value"><strong>"–"</strong></p>
   <div class="gauge"></div>
@@ -87,7 +114,8 @@ view Change(by: F64, is_more_better: Bool) {
   </span>
 }
 
-// The style sheet paints each kind's bands, for 45 to 75 dB and for 195.5 to 230 V.
+// The style sheet paints each kind's bands, for 45 to 75 dB, for 195.5 to 230 V, and for up to a
+// budget and a half.
 view Gauge(kind: Literal, fraction: F64) {
   <div class="gauge {kind}"><i style.left="{(fraction.clamp(0.0, 1.0) * 100.0).round()}%"></i></div>
 }

@@ -1,7 +1,9 @@
 import json
 import test_tabs { BrowserTab, TabStorageArea, css, in_row, open_blank_tab, open_tab, role }
 import ../rules/plan { Plan }
-import ../steps { drag, meter, one_band, open_plan }
+import ../steps {
+  checks, drag, enter_in_quote, meter, one_band, open_plan, priced_stage, rows, text_of,
+}
 
 with test_tabs
 
@@ -185,4 +187,68 @@ test "when two tabs each change one setting at once, both changes are kept" {
   later = open_tab("/")
   choose(later, "Wedding name and field size")
   for (_, (field, text)) in changes { expect later.value(field) == text }
+}
+
+test "the quote is the same after a reload, and in a saved file" {
+  set_time_limit(120s)
+  tab = open_plan(priced_stage())
+  enter_in_quote(tab, "Budget in naira", "115,300")
+  enter_in_quote(tab, "Hours of running", "12")
+  tab.reload()
+  other = open_tab("/", browser: "phone")
+  open_file(other, saved_file(tab))
+  for it in [tab, other] {
+    expect (meter(it, "cost"), meter(it, "band")) == ("₦126,100", "218.4 V")
+    expect checks(it).ends_with("| The plan is ₦10,800 over budget.")
+    it.click("Rental list")
+    expect rows(it, "To rent").last() == "28 Fuel, 1 litre Gen ₦33,600"
+  }
+}
+
+test "a file whose quote is out of range is refused" {
+  set_time_limit(120s)
+  (sound, unsound) = each((`"hours":8`, `"hours":0`), ("[10,25,50]", "[0]"), (":60000", ":-1"))
+  tab = open_tab("/")
+  open_file(tab, json.encode(priced_stage()).replace(sound, unsound))
+  expect tab.has_text(css(".toast"), "isn't a sound plan") and tab.is_disabled("Undo")
+}
+
+// The example, as the page saved it before there was a quote.
+const older_example = `{"title":"Adaeze weds Tunde","ground":{"width":80,"depth":50,"canopies":[{"name":"Couple's table","purpose":"couple","at":{"x":420,"y":90},"width":12,"depth":7},{"name":"Band stand","purpose":"band","at":{"x":250,"y":180},"width":14,"depth":9},{"name":"Caterers","purpose":"caterers","at":{"x":670,"y":180},"width":14,"depth":10},{"name":"Bride's family","purpose":"guests","at":{"x":290,"y":370},"width":16,"depth":9},{"name":"Groom's family","purpose":"guests","at":{"x":540,"y":370},"width":16,"depth":9}],"paths":[{"corners":[{"x":420,"y":500},{"x":420,"y":150}]},{"corners":[{"x":240,"y":280},{"x":620,"y":280},{"x":640,"y":250}]}]},"network":{"equipment":[[1,{"name":"Stage generator","at":{"x":230,"y":40},"kind":{"generator":{"housing":"soundproof"}}}],[2,{"name":"Stage board","at":{"x":310,"y":40},"kind":"board"}],[3,{"name":"Live band","at":{"x":290,"y":180},"kind":{"appliance":{"model":"live_band","watts":4500,"count":1}}}],[4,{"name":"Stage lights","at":{"x":210,"y":180},"kind":{"appliance":{"model":"stage_lights","watts":900,"count":1}}}],[5,{"name":"Bride's fans","at":{"x":340,"y":370},"kind":{"appliance":{"model":"mist_fan","watts":280,"count":6}}}],[6,{"name":"Kitchen generator","at":{"x":750,"y":440},"kind":{"generator":{"housing":"soundproof"}}}],[7,{"name":"Kitchen board","at":{"x":750,"y":290},"kind":"board"}],[8,{"name":"Cooling van","at":{"x":760,"y":70},"kind":{"appliance":{"model":"cooling_van","watts":2400,"count":1}}}],[9,{"name":"Freezers","at":{"x":690,"y":180},"kind":{"appliance":{"model":"freezer","watts":400,"count":3}}}],[10,{"name":"Groom's fans","at":{"x":590,"y":370},"kind":{"appliance":{"model":"mist_fan","watts":280,"count":4}}}],[11,{"name":"Couple's fans","at":{"x":530,"y":80},"kind":{"appliance":{"model":"industrial_fan","watts":200,"count":2}}}],[12,{"name":"Photo booth","at":{"x":480,"y":450},"kind":{"appliance":{"model":"other","watts":450,"count":1}}}]],"wiring":{"feeds":[[2,{"cable":{"from":1,"bends":[]},"upstream":[1]}],[3,{"cable":{"from":2,"bends":[]},"upstream":[1,2]}],[4,{"cable":{"from":3,"bends":[]},"upstream":[1,2,3]}],[5,{"cable":{"from":2,"bends":[{"x":340,"y":140}],"gauge":"mm_2_5"},"upstream":[1,2]}],[7,{"cable":{"from":6,"bends":[]},"upstream":[6]}],[8,{"cable":{"from":7,"bends":[],"gauge":"mm_4"},"upstream":[6,7]}],[9,{"cable":{"from":7,"bends":[]},"upstream":[6,7]}],[10,{"cable":{"from":7,"bends":[],"gauge":"mm_2_5"},"upstream":[6,7]}],[11,{"cable":{"from":10,"bends":[{"x":590,"y":250},{"x":530,"y":190}]},"upstream":[6,7,10]}]]}}}`
+
+type Kept = browser | file | shelf
+
+test "a plan from before the quote opens as it was, with splitters and fuel and no prices" {
+  set_time_limit(120s)
+  tab = open_tab("/")
+  match each(Kept.browser, :file, :shelf) {
+    :browser => {
+      tab.store(:unsent, "plan", older_example)
+      tab.reload()
+    }
+    :file => open_file(tab, older_example)
+    :shelf => {
+      shelved = `{"replaced_at":"2027-01-01T09:00:00Z","plan":` + older_example + "}"
+      tab.store_file("earlier/older", shelved.bytes)
+      tab.reload()
+      choose(tab, "Earlier plans")
+      tab.click("Bring back")
+    }
+  }
+
+  expect text_of(tab, ".meter strong") == "61.9 dB | 223.0 V | 220.3 V | 222.0 V | –"
+  expect tab.texts(css(".finding")) == [
+    "No power reaches Photo booth.",
+    "The couple hear 61.9 dB, and Stage generator is the loudest.",
+    "C4 to Bride's fans crosses a guest path, and needs 3 m of ramp.",
+    "C9 to Couple's fans crosses a guest path, and needs 3 m of ramp.",
+  ]
+  tab.click("Rental list")
+  expect text_of(tab, "table[aria-label=Cables] td:nth-child(3)")
+    == "11 m | 18 m | 11 m | 37 m | 18 m | 26 m | 16 m | 21 m | 35 m"
+  expect text_of(tab, "table[aria-label=Generators] td:nth-child(7)") == "22 litres | 20 litres"
+  expect rows(tab, "To rent").filter(it => it.contains("Splitter") or it.contains("Fuel")) == [
+    "2 Splitter, 2 ways Live band, Groom's fans No price",
+    "42 Fuel, 1 litre Stage generator, Kitchen generator No price",
+  ]
 }
