@@ -41,6 +41,10 @@ pub fn Rectangle.distance_to(self, spot: Spot) -> F64 { @nearest_to(spot).distan
 
 pub fn Rectangle.contains(self, spot: Spot) -> Bool { @nearest_to(spot) == spot }
 
+pub fn Rectangle.overlaps(self, other: Rectangle) -> Bool {
+  @left < other.right and other.left < @right and @top < other.bottom and other.top < @bottom
+}
+
 pub fn length_of(line: [Point]) -> F64 {
   var length = 0.0
   for i in 1..line.size { length += line[i - 1].distance_to(line[i]) }

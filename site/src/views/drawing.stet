@@ -1,8 +1,8 @@
 // Draws a plan. Nothing here can be pressed, so the editor and the printed sheet both use it.
 import icons { Icon }
-import ../rules/equipment { Equipment, Kind }
-import ../rules/geometry { length_of, spot_along }
-import ../rules/ground { Ground }
+import ../rules/equipment { Kind }
+import ../rules/geometry { Rectangle, length_of, spot_along }
+import ../rules/marks
 import ../rules/plan { Plan }
 import ../rules/survey { Run, Station, Survey }
 import ../rules/units
@@ -28,7 +28,7 @@ pub view Drawing(plan: Plan, survey: Survey, scale: F64, children: view()) {
     }
     for run in survey.runs { <WireMarks run={run} scale={scale}/> }
     for station in survey.stations {
-      <Marker station={station} survey={survey} ground={plan.ground} scale={scale}/>
+      <Marker station={station} survey={survey} shown={plan.ground.bounds()} scale={scale}/>
     }
     <ScaleBar ground={plan.ground} scale={scale}/>
   </g>
@@ -47,7 +47,7 @@ view Wire(run: Run, circuit: Int) {
 }
 
 view WireMarks(run: Run, scale: F64) {
-  middle = spot_along(run.line, tag_distance(run))
+  middle = spot_along(run.line, marks.tag_distance(run))
 
   <g
     class="tag"
@@ -58,7 +58,7 @@ view WireMarks(run: Run, scale: F64) {
     <text y="3">{run.tag}</text>
   </g>
   for i, crossing in run.crossings key i {
-    at = spot_along(run.line, (crossing.from + crossing.to) / 2.0)
+    at = marks.warning_spot(run, crossing)
     <g class="crossing" transform="translate({at.x.round()} {at.y.round()}) scale({scale})">
       <path d="M0 -9L9 7H-9z"/>
       <text y="5">"!"</text>
@@ -66,14 +66,7 @@ view WireMarks(run: Run, scale: F64) {
   }
 }
 
-// A tag goes halfway along its cable, unless that's on a ramp.
-fn tag_distance(run: Run) -> F64 {
-  half = length_of(run.line) / 2.0
-  ramp = run.crossings.first_where(it => it.from - 15.0 < half < it.to + 15.0) else return half
-  if ramp.from > 50.0 { ramp.from - 20.0 } else { ramp.to + 20.0 }
-}
-
-view Marker(station: Station, survey: Survey, ground: Ground, scale: F64) {
+view Marker(station: Station, survey: Survey, shown: Rectangle, scale: F64) {
   it = station.equipment
   figure = match it.kind {
     :generator(_) => "{survey.supply(station.id)?.sizing.frame.label else ""}"
@@ -88,20 +81,11 @@ view Marker(station: Station, survey: Survey, ground: Ground, scale: F64) {
   >
     <g class="boosted">
       <Symbol kind={it.kind}/>
-      (x, y) = caption_offset(it, ground, scale)
+      (x, y) = marks.caption_offset(it, shown, scale)
       <text class="name" x={x} y={y}>{it.label()}</text>
       <text class="figure" x={x} y={y + 12.0}>{figure}</text>
     </g>
   </g>
-}
-
-// A caption goes under its marker, but is moved where the fence would cut it off.
-fn caption_offset(equipment: Equipment, ground: Ground, scale: F64) -> (F64, F64) {
-  (field, at) = (ground.bounds(), equipment.at.spot())
-  half_width = max(28.0, F64(equipment.label().char_count()) * 2.7)
-  x = max(0.0, half_width - at.x / scale) - max(0.0, half_width - (field.right - at.x) / scale)
-  below = if equipment.is_generator() { 27.0 } else { 25.0 }
-  (x, if (field.bottom - at.y) / scale < 42.0 { -32.0 } else { below })
 }
 
 view Symbol(kind: Kind) {
