@@ -1,8 +1,9 @@
 // The parts of the printed map that are enlarged, since tags or captions are hidden there.
+import ./equipment { Id }
 import ./geometry { Rectangle, Spot, spot_along }
 import ./marks
 import ./plan { Plan }
-import ./survey { Survey }
+import ./survey { Run, Survey }
 
 // A close-up shows 32 m by 20 m. What it's for is 5 m inside that, unless the fence is nearer.
 const width = 320.0
@@ -65,4 +66,70 @@ fn around(crowd: Rectangle, field: Rectangle) -> Rectangle {
   left = max(0.0, min((crowd.left + crowd.right - width) / 2.0, field.right - width)).round()
   top = max(0.0, min((crowd.top + crowd.bottom - depth) / 2.0, field.bottom - depth)).round()
   Rectangle { left, top, right: min(left + width, field.right), bottom: top + depth }
+}
+
+// Where each cable's tag goes, by what the cable feeds. It's as near the middle of what shows as it
+// can be without touching a mark or, if possible, another cable. One that has no room is left out.
+pub fn CloseUp.tags(self, plan: Plan, survey: Survey) -> Map<Id, Spot> {
+  // The cables that end here have the first choice.
+  in_view = survey.runs
+    .filter(run => @is_near(run))
+    .map(run => (run, @spots_on(run)))
+    .filter(((_, spots)) => not spots.is_empty())
+    .sorted_by(((run, _)) => not @shown.contains(run.line[run.line.size - 1].spot()))
+  var taken = marks.fixed(plan, survey, @shown, scale), tags = Map<Id, Spot>()
+  for (run, spots) in in_view {
+    free = spots.filter(spot => {
+      covers = marks.tag(spot, scale).covers
+      not taken.any(it => it.covers.overlaps(covers))
+    })
+
+    alone = free.first_where(
+      spot => not in_view.any(
+        ((other, _)) => other.to != run.to and passes_within(other, 13.0 * scale, spot)
+      )
+    )
+    spot = alone else free.first() else continue
+    tags[run.to] = spot
+    taken.push(marks.tag(spot, scale))
+  }
+
+  tags
+}
+
+// Every quarter metre of a cable where a whole tag would show, from the middle of those outward.
+fn CloseUp.spots_on(self, run: Run) -> List<Spot> {
+  edge = 12.0 * scale
+  inside = Rectangle {
+    left: @shown.left + edge,
+    top: @shown.top + edge,
+    right: @shown.right - edge,
+    bottom: @shown.bottom - edge,
+  }
+
+  var spots = List<Spot>()
+  for i in 1..run.line.size {
+    (from, to) = (run.line[i - 1].spot(), run.line[i].spot())
+    steps = (from.distance_to(to) / 2.5).ceil().to_int_clamped()
+    for step in 0..steps {
+      spot = from.toward(to, F64(step) / F64(steps))
+      if inside.contains(spot) { spots.push(spot) }
+    }
+  }
+
+  List.filled_by(spots.size, i => i).sorted_by(i => (2 * i - spots.size).abs()).map(i => spots[i])
+}
+
+// A cable that isn't near can't be seen in it.
+pub fn CloseUp.is_near(self, run: Run) -> Bool {
+  middle = Spot { x: (@shown.left + @shown.right) / 2.0, y: (@shown.top + @shown.bottom) / 2.0 }
+  passes_within(run, middle.distance_to(Spot { x: @shown.left, y: @shown.top }), middle)
+}
+
+fn passes_within(run: Run, distance: F64, spot: Spot) -> Bool {
+  for i in 1..run.line.size {
+    if spot.distance_to_leg(run.line[i - 1].spot(), run.line[i].spot()) < distance { return true }
+  }
+
+  false
 }

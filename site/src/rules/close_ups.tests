@@ -1,6 +1,7 @@
 import ./example
 import ./ground { FieldSide }
 import ./helpers { appliance }
+import ./plain { Layout }
 
 fn close_ups(plan: Plan) -> List<CloseUp> { of(plan, Survey.of(plan)) }
 
@@ -41,4 +42,31 @@ test "things that are 4 m apart across, or 3 m down, can all be read, on a field
         )
     })
   }
+}
+
+test "a close-up's tags are on their cables, in view, and clear of every other mark" (
+  layout: Layout,
+) {
+  plan = plain.plan_of(layout.pieces(), [])
+  survey = Survey.of(plan)
+  for close_up in close_ups(plan) {
+    var others = marks.fixed(plan, survey, close_up.shown, scale)
+    for to, spot in close_up.tags(plan, survey) {
+      expect survey.run_to(to) is some(run) and passes_within(run, 0.001, spot)
+      expect close_up.shown.contains(spot)
+      expect not others.any(it => it.covers.overlaps(marks.tag(spot, scale).covers))
+      others.push(marks.tag(spot, scale))
+    }
+  }
+}
+
+test "where two cables run together, the longer is tagged after they part" {
+  var plan = Plan.empty()
+  for it in [helpers.board(10, 30), appliance(:dj, 16, 30), appliance(:dj, 20, 30)] {
+    plan.network.add(it)
+  }
+
+  for to in [2, 3] { plan.network.lay(1, to, []) }
+  tags = close_ups(plan)[0].tags(plan, Survey.of(plan))
+  expect tags[2].x == 130.0 and tags[3].x > 160.0
 }

@@ -1,7 +1,8 @@
 // Draws a plan. Nothing here can be pressed, so the editor and the printed sheet both use it.
 import icons { Icon }
+import ../rules/close_ups { CloseUp }
 import ../rules/equipment { Kind }
-import ../rules/geometry { Rectangle, length_of, spot_along }
+import ../rules/geometry { Rectangle, Spot, length_of, spot_along }
 import ../rules/marks
 import ../rules/plan { Plan }
 import ../rules/survey { Run, Station, Survey }
@@ -26,11 +27,36 @@ pub view Drawing(plan: Plan, survey: Survey, scale: F64, children: view()) {
     for run in survey.runs {
       <Wire run={run} circuit={symbols.circuit(survey, run.source)}/>
     }
-    for run in survey.runs { <WireMarks run={run} scale={scale}/> }
+    for run in survey.runs {
+      <WireMarks run={run} tag_at={spot_along(run.line, marks.tag_distance(run))} scale={scale}/>
+    }
     for station in survey.stations {
       <Marker station={station} survey={survey} shown={plan.ground.bounds()} scale={scale}/>
     }
     <ScaleBar ground={plan.ground} scale={scale}/>
+  </g>
+}
+
+// An enlarged part of the map. It leaves out the noise, which the whole map has.
+pub view Detail(plan: Plan, survey: Survey, close_up: CloseUp) {
+  (shown, scale) = (close_up.shown, close_ups.scale)
+  tags = close_up.tags(plan, survey)
+  runs = survey.runs.filter(it => close_up.is_near(it))
+
+  <g class="drawing" style.--scale={scale} aria-hidden="true">
+    <Grass ground={plan.ground}/>
+    <Paths paths={plan.ground.paths}/>
+    for i, canopy in plan.ground.canopies key i { <Tent canopy={canopy} scale={scale}/> }
+    <Couple at={plan.ground.canopies[0].at} label="" scale={scale}/>
+    for run in runs {
+      <Wire run={run} circuit={symbols.circuit(survey, run.source)}/>
+    }
+    for run in runs {
+      <WireMarks run={run} tag_at={tags.get(run.to)} scale={scale}/>
+    }
+    for station in survey.stations.filter(it => shown.contains(it.equipment.at.spot())) {
+      <Marker station={station} survey={survey} shown={shown} scale={scale}/>
+    }
   </g>
 }
 
@@ -46,17 +72,17 @@ view Wire(run: Run, circuit: Int) {
   </g>
 }
 
-view WireMarks(run: Run, scale: F64) {
-  middle = spot_along(run.line, marks.tag_distance(run))
-
-  <g
-    class="tag"
-    class.overloaded={run.check.is_overloaded}
-    transform="translate({middle.x} {middle.y}) scale({scale})"
-  >
-    <rect x="-11" y="-6.5" width="22" height="13" rx="6.5"/>
-    <text y="3">{run.tag}</text>
-  </g>
+view WireMarks(run: Run, tag_at: Spot?, scale: F64) {
+  if tag_at is some(middle) {
+    <g
+      class="tag"
+      class.overloaded={run.check.is_overloaded}
+      transform="translate({middle.x} {middle.y}) scale({scale})"
+    >
+      <rect x="-11" y="-6.5" width="22" height="13" rx="6.5"/>
+      <text y="3">{run.tag}</text>
+    </g>
+  }
   for i, crossing in run.crossings key i {
     at = marks.warning_spot(run, crossing)
     <g class="crossing" transform="translate({at.x.round()} {at.y.round()}) scale({scale})">

@@ -23,6 +23,13 @@ section > svg { display: block; width: 100%; max-height: 620px; margin-bottom: 8
 .whole { break-inside: avoid }
 ul { display: grid; gap: 3px; margin: 0; padding-inline-start: 18px; font-size: 13px }
 
+.outline rect { fill: none; stroke: var(--map-ink); stroke-dasharray: 6 3; vector-effect: non-scaling-stroke }
+.outline text { font-size: 10px; font-weight: 700; fill: var(--map-ink) }
+
+/* Enlarged, a canopy's beaded edge would blot out the captions that lie on it. */
+.enlarged :global(.tent .valance) { stroke-width: 0.5; stroke-dasharray: none; opacity: 0.6 }
+.enlarged :global(.shade) { display: none }
+
 .outstanding { padding: 12px 16px; border: 1px solid var(--warning); border-radius: 8px }
 .outstanding li::marker { color: var(--tone) }
 .outstanding li[data-grade="bad"] { font-weight: 700; color: var(--tone) }

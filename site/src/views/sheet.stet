@@ -1,12 +1,14 @@
 // The rental list as it's printed, with all that an electrician needs to check it.
 import icons { Icon }
 import widgets/toasts
+import ../rules/close_ups { CloseUp }
+import ../rules/geometry { Rectangle }
 import ../rules/load
 import ../rules/rental
 import ../rules/units
 import ../rules/voltage
 import ../state/editor
-import ./drawing { Drawing }
+import ./drawing { Detail, Drawing }
 import ./map_key { MapKey }
 import ./schedules { Appliances, Cables, Generators, Items }
 
@@ -21,6 +23,8 @@ action copy_list() {
 }
 
 pub view Sheet() {
+  live enlarged = close_ups.of(editor.current, editor.survey)
+
   field = editor.current.ground
 
   <article class="sheet">
@@ -50,7 +54,9 @@ pub view Sheet() {
         role="img"
         aria-label="A map of the ground"
       >
-        <Drawing plan={editor.current} survey={editor.survey} scale={field.marker_scale()}/>
+        <Drawing plan={editor.current} survey={editor.survey} scale={field.marker_scale()}>
+          for it in @enlarged { <Outline close_up={it} scale={field.marker_scale()}/> }
+        </Drawing>
       </svg>
       <MapKey>
         if editor.survey.decibels is some(level) {
@@ -58,11 +64,41 @@ pub view Sheet() {
         }
       </MapKey>
     </section>
+    for it in @enlarged { <Enlarged close_up={it}/> }
     <section><h3>"Generators"</h3><Generators/></section>
     <section><h3>"Cables"</h3><Cables/></section>
     <section><h3>"Appliances"</h3><Appliances/></section>
     <SignOff/>
   </article>
+}
+
+// Shows on the whole map where a close-up is.
+view Outline(close_up: CloseUp, scale: F64) {
+  Rectangle { left, top, right, bottom } = close_up.shown
+
+  <g class="outline">
+    <rect x={left} y={top} width={right - left} height={bottom - top}/>
+    <text x="4" y="12" transform="translate({left} {top}) scale({scale})">
+      "Close-up {close_up.number}"
+    </text>
+  </g>
+}
+
+view Enlarged(close_up: CloseUp) {
+  Rectangle { left, top, right, bottom } = close_up.shown
+
+  <section class="whole enlarged">
+    <h3>
+      "Close-up {close_up.number}, {geometry.metres(right - left)} × {geometry.metres(bottom - top)} m"
+    </h3>
+    <svg
+      viewBox="{left} {top} {right - left} {bottom - top}"
+      role="img"
+      aria-label="A crowded part of the map, enlarged"
+    >
+      <Detail plan={editor.current} survey={editor.survey} close_up={close_up}/>
+    </svg>
+  </section>
 }
 
 view Outstanding() {

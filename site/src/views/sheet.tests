@@ -1,5 +1,6 @@
 import test_tabs { BrowserTab, css, open_tab }
 import ../rules/equipment
+import ../rules/geometry { Rectangle, Spot }
 import ../rules/ground
 import ../rules/wiring
 import ../rules/helpers { appliance, at, board }
@@ -211,4 +212,57 @@ test "the example's total is said to use sample prices, in print and in the copi
   expect (tab.copied() else "").contains("sample prices")
   tab.set_printing(true)
   expect tab.has_text(css(".note"), "sample prices")
+}
+
+fn boxes(tab: BrowserTab, selector: Str) -> List<Rectangle> {
+  tab.bounding_boxes(css(selector)).map(it => Rectangle {
+    left: it.x,
+    top: it.y,
+    right: it.x + it.width,
+    bottom: it.y + it.height,
+  })
+}
+
+fn middle(box: Rectangle) -> Spot {
+  Spot { x: (box.left + box.right) / 2.0, y: (box.top + box.bottom) / 2.0 }
+}
+
+test "a crowded band stand is printed enlarged, with each tag on its own cable and nothing hidden" {
+  var plan = generator_feeding(5, 5, equipment.Equipment { ..board(30, 12), name: "Stage board" })
+  plan.resize(120, 80)
+  plan.add(:canopy(:band), at(36, 14))
+  for it in [
+    appliance(:live_band, 36, 16), appliance(:dj, 41, 12), appliance(:stage_lights, 31, 17, 2),
+    appliance(:led_screen, 48, 20),
+  ] {
+    plan.network.lay(2, plan.network.add(it), [])
+  }
+
+  tab = open_plan(plan)
+  tab.click("Rental list")
+  tab.resize(700, 1000)
+  tab.set_printing(true)
+  expect text_of(tab, ".outline text, .enlarged h3") == "Close-up 1 | Close-up 1, 32 × 20 m"
+  expect text_of(tab, ".enlarged .tag text") == "C1 | C2 | C3 | C4 | C5"
+  expect text_of(tab, ".enlarged .name")
+    == "Stage board | Live band | DJ and speakers | Stage lights ×2 | LED screen"
+  expect tab.texts(css(".enlarged .figure")).filter(it => it != "")
+    == tab.texts(css("table[aria-label=Appliances] td:nth-child(5)"))
+  expect boxes(tab, ".enlarged :is(.tag text, .name)").all(it => it.bottom - it.top >= 8.0)
+
+  frame = boxes(tab, ".enlarged > svg")[0]
+  drawn = boxes(tab, ".enlarged :is(.tag, .marker, .tent text)")
+  for it in boxes(tab, ".enlarged :is(.tag, .marker)") {
+    expect drawn.count(other => other.overlaps(it)) == 1
+    expect frame.contains(Spot { x: it.left, y: it.top })
+      and frame.contains(Spot { x: it.right, y: it.bottom })
+  }
+
+  ends = boxes(tab, ".enlarged .body").map(middle)
+  for tagged, tag in boxes(tab, ".enlarged .tag rect") {
+    for cable in 1..5 {
+      gap = middle(tag).distance_to_leg(ends[0], ends[cable])
+      expect if cable == tagged { gap < 1.0 } else { gap > 11.0 }
+    }
+  }
 }
