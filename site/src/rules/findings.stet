@@ -269,16 +269,18 @@ fn about_cost(survey: Survey, quote: Quote) -> List<Finding> {
 
   budget = quote.budget else return []
   bill = Bill.of(survey, quote)
-  var texts = List<Text>()
+  var found = List<Finding>()
   if bill.total() > budget {
-    texts.push("The plan is {units.naira(bill.total() - budget)} over budget.")
+    text = "The plan is {units.naira(bill.total() - budget)} over budget."
+    found.push(Finding { grade: :warning, text, part: none })
   }
 
   if not bill.is_all_priced() {
-    texts.push("Some prices are missing, so the plan may cost more.")
+    text = "Some prices are missing, so the plan may cost more."
+    found.push(Finding { grade: :warning, text, part: none })
   }
 
-  texts.map(text => Finding { grade: :warning, text, part: none })
+  found
 }
 
 // Each cable has the same ends and the same bends in both, whatever its size.

@@ -79,6 +79,16 @@ fn purpose(line: Line) -> Text {
 }
 
 pub fn total(bill: Bill) -> Text {
+  spec priced = bill.lines.count(it => it.cost_each is not none)
+  claim result
+    == if priced == 0 {
+      "–"
+    } else if priced < bill.lines.size {
+      "At least {units.naira(bill.total())}"
+    } else {
+      units.naira(bill.total())
+    }
+
   if bill.lines.all(it => it.cost_each is none) { return "–" }
   "{if bill.is_all_priced() { "" } else { "At least " }}{units.naira(bill.total())}"
 }
@@ -198,19 +208,24 @@ table voltage_verdict(running: voltage.Grade, is_hard_to_start: Bool) -> Str {
   :good    | false => "OK"
 }
 
+fn list_as_text(bill: Bill, quote: Quote) -> Text {
+  lines = items(bill).map(it => "{it.quantity} × {it.item} ({it.purpose}): {it.amount}\n")
+  "{lines.join("")}Total: {total(bill)}\n{terms(bill, quote)}"
+}
+
 // The list as a message, to send to the rental company or the committee's group chat.
 pub fn message(plan: Plan, survey: Survey, found: [Finding]) -> Text {
   claim every it in found { result.contains(it.text) }
 
-  var lines: List<Text> = ["Rental list: {plan.title}", ""]
-  bill = Bill.of(survey, plan.quote)
-  for it in items(bill) {
-    lines.push("{it.quantity} × {it.item} ({it.purpose}): {it.amount}")
-  }
-
-  lines.extend(["Total: {total(bill)}", terms(bill, plan.quote)])
+  var lines: List<Text> = [
+    "Rental list: {plan.title}",
+    "",
+    list_as_text(Bill.of(survey, plan.quote), plan.quote),
+  ]
   if not found.is_empty() { lines.extend(["", "Still to see to:"]) }
-  for finding in found { lines.push("- {finding.text}") }
+  notes = found.map(it => "- {it.text}")
+  prove every i, it in found { notes[i].contains(it.text) }
+  lines.extend(notes)
   lines.extend(["", "These are estimates. An electrician must check them."])
   prove every it in found { lines.any(line => line.contains(it.text)) }
   lines.join("\n")

@@ -9,15 +9,20 @@ pub type Lengths = List<Length> where it.size <= most_lengths
 // `lengths` has the longest first. `swaps[n]` is the fewest swaps that save just n metres, if any.
 pub type Store { pub readonly lengths: List<Length>, swaps: List<Size?> }
   claim every length in @lengths { length <= @lengths[0] }
+  claim @lengths.is_empty() or (@swaps.size == @lengths[0] and @swaps[0] == 0)
   claim every saving in 1..@swaps.size { @swaps[saving] != 0 }
 
 pub fn Store.of(stocked: [Length]) -> Store {
   claim is_permutation(result.lengths, stocked)
+  claim never panics
 
   lengths = stocked.sorted_by(it => -it)
   longest = lengths.first() else return Store { lengths, swaps: [] }
   var swaps: List<Size?> = [0]
   for saving in 1..longest {
+    invariant swaps.size == saving and swaps[0] == 0
+    invariant every it in swaps { (it else 0) < saving }
+
     var fewest: Size? = none
     for length in lengths {
       if 0 < longest - length <= saving and swaps[saving - (longest - length)] is some(others) {
@@ -37,12 +42,17 @@ fn Store.can_save(self, metres: Int, pieces: Int) -> Bool {
 
 // The whole length that's rented for a cable that needs this much.
 pub fn Store.metres_for(self, needed: Size) -> Size {
-  claim result >= needed
+  claim needed <= result < needed + 200
 
   longest = @lengths.first() else return needed
   count = needed.ceil_div(longest)
   var metres = needed
-  while not @can_save(count * longest - metres, count) { metres += 1 }
+  while not @can_save(count * longest - metres, count) {
+    invariant needed <= metres <= count * longest
+
+    metres += 1
+  }
+
   metres
 }
 
@@ -61,8 +71,12 @@ pub fn Store.pieces_for(self, needed: Size) -> List<Size> {
   longest = @lengths.first() else return [needed]
   count = needed.ceil_div(longest)
   var pieces = List<Size>(), to_save = count * longest - @metres_for(needed)
-  for taken in 1..=count {
-    piece = @lengths.first_where(it => @can_save(to_save - (longest - it), count - taken))
+  while pieces.size < count {
+    invariant pieces.sum() + (count - pieces.size) * longest - to_save == @metres_for(needed)
+    invariant pieces.size < count or to_save == 0
+
+    left = count - pieces.size - 1
+    piece = @lengths.first_where(it => @can_save(to_save - (longest - it), left))
       else panic("these pieces were found to save that much")
     pieces.push(piece)
     to_save -= longest - piece

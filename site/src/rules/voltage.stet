@@ -98,6 +98,11 @@ pub proof fn each_cable_takes_its_loss(plan: Plan, from: Id, to: Id, surge_va: S
   claim if millivolts_at(plan, to) is some(far) {
     millivolts_at(plan, from) is some(near) and far <= near
   }
+
+  prove plan.network.wiring.upstream_of(to) == plan.network.wiring.upstream_of(from) + [from]
+
+  sum_join(plan.network.wiring.upstream_of(from), [from], it => loss_in_cable(plan, it, surge_va))
+  sum_join(plan.network.wiring.upstream_of(from), [from], it => loss_in_cable(plan, it, 0))
 }
 
 pub proof fn longer_cable_never_loses_less(va: Size, gauge: Gauge, short: Size, long: Size) {
@@ -109,4 +114,10 @@ pub proof fn a_generator_gives_230_volts(plan: Plan, id: Id, surge_va: Size) {
   require plan.network.is_generator(id)
   claim total_loss(plan, id, surge_va) == 0
   claim millivolts_at(plan, id) == 230_000
+
+  prove plan.network.wiring.cable_to(id) is none
+  prove plan.network.wiring.upstream_of(id).size == 0
+  prove plan.network.source_of(id) == id
+  prove loss_in_cable(plan, id) == 0
+  prove total_loss(plan, id) == 0
 }

@@ -94,3 +94,15 @@ pub proof fn all_clear_can_be_trusted(plan: Plan, id: Id) {
   overloaded_cables_are_listed(plan, id)
   unsafe_generators_are_listed(plan, id)
 }
+
+// With a budget, "All clear" also means that every line is priced, and that they're within it.
+pub proof fn all_clear_is_within_the_budget(plan: Plan) {
+  claim if plan.quote.budget is some(budget)
+      and Survey.of(plan) returns survey
+      and findings(plan, survey) returns found
+      and found.is_empty()
+      and Bill.of(survey, plan.quote) returns bill {
+    bill.lines.all(it => it.cost_each is not none)
+      and bill.lines.sum(it => it.quantity * (it.cost_each else 0)) <= budget
+  }
+}

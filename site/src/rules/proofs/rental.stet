@@ -54,3 +54,28 @@ pub proof fn each_generator_has_a_true_row(plan: Plan, id: Id) {
     survey.supplies.any(it => it.id == id)
   }
 }
+
+// The cable that's ordered is the cable that was checked. Its pieces reach, and it loses voltage
+// along the whole of them, with or without a motor's surge.
+pub proof fn each_cable_is_checked_as_ordered(plan: Plan, index: Size, surge_va: Size) {
+  claim if Survey.of(plan) returns survey and survey.runs.get(index) is some(run) {
+    run.pieces.sum() == run.metres and run.metres >= voltage.needed_metres(plan, run.to)
+  }
+
+  claim if Survey.of(plan) returns survey
+      and survey.runs.get(index) is some(run)
+      and voltage.loss_in_cable(plan, run.to, surge_va) returns loss {
+    loss * 230_000
+      >= (run.check.load_va + surge_va) * run.check.gauge.microhms * run.metres
+      > (loss - 1) * 230_000
+  }
+
+  claim if Survey.of(plan) returns survey and survey.runs.get(index) is some(run) {
+    plan.quote.lengths.is_empty()
+      or every piece in run.pieces { plan.quote.lengths.any(it => it == piece) }
+  }
+
+  prove if Survey.of(plan) returns survey and survey.runs.get(index) is some(run) {
+    plan.network.wiring.cable_to(run.to) is not none
+  }
+}
