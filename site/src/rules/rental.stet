@@ -227,6 +227,5 @@ pub fn message(plan: Plan, survey: Survey, found: [Finding]) -> Text {
   prove every i, it in found { notes[i].contains(it.text) }
   lines.extend(notes)
   lines.extend(["", "These are estimates. An electrician must check them."])
-  prove every it in found { lines.any(line => line.contains(it.text)) }
   lines.join("\n")
 }

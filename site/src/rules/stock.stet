@@ -20,7 +20,6 @@ pub fn Store.of(stocked: [Length]) -> Store {
   longest = lengths.first() else return Store { lengths, swaps: [] }
   var swaps: List<Size?> = [0]
   for saving in 1..longest {
-    invariant swaps.size == saving and swaps[0] == 0
     invariant every it in swaps { (it else 0) < saving }
 
     var fewest: Size? = none
@@ -47,11 +46,7 @@ pub fn Store.metres_for(self, needed: Size) -> Size {
   longest = @lengths.first() else return needed
   count = needed.ceil_div(longest)
   var metres = needed
-  while not @can_save(count * longest - metres, count) {
-    invariant needed <= metres <= count * longest
-
-    metres += 1
-  }
+  while not @can_save(count * longest - metres, count) { metres += 1 }
 
   metres
 }

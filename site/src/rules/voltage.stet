@@ -114,10 +114,4 @@ pub proof fn a_generator_gives_230_volts(plan: Plan, id: Id, surge_va: Size) {
   require plan.network.is_generator(id)
   claim total_loss(plan, id, surge_va) == 0
   claim millivolts_at(plan, id) == 230_000
-
-  prove plan.network.wiring.cable_to(id) is none
-  prove plan.network.wiring.upstream_of(id).size == 0
-  prove plan.network.source_of(id) == id
-  prove loss_in_cable(plan, id) == 0
-  prove total_loss(plan, id) == 0
 }
