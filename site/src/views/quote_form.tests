@@ -1,4 +1,4 @@
-import test_tabs { css, open_tab }
+import test_tabs { css, open_blank_tab, open_tab }
 import ../rules/helpers { appliance, at }
 import ../rules/plan { Plan }
 import ../steps {
@@ -257,4 +257,15 @@ test "both warnings can be given at once, and each opens the quote" {
     each("The plan is ₦110,300 over budget.", "Some prices are missing, so the plan may cost more.")
   )
   expect tab.value("Budget in naira") == "0" and tab.is_focused(css("#quote"))
+}
+
+test "on a phone, what's being typed is saved when another screen is tapped" {
+  tab = open_blank_tab()
+  tab.add_touch_screen()
+  tab.resize(360, 740)
+  tab.visit("/")
+  tab.tap("Quote")
+  tab.type("Budget in naira", "400000")
+  tab.tap("Ground plan")
+  expect text_of(tab, "#meter-cost .verdict") == "Budget ₦400,000, sample prices"
 }
