@@ -8,7 +8,8 @@ page shows both as you drag.
    opens an example, and the menu has an empty field.
 2. Pick **Cable**, and click one end, any bends, and the other end.
 3. Drag a generator. The ground is hatched where it would be quiet, near and safe enough.
-4. See to the **Checks**. Then print the **Rental list** for the electrician, or copy it as text.
+4. Enter the firm's **Quote**, and the **Cost** meter follows the plan.
+5. See to the **Checks**. Then print the **Rental list** for the electrician, or copy it as text.
 
 The plan is kept in the browser, and can be saved as a file. When you start over or open a file, the
 plan that you had goes under **Earlier plans** in the menu. There's no server. It's written in Stet,
@@ -24,7 +25,7 @@ whose pages are experimental, and it has only been tried in Chromium.
 A plan has the firm's **Quote**: stock lengths, prices, hours of running and a budget. Each entry is
 saved as it's made, and is a step to undo. One that's refused changes nothing. The empty field and
 older plans have 8 hours, and the rest blank. The example has sample prices, and each is marked as a
-sample until it's replaced.
+sample until it's replaced. The meter, the sheet and the copied text say if the total uses one.
 
 - **Stock lengths** are up to eight whole lengths from 5 to 200 m, for all sizes. A cable is made
   from the fewest pieces that reach, then the least total, then the longest pieces first. Every
@@ -37,6 +38,19 @@ sample until it's replaced.
   are charged whether they're live or not, and cable by the metres rented. The total reads "At
   least …" if a line has no price, and "–" if none has one.
 - **With a budget,** the Checks warn if the total is over it, and if any line has no price.
+  Remedies and suggested spots don't look at prices, so one can take the plan over its budget.
+
+## The printed map, and its limit
+
+Wherever a tag or a caption runs into another mark, the sheet adds a close-up of 32 × 20 m, and
+outlines it on the map. In a close-up, each tag slides along its cable to a place that's clear of
+the other marks and, if it can be, of the other cables.
+
+That parts things that are **4 m apart side by side, or 3 m apart one above the other,** with names
+of up to about 15 letters, on a field of any size. Captions can still overlap if things are closer
+than that, have longer names, or are within 2 m of the fence, and one can lie on a canopy's name or
+a ramp's sign. A cable with no clear metre in a close-up has no tag there. The Cables and Appliances
+tables always have every tag, name and voltage.
 
 ## The rules, and what's proved
 
@@ -84,10 +98,21 @@ the values that the page is handed: the survey, the checks, the meters' readings
   measuring those is only tested. (findings)
 - **The sheet agrees.** Each appliance has one row, which says Unpowered, Too low, Hard to start, Low
   or OK, whichever its voltages call for first. Each cable's row says Overloaded, and each
-  generator's Too small, just when it is. The list to rent has a line for each generator's size, and
-  for each cable's size and length, and the copied text has every check that it's given. (rental)
+  generator's Too small, just when it is. The list to rent has a line for each generator's size,
+  and the copied text has every check that it's given. (bill, rental)
+- **The cable that's ordered is the cable that was checked.** Its pieces are stock lengths, or just
+  what it needs if there are none. They reach, and no fewer would. The survey's running and starting
+  voltages, and the remedies', are for their whole length. (stock, voltage, rental)
+- **The list has every piece, and the total counts each line once.** Each size and length of cable
+  has just as many as the cables use, and nothing is on two lines. A line's amount is its quantity
+  times the quote's price, and times its metres if it's cable, or else "No price". The total is
+  their sum, and reads "At least" or "–" just when it should. (bill, rental)
+- **With a budget, "All clear" means that every line is priced, and the total is within it.**
+  (findings)
+- **Each generator's fuel** is for its size, all the watts that it feeds and the quote's hours,
+  rounded up to the litre. (fuel, survey)
 - **The range that a refused number is told** is just what the plan can hold. That each field uses
-  its own range is only tested. (entries)
+  its own range, and reading a list of stock lengths, are only tested. (entries)
 
 ## What's only tested
 
@@ -105,12 +130,15 @@ the values that the page is handed: the survey, the checks, the meters' readings
   low, and clear of canopies, people and paths. A suggested spot is proved to pass that rule, since
   it's checked on every call. The rule itself, the chart's shading and the hatched ground are tested.
 - **That the Checks raise no false alarm,** and the figures and names in their sentences.
-- **The rest of the sheet:** its quantities, boards and ramps, and the other columns of its rows.
+- **Which pieces are chosen:** that some always are, and that they're the least total, with the
+  longest first. That the chart, the hatching and the suggested spots go by them is tested too.
+- **The rest of the sheet:** how many generators, boards, splitters, ramps and litres it lists, the
+  other columns of its rows, the amounts in the copied text, and the close-ups.
 
 site/src/rules/plain.tests is a second, plain planner, which shares only the catalog with the real
-one. On generated plans, it's compared with the lengths, running and starting voltages, noise,
-checks, forecasts, good spots and rental list. It has no guest paths. The wiring and the crossings
-have plain versions of their own.
+one. On generated plans, by the metre and with stock lengths, it's compared with the lengths, pieces,
+running and starting voltages, noise, checks, forecasts, good spots, rental list and total. It has
+no guest paths. The wiring and the crossings have plain versions of their own.
 
 ## What it assumes
 
