@@ -16,7 +16,7 @@ test "dragging a generator away quiets the couple and lowers the band's voltage"
   expect text_of(tab, ".change") == "▼ 3.9 | ▼ 6.7"
   expect text_of(tab, ".change.better") == "▼ 3.9"
   expect text_of(tab, ".verdict")
-    == "Voices are raised | Low at Live band | None placed yet | None placed yet"
+    == "Voices are raised | Low at Live band | None placed yet | None placed yet | No budget"
 }
 
 test "a whole drag is one step to undo, and is saved" {
