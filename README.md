@@ -20,6 +20,25 @@ whose pages are experimental, and it has only been tried in Chromium.
     stet test           # runs the tests, which need Chromium
     stet release        # writes the site to site/dist
 
+## Duplicating a canopy
+
+Every canopy but the couple's table has **Duplicate** in its panel. The copy is one step to undo. It's
+then selected, and the button keeps the focus, so pressing again makes a row.
+
+- **What's copied** is the canopy, each generator, board and appliance under it or on its edge, and
+  the cable that feeds each of those. That comes from its feeder's copy, or from the same feeder if
+  that wasn't copied. It runs straight, and keeps a size that was chosen.
+- **A cable that runs out from the canopy, to feed something that isn't copied, is left out,** and the
+  page names what it feeds. The ticket asked for every cable, but this one's copy would feed that
+  thing twice, and so join two generators or close a loop. It's left out of a circuit with no power
+  too, where nothing may have two feeds either.
+- **It goes** in line with the original and 2 m from it, at the first of right, below, left and above
+  where it's wholly on the field and overlaps no canopy. It may touch one, or the fence. Paths and
+  equipment aren't in its way. If there's no place, the page says so, and nothing changes.
+- **Each name** is the original's, less any final space and whole number, and then the lowest number
+  from 2 that no canopy or equipment has with it. The canopy is named first, and then the equipment
+  in the order that it was put down.
+
 ## The quote
 
 A plan has the firm's **Quote**: stock lengths, prices, hours of running and a budget. Each entry is
