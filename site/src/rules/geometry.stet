@@ -13,6 +13,11 @@ pub data Rectangle { left: F64, top: F64, right: F64, bottom: F64 }
 
 pub fn Point.spot(self) -> Spot { Spot { x: F64(@x), y: F64(@y) } }
 
+// It's none if that's beyond the largest field.
+pub fn Point.moved(self, across: Int, down: Int) -> Point? {
+  Point { x: try Coordinate.of(@x + across), y: try Coordinate.of(@y + down) }
+}
+
 pub fn Point.distance_to(self, other: Point) -> F64 { @spot().distance_to(other.spot()) }
 
 pub fn Spot.distance_to(self, other: Spot) -> F64 {
@@ -43,6 +48,10 @@ pub fn Rectangle.contains(self, spot: Spot) -> Bool { @nearest_to(spot) == spot 
 
 pub fn Rectangle.overlaps(self, other: Rectangle) -> Bool {
   @left < other.right and other.left < @right and @top < other.bottom and other.top < @bottom
+}
+
+pub fn Rectangle.encloses(self, other: Rectangle) -> Bool {
+  @left <= other.left and other.right <= @right and @top <= other.top and other.bottom <= @bottom
 }
 
 pub fn length_of(line: [Point]) -> F64 {

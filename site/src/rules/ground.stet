@@ -11,6 +11,9 @@ pub const path_width = 30.0
 // Things are put down to the nearest half metre.
 pub const grid_step = 5
 
+// A canopy's copy stands this many metres from it.
+const copy_gap = 2
+
 pub table Purpose | label: Str       | width: CanopySide | depth: CanopySide {
   couple          | "Couple's table" | 12                | 7
   guests          | "Guests"         | 16                | 9
@@ -69,6 +72,23 @@ pub fn Ground.bounds(self) -> Rectangle {
 
 pub fn Ground.middle(self) -> Point {
   Point { x: @width * per_metre / 2, y: @depth * per_metre / 2 }
+}
+
+// Where the middle of this canopy's copy goes: the first of right, below, left and above with room.
+pub fn Ground.room_beside(self, canopy: Canopy) -> Point? {
+  (across, down) = ((canopy.width + copy_gap) * per_metre, (canopy.depth + copy_gap) * per_metre)
+  for (x, y) in [(across, 0), (0, down), (-across, 0), (0, -down)] {
+    at = canopy.at.moved(x, y) else continue
+    if @has_room_for(Canopy { ..canopy, at }) { return at }
+  }
+
+  none
+}
+
+// It may touch the fence or another canopy.
+fn Ground.has_room_for(self, canopy: Canopy) -> Bool {
+  bounds = canopy.bounds()
+  @bounds().encloses(bounds) and not @canopies.any(it => it.bounds().overlaps(bounds))
 }
 
 // How much to enlarge markers and labels, so that they look the same on a field of any size.
