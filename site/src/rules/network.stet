@@ -257,6 +257,21 @@ pub fn Network.refeed(edit self, to: Id, cable: Cable) {
   @wiring.connect(to, cable)
 }
 
+// Gives each copy a straight cable like the one that feeds its original. `copies` goes from each
+// original to its copy, which has no cables yet.
+pub fn Network.copy_cables(edit self, copies: Map<Id, Id>) {
+  for original, to in copies {
+    Cable { from, gauge, .. } = @wiring.cable_to(original) else continue
+    @refeed(to, Cable { from: copies.get(from) else from, gauge })
+  }
+}
+
+// What the originals feed that has no copy. Those cables can't be copied, since each would be a
+// second feed, which would join two generators or close a loop.
+pub fn Network.fed_beyond(self, copies: Map<Id, Id>) -> List<Id> {
+  @wiring.feeds.keys().filter(to => copies.has(@wiring.feeds[to].cable.from) and not copies.has(to))
+}
+
 pub fn Network.unplug(edit self, to: Id) {
   claim @wiring.cable_to(to) is none and @differs_only_in_cable(old self, to)
 

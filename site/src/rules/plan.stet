@@ -1,5 +1,6 @@
 // A whole plan, and the changes that can be made to one.
 import json { Json }
+import unicode
 import ./catalog { Model }
 import ./equipment { Appliance, Equipment, Generator, Id }
 import ./geometry { Point, Spot, per_metre }
@@ -75,15 +76,44 @@ pub fn Plan.add(edit self, stock: Stock, at: Point) -> ignorable Part {
   :equipment(@network.add(Equipment { name, at, kind }))
 }
 
+fn Plan.names(self) -> Set<Text> {
+  Set.of(@network.equipment.map((_, it) => it.name) + @ground.canopies.map(it => it.name))
+}
+
 fn Plan.unused_name(self, stem: Str) -> Text {
-  names = @network.equipment.map((_, it) => it.name) + @ground.canopies.map(it => it.name)
-  var name: Text = stem, number = 1
-  while names.has(name) {
-    number += 1
-    name = "{stem} {number}"
+  if @names().has(stem) { @numbered_name(stem) } else { stem }
+}
+
+// It has the lowest number from 2 that makes a name not yet in use.
+fn Plan.numbered_name(self, stem: Str) -> Text {
+  names = @names()
+  var number = 2
+  while names.has("{stem} {number}") { number += 1 }
+  "{stem} {number}"
+}
+
+// A name, less any final space and number.
+fn stem_of(name: Str) -> Str {
+  (stem, some(last)) = name.cut_last(' ') else return name
+  if not last.is_empty() and last.chars.all(unicode.is_digit) { stem } else { name }
+}
+
+// Adds a copy of a canopy as the last one, with copies of the equipment under it and their cables.
+// Returns the id of each one's copy, or none if there's no room.
+pub fn Plan.duplicate(edit self, index: Size) -> Map<Id, Id>? {
+  canopy = @ground.canopies[index]
+  middle = try @ground.room_beside(canopy)
+  @ground.canopies.push(Canopy { ..canopy, name: @numbered_name(stem_of(canopy.name)), at: middle })
+
+  var copies = Map<Id, Id>()
+  for id, it in copy @network.equipment {
+    if not canopy.covers(it.at) { continue }
+    at = Point { x: it.at.x - canopy.at.x + middle.x, y: it.at.y - canopy.at.y + middle.y }
+    copies[id] = @network.add(Equipment { ..it, name: @numbered_name(stem_of(it.name)), at })
   }
 
-  name
+  @network.copy_cables(copies)
+  copies
 }
 
 pub fn Part.is_removable(self) -> Bool { self != :canopy(0) }
