@@ -114,6 +114,18 @@ pub fn place(stock: Stock, at: Point) {
   show(part)
 }
 
+// Copies a canopy, and selects the copy.
+pub fn duplicate(index: Size) {
+  var next = copy editor.saved
+  _ = next.duplicate(index) else {
+    name = editor.saved.ground.canopies[index].name
+    return toasts.show("There's no room next to {name}.", kind: :error)
+  }
+
+  editor.commit(next)
+  show(:canopy(next.ground.canopies.size - 1))
+}
+
 // Lays a straight path, 10 m long, for someone with no pointer to reshape.
 pub fn place_path(at: Point) {
   @tool = :path([Point { ..at, x: at.x - 50 }, Point { ..at, x: at.x + 50 }])

@@ -6,6 +6,7 @@ import ../rules/plan { Part }
 import ../rules/units
 import ../state/commands
 import ../state/editor
+import ../state/tools
 import ./equipment_forms { ApplianceForm, FeedForm, GeneratorForm }
 import ./form_parts { Fact, NameField, NumberField }
 import ./grips { ReshapeButton }
@@ -17,6 +18,7 @@ pub view Inspector(part: Part) {
     <button class="ghost small" on.click={editor.select(none)}>
       <Icon name={icons.arrow_left}/>"All checks"
     </button>
+    if part is :canopy(index) and index > 0 { <DuplicateButton index={index}/> }
     if part.is_removable() {
       <button class="ghost small" on.click={commands.run(:remove)}>
         <Icon name={icons.trash_2}/>"Remove"
@@ -60,6 +62,22 @@ pub view Inspector(part: Part) {
   <FindingList
     found={editor.findings.filter(it => it.part is some(subject) and is_about(subject, part))}
   />
+}
+
+// The copy gets a new panel. So that pressing again makes a row, its button is given the focus, and
+// takes a press however soon that comes.
+view DuplicateButton(index: Size) {
+  <button
+    id="duplicate"
+    class="ghost small"
+    data-allow-double-press=""
+    on.click={
+      tools.duplicate(index)
+      Window.focus("duplicate")
+    }
+  >
+    <Icon name={icons.copy_plus}/>"Duplicate"
+  </button>
 }
 
 // The panel for a piece of equipment also has the findings about its cable, and all that it feeds.
