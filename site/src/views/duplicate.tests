@@ -87,7 +87,7 @@ test "a copy's fans are fed from the same board, and count in every sum" {
   expect text_of(tab, "option[value='']") == "Auto: 3 kVA"
   duplicate(tab, "Guests")
   expect canopies(tab) == [("Guests", at(15, 30)), ("Guests 2", at(33, 30))]
-  expect tab.value("Name") == "Guests 2"
+  expect tab.value("Name") == "Guests 2" and tab.count(css(".toast")) == 0
   expect tab.attribute(css(target("Guests 2")), "aria-pressed") == "true"
   expect saved(tab).network.equipment[4]
     == Equipment { ..appliance(:mist_fan, 33, 30, 3), name: "Mist fan 2" }
@@ -175,6 +175,35 @@ test "a generator under the canopy is copied, and what had no cable has none" {
   tab.click("Rental list")
   expect rows(tab, "Appliances")[2..]
     == ["Canopy lights 2 180 W Gen 2 C2 229.7 V – OK", "Mist fan 2 280 W None – – – Unpowered"]
+}
+
+test "a copied generator is never joined to the first, and the page says what was left out" {
+  set_time_limit(120s)
+  var plan = kiosk()
+  plan.network.refeed(plan.network.add(appliance(:dj, 10, 25)), Cable { from: 1 })
+  tab = open_plan(plan)
+  duplicate(tab, "Kiosk")
+  expect tab.is_visible(
+    "The cable to DJ and speakers wasn't copied, since nothing can be fed twice."
+  )
+  tab.click("Rental list")
+  expect column(tab, "Cables", 2)
+    == "Gen → Canopy lights | Gen → DJ and speakers | Gen 2 → Canopy lights 2"
+}
+
+test "what a copied board fed outside keeps its one cable, and each is named" {
+  var plan = caterers()
+  for it in [appliance(:cooling_van, 10, 45), appliance(:dj, 10, 15)] {
+    plan.network.refeed(plan.network.add(it), Cable { from: 2 })
+  }
+
+  tab = open_plan(plan)
+  duplicate(tab, "Caterers")
+  expect tab.is_visible(
+    "The cables to Cooling van, DJ and speakers weren't copied, since nothing can be fed twice."
+  )
+  expect saved(tab).network.wiring.feeds.map((to, it) => (it.cable.from, to))
+    == [(1, 2), (2, 3), (2, 4), (2, 5), (2, 6), (1, 7), (7, 8), (7, 9)]
 }
 
 test "a copy may touch the fence, and goes elsewhere if it would cross it" {
