@@ -47,12 +47,23 @@ pub fn Canopy.of(purpose: Purpose, at: Point) -> Canopy {
 }
 
 pub fn Canopy.bounds(self) -> Rectangle {
-  (across, down) = (F64(@width * per_metre) / 2.0, F64(@depth * per_metre) / 2.0)
-  Spot { x, y } = @at.spot()
-  Rectangle { left: x - across, top: y - down, right: x + across, bottom: y + down }
+  (across, down) = (@width * per_metre / 2, @depth * per_metre / 2)
+  Point { x, y } = @at
+  Rectangle {
+    left: F64(x - across),
+    top: F64(y - down),
+    right: F64(x + across),
+    bottom: F64(y + down),
+  }
 }
 
 pub fn Canopy.covers(self, point: Point) -> Bool { @bounds().contains(point.spot()) }
+
+pub proof fn covers_up_to_its_edge(canopy: Canopy, point: Point) {
+  claim canopy.covers(point)
+    == ((point.x - canopy.at.x).abs() <= 5 * canopy.width
+      and (point.y - canopy.at.y).abs() <= 5 * canopy.depth)
+}
 
 // The distance to the line down the path's middle.
 pub fn GuestPath.distance_to(self, spot: Spot) -> F64 {
@@ -76,6 +87,16 @@ pub fn Ground.middle(self) -> Point {
 
 // Where the middle of this canopy's copy goes: the first of right, below, left and above with room.
 pub fn Ground.room_beside(self, canopy: Canopy) -> Point? {
+  spec first_clear = [
+    (canopy.at.x + 10 * canopy.width + 20, Int(canopy.at.y)),
+    (Int(canopy.at.x), canopy.at.y + 10 * canopy.depth + 20),
+    (canopy.at.x - 10 * canopy.width - 20, Int(canopy.at.y)),
+    (Int(canopy.at.x), canopy.at.y - 10 * canopy.depth - 20),
+  ].first_where(it => @is_clear_for(canopy, it.0, it.1))
+
+  claim if result is some(at) { first_clear == (Int(at.x), Int(at.y)) } else { first_clear is none }
+  claim if result is some(at) { @is_clear_for(canopy, at.x, at.y) }
+
   (across, down) = ((canopy.width + copy_gap) * per_metre, (canopy.depth + copy_gap) * per_metre)
   for (x, y) in [(across, 0), (0, down), (-across, 0), (0, -down)] {
     at = canopy.at.moved(x, y) else continue
@@ -85,8 +106,20 @@ pub fn Ground.room_beside(self, canopy: Canopy) -> Point? {
   none
 }
 
+// With its middle here, a canopy of this size is wholly on the field, and overlaps no other.
+pub spec fn Ground.is_clear_for(self, canopy: Canopy, x: Int, y: Int) -> Bool {
+  5 * canopy.width <= x <= 10 * @width - 5 * canopy.width
+    and 5 * canopy.depth <= y <= 10 * @depth - 5 * canopy.depth
+    and every other in @canopies {
+      (other.at.x - x).abs() >= 5 * (other.width + canopy.width)
+        or (other.at.y - y).abs() >= 5 * (other.depth + canopy.depth)
+    }
+}
+
 // It may touch the fence or another canopy.
 fn Ground.has_room_for(self, canopy: Canopy) -> Bool {
+  claim result == @is_clear_for(canopy, canopy.at.x, canopy.at.y)
+
   bounds = canopy.bounds()
   @bounds().encloses(bounds) and not @canopies.any(it => it.bounds().overlaps(bounds))
 }

@@ -78,7 +78,7 @@ pub spec fn Network.differs_only_in_cable(self, before: Network, to: Id) -> Bool
 
 pub fn Network.add(edit self, equipment: Equipment) -> ignorable Id {
   claim not (old @equipment).has(result) and @equipment.get(result) == equipment
-  claim @differs_only_at(old self, result)
+  claim @differs_only_at(old self, result) and @equipment.size == (old @equipment).size + 1
 
   var id = 1
   while @equipment.has(id) { id += 1 }
@@ -260,15 +260,80 @@ pub fn Network.refeed(edit self, to: Id, cable: Cable) {
 // Gives each copy a straight cable like the one that feeds its original. `copies` goes from each
 // original to its copy, which has no cables yet.
 pub fn Network.copy_cables(edit self, copies: Map<Id, Id>) {
+  proved require every original, to in copies {
+    @equipment.get(to) is some(it)
+      and @equipment.get(original)?.kind == it.kind
+      and not copies.has(to)
+      and @wiring.cable_to(to) is none
+      and every _, feed in @wiring.feeds { feed.cable.from != to }
+      and every other, its_copy in copies { other == original or its_copy != to }
+  }
+
+  claim identical(@equipment, old @equipment)
+  claim every original, to in copies {
+    @wiring.cable_to(to) == (old @wiring.cable_to(original)).map(it => it.copied(copies))
+  }
+
+  claim every id: Id {
+    copies.values().has(id) or @wiring.cable_to(id) == old @wiring.cable_to(id)
+  }
+
+  spec before = @wiring
+  prove every _, to in copies {
+    every id: Id { id == to or @wiring.head_of(id) != to }
+  } by {
+    wiring.heads_nothing(@wiring, to, id)
+  }
+
   for original, to in copies {
+    invariant identical(@equipment, old @equipment)
+    invariant every id: Id {
+      copies.values().has(id) or @wiring.cable_to(id) == before.cable_to(id)
+    }
+
+    invariant every one, its_copy in copies {
+      @wiring.cable_to(its_copy)
+        == if _rest.has(one) { none } else { before.cable_to(one).map(it => it.copied(copies)) }
+    }
+
+    // No cable closes a loop, since a copy only heads the copies of what was no higher than it.
+    invariant every _, head in copies {
+      every _, feed in before.feeds { @wiring.head_of(feed.cable.from) != head }
+    }
+
+    invariant every upper, head in copies {
+      every lower, its_copy in copies {
+        @wiring.head_of(its_copy) != head
+          or before.upstream_of(upper).size <= before.upstream_of(lower).size
+      }
+    }
+
     Cable { from, gauge, .. } = @wiring.cable_to(original) else continue
-    @refeed(to, Cable { from: copies.get(from) else from, gauge })
+    feeder = copies.get(from) else from
+    spec earlier = @wiring
+    prove before.upstream_of(from).size < before.upstream_of(original).size
+    prove every upper, head in copies {
+      earlier.head_of(feeder) != head
+        or before.upstream_of(upper).size < before.upstream_of(original).size
+    }
+
+    prove @can_feed(feeder, to)
+    @refeed(to, Cable { from: feeder, gauge })
+    prove every id: Id {
+      @wiring.head_of(id)
+        == if earlier.head_of(id) == to { earlier.head_of(feeder) } else { earlier.head_of(id) }
+    }
   }
 }
 
 // What the originals feed that has no copy. Those cables can't be copied, since each would be a
 // second feed, which would join two generators or close a loop.
 pub fn Network.fed_beyond(self, copies: Map<Id, Id>) -> List<Id> {
+  claim every to: Id {
+    result.has(to)
+      == (@wiring.feeder_of(to) is some(from) and copies.has(from) and not copies.has(to))
+  }
+
   @wiring.feeds.keys().filter(to => copies.has(@wiring.feeds[to].cable.from) and not copies.has(to))
 }
 

@@ -15,6 +15,11 @@ pub fn Cable.turned(self, to: Id) -> Cable {
   Cable { from: to, bends: @bends.reversed(), gauge: @gauge }
 }
 
+// Its copy is straight, has the same chosen size, and comes from its feeder's copy if there is one.
+pub spec fn Cable.copied(self, copies: Map<Id, Id>) -> Cable {
+  Cable { from: copies.get(@from) else @from, bends: [], gauge: @gauge }
+}
+
 // `upstream` has everything that the power passes through on its way here, from the head down.
 pub data Feed is Json { cable: Cable, upstream: List<Id> }
 
@@ -55,6 +60,15 @@ pub spec fn Wiring.leads(self, upper: Id, lower: Id) -> Bool {
   claim if result and upper != lower { @upstream_of(lower).get(@upstream_of(upper).size) == upper }
 
   upper == lower or (@feeder_of(lower) is some(feeder) and @leads(upper, feeder))
+}
+
+// Something that feeds nothing is at the head of no other thing's circuit.
+pub proof fn heads_nothing(wiring: Wiring, idle: Id, id: Id) {
+  decreases wiring.upstream_of(id).size
+  require id != idle and every _, feed in wiring.feeds { feed.cable.from != idle }
+  claim wiring.head_of(id) != idle
+
+  if wiring.feeder_of(id) is some(feeder) { heads_nothing(wiring, idle, feeder) }
 }
 
 // Whether `lower` is `upper` itself, or is downstream of it.

@@ -129,7 +129,10 @@ pub fn duplicate(index: Size) {
 }
 
 fn explain_left_out(names: [Text]) -> Text {
-  if names is [name] { return "The cable to {name} wasn't copied, since nothing can be fed twice." }
+  if names is [name] {
+    return "The cable to {name} wasn't copied, since nothing can be fed twice."
+  }
+
   "The cables to {names.join(", ")} weren't copied, since nothing can be fed twice."
 }
 
