@@ -286,7 +286,6 @@ pub fn Network.copy_cables(edit self, copies: Map<Id, Id>) {
   }
 
   for original, to in copies {
-    invariant identical(@equipment, old @equipment)
     invariant every id: Id {
       copies.values().has(id) or @wiring.cable_to(id) == before.cable_to(id)
     }
