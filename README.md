@@ -94,6 +94,12 @@ the values that the page is handed: the survey, the checks, the meters' readings
   never moves or rewires a cable, and changes no equipment but the generator that it resizes. If
   "Use thicker cable" changes anything, the voltage that it's for is then enough. (network, plan,
   findings)
+- **A canopy's copy is whole, and leaves the rest alone.** It's at the first of its four places
+  that's clear, and if none is, nothing changes. Just what was under the canopy or on its edge gets
+  a copy, with the same settings, in the same place under the new one. Each copy has a straight cable
+  just if its original has a cable, at the same chosen size, from the feeder's copy or else the
+  feeder. Equipment that was there, and the cable that feeds it, are as they were. (ground, network,
+  plan)
 - **Each cable is checked against everything downstream of it.** Its load is the sum of all that it
   leads to, and it's overloaded just when that's above its rating. One that's left on Auto is the
   thinnest that will do, if any will. (load)
@@ -140,6 +146,9 @@ the values that the page is handed: the survey, the checks, the meters' readings
   were worked out by hand.
 - **That work is kept:** after a reload, with two tabs open, and when a plan is replaced. No test
   can kill the browser, so one only checks that the plan is saved where that can't take it.
+- **Of a canopy's copy:** its names, that one Undo takes it all back, and that it's checked, listed
+  and priced as if made by hand. Nothing marks a copy, so the rules above cover it as any other plan.
+  On generated plans, it's compared with one that's put down and cabled a piece at a time.
 - **The catalog's figures.** Tests compare the sizes with their labels and the resistances with
   copper's, and keep the loads and ratings from changing unnoticed. They can't say that a real
   machine is like that.
