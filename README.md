@@ -73,71 +73,72 @@ tables always have every tag, name and voltage.
 
 ## The rules, and what's proved
 
-These are proved for every plan, in site/src/rules. A proof says nothing about a call that panics,
-as one would if a sum overflowed. The proofs take the catalog's figures as given, and they stop at
-the values that the page is handed: the survey, the checks, the meters' readings and the sheet's rows.
+These are proved for every plan, in site/src/rules. The proofs cover the answers that the page is
+handed, and not how it shows or prints them. They take as given the catalog's figures, and whatever
+is measured on the ground: lengths, distances, crossings and noise. Those are only tested. A proof
+says nothing about a calculation that stops with an error, as one would if a sum overflowed.
 
 - **Every appliance is fed by exactly one generator, or is unpowered.** It's given a generator just
   when its cables lead back to that one. (network)
 - **Two generators can never be joined.** No walk along the cables, in either direction, goes from
-  one to another, after any edit. A saved plan or a file is checked against this at run time, as
-  it's read. (wiring, network)
-- **A fair cable is accepted,** whichever end is picked first: one from something that has power to
-  any board or appliance that has none, or one between two of those that no cable feeds yet. A
-  refused cable changes nothing. (network)
-- **Turning cables round loses and moves none.** When power comes to the middle or the far end of a
-  circuit, each cable is as it was, or runs the other way on the same route at the same chosen size.
-  Whatever had power keeps its cable and its generator. (wiring, network)
-- **An edit leaves the rest alone.** Adding, changing or removing a piece of equipment or a cable
-  changes no other, except that equipment takes its cables with it, and a new cable may turn others
-  round. Dragging never changes what feeds what, or a size that was chosen. A remedy in the Checks
-  never moves or rewires a cable, and changes no equipment but the generator that it resizes. If
-  "Use thicker cable" changes anything, the voltage that it's for is then enough. (network, plan,
-  findings)
-- **A canopy's copy is whole, and leaves the rest alone.** It's at the first of its four places
-  that's clear, and if none is, nothing changes. Just what was under the canopy or on its edge gets
-  a copy, with the same settings, in the same place under the new one. Each copy has a straight cable
-  just if its original has a cable, at the same chosen size, from the feeder's copy or else the
-  feeder. Equipment that was there, and the cable that feeds it, are as they were. (ground, network,
-  plan)
-- **Each cable is checked against everything downstream of it.** Its load is the sum of all that it
-  leads to, and it's overloaded just when that's above its rating. One that's left on Auto is the
-  thinnest that will do, if any will. (load)
+  one to another, after any edit. A saved plan or a file is checked for this each time that it's
+  read. (wiring, network)
+- **A cable can be laid from anything with power to any board or appliance with none,** whichever end
+  is picked first. So can one between two boards or appliances that no cable feeds yet. A refused
+  cable changes nothing. (network)
+- **No cable is lost or moved when power comes to the middle or the far end of a circuit.** Each is
+  as it was, or runs the other way on the same route at the same chosen size. Whatever had power
+  keeps its cable and its generator. (wiring, network)
+- **An edit leaves the rest alone,** though sizes on Auto follow the load. Adding, changing or
+  removing a piece of equipment or a cable changes no other, except that equipment takes its cables
+  with it, and a new cable may turn others round. Dragging never changes what feeds what, or a size
+  that was chosen. (network, plan)
+- **A remedy in the Checks never moves or rewires a cable,** and changes no equipment but the
+  generator that it resizes. "Use thicker cable" checks its own answer each time, and changes nothing
+  unless the voltage would then be enough. That a remedy works whenever it's offered is only tested.
+  (findings)
+- **Duplicate copies just the equipment that's under the canopy or on its edge,** with the same
+  settings, to the same place under the new one. That goes in the first clear place of its four, and
+  if there's none, nothing changes. The cable that feeds each thing is copied too, straight and at
+  the same chosen size, from the feeder's copy or else the same feeder. A cable that runs out to feed
+  something else isn't. What was there keeps its settings and its feed. (ground, network, plan)
+- **Each cable is checked against everything downstream of it.** Its load is the running load of all
+  that it leads to, and it's overloaded just when that's above its rating. One that's left on Auto is
+  the thinnest that will do, if any will. (load)
 - **Generator sizing includes the largest motor's starting surge.** A generator passes just when
-  it's rated for its whole running load, a fifth more, and the largest surge among its motors. Each
+  it's rated for its whole running load, a fifth more, and the largest surge of any one motor. Each
   fan, AC, freezer and van is taken to start on at least three times its watts, and "Other motor or
   pump" to start as hard as any of them. "Other appliance" has no surge. A generator that's left on
   Auto is the smallest that will do, if any will. (equipment, load)
 - **Voltage never rises along a cable.** It's 230 V at a generator, and falls by Ohm's law for each
-  cable's load, size and length. A longer cable never loses less. Measuring the length is only
-  tested. A powered motor's starting voltage is the same sum, with its own surge added to the load of
-  each cable on the way. (voltage)
-- **The survey that the page draws from has those answers,** for each generator, cable and piece of
-  equipment once. A crew's reading is the lowest voltage that reaches any of its appliances, and is
-  only good if they all have power, at 218.5 V or more, and none starts on under 195.5 V. (survey)
-- **Every electrical fault reaches the Checks:** each appliance that's unpowered or gets under
-  218.5 V, each motor that would start on under 195.5 V, each overloaded cable, live or not, and each
-  generator that's too small. So "All clear" means that there's none, and that every motor gets at
-  least 195.5 V as it starts. Each crossing that was found is listed too, and so is each generator
-  that was measured within 6 m of a canopy, or of someone at an appliance in the open. Finding and
-  measuring those is only tested. (findings)
-- **The sheet agrees.** Each appliance has one row, which says Unpowered, Too low, Hard to start, Low
-  or OK, whichever its voltages call for first. Each cable's row says Overloaded, and each
-  generator's Too small, just when it is. The list to rent has a line for each generator's size,
-  and the copied text has every check that it's given. (bill, rental)
+  cable's load, size and rented length, so renting more never loses less. A powered motor's starting
+  voltage is the same sum, with its own surge added to the load of each cable on the way. (voltage)
+- **The page is handed those answers,** once for each generator, cable and appliance. The Band, Fans
+  and Caterers meters each get the lowest voltage among their powered appliances. One is only healthy
+  if they all have power, at 218.5 V or more, and none starts on under 195.5 V. (survey)
+- **Every electrical fault reaches the Checks, so "All clear" means that there's none.** Those are an
+  appliance that's unpowered or gets under 218.5 V, a motor that would start on under 195.5 V, an
+  overloaded cable, live or not, and a generator that's too small. The Checks also list each cable on
+  a guest path, and each generator within 6 m of a canopy or of someone at an appliance in the open.
+  That they list too much noise, or a generator in a path's way, is only tested. (findings)
+- **The sheet's verdicts are right.** Each appliance has one row, which says the first that applies
+  of Unpowered, Too low, Hard to start, Low and OK. A cable's row says Overloaded, and a generator's
+  Too small, just when it is. The copied text has every check. The volts, amps and lengths that are
+  written in the rows are only tested. (rental)
 - **The cable that's ordered is the cable that was checked.** Its pieces are stock lengths, or just
-  what it needs if there are none. They reach, and no fewer would. The survey's running and starting
-  voltages, and the remedies', are for their whole length. (stock, voltage, rental)
-- **The list has every piece, and the total counts each line once.** Each size and length of cable
-  has just as many as the cables use, and nothing is on two lines. A line's amount is its quantity
-  times the quote's price, and times its metres if it's cable, or else "No price". The total is
-  their sum, and reads "At least" or "–" just when it should. (bill, rental)
-- **With a budget, "All clear" means that every line is priced, and the total is within it.**
-  (findings)
+  what it needs if there are none. They reach, and no fewer would. Running and starting voltages are
+  for their whole length. (stock, voltage, rental)
+- **The list to rent has just the pieces of cable that are used,** and a line for each generator's
+  size. Nothing is on two lines. That it has the right number of generators, boards, splitters, ramps
+  and litres is only tested. (bill, rental)
+- **The total is the sum of the list's lines.** A line's amount is its quantity times the quote's
+  price, and times its metres if it's cable, or else "No price". The total reads "At least" if only
+  some lines have a price, and "–" if none has. With a budget, "All clear" means that every line is
+  priced, and that total is within it. (bill, rental, findings)
 - **Each generator's fuel** is for its size, all the watts that it feeds and the quote's hours,
   rounded up to the litre. (fuel, survey)
-- **The range that a refused number is told** is just what the plan can hold. That each field uses
-  its own range, and reading a list of stock lengths, are only tested. (entries)
+- **When a number is refused, the range in the message is just what the plan can hold.** That each
+  field uses its own range, and reading a list of stock lengths, are only tested. (entries)
 
 ## What's only tested
 
@@ -155,13 +156,12 @@ the values that the page is handed: the survey, the checks, the meters' readings
 - **The noise, cable lengths, crossings and ramps,** the distances from canopies, people and paths,
   when a remedy is offered, and the sizes that it chooses.
 - **The rule for a good spot:** quiet enough, with nothing of that generator's running or starting
-  low, and clear of canopies, people and paths. A suggested spot is proved to pass that rule, since
-  it's checked on every call. The rule itself, the chart's shading and the hatched ground are tested.
+  low, and clear of canopies, people and paths. Each suggested spot is checked against that rule
+  before it's offered. The rule itself, the chart's shading and the hatched ground are tested.
 - **That the Checks raise no false alarm,** and the figures and names in their sentences.
 - **Which pieces are chosen:** that some always are, and that they're the least total, with the
   longest first. That the chart, the hatching and the suggested spots go by them is tested too.
-- **The rest of the sheet:** how many generators, boards, splitters, ramps and litres it lists, the
-  other columns of its rows, the amounts in the copied text, and the close-ups.
+- **The rest of the sheet:** its other columns, the amounts in the copied text, and the close-ups.
 
 site/src/rules/plain.tests is a second, plain planner, which shares only the catalog with the real
 one. On generated plans, by the metre and with stock lengths, it's compared with the lengths, pieces,
