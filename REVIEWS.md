@@ -52,3 +52,78 @@ README.md allows each of these, or is silent on it.
    the copy of that canopy lands squarely across it, and the plan is all clear if no cable is on the
    path. So is a plan with a canopy dragged half over the fence. The field can also be narrowed to
    40 m with a canopy's edge at 41 m. Should any of these be a check?
+
+## 2027-01-09, a second look, at 5301a83
+
+Places are in metres, and settings are the defaults. The findings above aren't repeated.
+
+### What was tried
+
+All of it was on the released page, in Chromium. Phones and fingers were emulated.
+
+- 40 random plans, with and without stock lengths. Each of 91 remedies mended its check and raised
+  no other. None of 58 suggested spots had a fault in the Checks, but see bug 2.
+- Pinching, phones on their side, dragging at full zoom, and fields from 30 × 200 to 200 × 30 m.
+  Dragging a generator on the largest field, with 60 canopies, wasn't slow.
+- Shortcuts in dialogs, menus and lists. About 6,800 random clicks, drags and keys, some in the
+  middle of a drag, logged no error, and the plan was the same after each reload.
+- Plans and files saved by two older versions (19872fb and 48f1ede), the second one's earlier plans,
+  and a file with a byte order mark, CRLF and a Yoruba title. Nothing was lost.
+- Printing from a phone in dark mode, and printing a long, narrow field.
+
+### Bugs
+
+**1. Pinching to zoom moves a canopy if either finger is on one, and the move is saved.**
+
+- **Input:** Open the example on a phone of 390 × 800 px. Put one finger on Bride's family at
+  (25, 37), and one on the grass at (48, 22). Spread them sideways by 40 px each, and let go.
+- **Right answer:** The map zooms and the plan stays as it was, as it does with both fingers on the
+  grass. A phone has to be zoomed to show names and tags, and a third of this map is things that move.
+- **What it did:** It didn't zoom. Bride's family and its fans moved 8.5 m to the left, and Cost went
+  from ₦326,000 to ₦328,200, with no notice. Undo takes it back, but not after a reload. It happens
+  whichever finger lands first, and to a guest path too. With the Generator tool in hand, a pinch on
+  the grass doesn't zoom either, and puts down a generator.
+
+**2. "Move it to a good spot" puts one generator exactly on top of another.**
+
+- **Input:** On the empty field, put Guests at (22, 38), a Mist fan at (18, 38) and Canopy lights at
+  (26, 38). Generator at (5, 25) feeds the fan, and Generator 2 at (45, 45) feeds the lights. Select
+  each generator in turn, and press "Move it to a good spot".
+- **Right answer:** Two separate places. Two machines can't stand on one spot, there's room beside
+  it, and the electrician's map has to show which generator feeds what.
+- **What it did:** Both went to (2.5, 47.5), and the plan was "All clear". The sheet's map and its
+  close-up show just one generator, Generator 2, with both cables running from it. A click on it with
+  the Cable tool starts the cable from the hidden one.
+
+**3. On a large phone that's on its side, the map is too small to use.**
+
+- **Input:** Open the example in a window of 915 × 330 px, which is about what such a phone has left
+  under the browser's bars.
+- **Right answer:** A map on which things can be seen and dragged. At 899 × 330 it's 528 px wide.
+- **What it did:** The whole field was 43 px wide, which is about the size of one button. It was
+  97 px at 932 × 350, and 174 px at 915 × 412.
+
+**4. Looking through "Fed from" by keys, in a cable's own panel, removes the cable.**
+
+- **Input:** In the example, select cable C4, put the focus on "Fed from", and press Up, Up, Down,
+  Down.
+- **Right answer:** The cable is as it was, with its bend and its 2.5 mm². That's what the same keys
+  do in the same list in the panel of Bride's fans.
+- **What it did:** The second Up reached "Nothing", which removed the cable and closed the panel, so
+  Down did nothing and the fans were left unpowered. It takes two presses of Undo to get it back. One
+  gives a straight cable on Auto, from the generator.
+
+### For the owner to decide
+
+README.md allows each of these, or is silent on it.
+
+1. **A good spot can be loud for the guests.** After bug 2's input, the middle of Guests hears
+   65.2 dB, which would be a fault at the couple's table. Only that canopy's own panel gives the
+   figure. Should the guests' noise count toward a good spot, or be a check?
+2. **The top of "Earlier plans" isn't always the plan that was just replaced.** Make plan A and start
+   over, then make plan B and start over. Bring back A, and load the example. B is listed first, and A
+   keeps the time at which it was first put aside. Both are called "Our wedding" unless they were
+   renamed, so it's easy to carry on with the wrong one. Should A move to the top?
+3. **Delete on a bend removes its whole cable.** In the example, select C4, click its bend, and press
+   Delete. The panel does say to double-click a bend, and Undo is there. Should Delete take out just
+   the bend that has the focus?
