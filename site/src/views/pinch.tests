@@ -78,3 +78,81 @@ test "a second finger drops the first one's drag for good, and one finger then d
   tab.finger_up()
   expect meter(tab, "noise") == "58.2 dB" and tab.is_enabled("Undo")
 }
+
+// What has been done before the fingers land.
+type Before = nothing | select_cable | pick_generator | pick_cable | begin_cable | begin_path
+
+fn prepare(tab: BrowserTab, before: Before) {
+  match before {
+    :nothing => {}
+    :select_cable => tab.focus(css(".target[aria-label='Cable C4']"))
+    :pick_generator => pick(tab, "Generator")
+    :pick_cable => pick(tab, "Cable")
+    :begin_cable | :begin_path => {
+      pick(tab, if before == :begin_cable { "Cable" } else { "Path" })
+      for at in [(48.0, 45.0), (15.0, 45.0)] {
+        land(tab, 1, at)
+        tab.finger_up()
+      }
+    }
+  }
+}
+
+// Each kind of thing has a place on each side of the field, but for C4's grips, which are on the
+// left.
+table Under | left: Place  | right: Place {
+  grass     | (18.0, 30.0) | (48.0, 22.0)
+  canopy    | (25.0, 37.0) | (50.0, 37.0)
+  path      | (27.0, 28.0) | (50.0, 28.0)
+  generator | (23.0, 4.0)  | (75.0, 44.0)
+  appliance | (21.0, 18.0) | (59.0, 37.0)
+  bend      | (34.0, 14.0) | (59.0, 25.0)
+  leg       | (34.0, 25.5) | (67.0, 33.0)
+}
+
+// The plan as it's saved and as it's drawn, and whatever is being drawn on it.
+fn work(tab: BrowserTab) -> List<Text?> {
+  [
+    tab.stored(:unsent, "plan"),
+    tab.texts(css("#hint, .meter strong")).join(" | "),
+    "{tab.count(css(".marker, .corner, .picked"))}",
+  ]
+    + [".loose", ".preview .path", "[data-tag=C4] .core"].map(line => {
+      if tab.count(css(line)) > 0 { tab.attribute(css(line), "points") } else { none }
+    })
+}
+
+fn toward(from: Place, to: Place, fraction: F64) -> Place {
+  (from.0 + (to.0 - from.0) * fraction, from.1 + (to.1 - from.1) * fraction)
+}
+
+// A run takes seconds, so each start is tried with each thing on the left, and the rest take turns.
+test "any two fingers zoom by as much as they spread, and change nothing until both have lifted" {
+  set_time_limit(120s)
+  (row, column) = (each(0..Before.all.size), each(0..Under.all.size))
+  (left, right) = (Under.all[column].left, Under.all[(row + column) % Under.all.size].right)
+  turn = row * Under.all.size + column
+  (is_left_first, drags_first, lifts_first) = (turn % 3 != 2, turn % 2 == 0, turn % 4 < 2)
+  tab = open_on_phone()
+  prepare(tab, Before.all[row])
+  kept = work(tab)
+
+  (start, second) = if is_left_first { (left, right) } else { (right, left) }
+  first = if drags_first { (start.0 + 3.0, start.1 + 3.0) } else { start }
+  land(tab, 1, start)
+  if drags_first { slide(tab, 1, first) }
+  land(tab, 2, second)
+
+  // The one on the left goes a quarter as far again from the other.
+  (still, moving) = if is_left_first { (second, first) } else { (first, second) }
+  slide(tab, if is_left_first { 1 } else { 2 }, toward(still, moving, 1.25))
+  expect zoom(tab).is_near(1.25, 0.02) and work(tab) == kept
+
+  // One finger stays down and slides on, while the other lifts and taps.
+  (lifted, held) = if lifts_first { (1, 2) } else { (2, 1) }
+  tab.finger_up(finger: lifted)
+  slide(tab, held, (40.0, 20.0))
+  land(tab, lifted, canopy)
+  for finger in [lifted, held] { tab.finger_up(finger: finger) }
+  expect zoom(tab).is_near(1.25, 0.02) and work(tab) == kept
+}
