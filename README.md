@@ -20,6 +20,12 @@ whose pages are experimental, and it has only been tried in Chromium.
     stet test           # runs the tests, which need Chromium
     stet release        # writes the site to site/dist
 
+## On a phone
+
+**Two fingers on the map always zoom it,** whatever is under them and whichever tool is in hand. A
+drag that the first had begun is dropped, and nothing is edited until both have lifted. A cable or a
+path that's being drawn stays as it was. The first finger still selects what it lands on.
+
 ## Duplicating a canopy
 
 Every canopy but the couple's table has **Duplicate** in its panel. The copy is one step to undo. It's
@@ -145,6 +151,8 @@ says nothing about a calculation that stops with an error, as one would if a sum
 - **All that the page draws or does,** including that it hands the rules the current plan, and that
   it shows and prints all of the checks and rows. Page tests compare what's shown with answers that
   were worked out by hand.
+- **That a pinch zooms, and never changes the plan.** It's tried on each kind of thing and with each
+  kind of tool, by emulated fingers. No real phone was tried.
 - **That work is kept:** after a reload, with two tabs open, and when a plan is replaced. No test
   can kill the browser, so one only checks that the plan is saved where that can't take it.
 - **Of a canopy's copy:** its names, that one Undo takes it all back, and that it's checked, listed
@@ -209,7 +217,7 @@ site/src/rules has the rules and no page, site/src/state has the plan that's bei
 gestures, and site/src/views draws them. The lemmas that follow a fault from the plan to the checks
 and the sheet are in site/src/rules/proofs.
 
-It uses Stet's look, icons, zoomable, data_table, tree_view, undo, dialog, menus, tabs, toasts,
-shortcuts and the file button from uploads. It leaves panes, since the side panel has one useful
-width and goes under the map on a phone; combobox, since a plain select suits lists this short; and
-tooltips, since the tools are labelled in words.
+It uses Stet's look, icons, zoomable, gestures, data_table, tree_view, undo, dialog, menus, tabs,
+toasts, shortcuts and the file button from uploads. It leaves panes, since the side panel has one
+useful width and goes under the map on a phone; combobox, since a plain select suits lists this
+short; and tooltips, since the tools are labelled in words.

@@ -18,8 +18,10 @@ pub data Aim { at: Point, equipment: Id? }
 pub var tool = Tool.hand
 pub var aim: Aim? = none
 
-// The pointer that's down on the field. A second finger is ignored.
-var pressed: Int? = none
+// The pointer that's down on the field, and whether a cable was begun by its press.
+data Press { pointer: Int, began_cable: Bool }
+
+var pressed: Press? = none
 
 // Whether a path or a cable has been begun, and isn't yet in the plan.
 pub live is_drawing = match @tool {
@@ -84,12 +86,20 @@ pub fn leave() { (@aim, @pressed) = (none, none) }
 // A cable starts at the press, so that it can be dragged out as well as clicked out.
 pub fn press(event: PointerEvent, scale: F64) {
   if event.button != 0 or @pressed is not none { return }
-  (@aim, @pressed) = (aim_of(event, scale), event.id)
-  if @tool is :cable(none, _) { @tool = :cable(@aim?.equipment, []) }
+  began_cable = @tool is :cable(none, _)
+  (@aim, @pressed) = (aim_of(event, scale), Press { pointer: event.id, began_cable })
+  if began_cable { @tool = :cable(@aim?.equipment, []) }
+}
+
+// Drops any drag, and leaves the tool as it was before the press that's under way.
+pub fn drop_press() {
+  dragging.cancel()
+  if @pressed is some(it) and it.began_cable { @tool = :cable(none, []) }
+  leave()
 }
 
 pub fn release(event: PointerEvent, scale: F64) {
-  if @pressed != event.id { return }
+  if @pressed?.pointer != event.id { return }
   @pressed = none
   Aim { at, equipment } = aim_of(event, scale)
   match copy @tool {

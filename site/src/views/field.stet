@@ -1,11 +1,12 @@
 // The map that's edited. Invisible targets lie over the drawing, to be pressed and dragged.
-import extra/zoomable { Zoomable }
+import extra/zoomable
 import ../rules/plan { Handle, Part }
 import ../state/dragging
 import ../state/editor
 import ../state/tools
 import ./drawing { Drawing }
 import ./grips { Grips }
+import ./pinch { Pinchable }
 import ./scenery { points }
 import ./sketch { Sketch }
 import ./trade { Zone }
@@ -25,7 +26,7 @@ pub view Field() {
     tabindex="-1"
     style.--shape={bounds.right / bounds.bottom}
   >
-    <Zoomable label="The wedding ground" zoom={edit @zoom} most={5.0}>
+    <Pinchable label="The wedding ground" zoom={edit @zoom} on.pinch={tools.drop_press()}>
       <svg
         id="field"
         viewBox="0 0 {bounds.right} {bounds.bottom}"
@@ -41,7 +42,7 @@ pub view Field() {
         </Drawing>
         if tools.tool is :hand { <Targets scale={@scale}/> } else { <Sketch scale={@scale}/> }
       </svg>
-    </Zoomable>
+    </Pinchable>
   </div>
 }
 

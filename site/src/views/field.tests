@@ -65,7 +65,7 @@ test "a drag follows the pointer while the map is zoomed in" {
   expect meter(tab, "noise") == "72.0 dB"
 }
 
-test "a second finger takes over, and the first one's drag is dropped" {
+test "a second finger drops the first one's drag, and starts none of its own" {
   tab = open_plan(one_band())
   tab.finger_down(css("#field"), 400.0, 380.0)
   tab.finger_move(css("#field"), 650.0, 455.0)
@@ -73,7 +73,7 @@ test "a second finger takes over, and the first one's drag is dropped" {
   tab.finger_move(css("#field"), 130.0, 380.0, finger: 2)
   tab.finger_up()
   tab.finger_up(finger: 2)
-  expect tab.attribute(css(".core"), "points") == "400,380 130,380"
+  expect tab.attribute(css(".core"), "points") == "400,380 230,380" and tab.is_disabled("Undo")
 }
 
 test "Undo can't erase another tab's work" {

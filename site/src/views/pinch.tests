@@ -1,5 +1,5 @@
 import test_tabs { BrowserTab, css, open_blank_tab }
-import ../steps { meter }
+import ../steps { drag, meter }
 
 with test_tabs
 
@@ -155,4 +155,44 @@ test "any two fingers zoom by as much as they spread, and change nothing until b
   land(tab, lifted, canopy)
   for finger in [lifted, held] { tab.finger_up(finger: finger) }
   expect zoom(tab).is_near(1.25, 0.02) and work(tab) == kept
+}
+
+test "a pinch keeps the ground under its fingers, and one finger then pans" {
+  tab = open_on_phone()
+  before = tab.bounding_box(css("#field"))
+  pinch(tab, (25.0, 37.0), (45.0, 37.0))
+  after = tab.bounding_box(css("#field"))
+  expect (after.x + 25.0 * metre * zoom(tab)).is_near(before.x + 25.0 * metre - 40.0, 1.0)
+  expect (after.y + 37.0 * metre * zoom(tab)).is_near(before.y + 37.0 * metre, 1.0)
+  land(tab, 1, (60.0, 5.0))
+  slide(tab, 1, (50.0, 5.0))
+  expect tab.bounding_box(css("#field")).x.is_near(after.x - 10.0 * metre, 1.0)
+}
+
+test "a double tap zooms in with one finger, and not with two" {
+  tab = open_on_phone()
+  places: List<Place> = each([grass].list(), [grass, canopy].list())
+  for _ in 0..2 {
+    for i, at in places { land(tab, i + 1, at) }
+    for i in reverse 0..places.size { tab.finger_up(finger: i + 1) }
+  }
+
+  test_tabs.wait(1s)
+  expect zoom(tab) == if places.size == 1 { 2.0 } else { 1.0 }
+}
+
+test "after a pinch that's interrupted, a finger or the mouse drags as before" {
+  tab = open_on_phone()
+  land(tab, 1, canopy)
+  land(tab, 2, grass)
+  tab.cancel_touch()
+  if each(true, false) {
+    land(tab, 1, generator)
+    slide(tab, 1, (7.0, 9.0))
+    tab.finger_up()
+  } else {
+    drag(tab, generator, (7.0, 9.0))
+  }
+
+  expect meter(tab, "noise") == "58.2 dB"
 }
