@@ -55,6 +55,10 @@ pub fn open_plan(plan: Plan) -> BrowserTab {
   tab
 }
 
+pub fn saved_plan(tab: BrowserTab) -> Plan {
+  json.try_decode<Plan>(tab.stored(:unsent, "plan") else "") else panic("a plan was saved")
+}
+
 pub fn point(tab: BrowserTab, x: F64, y: F64) { tab.point_at(css("#field"), x * 10.0, y * 10.0) }
 
 pub fn click_at(tab: BrowserTab, x: F64, y: F64) {

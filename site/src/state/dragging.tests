@@ -1,9 +1,8 @@
-import json
 import test_tabs { BrowserTab, css, open_tab }
 import ../rules/geometry { Point, Spot }
 import ../rules/helpers { at }
 import ../rules/plan { Plan }
-import ../steps { open_plan }
+import ../steps { open_plan, saved_plan }
 
 with test_tabs
 
@@ -16,10 +15,6 @@ fn canopy_and_board() -> Plan {
   plan.add(:appliance(:mist_fan), at(20, 30))
   plan.add(:board, at(31, 30))
   plan
-}
-
-fn saved_plan(tab: BrowserTab) -> Plan {
-  json.try_decode<Plan>(tab.stored(:unsent, "plan") else "") else panic("a plan was saved")
 }
 
 // The canopy's place, and then each piece of equipment's.

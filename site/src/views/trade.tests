@@ -1,9 +1,12 @@
 import test_tabs { BrowserTab, css, open_tab }
 import ../rules/equipment { Generator }
 import ../rules/ground { Canopy }
-import ../rules/helpers { appliance, at }
+import ../rules/geometry { Point }
+import ../rules/helpers { appliance, at, board }
 import ../rules/plan { Plan }
-import ../steps { click_at, generator_feeding, meter, one_band, open_plan, pull, text_of }
+import ../steps {
+  checks, click_at, drag, generator_feeding, meter, one_band, open_plan, pull, saved_plan, text_of,
+}
 
 with test_tabs
 
@@ -130,4 +133,81 @@ test "nothing is shaded above the words that no spot was found" {
   tab = select_generator(plan)
   expect tab.has_text(css("#no-spot"), "No safe spot was found")
   expect tab.count(css(".suits, #zone")) == 0
+}
+
+// An open frame (1) feeds a fan under a canopy. Its good spot is (2.5, 47.5) if nothing is there.
+fn guests_with_a_fan() -> Plan {
+  var plan = Plan.empty()
+  plan.add(:canopy(:guests), at(22, 38))
+  plan.add(:generator, at(5, 25))
+  plan.add(:appliance(:mist_fan), at(18, 38))
+  plan.network.lay(1, 2, []) catch _ { panic("the fan can be fed") }
+  plan
+}
+
+const corner = Point { x: 25, y: 475 }
+
+fn move_to_a_good_spot(tab: BrowserTab, name: Str, id: Int) -> Point {
+  tab.focus(css(".target[aria-label='{name}']"))
+  tab.click("Move it to a good spot")
+  saved_plan(tab).network.equipment[id].at
+}
+
+// A line to the left from inside the hatching crosses its edges an odd number of times.
+fn is_hatched(tab: BrowserTab, place: Point) -> Bool {
+  (x, y) = (F64(place.x) + 0.01, F64(place.y) + 0.02)
+  var is_inside = false
+  for polygon in (tab.attribute(css("#zone"), "d") else "").replace("M", "").split('z') {
+    corners = polygon.split('L').list().filter_map(it => {
+      (across, down) = it.cut(' ')
+      (try across.to_float(), try (try down).to_float())
+    })
+
+    for i, (x1, y1) in corners {
+      (x2, y2) = corners[(i + 1) % corners.size]
+      if (y1 > y) != (y2 > y) and x1 + (y - y1) / (y2 - y1) * (x2 - x1) < x {
+        is_inside = not is_inside
+      }
+    }
+  }
+
+  is_inside
+}
+
+test "two generators get good spots that are 5 m apart, but can be put closer by hand" {
+  set_time_limit(120s)
+  var plan = guests_with_a_fan()
+  plan.add(:generator, at(45, 45))
+  plan.add(:appliance(:canopy_lights), at(26, 38))
+  plan.network.lay(3, 4, [])
+  tab = open_plan(plan)
+  expect move_to_a_good_spot(tab, "Generator", 1) == corner
+  spot = move_to_a_good_spot(tab, "Generator 2", 3)
+  expect spot.distance_to(corner) >= 50.0
+  expect is_hatched(tab, spot) and not is_hatched(tab, at(4, 46))
+  expect checks(tab) == "All clear. Let the music play."
+  drag(tab, (F64(spot.x) / 10.0, F64(spot.y) / 10.0), (4.0, 46.0))
+  expect saved_plan(tab).network.equipment[3].at == at(4, 46)
+  expect checks(tab) == "All clear. Let the music play."
+}
+
+test "a good spot is 5 m from a board or a van that has no cable" {
+  var plan = guests_with_a_fan()
+  plan.network.place(plan.network.add(each(board(), appliance(:cooling_van))), corner)
+  expect move_to_a_good_spot(open_plan(plan), "Generator", 1).distance_to(corner) >= 50.0
+}
+
+test "the example's stage generator has its good spot at (10, 4)" {
+  tab = open_tab("/")
+  expect move_to_a_good_spot(tab, "Stage generator", 1) == at(10, 4)
+  expect meter(tab, "noise") == "58.7 dB"
+}
+
+// With no board, 23 metres are shaded. Those from 26 to 34 m out are within 5 m of this one.
+test "the chart isn't shaded within 5 m of a board" {
+  tab = soundproof()
+  tab.click(css(".tool", text: "Board"))
+  click_at(tab, 40.0, 40.0)
+  click_at(tab, 40.0, 24.0)
+  expect tab.count(css(".suits")) == 14
 }
