@@ -181,6 +181,15 @@ pub fn Siting.suits(self, at: Spot) -> Bool {
   @branches.all(it => it.spare_metres(at) >= 0.0) and @margin(at) >= 0.0
 }
 
+// No generator is sent, or shown that it could go, within 5 m of any other equipment.
+pub proof fn a_good_spot_is_clear_of_equipment(plan: Plan, survey: Survey, id: Id, at: Spot) {
+  claim if Siting.of(plan, survey, id) returns some(siting) and siting.suits(at) returns true {
+    every other, it in plan.network.equipment {
+      other == id or it.at.spot().distance_to(at) >= 50.0
+    }
+  }
+}
+
 // A coarse grid usually has a spot. If it hasn't, every place where a generator can be put is
 // tried.
 pub fn Siting.best_spot(self) -> Point? {

@@ -101,6 +101,7 @@ test "a suggested spot is quiet, safe and near enough in any layout" (layout: La
   spot = forecast.best_spot() else return
   plan.network.place(1, spot)
   survey = Survey.of(plan)
+  expect survey.stations.all(it => it.id == 1 or it.equipment.at.distance_to(spot) >= 50.0)
   expect survey.decibels is some(level) and level <= 60.0
   expect survey.stations.all(
     it => it.source != 1
@@ -111,7 +112,8 @@ test "a suggested spot is quiet, safe and near enough in any layout" (layout: La
     .any(it => it.text.starts_with("P0 is within") or it.text.starts_with("P0 is in the way"))
 }
 
-// Whether the plain version has nothing against where the first piece, a generator, stands.
+// Whether the plain version has nothing against where the first piece, a generator, stands, if
+// there's room for it.
 fn is_plainly_good(pieces: [plain.Piece], lengths: [stock.Length]) -> Bool {
   for index, piece in pieces {
     if plain.has_someone_in_the_open(piece) and plain.distance(piece.at, pieces[0].at) < 6.0 {
@@ -137,7 +139,9 @@ test "a spot suits just when the plain version has nothing against it" (layout: 
       // The two work out the noise in different ways, so they may round a tie differently.
       if plain.decibels(moved).is_near(60.0, 1e-9) { continue }
       expect (forecast.margin(at(x, y).spot()) >= 0.0) == is_plainly_good(moved, lengths)
-      expect forecast.suits(at(x, y).spot()) == is_plainly_good(moved, lengths)
+      expect forecast.suits(at(x, y).spot())
+        == (is_plainly_good(moved, lengths)
+          and moved[1..].all(it => plain.distance(it.at, (x, y)) >= 5.0))
     }
   }
 }
