@@ -143,6 +143,9 @@ says nothing about a calculation that stops with an error, as one would if a sum
   priced, and that total is within it. (bill, rental, findings)
 - **Each generator's fuel** is for its size, all the watts that it feeds and the quote's hours,
   rounded up to the litre. (fuel, survey)
+- **A good spot is never within 5 m of another generator, a board or an appliance,** powered or not.
+  That covers the suggested spot and the rule that the chart is shaded by. That the hatching keeps
+  as far away, and that a spot is found if there is one, are only tested. (siting)
 - **When a number is refused, the range in the message is just what the plan can hold.** That each
   field uses its own range, and reading a list of stock lengths, are only tested. (entries)
 
@@ -163,9 +166,9 @@ says nothing about a calculation that stops with an error, as one would if a sum
   machine is like that.
 - **The noise, cable lengths, crossings and ramps,** the distances from canopies, people and paths,
   when a remedy is offered, and the sizes that it chooses.
-- **The rule for a good spot:** quiet enough, with nothing of that generator's running or starting
-  low, and clear of canopies, people and paths. Each suggested spot is checked against that rule
-  before it's offered. The rule itself, the chart's shading and the hatched ground are tested.
+- **The rest of the rule for a good spot:** quiet enough, with nothing of that generator's running or
+  starting low, and clear of canopies, people and paths. Each suggested spot is checked against that
+  rule before it's offered. The rule itself, the chart's shading and the hatched ground are tested.
 - **That the Checks raise no false alarm,** and the figures and names in their sentences.
 - **Which pieces are chosen:** that some always are, and that they're the least total, with the
   longest first. That the chart, the hatching and the suggested spots go by them is tested too.
@@ -200,7 +203,10 @@ electrician must check the result.
   Nobody stands at a board, a cooling van or an "Other motor or pump", so those don't count.
 - A suggested spot is 2.5 m or more from the fence if the first search finds one. Otherwise every
   half metre is tried, right up to the fence. The hatching is drawn from a coarser grid, so its edge
-  is approximate, and it can miss a narrow strip.
+  is approximate, and it can miss a narrow strip. Round equipment it errs on the safe side, by up to
+  a metre on the largest field.
+- A good spot is 5 m or more from all other equipment, middle to middle. Things can be put closer by
+  hand, and no check is raised for that.
 - Volts are shown rounded down and loads rounded up, so the parts of a sum may not quite add up.
 - A path that's being drawn is kept when its tool is put down, and only Cancel or Escape drops it.
   While a path or a cable is being drawn, Undo takes back the latest click.

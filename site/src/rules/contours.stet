@@ -22,6 +22,13 @@ fn grid_spot(bounds: Rectangle, column: Int, row: Int) -> Spot {
   Spot { x: bounds.right * F64(column) / F64(columns), y: bounds.bottom * F64(row) / F64(rows) }
 }
 
+// An outline that's sampled round a circle of this size stays outside one of `radius`. That allows
+// for a straight edge across a whole cell, and for rounding its ends.
+pub fn widened(bounds: Rectangle, radius: F64) -> F64 {
+  half_cell = grid_spot(bounds, 0, 0).distance_to(grid_spot(bounds, 1, 1)) / 2.0
+  (radius * radius + half_cell * half_cell).sqrt() + 1.0
+}
+
 fn Samples.value(self, column: Int, row: Int) -> F64 { @values[row * (columns + 1) + column] }
 
 // How many of a cell's four corners reach the level.

@@ -1,9 +1,10 @@
 // What would happen if one generator stood somewhere else, and all the rest stayed as it is. Only
 // its own cables would change, so thousands of spots can be tried without surveying each.
 import ./catalog { Gauge }
+import ./contours { Samples }
 import ./equipment { Id }
 import ./findings { fume_clearance, path_clearance }
-import ./geometry { Point, Rectangle, Spot }
+import ./geometry { Point, Spot }
 import ./ground { Ground }
 import ./noise { Engine }
 import ./plan { Plan }
@@ -14,6 +15,9 @@ import ./crossings
 
 // A suggested spot leaves this much room to the fence, if it can.
 const fence_clearance = 25.0
+
+// The firm needs 5 m between a generator and any other equipment.
+const equipment_clearance = 50.0
 
 // A cable that leaves the generator. Its first leg goes to `anchor`, and the `rest` of it is fixed.
 // It has a draw for everything running, and one for each size of surge among its motors. All of
@@ -30,10 +34,11 @@ data Branch {
 // A load on a branch, and the most that an appliance then loses after that cable's end.
 data Draw { va: Int, further_loss: Int }
 
-// `people` are those who stand in the open.
+// `people` are those who stand in the open, and `others` is all the rest of the equipment.
 pub type Siting {
   ground: Ground,
   people: List<Spot>,
+  others: List<Point>,
   energy: F64,
   others_energy: F64,
   branches: List<Branch>,
@@ -55,6 +60,9 @@ pub fn Siting.of(plan: Plan, survey: Survey, id: Id) -> Siting? {
   Siting {
     ground: plan.ground,
     people,
+    others: plan.network.equipment.keys()
+      .filter(it => it != id)
+      .map(it => plan.network.equipment[it].at),
     energy: own.energy,
     others_energy,
     branches,
@@ -126,8 +134,6 @@ fn spare_millivolts(running: Int, starting: Int) -> Int {
   min(running - voltage.good_millivolts, starting - voltage.least_starting_millivolts)
 }
 
-pub fn Siting.bounds(self) -> Rectangle { @ground.bounds() }
-
 pub fn Siting.are_others_too_loud(self) -> Bool {
   noise.decibels(@others_energy) >= noise.quiet_decibels
 }
@@ -153,9 +159,9 @@ fn Outcome.spare(self) -> F64 {
   min(noise.quiet_decibels - @decibels, F64(millivolts) / 1000.0)
 }
 
-// The one rule for the chart, the hatching and the suggested spot. It's at least 0 where the couple
-// have quiet, everything runs and starts, and the canopies, people and paths are far enough away.
-pub fn Siting.margin(self, at: Spot) -> F64 {
+// It's at least 0 where the couple have quiet, everything runs and starts, and the canopies, people
+// and paths are far enough away.
+fn Siting.margin(self, at: Spot) -> F64 {
   var least = noise.quiet_decibels - @decibels_from(at)
 
   // Voltage falls in steps with stock lengths, so it's the metres that show how near the edge is.
@@ -176,9 +182,26 @@ pub fn Siting.margin(self, at: Spot) -> F64 {
   least
 }
 
+// The rule for a good spot, by which the chart is shaded and a spot is suggested.
 pub fn Siting.suits(self, at: Spot) -> Bool {
   // On a large field most spots are too far for some cable, which is quick to find.
-  @branches.all(it => it.spare_metres(at) >= 0.0) and @margin(at) >= 0.0
+  @branches.all(it => it.spare_metres(at) >= 0.0)
+    and @margin(at) >= 0.0
+    and @others.all(it => it.spot().distance_to(at) >= equipment_clearance)
+}
+
+// The ground that suits, as polygons to hatch. Their straight edges would cut into the circle round
+// a piece of equipment, so that's widened by as much as they can.
+pub fn Siting.zone(self) -> List<List<Spot>> {
+  radius = contours.widened(@ground.bounds(), equipment_clearance)
+  Samples(@ground.bounds(), spot => {
+    var least = @margin(spot)
+    for it in @others {
+      least = min(least, geometry.metres(it.spot().distance_to(spot) - radius))
+    }
+
+    least
+  }).at_least(0.0)
 }
 
 // No generator is sent, or shown that it could go, within 5 m of any other equipment.

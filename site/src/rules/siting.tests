@@ -161,3 +161,29 @@ test "a spot is suggested however narrow the strip that suits, even at the fence
 
   expect siting(plan, 1).best_spot()?.y == y
 }
+
+test "the hatching comes near a board but never within 5 m, on a field of any size" (
+  width: ground.FieldSide,
+  depth: ground.FieldSide,
+  x: Across,
+  y: Down,
+) {
+  var plan = Plan.empty()
+  plan.add(:generator, at(0, 0))
+  plan.network.set_generator(1, equipment.Generator { housing: :soundproof })
+  plan.add(:appliance(:canopy_lights), at(0, 0))
+  plan.network.lay(1, 2, [])
+  plan.network.set_gauge(2, :mm_35)
+  board = Point { x: 100 + x / 8, y: 200 + y / 5 }
+  plan.add(:board, board)
+  plan.resize(width, depth)
+  var nearest = F64.infinity()
+  for polygon in siting(plan, 1).zone() {
+    drawn = polygon.map(it => Spot { x: it.x.round(), y: it.y.round() })
+    for i, corner in drawn {
+      nearest = min(nearest, board.spot().distance_to_leg(corner, drawn[(i + 1) % drawn.size]))
+    }
+  }
+
+  expect 50.0 <= nearest <= 60.0
+}

@@ -1,6 +1,6 @@
 // The trade for the selected generator: where it could stand, and what each metre gains and costs.
 import icons { Icon }
-import ../rules/contours { Samples }
+import ../rules/contours
 import ../rules/equipment { Equipment, Id }
 import ../rules/geometry { Spot }
 import ../rules/noise
@@ -19,7 +19,7 @@ live siting = if editor.selected is some(:equipment(id)) {
 live best_spot = if @siting is some(it) { it.best_spot() } else { none }
 
 live zone = if @siting is some(it) and @best_spot is not none {
-  contours.outline(Samples(it.bounds(), spot => it.margin(spot)).at_least(0.0))
+  contours.outline(it.zone())
 } else {
   ""
 }
@@ -64,7 +64,7 @@ pub view Trade(id: Id) {
     />
     <p id="shading">
       <i></i>
-      "Shaded where it would be quiet enough, all that it feeds would run and start well, and it would be clear of canopies, paths and people."
+      "Shaded where it would be quiet enough, all that it feeds would run and start well, and it would be clear of canopies, paths, people and other equipment."
     </p>
     if @best_spot is some(best) {
       <button disabled={best == here} on.click={editor.change(it => it.network.place(id, best))}>
