@@ -1,9 +1,9 @@
-import test_tabs { css, open_blank_tab, open_tab }
+import test_tabs { BrowserTab, css, open_blank_tab, open_tab }
 import ../rules/helpers { appliance, at }
 import ../rules/plan { Plan }
 import ../steps {
   checks, click_at, drag, enter_in_quote, generator_feeding, meter, one_band, open_plan,
-  priced_stage, rows, text_of,
+  priced_stage, rows, saved_plan, text_of,
 }
 
 with test_tabs
@@ -203,6 +203,38 @@ test "the example has only sample prices, and each is marked until it's replaced
   tab.click("Rental list")
   expect text_of(tab, "#total strong, .note")
     == "At least ₦42,000 | This is for 8 hours of running."
+}
+
+fn is_sample(tab: BrowserTab, field: Str) -> Bool {
+  tab.attribute(field, "aria-description") == "Sample"
+}
+
+test "a price that's typed over an equal sample is the firm's, and outlasts clearing the samples" {
+  set_time_limit(120s)
+  tab = open_tab("/")
+  tab.click("Quote")
+  prices = [("A metre of 6 mm² cable", "300"), ("A litre of fuel", "1,200"), ("Any board", "5000")]
+  for (field, typed) in prices {
+    tab.type(field, typed)
+    tab.press("enter")
+    expect not is_sample(tab, field)
+  }
+
+  expect tab.count(css("#needed .badge")) == 8
+  tab.click("Ground plan")
+  expect meter(tab, "cost") == "₦326,000"
+  for button in ["Quote", "Undo"] { tab.click(button) }
+  expect is_sample(tab, "Any board") and tab.count(css("#needed .badge")) == 9
+  tab.click("Redo")
+  expect not is_sample(tab, "Any board")
+  tab.press_in("Any board", "tab")
+  expect tab.is_focused("Any splitter")
+  tab.press("tab")
+  tab.reload()
+  for button in ["Quote", "Clear the sample prices"] { tab.click(button) }
+  expect Rate.every_one().filter_map(it => saved_plan(tab).quote.price(it)) == [300, 5000, 1200]
+  tab.click("Ground plan")
+  expect meter(tab, "cost") == "At least ₦71,200"
 }
 
 test "when two tabs each type in the quote at once, both entries are kept" {
