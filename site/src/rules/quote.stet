@@ -59,4 +59,11 @@ pub fn Quote.set_price(edit self, rate: Rate, naira: Naira?) {
   }
 }
 
-pub fn Quote.clear_samples(edit self) { @prices.retain((_, it) => not it.is_sample) }
+pub fn Quote.clear_samples(edit self) {
+  // Every sample goes, and no price of the firm's.
+  claim every rate: Rate {
+    @price(rate) == if old @is_sample(rate) { none } else { old @price(rate) }
+  }
+
+  @prices.retain((_, it) => not it.is_sample)
+}

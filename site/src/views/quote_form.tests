@@ -237,6 +237,39 @@ test "a price that's typed over an equal sample is the firm's, and outlasts clea
   expect meter(tab, "cost") == "At least ₦71,200"
 }
 
+type Leaving = enter | tab_key | click_a_field | tap_a_screen | press_clear
+
+// The sample is "1,500".
+test "clearing the samples keeps a price just if it was typed and accepted, however it was left" {
+  set_time_limit(120s)
+  (typed, kept): (Text?, Int?) = each(
+    (some("1,500"), some(1500)),
+    (some("1500"), some(1500)),
+    (some("0"), some(0)),
+    (some("1,50"), none),
+    (none, none),
+  )
+  tab = open_tab("/")
+  tab.click("Quote")
+  if typed is some(text) { tab.type("Any splitter", text) } else { tab.click("Any splitter") }
+  match Leaving.all[each(0..Leaving.all.size)] {
+    :enter => for key in ["enter", "enter"] { tab.press(key) }
+    :tab_key => tab.press("tab")
+    :click_a_field => tab.click("Any board")
+    :tap_a_screen => for screen in ["Rental list", "Quote"] { tab.tap(screen) }
+    :press_clear => {}
+  }
+
+  tab.click("Clear the sample prices")
+  expect saved_plan(tab).quote.prices.values().map(it => Int(it.naira))
+    == [kept].filter_map(it => it)
+  expect tab.count(css(".toast")) == Int(typed is not none and kept is none)
+
+  // Clearing was one step, and an accepted price one more.
+  for _ in 0..=Int(kept is not none) { tab.click("Undo") }
+  expect tab.is_disabled("Undo") and is_sample(tab, "Any splitter")
+}
+
 test "when two tabs each type in the quote at once, both entries are kept" {
   set_time_limit(120s)
   (tab, other) = (open_plan(priced_stage()), open_tab("/"))
