@@ -50,7 +50,9 @@ then selected, and the button keeps the focus, so pressing again makes a row.
 A plan has the firm's **Quote**: stock lengths, prices, hours of running and a budget. Each entry is
 saved as it's made, and is a step to undo. One that's refused changes nothing. The empty field and
 older plans have 8 hours, and the rest blank. The example has sample prices, and each is marked as a
-sample until it's replaced. The meter, the sheet and the copied text say if the total uses one.
+sample until it's replaced. Any price that's typed and accepted is the firm's, even if it equals the
+sample, and passing through a field without typing leaves it a sample. The meter, the sheet and the
+copied text say if the total uses one.
 
 - **Stock lengths** are up to eight whole lengths from 5 to 200 m, for all sizes. A cable is made
   from the fewest pieces that reach, then the least total, then the longest pieces first. Every
@@ -141,6 +143,8 @@ says nothing about a calculation that stops with an error, as one would if a sum
   price, and times its metres if it's cable, or else "No price". The total reads "At least" if only
   some lines have a price, and "–" if none has. With a budget, "All clear" means that every line is
   priced, and that total is within it. (bill, rental, findings)
+- **Clearing the sample prices erases just those that are marked as samples,** and a price that's
+  entered is never marked as one. That each price you type is entered is only tested. (quote)
 - **Each generator's fuel** is for its size, all the watts that it feeds and the quote's hours,
   rounded up to the litre. (fuel, survey)
 - **A good spot is never within 5 m of another generator, a board or an appliance,** powered or not.

@@ -67,7 +67,12 @@ view Prices(rates: [Rate]) {
 
 // Unlike a NumberField, it may be left blank.
 view NairaField(label: Str, naira: Naira?, on.enter: Naira?, ...input) {
-  fn read(typed: Str) {
+  // A browser reports no change if the text ends as it began, but typing a sample's own figure
+  // makes it the firm's. So whatever has been typed is kept here, until Enter or the field is left.
+  var draft: Text? = none
+
+  fn finish() {
+    typed = @draft.take() else return
     entered: Naira? = Limits.naira.read(typed)
     if entered is none and not unicode.trim(typed).is_empty() {
       return toasts.show("{Limits.naira.refusal(label)} It can also be blank.", kind: :error)
@@ -80,8 +85,11 @@ view NairaField(label: Str, naira: Naira?, on.enter: Naira?, ...input) {
     {label}
     <input
       inputmode="numeric"
-      value={naira.map(it => it.with_commas()) else ""}
-      on.change={read(value)}
+      value={@draft else naira.map(it => it.with_commas()) else ""}
+      on.input={@draft = value}
+      on.change={finish()}
+      on.keydown.enter={finish()}
+      on.blur={finish()}
       ...
     />
   </label>
