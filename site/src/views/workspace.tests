@@ -47,3 +47,19 @@ test "on a phone on its side, the field is 400 px wide, and everything can be re
 
   expect meter(tab, "noise") == "58.2 dB"
 }
+
+// The sizes are on each side of every step in the styles, and spread between those.
+test "in any window from 640 × 320 px, the field is 400 px wide, and nothing scrolls sideways" {
+  set_time_limit(120s)
+  tab = open_at(1280, 800)
+  if each(false, true) { tab.focus(css(".target[aria-label='Stage generator']")) }
+  for width in [640, 760, 899, 900, 1000, 1120, 1239, 1240, 1280, 1920, 3840] {
+    for height in [320, 400, 480, 560, 640, 719, 720, 1080] {
+      tab.resize(width, height)
+      field = tab.bounding_box(css("#field"))
+      expect field.width >= 400.0 and not tab.overflows_horizontally(css("html, main"))
+      neighbours = tab.bounding_boxes(css(".meter, .tool, .hint, .map-key, #panel"))
+      expect not neighbours.any(it => it.overlaps(field))
+    }
+  }
+}
