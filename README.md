@@ -26,6 +26,9 @@ whose pages are experimental, and it has only been tried in Chromium.
 drag that the first had begun is dropped, and nothing is edited until both have lifted. A cable or a
 path that's being drawn stays as it was. The first finger still selects what it lands on.
 
+**In any window of 640 × 320 px or more,** a field of the example's shape is at least 400 px wide. In
+a short window the page scrolls down to it, and never sideways.
+
 ## Duplicating a canopy
 
 Every canopy but the couple's table has **Duplicate** in its panel. The copy is one step to undo. It's
