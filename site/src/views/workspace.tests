@@ -17,6 +17,14 @@ fn scroll_to(tab: BrowserTab, selector: Str, y: F64) {
   tab.scroll_by(css("main"), 0.0, tab.bounding_box(css(selector)).y - y)
 }
 
+// Where a place on the field is within `main`. A step that aimed at the field itself would scroll
+// it into sight, and follow it if it moved.
+fn on_screen(tab: BrowserTab, metres: (F64, F64)) -> (F64, F64) {
+  (main, field) = (tab.bounding_box(css("main")), tab.bounding_box(css("#field")))
+  metre = field.width / 80.0
+  (field.x - main.x + metres.0 * metre, field.y - main.y + metres.1 * metre)
+}
+
 test "on a phone on its side, the field is 400 px wide, and everything can be reached" {
   set_time_limit(120s)
   (width, height) = each((915, 330), (932, 350), (915, 412), (1024, 500), (640, 320))
@@ -34,18 +42,40 @@ test "on a phone on its side, the field is 400 px wide, and everything can be re
 
   tab.click("C9 to Couple's fans crosses a guest path, and needs 3 m of ramp.")
   tab.click("All checks")
-
-  // The bottom of the map is out of sight, and mustn't be scrolled in under the finger.
   scroll_to(tab, "#field", F64(height) - 100.0)
   if each(true, false) {
-    tab.finger_down(css("#field"), 230.0, 40.0)
-    tab.finger_move(css("#field"), 70.0, 90.0)
+    (from, to) = (on_screen(tab, (23.0, 4.0)), on_screen(tab, (7.0, 9.0)))
+    tab.finger_down(css("main"), from.0, from.1)
+    tab.finger_move(css("main"), to.0, to.1)
     tab.finger_up()
   } else {
     drag(tab, (23.0, 4.0), (7.0, 9.0))
   }
 
   expect meter(tab, "noise") == "58.2 dB"
+}
+
+test "a map that's partly out of sight stays still under a press, whatever is pressed" {
+  set_time_limit(120s)
+  tab = open_at(each(915, 640), 330)
+  is_finger = each(true, false)
+  scroll_to(tab, "#field", 200.0)
+  before = tab.bounding_box(css("#field"))
+
+  // These are a generator, the grass, a canopy and a cable.
+  for place in [(23.0, 4.0), (10.0, 5.0), (42.0, 7.0), (33.1, 11.0)] {
+    (x, y) = on_screen(tab, place)
+    if is_finger {
+      tab.finger_down(css("main"), x, y)
+      tab.finger_up()
+    } else {
+      tab.point_at(css("main"), x, y)
+      tab.pointer_down()
+      tab.pointer_up()
+    }
+
+    expect tab.bounding_box(css("#field")) == before
+  }
 }
 
 // The sizes are on each side of every step in the styles, and spread between those.
