@@ -1,4 +1,5 @@
 // The map that's edited. Invisible targets lie over the drawing, to be pressed and dragged.
+import browser
 import extra/zoomable
 import ../rules/plan { Handle, Part }
 import ../state/dragging
@@ -10,6 +11,8 @@ import ./pinch { Pinchable }
 import ./scenery { points }
 import ./sketch { Sketch }
 import ./trade { Zone }
+
+var frame: HTMLElement? = none
 
 pub view Field() {
   var zoom = zoomable.Zoom.new()
@@ -25,6 +28,7 @@ pub view Field() {
     class.close-up={@zoom.scale >= 1.8}
     tabindex="-1"
     style.--shape={bounds.right / bounds.bottom}
+    on.mount={@frame = element}
   >
     <Pinchable label="The wedding ground" zoom={edit @zoom} on.pinch={tools.drop_press()}>
       <svg
@@ -47,12 +51,13 @@ pub view Field() {
 }
 
 // A finger doesn't take the focus as it lands, and a new selection replaces the panel's fields. So
-// the focus is moved first, which saves whatever was being typed.
+// the focus is moved first, which saves whatever was being typed. Window.focus would also scroll
+// the map, from under the finger.
 action select_by_press(part: Part?, is_touch: Bool) {
   restart if running
 
-  if is_touch {
-    Window.focus("map")
+  if is_touch and @frame is some(map) {
+    map.focus(prevent_scroll: true)
     await next_draw()
   }
 
