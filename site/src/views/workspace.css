@@ -1,10 +1,10 @@
-/* A short window scrolls, so that the map stays tall enough for an 80 × 50 m field to be over 400 px wide. */
+/* The map's row reaches at least as far down as the tools, and a short window scrolls. */
 .workspace {
   display: grid;
   grid-template:
     "readings readings panel" auto
     "tools hint panel" auto
-    "tools map panel" minmax(256px, 1fr)
+    "tools map panel" minmax(340px, 1fr)
     "tools key panel" auto
     / auto minmax(0, 1fr) 336px;
   gap: 6px 12px;
