@@ -158,6 +158,23 @@ test "stepping through the feeds by the arrows, and back, leaves the cable as it
   expect tab.value("Cable size") == "mm_2_5"
 }
 
+test "a cable's own list of feeds can't remove it, but an appliance's can" {
+  tab = open_tab("/")
+  choose(tab, "Cable C4")
+  tab.press_in("Fed from", "up")
+  tab.press("up")
+  expect text_of(tab, ".panel h2") == "Cable to Bride's fans"
+  expect tab.value("Fed from") == "1" and tab.count(css("option", text: "Nothing")) == 0
+  tab.press("down")
+  expect tab.value("Fed from") == "2" and tab.value("Cable size") == "mm_2_5"
+  expect tab.attribute(css("[data-tag=C4] .core"), "points") == "310,40 340,140 340,370"
+  expect tab.is_visible("C4 is 37 m long, and carries") and meter(tab, "cost") == "₦326,000"
+  choose(tab, "Bride's fans")
+  expect text_of(tab, ".panel .total[data-grade] dd").starts_with("221.7 V")
+  tab.type("Fed from", "Nothing")
+  expect text_of(tab, ".panel .total dd") == "No power"
+}
+
 test "going to each end of any list in a panel, and back, leaves the plan as it was" {
   set_time_limit(120s)
   tab = open_tab("/")
