@@ -1,9 +1,8 @@
-import json
 import test_tabs { BrowserTab, css, open_tab }
 import ../rules/example
 import ../rules/helpers { at }
 import ../rules/plan { Plan }
-import ../steps { click_at, meter, one_band, open_plan, text_of }
+import ../steps { click_at, meter, one_band, open_plan, saved_plan, text_of }
 
 with test_tabs
 
@@ -175,25 +174,24 @@ test "a cable's own list of feeds can't remove it, but an appliance's can" {
   expect text_of(tab, ".panel .total dd") == "No power"
 }
 
+// It finds the panels and their lists on the page, so a new one is tried too.
 test "going to each end of any list in a panel, and back, leaves the plan as it was" {
   set_time_limit(120s)
   tab = open_tab("/")
-  for (name, list) in [
-    ("Stage generator", "Size"),
-    ("Stage generator", "Housing"),
-    ("Bride's fans", "Cable size"),
-    ("Bride's fans", "Fed from"),
-    ("Couple's fans", "Fed from"),
-  ] {
-    choose(tab, name)
+  name = tab.name_of(css(".target:nth-child({each(1..=28)} of .target)"))
+  expect tab.count(css(".target")) == 28
+  choose(tab, name)
+  for number in 1..=tab.count(css(".panel select")) {
+    list = css(".panel label:nth-child({number}) > select")
     chosen = tab.value(list)
     tab.press_in(list, "end")
     tab.press("home")
+    expect tab.count(list) == 1 and tab.is_focused(list)
     for _ in 0..12 {
       if tab.value(list) != chosen { tab.press("down") }
     }
 
-    expect json.try_decode<Plan>(tab.stored(:unsent, "plan") else "") == example.wedding()
+    expect saved_plan(tab) == example.wedding()
   }
 }
 
