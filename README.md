@@ -217,6 +217,7 @@ electrician must check the result.
 - Volts are shown rounded down and loads rounded up, so the parts of a sum may not quite add up.
 - A path that's being drawn is kept when its tool is put down, and only Cancel or Escape drops it.
   While a path or a cable is being drawn, Undo takes back the latest click.
+- "Fed from" offers "Nothing" for a board or an appliance. A cable's own panel has Remove instead.
 - Earlier plans are kept until the browser's data for the site is cleared.
 - It can all be done by keys, which move things by whole metres. A pointer can place them to the half
   metre. A run of arrow presses carries what was under a canopy at the first. Each press is a step

@@ -110,7 +110,7 @@ pub view ApplianceForm(station: Station, appliance: Appliance) {
 }
 
 // Only what can safely feed this is offered, and choosing it replaces the cable that's there.
-pub view FeedForm(to: Id) {
+pub view FeedForm(to: Id, can_unplug: Bool = true) {
   // The arrow keys choose each feed that they pass, so going back to one brings back its cable.
   var replaced = Map<Id, Cable>()
 
@@ -129,7 +129,7 @@ pub view FeedForm(to: Id) {
     <label>
       "Fed from"
       <select value={run.map(it => "{it.from}") else ""} on.change={feed_from(value)}>
-        <option value="">"Nothing"</option>
+        if can_unplug { <option value="">"Nothing"</option> }
         for station in editor.survey.stations.filter(it => network.can_feed(it.id, to)) {
           <option value="{station.id}">{station.equipment.name}</option>
         }

@@ -45,7 +45,8 @@ pub view Inspector(part: Part) {
     }
     :cable(to) => {
       <h2>"Cable to {editor.survey.name_of(to)}"</h2>
-      <FeedForm to={to}/>
+      // This panel would go with its cable, so there'd be no stepping back from "Nothing".
+      <FeedForm to={to} can_unplug={false}/>
       <p>"Drag a hollow grip to bend the cable. Double-click a bend to take it out."</p>
       <ReshapeButton/>
     }
