@@ -266,3 +266,28 @@ test "a crowded band stand is printed enlarged, with each tag on its own cable a
     }
   }
 }
+
+const whole_map = "svg[aria-label='A map of the ground']"
+
+// An SVG is painted in order, so these are all that could hide an outline or its label.
+const over_an_outline = "{whole_map} :is(.outline ~ :not(.outline), :has(.outline) ~ *)"
+
+test "a close-up's outline and label are printed over the canopy or the path at its corner" {
+  var plan = generator_feeding(70, 45, board(36, 35))
+  plan.network.lay(2, plan.network.add(appliance(:mist_fan, 38, 35)), [])
+  plan.add(:canopy(:guests), at(40, 35))
+  under = each(".tent", ".path")
+  if under == ".tent" {
+    friends = ground.Canopy { ..ground.Canopy.of(:guests, at(24, 24)), name: "Friends" }
+    plan.ground.canopies.push(friends)
+  } else {
+    plan.ground.paths.push(ground.GuestPath { corners: [at(10, 25), at(60, 25)] })
+  }
+
+  tab = open_plan(plan)
+  tab.click("Rental list")
+  tab.set_printing(true)
+  expect text_of(tab, ".outline text") == "Close-up 1"
+  expect tab.attribute(css(".outline text"), "transform") == "translate(210 250) scale(1)"
+  expect tab.count(css("{whole_map} {under}")) > 0 and tab.count(css(over_an_outline)) == 0
+}
