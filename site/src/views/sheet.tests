@@ -291,3 +291,29 @@ test "a close-up's outline and label are printed over the canopy or the path at 
   expect tab.attribute(css(".outline text"), "transform") == "translate(210 250) scale(1)"
   expect tab.count(css("{whole_map} {under}")) > 0 and tab.count(css(over_an_outline)) == 0
 }
+
+// Canopies and paths are all over the field, and there's a crowd at each corner and in the middle.
+test "nothing on the printed map is over any outline, and each label is whole, on any field" {
+  set_time_limit(120s)
+  (width, depth) = each((80, 50), (200, 200), (30, 200), (200, 30))
+  var plan = Plan.empty()
+  plan.ground.canopies[0].at = at(15, 15)
+  plan.resize(width, depth)
+  for x in 10..width by 20 {
+    for y in 10..depth by 20 { plan.add(:canopy(:guests), at(x, y)) }
+    plan.ground.paths.push(ground.GuestPath { corners: [at(x, 0), at(0, depth)] })
+  }
+
+  for (x, y) in [(1, 1), (width - 2, 1), (width / 2, depth / 2), (1, depth), (width - 2, depth)] {
+    from = plan.network.add(helpers.quiet_generator(x, y))
+    plan.network.lay(from, plan.network.add(appliance(:dj, x + 1, y)), [])
+  }
+
+  tab = open_plan(plan)
+  tab.click("Rental list")
+  tab.set_printing(true)
+  labels = tab.texts(css(".outline text"))
+  expect labels.size >= 3 and labels == tab.texts(css(".enlarged h3")).map(it => "{it.cut(',').0}")
+  expect boxes(tab, ".outline text").all(it => boxes(tab, whole_map)[0].encloses(it))
+  expect tab.count(css(over_an_outline)) == 0
+}
