@@ -82,6 +82,11 @@ than that, have longer names, or are within 2 m of the fence, and one can lie on
 a ramp's sign. A cable with no clear metre in a close-up has no tag there. The Cables and Appliances
 tables always have every tag, name and voltage.
 
+Each outline and its label are printed over the rest of the map, so no canopy or path hides them.
+The label is always in the outline's top left corner. So **it can cover a caption, a tag, a marker or
+a canopy's name** that's there, or run into another close-up's outline or label. The dashed line can
+cross those too.
+
 ## The rules, and what's proved
 
 These are proved for every plan, in site/src/rules. The proofs cover the answers that the page is

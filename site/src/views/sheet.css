@@ -24,7 +24,7 @@ section > svg { display: block; width: 100%; max-height: 620px; margin-bottom: 8
 ul { display: grid; gap: 3px; margin: 0; padding-inline-start: 18px; font-size: 13px }
 
 .outline rect { fill: none; stroke: var(--map-ink); stroke-dasharray: 6 3; vector-effect: non-scaling-stroke }
-.outline text { font-size: 10px; font-weight: 700; fill: var(--map-ink) }
+.outline text { font-size: 10px; font-weight: 700; fill: var(--map-ink); stroke: var(--map-paper); stroke-width: 3; stroke-linejoin: round; paint-order: stroke }
 
 /* Enlarged, a canopy's beaded edge would blot out the captions that lie on it. */
 .enlarged :global(.tent .valance) { stroke-width: 0.5; stroke-dasharray: none; opacity: 0.6 }

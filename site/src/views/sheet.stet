@@ -54,9 +54,8 @@ pub view Sheet() {
         role="img"
         aria-label="A map of the ground"
       >
-        <Drawing plan={editor.current} survey={editor.survey} scale={field.marker_scale()}>
-          for it in @enlarged { <Outline close_up={it} scale={field.marker_scale()}/> }
-        </Drawing>
+        <Drawing plan={editor.current} survey={editor.survey} scale={field.marker_scale()}/>
+        for it in @enlarged { <Outline close_up={it} scale={field.marker_scale()}/> }
       </svg>
       <MapKey>
         if editor.survey.decibels is some(level) {
@@ -72,7 +71,7 @@ pub view Sheet() {
   </article>
 }
 
-// Shows on the whole map where a close-up is.
+// Shows on the whole map where a close-up is. It's drawn last, so that nothing can hide it.
 view Outline(close_up: CloseUp, scale: F64) {
   Rectangle { left, top, right, bottom } = close_up.shown
 
