@@ -41,9 +41,12 @@ then selected, and the button keeps the focus, so pressing again makes a row.
   page names what it feeds. The ticket asked for every cable, but this one's copy would feed that
   thing twice, and so join two generators or close a loop. It's left out of a circuit with no power
   too, where nothing may have two feeds either.
+- **Before there's power, a cable runs from the end that was clicked first,** and is copied or left
+  out accordingly. One between a board and an appliance runs from the board, whichever was first.
 - **It goes** in line with the original and 2 m from it, at the first of right, below, left and above
   where it's wholly on the field and overlaps no canopy. It may touch one, or the fence. Paths and
-  equipment aren't in its way. If there's no place, the page says so, and nothing changes.
+  equipment aren't in its way, so it may land on equipment, which is then under it. If there's no
+  place, the page says so, and nothing changes.
 - **Each name** is the original's, less any final space and whole number, and then the lowest number
   from 2 that no canopy or equipment has with it. The canopy is named first, and then the equipment
   in the order that it was put down.
@@ -209,7 +212,9 @@ electrician must check the result.
 - A cable needs its length on the ground, rounded up to the metre, plus 3 m. That's the figure shown
   while it's being laid. Boards and appliances can both feed others.
 - Noise is from the generators alone, over open ground, at the middle of the couple's table. The aim
-  is 60 dB, and over 65 dB is a fault. A generator with no load counts in full.
+  is 60 dB, and over 65 dB is a fault. A generator with no load counts in full. Only the couple's
+  noise is checked, or counts toward a good spot. Another canopy's panel just gives its figure.
+- No check covers a canopy that's on a path or over the fence.
 - A guest path is 3 m wide, and any cable on it needs a ramp. A generator keeps 1 m from each path.
   It keeps 6 m from each canopy, and from each appliance with no canopy over it, powered or not.
   Nobody stands at a board, a cooling van or an "Other motor or pump", so those don't count.
@@ -223,7 +228,10 @@ electrician must check the result.
 - A path that's being drawn is kept when its tool is put down, and only Cancel or Escape drops it.
   While a path or a cable is being drawn, Undo takes back the latest click.
 - "Fed from" offers "Nothing" for a board or an appliance. A cable's own panel has Remove instead.
-- Earlier plans are kept until the browser's data for the site is cleared.
+- Delete removes a selected cable, even from one of its bends. A double click or Enter takes out just
+  the bend.
+- Earlier plans are kept until the browser's data for the site is cleared. Each keeps the time when
+  it was first put aside, and so its place in the list, even if it's brought back and replaced again.
 - It can all be done by keys, which move things by whole metres. A pointer can place them to the half
   metre. A run of arrow presses carries what was under a canopy at the first. Each press is a step
   to undo, and the run ends at any other edit, at Undo, or when the canopy is no longer selected.
