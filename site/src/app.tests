@@ -1,7 +1,7 @@
 import test_tabs { css, open_blank_tab, open_tab }
 import ./rules/equipment { Appliance }
 import ./rules/helpers { at }
-import ./steps { meter, one_band, open_plan }
+import ./steps { meter, one_band, open_plan, pick_from_menu, select }
 
 with test_tabs
 
@@ -50,9 +50,9 @@ test "every number field gives its range for whatever it refuses, and takes its 
     ("Settings", "Field depth in m", 30, 200),
   )
   if place == "Settings" {
-    for target in ["Plan", "Wedding name and field size"] { tab.click(target) }
+    pick_from_menu(tab, "Wedding name and field size")
   } else {
-    tab.focus(css(".target[aria-label=\"{place}\"]"))
+    select(tab, place)
   }
 
   // A new field here needs a row above.

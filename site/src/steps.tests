@@ -59,6 +59,18 @@ pub fn saved_plan(tab: BrowserTab) -> Plan {
   json.try_decode<Plan>(tab.stored(:unsent, "plan") else "") else panic("a plan was saved")
 }
 
+// The target for a thing on the map, such as "Guests" or "Cable C4".
+pub fn on_map(name: Str) -> Text { css(".target[aria-label=\"{name}\"]") }
+
+pub fn select(tab: BrowserTab, name: Str) { tab.focus(on_map(name)) }
+
+pub fn pick_tool(tab: BrowserTab, tool: Str) { tab.click(css(".tool", text: tool)) }
+
+pub fn pick_from_menu(tab: BrowserTab, item: Str) {
+  tab.click("Plan")
+  tab.click(item)
+}
+
 pub fn point(tab: BrowserTab, x: F64, y: F64) { tab.point_at(css("#field"), x * 10.0, y * 10.0) }
 
 pub fn click_at(tab: BrowserTab, x: F64, y: F64) {

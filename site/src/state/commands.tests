@@ -1,5 +1,5 @@
 import test_tabs { css }
-import ../steps { click_at, drag, meter, one_band, open_plan, point, pull, text_of }
+import ../steps { click_at, drag, meter, on_map, one_band, open_plan, point, pull, text_of }
 
 with test_tabs
 
@@ -25,14 +25,14 @@ test "deleting a generator, even in the middle of a drag, leaves its band unpowe
 
 test "the arrows move by a metre, or by five with Shift" {
   tab = open_plan(one_band())
-  tab.press_in(css(".target[aria-label=Generator]"), "right")
+  tab.press_in(on_map("Generator"), "right")
   tab.press("shift+up")
   expect tab.attribute(css(".core"), "points") == "410,330 230,380"
 }
 
 test "the couple's table can't be deleted" {
   tab = open_plan(one_band())
-  tab.press_in(css(`.target[aria-label="Couple's table"]`), "delete")
+  tab.press_in(on_map("Couple's table"), "delete")
   expect tab.count(css(".tent")) == 1 and tab.is_disabled("Undo")
 }
 
@@ -71,7 +71,7 @@ test "a double click finishes a path, and keeps its last corner" {
 
 test "Enter goes from a thing on the map to its settings, and Backspace removes it" {
   tab = open_plan(one_band())
-  tab.press_in(css(".target[aria-label=Generator]"), "enter")
+  tab.press_in(on_map("Generator"), "enter")
   tab.press("tab")
   expect tab.is_focused("All checks") and tab.value("Name") == "Generator"
   tab.press("backspace")

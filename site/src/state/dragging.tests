@@ -1,12 +1,10 @@
-import test_tabs { BrowserTab, css, open_tab }
+import test_tabs { BrowserTab, open_tab }
 import ../rules/geometry { Point, Spot }
 import ../rules/helpers { at }
 import ../rules/plan { Plan }
-import ../steps { open_plan, saved_plan }
+import ../steps { on_map, open_plan, saved_plan, select }
 
 with test_tabs
-
-const guests = ".target[aria-label=Guests]"
 
 // A canopy of 16 × 9 m is at (20, 30), with a fan (1) at its middle. A board (2) is at (31, 30).
 fn canopy_and_board() -> Plan {
@@ -26,7 +24,7 @@ fn places(tab: BrowserTab) -> List<Point> {
 test "a canopy that's moved by the arrows leaves a board that it passes over" {
   set_time_limit(120s)
   tab = open_plan(canopy_and_board())
-  tab.focus(css(guests))
+  select(tab, "Guests")
   for _ in 0..25 { tab.press("right") }
   expect places(tab) == [at(45, 30), at(45, 30), at(31, 30)]
 }
@@ -37,7 +35,7 @@ test "a run of presses in any direction does what one drag does" {
   var plan = canopy_and_board()
   for place in [at(9, 30), at(20, 23), at(20, 37), at(20, 48)] { plan.add(:board, place) }
   tab = open_plan(plan)
-  tab.focus(css(guests))
+  select(tab, "Guests")
   for (key, times, x, y) in [
     ("left", 3, -15.0, 0.0),
     ("right", 6, 15.0, 0.0),
@@ -59,26 +57,26 @@ test "selecting something else, or any other edit, ends a run of presses" {
   set_time_limit(120s)
   tab = open_plan(canopy_and_board())
   between = Between.all[each(0..Between.all.size)]
-  tab.press_in(css(guests), "shift+right")
+  tab.press_in(on_map("Guests"), "shift+right")
   match between {
     :refocus => tab.press("enter")
-    :select_board => tab.focus(css(".target[aria-label=Board]"))
+    :select_board => select(tab, "Board")
     :let_go => tab.press("escape")
     :resize => {
       tab.type("Depth in m", "10")
       tab.press("enter")
     }
     :undo_and_redo => for key in ["ctrl+z", "ctrl+shift+z"] { tab.press(key) }
-    :other_tab => open_tab("/").press_in(css(`.target[aria-label="Couple's table"]`), "left")
+    :other_tab => open_tab("/").press_in(on_map("Couple's table"), "left")
   }
 
-  tab.press_in(css(guests), "shift+right")
+  tab.press_in(on_map("Guests"), "shift+right")
   expect places(tab) == [at(30, 30), at(30, 30), at(if between == :refocus { 31 } else { 36 }, 30)]
 }
 
 test "a run can begin with the press that selects the canopy" {
   tab = open_plan(canopy_and_board())
-  tab.press_in(css(guests), "escape")
+  tab.press_in(on_map("Guests"), "escape")
   for _ in 0..2 { tab.press("shift+right") }
   expect places(tab) == [at(30, 30), at(30, 30), at(31, 30)]
 }

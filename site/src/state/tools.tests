@@ -1,5 +1,5 @@
 import test_tabs { BrowserTab, css, open_tab }
-import ../steps { click_at, drag, meter, one_band, open_plan, point, text_of }
+import ../steps { click_at, drag, meter, one_band, open_plan, pick_tool, point, text_of }
 import ../rules/equipment { Equipment }
 import ../rules/helpers { appliance, at, board, quiet_generator }
 import ../rules/plan { Plan }
@@ -22,7 +22,7 @@ test "someone places a freezer and a generator, and lays a bent cable between th
   tab.click("Add Chest freezer")
   click_at(tab, 30.0, 30.0)
   expect text_of(tab, "#meter-caterers .verdict") == "Unpowered"
-  tab.click(css("button", text: "Generator"))
+  pick_tool(tab, "Generator")
   click_at(tab, 10.0, 40.0)
   tab.click("Cable")
   click_at(tab, 10.0, 40.0)

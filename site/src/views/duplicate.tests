@@ -7,18 +7,14 @@ import ../rules/ground { Canopy }
 import ../rules/helpers { appliance, at, board, quiet_generator }
 import ../rules/plan { Plan }
 import ../rules/wiring { Cable }
-import ../steps { checks, meter, open_plan, rows, text_of }
+import ../steps { checks, meter, on_map, open_plan, rows, select, text_of }
 
 with test_tabs
 
 const all_clear = "All clear. Let the music play."
 
-fn target(name: Str) -> Text { ".target[aria-label='{name}']" }
-
-fn choose(tab: BrowserTab, name: Str) { tab.focus(css(target(name))) }
-
 fn duplicate(tab: BrowserTab, name: Str) {
-  choose(tab, name)
+  select(tab, name)
   tab.click("Duplicate")
 }
 
@@ -83,12 +79,12 @@ test "a copy's fans are fed from the same board, and count in every sum" {
   set_time_limit(120s)
   tab = open_plan(guests())
   expect meter(tab, "fans") == "224.0 V"
-  choose(tab, "Gen")
+  select(tab, "Gen")
   expect text_of(tab, "option[value='']") == "Auto: 3 kVA"
   duplicate(tab, "Guests")
   expect canopies(tab) == [("Guests", at(15, 30)), ("Guests 2", at(33, 30))]
   expect tab.value("Name") == "Guests 2" and tab.count(css(".toast")) == 0
-  expect tab.attribute(css(target("Guests 2")), "aria-pressed") == "true"
+  expect tab.attribute(on_map("Guests 2"), "aria-pressed") == "true"
   expect saved(tab).network.equipment[4]
     == Equipment { ..appliance(:mist_fan, 33, 30, 3), name: "Mist fan 2" }
   expect checks(tab) == all_clear
@@ -104,7 +100,7 @@ test "a copy's fans are fed from the same board, and count in every sum" {
 test "pressing Duplicate again and again, by keys alone, makes a row that's kept" {
   set_time_limit(120s)
   tab = open_plan(guests())
-  choose(tab, "Guests")
+  select(tab, "Guests")
   for key in ["enter", "tab", "tab", "enter", "enter", "space", "enter"] { tab.press(key) }
   expect tab.value("Name") == "Guests 5" and tab.is_focused("Duplicate")
   if each(false, true) { tab.reload() }
@@ -113,7 +109,7 @@ test "pressing Duplicate again and again, by keys alone, makes a row that's kept
     ("Guests 5", at(69, 41)),
   ]
   expect checks(tab) == "Only 216.3 V reaches Mist fan 4. | Only 216.5 V reaches Mist fan 5."
-  choose(tab, "Gen")
+  select(tab, "Gen")
   expect text_of(tab, "option[value='']") == "Auto: 7.5 kVA"
   tab.click("Rental list")
   expect rows(tab, "Cables")[0].starts_with("C1 Gen → Board 23 m 4 mm²")
@@ -156,11 +152,11 @@ test "one Undo takes back the whole copy, and once it's redone it's changed alon
   expect meter(tab, "cost") == "₦79,300" and checks(tab) == all_clear
   tab.click("Redo")
   expect saved(tab) == copied and meter(tab, "cost") == "₦119,000"
-  choose(tab, "Chest freezer 2")
+  select(tab, "Chest freezer 2")
   tab.type("How many", "3")
-  choose(tab, "Chest freezer")
+  select(tab, "Chest freezer")
   expect tab.value("How many") == "2"
-  choose(tab, "Chest freezer 2")
+  select(tab, "Chest freezer 2")
   expect tab.value("How many") == "3" and tab.value("Watts each") == "500"
 }
 
@@ -220,7 +216,7 @@ test "with no room nothing changes, and the couple's table has no Duplicate" {
   expect tab.is_visible("There's no room next to Guests.")
   expect tab.is_disabled("Undo") and tab.stored(:unsent, "plan") is none
   expect tab.value("Name") == "Guests" and tab.is_visible("Duplicate")
-  tab.focus(css(`.target[aria-label="Couple's table"]`))
+  select(tab, "Couple's table")
   expect tab.value("Name") == "Couple's table" and not tab.is_visible("Duplicate")
 }
 

@@ -1,7 +1,7 @@
 import test_tabs { BoundingBox, BrowserTab, css, open_tab }
 import ../rules/helpers { appliance, at, board }
 import ../rules/plan { Plan }
-import ../steps { click_at, drag, meter, one_band, open_plan, point, pull, text_of }
+import ../steps { click_at, drag, meter, on_map, one_band, open_plan, point, pull, select, text_of }
 
 with test_tabs
 
@@ -34,7 +34,7 @@ test "a whole drag is one step to undo, and is saved" {
 test "a click selects, and moves nothing" {
   tab = open_plan(one_band())
   drag(tab, (41.0, 38.0), (41.2, 38.0))
-  expect tab.attribute(css(".target[aria-label=Generator]"), "aria-pressed") == "true"
+  expect tab.attribute(on_map("Generator"), "aria-pressed") == "true"
   expect tab.is_disabled("Undo")
 }
 
@@ -155,11 +155,7 @@ test "every mark and caption on the map keeps its size at any zoom, on a phone t
   set_time_limit(120s)
   tab = open_tab("/")
   tab.resize(each(1280, 360), 800)
-  if each(true, false) {
-    tab.focus(css(".target[aria-label='Cable C9']"))
-  } else {
-    tab.click("Cable")
-  }
+  if each(true, false) { select(tab, "Cable C9") } else { tab.click("Cable") }
 
   marks = css(
     "#field :is(.body, .figure, .crossing, .couple, .tent text, .scale-bar text, .ring, .grip, .socket)"

@@ -1,10 +1,10 @@
 import test_tabs { BrowserTab, css, open_tab }
-import ../steps { one_band, open_plan }
+import ../steps { on_map, one_band, open_plan, select }
 
 with test_tabs
 
 fn reshape(tab: BrowserTab, name: Str) {
-  tab.press_in(css(".target[aria-label='{name}']"), "enter")
+  tab.press_in(on_map(name), "enter")
   tab.press_in("Reshape by keys", "enter")
 }
 
@@ -25,7 +25,7 @@ test "by keys alone, a path is laid over a cable, and the cable is bent round it
 
 test "all that a pointer can take hold of on the map is a named stop for Tab" {
   tab = open_tab("/")
-  tab.focus(css(".target[aria-label='{each("Guest path 2", "Cable C9", "Caterers")}']"))
+  select(tab, each("Guest path 2", "Cable C9", "Caterers"))
   expect tab.count(css("#field :is(.target, .grip):not([tabindex='0'][aria-label])")) == 0
 }
 

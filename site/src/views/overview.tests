@@ -4,7 +4,7 @@ import ../rules/geometry { Point }
 import ../rules/ground { GuestPath }
 import ../rules/helpers { appliance, at }
 import ../rules/plan { Plan }
-import ../steps { generator_feeding, meter, one_band, open_plan, text_of }
+import ../steps { generator_feeding, meter, one_band, open_plan, select, text_of }
 
 with test_tabs
 
@@ -68,7 +68,7 @@ test "the page says All clear until any one thing is wrong" {
       "The couple hear 66.0 dB, and Generator is the loudest.",
     ),
   )
-  tab.focus(css(".target[aria-label='{name}']"))
+  select(tab, name)
   tab.type(field, choice)
   tab.click("All checks")
   expect text_of(tab, ".findings [data-grade=bad] .finding") == finding
@@ -110,7 +110,7 @@ test "a van that runs well but may not start is a fault, which thicker cable men
   tab.click("Use thicker cable")
   expect text_of(tab, ".all-clear") == "All clear. Let the music play."
   expect text_of(tab, "#meter-caterers .verdict") == "Healthy at Cooling van"
-  tab.focus(css(".target[aria-label='Cooling van']"))
+  select(tab, "Cooling van")
   expect tab.value("Cable size") == "mm_6"
   expect tab.texts(css(".panel .facts > div"))[2..4] == ["Gets 225.4 V", "Starts on 207.1 V"]
 }

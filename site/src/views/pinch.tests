@@ -1,5 +1,5 @@
 import test_tabs { BrowserTab, css, open_blank_tab }
-import ../steps { drag, meter }
+import ../steps { drag, meter, pick_tool, select }
 
 with test_tabs
 
@@ -43,8 +43,6 @@ fn pinch(tab: BrowserTab, first: Place, second: Place) {
 
 fn zoom(tab: BrowserTab) -> F64 { tab.bounding_box(css("#field")).width / (80.0 * metre) }
 
-fn pick(tab: BrowserTab, tool: Str) { tab.click(css(".tool", text: tool)) }
-
 test "a pinch zooms and changes nothing, on a canopy, on a path or with a tool in hand" {
   set_time_limit(120s)
   (tool, first, second) = each(
@@ -56,7 +54,7 @@ test "a pinch zooms and changes nothing, on a canopy, on a path or with a tool i
     ("Path", more_grass, grass),
   )
   tab = open_on_phone()
-  pick(tab, tool)
+  pick_tool(tab, tool)
   pinch(tab, first, second)
   expect meter(tab, "cost") == "₦326,000" and tab.is_disabled("Undo")
   expect zoom(tab) > 1.2
@@ -85,11 +83,11 @@ type Before = nothing | select_cable | pick_generator | pick_cable | begin_cable
 fn prepare(tab: BrowserTab, before: Before) {
   match before {
     :nothing => {}
-    :select_cable => tab.focus(css(".target[aria-label='Cable C4']"))
-    :pick_generator => pick(tab, "Generator")
-    :pick_cable => pick(tab, "Cable")
+    :select_cable => select(tab, "Cable C4")
+    :pick_generator => pick_tool(tab, "Generator")
+    :pick_cable => pick_tool(tab, "Cable")
     :begin_cable | :begin_path => {
-      pick(tab, if before == :begin_cable { "Cable" } else { "Path" })
+      pick_tool(tab, if before == :begin_cable { "Cable" } else { "Path" })
       for at in [(48.0, 45.0), (15.0, 45.0)] {
         land(tab, 1, at)
         tab.finger_up()

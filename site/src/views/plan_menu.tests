@@ -2,25 +2,21 @@ import json
 import test_tabs { BrowserTab, TabStorageArea, css, in_row, open_blank_tab, open_tab, role }
 import ../rules/plan { Plan }
 import ../steps {
-  checks, drag, enter_in_quote, meter, one_band, open_plan, priced_stage, rows, text_of,
+  checks, drag, enter_in_quote, meter, one_band, open_plan, pick_from_menu, priced_stage, rows,
+  text_of,
 }
 
 with test_tabs
 
-fn choose(tab: BrowserTab, item: Str) {
-  tab.click("Plan")
-  tab.click(item)
-}
-
 fn open_file(tab: BrowserTab, contents: Str) {
   tab.add_file("plan.json", "application/json", contents.bytes)
-  choose(tab, "Save or open a file")
+  pick_from_menu(tab, "Save or open a file")
   tab.type(css("input[type=file]"), "plan.json")
 }
 
 test "a saved file opens as the same plan in another browser" {
   tab = open_plan(one_band())
-  choose(tab, "Save or open a file")
+  pick_from_menu(tab, "Save or open a file")
   tab.click("Save a file")
   other = open_tab("/", browser: "phone")
   open_file(other, tab.downloads()[0].text())
@@ -58,7 +54,7 @@ test "a saved plan that joins two generators isn't shown" {
 
 test "starting over can be undone" {
   tab = open_plan(one_band())
-  choose(tab, "Start with an empty field")
+  pick_from_menu(tab, "Start with an empty field")
   expect tab.count(css(".marker")) == 0
   tab.click("Undo")
   expect tab.count(css(".marker")) == 2
@@ -66,7 +62,7 @@ test "starting over can be undone" {
 
 test "distances are still right on a larger field" {
   tab = open_plan(one_band())
-  choose(tab, "Wedding name and field size")
+  pick_from_menu(tab, "Wedding name and field size")
   tab.type("Wedding name", "Ngozi weds Femi")
   tab.type("Field depth in m", "100")
   tab.click("Save")
@@ -76,7 +72,7 @@ test "distances are still right on a larger field" {
 
 test "a field that's too small for the plan is turned down, and Cancel keeps nothing" {
   tab = open_plan(one_band())
-  choose(tab, "Wedding name and field size")
+  pick_from_menu(tab, "Wedding name and field size")
   tab.type("Field depth in m", "30")
   tab.click("Save")
   expect tab.has_text(css("dialog .alert"), "80 × 38 m")
@@ -103,15 +99,15 @@ test "a plan that an older version saved is opened, and its edits are kept" {
 
 test "the help lists the keys" {
   tab = open_tab("/")
-  choose(tab, "How it works")
+  pick_from_menu(tab, "How it works")
   expect tab.has_text(role(:dialog), "Lay a cable")
 }
 
 test "a plan that the example replaced can be brought back after a reload" {
   tab = open_plan(one_band())
-  choose(tab, "Load the example")
+  pick_from_menu(tab, "Load the example")
   tab.reload()
-  choose(tab, "Earlier plans")
+  pick_from_menu(tab, "Earlier plans")
   tab.click(in_row("Our wedding", "Bring back"))
   expect (meter(tab, "noise"), meter(tab, "band")) == ("66.0 dB", "224.7 V")
 }
@@ -122,14 +118,14 @@ fn titled(title: Str) -> Text { json.encode(Plan { ..one_band(), title }) }
 
 fn replace_by(tab: BrowserTab, replacement: Replacement) {
   match replacement {
-    :empty => choose(tab, "Start with an empty field")
-    :example => choose(tab, "Load the example")
+    :empty => pick_from_menu(tab, "Start with an empty field")
+    :example => pick_from_menu(tab, "Load the example")
     :file => open_file(tab, titled("Theirs"))
   }
 }
 
 fn saved_file(tab: BrowserTab) -> Text {
-  choose(tab, "Save or open a file")
+  pick_from_menu(tab, "Save or open a file")
   tab.click("Save a file")
   tab.downloads().last()?.text() else panic("a file was saved")
 }
@@ -143,7 +139,7 @@ test "however a plan is replaced, and in whichever tab, all of it can be had bac
   replace_by(second, Replacement.all[(turn + 1) % Replacement.all.size])
   for tab in [first, second] { tab.close() }
   later = open_tab("/")
-  choose(later, "Earlier plans")
+  pick_from_menu(later, "Earlier plans")
   later.click(in_row("Ours", "Bring back"))
   expect saved_file(later) == titled("Ours")
 }
@@ -157,14 +153,14 @@ test "each earlier plan is listed once, the latest first, and the example isn't"
 
   replace_by(tab, :empty)
   replace_by(tab, :example)
-  choose(tab, "Earlier plans")
+  pick_from_menu(tab, "Earlier plans")
   expect tab.texts(css("dialog li strong")) == ["Second", "First"]
 }
 
 test "saving the field's size keeps a name that another tab has given meanwhile" {
   tab = open_plan(one_band())
   other = open_tab("/")
-  for it in [tab, other] { choose(it, "Wedding name and field size") }
+  for it in [tab, other] { pick_from_menu(it, "Wedding name and field size") }
   other.type("Wedding name", "Ngozi weds Femi")
   other.click("Save")
   tab.type("Field width in m", "90")
@@ -178,14 +174,14 @@ test "when two tabs each change one setting at once, both changes are kept" {
   turn = each(0..3)
   changes = [(open_plan(one_band()), settings[turn]), (open_tab("/"), settings[(turn + 1) % 3])]
 
-  for (tab, _) in changes { choose(tab, "Wedding name and field size") }
+  for (tab, _) in changes { pick_from_menu(tab, "Wedding name and field size") }
   for (tab, (field, text)) in changes {
     tab.type(field, text)
     tab.click("Save")
   }
 
   later = open_tab("/")
-  choose(later, "Wedding name and field size")
+  pick_from_menu(later, "Wedding name and field size")
   for (_, (field, text)) in changes { expect later.value(field) == text }
 }
 
@@ -231,7 +227,7 @@ test "a plan from before the quote opens as it was, with splitters and fuel and 
       shelved = `{"replaced_at":"2027-01-01T09:00:00Z","plan":` + older_example + "}"
       tab.store_file("earlier/older", shelved.bytes)
       tab.reload()
-      choose(tab, "Earlier plans")
+      pick_from_menu(tab, "Earlier plans")
       tab.click("Bring back")
     }
   }

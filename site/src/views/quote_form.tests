@@ -3,7 +3,7 @@ import ../rules/helpers { appliance, at }
 import ../rules/plan { Plan }
 import ../steps {
   checks, click_at, drag, enter_in_quote, generator_feeding, meter, one_band, open_plan,
-  priced_stage, rows, saved_plan, text_of,
+  priced_stage, rows, saved_plan, select, text_of,
 }
 
 with test_tabs
@@ -67,7 +67,7 @@ test "a cable's panel and its row give its pieces" {
   plan.resize(120, 80)
   plan.quote.lengths = [10, 25, 30, 50]
   tab = open_plan(plan)
-  tab.focus(css(".target[aria-label='Cable C1']"))
+  select(tab, "Cable C1")
   expect text_of(tab, ".lengths dd") == "{needs} | {rented}"
   tab.click("Rental list")
   expect text_of(tab, "table[aria-label=Cables] td:nth-child(3)") == rented
@@ -80,7 +80,7 @@ test "a cable of many pieces fits its panel and the sheet" {
   plan.quote.lengths = [5]
   tab = open_plan(plan)
   tab.resize(each(1280, 360), 800)
-  tab.focus(css(".target[aria-label='Cable C1']"))
+  select(tab, "Cable C1")
   expect not tab.overflows_horizontally(css("#panel"))
   tab.click("Rental list")
   expect not tab.overflows_horizontally(css("main, .schedule, .schedule td"))

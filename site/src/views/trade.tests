@@ -5,7 +5,8 @@ import ../rules/geometry { Point }
 import ../rules/helpers { appliance, at, board }
 import ../rules/plan { Plan }
 import ../steps {
-  checks, click_at, drag, generator_feeding, meter, one_band, open_plan, pull, saved_plan, text_of,
+  checks, click_at, drag, generator_feeding, meter, one_band, open_plan, pick_tool, pull,
+  saved_plan, select, text_of,
 }
 
 with test_tabs
@@ -81,7 +82,7 @@ test "each plot's dot is on its line, and above its limit" {
 
 fn select_generator(plan: Plan) -> BrowserTab {
   tab = open_plan(plan)
-  tab.focus(css(".target[aria-label=Gen]"))
+  select(tab, "Gen")
   tab
 }
 
@@ -148,7 +149,7 @@ fn guests_with_a_fan() -> Plan {
 const corner = Point { x: 25, y: 475 }
 
 fn move_to_a_good_spot(tab: BrowserTab, name: Str, id: Int) -> Point {
-  tab.focus(css(".target[aria-label='{name}']"))
+  select(tab, name)
   tab.click("Move it to a good spot")
   saved_plan(tab).network.equipment[id].at
 }
@@ -206,7 +207,7 @@ test "the example's stage generator has its good spot at (10, 4)" {
 // With no board, 23 metres are shaded. Those from 26 to 34 m out are within 5 m of this one.
 test "the chart isn't shaded within 5 m of a board" {
   tab = soundproof()
-  tab.click(css(".tool", text: "Board"))
+  pick_tool(tab, "Board")
   click_at(tab, 40.0, 40.0)
   click_at(tab, 40.0, 24.0)
   expect tab.count(css(".suits")) == 14

@@ -1,5 +1,5 @@
 import test_tabs { BrowserTab, css, open_blank_tab }
-import ../steps { drag, meter }
+import ../steps { drag, meter, pick_tool, select }
 
 with test_tabs
 
@@ -36,9 +36,7 @@ test "on a phone on its side, the field is 400 px wide, and everything can be re
     for target in [menu, last] { tab.click(target) }
   }
 
-  for tool in ["Board", "Generator", "Path", "Cable", "Move"] {
-    tab.click(css(".tool", text: tool))
-  }
+  for tool in ["Board", "Generator", "Path", "Cable", "Move"] { pick_tool(tab, tool) }
 
   tab.click("C9 to Couple's fans crosses a guest path, and needs 3 m of ramp.")
   tab.click("All checks")
@@ -82,7 +80,7 @@ test "a map that's partly out of sight stays still under a press, whatever is pr
 test "in any window from 640 × 320 px, the field is 400 px wide, and nothing scrolls sideways" {
   set_time_limit(120s)
   tab = open_at(1280, 800)
-  if each(false, true) { tab.focus(css(".target[aria-label='Stage generator']")) }
+  if each(false, true) { select(tab, "Stage generator") }
   for width in [640, 760, 899, 900, 1000, 1120, 1239, 1240, 1280, 1920, 3840] {
     for height in [320, 400, 480, 560, 640, 719, 720, 1080] {
       tab.resize(width, height)
