@@ -1,15 +1,12 @@
-import test_tabs { css, open_blank_tab, open_tab }
+import test_tabs { css, open_tab }
 import ./rules/equipment { Appliance }
 import ./rules/helpers { at }
-import ./steps { meter, one_band, open_plan, pick_from_menu, select }
+import ./steps { enter, meter, one_band, open_on_phone, open_plan, pick_from_menu, select }
 
 with test_tabs
 
 test "both screens fit a phone, and a finger drags a generator there" {
-  tab = open_blank_tab()
-  tab.add_touch_screen()
-  tab.resize(360, 740)
-  tab.visit("/")
+  tab = open_on_phone()
   tab.finger_down(css("#field"), 230.0, 40.0)
   tab.finger_move(css("#field"), 70.0, 90.0)
   tab.finger_up()
@@ -58,8 +55,7 @@ test "every number field gives its range for whatever it refuses, and takes its 
   // A new field here needs a row above.
   expect tab.count(css("input[inputmode=numeric]")) == 2
   for typed in ["{least - 1}", "{most + 1}", "{least}.5", "two", ""] {
-    tab.type(field, typed)
-    tab.press("enter")
+    enter(tab, field, typed)
     expect tab.has_text(
       css(if place == "Settings" { "dialog .alert" } else { ".toast" }),
       "{field} takes a whole number from {least} to {most.with_commas()}.",
@@ -68,7 +64,6 @@ test "every number field gives its range for whatever it refuses, and takes its 
     if place != "Settings" { tab.click(css(".toast button")) }
   }
 
-  tab.type(field, most.with_commas())
-  tab.press("enter")
+  enter(tab, field, most.with_commas())
   expect tab.is_enabled("Undo") and tab.count(css(".toast, dialog")) == 0
 }

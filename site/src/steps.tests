@@ -3,8 +3,10 @@ import json
 import test_tabs { BrowserTab, css, open_blank_tab }
 import ./rules/equipment { Appliance, Equipment, Generator }
 import ./rules/ground { GuestPath }
-import ./rules/helpers { appliance, at, board, quiet_generator }
+import ./rules/helpers { appliance, at, board, field_with, quiet_generator }
 import ./rules/plan { Plan }
+
+pub const all_clear = "All clear. Let the music play."
 
 // The couple are at (40, 10). A 10 kVA open generator (1) is 28 m below them, and a live band (2)
 // is on a cable 17 m to its left.
@@ -19,8 +21,7 @@ pub fn one_band() -> Plan {
 
 // A soundproof generator (1) at (x, y) feeds one thing (2).
 pub fn generator_feeding(x: Int, y: Int, fed: Equipment) -> Plan {
-  var plan = Plan.empty()
-  for it in [quiet_generator(x, y), fed] { plan.network.add(it) }
+  var plan = field_with([quiet_generator(x, y), fed])
   plan.network.lay(1, 2, []) catch _ { panic("it can be fed") }
   plan
 }
@@ -51,6 +52,16 @@ pub fn priced_stage() -> Plan {
 pub fn open_plan(plan: Plan) -> BrowserTab {
   tab = open_blank_tab()
   tab.store(:local, "plan", json.encode(plan))
+  tab.visit("/")
+  tab
+}
+
+// It has a touch screen. With no plan, it's a first visit.
+pub fn open_on_phone(width: Int = 360, height: Int = 740, plan: Plan? = none) -> BrowserTab {
+  tab = open_blank_tab()
+  tab.add_touch_screen()
+  tab.resize(width, height)
+  if plan is some(it) { tab.store(:local, "plan", json.encode(it)) }
   tab.visit("/")
   tab
 }
@@ -99,10 +110,20 @@ pub fn rows(tab: BrowserTab, label: Str) -> List<Text> {
   tab.texts(css("table[aria-label='{label}'] tbody tr:has(span)"))
 }
 
+// Its number counts from 1.
+pub fn column(tab: BrowserTab, label: Str, number: Int) -> Text {
+  text_of(tab, "table[aria-label='{label}'] td:nth-child({number})")
+}
+
 // What the panel says, once nothing is selected.
 pub fn checks(tab: BrowserTab) -> Text {
   if tab.is_visible("All checks") { tab.click("All checks") }
   text_of(tab, ".finding, .all-clear")
+}
+
+pub fn enter(tab: BrowserTab, field: Str, text: Str) {
+  tab.type(field, text)
+  tab.press("enter")
 }
 
 // Fills in one field of the quote, and goes back to the ground plan.

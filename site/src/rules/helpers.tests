@@ -1,7 +1,9 @@
-// Short ways to set up equipment for a test. Positions are in metres.
+// Short ways to set up equipment and plans for a test. Positions are in metres.
 import ./catalog { Model }
 import ./equipment { Appliance, Count, Equipment, Generator }
 import ./geometry { Point }
+import ./ground { Canopy }
+import ./plan { Plan }
 
 pub fn at(x: Int, y: Int) -> Point { Point { x: x * 10, y: y * 10 } }
 
@@ -21,4 +23,15 @@ pub fn board(x: Int = 0, y: Int = 0) -> Equipment {
 pub fn appliance(model: Model, x: Int = 0, y: Int = 0, count: Count = 1) -> Equipment {
   kind = Appliance { ..Appliance.of(model), count }
   Equipment { name: model.label, at: at(x, y), kind: :appliance(kind) }
+}
+
+// "Guests" is 16 m by 9 m.
+pub fn guests(x: Int, y: Int) -> Canopy { Canopy.of(:guests, at(x, y)) }
+
+// The empty field, with no cables. The things' ids count from 1, and the canopy's index is 1.
+pub fn field_with(things: [Equipment], canopy: Canopy? = none) -> Plan {
+  var plan = Plan.empty()
+  if canopy is some(it) { plan.ground.canopies.push(it) }
+  for it in things { plan.network.add(it) }
+  plan
 }

@@ -1,5 +1,5 @@
 import ./ground { CanopySide }
-import ./helpers { appliance, at, board, generator }
+import ./helpers { appliance, at, board, field_with, generator, guests }
 import ./plain { Across, Down, Layout }
 import ./survey { Survey }
 import ./wiring { Cable }
@@ -97,22 +97,17 @@ test stem_of {
   "12"                          => "12"
 }
 
-// The second canopy is "Guests", from (12, 25.5) to (28, 34.5). Its first copy is 18 m to the
-// right.
-fn guests_with(things: [Equipment]) -> Plan {
-  var plan = Plan.empty()
-  plan.add(:canopy(:guests), at(20, 30))
-  for it in things { plan.network.add(it) }
-  plan
-}
+// It's from (12, 25.5) to (28, 34.5), and its first copy is 18 m to the right.
+const original = guests(20, 30)
 
 test "a copy's number is the lowest from 2 that nothing has, even if the bare name is free" {
-  var plan = guests_with([
+  things = [
     Equipment { ..board(15, 30), name: "Fan 7" },
     Equipment { ..board(16, 30), name: "Fan 3" },
     Equipment { ..board(17, 30), name: "Guests" },
     Equipment { ..board(5, 5), name: "Guests 2" },
-  ])
+  ]
+  var plan = field_with(things, canopy: original)
   _ = plan.duplicate(1)
   expect plan.ground.canopies[2].name == "Guests 3"
   expect plan.network.equipment.map((_, it) => it.name)[4..] == ["Fan 2", "Fan 4", "Guests 4"]
@@ -120,14 +115,16 @@ test "a copy's number is the lowest from 2 that nothing has, even if the bare na
 
 test "what's on a canopy's edge is copied, and what's half a metre outside isn't" {
   places = [(120, 255), (280, 345), (115, 300), (285, 300), (200, 250), (200, 350)]
-  var plan = guests_with(places.map(((x, y)) => Equipment { ..generator(), at: Point { x, y } }))
+  things = places.map(((x, y)) => Equipment { ..generator(), at: Point { x, y } })
+  var plan = field_with(things, canopy: original)
   _ = plan.duplicate(1)
   expect plan.network.equipment.map((_, it) => (it.at.x, it.at.y))[6..] == [(300, 255), (460, 345)]
 }
 
 test "a cable out to something that stays is left out, and one back in from there is copied" {
   head = each(generator(15, 30), board(15, 30))
-  var plan = guests_with([head, board(20, 45), appliance(:mist_fan, 25, 30)])
+  things = [head, board(20, 45), appliance(:mist_fan, 25, 30)]
+  var plan = field_with(things, canopy: original)
   for to in [2, 3] { plan.network.lay(to - 1, to, []) }
   copies = plan.duplicate(1) else panic("there's room")
   expect plan.network.wiring.feeds.map((to, it) => (it.cable.from, to)) == [(1, 2), (2, 3), (2, 5)]
@@ -135,7 +132,8 @@ test "a cable out to something that stays is left out, and one back in from ther
 }
 
 test "a copy is cabled rightly when its board is newer than its fan, and old ids are free" {
-  var plan = guests_with([board(), appliance(:mist_fan, 25, 30), board(15, 30), generator()])
+  things = [board(), appliance(:mist_fan, 25, 30), board(15, 30), generator()]
+  var plan = field_with(things, canopy: original)
   for to in [3, 2] { plan.network.lay(to + 1, to, []) }
   plan.remove(:equipment(1))
   _ = plan.duplicate(1)
@@ -143,7 +141,8 @@ test "a copy is cabled rightly when its board is newer than its fan, and old ids
   expect plan.network.wiring.upstream_of(1) == [4, 5]
 }
 
-// The ticket's words, in half metres, for a canopy beside the couple's on the empty field.
+// A plain version of where a copy goes, on a field that has only it and the couple's table. The
+// sums are in half metres.
 fn plain_offset(x: Int, y: Int, width: Int, depth: Int) -> (Int, Int)? {
   [(width + 2, 0), (0, depth + 2), (-width - 2, 0), (0, -depth - 2)].first_where(step => {
     (across, down) = (2 * (x + step.0), 2 * (y + step.1))

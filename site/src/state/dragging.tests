@@ -2,7 +2,7 @@ import test_tabs { BrowserTab, open_tab }
 import ../rules/geometry { Point, Spot }
 import ../rules/helpers { at }
 import ../rules/plan { Plan }
-import ../steps { on_map, open_plan, saved_plan, select }
+import ../steps { enter, on_map, open_plan, saved_plan, select }
 
 with test_tabs
 
@@ -62,10 +62,7 @@ test "selecting something else, or any other edit, ends a run of presses" {
     :refocus => tab.press("enter")
     :select_board => select(tab, "Board")
     :let_go => tab.press("escape")
-    :resize => {
-      tab.type("Depth in m", "10")
-      tab.press("enter")
-    }
+    :resize => { enter(tab, "Depth in m", "10") }
     :undo_and_redo => for key in ["ctrl+z", "ctrl+shift+z"] { tab.press(key) }
     :other_tab => open_tab("/").press_in(on_map("Couple's table"), "left")
   }

@@ -1,7 +1,9 @@
 import test_tabs { BrowserTab, css, open_tab }
-import ../steps { click_at, drag, meter, one_band, open_plan, pick_tool, point, text_of }
+import ../steps {
+  click_at, column, drag, meter, one_band, open_plan, pick_tool, point, rows, text_of,
+}
 import ../rules/equipment { Equipment }
-import ../rules/helpers { appliance, at, board, quiet_generator }
+import ../rules/helpers { appliance, at, board, field_with, quiet_generator }
 import ../rules/plan { Plan }
 
 with test_tabs
@@ -183,17 +185,13 @@ test "while anything is being drawn, Undo takes back one click at a time, and Re
 // The fans draw 6.1 A, and lose 4.5 V, 3.1 V and 2.5 V in the three cables.
 test "a chain that's laid from its far end turns round to meet its generator" {
   set_time_limit(120s)
-  var plan = Plan.empty()
-  for it in [
+  var plan = field_with([
     Equipment { ..board(30, 45), name: "Far" },
     appliance(:mist_fan, 20, 45, 4),
     Equipment { ..board(50, 45), name: "Near" },
     quiet_generator(70, 45),
     Equipment { ..quiet_generator(10, 30), name: "Spare" },
-  ] {
-    plan.network.add(it)
-  }
-
+  ])
   plan.network.lay(1, 2, [])
   plan.network.lay(1, 3, [at(30, 35), at(50, 35)])
   plan.network.set_gauge(3, :mm_4)
@@ -203,13 +201,13 @@ test "a chain that's laid from its far end turns round to meet its generator" {
   expect meter(tab, "fans") == "219.8 V" and tab.count(css(".toast")) == 0
   expect tab.attribute(css("[data-tag=C2] .core"), "points") == "500,450 500,350 300,350 300,450"
   tab.click("Rental list")
-  expect tab.texts(css("table[aria-label=Cables] tbody tr:has(span)")) == [
+  expect rows(tab, "Cables") == [
     "C1 Gen → Near 23 m 1.5 mm² 6.1 A 13 A 4.5 V OK",
     "C2 Near → Far 43 m 4 mm² 6.1 A 25 A 3.2 V OK",
     "C3 Far → Mist fan 13 m 1.5 mm² 6.1 A 13 A 2.6 V OK",
   ]
   tab.click("Undo")
-  expect text_of(tab, "table[aria-label=Cables] td:nth-child(2)") == "Far → Mist fan | Far → Near"
+  expect column(tab, "Cables", 2) == "Far → Mist fan | Far → Near"
   expect tab.is_visible("No power reaches Mist fan.") and tab.is_disabled("Undo")
   for button in ["Redo", "Ground plan", "Cable"] { tab.click(button) }
   drag(tab, (10.0, 30.0), (30.0, 45.0))

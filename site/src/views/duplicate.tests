@@ -1,57 +1,43 @@
 // The Duplicate button, from the press to the checks and the sheet.
-import json
-import test_tabs { BrowserTab, css, open_blank_tab }
+import test_tabs { BrowserTab, css }
 import ../rules/equipment { Appliance, Equipment, Generator }
 import ../rules/geometry { Point }
 import ../rules/ground { Canopy }
-import ../rules/helpers { appliance, at, board, quiet_generator }
+import ../rules/helpers { appliance, at, board, field_with, guests, quiet_generator }
 import ../rules/plan { Plan }
 import ../rules/wiring { Cable }
-import ../steps { checks, meter, on_map, open_plan, rows, select, text_of }
+import ../steps {
+  all_clear, checks, column, meter, on_map, open_on_phone, open_plan, rows, saved_plan, select,
+  text_of,
+}
 
 with test_tabs
-
-const all_clear = "All clear. Let the music play."
 
 fn duplicate(tab: BrowserTab, name: Str) {
   select(tab, name)
   tab.click("Duplicate")
 }
 
-fn column(tab: BrowserTab, table_name: Str, number: Int) -> Text {
-  text_of(tab, "table[aria-label='{table_name}'] td:nth-child({number})")
-}
-
-fn saved(tab: BrowserTab) -> Plan {
-  json.try_decode<Plan>(tab.stored(:unsent, "plan") else "") else panic("no plan was saved")
-}
-
 // Each canopy but the couple's table.
 fn canopies(tab: BrowserTab) -> List<(Text, Point)> {
-  saved(tab).ground.canopies[1..].map(it => (it.name, it.at))
+  saved_plan(tab).ground.canopies[1..].map(it => (it.name, it.at))
 }
 
-fn field_with(canopy: Canopy, things: [Equipment]) -> Plan {
-  var plan = Plan.empty()
-  plan.ground.canopies.push(canopy)
-  for it in things { plan.network.add(it) }
-  plan
-}
-
-fn guests() -> Plan {
+fn guests_with_fans() -> Plan {
   things = [quiet_generator(5, 45), board(24, 42), appliance(:mist_fan, 15, 30, 3)]
-  var plan = field_with(Canopy.of(:guests, at(15, 30)), things)
+  var plan = field_with(things, canopy: guests(15, 30))
   for to in [2, 3] { plan.network.refeed(to, Cable { from: to - 1 }) }
   plan
 }
 
 fn caterers() -> Plan {
-  var plan = field_with(Canopy.of(:caterers, at(20, 30)), [
+  things = [
     quiet_generator(30, 46),
     Equipment { ..board(24, 33), name: "Kitchen board" },
     appliance(:freezer, 16, 28),
     appliance(:food_warmer, 27, 28),
-  ])
+  ]
+  var plan = field_with(things, canopy: Canopy.of(:caterers, at(20, 30)))
   plan.network.set_appliance(3, Appliance { model: :freezer, watts: 500, count: 2 })
   plan.network.refeed(2, Cable { from: 1, bends: [at(20, 46)], gauge: :mm_6 })
   for to in [3, 4] { plan.network.refeed(to, Cable { from: 2 }) }
@@ -69,7 +55,7 @@ fn caterers() -> Plan {
 fn kiosk() -> Plan {
   canopy = Canopy { ..Canopy.of(:caterers, at(10, 40)), name: "Kiosk", width: 6, depth: 6 }
   things = [quiet_generator(12, 42), appliance(:canopy_lights, 9, 39), appliance(:mist_fan, 8, 42)]
-  var plan = field_with(canopy, things)
+  var plan = field_with(things, canopy: canopy)
   plan.network.set_generator(1, Generator { frame: :kva_5, housing: :soundproof })
   plan.network.refeed(2, Cable { from: 1 })
   plan
@@ -77,7 +63,7 @@ fn kiosk() -> Plan {
 
 test "a copy's fans are fed from the same board, and count in every sum" {
   set_time_limit(120s)
-  tab = open_plan(guests())
+  tab = open_plan(guests_with_fans())
   expect meter(tab, "fans") == "224.0 V"
   select(tab, "Gen")
   expect text_of(tab, "option[value='']") == "Auto: 3 kVA"
@@ -85,7 +71,7 @@ test "a copy's fans are fed from the same board, and count in every sum" {
   expect canopies(tab) == [("Guests", at(15, 30)), ("Guests 2", at(33, 30))]
   expect tab.value("Name") == "Guests 2" and tab.count(css(".toast")) == 0
   expect tab.attribute(on_map("Guests 2"), "aria-pressed") == "true"
-  expect saved(tab).network.equipment[4]
+  expect saved_plan(tab).network.equipment[4]
     == Equipment { ..appliance(:mist_fan, 33, 30, 3), name: "Mist fan 2" }
   expect checks(tab) == all_clear
   tab.click("Rental list")
@@ -99,7 +85,7 @@ test "a copy's fans are fed from the same board, and count in every sum" {
 
 test "pressing Duplicate again and again, by keys alone, makes a row that's kept" {
   set_time_limit(120s)
-  tab = open_plan(guests())
+  tab = open_plan(guests_with_fans())
   select(tab, "Guests")
   for key in ["enter", "tab", "tab", "enter", "enter", "space", "enter"] { tab.press(key) }
   expect tab.value("Name") == "Guests 5" and tab.is_focused("Duplicate")
@@ -122,10 +108,11 @@ test "a kitchen's copy keeps its chosen size, runs straight, and goes over the b
   tab = open_plan(caterers())
   expect meter(tab, "cost") == "₦79,300"
   duplicate(tab, "Caterers")
-  expect saved(tab).ground.canopies[2]
+  expect saved_plan(tab).ground.canopies[2]
     == Canopy { ..Canopy.of(:caterers, at(36, 30)), name: "Caterers 2" }
-  expect saved(tab).network.equipment[5] == Equipment { ..board(40, 33), name: "Kitchen board 2" }
-  expect saved(tab).network.wiring.cable_to(5) == Cable { from: 1, gauge: :mm_6 }
+  expect saved_plan(tab).network.equipment[5]
+    == Equipment { ..board(40, 33), name: "Kitchen board 2" }
+  expect saved_plan(tab).network.wiring.cable_to(5) == Cable { from: 1, gauge: :mm_6 }
   expect meter(tab, "cost") == "₦119,000"
   expect checks(tab) == "The plan is ₦19,000 over budget."
   tab.click("Rental list")
@@ -146,12 +133,12 @@ test "one Undo takes back the whole copy, and once it's redone it's changed alon
   set_time_limit(120s)
   tab = open_plan(caterers())
   duplicate(tab, "Caterers")
-  copied = saved(tab)
+  copied = saved_plan(tab)
   tab.click("Undo")
-  expect saved(tab) == caterers() and tab.is_disabled("Undo")
+  expect saved_plan(tab) == caterers() and tab.is_disabled("Undo")
   expect meter(tab, "cost") == "₦79,300" and checks(tab) == all_clear
   tab.click("Redo")
-  expect saved(tab) == copied and meter(tab, "cost") == "₦119,000"
+  expect saved_plan(tab) == copied and meter(tab, "cost") == "₦119,000"
   select(tab, "Chest freezer 2")
   tab.type("How many", "3")
   select(tab, "Chest freezer")
@@ -166,7 +153,7 @@ test "a generator under the canopy is copied, and what had no cable has none" {
   duplicate(tab, "Kiosk")
   expect canopies(tab) == [("Kiosk", at(10, 40)), ("Kiosk 2", at(18, 40))]
   settings = Generator { frame: :kva_5, housing: :soundproof }
-  expect saved(tab).network.equipment[4]
+  expect saved_plan(tab).network.equipment[4]
     == Equipment { name: "Gen 2", at: at(20, 42), kind: :generator(settings) }
   tab.click("Rental list")
   expect rows(tab, "Appliances")[2..]
@@ -198,20 +185,20 @@ test "what a copied board fed outside keeps its one cable, and each is named" {
   expect tab.is_visible(
     "The cables to Cooling van, DJ and speakers weren't copied, since nothing can be fed twice."
   )
-  expect saved(tab).network.wiring.feeds.map((to, it) => (it.cable.from, to))
+  expect saved_plan(tab).network.wiring.feeds.map((to, it) => (it.cable.from, to))
     == [(1, 2), (2, 3), (2, 4), (2, 5), (2, 6), (1, 7), (7, 8), (7, 9)]
 }
 
 test "a copy may touch the fence, and goes elsewhere if it would cross it" {
   (x, second, third) =
     each((540, at(72, 45), at(36, 45)), (545, Point { x: 365, y: 450 }, Point { x: 545, y: 340 }))
-  tab = open_plan(field_with(Canopy.of(:guests, Point { x, y: 450 }), []))
+  tab = open_plan(field_with([], canopy: Canopy.of(:guests, Point { x, y: 450 })))
   for _ in 0..2 { duplicate(tab, "Guests") }
   expect canopies(tab)[1..] == [("Guests 2", second), ("Guests 3", third)]
 }
 
 test "with no room nothing changes, and the couple's table has no Duplicate" {
-  tab = open_plan(field_with(Canopy { ..Canopy.of(:guests, at(40, 30)), width: 30, depth: 30 }, []))
+  tab = open_plan(field_with([], canopy: Canopy { ..guests(40, 30), width: 30, depth: 30 }))
   duplicate(tab, "Guests")
   expect tab.is_visible("There's no room next to Guests.")
   expect tab.is_disabled("Undo") and tab.stored(:unsent, "plan") is none
@@ -222,11 +209,7 @@ test "with no room nothing changes, and the couple's table has no Duplicate" {
 
 test "a finger makes a row on a phone, with the name that was being typed" {
   set_time_limit(120s)
-  tab = open_blank_tab()
-  tab.add_touch_screen()
-  tab.resize(360, 740)
-  tab.store(:local, "plan", json.encode(guests()))
-  tab.visit("/")
+  tab = open_on_phone(plan: guests_with_fans())
   tab.finger_down(css("#field"), 90.0, 270.0)
   tab.finger_up()
   tab.type("Name", "In-laws")

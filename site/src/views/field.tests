@@ -1,6 +1,5 @@
 import test_tabs { BoundingBox, BrowserTab, css, open_tab }
-import ../rules/helpers { appliance, at, board }
-import ../rules/plan { Plan }
+import ../rules/helpers { appliance, at, board, field_with }
 import ../steps { click_at, drag, meter, on_map, one_band, open_plan, point, pull, select, text_of }
 
 with test_tabs
@@ -133,15 +132,11 @@ fn are_as_large(now: [BoundingBox], before: [BoundingBox]) -> Bool {
 }
 
 test "zooming in parts a crowded band stand" {
-  var plan = Plan.empty()
-  plan.resize(120, 80)
-  for it in [
+  var plan = field_with([
     board(30, 12), appliance(:live_band, 36, 16), appliance(:dj, 41, 12),
     appliance(:stage_lights, 31, 17),
-  ] {
-    plan.network.add(it)
-  }
-
+  ])
+  plan.resize(120, 80)
   tab = open_plan(plan)
   whole = tab.bounding_boxes(css(".marker"))
   expect whole[1].overlaps(whole[3])

@@ -1,14 +1,9 @@
-import test_tabs { BrowserTab, css, open_tab }
+import test_tabs { css, open_tab }
 import ../rules/example
 import ../rules/helpers { at }
-import ../steps { click_at, meter, on_map, one_band, open_plan, saved_plan, select, text_of }
+import ../steps { click_at, enter, meter, on_map, one_band, open_plan, saved_plan, select, text_of }
 
 with test_tabs
-
-fn enter(tab: BrowserTab, field: Str, text: Str) {
-  tab.type(field, text)
-  tab.press("enter")
-}
 
 // The van draws 3000 VA, the freezers 1500, and the fans 1400 and 500.
 test "a generator's sum has the van's surge, and not the freezers'" {

@@ -4,7 +4,7 @@ import ../rules/geometry { Point }
 import ../rules/ground { GuestPath }
 import ../rules/helpers { appliance, at }
 import ../rules/plan { Plan }
-import ../steps { generator_feeding, meter, one_band, open_plan, select, text_of }
+import ../steps { all_clear, generator_feeding, meter, one_band, open_plan, select, text_of }
 
 with test_tabs
 
@@ -49,8 +49,7 @@ test "the page says All clear until any one thing is wrong" {
   var plan = one_band()
   plan.network.set_generator(1, Generator { frame: :kva_10, housing: :soundproof })
   tab = open_plan(plan)
-  expect text_of(tab, ".all-clear") == "All clear. Let the music play."
-    and tab.count(css(".finding")) == 0
+  expect text_of(tab, ".all-clear") == all_clear and tab.count(css(".finding")) == 0
 
   (name, field, choice, finding) = each(
     ("Generator", "Size", "5 kVA", "Generator is 5 kVA, but needs 6.0 kVA."),
@@ -108,7 +107,7 @@ test "a van that runs well but may not start is a fault, which thicker cable men
     == "218.8 V | Hard to start at Cooling van"
   expect text_of(tab, ".marker .figure") == "20 kVA | 218.8 V"
   tab.click("Use thicker cable")
-  expect text_of(tab, ".all-clear") == "All clear. Let the music play."
+  expect text_of(tab, ".all-clear") == all_clear
   expect text_of(tab, "#meter-caterers .verdict") == "Healthy at Cooling van"
   select(tab, "Cooling van")
   expect tab.value("Cable size") == "mm_6"
@@ -142,5 +141,5 @@ test "a generator within 6 m of a band in the open is a fault" {
 
 test "nobody stands at a cooling van" {
   tab = open_plan(generator_feeding(40, 45, appliance(:cooling_van, 37, 45)))
-  expect text_of(tab, ".all-clear") == "All clear. Let the music play."
+  expect text_of(tab, ".all-clear") == all_clear
 }

@@ -1,5 +1,5 @@
-import test_tabs { BrowserTab, css, open_blank_tab }
-import ../steps { drag, meter, pick_tool, select }
+import test_tabs { BrowserTab, css }
+import ../steps { drag, meter, open_on_phone, pick_tool, select }
 
 with test_tabs
 
@@ -12,16 +12,11 @@ const canopy: Place = (25.0, 37.0)
 const aisle: Place = (42.0, 45.0)
 const generator: Place = (23.0, 4.0)
 
-// On this phone, a metre of the whole field is this many pixels.
-const metre = 374.0 / 80.0
+const phone_width = 390
+const phone_height = 800
 
-fn open_on_phone() -> BrowserTab {
-  tab = open_blank_tab()
-  tab.add_touch_screen()
-  tab.resize(390, 800)
-  tab.visit("/")
-  tab
-}
+// On that phone, a metre of the whole field is this many pixels.
+const metre = 374.0 / 80.0
 
 fn land(tab: BrowserTab, finger: Int, at: Place) {
   tab.finger_down(css("#map"), at.0 * metre, at.1 * metre, finger: finger)
@@ -53,7 +48,7 @@ test "a pinch zooms and changes nothing, on a canopy, on a path or with a tool i
     ("Cable", more_grass, grass),
     ("Path", more_grass, grass),
   )
-  tab = open_on_phone()
+  tab = open_on_phone(width: phone_width, height: phone_height)
   pick_tool(tab, tool)
   pinch(tab, first, second)
   expect meter(tab, "cost") == "₦326,000" and tab.is_disabled("Undo")
@@ -61,7 +56,7 @@ test "a pinch zooms and changes nothing, on a canopy, on a path or with a tool i
 }
 
 test "a second finger drops the first one's drag for good, and one finger then drags as before" {
-  tab = open_on_phone()
+  tab = open_on_phone(width: phone_width, height: phone_height)
   land(tab, 1, generator)
   slide(tab, 1, (7.0, 9.0))
   expect meter(tab, "noise") == "58.2 dB"
@@ -131,7 +126,7 @@ test "any two fingers zoom by as much as they spread, and change nothing until b
   (left, right) = (Under.all[column].left, Under.all[(row + column) % Under.all.size].right)
   turn = row * Under.all.size + column
   (is_left_first, drags_first, lifts_first) = (turn % 3 != 2, turn % 2 == 0, turn % 4 < 2)
-  tab = open_on_phone()
+  tab = open_on_phone(width: phone_width, height: phone_height)
   prepare(tab, Before.all[row])
   kept = work(tab)
 
@@ -156,7 +151,7 @@ test "any two fingers zoom by as much as they spread, and change nothing until b
 }
 
 test "a pinch keeps the ground under its fingers, and one finger then pans" {
-  tab = open_on_phone()
+  tab = open_on_phone(width: phone_width, height: phone_height)
   before = tab.bounding_box(css("#field"))
   pinch(tab, (25.0, 37.0), (45.0, 37.0))
   after = tab.bounding_box(css("#field"))
@@ -168,7 +163,7 @@ test "a pinch keeps the ground under its fingers, and one finger then pans" {
 }
 
 test "a double tap zooms in with one finger, and not with two" {
-  tab = open_on_phone()
+  tab = open_on_phone(width: phone_width, height: phone_height)
   places: List<Place> = each([grass].list(), [grass, canopy].list())
   for _ in 0..2 {
     for i, at in places { land(tab, i + 1, at) }
@@ -180,7 +175,7 @@ test "a double tap zooms in with one finger, and not with two" {
 }
 
 test "after a pinch that's interrupted, a finger or the mouse drags as before" {
-  tab = open_on_phone()
+  tab = open_on_phone(width: phone_width, height: phone_height)
   land(tab, 1, canopy)
   land(tab, 2, grass)
   tab.cancel_touch()

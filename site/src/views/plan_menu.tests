@@ -2,8 +2,8 @@ import json
 import test_tabs { BrowserTab, TabStorageArea, css, in_row, open_blank_tab, open_tab, role }
 import ../rules/plan { Plan }
 import ../steps {
-  checks, drag, enter_in_quote, meter, one_band, open_plan, pick_from_menu, priced_stage, rows,
-  text_of,
+  checks, column, drag, enter_in_quote, meter, one_band, open_plan, pick_from_menu, priced_stage,
+  rows, text_of,
 }
 
 with test_tabs
@@ -240,9 +240,8 @@ test "a plan from before the quote opens as it was, with splitters and fuel and 
     "C9 to Couple's fans crosses a guest path, and needs 3 m of ramp.",
   ]
   tab.click("Rental list")
-  expect text_of(tab, "table[aria-label=Cables] td:nth-child(3)")
-    == "11 m | 18 m | 11 m | 37 m | 18 m | 26 m | 16 m | 21 m | 35 m"
-  expect text_of(tab, "table[aria-label=Generators] td:nth-child(7)") == "22 litres | 20 litres"
+  expect column(tab, "Cables", 3) == "11 m | 18 m | 11 m | 37 m | 18 m | 26 m | 16 m | 21 m | 35 m"
+  expect column(tab, "Generators", 7) == "22 litres | 20 litres"
   expect rows(tab, "To rent").filter(it => it.contains("Splitter") or it.contains("Fuel")) == [
     "2 Splitter, 2 ways Live band, Groom's fans No price",
     "42 Fuel, 1 litre Stage generator, Kitchen generator No price",

@@ -1,14 +1,12 @@
-import test_tabs { BrowserTab, css, open_blank_tab, open_tab }
+import test_tabs { BrowserTab, css, open_tab }
 import ../rules/helpers { appliance, at }
 import ../rules/plan { Plan }
 import ../steps {
-  checks, click_at, drag, enter_in_quote, generator_feeding, meter, one_band, open_plan,
-  priced_stage, rows, saved_plan, select, text_of,
+  all_clear, checks, click_at, column, drag, enter, enter_in_quote, generator_feeding, meter,
+  one_band, open_on_phone, open_plan, priced_stage, rows, saved_plan, select, text_of,
 }
 
 with test_tabs
-
-const all_clear = "All clear. Let the music play."
 
 type Way = thicken | move | good_spot | undo
 
@@ -70,7 +68,7 @@ test "a cable's panel and its row give its pieces" {
   select(tab, "Cable C1")
   expect text_of(tab, ".lengths dd") == "{needs} | {rented}"
   tab.click("Rental list")
-  expect text_of(tab, "table[aria-label=Cables] td:nth-child(3)") == rented
+  expect column(tab, "Cables", 3) == rented
 }
 
 test "a cable of many pieces fits its panel and the sheet" {
@@ -93,15 +91,13 @@ test "refused lengths change nothing, and are told what's allowed" {
   tab = open_plan(plan)
   tab.click("Quote")
   for typed in ["10, 4", "10, 201", "12.5", "5, 10, 15, 20, 25, 30, 35, 40, 45"] {
-    tab.type("Stock lengths in m", typed)
-    tab.press("enter")
+    enter(tab, "Stock lengths in m", typed)
     expect tab.has_text(css(".toast"), "up to 8 whole numbers from 5 to 200")
     expect tab.value("Stock lengths in m") == "10, 25" and tab.is_disabled("Undo")
     tab.click(css(".toast button"))
   }
 
-  tab.type("Stock lengths in m", "25 10 25")
-  tab.press("enter")
+  enter(tab, "Stock lengths in m", "25 10 25")
   expect tab.value("Stock lengths in m") == "10, 25" and tab.is_disabled("Undo")
 }
 
@@ -170,8 +166,7 @@ test "a refused number changes nothing and is told its range, and each limit is 
   tab.click("Quote")
   before = tab.value(field)
   for typed in ["{least - 1}", "{most + 1}", "7.5", "two"] {
-    tab.type(field, typed)
-    tab.press("enter")
+    enter(tab, field, typed)
     expect tab.has_text(
       css(".toast"),
       "{field} takes a whole number from {least} to {most.with_commas()}.",
@@ -195,8 +190,7 @@ test "the example has only sample prices, and each is marked until it's replaced
   expect tab.value("Hours of running") == "8" and tab.value("Stock lengths in m") == ""
   expect tab.value("Budget in naira") == ""
   expect tab.count(css("#needed .price")) == 11 and tab.count(css("#needed .badge")) == 11
-  tab.type("A litre of fuel", "1000")
-  tab.press("enter")
+  enter(tab, "A litre of fuel", "1000")
   expect tab.count(css("#needed .badge")) == 10
   tab.click("Clear the sample prices")
   expect tab.count(css(".badge, .samples")) == 0
@@ -215,8 +209,7 @@ test "a price that's typed over an equal sample is the firm's, and outlasts clea
   tab.click("Quote")
   prices = [("A metre of 6 mm² cable", "300"), ("A litre of fuel", "1,200"), ("Any board", "5000")]
   for (field, typed) in prices {
-    tab.type(field, typed)
-    tab.press("enter")
+    enter(tab, field, typed)
     expect not is_sample(tab, field)
   }
 
@@ -325,10 +318,7 @@ test "both warnings can be given at once, and each opens the quote" {
 }
 
 test "on a phone, what's being typed is saved when another screen is tapped" {
-  tab = open_blank_tab()
-  tab.add_touch_screen()
-  tab.resize(360, 740)
-  tab.visit("/")
+  tab = open_on_phone()
   tab.tap("Quote")
   tab.type("Budget in naira", "400000")
   tab.tap("Ground plan")

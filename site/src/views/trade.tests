@@ -2,10 +2,10 @@ import test_tabs { BrowserTab, css, open_tab }
 import ../rules/equipment { Generator }
 import ../rules/ground { Canopy }
 import ../rules/geometry { Point }
-import ../rules/helpers { appliance, at, board }
+import ../rules/helpers { appliance, at, board, field_with, generator, guests }
 import ../rules/plan { Plan }
 import ../steps {
-  checks, click_at, drag, generator_feeding, meter, one_band, open_plan, pick_tool, pull,
+  all_clear, checks, click_at, drag, generator_feeding, meter, one_band, open_plan, pick_tool, pull,
   saved_plan, select, text_of,
 }
 
@@ -99,7 +99,7 @@ test "the chart isn't shaded beside a band in the open, and the suggested spot i
   tab.click("Move it to a good spot")
   expect is_shaded_where_it_stands(tab)
   tab.click("All checks")
-  expect text_of(tab, ".all-clear") == "All clear. Let the music play."
+  expect text_of(tab, ".all-clear") == all_clear
 }
 
 fn hatching_ends_at(tab: BrowserTab) -> Int? {
@@ -137,11 +137,8 @@ test "nothing is shaded above the words that no spot was found" {
 }
 
 // An open frame (1) feeds a fan under a canopy. Its good spot is (2.5, 47.5) if nothing is there.
-fn guests_with_a_fan() -> Plan {
-  var plan = Plan.empty()
-  plan.add(:canopy(:guests), at(22, 38))
-  plan.add(:generator, at(5, 25))
-  plan.add(:appliance(:mist_fan), at(18, 38))
+fn one_fan() -> Plan {
+  var plan = field_with([generator(5, 25), appliance(:mist_fan, 18, 38)], canopy: guests(22, 38))
   plan.network.lay(1, 2, []) catch _ { panic("the fan can be fed") }
   plan
 }
@@ -177,7 +174,7 @@ fn is_hatched(tab: BrowserTab, place: Point) -> Bool {
 
 test "two generators get good spots that are 5 m apart, but can be put closer by hand" {
   set_time_limit(120s)
-  var plan = guests_with_a_fan()
+  var plan = one_fan()
   plan.add(:generator, at(45, 45))
   plan.add(:appliance(:canopy_lights), at(26, 38))
   plan.network.lay(3, 4, [])
@@ -186,14 +183,14 @@ test "two generators get good spots that are 5 m apart, but can be put closer by
   spot = move_to_a_good_spot(tab, "Generator 2", 3)
   expect spot.distance_to(corner) >= 50.0
   expect is_hatched(tab, spot) and not is_hatched(tab, at(4, 46))
-  expect checks(tab) == "All clear. Let the music play."
+  expect checks(tab) == all_clear
   drag(tab, (F64(spot.x) / 10.0, F64(spot.y) / 10.0), (4.0, 46.0))
   expect saved_plan(tab).network.equipment[3].at == at(4, 46)
-  expect checks(tab) == "All clear. Let the music play."
+  expect checks(tab) == all_clear
 }
 
 test "a good spot is 5 m from a board or a van that has no cable" {
-  var plan = guests_with_a_fan()
+  var plan = one_fan()
   plan.network.place(plan.network.add(each(board(), appliance(:cooling_van))), corner)
   expect move_to_a_good_spot(open_plan(plan), "Generator", 1).distance_to(corner) >= 50.0
 }

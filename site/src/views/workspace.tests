@@ -1,15 +1,7 @@
-import test_tabs { BrowserTab, css, open_blank_tab }
-import ../steps { drag, meter, pick_tool, select }
+import test_tabs { BrowserTab, css }
+import ../steps { drag, meter, open_on_phone, pick_tool, select }
 
 with test_tabs
-
-fn open_at(width: Int, height: Int) -> BrowserTab {
-  tab = open_blank_tab()
-  tab.add_touch_screen()
-  tab.resize(width, height)
-  tab.visit("/")
-  tab
-}
 
 // Turns the wheel over the page's margin, to bring the top of something to `y`, if it can.
 fn scroll_to(tab: BrowserTab, selector: Str, y: F64) {
@@ -28,7 +20,7 @@ fn on_screen(tab: BrowserTab, metres: (F64, F64)) -> (F64, F64) {
 test "on a phone on its side, the field is 400 px wide, and everything can be reached" {
   set_time_limit(120s)
   (width, height) = each((915, 330), (932, 350), (915, 412), (1024, 500), (640, 320))
-  tab = open_at(width, height)
+  tab = open_on_phone(width: width, height: height)
   expect tab.bounding_box(css("#field")).width >= 400.0
   expect not tab.overflows_horizontally(css("html, main"))
   for name in ["noise", "band", "fans", "caterers", "cost"] { tab.click(css("#meter-{name}")) }
@@ -55,7 +47,7 @@ test "on a phone on its side, the field is 400 px wide, and everything can be re
 
 test "a map that's partly out of sight stays still under a press, whatever is pressed" {
   set_time_limit(120s)
-  tab = open_at(each(915, 640), 330)
+  tab = open_on_phone(width: each(915, 640), height: 330)
   is_finger = each(true, false)
   scroll_to(tab, "#field", 200.0)
   before = tab.bounding_box(css("#field"))
@@ -79,7 +71,7 @@ test "a map that's partly out of sight stays still under a press, whatever is pr
 // The sizes are on each side of every step in the styles, and spread between those.
 test "in any window from 640 × 320 px, the field is 400 px wide, and nothing scrolls sideways" {
   set_time_limit(120s)
-  tab = open_at(1280, 800)
+  tab = open_on_phone(width: 1280, height: 800)
   if each(false, true) { select(tab, "Stage generator") }
   for width in [640, 760, 899, 900, 1000, 1120, 1239, 1240, 1280, 1920, 3840] {
     for height in [320, 400, 480, 560, 640, 719, 720, 1080] {
