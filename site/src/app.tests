@@ -1,19 +1,22 @@
 import test_tabs { css, open_tab }
 import ./rules/equipment { Appliance }
 import ./rules/helpers { at }
-import ./steps { enter, meter, one_band, open_on_phone, open_plan, pick_from_menu, select }
+import ./steps {
+  enter, meter, one_band, open_on_phone, open_plan, pick_from_menu, priced_stage, select,
+}
 
 with test_tabs
 
-test "both screens fit a phone, and a finger drags a generator there" {
+test "every screen fits a phone, and a finger drags a generator there" {
   tab = open_on_phone()
   tab.finger_down(css("#field"), 230.0, 40.0)
   tab.finger_move(css("#field"), 70.0, 90.0)
   tab.finger_up()
   expect meter(tab, "noise") == "58.2 dB"
-  expect not tab.overflows_horizontally(css("html, main"))
-  tab.click("Rental list")
-  expect not tab.overflows_horizontally(css("html, main"))
+  for screen in Screen.all {
+    tab.click(screen.label)
+    expect not tab.overflows_horizontally(css("html, main"))
+  }
 }
 
 test "the largest loads on the longest cables leave no voltage, and break nothing" {
@@ -37,7 +40,6 @@ test "nothing that someone does at random breaks the page" {
 
 test "every number field gives its range for whatever it refuses, and takes its limit" {
   set_time_limit(120s)
-  tab = open_plan(one_band())
   (place, field, least, most) = each(
     ("Live band", "Watts each", 1, 20_000),
     ("Live band", "How many", 1, 50),
@@ -45,23 +47,35 @@ test "every number field gives its range for whatever it refuses, and takes its 
     ("Couple's table", "Depth in m", 2, 30),
     ("Settings", "Field width in m", 30, 200),
     ("Settings", "Field depth in m", 30, 200),
+    ("Quote", "Hours of running", 1, 24),
+    ("Quote", "Budget in naira", 0, 100_000_000),
+    ("Quote", "Any board", 0, 100_000_000),
   )
-  if place == "Settings" {
-    pick_from_menu(tab, "Wedding name and field size")
-  } else {
-    select(tab, place)
+  tab = open_plan(priced_stage())
+  match place {
+    "Settings" => pick_from_menu(tab, "Wedding name and field size")
+    "Quote" => tab.click("Quote")
+    else => select(tab, place)
   }
 
-  // A new field here needs a row above.
-  expect tab.count(css("input[inputmode=numeric]")) == 2
-  for typed in ["{least - 1}", "{most + 1}", "{least}.5", "two", ""] {
+  // A new field here needs a row above. "Any board" stands for all the prices.
+  expect tab.count(css("input[inputmode=numeric]:not(.price *)")) == 2
+
+  var refused: List<Text> = ["{least - 1}", "{most + 1}", "{least}.5", "7.5", "two"]
+  if field is not "Budget in naira" | "Any board" { refused.push("") }
+  before = tab.value(field)
+  for typed in refused {
     enter(tab, field, typed)
     expect tab.has_text(
       css(if place == "Settings" { "dialog .alert" } else { ".toast" }),
       "{field} takes a whole number from {least} to {most.with_commas()}.",
     )
     expect tab.stored(:unsent, "plan") is none
-    if place != "Settings" { tab.click(css(".toast button")) }
+
+    // The dialog keeps what was typed, for it to be corrected.
+    if place == "Settings" { continue }
+    expect tab.value(field) == before and tab.is_disabled("Undo")
+    tab.click(css(".toast button"))
   }
 
   enter(tab, field, most.with_commas())

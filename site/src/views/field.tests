@@ -1,23 +1,10 @@
 import test_tabs { BoundingBox, BrowserTab, css, open_tab }
 import ../rules/helpers { appliance, at, board, field_with }
-import ../steps { click_at, drag, meter, on_map, one_band, open_plan, point, pull, select, text_of }
+import ../steps { click_at, drag, meter, on_map, one_band, open_plan, point, pull, select }
 
 with test_tabs
 
-// 78 dB at 7 m is 66.0 at 28 m, and 62.1 at 43.4 m. The band draws 21.7 A through 4 mm² cable, and
-// loses 5.22 V in 20 m of it, or 12.0 V in 46 m.
-test "dragging a generator away quiets the couple and lowers the band's voltage" {
-  tab = open_plan(one_band())
-  expect (meter(tab, "noise"), meter(tab, "band")) == ("66.0 dB", "224.7 V")
-  pull(tab, (40.0, 38.0), (65.0, 45.5))
-  expect (meter(tab, "noise"), meter(tab, "band")) == ("62.1 dB", "218.0 V")
-  tab.pointer_up()
-  expect text_of(tab, ".change") == "▼ 3.9 | ▼ 6.7"
-  expect text_of(tab, ".change.better") == "▼ 3.9"
-  expect text_of(tab, ".verdict")
-    == "Voices are raised | Low at Live band | None placed yet | None placed yet | No budget"
-}
-
+// The couple hear the generator at 66.0 dB from (40, 38), and at 62.1 dB from (65, 45.5).
 test "a whole drag is one step to undo, and is saved" {
   tab = open_plan(one_band())
   pull(tab, (40.0, 38.0), (50.0, 40.0))
@@ -64,48 +51,12 @@ test "a drag follows the pointer while the map is zoomed in" {
   expect meter(tab, "noise") == "72.0 dB"
 }
 
-test "a second finger drops the first one's drag, and starts none of its own" {
-  tab = open_plan(one_band())
-  tab.finger_down(css("#field"), 400.0, 380.0)
-  tab.finger_move(css("#field"), 650.0, 455.0)
-  tab.finger_down(css("#field"), 230.0, 380.0, finger: 2)
-  tab.finger_move(css("#field"), 130.0, 380.0, finger: 2)
-  tab.finger_up()
-  tab.finger_up(finger: 2)
-  expect tab.attribute(css(".core"), "points") == "400,380 230,380" and tab.is_disabled("Undo")
-}
-
 test "Undo can't erase another tab's work" {
   tab = open_plan(one_band())
   drag(tab, (40.0, 38.0), (65.0, 45.5))
   expect tab.is_enabled("Undo")
   drag(open_tab("/"), (23.0, 38.0), (10.0, 10.0))
   expect tab.is_disabled("Undo")
-}
-
-// 66.0 dB is 70% of the way from 45 to 75, and 224.8 V is 85% of the way from 195.5 to 230.
-test "each gauge's needle is at its reading" {
-  tab = open_plan(one_band())
-  expect tab.attribute(css("#meter-noise i"), "style") == "left: 70%;"
-  expect tab.attribute(css("#meter-band i"), "style") == "left: 85%;"
-}
-
-// 21.7 A loses 24.8 V in 60 m of 2.5 mm² cable. At 14 m, the generator makes 72.0 dB.
-test "the meters turn red when the couple must shout, or the voltage is too low" {
-  var plan = one_band()
-  plan.network.place(1, at(26, 10))
-  plan.network.place(2, at(80, 28))
-  plan.network.set_gauge(2, :mm_2_5)
-  tab = open_plan(plan)
-  expect text_of(tab, ".meter[data-grade=bad] :is(strong, .verdict)")
-    == "72.0 dB | They have to shout | 205.2 V | Too low at Live band"
-}
-
-test "the checks follow a drag before it's let go" {
-  tab = open_plan(one_band())
-  pull(tab, (40.0, 38.0), (65.0, 45.5))
-  expect text_of(tab, ".finding")
-    == "Only 218.0 V reaches Live band. | The couple hear 62.1 dB, and Generator is the loudest."
 }
 
 // A test can't kill the browser. Of a page's areas of storage, only :unsent outlasts that.

@@ -1,9 +1,41 @@
 import test_tabs { css }
 import ../rules/equipment { Generator }
-import ../rules/helpers { appliance, generator }
-import ../steps { generator_feeding, meter, open_plan, priced_stage, pull, rows, text_of }
+import ../rules/helpers { appliance, at, generator }
+import ../steps { generator_feeding, meter, one_band, open_plan, priced_stage, pull, rows, text_of }
 
 with test_tabs
+
+// 78 dB at 7 m is 66.0 at 28 m, and 62.1 at 43.4 m. The band draws 21.7 A through 4 mm² cable, and
+// loses 5.22 V in 20 m of it, or 12.0 V in 46 m.
+test "dragging a generator away quiets the couple and lowers the band's voltage" {
+  tab = open_plan(one_band())
+  expect (meter(tab, "noise"), meter(tab, "band")) == ("66.0 dB", "224.7 V")
+  pull(tab, (40.0, 38.0), (65.0, 45.5))
+  expect (meter(tab, "noise"), meter(tab, "band")) == ("62.1 dB", "218.0 V")
+  tab.pointer_up()
+  expect text_of(tab, ".change") == "▼ 3.9 | ▼ 6.7"
+  expect text_of(tab, ".change.better") == "▼ 3.9"
+  expect text_of(tab, ".verdict")
+    == "Voices are raised | Low at Live band | None placed yet | None placed yet | No budget"
+}
+
+// 66.0 dB is 70% of the way from 45 to 75, and 224.8 V is 85% of the way from 195.5 to 230.
+test "each gauge's needle is at its reading" {
+  tab = open_plan(one_band())
+  expect tab.attribute(css("#meter-noise i"), "style") == "left: 70%;"
+  expect tab.attribute(css("#meter-band i"), "style") == "left: 85%;"
+}
+
+// 21.7 A loses 24.8 V in 60 m of 2.5 mm² cable. At 14 m, the generator makes 72.0 dB.
+test "the meters turn red when the couple must shout, or the voltage is too low" {
+  var plan = one_band()
+  plan.network.place(1, at(26, 10))
+  plan.network.place(2, at(80, 28))
+  plan.network.set_gauge(2, :mm_2_5)
+  tab = open_plan(plan)
+  expect text_of(tab, ".meter[data-grade=bad] :is(strong, .verdict)")
+    == "72.0 dB | They have to shout | 205.2 V | Too low at Live band"
+}
 
 test "the cost is a dash while nothing has a price" {
   tab = open_plan(generator_feeding(70, 45, appliance(:cooling_van, 40, 45)))

@@ -4,7 +4,7 @@ import ../rules/geometry { Point }
 import ../rules/ground { GuestPath }
 import ../rules/helpers { appliance, at }
 import ../rules/plan { Plan }
-import ../steps { all_clear, generator_feeding, meter, one_band, open_plan, select, text_of }
+import ../steps { all_clear, generator_feeding, meter, one_band, open_plan, pull, select, text_of }
 
 with test_tabs
 
@@ -26,6 +26,13 @@ test "a low voltage is mended from the list, which can be undone" {
   expect meter(tab, "band") == "219.8 V" and not tab.is_visible("Use thicker cable")
   tab.click("Undo")
   expect meter(tab, "band") == "214.3 V"
+}
+
+test "the checks follow a drag before it's let go" {
+  tab = open_plan(one_band())
+  pull(tab, (40.0, 38.0), (65.0, 45.5))
+  expect text_of(tab, ".finding")
+    == "Only 218.0 V reaches Live band. | The couple hear 62.1 dB, and Generator is the loudest."
 }
 
 test "a finding selects what it's about" {

@@ -1,5 +1,5 @@
 import test_tabs { BrowserTab, css }
-import ../steps { drag, meter, open_on_phone, pick_tool, select }
+import ../steps { drag, meter, one_band, open_on_phone, open_plan, pick_tool, select }
 
 with test_tabs
 
@@ -70,6 +70,17 @@ test "a second finger drops the first one's drag for good, and one finger then d
   slide(tab, 1, (7.0, 9.0))
   tab.finger_up()
   expect meter(tab, "noise") == "58.2 dB" and tab.is_enabled("Undo")
+}
+
+test "a second finger drops the first one's drag, and starts none of its own" {
+  tab = open_plan(one_band())
+  tab.finger_down(css("#field"), 400.0, 380.0)
+  tab.finger_move(css("#field"), 650.0, 455.0)
+  tab.finger_down(css("#field"), 230.0, 380.0, finger: 2)
+  tab.finger_move(css("#field"), 130.0, 380.0, finger: 2)
+  tab.finger_up()
+  tab.finger_up(finger: 2)
+  expect tab.attribute(css(".core"), "points") == "400,380 230,380" and tab.is_disabled("Undo")
 }
 
 // What has been done before the fingers land.

@@ -155,7 +155,7 @@ test "the empty field has 8 hours and the rest blank, with a field for every pri
   for rate in Rate.every_one() { expect tab.value(rate.label()) == "" }
 }
 
-test "a refused number changes nothing and is told its range, and each limit is taken" {
+test "each limit is kept once the quote is left, and only the hours can't be blank" {
   set_time_limit(120s)
   (field, least, most) = each(
     ("Hours of running", 1, 24),
@@ -163,19 +163,6 @@ test "a refused number changes nothing and is told its range, and each limit is 
     ("Budget in naira", 0, 100_000_000),
   )
   tab = open_plan(priced_stage())
-  tab.click("Quote")
-  before = tab.value(field)
-  for typed in ["{least - 1}", "{most + 1}", "7.5", "two"] {
-    enter(tab, field, typed)
-    expect tab.has_text(
-      css(".toast"),
-      "{field} takes a whole number from {least} to {most.with_commas()}.",
-    )
-    expect tab.value(field) == before and tab.is_disabled("Undo")
-    tab.click(css(".toast button"))
-  }
-
-  // Only the hours can't be blank.
   for typed in ["{least}", most.with_commas(), ""] {
     enter_in_quote(tab, field, typed)
     tab.click("Quote")
