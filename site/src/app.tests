@@ -2,10 +2,33 @@ import test_tabs { css, open_tab }
 import ./rules/equipment { Appliance }
 import ./rules/helpers { at }
 import ./steps {
-  enter, meter, one_band, open_on_phone, open_plan, pick_from_menu, priced_stage, select,
+  click_at, enter, meter, one_band, open_on_phone, open_plan, pick_from_menu, pick_tool,
+  priced_stage, rows, select, text_of,
 }
 
 with test_tabs
+
+// README.md walks through this.
+test "a first visitor quiets the stage generator, feeds the photo booth, and reads the list" {
+  set_time_limit(120s)
+  tab = open_tab("/")
+  expect text_of(tab, ".meter strong") == "61.9 dB | 223.0 V | 220.3 V | 222.0 V | ₦326,000"
+  click_at(tab, 23.0, 4.0)
+  tab.click("Move it to a good spot")
+  expect text_of(tab, ".meter strong") == "58.7 dB | 220.9 V | 219.6 V | 222.0 V | ₦332,500"
+  pick_tool(tab, "Cable")
+  click_at(tab, 59.0, 37.0)
+  click_at(tab, 48.0, 45.0)
+  expect text_of(tab, ".meter strong") == "59.0 dB | 220.9 V | 219.1 V | 221.7 V | ₦369,000"
+  tab.click("Rental list")
+  expect rows(tab, "Generators")[1].starts_with("Kitchen generator ")
+  expect rows(tab, "Generators")[1].contains(" 20.3 kVA 25 kVA ")
+  expect rows(tab, "Cables")[9].starts_with("C10 Groom's fans → Photo booth 17 m 1.5 mm² ")
+  expect tab.texts(css(".outstanding li")) == [
+    "C4 to Bride's fans crosses a guest path, and needs 3 m of ramp.",
+    "C9 to Couple's fans crosses a guest path, and needs 3 m of ramp.",
+  ]
+}
 
 test "every screen fits a phone, and a finger drags a generator there" {
   tab = open_on_phone()

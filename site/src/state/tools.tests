@@ -60,6 +60,48 @@ test "a second feed to the band is refused, but can take the place of the first"
   expect tab.attribute(css(".core"), "points") == "100,380 230,380"
 }
 
+// Lays a cable between two places, from each end in turn.
+fn lay_either_way(tab: BrowserTab, one: (F64, F64), other: (F64, F64)) {
+  pick_tool(tab, "Cable")
+  (from, to) = each((one, other), (other, one))
+  drag(tab, from, to)
+}
+
+test "a cable that would close a loop is offered in place of the feed to its far end" {
+  set_time_limit(120s)
+  tab = open_tab("/")
+  lay_either_way(tab, (31.0, 4.0), (21.0, 18.0))
+  expect tab.is_visible("Those two are already on the same circuit.") and tab.is_disabled("Undo")
+  tab.click("Feed Stage lights this way instead")
+  expect (meter(tab, "band"), meter(tab, "cost")) == ("223.5 V", "₦324,600")
+  tab.click("Rental list")
+  expect rows(tab, "Cables")[1].starts_with("C2 Stage board → Live band 18 m 4 mm² ")
+  expect rows(tab, "Cables")[2].starts_with("C3 Stage board → Stage lights 21 m 1.5 mm² ")
+}
+
+test "a cable between two things that already have one is refused, with no offer" {
+  tab = open_tab("/")
+  lay_either_way(tab, (31.0, 4.0), (29.0, 18.0))
+  expect tab.is_visible("Those two are already on the same circuit.") and tab.is_disabled("Undo")
+  expect not tab.has_text(css(".toast"), "this way instead")
+}
+
+test "with no power, a second board is refused as a fan's feed, and offered in the first's place" {
+  set_time_limit(120s)
+  var plan = field_with([
+    board(10, 40),
+    appliance(:mist_fan, 20, 40),
+    Equipment { ..board(30, 40), name: "Board 2" },
+  ])
+  plan.network.lay(1, 2, [])
+  tab = open_plan(plan)
+  lay_either_way(tab, (30.0, 40.0), (20.0, 40.0))
+  expect tab.is_visible("Mist fan already has a cable that feeds it.")
+  tab.click("Feed Mist fan this way instead")
+  tab.click("Rental list")
+  expect rows(tab, "Cables") == ["C1 Board 2 → Mist fan 13 m 1.5 mm² 1.6 A 13 A – Not live"]
+}
+
 test "a cable keeps its bends in order, from whichever end it's drawn" {
   var plan = one_band()
   plan.add(:generator, at(10, 38))

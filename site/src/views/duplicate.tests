@@ -7,8 +7,8 @@ import ../rules/helpers { appliance, at, board, field_with, guests, quiet_genera
 import ../rules/plan { Plan }
 import ../rules/wiring { Cable }
 import ../steps {
-  all_clear, checks, column, meter, on_map, open_on_phone, open_plan, rows, saved_plan, select,
-  text_of,
+  all_clear, checks, column, drag, meter, on_map, open_on_phone, open_plan, pick_tool, rows,
+  saved_plan, select, text_of,
 }
 
 with test_tabs
@@ -187,6 +187,49 @@ test "what a copied board fed outside keeps its one cable, and each is named" {
   )
   expect saved_plan(tab).network.wiring.feeds.map((to, it) => (it.cable.from, to))
     == [(1, 2), (2, 3), (2, 4), (2, 5), (2, 6), (1, 7), (7, 8), (7, 9)]
+}
+
+test "what a copy lands on is under it, and so is copied with it next time" {
+  set_time_limit(120s)
+  things = [
+    quiet_generator(30, 47), appliance(:mist_fan, 15, 30, 3), appliance(:cooling_van, 38, 33),
+  ]
+  var plan = field_with(things, canopy: guests(15, 30))
+  for to in [2, 3] { plan.network.lay(1, to, []) }
+  tab = open_plan(plan)
+  duplicate(tab, "Guests")
+  tab.click("Duplicate")
+  expect canopies(tab)[1..] == [("Guests 2", at(33, 30)), ("Guests 3", at(51, 30))]
+  expect saved_plan(tab).network.equipment
+    .values()
+    .has(Equipment { ..appliance(:cooling_van, 56, 33), name: "Cooling van 2" })
+  expect tab.count(css(".toast")) == 0
+  expect checks(tab) == "Cooling van 2 would start on only 189.1 V."
+  expect tab.texts(css("[role=treeitem]"))[0] == "Gen 25 kVA"
+}
+
+test "before there's power, a cable is copied or left out by the end that was clicked first" {
+  set_time_limit(120s)
+  things = [
+    Equipment { ..board(20, 32), name: "Tent board" },
+    Equipment { ..board(24, 42), name: "Main board" },
+  ]
+  tab = open_plan(field_with(things, canopy: guests(15, 30)))
+  tent = (20.0, 32.0)
+  main = (24.0, 42.0)
+  is_tent_first = each(true, false)
+  pick_tool(tab, "Cable")
+  if is_tent_first { drag(tab, tent, main) } else { drag(tab, main, tent) }
+  pick_tool(tab, "Move")
+  duplicate(tab, "Guests")
+  expect tab.count(css(".toast")) == Int(is_tent_first)
+  tab.click("Rental list")
+  if is_tent_first {
+    expect tab.is_visible("The cable to Main board wasn't copied, since nothing can be fed twice.")
+    expect column(tab, "Cables", 2) == "Tent board → Main board"
+  } else {
+    expect rows(tab, "Cables")[1].starts_with("C2 Main board → Tent board 2 21 m ")
+  }
 }
 
 test "a copy may touch the fence, and goes elsewhere if it would cross it" {

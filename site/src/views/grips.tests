@@ -1,5 +1,5 @@
 import test_tabs { BrowserTab, css, open_tab }
-import ../steps { on_map, one_band, open_plan, select }
+import ../steps { click_at, meter, on_map, one_band, open_plan, select }
 
 with test_tabs
 
@@ -54,4 +54,18 @@ test "Enter takes out the one bend that it's on, and the keys stay on the cable"
   tab.press_in("Bend 2", "enter")
   expect tab.attribute(css("[data-tag=C9] .core"), "points") == "590,370 590,250 530,80"
   expect tab.is_focused("Add a point to leg 1")
+}
+
+test "Delete on a bend removes its whole cable, and one Undo brings back both" {
+  set_time_limit(120s)
+  tab = open_tab("/")
+  select(tab, "Cable C4")
+  click_at(tab, 34.0, 14.0)
+  expect tab.is_focused("Bend 1")
+  tab.press("delete")
+  expect tab.count(css(".wire")) == 8 and tab.is_visible("No power reaches Bride's fans.")
+  expect (meter(tab, "noise"), meter(tab, "cost")) == ("58.9 dB", "₦257,000")
+  tab.click("Undo")
+  expect tab.attribute(css("[data-tag=C4] .core"), "points") == "310,40 340,140 340,370"
+  expect meter(tab, "cost") == "₦326,000" and tab.is_disabled("Undo")
 }

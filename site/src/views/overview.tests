@@ -4,7 +4,9 @@ import ../rules/geometry { Point }
 import ../rules/ground { GuestPath }
 import ../rules/helpers { appliance, at }
 import ../rules/plan { Plan }
-import ../steps { all_clear, generator_feeding, meter, one_band, open_plan, pull, select, text_of }
+import ../steps {
+  all_clear, checks, column, generator_feeding, meter, one_band, open_plan, pull, select, text_of,
+}
 
 with test_tabs
 
@@ -26,6 +28,18 @@ test "a low voltage is mended from the list, which can be undone" {
   expect meter(tab, "band") == "219.8 V" and not tab.is_visible("Use thicker cable")
   tab.click("Undo")
   expect meter(tab, "band") == "214.3 V"
+}
+
+test "an overloaded cable is resized from the list" {
+  var plan = generator_feeding(70, 45, appliance(:live_band, 53, 45))
+  plan.network.set_gauge(2, :mm_2_5)
+  tab = open_plan(plan)
+  expect meter(tab, "band") == "221.7 V"
+  expect checks(tab) == "C1 to Live band carries 21.8 A, but is rated for 20 A."
+  tab.click("Resize the cable")
+  expect meter(tab, "band") == "224.7 V" and checks(tab) == all_clear
+  tab.click("Rental list")
+  expect column(tab, "Cables", 4) == "4 mm²"
 }
 
 test "the checks follow a drag before it's let go" {

@@ -136,6 +136,23 @@ test "nothing is shaded above the words that no spot was found" {
   expect tab.count(css(".suits, #zone")) == 0
 }
 
+test "where no spot suits, the advice goes by the housing, and thicker cable finds one" {
+  set_time_limit(120s)
+  var plan = generator_feeding(40, 45, appliance(:cooling_van, 40, 10))
+  plan.network.set_gauge(2, :mm_2_5)
+  tab = select_generator(plan)
+  no_spot = "No safe spot was found that's both quiet and near enough."
+  expect tab.count(css(".suits, #zone")) == 0
+  expect text_of(tab, "#no-spot") == "{no_spot} Try less load, or thicker cable."
+  tab.type("Housing", "Open frame")
+  expect text_of(tab, "#no-spot") == "{no_spot} Try a soundproof housing, or thicker cable."
+  tab.type("Housing", "Soundproof")
+  select(tab, "Cable C1")
+  tab.type("Cable size", "4 mm², 25 A")
+  expect move_to_a_good_spot(tab, "Gen", 1) == at(4, 10)
+  expect meter(tab, "noise") == "56.8 dB" and checks(tab) == all_clear
+}
+
 // An open frame (1) feeds a fan under a canopy. Its good spot is (2.5, 47.5) if nothing is there.
 fn one_fan() -> Plan {
   var plan = field_with([generator(5, 25), appliance(:mist_fan, 18, 38)], canopy: guests(22, 38))
