@@ -1,25 +1,18 @@
-// What's wrong with a plan, in words for the committee, and what would mend it.
+// What's wrong with a plan, in words for the committee.
 import ./bill { Bill }
-import ./equipment { Equipment, Id }
+import ./clearances { fume_clearance, path_clearance }
+import ./equipment { Id }
 import ./geometry { Point }
-import ./ground { Canopy, Ground }
-import ./network { Network }
+import ./load
 import ./noise
 import ./plan { Part, Plan }
 import ./quote { Quote }
+import ./remedies { Remedy }
 import ./survey { Run, Station, Supply, Survey }
 import ./units
 import ./voltage { Grade }
-import ./load
 
 part proofs/findings
-
-// A generator keeps 6 m from every canopy and from anyone in the open, for its exhaust. It keeps 1
-// m from the edge of every path.
-pub const fume_clearance = 60.0
-pub const path_clearance = ground.path_width / 2.0 + 10.0
-
-pub type Remedy = thicken(Id) | thicken_to_start(Id) | resize_cable(Id) | resize_generator(Id)
 
 // One with no `part` is about the quote.
 pub data Finding { grade: Grade, text: Text, part: Part?, remedy: Remedy? = none }
@@ -137,14 +130,18 @@ fn about_size(plan: Plan, supply: Supply) -> List<Finding> {
   }
 
   if not sizing.is_too_small() { return [] }
-  can_grow = not load.size_generator(plan.network, id, none).is_too_small()
+  remedy = remedies.for_small_generator(plan.network, id)
   need = "{name} is {sizing.frame.label}, but needs {units.kva(sizing.needed_va())}."
   [
     Finding {
       grade: :bad,
-      text: if can_grow { need } else { "{need} Move some of its load to another generator." },
+      text: if remedy is none {
+        "{need} Move some of its load to another generator."
+      } else {
+        need
+      },
       part: :equipment(id),
-      remedy: if can_grow { :resize_generator(id) } else { none },
+      remedy,
     },
   ]
 }
@@ -190,7 +187,7 @@ fn about_load(run: Run, survey: Survey) -> Finding? {
     grade: :bad,
     text: "{run.tag} to {survey.name_of(run.to)} {carries}.",
     part: :cable(run.to),
-    remedy: if load.can_carry(:mm_35, run.check.load_va) { :resize_cable(run.to) } else { none },
+    remedy: remedies.for_overloaded_cable(run.to, run.check.load_va),
   }
 }
 
@@ -210,7 +207,7 @@ fn about_voltage(plan: Plan, station: Station) -> Finding? {
     grade: station.grade(),
     text: "Only {units.volts(millivolts)} reaches {name}.",
     part,
-    remedy: if can_be_thickened(plan, station.id, running) { :thicken(station.id) } else { none },
+    remedy: remedies.for_low_voltage(plan, station.id, :running),
   }
 }
 
@@ -224,12 +221,11 @@ fn about_starting(plan: Plan, station: Station) -> Finding? {
 
   if not station.is_hard_to_start() { return none }
   millivolts = try station.starting_millivolts
-  can_mend = can_be_thickened(plan, station.id, starting(station.equipment))
   Finding {
     grade: :bad,
     text: "{station.equipment.name} would start on only {units.volts(millivolts)}.",
     part: :equipment(station.id),
-    remedy: if can_mend { :thicken_to_start(station.id) } else { none },
+    remedy: remedies.for_low_voltage(plan, station.id, :starting),
   }
 }
 
@@ -281,92 +277,4 @@ fn about_cost(survey: Survey, quote: Quote) -> List<Finding> {
   }
 
   found
-}
-
-// Each cable has the same ends and the same bends in both, whatever its size.
-spec fn are_laid_alike(one: Network, other: Network) -> Bool {
-  every to: Id {
-    one.wiring.feeder_of(to) == other.wiring.feeder_of(to)
-      and one.wiring.cable_to(to)?.bends == other.wiring.cable_to(to)?.bends
-  }
-}
-
-pub fn Remedy.apply(self, edit plan: Plan) {
-  // A remedy can't make a fault go away by unplugging, moving or lightening anything.
-  claim identical(plan, Plan { ..old plan, network: plan.network })
-  claim are_laid_alike(plan.network, old plan.network)
-  claim if self is :resize_generator(id) {
-    plan.network.differs_only_at(old plan.network, id)
-  } else {
-    identical(plan.network.equipment, old plan.network.equipment)
-  }
-
-  // If thicker cable is put in at all, it's enough.
-  claim identical(plan, old plan) or match self {
-    :thicken(id) => voltage.millivolts_at(plan, id) is some(it) and it >= 218_500
-    :thicken_to_start(id) => voltage.starting_millivolts_at(plan, id) is not some(0..=195_499)
-    :resize_cable(_) | :resize_generator(_) => true
-  }
-
-  match self {
-    :thicken(id) => if thickened(plan, id, running) is some(better) { plan = better }
-    :thicken_to_start(id) => if plan.network.equipment.get(id) is some(motor)
-        and thickened(plan, id, starting(motor)) is some(better) {
-      plan = better
-    }
-    :resize_cable(to) => plan.network.set_gauge(to, none)
-    :resize_generator(id) => if plan.network.equipment.get(id)?.kind is some(:generator(it)) {
-      plan.network.set_generator(id, equipment.Generator { ..it, frame: none })
-    }
-  }
-}
-
-// The least voltage that an appliance should get, with this surge on the cables that lead to it.
-data Need { millivolts: Int, surge_va: Size }
-
-const running = Need { millivolts: voltage.good_millivolts, surge_va: 0 }
-
-fn starting(motor: Equipment) -> Need {
-  Need { millivolts: voltage.least_starting_millivolts, surge_va: motor.surge_va() }
-}
-
-// The cables on the way to `id`, each by what it feeds.
-fn route_to(network: Network, id: Id) -> List<Id> {
-  (network.wiring.upstream_of(id) + [id]).filter(to => network.wiring.cable_to(to) is not none)
-}
-
-// Whether the thickest cables would do. It's asked at each frame of a drag, so it tries no others.
-fn can_be_thickened(plan: Plan, id: Id, need: Need) -> Bool {
-  loss = route_to(plan.network, id).sum(to => {
-    va = load.load_va(plan.network, to) + need.surge_va
-    voltage.loss_millivolts(va, :mm_35, voltage.cable_metres(plan, to))
-  })
-
-  voltage.supply_millivolts - loss >= need.millivolts
-}
-
-// Thickens the cables on the way to `id` a step at a time, always the one that loses most, until
-// the need is met. It's none if the thickest cables wouldn't be enough.
-fn thickened(plan: Plan, id: Id, need: Need) -> Plan? {
-  claim if result is some(better) {
-    better.network.source_of(id) is not none
-      and 230_000 - voltage.total_loss(better, id, need.surge_va) >= need.millivolts
-  }
-
-  claim if result is some(better) {
-    identical(better, Plan { ..plan, network: better.network })
-      and are_laid_alike(better.network, plan.network)
-      and identical(better.network.equipment, plan.network.equipment)
-  }
-
-  route = route_to(plan.network, id)
-  var better = copy plan
-  while voltage.supply_millivolts - voltage.total_loss(better, id, need.surge_va)
-      < need.millivolts {
-    steps = route.filter_map(to => (to, try load.check_cable(better.network, to).gauge.thicker()))
-    (to, gauge) = try steps.max_by(((it, _)) => voltage.loss_in_cable(better, it, need.surge_va))
-    better.network.set_gauge(to, gauge)
-  }
-
-  if better.network.source_of(id) is none { none } else { better }
 }

@@ -1,9 +1,11 @@
 // Short ways to set up equipment and plans for a test. Positions are in metres.
 import ./catalog { Model }
 import ./equipment { Appliance, Count, Equipment, Generator }
+import ./findings { findings }
 import ./geometry { Point }
 import ./ground { Canopy }
 import ./plan { Plan }
+import ./survey { Survey }
 
 pub fn at(x: Int, y: Int) -> Point { Point { x: x * 10, y: y * 10 } }
 
@@ -35,3 +37,16 @@ pub fn field_with(things: [Equipment], canopy: Canopy? = none) -> Plan {
   for it in things { plan.network.add(it) }
   plan
 }
+
+// A quiet generator (1) feeds a cooling van (2), which is 17 m from it.
+pub fn sound_plan() -> Plan {
+  var plan = Plan.empty()
+  plan.add(:generator, at(5, 45))
+  plan.add(:appliance(:cooling_van), at(22, 45))
+  plan.network.set_generator(1, Generator { housing: :soundproof })
+  plan.network.lay(1, 2, []) catch _ { panic("the van can be fed") }
+  plan
+}
+
+// What the Checks say.
+pub fn checks_of(plan: Plan) -> List<Text> { findings(plan, Survey.of(plan)).map(it => it.text) }

@@ -1,9 +1,9 @@
 // What would happen if one generator stood somewhere else, and all the rest stayed as it is. Only
 // its own cables would change, so thousands of spots can be tried without surveying each.
 import ./catalog { Gauge }
+import ./clearances { fume_clearance, path_clearance }
 import ./contours { Samples }
 import ./equipment { Id }
-import ./findings { fume_clearance, path_clearance }
 import ./geometry { Point, Spot }
 import ./ground { Ground }
 import ./noise { Engine }

@@ -1,4 +1,5 @@
 import ./example
+import ./findings
 import ./helpers { at }
 import ./plain { Layout }
 

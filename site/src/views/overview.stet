@@ -2,7 +2,8 @@
 import icons { Icon }
 import extra/tree_view
 import extra/viewers/trees
-import ../rules/findings { Finding, Remedy }
+import ../rules/findings { Finding }
+import ../rules/remedies { Remedy }
 import ../rules/survey { Station }
 import ../rules/units
 import ../state/commands
@@ -42,8 +43,7 @@ pub view Overview() {
 }
 
 table remedy_label(remedy: Remedy) -> Str {
-  :thicken(_)          => "Use thicker cable"
-  :thicken_to_start(_) => "Use thicker cable"
+  :thicken(_, _)       => "Use thicker cable"
   :resize_cable(_)     => "Resize the cable"
   :resize_generator(_) => "Resize the generator"
 }
