@@ -5,7 +5,7 @@ import ./equipment { Id }
 import ./geometry { Point }
 import ./load
 import ./noise
-import ./plan { Part, Plan }
+import ./plan { Plan }
 import ./quote { Quote }
 import ./remedies { Remedy }
 import ./survey { Run, Station, Supply, Survey }
@@ -14,12 +14,14 @@ import ./voltage { Grade }
 
 part proofs/findings
 
-// One with no `part` is about the quote.
-pub data Finding { grade: Grade, text: Text, part: Part?, remedy: Remedy? = none }
+// What a finding is about. A cable goes by the id of what it feeds.
+pub type Subject = equipment(Id) | cable(Id) | quote
 
-// Whether there's a finding of this grade about this part, which has these words in it.
-pub spec fn mentions(found: [Finding], part: Part?, grade: Grade, words: Str) -> Bool {
-  found.any(it => it.part == part and it.grade == grade and it.text.contains(words))
+pub data Finding { grade: Grade, text: Text, subject: Subject, remedy: Remedy? = none }
+
+// Whether there's a finding of this grade about this subject, which has these words in it.
+pub spec fn mentions(found: [Finding], subject: Subject, grade: Grade, words: Str) -> Bool {
+  found.any(it => it.subject == subject and it.grade == grade and it.text.contains(words))
 }
 
 spec fn is_near_a_canopy(plan: Plan, at: Point) -> Bool {
@@ -84,8 +86,8 @@ pub fn findings(plan: Plan, survey: Survey) -> List<Finding> {
   }
 
   claim if plan.quote.budget is some(budget) and Bill.of(survey, plan.quote) returns bill {
-    (bill.total() <= budget or mentions(result, none, :warning, "over budget"))
-      and (bill.is_all_priced() or mentions(result, none, :warning, "prices are missing"))
+    (bill.total() <= budget or mentions(result, :quote, :warning, "over budget"))
+      and (bill.is_all_priced() or mentions(result, :quote, :warning, "prices are missing"))
   }
 
   worst_first([
@@ -126,7 +128,7 @@ fn about_generators(plan: Plan, supplies: [Supply]) -> List<Finding> {
 fn about_size(plan: Plan, supply: Supply) -> List<Finding> {
   Supply { id, name, sizing, .. } = supply
   if plan.network.appliances_on(id).is_empty() {
-    return [Finding { grade: :warning, text: "{name} feeds nothing.", part: :equipment(id) }]
+    return [Finding { grade: :warning, text: "{name} feeds nothing.", subject: :equipment(id) }]
   }
 
   if not sizing.is_too_small() { return [] }
@@ -140,7 +142,7 @@ fn about_size(plan: Plan, supply: Supply) -> List<Finding> {
       } else {
         need
       },
-      part: :equipment(id),
+      subject: :equipment(id),
       remedy,
     },
   ]
@@ -151,15 +153,19 @@ fn about_place(plan: Plan, supply: Supply) -> List<Finding> {
     mentions(result, :equipment(supply.id), :bad, "fumes")
   }
 
-  (at, part) = (plan.network.equipment[supply.id].at, Part.equipment(supply.id))
+  (at, subject) = (plan.network.equipment[supply.id].at, Subject.equipment(supply.id))
   var found = within_fumes(plan, at).map(name => Finding {
     grade: :bad,
     text: "{supply.name} is within 6 m of {name}. Its fumes can kill.",
-    part,
+    subject,
   })
 
   if plan.ground.paths.any(it => it.distance_to(at.spot()) < path_clearance) {
-    found.push(Finding { grade: :bad, text: "{supply.name} is in the way of a guest path.", part })
+    found.push(Finding {
+      grade: :bad,
+      text: "{supply.name} is in the way of a guest path.",
+      subject,
+    })
   }
 
   found
@@ -178,7 +184,7 @@ fn within_fumes(plan: Plan, at: Point) -> List<Text> {
 fn about_load(run: Run, survey: Survey) -> Finding? {
   claim (result is not none) == run.check.is_overloaded
   claim if result is some(it) {
-    it.part == :cable(run.to) and it.grade == :bad and it.text.contains("is rated for")
+    it.subject == :cable(run.to) and it.grade == :bad and it.text.contains("is rated for")
   }
 
   if not run.check.is_overloaded { return none }
@@ -186,7 +192,7 @@ fn about_load(run: Run, survey: Survey) -> Finding? {
   Finding {
     grade: :bad,
     text: "{run.tag} to {survey.name_of(run.to)} {carries}.",
-    part: :cable(run.to),
+    subject: :cable(run.to),
     remedy: remedies.for_overloaded_cable(run.to, run.check.load_va),
   }
 }
@@ -194,19 +200,19 @@ fn about_load(run: Run, survey: Survey) -> Finding? {
 fn about_voltage(plan: Plan, station: Station) -> Finding? {
   claim (result is not none) == (station.equipment.is_appliance() and station.grade() != :good)
   claim if result is some(it) {
-    it.part == :equipment(station.id)
+    it.subject == :equipment(station.id)
       and it.grade == station.grade()
       and it.text.contains(if station.millivolts is none { "No power reaches" } else { "Only" })
   }
 
   if not station.equipment.is_appliance() or station.grade() == :good { return none }
-  (name, part) = (station.equipment.name, Part.equipment(station.id))
+  (name, subject) = (station.equipment.name, Subject.equipment(station.id))
   millivolts = station.millivolts
-    else return Finding { grade: :bad, text: "No power reaches {name}.", part }
+    else return Finding { grade: :bad, text: "No power reaches {name}.", subject }
   Finding {
     grade: station.grade(),
     text: "Only {units.volts(millivolts)} reaches {name}.",
-    part,
+    subject,
     remedy: remedies.for_low_voltage(plan, station.id, :running),
   }
 }
@@ -214,7 +220,7 @@ fn about_voltage(plan: Plan, station: Station) -> Finding? {
 fn about_starting(plan: Plan, station: Station) -> Finding? {
   claim (result is not none) == station.is_hard_to_start()
   claim if result is some(it) {
-    it.part == :equipment(station.id)
+    it.subject == :equipment(station.id)
       and it.grade == :bad
       and it.text.contains("would start on only")
   }
@@ -224,7 +230,7 @@ fn about_starting(plan: Plan, station: Station) -> Finding? {
   Finding {
     grade: :bad,
     text: "{station.equipment.name} would start on only {units.volts(millivolts)}.",
-    part: :equipment(station.id),
+    subject: :equipment(station.id),
     remedy: remedies.for_low_voltage(plan, station.id, :starting),
   }
 }
@@ -240,27 +246,29 @@ fn about_noise(plan: Plan, survey: Survey) -> List<Finding> {
   }
 
   text = "The couple hear {units.decibels(level)}, and {survey.name_of(loudest.id)} is the loudest."
-  [Finding { grade: noise.grade(level), text, part: :equipment(loudest.id) }]
+  [Finding { grade: noise.grade(level), text, subject: :equipment(loudest.id) }]
 }
 
 fn about_crossings(run: Run, survey: Survey) -> Finding? {
   claim (result is none) == run.crossings.is_empty()
   claim if result is some(it) {
-    it.part == :cable(run.to) and it.grade == :warning and it.text.contains("crosses a guest path")
+    it.subject == :cable(run.to)
+      and it.grade == :warning
+      and it.text.contains("crosses a guest path")
   }
 
   if run.crossings.is_empty() { return none }
   cable = "{run.tag} to {survey.name_of(run.to)}"
   text = "{cable} crosses a guest path, and needs {run.ramp_metres()} m of ramp."
-  Finding { grade: :warning, text, part: :cable(run.to) }
+  Finding { grade: :warning, text, subject: :cable(run.to) }
 }
 
 fn about_cost(survey: Survey, quote: Quote) -> List<Finding> {
   claim if quote.budget is none { result.is_empty() }
   claim if quote.budget is some(budget) and Bill.of(survey, quote) returns bill {
     result.size == Int(bill.total() > budget) + Int(not bill.is_all_priced())
-      and (bill.total() <= budget or mentions(result, none, :warning, "over budget"))
-      and (bill.is_all_priced() or mentions(result, none, :warning, "prices are missing"))
+      and (bill.total() <= budget or mentions(result, :quote, :warning, "over budget"))
+      and (bill.is_all_priced() or mentions(result, :quote, :warning, "prices are missing"))
   }
 
   budget = quote.budget else return []
@@ -268,12 +276,12 @@ fn about_cost(survey: Survey, quote: Quote) -> List<Finding> {
   var found = List<Finding>()
   if bill.total() > budget {
     text = "The plan is {units.naira(bill.total() - budget)} over budget."
-    found.push(Finding { grade: :warning, text, part: none })
+    found.push(Finding { grade: :warning, text, subject: :quote })
   }
 
   if not bill.is_all_priced() {
     text = "Some prices are missing, so the plan may cost more."
-    found.push(Finding { grade: :warning, text, part: none })
+    found.push(Finding { grade: :warning, text, subject: :quote })
   }
 
   found

@@ -121,39 +121,39 @@ fn plain_findings(
   pieces: [Piece],
   lengths: [stock.Length],
   index: Int,
-) -> List<(Part, Grade, Text)> {
-  var found = List<(Part, Grade, Text)>()
-  (part, load) = (Part.equipment(index + 1), plain.load(pieces, index))
+) -> List<(Subject, Grade, Text)> {
+  var found = List<(Subject, Grade, Text)>()
+  (subject, load) = (Subject.equipment(index + 1), plain.load(pieces, index))
   if plain.feeder(pieces, index) is not none and load > plain.gauge(pieces, index).amps * 230 {
     found.push((:cable(index + 1), :bad, "to P{index} carries"))
   }
 
   match pieces[index].role {
     :generator(_, _) => {
-      if load == 0 { found.push((part, :warning, "P{index} feeds nothing")) }
+      if load == 0 { found.push((subject, :warning, "P{index} feeds nothing")) }
       if plain.frame(pieces, index).va < plain.needed(pieces, index) {
-        found.push((part, :bad, "but needs"))
+        found.push((subject, :bad, "but needs"))
       }
 
-      if plain.is_by_the_canopy(pieces[index]) { found.push((part, :bad, "fumes")) }
+      if plain.is_by_the_canopy(pieces[index]) { found.push((subject, :bad, "fumes")) }
       for other, piece in pieces {
         if plain.has_someone_in_the_open(piece)
             and plain.distance(piece.at, pieces[index].at) < 6.0 {
-          found.push((part, :bad, "P{index} is within 6 m of P{other}. Its fumes can kill."))
+          found.push((subject, :bad, "P{index} is within 6 m of P{other}. Its fumes can kill."))
         }
       }
     }
     :appliance(_, _) => match plain.millivolts(pieces, lengths, index) {
-      none => found.push((part, :bad, "No power reaches P{index}"))
-      some(0..=206_999) => found.push((part, :bad, "V reaches P{index}"))
-      some(207_000..=218_499) => found.push((part, :warning, "V reaches P{index}"))
+      none => found.push((subject, :bad, "No power reaches P{index}"))
+      some(0..=206_999) => found.push((subject, :bad, "V reaches P{index}"))
+      some(207_000..=218_499) => found.push((subject, :warning, "V reaches P{index}"))
       else => {}
     }
     :board => {}
   }
 
   if plain.starting_millivolts(pieces, lengths, index) is some(gets) and gets < 195_500 {
-    found.push((part, :bad, "P{index} would start on only {gets / 1000}.{gets / 100 % 10} V."))
+    found.push((subject, :bad, "P{index} would start on only {gets / 1000}.{gets / 100 % 10} V."))
   }
 
   found
@@ -172,13 +172,13 @@ test "the checks have what the plain version finds, and no false alarm" (layout:
   expected =
     List.filled_by(pieces.size, index => plain_findings(pieces, lengths, index)).flat_map(it => it)
   expect found.size == expected.size + noisy.size
-  for (part, grade, words) in expected {
-    expect found.any(it => it.part == part and it.grade == grade and it.text.contains(words))
+  for (subject, grade, words) in expected {
+    expect found.any(it => it.subject == subject and it.grade == grade and it.text.contains(words))
   }
 }
 
 fn about_money(plan: Plan) -> Text {
-  findings(plan, Survey.of(plan)).filter(it => it.part is none).map(it => it.text).join(" ")
+  findings(plan, Survey.of(plan)).filter(it => it.subject == :quote).map(it => it.text).join(" ")
 }
 
 test "a budget's warnings are the plain version's, to the naira" (

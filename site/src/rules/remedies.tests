@@ -125,7 +125,7 @@ test "thicker cable is offered just when the plain version's thickest would do" 
   plan = plain.plan_of(layout.pieces(), lengths)
   thickest = layout.pieces().map(it => Piece { ..it, gauge: :mm_35 })
   for finding in findings(plan, Survey.of(plan)) {
-    :equipment(id) = finding.part else continue
+    :equipment(id) = finding.subject else continue
     if finding.text.contains("would start") {
       would_do = plain.starting_millivolts(thickest, lengths, id - 1) is some(it) and it >= 195_500
       expect (finding.remedy == :thicken(id, :starting)) == would_do

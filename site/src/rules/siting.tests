@@ -28,8 +28,8 @@ test "a forecast is what a survey finds once the generator has moved" (
 test "the best spot leaves nothing to say about the generator, its noise or its voltage" {
   var plan = example.wedding()
   plan.network.place(1, siting(plan, 1).best_spot() else panic("there's room"))
-  expect findings.findings(plan, Survey.of(plan)).map(it => it.part)
-    == [some(:equipment(12)), some(:cable(5)), some(:cable(11))]
+  expect findings.findings(plan, Survey.of(plan)).map(it => it.subject)
+    == [:equipment(12), :cable(5), :cable(11)]
 }
 
 test "no spot suits an open frame of that size" {

@@ -1,5 +1,6 @@
 // The side panel for whatever is selected.
 import icons { Icon }
+import ../rules/findings { Subject }
 import ../rules/ground { Canopy }
 import ../rules/noise
 import ../rules/plan { Part }
@@ -61,7 +62,7 @@ pub view Inspector(part: Part) {
     }
   }
   <FindingList
-    found={editor.findings.filter(it => it.part is some(subject) and is_about(subject, part))}
+    found={editor.findings.filter(it => is_about(it.subject, part))}
   />
 }
 
@@ -82,11 +83,12 @@ view DuplicateButton(index: Size) {
 }
 
 // The panel for a piece of equipment also has the findings about its cable, and all that it feeds.
-fn is_about(subject: Part, shown: Part) -> Bool {
+fn is_about(subject: Subject, shown: Part) -> Bool {
   match (shown, subject) {
     (:equipment(upper), :equipment(lower) | :cable(lower)) =>
       editor.current.network.wiring.supplies(upper, lower)
-    else => subject == shown
+    (:cable(to), _) => subject == :cable(to)
+    else => false
   }
 }
 

@@ -37,6 +37,16 @@ test "a generator's panel has the low voltage of what it feeds" {
   expect tab.texts(css(".finding")).has("Only 214.3 V reaches Live band.")
 }
 
+test "a cable's panel has just its own finding, which has nowhere further to go" {
+  tab = open_tab("/")
+  ramp = "C9 to Couple's fans crosses a guest path, and needs 3 m of ramp."
+  tab.click(ramp)
+  expect text_of(tab, ".panel h2") == "Cable to Couple's fans"
+  expect text_of(tab, "span.finding") == ramp and tab.count(css("button.finding")) == 0
+  select(tab, "Cable C8")
+  expect tab.count(css(".finding")) == 0
+}
+
 test "a cable lists all that's downstream of it" {
   tab = open_tab("/")
   select(tab, "Cable C8")

@@ -2,7 +2,7 @@
 import icons { Icon }
 import extra/tree_view
 import extra/viewers/trees
-import ../rules/findings { Finding }
+import ../rules/findings { Finding, Subject }
 import ../rules/remedies { Remedy }
 import ../rules/survey { Station }
 import ../rules/units
@@ -48,8 +48,20 @@ table remedy_label(remedy: Remedy) -> Str {
   :resize_generator(_) => "Resize the generator"
 }
 
-fn go_to(finding: Finding) {
-  if finding.part is some(part) { tools.show(part) } else { commands.open_quote() }
+fn go_to(subject: Subject) {
+  match subject {
+    :equipment(id) => tools.show(:equipment(id))
+    :cable(to) => tools.show(:cable(to))
+    :quote => commands.open_quote()
+  }
+}
+
+fn is_selected(subject: Subject) -> Bool {
+  match subject {
+    :equipment(id) => editor.selected == :equipment(id)
+    :cable(to) => editor.selected == :cable(to)
+    :quote => false
+  }
 }
 
 pub view FindingList(found: [Finding]) {
@@ -60,10 +72,10 @@ pub view FindingList(found: [Finding]) {
         <Icon
           name={if finding.grade == :bad { icons.octagon_alert } else { icons.triangle_alert }}
         />
-        if finding.part is not none and editor.selected == finding.part {
+        if is_selected(finding.subject) {
           <span class="finding">{finding.text}</span>
         } else {
-          <button class="plain finding" on.click={go_to(finding)}>{finding.text}</button>
+          <button class="plain finding" on.click={go_to(finding.subject)}>{finding.text}</button>
         }
         if finding.remedy is some(remedy) {
           <button class="small remedy" on.click={editor.change(it => remedy.apply(edit it))}>
