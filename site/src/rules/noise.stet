@@ -25,10 +25,12 @@ pub fn engines(network: Network) -> List<Engine> {
 }
 
 // Sound spreads out, so twice as far away there's a quarter of its energy, or 6 dB less.
-pub fn Engine.energy_at(self, spot: Spot) -> F64 {
-  nearness = rated_distance / max(@at.distance_to(spot), least_distance)
-  @energy * nearness * nearness
+pub fn spread(energy: F64, distance: F64) -> F64 {
+  nearness = rated_distance / max(distance, least_distance)
+  energy * nearness * nearness
 }
+
+pub fn Engine.energy_at(self, spot: Spot) -> F64 { spread(@energy, @at.distance_to(spot)) }
 
 pub fn decibels(energy: F64) -> F64 { 10.0 * energy.log10() }
 

@@ -4,31 +4,26 @@ import ./catalog { Gauge }
 import ./clearances { fume_clearance, path_clearance }
 import ./contours { Samples }
 import ./equipment { Id }
-import ./geometry { Point, Spot }
+import ./geometry { Point, Spot, metres }
 import ./ground { Ground }
-import ./noise { Engine }
+import ./noise
 import ./plan { Plan }
 import ./stock { Store }
 import ./survey { Run, Survey }
 import ./voltage
 import ./crossings
 
-// A suggested spot leaves this much room to the fence, if it can.
-const fence_clearance = 25.0
-
-// The firm needs 5 m between a generator and any other equipment.
-const equipment_clearance = 50.0
-
 // A cable that leaves the generator. Its first leg goes to `anchor`, and the `rest` of it is fixed.
 // It has a draw for everything running, and one for each size of surge among its motors. All of
-// those get enough so long as it covers at most `most_metres` of ground.
+// those get enough so long as it covers at most `most_metres` of ground. That's -1 if not even the
+// shortest cable would do, and then every spot is too far.
 data Branch {
   anchor: Point,
   rest: F64,
   gauge: Gauge,
   running: Draw,
   starts: List<Draw>,
-  most_metres: Int = -1,
+  most_metres: Int,
 }
 
 // A load on a branch, and the most that an appliance then loses after that cable's end.
@@ -86,18 +81,19 @@ fn Branch.of(plan: Plan, run: Run) -> Branch? {
     gauge: run.check.gauge,
     running: try Draw.of(plan, run, fed, 0),
     starts,
+    most_metres: -1,  // No length is yet known to do.
   }
 
   // A cable that needs more is never rented shorter, so the limit can be found by halving.
   store = plan.quote.store()
   var too_far = voltage.metres_to_reach(branch.rest) + plan.ground.width + plan.ground.depth
   while branch.most_metres + 1 < too_far {
-    metres = (branch.most_metres + too_far) / 2
-    (running, starting) = branch.millivolts_over(F64(metres * geometry.per_metre), store)
+    halfway = (branch.most_metres + too_far) / 2
+    (running, starting) = branch.millivolts_over(F64(halfway * geometry.per_metre), store)
     if spare_millivolts(running, starting) >= 0 {
-      branch.most_metres = metres
+      branch.most_metres = halfway
     } else {
-      too_far = metres
+      too_far = halfway
     }
   }
 
@@ -112,22 +108,20 @@ fn Draw.of(plan: Plan, run: Run, appliances: [Id], surge_va: Size) -> Draw? {
   }
 }
 
-fn Draw.millivolts(self, gauge: Gauge, metres: Size) -> Int {
-  max(0, voltage.supply_millivolts - voltage.loss_millivolts(@va, gauge, metres) - @further_loss)
+fn Draw.millivolts(self, gauge: Gauge, rented: Size) -> Int {
+  max(0, voltage.supply_millivolts - voltage.loss_millivolts(@va, gauge, rented) - @further_loss)
 }
 
 fn Branch.length_from(self, spot: Spot) -> F64 { spot.distance_to(@anchor.spot()) + @rest }
 
-fn Branch.spare_metres(self, spot: Spot) -> F64 {
-  F64(@most_metres) - geometry.metres(@length_from(spot))
-}
+fn Branch.spare_metres(self, spot: Spot) -> F64 { F64(@most_metres) - metres(@length_from(spot)) }
 
 // The least that's left, running and starting, if it covers this length of ground.
 fn Branch.millivolts_over(self, length: F64, store: Store) -> (Int, Int) {
-  metres = store.metres_for(voltage.metres_to_reach(length))
+  rented = store.metres_for(voltage.metres_to_reach(length))
   var starting = voltage.supply_millivolts
-  for draw in @starts { starting = min(starting, draw.millivolts(@gauge, metres)) }
-  (@running.millivolts(@gauge, metres), starting)
+  for draw in @starts { starting = min(starting, draw.millivolts(@gauge, rented)) }
+  (@running.millivolts(@gauge, rented), starting)
 }
 
 fn spare_millivolts(running: Int, starting: Int) -> Int {
@@ -139,8 +133,7 @@ pub fn Siting.are_others_too_loud(self) -> Bool {
 }
 
 fn Siting.decibels_from(self, at: Spot) -> F64 {
-  engine = Engine { id: 0, at, energy: @energy }
-  noise.decibels(engine.energy_at(@ground.couple()) + @others_energy)
+  noise.decibels(noise.spread(@energy, at.distance_to(@ground.couple())) + @others_energy)
 }
 
 pub fn Siting.outcome(self, at: Spot) -> Outcome {
@@ -159,49 +152,53 @@ fn Outcome.spare(self) -> F64 {
   min(noise.quiet_decibels - @decibels, F64(millivolts) / 1000.0)
 }
 
-// It's at least 0 where the couple have quiet, everything runs and starts, and the canopies, people
-// and paths are far enough away.
-fn Siting.margin(self, at: Spot) -> F64 {
-  var least = noise.quiet_decibels - @decibels_from(at)
+// The firm needs 5 m between a generator and any other equipment.
+const equipment_clearance = 50.0
 
-  // Voltage falls in steps with stock lengths, so it's the metres that show how near the edge is.
-  for branch in @branches { least = min(least, branch.spare_metres(at)) }
+// The rule for a good spot is that it meets all of these. On a large field most spots are too far
+// for some cable, which is quick to find, so that comes first.
+type Condition = near_enough | quiet | off_canopies | off_people | off_paths | off_equipment
 
-  for canopy in @ground.canopies {
-    least = min(least, geometry.metres(canopy.bounds().distance_to(at) - fume_clearance))
+// How much a spot has to spare, in decibels or metres. It's at least 0 where the condition is met.
+// `equipment_gap` is how far it has to be from other equipment.
+fn Siting.margin(self, condition: Condition, at: Spot, equipment_gap: F64) -> F64 {
+  claim if condition == :off_equipment and equipment_gap == 50.0 and result >= 0.0 {
+    every it in @others { it.spot().distance_to(at) >= 50.0 }
   }
 
-  for person in @people {
-    least = min(least, geometry.metres(person.distance_to(at) - fume_clearance))
+  match condition {
+    // Voltage falls in steps with stock lengths, so it's the metres that show how near the edge is.
+    :near_enough => least(@branches, it => it.spare_metres(at))
+    :quiet => noise.quiet_decibels - @decibels_from(at)
+    :off_canopies =>
+      metres(least(@ground.canopies, it => it.bounds().distance_to(at)) - fume_clearance)
+    :off_people => metres(least(@people, it => it.distance_to(at)) - fume_clearance)
+    :off_paths => metres(least(@ground.paths, it => it.distance_to(at)) - path_clearance)
+    :off_equipment => metres(least(@others, it => it.spot().distance_to(at)) - equipment_gap)
   }
-
-  for path in @ground.paths {
-    least = min(least, geometry.metres(path.distance_to(at) - path_clearance))
-  }
-
-  least
 }
 
-// The rule for a good spot, by which the chart is shaded and a spot is suggested.
+// It's infinite if there are no items.
+fn least<T>(items: [T], measure: fn(T) -> F64) -> F64 {
+  claim result.is_nan() or every it in items { result <= measure(it) }
+
+  var found = F64.infinity()
+  for it in items { found = min(found, measure(it)) }
+  found
+}
+
+// Whether it's a good spot. The chart is shaded by this, and a spot is suggested by it.
 pub fn Siting.suits(self, at: Spot) -> Bool {
-  // On a large field most spots are too far for some cable, which is quick to find.
-  @branches.all(it => it.spare_metres(at) >= 0.0)
-    and @margin(at) >= 0.0
-    and @others.all(it => it.spot().distance_to(at) >= equipment_clearance)
+  Condition.all.all(it => @margin(it, at, equipment_clearance) >= 0.0)
 }
 
-// The ground that suits, as polygons to hatch. Their straight edges would cut into the circle round
-// a piece of equipment, so that's widened by as much as they can.
+// The good spots, as polygons to hatch. It's the same rule, but it's only tried at the corners of a
+// grid, and straight edges are drawn between those. They would cut into the small circle round a
+// piece of equipment, so the hatching keeps further off, by as much as they can cut.
 pub fn Siting.zone(self) -> List<List<Spot>> {
-  radius = contours.widened(@ground.bounds(), equipment_clearance)
-  Samples(@ground.bounds(), spot => {
-    var least = @margin(spot)
-    for it in @others {
-      least = min(least, geometry.metres(it.spot().distance_to(spot) - radius))
-    }
-
-    least
-  }).at_least(0.0)
+  gap = contours.widened(@ground.bounds(), equipment_clearance)
+  Samples(@ground.bounds(), spot => least(Condition.all, it => @margin(it, spot, gap)))
+    .at_least(0.0)
 }
 
 // No generator is sent, or shown that it could go, within 5 m of any other equipment.
@@ -211,16 +208,26 @@ pub proof fn a_good_spot_is_clear_of_equipment(plan: Plan, survey: Survey, id: I
       other == id or it.at.spot().distance_to(at) >= 50.0
     }
   }
+
+  prove if Siting.of(plan, survey, id) returns some(siting) and siting.suits(at) returns true {
+    siting.margin(:off_equipment, at, 50.0) >= 0.0
+  }
 }
 
-// A coarse grid usually has a spot. If it hasn't, every place where a generator can be put is
+// The first search takes this many steps across and down, on a field of any size, so it's always
+// quick. They're 1.5 m each way on the example's field. It leaves 2.5 m to the fence.
+const coarse_columns = 50
+const coarse_rows = 30
+const fence_clearance = 25.0
+
+// The coarse grid usually has a spot. If it hasn't, every place where a generator can be put is
 // tried.
 pub fn Siting.best_spot(self) -> Point? {
   claim if result is some(point) { @suits(point.spot()) }
 
   if @are_others_too_loud() { return none }
   steps_per_metre = geometry.per_metre / ground.grid_step
-  @best_on_grid(50, 30, fence_clearance)
+  @best_on_grid(coarse_columns, coarse_rows, fence_clearance)
     else @best_on_grid(@ground.width * steps_per_metre, @ground.depth * steps_per_metre, 0.0)
 }
 
@@ -252,6 +259,9 @@ fn Siting.best_on_grid(self, columns: Int, rows: Int, inset: F64) -> Point? {
   best.map(it => it.0)
 }
 
+// A straight line meets the fence before this, since the largest field's diagonal is 283 m.
+const longest_way_metres = 300
+
 // The outcomes on the straight line from the couple, through `through`, to the fence. They're a
 // metre apart, and `through` itself stands for the metre that it's in.
 pub fn Siting.outward(self, through: Spot) -> List<Outcome> {
@@ -259,8 +269,8 @@ pub fn Siting.outward(self, through: Spot) -> List<Outcome> {
   distance = couple.distance_to(through)
   if distance == 0.0 { return [] }
   var outcomes = List<Outcome>()
-  for step in 1..=300 {
-    at = if F64(step) == geometry.metres(distance).round() {
+  for step in 1..=longest_way_metres {
+    at = if F64(step) == metres(distance).round() {
       through
     } else {
       couple.toward(through, F64(step * geometry.per_metre) / distance)

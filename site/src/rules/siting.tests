@@ -84,14 +84,19 @@ test "a forecast has the plain version's weakest voltage, in any layout" (
     == forecast.outcome(at(to.0, to.1).spot()).starting_millivolts
 }
 
+fn margin_but_for_equipment(forecast: Siting, spot: Spot) -> F64 {
+  conditions = Condition.all.filter(it => it != :off_equipment)
+  least(conditions, it => forecast.margin(it, spot, equipment_clearance))
+}
+
 test "a spot that suits both still isn't hatched within 6 m of a canopy" {
   var plan = Plan.empty()
   plan.add(:generator, at(5, 45))
   plan.add(:appliance(:mist_fan), at(22, 45))
   plan.network.lay(1, 2, [])
   plan.add(:canopy(:guests), at(22, 45))
-  expect siting(plan, 1).margin(at(8, 45).spot()) == 0.0
-  expect siting(plan, 1).margin(at(9, 45).spot()) == -1.0
+  expect margin_but_for_equipment(siting(plan, 1), at(8, 45).spot()) == 0.0
+  expect margin_but_for_equipment(siting(plan, 1), at(9, 45).spot()) == -1.0
 }
 
 test "a suggested spot is quiet, safe and near enough in any layout" (layout: Layout) {
@@ -139,7 +144,8 @@ test "a spot suits just when the plain version has nothing against it" (layout: 
 
       // The two work out the noise in different ways, so they may round a tie differently.
       if plain.decibels(moved).is_near(60.0, 1e-9) { continue }
-      expect (forecast.margin(at(x, y).spot()) >= 0.0) == is_plainly_good(moved, lengths)
+      expect (margin_but_for_equipment(forecast, at(x, y).spot()) >= 0.0)
+        == is_plainly_good(moved, lengths)
       expect forecast.suits(at(x, y).spot())
         == (is_plainly_good(moved, lengths)
           and moved[1..].all(it => plain.distance(it.at, (x, y)) >= 5.0))
