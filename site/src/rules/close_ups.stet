@@ -1,6 +1,6 @@
 // The parts of the printed map that are enlarged, since tags or captions are hidden there.
 import ./equipment { Id }
-import ./geometry { Rectangle, Spot, spot_along }
+import ./geometry { Rectangle, Spot }
 import ./marks
 import ./plan { Plan }
 import ./survey { Run, Survey }
@@ -12,6 +12,9 @@ const border = 50.0
 
 // Its marks come out as large as those on the whole map.
 pub const scale = width / 800.0
+
+// How far a tag needs room from its middle, at most.
+const tag_reach = marks.tag_room.width / 2.0
 
 // `shown` is the part of the field, and `number` counts from 1.
 pub data CloseUp { key number: Int, shown: Rectangle }
@@ -28,7 +31,7 @@ pub fn of(plan: Plan, survey: Survey) -> List<CloseUp> {
 fn hidden(plan: Plan, survey: Survey) -> List<Spot> {
   map_scale = plan.ground.marker_scale()
   all = marks.fixed(plan, survey, plan.ground.bounds(), map_scale)
-    + survey.runs.map(it => marks.tag(spot_along(it.line, marks.tag_distance(it)), map_scale))
+    + survey.runs.map(it => marks.of_tag(marks.tag_spot(it), map_scale))
   all
     .filter(it => it.is_label and all.count(other => other.covers.overlaps(it.covers)) > 1)
     .map(it => it.at)
@@ -80,18 +83,18 @@ pub fn CloseUp.tags(self, plan: Plan, survey: Survey) -> Map<Id, Spot> {
   var taken = marks.fixed(plan, survey, @shown, scale), tags = Map<Id, Spot>()
   for (run, spots) in in_view {
     free = spots.filter(spot => {
-      covers = marks.tag(spot, scale).covers
+      covers = marks.of_tag(spot, scale).covers
       not taken.any(it => it.covers.overlaps(covers))
     })
 
     alone = free.first_where(
       spot => not in_view.any(
-        ((other, _)) => other.to != run.to and passes_within(other, 13.0 * scale, spot)
+        ((other, _)) => other.to != run.to and passes_within(other, (tag_reach + 1.0) * scale, spot)
       )
     )
     spot = alone else free.first() else continue
     tags[run.to] = spot
-    taken.push(marks.tag(spot, scale))
+    taken.push(marks.of_tag(spot, scale))
   }
 
   tags
@@ -99,7 +102,7 @@ pub fn CloseUp.tags(self, plan: Plan, survey: Survey) -> Map<Id, Spot> {
 
 // Every quarter metre of a cable where a whole tag would show, from the middle of those outward.
 fn CloseUp.spots_on(self, run: Run) -> List<Spot> {
-  edge = 12.0 * scale
+  edge = tag_reach * scale
   inside = Rectangle {
     left: @shown.left + edge,
     top: @shown.top + edge,

@@ -54,8 +54,8 @@ test "a close-up's tags are on their cables, in view, and clear of every other m
     for to, spot in close_up.tags(plan, survey) {
       expect survey.run_to(to) is some(run) and passes_within(run, 0.001, spot)
       expect close_up.shown.contains(spot)
-      expect not others.any(it => it.covers.overlaps(marks.tag(spot, scale).covers))
-      others.push(marks.tag(spot, scale))
+      expect not others.any(it => it.covers.overlaps(marks.of_tag(spot, scale).covers))
+      others.push(marks.of_tag(spot, scale))
     }
   }
 }

@@ -27,6 +27,7 @@ text { text-anchor: middle }
 .vents, .sockets { stroke: var(--map-paper); stroke-linecap: round; stroke-width: 1.8 }
 .sockets { stroke-width: 4 }
 
+/* rules/marks.stet guesses the room that a caption takes from these sizes. */
 .marker text {
   font-size: 10px;
   fill: var(--map-ink);

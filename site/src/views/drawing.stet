@@ -2,8 +2,8 @@
 import icons { Icon }
 import ../rules/close_ups { CloseUp }
 import ../rules/equipment { Kind }
-import ../rules/geometry { Rectangle, Spot, length_of, spot_along }
-import ../rules/marks
+import ../rules/geometry { Rectangle, Spot, length_of }
+import ../rules/marks { Shape }
 import ../rules/plan { Plan }
 import ../rules/survey { Run, Station, Survey }
 import ../rules/units
@@ -28,7 +28,7 @@ pub view Drawing(plan: Plan, survey: Survey, scale: F64, children: view()) {
       <Wire run={run} circuit={symbols.circuit(survey, run.source)}/>
     }
     for run in survey.runs {
-      <WireMarks run={run} tag_at={spot_along(run.line, marks.tag_distance(run))} scale={scale}/>
+      <WireMarks run={run} tag_at={marks.tag_spot(run)} scale={scale}/>
     }
     for station in survey.stations {
       <Marker station={station} survey={survey} shown={plan.ground.bounds()} scale={scale}/>
@@ -73,20 +73,22 @@ view Wire(run: Run, circuit: Int) {
 }
 
 view WireMarks(run: Run, tag_at: Spot?, scale: F64) {
+  sign = marks.ramp_sign
+
   if tag_at is some(middle) {
     <g
       class="tag"
       class.overloaded={run.check.is_overloaded}
       transform="translate({middle.x} {middle.y}) scale({scale})"
     >
-      <rect x="-11" y="-6.5" width="22" height="13" rx="6.5"/>
+      <Rounded shape={marks.tag} rx={marks.tag.height / 2.0}/>
       <text y="3">{run.tag}</text>
     </g>
   }
   for i, crossing in run.crossings key i {
-    at = marks.warning_spot(run, crossing)
+    at = marks.ramp_sign_spot(run, crossing)
     <g class="crossing" transform="translate({at.x.round()} {at.y.round()}) scale({scale})">
-      <path d="M0 -9L9 7H-9z"/>
+      <path d="M0 {sign.top()}L{-sign.left()} {sign.height / 2.0 - 2.0}H{sign.left()}z"/>
       <text y="5">"!"</text>
     </g>
   }
@@ -109,7 +111,7 @@ view Marker(station: Station, survey: Survey, shown: Rectangle, scale: F64) {
       <Symbol kind={it.kind}/>
       (x, y) = marks.caption_offset(it, shown, scale)
       <text class="name" x={x} y={y}>{it.label()}</text>
-      <text class="figure" x={x} y={y + 12.0}>{figure}</text>
+      <text class="figure" x={x} y={y + marks.figure_drop}>{figure}</text>
     </g>
   </g>
 }
@@ -117,17 +119,21 @@ view Marker(station: Station, survey: Survey, shown: Rectangle, scale: F64) {
 view Symbol(kind: Kind) {
   match kind {
     :generator(_) => {
-      <rect class="body solid" x="-20" y="-14" width="40" height="28" rx="6"/>
+      <Rounded class="body solid" shape={marks.generator} rx="6"/>
       <path class="vents" d="M5 -6h9M5 0h9M5 6h9"/>
       <Icon name={icons.zap} class="on-solid" x="-16" y="-8" width="16" height="16"/>
     }
     :board => {
-      <rect class="body solid" x="-9" y="-9" width="18" height="18" rx="4"/>
+      <Rounded class="body solid" shape={marks.board} rx="4"/>
       <path class="sockets" d="M-3.5 -3.5h0M3.5 -3.5h0M-3.5 3.5h0M3.5 3.5h0"/>
     }
     :appliance(_) => {
-      <circle class="body" r="12.5"/>
+      <circle class="body" r={marks.appliance.width / 2.0}/>
       <Icon name={symbols.kind_icon(kind)} x="-8" y="-8" width="16" height="16"/>
     }
   }
+}
+
+view Rounded(shape: Shape, ...rect) {
+  <rect x={shape.left()} y={shape.top()} width={shape.width} height={shape.height} .../>
 }

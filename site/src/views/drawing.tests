@@ -1,4 +1,5 @@
 import test_tabs { css, open_tab }
+import ../rules/example
 import ../rules/ground { GuestPath }
 import ../rules/helpers { at }
 import ../steps { one_band, open_plan, text_of }
@@ -49,4 +50,31 @@ test "a circuit with no generator is drawn and listed as unpowered, crossings an
   expect tab.count(css(".crossing")) == 1 and text_of(tab, ".tag text") == "C1"
   expect ["1", "2", "3"].map(level => text_of(tab, "[role=treeitem][aria-level='{level}']"))
     == ["Unpowered", "Board", "Live band"]
+}
+
+// A line's box is taller than its letters, and a shape's may count the line round it, so each is
+// let off a little.
+test "each marker, caption, tag and sign is drawn within the room that the close-ups allow it" {
+  plan = example.wedding()
+  (survey, field) = (Survey.of(plan), plan.ground.bounds())
+  room = marks.fixed(plan, survey, field, 1.0)
+    + survey.runs.map(it => marks.of_tag(marks.tag_spot(it), 1.0))
+  tab = open_tab("/")
+  frame = tab.bounding_box(css("#field"))
+  unit = frame.width / field.right
+  drawn = tab.bounding_boxes(
+    css(".body, .marker text:not(:empty), .tag, .crossing path, .tent text, .couple")
+  )
+  expect drawn.size == room.size
+  for it in drawn {
+    (left, top) = ((it.x - frame.x) / unit, (it.y - frame.y) / unit)
+    box = Rectangle {
+      left: left + 0.5,
+      top: top + 1.5,
+      right: left + it.width / unit - 0.5,
+      bottom: top + it.height / unit - 1.5,
+    }
+
+    expect room.any(mark => mark.covers.encloses(box))
+  }
 }

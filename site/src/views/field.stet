@@ -1,6 +1,7 @@
 // The map that's edited. Invisible targets lie over the drawing, to be pressed and dragged.
 import browser
 import extra/zoomable
+import ../rules/marks { Shape }
 import ../rules/plan { Handle, Part }
 import ../state/dragging
 import ../state/editor
@@ -95,9 +96,17 @@ view Targets(scale: F64) {
       <g transform="translate({it.at.x} {it.at.y}) scale({scale})">
         <circle class="ring reach" r="22"/>
         if it.is_generator() {
-          <rect class="ring" x="-24" y="-17" width="48" height="34" rx="9"/>
+          ring = Shape { width: marks.generator.width + 8.0, height: marks.generator.height + 6.0 }
+          <rect
+            class="ring"
+            x={ring.left()}
+            y={ring.top()}
+            width={ring.width}
+            height={ring.height}
+            rx="9"
+          />
         } else {
-          <circle class="ring" r="15.5"/>
+          <circle class="ring" r={marks.appliance.width / 2.0 + 3.0}/>
         }
       </g>
     </Target>

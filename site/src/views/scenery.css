@@ -18,6 +18,7 @@ text { text-anchor: middle }
 .valance { fill: none; stroke: var(--trim); stroke-width: 4; stroke-dasharray: 0.1 4.9; stroke-linecap: round }
 .tent text { font: italic 700 12px var(--font-heading); fill: color-mix(in srgb, var(--trim) 70%, var(--foreground)) }
 
+/* rules/marks.stet guesses the room that these take from this size. */
 .tent text, .couple text { font-size: calc(12px * (1 + var(--boost, 1)) / 2) }
 
 .couple { color: light-dark(#9d1c4f, #f58fb6) }

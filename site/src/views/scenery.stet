@@ -2,6 +2,7 @@
 import icons { Icon }
 import ../rules/geometry { Point, per_metre }
 import ../rules/ground { Canopy, Ground, GuestPath }
+import ../rules/marks { heart }
 
 // A line as an SVG `points` attribute.
 pub fn points(line: [Point]) -> Text { line.map(it => "{it.x},{it.y}").join(" ") }
@@ -28,6 +29,7 @@ pub view Paths(paths: [GuestPath]) {
 pub view Tent(canopy: Canopy, scale: F64) {
   bounds = canopy.bounds()
   (width, depth) = (bounds.right - bounds.left, bounds.bottom - bounds.top)
+  name_y = marks.canopy_name_inset + marks.canopy_name_drop * scale
 
   <g
     class="tent"
@@ -39,7 +41,7 @@ pub view Tent(canopy: Canopy, scale: F64) {
     <path class="seams" d="M0 0L{width} {depth}M{width} 0L0 {depth}"/>
     <path class="facets" d="M0 {depth}L{width / 2.0} {depth / 2.0}L{width} 0V{depth}z"/>
     <rect class="valance" width={width} height={depth} rx="2"/>
-    <text transform="translate({width / 2.0} {7.0 + 9.0 * scale}) scale({scale})">
+    <text transform="translate({width / 2.0} {name_y}) scale({scale})">
       {canopy.name}
     </text>
   </g>
@@ -48,8 +50,8 @@ pub view Tent(canopy: Canopy, scale: F64) {
 // The couple's seats, where the noise is measured.
 pub view Couple(at: Point, label: Str, scale: F64) {
   <g class="couple" transform="translate({at.x} {at.y}) scale({scale})">
-    <Icon name={icons.heart} x="-10" y="-10" width="20" height="20"/>
-    <text y="24">{label}</text>
+    <Icon name={icons.heart} x={heart.left()} y={heart.top()} width={heart.width} height={heart.height}/>
+    <text y={marks.noise_drop}>{label}</text>
   </g>
 }
 
