@@ -1,7 +1,7 @@
 // Draws a plan. Nothing here can be pressed, so the editor and the printed sheet both use it.
 import icons { Icon }
 import ../rules/close_ups { CloseUp }
-import ../rules/equipment { Kind }
+import ../rules/equipment { Id, Kind }
 import ../rules/geometry { Rectangle, Spot, length_of }
 import ../rules/marks { Shape }
 import ../rules/plan { Plan }
@@ -11,52 +11,70 @@ import ./noise_map { NoiseMap }
 import ./scenery { Couple, Grass, Paths, ScaleBar, Tent, points }
 import ./symbols
 
-// Any children lie on the grass, under everything else. `scale` enlarges the marks and captions.
+// The whole map. Any children lie on the grass, under everything else. `scale` enlarges the marks
+// and captions.
 pub view Drawing(plan: Plan, survey: Survey, scale: F64, children: view()) {
-  <g class="drawing" style.--scale={scale} aria-hidden="true">
-    <Grass ground={plan.ground}/>
-    <NoiseMap engines={survey.engines} bounds={plan.ground.bounds()}/>
-    children()
-    <Paths paths={plan.ground.paths}/>
-    for i, canopy in plan.ground.canopies key i { <Tent canopy={canopy} scale={scale}/> }
-    <Couple
-      at={plan.ground.canopies[0].at}
-      label={survey.decibels.map(units.decibels) else ""}
-      scale={scale}
-    />
-    for run in survey.runs {
-      <Wire run={run} circuit={symbols.circuit(survey, run.source)}/>
+  <Layers
+    plan={plan}
+    survey={survey}
+    shown={plan.ground.bounds()}
+    scale={scale}
+    noise={survey.decibels.map(units.decibels) else ""}
+    runs={survey.runs}
+    tags={Map.of(survey.runs, it => (it.to, marks.tag_spot(it)))}
+    stations={survey.stations}
+  >
+    view on_the_grass() {
+      <NoiseMap engines={survey.engines} bounds={plan.ground.bounds()}/>
+      children()
     }
-    for run in survey.runs {
-      <WireMarks run={run} tag_at={marks.tag_spot(run)} scale={scale}/>
-    }
-    for station in survey.stations {
-      <Marker station={station} survey={survey} shown={plan.ground.bounds()} scale={scale}/>
-    }
-    <ScaleBar ground={plan.ground} scale={scale}/>
-  </g>
+    view on_top() { <ScaleBar ground={plan.ground} scale={scale}/> }
+  </Layers>
 }
 
 // An enlarged part of the map. It leaves out the noise, which the whole map has.
 pub view Detail(plan: Plan, survey: Survey, close_up: CloseUp) {
-  (shown, scale) = (close_up.shown, close_ups.scale)
-  tags = close_up.tags(plan, survey)
-  runs = survey.runs.filter(it => close_up.is_near(it))
+  <Layers
+    plan={plan}
+    survey={survey}
+    shown={close_up.shown}
+    scale={close_ups.scale}
+    noise=""
+    runs={survey.runs.filter(it => close_up.is_near(it))}
+    tags={close_up.tags(plan, survey)}
+    stations={survey.stations.filter(it => close_up.shown.contains(it.equipment.at.spot()))}
+  />
+}
 
+// What any map has, from the ground up. `tags` goes by what each cable feeds.
+view Layers(
+  plan: Plan,
+  survey: Survey,
+  shown: Rectangle,
+  scale: F64,
+  noise: Str,
+  runs: [Run],
+  tags: Map<Id, Spot>,
+  stations: [Station],
+  on_the_grass: view(),
+  on_top: view(),
+) {
   <g class="drawing" style.--scale={scale} aria-hidden="true">
     <Grass ground={plan.ground}/>
+    on_the_grass()
     <Paths paths={plan.ground.paths}/>
     for i, canopy in plan.ground.canopies key i { <Tent canopy={canopy} scale={scale}/> }
-    <Couple at={plan.ground.canopies[0].at} label="" scale={scale}/>
+    <Couple at={plan.ground.canopies[0].at} label={noise} scale={scale}/>
     for run in runs {
       <Wire run={run} circuit={symbols.circuit(survey, run.source)}/>
     }
     for run in runs {
       <WireMarks run={run} tag_at={tags.get(run.to)} scale={scale}/>
     }
-    for station in survey.stations.filter(it => shown.contains(it.equipment.at.spot())) {
+    for station in stations {
       <Marker station={station} survey={survey} shown={shown} scale={scale}/>
     }
+    on_top()
   </g>
 }
 
