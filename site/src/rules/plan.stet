@@ -1,6 +1,5 @@
 // A whole plan, and the changes that can be made to one.
 import json { Json }
-import unicode
 import ./catalog { Model }
 import ./equipment { Appliance, Equipment, Generator, Id }
 import ./geometry { Point, Spot, per_metre }
@@ -85,113 +84,11 @@ fn Plan.unused_name(self, stem: Str) -> Text {
 }
 
 // It has the lowest number from 2 that makes a name not yet in use.
-fn Plan.numbered_name(self, stem: Str) -> Text {
+pub fn Plan.numbered_name(self, stem: Str) -> Text {
   names = @names()
   var number = 2
   while names.has("{stem} {number}") { number += 1 }
   "{stem} {number}"
-}
-
-// A name, less any final space and number.
-fn stem_of(name: Str) -> Str {
-  (stem, some(last)) = name.cut_last(' ') else return name
-  if not last.is_empty() and last.chars.all(unicode.is_digit) { stem } else { name }
-}
-
-// Adds a copy of a canopy as the last one, with copies of the equipment under it and their cables.
-// Returns the id of each one's copy, or none if there's no room.
-pub fn Plan.duplicate(edit self, index: Size) -> Map<Id, Id>? {
-  spec before = old @network
-  spec original = (old @ground).canopies[index]
-
-  claim if (old @ground).room_beside(original) is some(at) {
-    result is not none
-      and @ground.canopies.last() is some(last)
-      and last == Canopy { ..original, name: last.name, at }
-      and identical(@ground, Ground { ..old @ground, canopies: old @ground.canopies + [last] })
-  } else {
-    result is none and identical(self, old self)
-  }
-
-  claim identical(@quote, old @quote)
-
-  // All that's under it has a new copy of its own, in the same place under the new canopy.
-  claim if result is some(copies) and @ground.canopies.last() is some(last) {
-    every id, it in before.equipment {
-      copies.has(id) == original.covers(it.at)
-        and if copies.get(id) is some(to) {
-          not before.equipment.has(to)
-            and @network.equipment.get(to) is some(made)
-            and made.kind == it.kind
-            and made.at.x - last.at.x == it.at.x - original.at.x
-            and made.at.y - last.at.y == it.at.y - original.at.y
-            and @network.wiring.cable_to(to)
-              == before.wiring.cable_to(id).map(cable => cable.copied(copies))
-        }
-    }
-  }
-
-  claim if result is some(copies) {
-    @network.equipment.size == before.equipment.size + copies.size and every id, to in copies {
-      before.equipment.has(id) and every other, its_copy in copies { other == id or its_copy != to }
-    }
-  }
-
-  // Nothing that was there is changed, loses its cable, or is fed from anywhere else.
-  claim every id, it in before.equipment {
-    @network.equipment.get(id) == it and @network.wiring.cable_to(id) == before.wiring.cable_to(id)
-  }
-
-  canopy = @ground.canopies[index]
-  middle = try @ground.room_beside(canopy)
-  @ground.canopies.push(Canopy { ..canopy, name: @numbered_name(stem_of(canopy.name)), at: middle })
-  copies = @copy_equipment(canopy, middle)
-  @network.copy_cables(copies)
-  copies
-}
-
-// Copies what's under a canopy to where it would be if the canopy's middle were at `middle`.
-fn Plan.copy_equipment(edit self, canopy: Canopy, middle: Point) -> Map<Id, Id> {
-  claim @has_copied(old self, result, canopy, middle)
-  claim every id, it in old @network.equipment { result.has(id) == canopy.covers(it.at) }
-
-  originals = copy @network.equipment
-  var copies = Map<Id, Id>()
-  for id, it in originals {
-    invariant @has_copied(old self, copies, canopy, middle)
-    invariant every other, thing in old @network.equipment {
-      copies.has(other) == (not _rest.has(other) and canopy.covers(thing.at))
-    }
-
-    if not canopy.covers(it.at) { continue }
-    at = Point { x: it.at.x - canopy.at.x + middle.x, y: it.at.y - canopy.at.y + middle.y }
-    copies[id] = @network.add(Equipment { ..it, name: @numbered_name(stem_of(it.name)), at })
-  }
-
-  copies
-}
-
-// The only change is that each of these originals has a new copy of its own.
-spec fn Plan.has_copied(
-  self,
-  before: Plan,
-  copies: Map<Id, Id>,
-  canopy: Canopy,
-  middle: Point,
-) -> Bool {
-  identical(self, Plan { ..before, network: @network })
-    and identical(@network.wiring, before.network.wiring)
-    and @network.equipment.size == before.network.equipment.size + copies.size
-    and every id, it in before.network.equipment { @network.equipment.get(id) == it }
-    and every id, to in copies {
-      before.network.equipment.get(id) is some(it)
-        and not before.network.equipment.has(to)
-        and @network.equipment.get(to) is some(made)
-        and made.kind == it.kind
-        and made.at.x - middle.x == it.at.x - canopy.at.x
-        and made.at.y - middle.y == it.at.y - canopy.at.y
-        and every other, its_copy in copies { other == id or its_copy != to }
-    }
 }
 
 pub fn Part.is_removable(self) -> Bool { self != :canopy(0) }

@@ -6,8 +6,8 @@ import ../rules/noise
 import ../rules/plan { Part }
 import ../rules/units
 import ../state/commands
+import ../state/duplicating
 import ../state/editor
-import ../state/tools
 import ./equipment_forms { ApplianceForm, FeedForm, GeneratorForm }
 import ./form_parts { Fact, NameField, NumberField }
 import ./grips { ReshapeButton }
@@ -74,7 +74,7 @@ view DuplicateButton(index: Size) {
     class="ghost small"
     data-allow-double-press=""
     on.click={
-      tools.duplicate(index)
+      duplicating.duplicate(index)
       Window.focus("duplicate")
     }
   >
