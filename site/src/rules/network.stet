@@ -208,12 +208,7 @@ pub fn Network.lay(edit self, first: Id, second: Id, bends: [Point]) -> ignorabl
     fail Refusal.would_join(one, other)
   }
 
-  (to, cable) = if @flows_backward(first, second) {
-    (first, Cable { from: second, bends: bends.reversed() })
-  } else {
-    (second, Cable { from: first, bends })
-  }
-
+  (to, cable) = directed(first, second, bends, is_backward: @flows_backward(first, second))
   if @source_of(cable.from) is none and @wiring.cable_to(to) is not none {
     fail Refusal.already_fed(to)
   }
@@ -228,6 +223,39 @@ fn Network.flows_backward(self, first: Id, second: Id) -> Bool {
   if @source_of(first) is not none { return false }
   @source_of(second) is not none
     or (@equipment[first].is_appliance() and @equipment[second].kind is :board)
+}
+
+// What a cable that was drawn from `first` to `second` feeds, and the cable itself.
+fn directed(first: Id, second: Id, bends: [Point], is_backward: Bool) -> (Id, Cable) {
+  if is_backward {
+    (first, Cable { from: second, bends: bends.reversed() })
+  } else {
+    (second, Cable { from: first, bends })
+  }
+}
+
+// A cable that `lay` refused, as it could run in place of the feed that's in its way. It's none if
+// neither end can feed the other, or if that would be the same feed again.
+pub fn Network.replacement(
+  self,
+  refusal: Refusal,
+  first: Id,
+  second: Id,
+  bends: [Point],
+) -> (Id, Cable)? {
+  claim if result is some((to, cable)) {
+    @can_feed(cable.from, to) and @wiring.feeder_of(to) != cable.from
+  }
+
+  is_backward = match refusal {
+    // `lay` has chosen the end to feed.
+    :already_fed(to) => to == first
+    // It runs as it was drawn, unless that would feed a generator or something upstream.
+    :would_join(_, _) | :would_loop | :missing => not @can_feed(first, second)
+  }
+
+  (to, cable) = directed(first, second, bends, is_backward: is_backward)
+  if @can_feed(cable.from, to) and @wiring.feeder_of(to) != cable.from { (to, cable) } else { none }
 }
 
 pub fn Network.can_feed(self, from: Id, to: Id) -> Bool {

@@ -54,6 +54,24 @@ test "a dead cable isn't replaced unasked" {
   expect network.source_of(3) == 4
 }
 
+// It's what the cable would feed, and from where.
+fn offered(first: Id, second: Id, is_dead: Bool = false) -> (Id, Id)? {
+  var network = two_circuits()
+  if is_dead { network.unplug(2) }
+  _ = network.lay(first, second, []) catch refusal {
+    return network.replacement(refusal, first, second, []).map(((to, cable)) => (to, cable.from))
+  }
+
+  panic("it's refused")
+}
+
+test "a refused cable is offered as it was drawn, or else the other way, or else not at all" {
+  expect offered(2, 5) == (5, 2) and offered(5, 2) == (2, 5)
+  expect offered(5, 1) == (5, 1) and offered(3, 1) == (3, 1)
+  expect offered(1, 4) is none and offered(3, 2) is none
+  expect offered(6, 3, is_dead: true) == (3, 6)
+}
+
 test "a dead cable turns round when power comes to its far end" {
   var network = two_circuits()
   network.unplug(2)

@@ -1,11 +1,9 @@
 // The tool that's in hand, and what a press on the field does with it.
-import widgets/toasts
 import ../rules/equipment { Id }
 import ../rules/geometry { Point, Spot }
 import ../rules/ground { GuestPath }
-import ../rules/network { Refusal }
 import ../rules/plan { Part, Stock }
-import ../rules/wiring { Cable }
+import ./cabling
 import ./dragging
 import ./editor
 
@@ -105,7 +103,10 @@ pub fn release(event: PointerEvent, scale: F64) {
   match copy @tool {
     :placing(stock) => place(stock, at)
     :cable(some(start), bends) => match equipment {
-      some(end) => if end != start { lay(start, end, bends) }
+      some(end) => if end != start {
+        @tool = :cable(none, [])
+        cabling.lay(start, end, bends)
+      }
       none => if bends.last() != at { @tool = :cable(start, bends + [at]) }
     }
     :path(corners) => if corners.last() == at {
@@ -135,50 +136,4 @@ pub fn finish_path() {
   if corners.size < 2 { return }
   pick(:hand)
   editor.select(:path(editor.saved.ground.paths.size - 1))
-}
-
-fn lay(start: Id, end: Id, bends: [Point]) {
-  @tool = :cable(none, [])
-  var next = copy editor.saved
-  _ = next.network.lay(start, end, bends) catch refusal {
-    return refuse(refusal, start, end, bends)
-  }
-
-  editor.commit(next)
-}
-
-// Says why a cable can't be laid, and offers it in place of the one that's in its way.
-action refuse(refusal: Refusal, start: Id, end: Id, bends: List<Point>) {
-  overlap if running
-
-  seen = copy editor.saved
-  (to, cable) = if refusal == :already_fed(start) or not seen.network.can_feed(start, end) {
-    (start, Cable { from: end, bends: bends.reversed() })
-  } else {
-    (end, Cable { from: start, bends })
-  }
-
-  if not seen.network.can_feed(cable.from, to) or seen.network.wiring.feeder_of(to) == cable.from {
-    return toasts.show(explain(refusal), kind: :error)
-  }
-
-  offer = "Feed {editor.survey.name_of(to)} this way instead"
-  if not await toasts.show_with_button(explain(refusal), offer, kind: :error) { return }
-  if editor.saved != seen {
-    return toasts.show("The plan has changed since then. Lay the cable again.")
-  }
-
-  editor.change(it => it.network.refeed(to, cable))
-}
-
-fn explain(refusal: Refusal) -> Text {
-  match refusal {
-    :would_join(one, other) => {
-      names = "{editor.survey.name_of(one)} and {editor.survey.name_of(other)}"
-      "That would join {names}. Two generators can never be joined."
-    }
-    :would_loop => "Those two are already on the same circuit."
-    :already_fed(id) => "{editor.survey.name_of(id)} already has a cable that feeds it."
-    :missing => "One end of that cable is no longer on the field."
-  }
 }
