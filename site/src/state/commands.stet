@@ -59,7 +59,7 @@ pub fn run(order: Order) {
     :remove => remove_selected()
     :escape => {
       if not editor.is_dragging { editor.select(none) }
-      tools.cancel()
+      tools.discard_tool()
     }
   }
 }

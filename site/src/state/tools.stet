@@ -34,15 +34,9 @@ pub fn pick(next: Tool) {
     editor.change(it => it.ground.paths.push(GuestPath { corners }))
   }
 
-  cancel()
+  discard_tool()
   @tool = next
   if next is not :hand { editor.select(none) }
-}
-
-// Puts down any tool, and drops whatever was being drawn or dragged.
-pub fn cancel() {
-  dragging.cancel()
-  (@tool, @aim, @pressed) = (:hand, none, none)
 }
 
 // Takes back the latest click of what's being drawn.
@@ -79,21 +73,12 @@ fn gap(point: Point, spot: Spot) -> Int { point.spot().distance_to(spot).to_int_
 
 pub fn hover(event: PointerEvent, scale: F64) { @aim = aim_of(event, scale) }
 
-pub fn leave() { (@aim, @pressed) = (none, none) }
-
 // A cable starts at the press, so that it can be dragged out as well as clicked out.
 pub fn press(event: PointerEvent, scale: F64) {
   if event.button != 0 or @pressed is not none { return }
   began_cable = @tool is :cable(none, _)
   (@aim, @pressed) = (aim_of(event, scale), Press { pointer: event.id, began_cable })
   if began_cable { @tool = :cable(@aim?.equipment, []) }
-}
-
-// Drops any drag, and leaves the tool as it was before the press that's under way.
-pub fn drop_press() {
-  dragging.cancel()
-  if @pressed is some(it) and it.began_cable { @tool = :cable(none, []) }
-  leave()
 }
 
 pub fn release(event: PointerEvent, scale: F64) {
@@ -116,6 +101,24 @@ pub fn release(event: PointerEvent, scale: F64) {
     }
     :hand | :cable(none, _) => {}
   }
+}
+
+// The pointer has gone, so its press will have no release. The tool and what it has drawn stay.
+pub fn forget_pointer() { (@aim, @pressed) = (none, none) }
+
+// The press turned out to be the start of a pinch, so the drag or the cable that it began is
+// dropped. What earlier presses drew stays.
+pub fn undo_press() {
+  dragging.cancel()
+  if @pressed is some(it) and it.began_cable { @tool = :cable(none, []) }
+  forget_pointer()
+}
+
+// Puts down any tool, and drops all that was being drawn or dragged.
+pub fn discard_tool() {
+  dragging.cancel()
+  @tool = :hand
+  forget_pointer()
 }
 
 pub fn place(stock: Stock, at: Point) {

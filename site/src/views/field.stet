@@ -31,7 +31,7 @@ pub view Field() {
     style.--shape={bounds.right / bounds.bottom}
     on.mount={@frame = element}
   >
-    <Pinchable label="The wedding ground" zoom={edit @zoom} on.pinch={tools.drop_press()}>
+    <Pinchable label="The wedding ground" zoom={edit @zoom} on.pinch={tools.undo_press()}>
       <svg
         id="field"
         viewBox="0 0 {bounds.right} {bounds.bottom}"
@@ -114,6 +114,8 @@ view Targets(scale: F64) {
   <Grips scale={scale}/>
 }
 
+// Having an `on.pointermove`, even an empty one, makes it keep the pointer once it's pressed. So a
+// drag goes on beyond the map's edge, and its moves and its end still bubble up to the field.
 view Target(part: Part, handle: Handle? = none, label: Str, children: view()) {
   fn press(event: PointerEvent) {
     if event.button != 0 { return }

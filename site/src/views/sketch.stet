@@ -39,8 +39,8 @@ pub view Sketch(scale: F64) {
     }
     on.pointermove={tools.hover(event, scale)}
     on.pointerup={tools.release(event, scale)}
-    on.pointercancel={tools.leave()}
-    on.pointerleave={tools.leave()}
+    on.pointercancel={tools.forget_pointer()}
+    on.pointerleave={tools.forget_pointer()}
   />
 }
 

@@ -120,7 +120,7 @@ pub view Hint() {
       </button>
     }
     if tools.tool is not :hand {
-      <button class="small ghost" on.click={tools.cancel()}>
+      <button class="small ghost" on.click={tools.discard_tool()}>
         if tools.tool is :cable(none, _) { "Done" } else { "Cancel" }
       </button>
     }
