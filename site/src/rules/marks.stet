@@ -27,8 +27,8 @@ pub const heart = Shape { width: 20.0, height: 20.0 }
 // A tag has a little space round it.
 pub const tag_room = tag.grown(2.0)
 
-// These are how far down a line of text stands: a caption's figure from its name, the couple's noise
-// from the heart's middle, and a canopy's name from its inset.
+// These are how far down a line of text stands: a caption's figure from its name, the couple's
+// noise from the heart's middle, and a canopy's name from its inset.
 pub const figure_drop = 12.0
 pub const noise_drop = 24.0
 pub const canopy_name_drop = 9.0
@@ -50,8 +50,8 @@ const canopy_name_enlargement = 1.2
 // caption away from its marker, so it takes every letter to be small.
 fn likely_width(text: Str) -> F64 { F64(text.char_count()) * small_letter }
 
-// This one is for finding what's hidden. One that was too narrow would miss a close-up, so it allows
-// for capitals, for digits and for the pale edge round the letters.
+// This one is for finding what's hidden. One that was too narrow would miss a close-up, so it
+// allows for capitals, for digits and for the pale edge round the letters.
 fn generous_width(text: Str) -> F64 {
   var width = 4.0
   for char in text.chars {
@@ -119,7 +119,11 @@ pub fn of_equipment(it: Equipment, shown: Rectangle, scale: F64) -> List<Mark> {
   name = of_caption_line(at, scale, generous_width(it.label()), (x, y))
   if it.kind is :board { return [mark(at, scale, board.grown(1.0)), name] }
   body = if it.is_generator() { generator.grown(1.0) } else { appliance.grown(2.0) }
-  [mark(at, scale, body), name, of_caption_line(at, scale, figure_width + 2.0, (x, y + figure_drop))]
+  [
+    mark(at, scale, body),
+    name,
+    of_caption_line(at, scale, figure_width + 2.0, (x, y + figure_drop)),
+  ]
 }
 
 fn of_canopy_name(canopy: Canopy, scale: F64) -> Mark {

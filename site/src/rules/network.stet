@@ -374,7 +374,7 @@ pub fn Network.bend(edit self, to: Id, bends: [Point]) {
   claim @differs_only_in_cable(old self, to)
   claim @wiring.cable_to(to) == (old @wiring.cable_to(to)).map(it => Cable { ..it, bends })
 
-  @wiring.relay(to, bends, @wiring.cable_to(to)?.gauge)
+  @wiring.set_bends_and_gauge(to, bends, @wiring.cable_to(to)?.gauge)
 }
 
 pub fn Network.set_gauge(edit self, to: Id, gauge: Gauge?) {
@@ -382,7 +382,7 @@ pub fn Network.set_gauge(edit self, to: Id, gauge: Gauge?) {
   claim @wiring.cable_to(to) == (old @wiring.cable_to(to)).map(it => Cable { ..it, gauge })
 
   cable = @wiring.cable_to(to) else return
-  @wiring.relay(to, cable.bends, gauge)
+  @wiring.set_bends_and_gauge(to, cable.bends, gauge)
 }
 
 // The line that the cable to `to` follows on the ground, from its supply end.

@@ -16,9 +16,9 @@ pub type Part = equipment(Id) | cable(Id) | canopy(Size) | path(Size)
 pub type Handle = equipment(Id) | canopy(Size) | path(Size) | bend(Id, Size) | corner(Size, Size)
 
 // Something that can be put on the field.
-pub type Stock = generator | board | appliance(Model) | canopy(Purpose)
+pub type Placeable = generator | board | appliance(Model) | canopy(Purpose)
 
-pub fn Stock.label(self) -> Str {
+pub fn Placeable.label(self) -> Str {
   match self {
     :generator => "Generator"
     :board => "Board"
@@ -51,18 +51,18 @@ pub fn Plan.attended_in_the_open(self) -> List<Equipment> {
     .filter(it => it.is_attended() and not @ground.canopies.any(canopy => canopy.covers(it.at)))
 }
 
-pub fn Plan.add(edit self, stock: Stock, at: Point) -> ignorable Part {
+pub fn Plan.add(edit self, thing: Placeable, at: Point) -> ignorable Part {
   claim if result is :equipment(id) {
     not (old @network.equipment).has(id)
       and @network.equipment.get(id)?.at == at
       and @network.differs_only_at(old @network, id)
       and identical(@ground, old @ground)
   } else {
-    stock is :canopy(_) and identical(@network, old @network)
+    thing is :canopy(_) and identical(@network, old @network)
   }
 
-  name = @unused_name(stock.label())
-  kind: equipment.Kind = match stock {
+  name = @unused_name(thing.label())
+  kind: equipment.Kind = match thing {
     :generator => :generator(Generator {})
     :board => :board
     :appliance(model) => :appliance(Appliance.of(model))

@@ -35,7 +35,7 @@ test "a path keeps its shape at the fence" {
 
 test "a bend is added between the others, and moves alone" {
   var plan = Plan.empty()
-  for stock in [Stock.generator, :board] { plan.add(stock, at(1, 1)) }
+  for thing in [Placeable.generator, :board] { plan.add(thing, at(1, 1)) }
   plan.network.lay(1, 2, [at(2, 2), at(9, 9)])
   plan.insert(:bend(2, 1), at(5, 5))
   plan.shift(:bend(2, 1), Spot { x: 10.0, y: 0.0 })
@@ -44,7 +44,7 @@ test "a bend is added between the others, and moves alone" {
 
 test "taking out a bend leaves those on either side" {
   var plan = Plan.empty()
-  for stock in [Stock.generator, :board] { plan.add(stock, at(1, 1)) }
+  for thing in [Placeable.generator, :board] { plan.add(thing, at(1, 1)) }
   plan.network.lay(1, 2, [at(2, 2), at(5, 5), at(9, 9)])
   plan.take_out(:bend(2, 1))
   expect plan.network.wiring.cable_to(2)?.bends == [at(2, 2), at(9, 9)]
@@ -52,7 +52,7 @@ test "taking out a bend leaves those on either side" {
 
 test "removing a cable or a path takes just that one" {
   var plan = Plan.empty()
-  for stock in [Stock.generator, :board, :board] { plan.add(stock, at(1, 1)) }
+  for thing in [Placeable.generator, :board, :board] { plan.add(thing, at(1, 1)) }
   for to in [2, 3] { plan.network.lay(to - 1, to, []) }
   for x in [10, 20, 30] {
     plan.ground.paths.push(GuestPath { corners: [at(x, 0), at(x, 9)] })
@@ -66,7 +66,7 @@ test "removing a cable or a path takes just that one" {
 
 test "the field never shrinks past a bend or a path's corner" {
   var plan = Plan.empty()
-  for stock in [Stock.generator, :board] { plan.add(stock, at(1, 1)) }
+  for thing in [Placeable.generator, :board] { plan.add(thing, at(1, 1)) }
   plan.network.lay(1, 2, [at(70, 2)])
   plan.ground.paths.push(GuestPath { corners: [at(10, 10), at(10, 45)] })
   plan.resize(30, 30)

@@ -1,7 +1,7 @@
 // What the rental firm offers, and what the committee wants of it.
 import json { Json }
 import ./catalog { Frame, Gauge, Housing }
-import ./stock { Lengths, Store }
+import ./stock { Lengths, Stock }
 
 pub type Hours = Int where 1 <= it <= 24
 pub type Naira = Int where 0 <= it <= 100_000_000
@@ -40,7 +40,7 @@ pub data Quote is Json {
   budget: Naira? = none,
 }
 
-pub fn Quote.store(self) -> Store { Store.of(@lengths) }
+pub fn Quote.stock(self) -> Stock { Stock.of(@lengths) }
 
 pub fn Quote.price(self, rate: Rate) -> Naira? { @prices.get(rate)?.naira }
 

@@ -8,7 +8,7 @@ import ./geometry { Point, Spot, metres }
 import ./ground { Ground }
 import ./noise
 import ./plan { Plan }
-import ./stock { Store }
+import ./stock { Stock }
 import ./survey { Run, Survey }
 import ./voltage
 import ./crossings
@@ -37,7 +37,7 @@ pub type Siting {
   energy: F64,
   others_energy: F64,
   branches: List<Branch>,
-  store: Store,
+  stock: Stock,
 }
 
 // What a spot would give: the noise at the couple's table, the weakest appliance's voltage, and
@@ -61,7 +61,7 @@ pub fn Siting.of(plan: Plan, survey: Survey, id: Id) -> Siting? {
     energy: own.energy,
     others_energy,
     branches,
-    store: plan.quote.store(),
+    stock: plan.quote.stock(),
   }
 }
 
@@ -85,11 +85,11 @@ fn Branch.of(plan: Plan, run: Run) -> Branch? {
   }
 
   // A cable that needs more is never rented shorter, so the limit can be found by halving.
-  store = plan.quote.store()
+  stock = plan.quote.stock()
   var too_far = voltage.metres_to_reach(branch.rest) + plan.ground.width + plan.ground.depth
   while branch.most_metres + 1 < too_far {
     halfway = (branch.most_metres + too_far) / 2
-    (running, starting) = branch.millivolts_over(F64(halfway * geometry.per_metre), store)
+    (running, starting) = branch.millivolts_over(F64(halfway * geometry.per_metre), stock)
     if spare_millivolts(running, starting) >= 0 {
       branch.most_metres = halfway
     } else {
@@ -117,8 +117,8 @@ fn Branch.length_from(self, spot: Spot) -> F64 { spot.distance_to(@anchor.spot()
 fn Branch.spare_metres(self, spot: Spot) -> F64 { F64(@most_metres) - metres(@length_from(spot)) }
 
 // The least that's left, running and starting, if it covers this length of ground.
-fn Branch.millivolts_over(self, length: F64, store: Store) -> (Int, Int) {
-  rented = store.metres_for(voltage.metres_to_reach(length))
+fn Branch.millivolts_over(self, length: F64, stock: Stock) -> (Int, Int) {
+  rented = stock.metres_for(voltage.metres_to_reach(length))
   var starting = voltage.supply_millivolts
   for draw in @starts { starting = min(starting, draw.millivolts(@gauge, rented)) }
   (@running.millivolts(@gauge, rented), starting)
@@ -139,7 +139,7 @@ fn Siting.decibels_from(self, at: Spot) -> F64 {
 pub fn Siting.outcome(self, at: Spot) -> Outcome {
   var running = voltage.supply_millivolts, starting = voltage.supply_millivolts
   for branch in @branches {
-    (runs_on, starts_on) = branch.millivolts_over(branch.length_from(at), @store)
+    (runs_on, starts_on) = branch.millivolts_over(branch.length_from(at), @stock)
     (running, starting) = (min(running, runs_on), min(starting, starts_on))
   }
 

@@ -6,18 +6,19 @@ pub const most_lengths = 8
 pub type Length = Int where 5 <= it <= 200
 pub type Lengths = List<Length> where it.size <= most_lengths
 
-// `lengths` has the longest first. `swaps[n]` is the fewest swaps that save just n metres, if any.
-pub type Store { pub readonly lengths: List<Length>, swaps: List<Size?> }
+// The lengths that the firm stocks, with the longest first. `swaps[n]` is the fewest swaps that
+// save just n metres, if any.
+pub type Stock { pub readonly lengths: List<Length>, swaps: List<Size?> }
   claim every length in @lengths { length <= @lengths[0] }
   claim @lengths.is_empty() or (@swaps.size == @lengths[0] and @swaps[0] == 0)
   claim every saving in 1..@swaps.size { @swaps[saving] != 0 }
 
-pub fn Store.of(stocked: [Length]) -> Store {
+pub fn Stock.of(stocked: [Length]) -> Stock {
   claim is_permutation(result.lengths, stocked)
   claim never panics
 
   lengths = stocked.sorted_by(it => -it)
-  longest = lengths.first() else return Store { lengths, swaps: [] }
+  longest = lengths.first() else return Stock { lengths, swaps: [] }
   var swaps: List<Size?> = [0]
   for saving in 1..longest {
     invariant every it in swaps { (it else 0) < saving }
@@ -32,15 +33,15 @@ pub fn Store.of(stocked: [Length]) -> Store {
     swaps.push(fewest)
   }
 
-  Store { lengths, swaps }
+  Stock { lengths, swaps }
 }
 
-fn Store.can_save(self, metres: Int, pieces: Int) -> Bool {
+fn Stock.can_save(self, metres: Int, pieces: Int) -> Bool {
   metres >= 0 and @swaps[metres] is some(fewest) and fewest <= pieces
 }
 
 // The whole length that's rented for a cable that needs this much.
-pub fn Store.metres_for(self, needed: Size) -> Size {
+pub fn Stock.metres_for(self, needed: Size) -> Size {
   claim needed <= result < needed + 200
 
   longest = @lengths.first() else return needed
@@ -52,7 +53,7 @@ pub fn Store.metres_for(self, needed: Size) -> Size {
 }
 
 // The fewest pieces that reach, then the least total, then the longest pieces first.
-pub fn Store.pieces_for(self, needed: Size) -> List<Size> {
+pub fn Stock.pieces_for(self, needed: Size) -> List<Size> {
   claim result.sum() == @metres_for(needed) and result.sum() >= needed
   claim if @lengths.is_empty() {
     result.size == 1 and result[0] == needed

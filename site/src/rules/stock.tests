@@ -1,6 +1,6 @@
 import ./plain
 
-fn pieces(lengths: [Length], needed: Size) -> List<Size> { Store.of(lengths).pieces_for(needed) }
+fn pieces(lengths: [Length], needed: Size) -> List<Size> { Stock.of(lengths).pieces_for(needed) }
 
 test "it's the fewest pieces, then the least total, then the longest first" {
   expect pieces([10, 25, 30, 50], 31) == [50]
@@ -39,8 +39,8 @@ test "the pieces are the plain version's, for every choice among some short leng
 }
 
 test "a cable that needs more is never rented shorter" (lengths: Lengths) {
-  store = Store.of(lengths)
+  stock = Stock.of(lengths)
   for needed in 1..1000 {
-    expect store.metres_for(needed) <= store.metres_for(needed + 1)
+    expect stock.metres_for(needed) <= stock.metres_for(needed + 1)
   }
 }

@@ -71,7 +71,7 @@ pub fn Survey.of(plan: Plan) -> Survey {
       and it.check == load.check_cable(network, it.to)
       and it.line == network.line_to(it.to)
       and it.needed_metres == voltage.needed_metres(plan, it.to)
-      and it.pieces == plan.quote.store().pieces_for(it.needed_metres)
+      and it.pieces == plan.quote.stock().pieces_for(it.needed_metres)
       and it.metres == voltage.cable_metres(plan, it.to)
       and it.loss_millivolts == voltage.loss_in_cable(plan, it.to)
       and identical(it.crossings, crossings(it.line, plan.ground.paths))
@@ -144,7 +144,7 @@ fn run_to(plan: Plan, to: Id, tag: Str) -> Run {
     from: network.wiring.feeds[to].cable.from,
     tag,
     needed_metres,
-    pieces: plan.quote.store().pieces_for(needed_metres),
+    pieces: plan.quote.stock().pieces_for(needed_metres),
     metres: voltage.cable_metres(plan, to),
     check: load.check_cable(network, to),
     loss_millivolts: voltage.loss_in_cable(plan, to),

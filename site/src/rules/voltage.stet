@@ -36,7 +36,7 @@ pub fn needed_metres(plan: Plan, to: Id) -> Size {
 
 // The whole length that's rented, all of which loses voltage.
 pub fn cable_metres(plan: Plan, to: Id) -> Size {
-  plan.quote.store().metres_for(needed_metres(plan, to))
+  plan.quote.stock().metres_for(needed_metres(plan, to))
 }
 
 // Ohm's law: the current, which is `va / 230`, times the cable's resistance.

@@ -151,8 +151,8 @@ pub fn Wiring.isolate(edit self, id: Id) {
   }
 }
 
-// Changes a cable's bends and gauge, but never its ends.
-pub fn Wiring.relay(edit self, to: Id, bends: [Point], gauge: Gauge?) {
+// It never changes the cable's ends.
+pub fn Wiring.set_bends_and_gauge(edit self, to: Id, bends: [Point], gauge: Gauge?) {
   claim every id: Id { @feeder_of(id) == old @feeder_of(id) }
   claim if @cable_to(to) is some(cable) { cable.bends == bends and cable.gauge == gauge }
   claim every id: Id { id == to or @cable_to(id) == old @cable_to(id) }

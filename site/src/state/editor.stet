@@ -10,11 +10,11 @@ import ../rules/plan { Handle, Part, Plan }
 import ../rules/survey { Survey }
 
 // Older versions of the page saved the plan here. It stands in until the first change.
-live old_store = storage.slot("plan", example.wedding())
+live old_slot = storage.slot("plan", example.wedding())
 
 // This is the area that outlasts a crash.
-live store =
-  storage.slot("plan", @old_store.value, area: :unsent, on.outside_change: forget_history())
+live slot =
+  storage.slot("plan", @old_slot.value, area: :unsent, on.outside_change: forget_history())
 
 var history = undo.History<Plan>.new(max_steps: 200)
 
@@ -22,7 +22,7 @@ var history = undo.History<Plan>.new(max_steps: 200)
 var draft: Plan? = none
 
 // How the plan was before the latest change, so that the meters can show what that did.
-var earlier: Plan? = none
+var before_change: Plan? = none
 
 var chosen: Part? = none
 
@@ -31,14 +31,20 @@ data Carry { canopy: Size, riders: List<Id> }
 
 var carry: Carry? = none
 
-pub live saved = @store.value
+pub live saved = @slot.value
 pub live current = @draft else @saved
 pub live survey = Survey.of(@current)
-pub live survey_before = if @draft is none { @earlier.map(Survey.of) } else { Survey.of(@saved) }
+
+pub live survey_before = if @draft is none {
+  @before_change.map(Survey.of)
+} else {
+  Survey.of(@saved)
+}
+
 pub live bill = billing.Bill.of(@survey, @current.quote)
 pub live findings = checks.findings(@current, @survey)
 pub live selected = if @chosen is some(part) and @current.has(part) { @chosen } else { none }
-pub live is_unreadable = @store.is_unreadable or (@store.found is none and @old_store.is_unreadable)
+pub live is_unreadable = @slot.is_unreadable or (@slot.found is none and @old_slot.is_unreadable)
 pub live can_undo = @history.can_undo()
 pub live can_redo = @history.can_redo()
 pub live is_dragging = @draft is not none
@@ -96,12 +102,12 @@ fn revisit(next: Plan) {
 }
 
 fn show(next: Plan) {
-  (@earlier, @carry) = (@saved, none)
-  @store.set(next)
+  (@before_change, @carry) = (@saved, none)
+  @slot.set(next)
 }
 
 // Another tab has changed the plan, and Undo here would erase its work.
 fn forget_history() {
   @history.clear()
-  (@draft, @earlier, @chosen, @carry) = (none, none, none, none)
+  (@draft, @before_change, @chosen, @carry) = (none, none, none, none)
 }

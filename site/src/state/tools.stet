@@ -2,13 +2,17 @@
 import ../rules/equipment { Id }
 import ../rules/geometry { Point, Spot }
 import ../rules/ground { GuestPath }
-import ../rules/plan { Part, Stock }
+import ../rules/plan { Part, Placeable }
 import ./cabling
 import ./dragging
 import ./editor
 
 // A cable has no start until its first end has been picked.
-pub type Tool = hand | placing(Stock) | cable(start: Id?, bends: List<Point>) | path(List<Point>)
+pub type Tool =
+  | hand
+  | placing(Placeable)
+  | cable(start: Id?, bends: List<Point>)
+  | path(List<Point>)
 
 // Where the pointer is, and the equipment that it's on.
 pub data Aim { at: Point, equipment: Id? }
@@ -86,7 +90,7 @@ pub fn release(event: PointerEvent, scale: F64) {
   @pressed = none
   Aim { at, equipment } = aim_of(event, scale)
   match copy @tool {
-    :placing(stock) => place(stock, at)
+    :placing(thing) => place(thing, at)
     :cable(some(start), bends) => match equipment {
       some(end) => if end != start {
         @tool = :cable(none, [])
@@ -121,9 +125,9 @@ pub fn discard_tool() {
   forget_pointer()
 }
 
-pub fn place(stock: Stock, at: Point) {
+pub fn place(thing: Placeable, at: Point) {
   var next = copy editor.saved
-  part = next.add(stock, at)
+  part = next.add(thing, at)
   editor.commit(next)
   show(part)
 }

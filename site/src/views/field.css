@@ -12,7 +12,7 @@
 /* A small map has larger markers. It has no small print until it's zoomed in, and a figure takes its name's place. */
 @container (width < 560px) {
   .frame { --boost: 1.7 }
-  .frame:not(.close-up) { --small-print: hidden; --figure-shift: -11.2px }
+  .frame:not(.zoomed-in) { --small-print: hidden; --figure-shift: -11.2px }
 }
 
 #field { display: block; width: 100%; touch-action: none }

@@ -26,7 +26,7 @@ pub view Field() {
   <div
     id="map"
     class="frame"
-    class.close-up={@zoom.scale >= 1.8}
+    class.zoomed-in={@zoom.scale >= 1.8}
     tabindex="-1"
     style.--shape={bounds.right / bounds.bottom}
     on.mount={@frame = element}

@@ -77,8 +77,8 @@ view PointGrip(line: [Point], scale: F64, index: Int, handle: Handle, label: Str
   />
 }
 
-// As with a Target in field.stet, the empty `on.pointermove` makes it keep the pointer until it's let
-// go. The field hears the moves.
+// As with a Target in field.stet, the empty `on.pointermove` makes it keep the pointer until it's
+// let go. The field hears the moves.
 view Grip(at: Spot, scale: F64, handle: Handle, is_new: Bool = false, ...circle) {
   fn press(event: PointerEvent) {
     if event.button != 0 { return }

@@ -61,9 +61,7 @@ pub view Inspector(part: Part) {
       <ReshapeButton/>
     }
   }
-  <FindingList
-    found={editor.findings.filter(it => is_about(it.subject, part))}
-  />
+  <FindingList found={editor.findings.filter(it => is_about(it.subject, part))}/>
 }
 
 // The copy gets a new panel. So that pressing again makes a row, its button is given the focus, and

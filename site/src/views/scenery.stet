@@ -41,16 +41,20 @@ pub view Tent(canopy: Canopy, scale: F64) {
     <path class="seams" d="M0 0L{width} {depth}M{width} 0L0 {depth}"/>
     <path class="facets" d="M0 {depth}L{width / 2.0} {depth / 2.0}L{width} 0V{depth}z"/>
     <rect class="valance" width={width} height={depth} rx="2"/>
-    <text transform="translate({width / 2.0} {name_y}) scale({scale})">
-      {canopy.name}
-    </text>
+    <text transform="translate({width / 2.0} {name_y}) scale({scale})">{canopy.name}</text>
   </g>
 }
 
 // The couple's seats, where the noise is measured.
 pub view Couple(at: Point, label: Str, scale: F64) {
   <g class="couple" transform="translate({at.x} {at.y}) scale({scale})">
-    <Icon name={icons.heart} x={heart.left()} y={heart.top()} width={heart.width} height={heart.height}/>
+    <Icon
+      name={icons.heart}
+      x={heart.left()}
+      y={heart.top()}
+      width={heart.width}
+      height={heart.height}
+    />
     <text y={marks.noise_drop}>{label}</text>
   </g>
 }

@@ -3,7 +3,7 @@ import icons { Icon }
 import ../rules/equipment { Id }
 import ../rules/geometry { Point }
 import ../rules/ground { Canopy }
-import ../rules/plan { Stock }
+import ../rules/plan { Placeable }
 import ../rules/voltage
 import ../state/editor
 import ../state/tools
@@ -16,8 +16,8 @@ pub view Sketch(scale: F64) {
 
   <g class="preview">
     match tools.tool {
-      :placing(stock) => if tools.aim is some(aim) {
-        <Ghost stock={stock} at={aim.at} scale={scale}/>
+      :placing(thing) => if tools.aim is some(aim) {
+        <Ghost thing={thing} at={aim.at} scale={scale}/>
       }
       :cable(start, bends) => <LooseCable start={start} rest={bends + ahead} scale={scale}/>
       :path(corners) => {
@@ -44,8 +44,8 @@ pub view Sketch(scale: F64) {
   />
 }
 
-view Ghost(stock: Stock, at: Point, scale: F64) {
-  match stock {
+view Ghost(thing: Placeable, at: Point, scale: F64) {
+  match thing {
     :generator => <GhostMarker icon={icons.zap} at={at} scale={scale}/>
     :board => <GhostMarker icon={icons.split} at={at} scale={scale}/>
     :appliance(model) => <GhostMarker icon={symbols.model_icon(model)} at={at} scale={scale}/>

@@ -4,7 +4,7 @@ import widgets/floating { Placement }
 import widgets/menus { Menu, MenuItem }
 import ../rules/catalog { Crew, Model }
 import ../rules/ground { Purpose }
-import ../rules/plan { Stock }
+import ../rules/plan { Placeable }
 import ../state/editor
 import ../state/tools { Tool }
 import ./symbols
@@ -94,7 +94,7 @@ fn instruction(tool: Tool) -> Text {
     :hand if editor.survey.supplies.is_empty() =>
       "Put down canopies, appliances and a generator, then lay cables."
     :hand => "Drag a generator away from the couple, and watch what it costs in volts."
-    :placing(stock) => "{stock.label()}: click where it goes."
+    :placing(thing) => "{thing.label()}: click where it goes."
     :cable(none, _) => "Click the generator, board or appliance where the cable starts."
     :cable(some(start), _) =>
       "From {editor.survey.name_of(start)}: click the other end, or the grass for a bend."
@@ -105,8 +105,8 @@ fn instruction(tool: Tool) -> Text {
 pub view Hint() {
   <div class="hint" class.busy={tools.tool is not :hand}>
     <p id="hint" role="status">{instruction(tools.tool)}</p>
-    if tools.tool is :placing(stock) {
-      <button class="small" on.click={tools.place(stock, editor.saved.ground.middle())}>
+    if tools.tool is :placing(thing) {
+      <button class="small" on.click={tools.place(thing, editor.saved.ground.middle())}>
         "Put it in the middle"
       </button>
     }
