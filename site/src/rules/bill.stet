@@ -17,7 +17,7 @@ pub fn Good.label(self) -> Text {
   claim if self is :cable(gauge, metres) { result == "{metres} m of {gauge.label} cable" }
 
   match self {
-    :generator(frame, housing) => "{frame.label} generator, {housing.label.lower_ascii()}"
+    :generator(frame, housing) => catalog.generator_label(frame, housing)
     :board(ways, feed) => {
       rating = feed.map(it => ", {it.amps} A") else ""
       "Distribution board, {ways.with_noun("way", "ways")}{rating}"

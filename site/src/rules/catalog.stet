@@ -64,4 +64,9 @@ pub Frame is Json
 pub Housing is Json
 pub Gauge is Json
 
+// What a generator is called on the quote and on the rental list.
+pub fn generator_label(frame: Frame, housing: Housing) -> Text {
+  "{frame.label} generator, {housing.label.lower_ascii()}"
+}
+
 pub fn Gauge.thicker(self) -> Gauge? { Gauge.all.get(Int(self) + 1) }

@@ -20,7 +20,7 @@ pub fn Rate.every_one() -> List<Rate> {
 
 pub fn Rate.label(self) -> Text {
   match self {
-    :generator(frame, housing) => "{frame.label} generator, {housing.label.lower_ascii()}"
+    :generator(frame, housing) => catalog.generator_label(frame, housing)
     :cable(gauge) => "A metre of {gauge.label} cable"
     :board => "Any board"
     :splitter => "Any splitter"

@@ -51,6 +51,7 @@ view NoiseMeter() {
 
 view VoltMeter(crew: Crew) {
   reading = editor.survey.reading(crew)
+  lowest = voltage.least_starting_millivolts
 
   <div id="meter-{crew.name}" class="meter" data-grade={reading.grade()?.name}>
     <h2><Icon name={symbols.crew_icon(crew)}/>{crew.label}</h2>
@@ -60,7 +61,7 @@ view VoltMeter(crew: Crew) {
         <strong>{units.volts(now)}</strong>
         <Change by={F64(now / 100 - before / 100) / 10.0} is_more_better={true}/>
       </p>
-      <Gauge kind="volts" fraction={F64(now - 195_500) / 34_500.0}/>
+      <Gauge kind="volts" fraction={F64(now - lowest) / F64(voltage.supply_millivolts - lowest)}/>
       <p class="verdict">
         if reading.unpowered > 0 {
           "{reading.unpowered} unpowered"

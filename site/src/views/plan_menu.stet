@@ -8,7 +8,11 @@ import widgets/menus { Menu, MenuItem }
 import widgets/shortcuts
 import ../rules/entries { Limits }
 import ../rules/example
+import ../rules/load
+import ../rules/noise
 import ../rules/plan { Plan }
+import ../rules/units
+import ../rules/voltage
 import ../state/commands
 import ../state/documents
 import ../state/editor
@@ -156,11 +160,15 @@ view EarlierPlans(on.close) {
 }
 
 view Help(on.close) {
+  running = units.volts(voltage.good_millivolts)
+  starting = units.volts(voltage.least_starting_millivolts)
+  percent_lost = 100 - voltage.good_millivolts * 100 / voltage.supply_millivolts
+
   <Dialog aria-label="How it works" on.close={on.close()}>
     <div class="stack">
       <h2 tabindex="-1" autofocus>"How it works"</h2>
       <p>
-        "Twice as far away, a generator is 6 dB quieter. But every metre of cable loses voltage. Aim for at most 60 dB at the couple's table, and at least 218.5 V everywhere, which is 5% under 230 V. A motor also needs 195.5 V as it starts."
+        "Twice as far away, a generator is 6 dB quieter. But every metre of cable loses voltage. Aim for at most {noise.quiet_decibels} dB at the couple's table, and at least {running} everywhere, which is {percent_lost}% under {load.supply_volts} V. A motor also needs {starting} as it starts."
       </p>
       <p>
         "Select a generator to see, hatched in green, where it manages both. The arrow keys move whatever you last clicked on the map, and Enter goes to its settings."

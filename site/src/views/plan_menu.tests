@@ -97,10 +97,14 @@ test "a plan that an older version saved is opened, and its edits are kept" {
   expect meter(tab, "noise") == "62.1 dB"
 }
 
-test "the help lists the keys" {
+test "the help gives the limits, and lists the keys" {
   tab = open_tab("/")
   pick_from_menu(tab, "How it works")
   expect tab.has_text(role(:dialog), "Lay a cable")
+  expect tab.has_text(
+    role(:dialog),
+    "Aim for at most 60 dB at the couple's table, and at least 218.5 V everywhere, which is 5% under 230 V. A motor also needs 195.5 V as it starts.",
+  )
 }
 
 test "a plan that the example replaced can be brought back after a reload" {

@@ -115,7 +115,7 @@ view Chart(outcomes: [Outcome], now: Outcome, couple: Spot) {
       values={outcomes.map(it => it.decibels)}
       value={now.decibels}
       limit={noise.quiet_decibels}
-      limit_label="60 dB at most"
+      limit_label="{noise.quiet_decibels} dB at most"
       step={step}
       x={x}
     />
@@ -127,7 +127,7 @@ view Chart(outcomes: [Outcome], now: Outcome, couple: Spot) {
         values={outcomes.map(it => F64(it.millivolts) / 1000.0)}
         value={F64(now.millivolts) / 1000.0}
         limit={F64(voltage.good_millivolts) / 1000.0}
-        limit_label="218.5 V at least"
+        limit_label="{units.volts(voltage.good_millivolts)} at least"
         step={step}
         x={x}
       />

@@ -71,6 +71,7 @@ test "the page says so when another generator is the trouble" {
 // V.
 test "each plot's dot is on its line, and above its limit" {
   tab = soundproof()
+  expect text_of(tab, ".trade .limit + .axis") == "60 dB at most | 218.5 V at least"
   for (plot, dot, limit) in [("noise", "61", "64.7"), ("volts", "35.8", "72.3")] {
     expect tab.attribute(css(".trade .{plot} circle"), "cy") == dot
     expect tab.attribute(css(".trade .{plot} .limit"), "y1") == limit
