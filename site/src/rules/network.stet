@@ -214,6 +214,7 @@ pub fn Network.lay(edit self, first: Id, second: Id, bends: [Point]) -> ignorabl
   }
 
   @wiring.make_head(to)
+  prove every _, feed in @wiring.feeds { @equipment.has(feed.cable.from) }
   @wiring.connect(to, cable)
   to
 }

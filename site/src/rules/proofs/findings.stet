@@ -53,6 +53,13 @@ pub proof fn unsafe_generators_are_listed(plan: Plan, id: Id) {
   prove if plan.network.is_generator(id) and Survey.of(plan) returns survey {
     survey.supplies.any(it => it.id == id)
   }
+
+  // A generator that's too small has a load, so it isn't one that feeds nothing.
+  prove if plan.network.equipment.get(id)?.kind is some(:generator(generator))
+      and load.size_generator(plan.network, id, generator.frame) returns sizing
+      and sizing.is_too_small() {
+    not plan.network.appliances_on(id).is_empty()
+  }
 }
 
 // The page says "All clear" when there are no findings. Then no appliance is short of power, no
