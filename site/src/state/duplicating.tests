@@ -13,7 +13,7 @@ import ../steps {
 
 with test_tabs
 
-fn duplicate(tab: BrowserTab, name: Str) {
+fn press_duplicate(tab: BrowserTab, name: Str) {
   select(tab, name)
   tab.click("Duplicate")
 }
@@ -67,7 +67,7 @@ test "a copy's fans are fed from the same board, and count in every sum" {
   expect meter(tab, "fans") == "224.0 V"
   select(tab, "Gen")
   expect text_of(tab, "option[value='']") == "Auto: 3 kVA"
-  duplicate(tab, "Guests")
+  press_duplicate(tab, "Guests")
   expect canopies(tab) == [("Guests", at(15, 30)), ("Guests 2", at(33, 30))]
   expect tab.value("Name") == "Guests 2" and tab.count(css(".toast")) == 0
   expect tab.attribute(on_map("Guests 2"), "aria-pressed") == "true"
@@ -107,7 +107,7 @@ test "a kitchen's copy keeps its chosen size, runs straight, and goes over the b
   set_time_limit(120s)
   tab = open_plan(caterers())
   expect meter(tab, "cost") == "₦79,300"
-  duplicate(tab, "Caterers")
+  press_duplicate(tab, "Caterers")
   expect saved_plan(tab).ground.canopies[2]
     == Canopy { ..Canopy.of(:caterers, at(36, 30)), name: "Caterers 2" }
   expect saved_plan(tab).network.equipment[5]
@@ -132,7 +132,7 @@ test "a kitchen's copy keeps its chosen size, runs straight, and goes over the b
 test "one Undo takes back the whole copy, and once it's redone it's changed alone" {
   set_time_limit(120s)
   tab = open_plan(caterers())
-  duplicate(tab, "Caterers")
+  press_duplicate(tab, "Caterers")
   copied = saved_plan(tab)
   tab.click("Undo")
   expect saved_plan(tab) == caterers() and tab.is_disabled("Undo")
@@ -150,7 +150,7 @@ test "one Undo takes back the whole copy, and once it's redone it's changed alon
 test "a generator under the canopy is copied, and what had no cable has none" {
   set_time_limit(120s)
   tab = open_plan(kiosk())
-  duplicate(tab, "Kiosk")
+  press_duplicate(tab, "Kiosk")
   expect canopies(tab) == [("Kiosk", at(10, 40)), ("Kiosk 2", at(18, 40))]
   settings = Generator { frame: :kva_5, housing: :soundproof }
   expect saved_plan(tab).network.equipment[4]
@@ -165,7 +165,7 @@ test "a copied generator is never joined to the first, and the page says what wa
   var plan = kiosk()
   plan.network.refeed(plan.network.add(appliance(:dj, 10, 25)), Cable { from: 1 })
   tab = open_plan(plan)
-  duplicate(tab, "Kiosk")
+  press_duplicate(tab, "Kiosk")
   expect tab.is_visible(
     "The cable to DJ and speakers wasn't copied, since nothing can be fed twice."
   )
@@ -181,7 +181,7 @@ test "what a copied board fed outside keeps its one cable, and each is named" {
   }
 
   tab = open_plan(plan)
-  duplicate(tab, "Caterers")
+  press_duplicate(tab, "Caterers")
   expect tab.is_visible(
     "The cables to Cooling van, DJ and speakers weren't copied, since nothing can be fed twice."
   )
@@ -197,7 +197,7 @@ test "what a copy lands on is under it, and so is copied with it next time" {
   var plan = field_with(things, canopy: guests(15, 30))
   for to in [2, 3] { plan.network.lay(1, to, []) }
   tab = open_plan(plan)
-  duplicate(tab, "Guests")
+  press_duplicate(tab, "Guests")
   tab.click("Duplicate")
   expect canopies(tab)[1..] == [("Guests 2", at(33, 30)), ("Guests 3", at(51, 30))]
   expect saved_plan(tab).network.equipment
@@ -221,7 +221,7 @@ test "before there's power, a cable is copied or left out by the end that was cl
   pick_tool(tab, "Cable")
   if is_tent_first { drag(tab, tent, main) } else { drag(tab, main, tent) }
   pick_tool(tab, "Move")
-  duplicate(tab, "Guests")
+  press_duplicate(tab, "Guests")
   expect tab.count(css(".toast")) == Int(is_tent_first)
   tab.click("Rental list")
   if is_tent_first {
@@ -236,13 +236,13 @@ test "a copy may touch the fence, and goes elsewhere if it would cross it" {
   (x, second, third) =
     each((540, at(72, 45), at(36, 45)), (545, Point { x: 365, y: 450 }, Point { x: 545, y: 340 }))
   tab = open_plan(field_with([], canopy: Canopy.of(:guests, Point { x, y: 450 })))
-  for _ in 0..2 { duplicate(tab, "Guests") }
+  for _ in 0..2 { press_duplicate(tab, "Guests") }
   expect canopies(tab)[1..] == [("Guests 2", second), ("Guests 3", third)]
 }
 
 test "with no room nothing changes, and the couple's table has no Duplicate" {
   tab = open_plan(field_with([], canopy: Canopy { ..guests(40, 30), width: 30, depth: 30 }))
-  duplicate(tab, "Guests")
+  press_duplicate(tab, "Guests")
   expect tab.is_visible("There's no room next to Guests.")
   expect tab.is_disabled("Undo") and tab.stored(:unsent, "plan") is none
   expect tab.value("Name") == "Guests" and tab.is_visible("Duplicate")
