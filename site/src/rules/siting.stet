@@ -167,7 +167,8 @@ fn Siting.margin(self, condition: Condition, at: Spot, equipment_gap: F64) -> F6
   }
 
   match condition {
-    // Voltage falls in steps with stock lengths, so it's the metres that show how near the edge is.
+    // All that it feeds runs and starts well. Voltage falls in steps with stock lengths, so it's
+    // the metres that show how near the edge is.
     :near_enough => least(@branches, it => it.spare_metres(at))
     :quiet => noise.quiet_decibels - @decibels_from(at)
     :off_canopies =>
